@@ -1,0 +1,37 @@
+fn outline(node: Node) -> Text {
+  label = if node.text.is_empty() { "{node.kind.name}" } else { node.text }
+  if node.children.is_empty() { return label }
+  "{label}({node.children.map(child => outline(child)).join(" ")})"
+}
+
+fn first_statement(source: Str) -> Text { outline(parse(source, 0).root.child(:body)) }
+
+test "a tree keeps its children in order" {
+  expect first_statement("assert a.b(1, c='x') == -2")
+    == "assert_statement(Eq(call(b(a) 1 c(x)) USub(2)))"
+  expect first_statement("def f(a, b=1, *c, d=None, **e): pass")
+    == "f(a b(1) *c d(none_literal) **e pass_statement)"
+  expect first_statement("from ..a import b as c, d") == "..a(b c d)"
+}
+
+test "lines are counted as Python counts them" {
+  tree = parse("a = '\u{c}'\r\nb = 2\rc = 3\n", 7)
+  expect tree.root.children[2].place == Place { file: 7, line: 3 }
+  expect tree.lines[2] == "c = 3"
+}
+
+test "a file is decoded as it declares" {
+  expect parse(concat(["# coding: latin-1\n'", [0xa3], "'"]), 0).lines[1] == "'£'"
+}
+
+test "literals that Stet can't hold are kept as text" {
+  expect first_statement(`'\ud800'`) == `expression_statement('\ud800')`
+  expect first_statement("9223372036854775808") == "expression_statement(0x8000000000000000)"
+}
+
+test "a file that isn't Python is refused" {
+  expect parse("a = 1\ndef (", 0) fails python.InvalidPython { line: 2, .. }
+  expect parse([0], 0) fails python.InvalidPython { .. }
+  expect parse([0xff], 0) fails python.InvalidPython { .. }
+  expect parse("a" + ".b".repeat(100_000), 0) fails python.InvalidPython { .. }
+}
