@@ -62,3 +62,19 @@ pub fn walk(root: Node, visit: fn(Node) -> Bool) {
     }
   }
 }
+
+// Returns `a.b.c` for `a.b.c` or `a.b(1).c()`. Any part that isn't a name is left empty.
+pub fn Syntax.dotted_name(self) -> Text {
+  match @kind {
+    :identifier => @text
+    :attribute => "{@child(:subject).dotted_name()}.{@text}"
+    :call => @child(:callee).dotted_name()
+    else => ""
+  }
+}
+
+// Returns the name that's imported, and the one that it's given.
+pub fn alias_names(alias: Node) -> (Text, Text) {
+  (imported, given) = alias.text.cut(' ')
+  (imported, given else imported)
+}
