@@ -1,0 +1,36 @@
+// What a name suggests about code whose source can't be seen.
+
+// Splits both snake_case and camelCase.
+pub fn words(name: Str) -> List<Text> {
+  var spaced = "", is_after_lower = false
+  for letter in name.chars {
+    if letter is 'A'..='Z' and is_after_lower { spaced.push(' ') }
+    spaced.push_char(if letter is '_' | '.' | '/' { ' ' } else { letter.lower_ascii() })
+    is_after_lower = letter is 'a'..='z'
+  }
+
+  spaced.words().map(word => copy word)
+}
+
+expect words("_assertHTTPCode_is") == ["assert", "httpcode", "is"]
+
+// Such a function is taken to fail unless its arguments are right.
+pub fn is_assertion(name: Str) -> Bool { name.trim_prefix("_").starts_with("assert") }
+
+// Such a function may be a check, if it's called for its effect.
+pub fn sounds_like_check(name: Str) -> Bool {
+  verbs: List<Text> = [
+    "check", "compare", "confirm", "ensure", "exit", "expect", "fail", "raise", "require",
+    "reraise", "test", "validate",
+  ]
+
+  parts = words(name)
+  parts.first() is some(first) and verbs.has(first)
+    or parts.any(word => word is "assert" | "assertions" | "checks" | "must" | "should" | "verify")
+}
+
+expect sounds_like_check("checkTotal") and sounds_like_check("total_should_be")
+expect not sounds_like_check("checkout") and not sounds_like_check("deposit_check")
+
+// Returns `c` for `a.b.c`.
+pub fn last_part(dotted: Str) -> Str { dotted.cut_last('.').1 else dotted }

@@ -1,0 +1,56 @@
+// Judges each check, and words the evidence.
+part of tracer
+
+// Records a check that passes if `condition` is true.
+fn Tracer.check_that(edit self, node: Node, condition: Id) {
+  trace = @trace_of(condition)
+  truth = @truth(condition)
+  if truth == some(false) {
+    @doubt(node, "this fails whatever real code does, so the test can't pass as it's read here")
+  } else if trace.is_fixed() {
+    @record(node, :constant, "only constants are checked")
+  } else if truth == some(true) {
+    @record(node, :constant, "the condition is true whatever the values in it are")
+  } else if trace.origin is :real {
+    @record(node, :real_result, "checks a real result, from {@describe(trace)}")
+  } else {
+    @doubt(node, "checks {@describe(trace)}, which couldn't be traced to real code")
+  }
+}
+
+fn Tracer.record(edit self, node: Node, basis: Basis, explanation: Str) {
+  check = Check { reach: :reachable, catching: :uncaught, basis }
+  grading.add(edit @findings, Finding { place: node.place, caller: none, check, explanation })
+}
+
+// Records that there may be a working check here.
+fn Tracer.doubt(edit self, node: Node, explanation: Str) { @record(node, :unknown, explanation) }
+
+fn Tracer.describe(self, trace: Trace) -> Text { "{quoted(trace.source)} {@locate(trace.source)}" }
+
+fn Tracer.locate(self, node: Node) -> Text {
+  place = node.place
+  if place.file == @file { return "on line {place.line}" }
+  "at {@project.files[place.file].name}:{place.line}"
+}
+
+// Returns a short form of an expression, for use in a sentence.
+fn quoted(node: Node) -> Text {
+  match node.kind {
+    :identifier | :attribute | :call | :subscript => "`{abridged(node)}`"
+    :parameter | :function_def | :async_function_def | :class_def => "`{node.text}`"
+    :alias => "`{syntax.alias_names(node).1}`"
+    else => "the value"
+  }
+}
+
+fn abridged(node: Node) -> Text {
+  match node.kind {
+    :identifier => node.text
+    :attribute => "{abridged(node.child(:subject))}.{node.text}"
+    :subscript => "{abridged(node.child(:subject))}[...]"
+    :call =>
+      "{abridged(node.child(:callee))}({if node.find(:argument) is none { "" } else { "..." }})"
+    else => "(...)"
+  }
+}

@@ -1,0 +1,121 @@
+// The tracer's values. A thing stands for one Python object, so aliases share what happens to it.
+part of tracer
+
+// A position in Tracer.things.
+type Id = Size
+
+// Where a value comes from. One that's made from several takes the last of their origins.
+type Origin = constant | unknown | real
+
+// `source` is the expression that a report names as the origin.
+data Trace { origin: Origin, source: Node }
+
+fn constant(source: Node) -> Trace { Trace { origin: :constant, source } }
+fn unknown(source: Node) -> Trace { Trace { origin: :unknown, source } }
+fn real(source: Node) -> Trace { Trace { origin: :real, source } }
+
+fn Trace.or(self, other: Trace) -> Trace {
+  if Int(other.origin) > Int(@origin) { other } else { self }
+}
+
+// Whether the test alone decides the value.
+fn Trace.is_fixed(self) -> Bool { Int(@origin) < Int(Origin.unknown) }
+
+type Literal = nothing | flag(Bool) | integer(Int) | text(Text) | other(Text)
+
+type Shape =
+  | literal(Literal)
+  | scalar              // Some value that can't change, such as a sum.
+  | sequence(List<Id>)  // A list, a tuple or a set, with the items that it started with.
+  | container           // Some value that's built from fixed ones, and may be changed.
+  | opaque              // A real or unknown object.
+  | imported(Text)      // A builtin, a module or something in one, by its full name.
+  | function(Function)
+  | scope(outer: Id?)
+
+fn Shape.is_mutable(self) -> Bool { self is :sequence(_) | :container }
+
+data Function { scope: Id }
+
+data Thing {
+  shape: Shape,
+  node: Node,  // The expression or the definition that made it.
+  trace: Trace,
+  holds: List<Id> = [],
+
+  // What may have changed it since it was made.
+  touched: Trace? = none,
+}
+
+fn Tracer.add(edit self, take thing: Thing) -> Id {
+  @things.push(Frozen.of(thing))
+  @things.size - 1
+}
+
+fn Tracer.make(edit self, take shape: Shape, node: Node) -> Id {
+  @add(Thing { shape, node, trace: constant(node) })
+}
+
+fn Tracer.make_opaque(edit self, trace: Trace) -> Id {
+  @add(Thing { shape: :opaque, node: trace.source, trace })
+}
+
+// Returns the origin of a value as it is now, including all that it holds.
+fn Tracer.trace_of(self, id: Id) -> Trace { @trace_of_all([id], @things[id].node) }
+
+fn Tracer.trace_of_all(self, ids: [Id], node: Node) -> Trace {
+  var trace = constant(node), pending = ids.reversed(), seen = Set<Id>()
+  while pending.pop() is some(id) and trace.origin is not :real {
+    thing = @things[id]
+    trace = trace.or(thing.trace)
+    if thing.touched is some(touched) { trace = trace.or(touched) }
+    if not thing.holds.is_empty() and seen.add(id) { pending.extend(thing.holds) }
+  }
+
+  trace
+}
+
+// Notes that a thing, and all that it holds, may be changed from now on by `by`.
+fn Tracer.touch(edit self, id: Id, by: Trace) {
+  thing = @things[id]
+  if not thing.shape.is_mutable() { return }
+  if thing.touched is some(before) and Int(before.origin) >= Int(by.origin) { return }
+  @things[id].edit_value(changed => changed.touched = by)
+  for held in thing.holds { @touch(held, by) }
+}
+
+// Returns the result of one of Python's own operations, which may share parts with its operands.
+fn Tracer.derive(edit self, node: Node, operands: [Id]) -> Id {
+  trace = @trace_of_all(operands, node)
+  if not trace.is_fixed() {
+    for operand in operands { @touch(operand, trace) }
+    return @add(Thing { shape: :opaque, node, trace })
+  }
+
+  @add(Thing { shape: :container, node, trace, holds: copy operands })
+}
+
+// The same for a result that can't change, such as a length.
+fn Tracer.derive_scalar(edit self, node: Node, operands: [Id]) -> Id {
+  trace = @trace_of_all(operands, node)
+  @add(Thing { shape: if trace.is_fixed() { :scalar } else { :opaque }, node, trace })
+}
+
+// Returns a sequence's items, if nothing can have changed them.
+fn Tracer.items_of(self, id: Id) -> List<Id>? {
+  thing = @things[id]
+  :sequence(items) = thing.shape else return none
+  if thing.touched is none or thing.node.kind is :tuple { items } else { none }
+}
+
+// Returns what `bool(value)` is sure to be.
+fn Tracer.truth(self, id: Id) -> Bool? {
+  match @things[id].shape {
+    :literal(:nothing) => false
+    :literal(:flag(is_true)) => is_true
+    :literal(:integer(number)) => number != 0
+    :literal(:text(text)) => not text.is_empty()
+    :sequence(_) => not (try @items_of(id)).is_empty()
+    else => none
+  }
+}

@@ -1,0 +1,109 @@
+// Follows a test through its code without running it, and reports on each check that it meets.
+//
+// The tracer works like an interpreter whose values say where they came from. What it can't follow
+// becomes an unknown value or a doubt, so a gap here makes a test uncertain and not hollow.
+part things, statements, expressions, calls, checks
+
+import /src/discovery { Test }
+import /src/grading { Basis, Check, Finding }
+import /src/names
+import /src/project { Project }
+import /src/syntax { Node, Place }
+
+// A variable of a scope, or an attribute of an object.
+type Slot = (Id, Text)
+type Slots = Map<Slot, Id>
+
+// The function or module whose code is being followed.
+data Frame { scope: Id }
+
+pub type Tracer {
+  project: Frozen<Project>,
+  file: Size,
+  frame: Frame,
+  things: List<Frozen<Thing>> = [],
+  slots: Slots = Map(),
+
+  // The slots as loading the modules left them. They're kept apart so that tests can share them.
+  settled: Frozen<Slots> = Frozen.of(Slots()),
+
+  // The function that each `def` made.
+  definitions: Frozen<Map<Place, Id>> = Frozen.of(Map<Place, Id>()),
+
+  findings: List<Finding> = [],
+  first_real_call: Node? = none,
+}
+
+// Follows the top level of a file, ready for its tests.
+pub fn Tracer.new(project: Frozen<Project>, file: Size) -> Tracer {
+  var tracer = Tracer { project, file, frame: Frame { scope: 0 } }
+  tracer.load(file)
+  tracer.findings.clear()
+  tracer.first_real_call = none
+  tracer
+}
+
+fn Tracer.load(edit self, file: Size) {
+  root = @project.files[file].tree.root
+  @frame = Frame { scope: @make(:scope(none), root) }
+  @run_block(root.children)
+
+  // Any test may change what a module holds, and the order of tests isn't known.
+  for id in @frame.scope..@things.size {
+    if @things[id].shape.is_mutable() { _ = @touch(id, unknown(@things[id].node)) }
+  }
+
+  loaded = replace(edit @slots, Slots())
+  @settled.edit_value(settled => {
+    for slot, id in loaded { settled[slot] = id }
+  })
+}
+
+// Returns what was found about a test's checks, in the order that they were met.
+pub fn Tracer.examine(self, subject: Test) -> List<Finding> {
+  var run = copy self
+  run.run_test(subject)
+  take run.findings
+}
+
+fn Tracer.run_test(edit self, subject: Test) {
+  node = subject.function
+  some(:function(function)) = @definitions.get(node.place).map(id => @things[id].shape)
+    else return @doubt(node, "the test's definition couldn't be followed")
+
+  @frame = Frame { scope: @make(:scope(function.scope), node) }
+  for parameter in node.all(:parameter) { @bind(parameter.text, @make_opaque(unknown(parameter))) }
+  @run_block(node.all(:body))
+  if @findings.is_empty() { @note_no_checks(node) }
+}
+
+fn Tracer.note_no_checks(edit self, function: Node) {
+  if @first_real_call is some(call) {
+    @doubt(
+      call,
+      "the test has no check of its own, but fails if real code such as {quoted(call)} raises",
+    )
+  } else {
+    @record(function, :no_check, "the test has no check, and no error from real code can fail it")
+  }
+}
+
+fn Tracer.get(self, owner: Id, name: Str) -> Id? {
+  slot: Slot = (owner, name)
+  @slots.get(slot) else @settled.get(slot)
+}
+
+fn Tracer.set(edit self, owner: Id, name: Str, value: Id) { @slots[(owner, name)] = value }
+
+fn Tracer.bind(edit self, name: Str, value: Id) { @set(@frame.scope, name, value) }
+
+// Returns the nearest scope that has a variable.
+fn Tracer.scope_of(self, name: Str, innermost: Id) -> Id? {
+  var scope = innermost
+  while @get(scope, name) is none {
+    :scope(some(outer)) = @things[scope].shape else return none
+    scope = outer
+  }
+
+  scope
+}
