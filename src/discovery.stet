@@ -33,9 +33,9 @@ fn search(edit tests: List<Test>, scope: Scope, block: [Node], take later: Map<T
       for role in [python.Role.body, :orelse, :finalbody, :handler, :item] {
         inner = statement.all(role).filter(child => has_definitions(child))
         if role is :handler | :item {
-          for branch in inner { search(edit tests, scope, branch.children, later) }
+          for branch in inner { search(edit tests, scope, branch.children, copy later) }
         } else if not inner.is_empty() {
-          search(edit tests, scope, statement.all(role), later)
+          search(edit tests, scope, statement.all(role), copy later)
         }
       }
     }

@@ -89,3 +89,24 @@ pub fn add(edit findings: List<Finding>, take finding: Finding) {
 fn rank(finding: Finding) -> Int {
   if finding.check.reach is :unreachable { -1 } else { Int(finding.grade()) }
 }
+
+// Lowers the findings of a test that doesn't run, or may not, and puts the reason first.
+pub fn held_back(findings: [Finding], reach: Reach, place: Place, reason: Str) -> List<Finding> {
+  require reach is not :reachable
+  claim if reach is :unreachable {
+    every finding in result { finding.check.reach is :unreachable }
+  }
+
+  claim if reach is :unsure { result.size > 0 and not cannot_work(result[0].check) }
+
+  check = Check { reach, catching: :uncaught, basis: :unknown }
+  var lowered: List<Finding> = [Finding { place, caller: none, check, explanation: reason }]
+  for finding in findings {
+    var changed = finding
+    if finding.grade() is not :hollow { changed.explanation = "if it ran: {finding.explanation}" }
+    if finding.check.reach is not :unreachable { changed.check.reach = reach }
+    lowered.push(changed)
+  }
+
+  lowered
+}

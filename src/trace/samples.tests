@@ -1,28 +1,25 @@
 // Grades Python that's written out in a test.
-import /src/discovery
-import /src/grading { Finding, Grade }
+import /src/audit { Graded }
+import /src/grading { Grade }
 import /src/project { File, Project }
 import /src/syntax
-import ./tracer { Tracer }
 
 // These go on one line above each sample, so a sample's own first line is line 2.
 const imports = "import contextlib, unittest, pytest, bank; from unittest import mock; "
   + "from unittest.mock import ANY, MagicMock, Mock, patch; from decimal import Decimal; "
   + "from bank import Account, Overdrawn, fee, pay\n"
 
-fn findings_in(source: Str) -> List<List<Finding>> {
+fn audited(source: Str) -> List<Graded> {
   tree = syntax.parse(imports + source, 0)
-  tests = discovery.find_tests(tree.root)
-  loaded = Tracer.new(Frozen.of(Project.new([File { name: "test_bank.py", tree }])), 0)
-  tests.map(found => loaded.examine(found))
+  audit.grade_file(Frozen.of(Project.new([File { name: "test_bank.py", tree }])), 0)
 }
 
 // Returns the grade of each test in a file.
-pub fn grades(source: Str) -> List<Grade> { findings_in(source).map(found => grading.grade(found)) }
+pub fn grades(source: Str) -> List<Grade> { audited(source).map(found => found.grade) }
 
 // Returns the evidence for the first test in a file.
 pub fn evidence(source: Str) -> List<Text> {
-  findings_in(source)[0].map(finding => "{finding.place.line}: {finding.explanation}")
+  audited(source)[0].findings.map(finding => "{finding.place.line}: {finding.explanation}")
 }
 
 // Makes a test function, whose body starts on line 3.

@@ -1,0 +1,64 @@
+// Gives each test in a file its grade.
+import ./discovery { Test }
+import ./grading { Finding, Grade }
+import ./project { Project }
+import ./syntax { Place }
+import ./trace/tracer { Tracer }
+
+pub data Graded { name: Text, place: Place, grade: Grade, findings: List<Finding> }
+
+pub fn grade_file(project: Frozen<Project>, file: Size) -> List<Graded> {
+  tests = discovery.find_tests(project.files[file].tree.root)
+  if tests.is_empty() { return [] }
+  loaded = Tracer.new(project, file)
+  grade_all(tests, found => loaded.examine(found))
+}
+
+fn grade_all(tests: [Test], examine: fn(Test) -> List<Finding>) -> List<Graded> {
+  // Each test has exactly one grade, which follows from the evidence that's shown with it.
+  claim result.size == tests.size
+  claim every at, graded in result {
+    graded.name == tests[at].name
+      and graded.place == tests[at].function.place
+      and graded.grade == grading.grade(graded.findings)
+  }
+
+  claim every at, graded in result {
+    if tests[at].presence is :hidden(_) { graded.grade is :hollow }
+  }
+
+  var all_graded = List<Graded>()
+  for found in tests {
+    findings = allowing_for_presence(found, examine(found))
+    grade = grading.grade(findings)
+    all_graded.push(Graded { name: found.name, place: found.function.place, grade, findings })
+  }
+
+  all_graded
+}
+
+fn allowing_for_presence(subject: Test, take findings: List<Finding>) -> List<Finding> {
+  claim if subject.presence is :hidden(_) { grading.grade(result) is :hollow }
+
+  match subject.presence {
+    :present => findings
+    :hidden(by) => grading.held_back(
+      findings,
+      :unreachable,
+      by.place,
+      "this takes the same name, so the earlier test never runs",
+    )
+    :rebound(by) => grading.held_back(
+      findings,
+      :unsure,
+      by.place,
+      "this takes the test's name, but the test may live on in another form",
+    )
+    :nested(by) => grading.held_back(
+      findings,
+      :unsure,
+      by.place,
+      "the test's class is made inside this function, and may never be run",
+    )
+  }
+}

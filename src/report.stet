@@ -1,0 +1,35 @@
+// Writes the grades and their evidence for people to read.
+import printf
+import ./audit { Graded }
+import ./grading { Finding, Grade }
+import ./project { Project }
+import ./syntax { Place }
+
+// Returns a heading, and then each line of evidence with what it shows.
+pub fn entry(project: Project, graded: Graded) -> Text {
+  var lines: List<Text> = ["{located(project, graded.place)}: {graded.grade.name}: {graded.name}"]
+  for finding in graded.findings {
+    place = finding.place
+    label = if place.file == graded.place.file { "{place.line}" } else { located(project, place) }
+    lines.push(
+      "{label.pad_start(6)} | {project.files[place.file].tree.lines[place.line - 1].trim()}"
+    )
+    lines.push("         {finding.grade().name}: {finding.explanation}{by_way_of(finding)}")
+  }
+
+  // The file's own text mustn't be able to forge a line of the report, or control the terminal.
+  lines.map(line => "{printf.replace_control_chars(line.replace("\t", " "))}\n").join("") + "\n"
+}
+
+fn located(project: Project, place: Place) -> Text {
+  "{project.files[place.file].name}:{place.line}"
+}
+
+fn by_way_of(finding: Finding) -> Text {
+  if finding.caller is some(caller) { " (by way of line {caller.line})" } else { "" }
+}
+
+pub fn summary(grades: [Grade]) -> Text {
+  counts = Grade.all.reversed().map(grade => "{grades.count(given => given == grade)} {grade.name}")
+  "{grades.size.with_noun("test", "tests")}: {counts.join(", ")}\n"
+}
