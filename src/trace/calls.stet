@@ -23,5 +23,5 @@ fn Tracer.call_unseen(edit self, node: Node, callee: Id, arguments: [Id], use: U
   trace = if is_real { real(node) } else { unknown(node).or(given) }
   if is_real and @first_real_call is none { @first_real_call = node }
   for argument in arguments { @touch(argument, trace) }
-  @add(Thing { shape: :opaque, node, trace })
+  @call_result(Thing { shape: :opaque, node, trace }, "call", [callee] + arguments)
 }

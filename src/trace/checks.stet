@@ -7,6 +7,10 @@ fn Tracer.check_that(edit self, node: Node, condition: Id) {
   truth = @truth(condition)
   if truth == some(false) {
     @doubt(node, "this fails whatever real code does, so the test can't pass as it's read here")
+  } else if @things[condition].shape is :self_comparison {
+    @record(node, :itself, "compares a value with itself")
+  } else if @things[condition].shape is :repeat {
+    @doubt(node, "both sides come from the same real code, so this only shows that it's repeatable")
   } else if trace.is_fixed() {
     @record(node, :constant, "only constants are checked")
   } else if truth == some(true) {

@@ -12,11 +12,21 @@ fn Tracer.evaluate(edit self, node: Node, use: Use = :value) -> Id {
       @make(:literal(:integer(node.text.to_int() else panic("python.py wrote it"))), node)
     :text_literal => @make(:literal(:text(node.text)), node)
     :other_literal => @make(:literal(:other(node.text)), node)
-    :list | :tuple | :set => @make_sequence(node, @evaluate_all(node.children))
+    :list | :tuple | :set | :dict => @evaluate_display(node)
     :identifier => @look_up(node)
     :attribute => @attribute(node, @evaluate(node.child(:subject)), node.text)
-    :comparison | :formatted => @derive_scalar(node, @evaluate_all(node.children))
-    :binary_op | :unary_op | :subscript | :dict => @derive(node, @evaluate_all(node.children))
+    :subscript =>
+      @subscript(node, @evaluate(node.child(:subject)), @evaluate(node.child(:subscript)))
+    :comparison => @evaluate_comparison(node)
+    :unary_op if node.text == "Not" => @negate(node, @evaluate(node.child(:subject)))
+    :binary_op | :unary_op => @operate(node, @evaluate_all(node.children))
+    :formatted => @derive_scalar(node, @evaluate_all(node.children))
+    :starred => @derive(node, @evaluate_all(node.children))
+    :named_expression => {
+      value = @evaluate(node.child(:subject))
+      @assign(node.child(:target), value)
+      value
+    }
     :call => @evaluate_call(node, use)
     else => {
       @doubt(node, "this kind of expression can't be followed")
@@ -31,19 +41,54 @@ fn Tracer.evaluate_all(edit self, nodes: [Node]) -> List<Id> {
   values
 }
 
+fn Tracer.evaluate_display(edit self, node: Node) -> Id {
+  items = @evaluate_all(node.children)
+  has_spread = node.children.any(item => item.kind is :starred)
+    or (node.kind is :dict and node.all(:key).size * 2 != items.size)
+  if has_spread { @derive(node, items) } else { @make_sequence(node, items) }
+}
+
 fn Tracer.make_sequence(edit self, node: Node, items: [Id]) -> Id {
   @add(Thing { shape: :sequence(copy items), node, trace: constant(node), holds: copy items })
 }
 
+fn Tracer.operate(edit self, node: Node, operands: [Id]) -> Id {
+  if operands.all(operand => @is_scalar(operand)) {
+    return @derive_scalar(node, operands, node.text)
+  }
+
+  // Streams and pipelines give the other operators effects.
+  is_arithmetic = node.text is "Add" | "Sub" | "Mult" | "Div" | "FloorDiv" | "Mod" | "Pow" | "USub"
+  if is_arithmetic { return @derive(node, operands, node.text) }
+  @recent = Recent {}
+  @derive(node, operands)
+}
+
+fn Tracer.subscript(edit self, node: Node, owner: Id, key: Id) -> Id {
+  @item_at(owner, key) else @derive(node, [owner, key], "[]")
+}
+
+fn Tracer.item_at(self, owner: Id, key: Id) -> Id? {
+  items = try @items_of(owner)
+  if @things[owner].node.kind is :dict {
+    keys = items[..items.size / 2]
+    if not keys.all(id => @things[id].shape is :literal(:text(_))) { return none }
+    return items[keys.size + try keys.find_last_where(id => @is_same(id, key))]
+  }
+
+  :literal(:integer(at)) = @things[key].shape else return none
+  items.get(at)
+}
+
 fn Tracer.look_up(edit self, node: Node) -> Id {
   scope =
-    @scope_of(node.text, @frame.scope) else return @make_imported(node, "builtins.{node.text}")
+    @scope_of(node.text, @frame.scope) else return @add(imported(node, "builtins.{node.text}"))
   @get(scope, node.text) else panic("the scope has the variable")
 }
 
 fn Tracer.attribute(edit self, node: Node, owner: Id, name: Str) -> Id {
   match @things[owner].shape {
-    :imported(dotted) => @make_imported(node, "{dotted}.{name}")
-    else => @derive(node, [owner])
+    :imported(dotted) => @read_real(imported(node, "{dotted}.{name}"), ".{name}", [owner])
+    else => @derive(node, [owner], ".{name}")
   }
 }

@@ -6,24 +6,80 @@ fn Tracer.run_block(edit self, block: [Node]) {
 }
 
 fn Tracer.run(edit self, node: Node) {
+  @recent.readings.clear()
   match node.kind {
     :pass_statement => {}
-    :expression_statement => _ = @evaluate(node.child(:subject), :effect)
+    :expression_statement => @run_expression(node.child(:subject))
     :assert_statement => @check_that(node, @evaluate(node.child(:condition)))
     :assignment => if node.find(:subject) is some(subject) {
       value = @evaluate(subject)
       for target in node.all(:target) { @assign(target, value) }
     }
+    :aug_assignment => @run_aug_assignment(node)
+    :deletion => for target in node.children { @assign(target, @make(:scalar, target)) }
     :import_statement | :import_from => @run_import(node)
     :function_def | :async_function_def => @define_function(node)
     else => @doubt(node, "this kind of statement can't be followed")
   }
 }
 
+fn Tracer.run_expression(edit self, node: Node) {
+  _ = @evaluate(node, :effect)
+  if node.kind is :comparison {
+    @record(node, :no_check, "the comparison's result is thrown away")
+  }
+}
+
+fn Tracer.run_aug_assignment(edit self, node: Node) {
+  target = node.child(:target)
+  operands = @evaluate_all([target, node.child(:subject)])
+  @change(node, operands[0], operands[1..])  // A list is extended in place.
+  is_scalar = operands.all(operand => @is_scalar(operand))
+  @assign(target, if is_scalar { @derive_scalar(node, operands) } else { @derive(node, operands) })
+}
+
 fn Tracer.assign(edit self, target: Node, value: Id) {
   match target.kind {
     :identifier => @bind(target.text, value)
-    else => @doubt(target, "this kind of assignment can't be followed")
+    :attribute => @change(target, @evaluate(target.child(:subject)), [value])
+    :subscript => {
+      parts = @evaluate_all(target.children)
+      @change(target, parts[0], [parts[1], value])
+    }
+    :starred => @assign(target.child(:subject), value)
+    else => @unpack(target, value)
+  }
+}
+
+fn Tracer.unpack(edit self, pattern: Node, value: Id) {
+  targets = pattern.children
+  is_in_order = @things[value].node.kind is not :dict | :set
+    and not targets.any(target => target.kind is :starred)
+  items = @items_of(value) else []
+  for at, target in targets {
+    @assign(
+      target,
+      if is_in_order and items.size == targets.size { items[at] } else { @derive(target, [value]) },
+    )
+  }
+}
+
+// Puts values into an object, in a way that isn't followed exactly.
+fn Tracer.change(edit self, node: Node, owner: Id, values: [Id]) {
+  if @is_scalar(owner) { return }
+  trace = @trace_of(owner)
+  if not trace.is_fixed() {
+    @recent = Recent {}
+    for value in values { @touch(value, trace) }
+  }
+
+  if not @things[owner].shape.is_mutable() { return }
+  @things[owner].edit_value(thing => thing.holds.extend(values))
+  @touch(owner, constant(node))
+
+  // A container may be a part of one that it was derived from, which then holds these values too.
+  if @things[owner].shape is :container and not values.all(value => @is_scalar(value)) {
+    @touch(owner, unknown(node).or(@trace_of_all(values, node)))
   }
 }
 
@@ -31,18 +87,18 @@ fn Tracer.run_import(edit self, node: Node) {
   for alias in node.children {
     (name, given) = syntax.alias_names(alias)
     if node.kind is :import_from {
-      @bind(given, @make_imported(alias, "{node.text}.{name}"))
+      @bind(given, @add(imported(alias, "{node.text}.{name}")))
     } else if given == name {
       top = name.cut('.').0
-      @bind(top, @make_imported(alias, top))
+      @bind(top, @add(imported(alias, top)))
     } else {
-      @bind(given, @make_imported(alias, name))
+      @bind(given, @add(imported(alias, name)))
     }
   }
 }
 
-fn Tracer.make_imported(edit self, node: Node, dotted: Str) -> Id {
-  @add(Thing { shape: :imported(dotted), node, trace: real(node) })
+fn imported(node: Node, dotted: Str) -> Thing {
+  Thing { shape: :imported(dotted), node, trace: real(node) }
 }
 
 fn Tracer.define_function(edit self, node: Node) {

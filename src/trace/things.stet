@@ -26,11 +26,13 @@ type Literal = nothing | flag(Bool) | integer(Int) | text(Text) | other(Text)
 type Shape =
   | literal(Literal)
   | scalar              // Some value that can't change, such as a sum.
-  | sequence(List<Id>)  // A list, a tuple or a set, with the items that it started with.
+  | sequence(List<Id>)  // A display as it was written. A dict has its keys and then its values.
   | container           // Some value that's built from fixed ones, and may be changed.
   | opaque              // A real or unknown object.
   | imported(Text)      // A builtin, a module or something in one, by its full name.
   | function(Function)
+  | self_comparison  // The true result of comparing a value with itself.
+  | repeat           // The result of comparing two runs of the same real code.
   | scope(outer: Id?)
 
 fn Shape.is_mutable(self) -> Bool { self is :sequence(_) | :container }
@@ -45,6 +47,10 @@ data Thing {
 
   // What may have changed it since it was made.
   touched: Trace? = none,
+
+  // An earlier thing that the same operation gave. See Recent.
+  reading: Id? = none,
+  likeness: Id? = none,
 }
 
 fn Tracer.add(edit self, take thing: Thing) -> Id {
@@ -85,21 +91,37 @@ fn Tracer.touch(edit self, id: Id, by: Trace) {
 }
 
 // Returns the result of one of Python's own operations, which may share parts with its operands.
-fn Tracer.derive(edit self, node: Node, operands: [Id]) -> Id {
+// Name the `operation` if doing it twice in a row is sure to give equal results.
+fn Tracer.derive(edit self, node: Node, operands: [Id], operation: Str? = none) -> Id {
   trace = @trace_of_all(operands, node)
-  if not trace.is_fixed() {
-    for operand in operands { @touch(operand, trace) }
-    return @add(Thing { shape: :opaque, node, trace })
+  if trace.is_fixed() {
+    return @add(Thing { shape: :container, node, trace, holds: copy operands })
   }
 
-  @add(Thing { shape: :container, node, trace, holds: copy operands })
+  @derive_opaque(node, trace, operands, operation)
 }
 
 // The same for a result that can't change, such as a length.
-fn Tracer.derive_scalar(edit self, node: Node, operands: [Id]) -> Id {
+fn Tracer.derive_scalar(edit self, node: Node, operands: [Id], operation: Str? = none) -> Id {
   trace = @trace_of_all(operands, node)
-  @add(Thing { shape: if trace.is_fixed() { :scalar } else { :opaque }, node, trace })
+  if trace.is_fixed() { return @add(Thing { shape: :scalar, node, trace }) }
+  @derive_opaque(node, trace, operands, operation)
 }
+
+// An operator of a real object is real code, which gets the other operands.
+fn Tracer.derive_opaque(
+  edit self,
+  node: Node,
+  trace: Trace,
+  operands: [Id],
+  operation: Str?,
+) -> Id {
+  for operand in operands { @touch(operand, trace) }
+  thing = Thing { shape: :opaque, node, trace }
+  if operation is some(name) { @read_real(thing, name, operands) } else { @add(thing) }
+}
+
+fn Tracer.is_scalar(self, id: Id) -> Bool { @things[id].shape is :literal(_) | :scalar }
 
 // Returns a sequence's items, if nothing can have changed them.
 fn Tracer.items_of(self, id: Id) -> List<Id>? {
@@ -111,6 +133,7 @@ fn Tracer.items_of(self, id: Id) -> List<Id>? {
 // Returns what `bool(value)` is sure to be.
 fn Tracer.truth(self, id: Id) -> Bool? {
   match @things[id].shape {
+    :self_comparison => true
     :literal(:nothing) => false
     :literal(:flag(is_true)) => is_true
     :literal(:integer(number)) => number != 0

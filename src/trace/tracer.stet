@@ -2,7 +2,7 @@
 //
 // The tracer works like an interpreter whose values say where they came from. What it can't follow
 // becomes an unknown value or a doubt, so a gap here makes a test uncertain and not hollow.
-part things, statements, expressions, calls, checks
+part things, statements, expressions, calls, checks, comparisons
 
 import /src/discovery { Test }
 import /src/grading { Basis, Check, Finding }
@@ -29,6 +29,8 @@ pub type Tracer {
 
   // The function that each `def` made.
   definitions: Frozen<Map<Place, Id>> = Frozen.of(Map<Place, Id>()),
+
+  recent: Recent = Recent {},
 
   findings: List<Finding> = [],
   first_real_call: Node? = none,

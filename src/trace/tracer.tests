@@ -33,3 +33,40 @@ test "a test with no check is hollow, unless real code can fail it" {
   expect graded("pass") == :hollow
   expect graded("pay(5)") == :uncertain
 }
+
+test "comparing a value with itself is hollow" {
+  expect graded("due = fee(1)\nexpected = due\nassert due == expected") == :hollow
+  expect graded("a = Account()\nassert a.owner.name == a.owner.name") == :hollow
+  expect graded("a = Account()\nassert a.rows[0] + 1 <= a.rows[0] + 1") == :hollow
+  expect graded("x, y = fee(1), 2\nassert [x, y] == [x, 2]") == :hollow
+  expect graded("x = fee(1)\nbox = \{'due': x}\nassert box['due'] is x") == :hollow
+  expect graded("assert fee(1) == ANY") == :hollow
+}
+
+test "two readings aren't the same once real code has run between them" {
+  expect graded("a = Account()\nbefore = a.balance\na.pay(0)\nassert a.balance == before")
+    == :effective
+  expect graded("before = bank.count\npay(1)\nassert bank.count == before") == :effective
+  expect graded("a = Account()\nassert a.x == [a.pay(), a.x][1]") == :effective
+  expect graded("a = Account()\nx = a.x\na.y = 1\nassert a.x == x") == :effective
+  expect graded("a = Account()\nb = a\nb += 1\nassert a is b") == :effective
+  expect graded("x = fee(1)\nassert x != x") == :effective
+  expect graded("x = fee(1)\nassert 0 < x == x") == :effective
+  expect graded("assert bank.shared() is bank.shared()") == :effective
+}
+
+test "running the same real code twice is uncertain" {
+  expect graded("expected = fee(100)\nassert fee(100) == expected") == :uncertain
+  expect graded("a = Account()\nfirst = a.token\nassert a.token == first") == :uncertain
+  expect graded("a = Account()\nassert a.cached is a.cached") == :uncertain
+  expect graded("assert fee(100) == fee(101)") == :effective
+}
+
+test "a real result is followed into a container and out again" {
+  expect graded("box = \{}\nbox['due'] = fee(1)\nassert box == \{}") == :effective
+  expect graded("xs = []\nalias = xs\nxs += [fee(1)]\nassert alias") == :effective
+  expect graded("rows = [[1]]\nrows[-1][0] = fee(1)\nassert rows == [[1]]") == :effective
+  expect graded("xs = [1]\nxs[0] = 2\nassert xs == [2]") == :hollow
+}
+
+test "a comparison without assert is hollow" { expect graded("fee(1) == 2") == :hollow }

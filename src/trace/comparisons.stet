@@ -1,0 +1,148 @@
+// Works out comparisons, and notices when both sides are the same thing.
+part of tracer
+
+// Recent operations on real values, each under a key made of the operation and its operands.
+type Recent {
+  readings: Map<Text, Id> = Map(),    // Since the start of the statement, with no call between.
+  likenesses: Map<Text, Id> = Map(),  // Since real code last did something else.
+}
+
+// Returns the result of an operation that only reads, such as `account.balance`.
+fn Tracer.read_real(edit self, take thing: Thing, operation: Str, operands: [Id]) -> Id {
+  id = @things.size
+  reading = @key(operation, operands, operand => operand.reading)
+  likeness = @key(operation, operands, operand => operand.likeness)
+  thing.reading = @recent.readings.get_or_insert(reading, id)
+  thing.likeness = @recent.likenesses.get_or_insert(likeness, id)
+  @add(thing)
+}
+
+// Returns the result of a call, which is like that of the last one if it's the same call.
+fn Tracer.call_result(edit self, take thing: Thing, operation: Str, operands: [Id]) -> Id {
+  key = @key(operation, operands, operand => operand.likeness)
+  @recent.readings.clear()
+  if not @recent.likenesses.has(key) { @recent.likenesses.clear() }
+  thing.likeness = @recent.likenesses.get_or_insert(key, @things.size)
+  @add(thing)
+}
+
+fn Tracer.key(self, operation: Str, operands: [Id], first_like: fn(Thing) -> Id?) -> Text {
+  var key = copy operation
+  for id in operands {
+    match @things[id].shape {
+      :literal(literal) => key.add(" {literal.key()}")
+      :imported(dotted) if operation.starts_with("call") => key.add(" {dotted}")
+      else => key.add(" #{first_like(@things[id]) else id}")
+    }
+  }
+
+  key
+}
+
+fn Literal.key(self) -> Text {
+  match self {
+    :nothing => "None"
+    :flag(is_true) => "{is_true}"
+    :integer(number) => "{number}"
+    :text(text) => "{text.size}'{text}"
+    :other(text) => text
+  }
+}
+
+fn Tracer.evaluate_comparison(edit self, node: Node) -> Id {
+  operands = @evaluate_all(node.children)
+  var links = List<Id>()
+  for at, operator in node.text.words().list() {
+    links.push(@compare(node, operator, operands[at], operands[at + 1]))
+  }
+
+  open = links.filter(link => @truth(link) != some(true))
+  if open.size <= 1 { open.first() else links[0] } else { @derive_scalar(node, open) }
+}
+
+// `operator` is ast's name for it. Any other name stands for a comparison that's never worked out.
+fn Tracer.compare(edit self, node: Node, operator: Str, left: Id, right: Id) -> Id {
+  trace = @trace_of_all([left, right], node)
+  is_reflexive = operator is "Eq" | "LtE" | "GtE"
+  is_itself = if operator == "Is" { left == right } else { is_reflexive and @is_same(left, right) }
+  if is_itself and (left == right or not trace.is_fixed()) {
+    return @add(Thing { shape: :self_comparison, node, trace })
+  }
+
+  if @outcome(operator, left, right) is some(is_true) {
+    return @add(Thing { shape: :literal(:flag(is_true)), node, trace })
+  }
+
+  // Two reads of a property may give different objects, which a test of a cache looks for.
+  is_repeat = if operator == "Is" {
+    @is_same(left, right)
+  } else {
+    is_reflexive and @is_alike(left, right)
+  }
+
+  if is_repeat and not trace.is_fixed() {
+    return @add(Thing { shape: :repeat, node, trace: unknown(node) })
+  }
+
+  @derive_scalar(node, [left, right])
+}
+
+// Whether two values are one object, one reading of it, or built alike from such values.
+fn Tracer.is_same(self, left: Id, right: Id) -> Bool {
+  if (@things[left].reading else left) == (@things[right].reading else right) { return true }
+  if @things[left].shape is :literal(one) and @things[right].shape is :literal(other) {
+    return one == other
+  }
+
+  some(left_items) = @items_of(left) else return false
+  some(right_items) = @items_of(right) else return false
+  @things[left].node.kind == @things[right].node.kind and @are_same(left_items, right_items)
+}
+
+fn Tracer.are_same(self, left: [Id], right: [Id]) -> Bool {
+  if left.size != right.size { return false }
+  for at, one in left {
+    if not @is_same(one, right[at]) { return false }
+  }
+
+  true
+}
+
+fn Tracer.is_alike(self, left: Id, right: Id) -> Bool {
+  (@things[left].likeness else left) == (@things[right].likeness else right)
+}
+
+// Returns the answer to a comparison, where that's sure.
+fn Tracer.outcome(self, operator: Str, left: Id, right: Id) -> Bool? {
+  is_anything = [left, right].any(id => @things[id].shape is :imported("unittest.mock.ANY"))
+  if operator == "Eq" and (is_anything or @is_same(left, right)) { return true }
+  :literal(one) = @things[left].shape else return none
+  :literal(other) = @things[right].shape else return none
+  match (one, other) {
+    (:integer(a), :integer(b)) => ordering(operator, a < b, a == b)
+    (:text(a), :text(b)) => ordering(operator, a < b, a == b)
+    (:nothing, _) | (_, :nothing) | (:flag(_), :flag(_)) => match operator {
+      "Eq" | "Is" => one == other
+      "NotEq" | "IsNot" => one != other
+      else => none
+    }
+    else => none
+  }
+}
+
+fn ordering(operator: Str, is_less: Bool, is_equal: Bool) -> Bool? {
+  match operator {
+    "Eq" => is_equal
+    "NotEq" => not is_equal
+    "Lt" => is_less
+    "LtE" => is_less or is_equal
+    "Gt" => not (is_less or is_equal)
+    "GtE" => not is_less
+    else => none
+  }
+}
+
+fn Tracer.negate(edit self, node: Node, value: Id) -> Id {
+  is_true = @truth(value) else return @derive_scalar(node, [value])
+  @add(Thing { shape: :literal(:flag(not is_true)), node, trace: @trace_of(value) })
+}
