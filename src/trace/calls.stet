@@ -1,27 +1,103 @@
 // Follows calls.
 part of tracer
 
+data Call {
+  node: Node,
+  use: Use = :value,
+  positional: List<Id> = [],
+  named: Map<Text, Id> = Map(),
+
+  // The arguments whose places aren't known, since they come from `*` or `**`, or after one.
+  spread: List<Id> = [],
+}
+
+fn Call.arguments(self) -> List<Id> { @positional + @named.values() + @spread }
+
 fn Tracer.evaluate_call(edit self, node: Node, use: Use) -> Id {
-  callee = @evaluate(node.child(:callee))
-  arguments = @evaluate_all(node.all(:argument))
-  @call_unseen(node, callee, arguments, use)
+  callee = @evaluate(node.child(:callee), :path)
+  @call(callee, @evaluate_arguments(node, use))
+}
+
+fn Tracer.evaluate_arguments(edit self, node: Node, use: Use) -> Call {
+  var call = Call { node, use }
+  for argument in node.all(:argument) {
+    value = @evaluate(
+      if argument.kind is :keyword | :starred { argument.child(:subject) } else { argument }
+    )
+    match argument.kind {
+      :keyword if not argument.text.is_empty() => call.named[argument.text] = value
+      :keyword => if @entries_of(value) is some(entries) {
+        for name, entry in entries { call.named[name] = entry }
+      } else {
+        call.spread.push(value)
+      }
+      _ if not call.spread.is_empty() => call.spread.push(value)
+      :starred => if @items_in_order(value) is some(items) {
+        call.positional.extend(items)
+      } else {
+        call.spread.push(value)
+      }
+      else => call.positional.push(value)
+    }
+  }
+
+  call
+}
+
+fn Tracer.call(edit self, callee: Id, call: Call) -> Id {
+  thing = @things[callee]
+  match thing.shape {
+    :imported(dotted) if known.meaning(dotted) is some(meaning) =>
+      @call_known(callee, meaning, call)
+    :member(owner, name) => @call_member(owner, name, call)
+    else => @call_unseen(callee, call)
+  }
+}
+
+fn Tracer.call_known(edit self, callee: Id, meaning: known.Meaning, call: Call) -> Id {
+  node = call.node
+  arguments = call.arguments()
+  match meaning {
+    :measure => @derive_scalar(node, [callee] + arguments, "call")
+    :convert => @derive_scalar(node, [callee] + arguments)
+    :build => @derive(node, [callee] + arguments)
+    :pass_on => call.positional.first() else @derive(node, arguments)
+    :print => if call.named.has("file") {
+      @call_unseen(callee, call)
+    } else {
+      @make(:literal(:nothing), node)
+    }
+    :reflect => {
+      @doubt(node, "{quoted(node)} can run code and reach variables in ways that can't be followed")
+      @make_opaque(unknown(node))
+    }
+  }
+}
+
+// Calls a method of a string, a list or the like.
+fn Tracer.call_member(edit self, owner: Id, name: Str, call: Call) -> Id {
+  arguments = call.arguments()
+  if not known.only_reads(name) { @change(call.node, owner, arguments) }
+  @derive(call.node, [owner] + arguments)
 }
 
 // Calls code that isn't followed. It may keep its arguments, and change them at any time.
-fn Tracer.call_unseen(edit self, node: Node, callee: Id, arguments: [Id], use: Use) -> Id {
-  is_real = @trace_of(callee).origin is :real
-  given = @trace_of_all(arguments, node)
+fn Tracer.call_unseen(edit self, callee: Id, call: Call) -> Id {
+  node = call.node
+  is_real = @trace_of(callee).origin is :real or @things[callee].shape is :imported(_)
+  given = @trace_of_all(call.arguments(), node)
   name = node.last_name()
   if names.is_assertion(name) and given.origin is :real {
     @record(node, :real_result, "{quoted(node)} is given a real result, from {@describe(given)}")
   } else if not is_real {
     @doubt(node, "{quoted(node)} couldn't be traced, and may make a check")
-  } else if names.is_assertion(name) or (use is :effect and names.sounds_like_check(name)) {
+  } else if names.is_assertion(name) or (call.use is :effect and names.sounds_like_check(name)) {
     @doubt(node, "{quoted(node)} may make a check, going by its name")
   }
 
   trace = if is_real { real(node) } else { unknown(node).or(given) }
   if is_real and @first_real_call is none { @first_real_call = node }
-  for argument in arguments { @touch(argument, trace) }
-  @call_result(Thing { shape: :opaque, node, trace }, "call", [callee] + arguments)
+  operands = [callee] + call.arguments()
+  for operand in operands { @touch(operand, trace) }
+  @call_result(Thing { shape: :opaque, node, trace }, "call {call.named.keys()}", operands)
 }

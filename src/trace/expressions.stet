@@ -2,7 +2,10 @@
 part of tracer
 
 // What an expression is evaluated for.
-type Use = value | effect
+type Use =
+  | value
+  | effect  // Its value is thrown away.
+  | path    // It's called, or an attribute of it is wanted.
 
 fn Tracer.evaluate(edit self, node: Node, use: Use = :value) -> Id {
   match node.kind {
@@ -14,7 +17,7 @@ fn Tracer.evaluate(edit self, node: Node, use: Use = :value) -> Id {
     :other_literal => @make(:literal(:other(node.text)), node)
     :list | :tuple | :set | :dict => @evaluate_display(node)
     :identifier => @look_up(node)
-    :attribute => @attribute(node, @evaluate(node.child(:subject)), node.text)
+    :attribute => @attribute(node, @evaluate(node.child(:subject), :path), node.text)
     :subscript =>
       @subscript(node, @evaluate(node.child(:subject)), @evaluate(node.child(:subscript)))
     :comparison => @evaluate_comparison(node)
@@ -69,15 +72,11 @@ fn Tracer.subscript(edit self, node: Node, owner: Id, key: Id) -> Id {
 }
 
 fn Tracer.item_at(self, owner: Id, key: Id) -> Id? {
-  items = try @items_of(owner)
-  if @things[owner].node.kind is :dict {
-    keys = items[..items.size / 2]
-    if not keys.all(id => @things[id].shape is :literal(:text(_))) { return none }
-    return items[keys.size + try keys.find_last_where(id => @is_same(id, key))]
+  match @things[key].shape {
+    :literal(:integer(at)) => (try @items_in_order(owner)).get(at)
+    :literal(:text(name)) => (try @entries_of(owner)).get(name)
+    else => none
   }
-
-  :literal(:integer(at)) = @things[key].shape else return none
-  items.get(at)
 }
 
 fn Tracer.look_up(edit self, node: Node) -> Id {
@@ -89,6 +88,12 @@ fn Tracer.look_up(edit self, node: Node) -> Id {
 fn Tracer.attribute(edit self, node: Node, owner: Id, name: Str) -> Id {
   match @things[owner].shape {
     :imported(dotted) => @read_real(imported(node, "{dotted}.{name}"), ".{name}", [owner])
+    :literal(_) | :scalar | :sequence(_) => @make_member(node, owner, name)
+    :container if @trace_of(owner).is_fixed() => @make_member(node, owner, name)
     else => @derive(node, [owner], ".{name}")
   }
+}
+
+fn Tracer.make_member(edit self, node: Node, owner: Id, name: Str) -> Id {
+  @add(Thing { shape: :member(owner, name), node, trace: constant(node), holds: [owner] })
 }

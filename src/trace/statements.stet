@@ -53,14 +53,10 @@ fn Tracer.assign(edit self, target: Node, value: Id) {
 
 fn Tracer.unpack(edit self, pattern: Node, value: Id) {
   targets = pattern.children
-  is_in_order = @things[value].node.kind is not :dict | :set
-    and not targets.any(target => target.kind is :starred)
-  items = @items_of(value) else []
+  items = @items_in_order(value) else []
+  is_exact = items.size == targets.size and not targets.any(target => target.kind is :starred)
   for at, target in targets {
-    @assign(
-      target,
-      if is_in_order and items.size == targets.size { items[at] } else { @derive(target, [value]) },
-    )
+    @assign(target, if is_exact { items[at] } else { @derive(target, [value]) })
   }
 }
 
@@ -98,7 +94,8 @@ fn Tracer.run_import(edit self, node: Node) {
 }
 
 fn imported(node: Node, dotted: Str) -> Thing {
-  Thing { shape: :imported(dotted), node, trace: real(node) }
+  trace = if known.meaning(dotted) is none { real(node) } else { constant(node) }
+  Thing { shape: :imported(dotted), node, trace }
 }
 
 fn Tracer.define_function(edit self, node: Node) {

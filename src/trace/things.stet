@@ -31,11 +31,12 @@ type Shape =
   | opaque              // A real or unknown object.
   | imported(Text)      // A builtin, a module or something in one, by its full name.
   | function(Function)
-  | self_comparison  // The true result of comparing a value with itself.
-  | repeat           // The result of comparing two runs of the same real code.
+  | self_comparison                // The true result of comparing a value with itself.
+  | repeat                         // The result of comparing two runs of the same real code.
+  | member(owner: Id, name: Text)  // A method that the tracer knows, bound to its object.
   | scope(outer: Id?)
 
-fn Shape.is_mutable(self) -> Bool { self is :sequence(_) | :container }
+fn Shape.is_mutable(self) -> Bool { self is :sequence(_) | :container | :member(_, _) }
 
 data Function { scope: Id }
 
@@ -128,6 +129,24 @@ fn Tracer.items_of(self, id: Id) -> List<Id>? {
   thing = @things[id]
   :sequence(items) = thing.shape else return none
   if thing.touched is none or thing.node.kind is :tuple { items } else { none }
+}
+
+// The same for a list or a tuple.
+fn Tracer.items_in_order(self, id: Id) -> List<Id>? {
+  if @things[id].node.kind is :dict | :set { none } else { @items_of(id) }
+}
+
+// The same for a dict whose keys are strings.
+fn Tracer.entries_of(self, id: Id) -> Map<Text, Id>? {
+  if @things[id].node.kind is not :dict { return none }
+  items = try @items_of(id)
+  var entries = Map<Text, Id>()
+  for at, key in items[..items.size / 2] {
+    :literal(:text(name)) = @things[key].shape else return none
+    entries[name] = items[items.size / 2 + at]
+  }
+
+  entries
 }
 
 // Returns what `bool(value)` is sure to be.

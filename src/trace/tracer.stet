@@ -6,6 +6,7 @@ part things, statements, expressions, calls, checks, comparisons
 
 import /src/discovery { Test }
 import /src/grading { Basis, Check, Finding }
+import /src/known
 import /src/names
 import /src/project { Project }
 import /src/syntax { Node, Place }

@@ -70,3 +70,23 @@ test "a real result is followed into a container and out again" {
 }
 
 test "a comparison without assert is hollow" { expect graded("fee(1) == 2") == :hollow }
+
+test "Python's own functions don't make a constant real" {
+  expect graded("assert len([1, 2]) == 2") == :hollow
+  expect graded("assert 'a'.upper() == 'A'") == :hollow
+  expect graded("assert Decimal('1.0') + 1 == pytest.approx(2)") == :hollow
+  expect graded("xs = list(range(3))\nxs.append(3)\nprint(xs)\nassert sorted(xs) == xs") == :hollow
+  expect graded("rows = fee(1)\nassert len(rows) == len(rows)") == :hollow
+}
+
+test "they pass a real result on" {
+  expect graded("assert len(fee(1)) == 2") == :effective
+  expect graded("assert ', '.join([fee(1)]) == 'a'") == :effective
+  expect graded("xs = []\nxs.append(fee(1))\nassert xs == [2]") == :effective
+  expect graded("xs = list(range(3))\npay(*[xs])\nassert xs == [0, 1, 2]") == :effective
+  expect graded("log = []\npay(on_done=log.append)\nassert not log") == :effective
+  expect graded("d = \{}\nd.setdefault('a', []).append(fee(1))\nassert d == \{}") == :effective
+  expect graded("rows = fee(1)\nassert list(rows) == list(rows)") == :effective
+  expect graded("assert sorted([2, 1], key=fee) == [1, 2]") == :effective
+  expect graded("x = 1\nexec('assert fee(x)')") == :uncertain
+}
