@@ -6,11 +6,16 @@ fn Tracer.check_that(edit self, node: Node, condition: Id) {
   trace = @trace_of(condition)
   truth = @truth(condition)
   if truth == some(false) {
-    @doubt(node, "this fails whatever real code does, so the test can't pass as it's read here")
+    @check_not_reached(node)
   } else if @things[condition].shape is :self_comparison {
     @record(node, :itself, "compares a value with itself")
   } else if @things[condition].shape is :repeat {
     @doubt(node, "both sides come from the same real code, so this only shows that it's repeatable")
+  } else if trace.is_fixed() and truth is none and not @steering_at(node).is_fixed() {
+    @doubt(
+      node,
+      "only fixed values are checked, but if they fail, this is a check that real code doesn't lead here",
+    )
   } else if trace.is_fixed() {
     @record(node, :constant, "only constants are checked")
   } else if truth == some(true) {
@@ -22,8 +27,26 @@ fn Tracer.check_that(edit self, node: Node, condition: Id) {
   }
 }
 
+// Records a check that fails whenever it's reached, such as `assert False`.
+fn Tracer.check_not_reached(edit self, node: Node) {
+  steering = @steering_at(node)
+  match steering.origin {
+    :real =>
+      @record(node, :real_result, "fails if it's reached, which depends on {@describe(steering)}")
+    :unknown => @doubt(
+      node,
+      "fails if it's reached, which depends on {@describe(steering)}, and that couldn't be traced",
+    )
+    else => @doubt(node, "fails if it's reached, which doesn't seem to depend on real code")
+  }
+}
+
 fn Tracer.record(edit self, node: Node, basis: Basis, explanation: Str) {
-  check = Check { reach: :reachable, catching: :uncaught, basis }
+  if not @is_live { return }
+  @add_finding(node, Check { reach: :reachable, catching: :uncaught, basis }, explanation)
+}
+
+fn Tracer.add_finding(edit self, node: Node, check: Check, explanation: Str) {
   grading.add(edit @findings, Finding { place: node.place, caller: none, check, explanation })
 }
 

@@ -5,6 +5,9 @@ part of tracer
 type Recent {
   readings: Map<Text, Id> = Map(),    // Since the start of the statement, with no call between.
   likenesses: Map<Text, Id> = Map(),  // Since real code last did something else.
+
+  // Real values whose truth is known, such as `x or 1`, until a call may have changed them.
+  truths: Map<Id, Bool> = Map(),
 }
 
 // Returns the result of an operation that only reads, such as `account.balance`.
@@ -21,6 +24,7 @@ fn Tracer.read_real(edit self, take thing: Thing, operation: Str, operands: [Id]
 fn Tracer.call_result(edit self, take thing: Thing, operation: Str, operands: [Id]) -> Id {
   key = @key(operation, operands, operand => operand.likeness)
   @recent.readings.clear()
+  @recent.truths.clear()
   if not @recent.likenesses.has(key) { @recent.likenesses.clear() }
   thing.likeness = @recent.likenesses.get_or_insert(key, @things.size)
   @add(thing)

@@ -2,7 +2,10 @@
 part of tracer
 
 fn Tracer.run_block(edit self, block: [Node]) {
-  for statement in block { @run(statement) }
+  for at, statement in block {
+    if not @is_live { return @pass_over(block[at..], @stop_reason) }
+    @run(statement)
+  }
 }
 
 fn Tracer.run(edit self, node: Node) {
@@ -17,6 +20,9 @@ fn Tracer.run(edit self, node: Node) {
     }
     :aug_assignment => @run_aug_assignment(node)
     :deletion => for target in node.children { @assign(target, @make(:scalar, target)) }
+    :if_statement => @run_if(node)
+    :match_block => @run_match(node)
+    :return_statement => @run_return(node)
     :import_statement | :import_from => @run_import(node)
     :function_def | :async_function_def => @define_function(node)
     else => @doubt(node, "this kind of statement can't be followed")
@@ -28,6 +34,12 @@ fn Tracer.run_expression(edit self, node: Node) {
   if node.kind is :comparison {
     @record(node, :no_check, "the comparison's result is thrown away")
   }
+}
+
+fn Tracer.run_return(edit self, node: Node) {
+  if node.find(:subject) is some(subject) { _ = @evaluate(subject) }
+  @frame.jump_count += 1
+  @stop("of the return {@locate(node)}")
 }
 
 fn Tracer.run_aug_assignment(edit self, node: Node) {
@@ -71,7 +83,7 @@ fn Tracer.change(edit self, node: Node, owner: Id, values: [Id]) {
 
   if not @things[owner].shape.is_mutable() { return }
   @things[owner].edit_value(thing => thing.holds.extend(values))
-  @touch(owner, constant(node))
+  @touch(owner, @steering_at(node))
 
   // A container may be a part of one that it was derived from, which then holds these values too.
   if @things[owner].shape is :container and not values.all(value => @is_scalar(value)) {

@@ -158,6 +158,7 @@ fn Tracer.truth(self, id: Id) -> Bool? {
     :literal(:integer(number)) => number != 0
     :literal(:text(text)) => not text.is_empty()
     :sequence(_) => not (try @items_of(id)).is_empty()
+    :opaque => @recent.truths.get(id)
     else => none
   }
 }

@@ -2,7 +2,7 @@
 //
 // The tracer works like an interpreter whose values say where they came from. What it can't follow
 // becomes an unknown value or a doubt, so a gap here makes a test uncertain and not hollow.
-part things, statements, expressions, calls, checks, comparisons
+part things, statements, expressions, calls, checks, comparisons, branches
 
 import /src/discovery { Test }
 import /src/grading { Basis, Check, Finding }
@@ -16,7 +16,10 @@ type Slot = (Id, Text)
 type Slots = Map<Slot, Id>
 
 // The function or module whose code is being followed.
-data Frame { scope: Id }
+data Frame {
+  scope: Id,
+  jump_count: Int = 0,  // How many statements such as `return` have been met.
+}
 
 pub type Tracer {
   project: Frozen<Project>,
@@ -32,6 +35,13 @@ pub type Tracer {
   definitions: Frozen<Map<Place, Id>> = Frozen.of(Map<Place, Id>()),
 
   recent: Recent = Recent {},
+
+  // Whether any run gets to the code that's being followed, and if not, why.
+  is_live: Bool = true,
+  stop_reason: Text = "",
+
+  // The least fixed of the conditions that led here.
+  steering: Trace? = none,
 
   findings: List<Finding> = [],
   first_real_call: Node? = none,
@@ -50,6 +60,7 @@ fn Tracer.load(edit self, file: Size) {
   root = @project.files[file].tree.root
   @frame = Frame { scope: @make(:scope(none), root) }
   @run_block(root.children)
+  @steering = none
 
   // Any test may change what a module holds, and the order of tests isn't known.
   for id in @frame.scope..@things.size {
@@ -77,6 +88,7 @@ fn Tracer.run_test(edit self, subject: Test) {
   @frame = Frame { scope: @make(:scope(function.scope), node) }
   for parameter in node.all(:parameter) { @bind(parameter.text, @make_opaque(unknown(parameter))) }
   @run_block(node.all(:body))
+  @is_live = true
   if @findings.is_empty() { @note_no_checks(node) }
 }
 

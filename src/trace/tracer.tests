@@ -90,3 +90,35 @@ test "they pass a real result on" {
   expect graded("assert sorted([2, 1], key=fee) == [1, 2]") == :effective
   expect graded("x = 1\nexec('assert fee(x)')") == :uncertain
 }
+
+test "a check that's never reached is hollow" {
+  expect graded("if False:\n  assert fee(1) == 2") == :hollow
+  expect grades("STRICT = 0\n" + as_test("if STRICT and fee(1):\n  assert fee(1)")) == [:hollow]
+  expect graded("if fee(1):\n  return\nelse:\n  return\nassert fee(2)") == :hollow
+  expect evidence(as_test("pay(1)\nreturn\nassert fee(1) == 2"))
+    == ["5: never reached, because of the return on line 4"]
+}
+
+test "a check on a way that real code may take counts" {
+  expect graded("if fee(1):\n  return\nassert fee(2)") == :effective
+  expect graded("if fee(1) != 2:\n  assert False") == :effective
+  expect graded("if fee(1) == 2:\n  return\nassert False") == :effective
+  expect graded("match fee(1):\n  case [x]:\n    assert x") == :effective
+  expect graded("match 1:\n  case bank.ONE:\n    return\nassert False") == :effective
+  expect graded("if fee(1):\n  assert 'a' in 'b'") == :uncertain
+}
+
+test "a constant that real code chose is a real result" {
+  expect graded("ok = True\nif fee(1) != 2:\n  ok = False\nassert ok") == :effective
+  expect graded("assert (1 if fee(1) else 2) == 1") == :effective
+  expect graded("bad = []\nfee(1) and bad.append(1)\nassert not bad") == :effective
+  expect graded("x = 1\nif fee(1):\n  pay(1)\nassert x + 1 == 2") == :hollow
+}
+
+test "a condition that a constant settles is hollow" {
+  expect graded("assert fee(1) == 2 or 3") == :hollow
+  expect graded("assert True or fee(1)") == :hollow
+  expect graded("assert fee(1) and True") == :effective
+  expect graded("assert (fee(1) or 3) == 3") == :effective
+  expect graded("xs = fee(1) or [3]\npay(xs)\nassert xs") == :effective
+}

@@ -1,0 +1,207 @@
+// Follows both ways of a branch, and reports the checks that no way reaches.
+part of tracer
+
+// The slots on one way through the code, or none if no run comes that way.
+type Way = Slots?
+
+fn Tracer.here(self) -> Way {
+  if @is_live { @slots } else { none }
+}
+
+fn Tracer.resume(edit self, take way: Way) {
+  @is_live = way is not none
+  if take way is some(slots) { @slots = slots }
+}
+
+// Ends this way through the code. `reason` finishes the sentence "never reached, because …".
+fn Tracer.stop(edit self, reason: Str) {
+  if @is_live { @stop_reason = reason }
+  @is_live = false
+}
+
+// Returns the way on from a point where two ways meet.
+fn Tracer.meet(edit self, node: Node, take one: Way, take other: Way) -> Way {
+  if one is none { return other }
+  if other is none { return one }
+  var slots = take one else panic("tested above")
+  others = take other else panic("tested above")
+  for slot in slots.keys() {
+    if not others.has(slot) { slots[slot] = @either(node, slots[slot], @settled.get(slot)) }
+  }
+
+  for slot, id in others {
+    slots[slot] = @either(node, id, slots.get(slot) else @settled.get(slot))
+  }
+
+  slots
+}
+
+fn Tracer.meet_here(edit self, node: Node, take other: Way) { @resume(@meet(node, @here(), other)) }
+
+// Returns a value that stands for both. Which it is depends on whatever steered the code.
+fn Tracer.either(edit self, node: Node, one: Id, other: Id?) -> Id {
+  steering = @steering_at(node)
+  if other is some(id) {
+    if @stands_for(one, id) { return one }
+    if @stands_for(id, one) { return id }
+  } else if steering.is_fixed() or not @trace_of(one).is_fixed() {
+    return one
+  }
+
+  choices = [one, other else one]
+  trace = @trace_of_all(choices, node).or(steering)
+  if not trace.is_fixed() { return @derive_opaque(node, trace, choices, none) }
+  if choices.all(id => @is_scalar(id)) {
+    @derive_scalar(node, choices)
+  } else {
+    @derive(node, choices)
+  }
+}
+
+fn Tracer.stands_for(self, one: Id, other: Id) -> Bool {
+  match (@things[one].shape, @things[other].shape) {
+    (:literal(a), :literal(b)) => a == b
+    (:imported(a), :imported(b)) => one == other or (a == b and @things[one].node.kind is :alias)
+    (:imported(_), :literal(:nothing)) => @things[one].node.kind is :alias  // An optional import.
+    else => one == other
+  }
+}
+
+// What has decided that the code gets this far.
+fn Tracer.steering_at(self, node: Node) -> Trace { @steering else constant(node) }
+
+// What to go back to when the ways of a branch have met again.
+data Fork { steering: Trace?, jump_count: Int }
+
+fn Tracer.fork(self) -> Fork { Fork { steering: @steering, jump_count: @frame.jump_count } }
+
+fn Tracer.steer(edit self, value: Id) {
+  trace = @trace_of(value)
+  @steering = (@steering else trace).or(trace)
+}
+
+// If one way jumped elsewhere, the condition still decides whether what follows is reached.
+fn Tracer.close(edit self, fork: Fork) {
+  if @frame.jump_count == fork.jump_count { @steering = fork.steering }
+}
+
+fn Tracer.run_if(edit self, node: Node) {
+  condition = @evaluate(node.child(:condition))
+  if @truth(condition) is some(is_true) {
+    if not is_true { @pass_over(node.all(:body), @always(node, false)) }
+    @run_block(node.all(if is_true { :body } else { :orelse }))
+    if is_true { @pass_over(node.all(:orelse), @always(node, true)) }
+    return
+  }
+
+  fork = @fork()
+  @steer(condition)
+  before = @here()
+  @run_block(node.all(:body))
+  after_body = @here()
+  @resume(before)
+  @run_block(node.all(:orelse))
+  @meet_here(node, after_body)
+  @close(fork)
+}
+
+fn Tracer.always(self, branch: Node, is_true: Bool) -> Text {
+  "the condition {@locate(branch)} is always {is_true}"
+}
+
+// Any case may match, or none.
+fn Tracer.run_match(edit self, node: Node) {
+  subject = @evaluate(node.child(:subject))
+  fork = @fork()
+  @steer(subject)
+  var after: Way = none
+  for case in node.all(:item) {
+    @match_pattern(case.child(:target), subject)
+    if case.find(:condition) is some(guard) { @steer(@evaluate(guard)) }
+    unmatched = @here()
+    @run_block(case.all(:body))
+    after = @meet(node, after, @here())
+    @resume(unmatched)
+  }
+
+  @meet_here(node, after)
+  @close(fork)
+}
+
+fn Tracer.match_pattern(edit self, pattern: Node, subject: Id) {
+  if pattern.kind is :identifier | :attribute { return @steer(@evaluate(pattern)) }
+  if pattern.kind is :capture and not pattern.text.is_empty() {
+    @bind(
+      pattern.text,
+      @either(pattern, @derive(pattern, [subject]), @get(@frame.scope, pattern.text)),
+    )
+  }
+
+  for inner in pattern.children { @match_pattern(inner, subject) }
+}
+
+fn Tracer.evaluate_conditional(edit self, node: Node) -> Id {
+  condition = @evaluate(node.child(:condition))
+  if @truth(condition) is some(is_true) {
+    return @evaluate(node.child(if is_true { :body } else { :orelse }))
+  }
+
+  fork = @fork()
+  @steer(condition)
+  before = @here()
+  one = @evaluate(node.child(:body))
+  after_one = @here()
+  @resume(before)
+  other = @evaluate(node.child(:orelse))
+  @meet_here(node, after_one)
+  value = @either(node, one, other)
+  @close(fork)
+  value
+}
+
+// Follows `and` or `or`, from the first of these operands on.
+fn Tracer.evaluate_bool_op(edit self, node: Node, operands: [Node]) -> Id {
+  deciding = node.text == "Or"  // The truth of an operand that settles the answer.
+  first = @evaluate(operands[0])
+  if operands.size == 1 or @truth(first) == some(deciding) { return first }
+  if @truth(first) is not none { return @evaluate_bool_op(node, operands[1..]) }
+
+  fork = @fork()
+  @steer(first)
+  before = @here()
+  rest = @evaluate_bool_op(node, operands[1..])
+  @meet_here(node, before)
+  @close(fork)
+  value = @derive(node, [first, rest])
+  if @truth(rest) == some(deciding) { @recent.truths[value] = deciding }
+  value
+}
+
+// Reports the checks in statements that never run.
+fn Tracer.pass_over(edit self, block: [Node], reason: Str) {
+  var checks = List<Node>()
+  for statement in block {
+    syntax.walk(statement, node => {
+      if is_check(node) { checks.push(node) }
+      true
+    })
+  }
+
+  for check in checks {
+    @add_finding(
+      check,
+      Check { reach: :unreachable, catching: :uncaught, basis: :unknown },
+      "never reached, because {reason}",
+    )
+  }
+}
+
+// Whether a node is a check, going only by how it's written.
+fn is_check(node: Node) -> Bool {
+  match node.kind {
+    :assert_statement => true
+    :raise_statement => node.find(:subject)?.last_name() == some("AssertionError")
+    :call => names.is_assertion(node.last_name()) or node.last_name() is "fail" | "raises" | "warns"
+    else => false
+  }
+}
