@@ -73,7 +73,11 @@ fn Tracer.steering_at(self, node: Node) -> Trace { @steering else constant(node)
 // What to go back to when the ways of a branch have met again.
 data Fork { steering: Trace?, jump_count: Int }
 
-fn Tracer.fork(self) -> Fork { Fork { steering: @steering, jump_count: @frame.jump_count } }
+fn Frame.jump_count(self) -> Int { @return_count + @innermost_loop.jump_count }
+
+fn Tracer.fork(self) -> Fork {
+  Fork { steering: @steering, jump_count: @frame.jump_count() }
+}
 
 fn Tracer.steer(edit self, value: Id) {
   trace = @trace_of(value)
@@ -82,7 +86,7 @@ fn Tracer.steer(edit self, value: Id) {
 
 // If one way jumped elsewhere, the condition still decides whether what follows is reached.
 fn Tracer.close(edit self, fork: Fork) {
-  if @frame.jump_count == fork.jump_count { @steering = fork.steering }
+  if @frame.jump_count() == fork.jump_count { @steering = fork.steering }
 }
 
 fn Tracer.run_if(edit self, node: Node) {

@@ -59,6 +59,10 @@ fn Tracer.call_known(edit self, callee: Id, meaning: known.Meaning, call: Call) 
   arguments = call.arguments()
   match meaning {
     :measure => @derive_scalar(node, [callee] + arguments, "call")
+    :convert
+      if node.last_name() == "range"
+        and arguments.size == 1
+        and @truth(arguments[0]) == some(false) => @make_sequence(node, [])
     :convert => @derive_scalar(node, [callee] + arguments)
     :build => @derive(node, [callee] + arguments)
     :pass_on => call.positional.first() else @derive(node, arguments)

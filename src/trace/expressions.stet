@@ -21,6 +21,7 @@ fn Tracer.evaluate(edit self, node: Node, use: Use = :value) -> Id {
     :subscript =>
       @subscript(node, @evaluate(node.child(:subject)), @evaluate(node.child(:subscript)))
     :comparison => @evaluate_comparison(node)
+    :comprehension | :generator => @evaluate_comprehension(node)
     :conditional => @evaluate_conditional(node)
     :bool_op => @evaluate_bool_op(node, node.children)
     :unary_op if node.text == "Not" => @negate(node, @evaluate(node.child(:subject)))

@@ -22,6 +22,9 @@ fn Tracer.run(edit self, node: Node) {
     :deletion => for target in node.children { @assign(target, @make(:scalar, target)) }
     :if_statement => @run_if(node)
     :match_block => @run_match(node)
+    :for_loop => @run_for(node)
+    :while_loop => @run_while(node)
+    :break_statement | :continue_statement => @run_loop_jump(node)
     :return_statement => @run_return(node)
     :import_statement | :import_from => @run_import(node)
     :function_def | :async_function_def => @define_function(node)
@@ -38,7 +41,7 @@ fn Tracer.run_expression(edit self, node: Node) {
 
 fn Tracer.run_return(edit self, node: Node) {
   if node.find(:subject) is some(subject) { _ = @evaluate(subject) }
-  @frame.jump_count += 1
+  @frame.return_count += 1
   @stop("of the return {@locate(node)}")
 }
 

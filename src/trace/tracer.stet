@@ -2,7 +2,7 @@
 //
 // The tracer works like an interpreter whose values say where they came from. What it can't follow
 // becomes an unknown value or a doubt, so a gap here makes a test uncertain and not hollow.
-part things, statements, expressions, calls, checks, comparisons, branches
+part things, statements, expressions, calls, checks, comparisons, branches, loops
 
 import /src/discovery { Test }
 import /src/grading { Basis, Check, Finding }
@@ -16,10 +16,7 @@ type Slot = (Id, Text)
 type Slots = Map<Slot, Id>
 
 // The function or module whose code is being followed.
-data Frame {
-  scope: Id,
-  jump_count: Int = 0,  // How many statements such as `return` have been met.
-}
+data Frame { scope: Id, innermost_loop: Loop = Loop {}, return_count: Int = 0 }
 
 pub type Tracer {
   project: Frozen<Project>,

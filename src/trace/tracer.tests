@@ -122,3 +122,35 @@ test "a condition that a constant settles is hollow" {
   expect graded("assert (fee(1) or 3) == 3") == :effective
   expect graded("xs = fee(1) or [3]\npay(xs)\nassert xs") == :effective
 }
+
+test "a check in a loop that can't get to it is hollow" {
+  expect graded("cases = []\nfor case in cases:\n  assert fee(case)") == :hollow
+  expect graded("for n in range(0):\n  assert fee(n)") == :hollow
+  expect graded("while False:\n  assert fee(1)") == :hollow
+  expect graded("for n in fee(1):\n  continue\n  assert n") == :hollow
+  expect graded("while True:\n  pay(1)\nassert fee(1)") == :hollow
+  expect graded("assert all(fee(n) for n in [])") == :hollow
+}
+
+test "a loop's later passes count as much as its first" {
+  expect graded("for n in [1, 2]:\n  assert fee(n)") == :effective
+  expect graded("a = b = c = 1\nfor n in [1, 2, 3, 4]:\n  assert a\n  a = b\n  b = c\n  c = fee(n)")
+    == :effective
+  expect graded("a = b = c = fee(0)\nfor n in 'abc':\n  assert a == b\n  b = c\n  c = fee(n)")
+    == :effective
+  expect graded("n = 0\nwhile n < 3:\n  if n == 2:\n    assert fee(n)\n  n += 1") == :effective
+  expect graded("total = 0\nfor n in [1, 2]:\n  total += n\nassert total == 3") == :hollow
+}
+
+test "real code can decide how a loop goes" {
+  expect graded("count = 0\nfor row in fee(1):\n  count += 1\nassert count == 0") == :effective
+  expect graded("for n in [1, 2]:\n  if fee(n):\n    break\nelse:\n  assert False") == :effective
+  expect graded("while True:\n  if fee(1):\n    break\nassert fee(2)") == :effective
+  expect graded("assert [n for n in [1, 2] if fee(n)] == [1]") == :effective
+}
+
+test "a comprehension has its own variables, and a generator is always true" {
+  expect graded("x = fee(1)\n[x for x in [1]]\nassert x") == :effective
+  expect graded("y = 1\n[y := fee(n) for n in [1]]\nassert y") == :effective
+  expect graded("assert (row > 0 for row in fee(1))") == :hollow
+}

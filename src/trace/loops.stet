@@ -1,0 +1,165 @@
+// Follows loops and comprehensions.
+part of tracer
+
+// The ways out of the innermost loop's body.
+data Loop { finished: Way = none, broke: Way = none, continued: Way = none, jump_count: Int = 0 }
+
+// Follows a loop's body again and again, until another pass could show nothing new.
+fn Tracer.repeat(edit self, node: Node, pass: fn(edit Tracer)) -> Loop {
+  outer = replace(edit @frame.innermost_loop, Loop {})
+  first_new = @things.size
+  var seen = Set<(Slot, Vagueness)>(), is_first = true
+  while @is_live {
+    top = @here()
+    pass(edit self)
+    @meet_here(node, @frame.innermost_loop.continued.take())
+    if not @is_live { break }
+    @meet_here(node, top)
+    known_before = seen.size
+    for slot, id in @slots {
+      if slot.0 < first_new { seen.add((slot, @vagueness(node, id, first_new))) }
+    }
+
+    if seen.size == known_before and not is_first { break }
+    is_first = false
+  }
+
+  replace(edit @frame.innermost_loop, outer)
+}
+
+// How well a slot's value is known. There are only a few of these, so a loop's passes soon end.
+data Vagueness { origin: Origin, steering: Origin, is_new: Bool, is_touched: Bool }
+
+fn Tracer.vagueness(self, node: Node, id: Id, first_new: Id) -> Vagueness {
+  Vagueness {
+    origin: @trace_of(id).origin,
+    steering: @steering_at(node).origin,
+    is_new: id >= first_new,
+    is_touched: @things[id].touched is not none,
+  }
+}
+
+fn Tracer.may_finish_loop(edit self, node: Node) {
+  @frame.innermost_loop.finished = @meet(node, @frame.innermost_loop.finished.take(), @here())
+}
+
+fn Tracer.run_for(edit self, node: Node) {
+  iterable = @evaluate(node.child(:iterable))
+  if @items_of(iterable) is some([]) {
+    @pass_over(node.all(:body), "the loop {@locate(node)} has nothing to go through")
+    return @run_block(node.all(:orelse))
+  }
+
+  fork = @fork()
+  exits = @repeat(node, tracer => {
+    tracer.steer(iterable)
+    tracer.may_finish_loop(node)
+    tracer.assign(node.child(:target), tracer.next_item(node, iterable))
+    tracer.run_block(node.all(:body))
+  })
+
+  @leave_loop(node, exits, fork)
+}
+
+fn Tracer.next_item(edit self, node: Node, iterable: Id) -> Id {
+  @recent = Recent {}  // A generator may do anything.
+  is_flat = @things[iterable].holds.all(held => @is_scalar(held))
+  if is_flat { @derive_scalar(node, [iterable]) } else { @derive(node, [iterable]) }
+}
+
+fn Tracer.run_while(edit self, node: Node) {
+  fork = @fork()
+  exits = @repeat(node, tracer => {
+    condition = tracer.evaluate(node.child(:condition))
+    truth = tracer.truth(condition)
+    if truth is none { tracer.steer(condition) }
+    if truth != some(true) { tracer.may_finish_loop(node) }
+    if truth == some(false) { tracer.stop(tracer.always(node, false)) }
+    tracer.run_block(node.all(:body))
+  })
+
+  @leave_loop(node, exits, fork)
+}
+
+fn Tracer.leave_loop(edit self, node: Node, exits: Loop, fork: Fork) {
+  if exits.finished is none {
+    @stop_reason = "the loop {@locate(node)} never runs to its end"
+  }
+
+  @resume(exits.finished)
+  @run_block(node.all(:orelse))
+  @meet_here(node, exits.broke)
+  @close(fork)
+}
+
+fn Tracer.run_loop_jump(edit self, node: Node) {
+  var ways = replace(edit @frame.innermost_loop, Loop {})
+  ways.jump_count += 1
+  if node.kind is :break_statement {
+    ways.broke = @meet(node, ways.broke.take(), @here())
+    @stop("of the break {@locate(node)}")
+  } else {
+    ways.continued = @meet(node, ways.continued.take(), @here())
+    @stop("of the continue {@locate(node)}")
+  }
+
+  @frame.innermost_loop = ways
+}
+
+fn Tracer.evaluate_comprehension(edit self, node: Node) -> Id {
+  clauses = node.all(:item)
+  first = @evaluate(clauses[0].child(:iterable))
+  var parts: List<Id> = [first]
+  if @items_of(first) is not some([]) {
+    shadowed = @variables_assigned_by(clauses)
+    fork = @fork()
+    exits = @repeat(node, tracer => {
+      tracer.may_finish_loop(node)
+      parts.extend(tracer.run_clauses(node, first))
+    })
+
+    @resume(exits.finished)
+    @close(fork)
+    for (name, before) in shadowed { @restore((@frame.scope, name), before) }
+  }
+
+  value = @derive(node, parts)
+  if node.kind is :generator { @recent.truths[value] = true }
+  value
+}
+
+// Follows one pass of a comprehension, and returns all that goes into its result.
+fn Tracer.run_clauses(edit self, node: Node, first: Id) -> List<Id> {
+  var parts = List<Id>()
+  for at, clause in node.all(:item) {
+    iterable = if at == 0 { first } else { @evaluate(clause.child(:iterable)) }
+    @steer(iterable)
+    @assign(clause.child(:target), @next_item(clause, iterable))
+    conditions = @evaluate_all(clause.all(:condition))
+    for condition in conditions { @steer(condition) }
+    parts.push(iterable)
+    parts.extend(conditions)
+  }
+
+  parts + @evaluate_all(node.all(:key) + node.all(:subject))
+}
+
+// Returns the variables that a comprehension has its own copies of, with their values outside it.
+fn Tracer.variables_assigned_by(self, clauses: [Node]) -> List<(Text, Id?)> {
+  var variables = List<(Text, Id?)>()
+  for clause in clauses {
+    syntax.walk(clause.child(:target), node => {
+      if node.kind is :identifier {
+        variables.push((node.text, @slots.get((@frame.scope, node.text))))
+      }
+
+      true
+    })
+  }
+
+  variables
+}
+
+fn Tracer.restore(edit self, slot: Slot, value: Id?) {
+  if value is some(id) { @slots[slot] = id } else { _ = @slots.swap_remove(slot) }
+}
