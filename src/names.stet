@@ -34,3 +34,5 @@ expect not sounds_like_check("checkout") and not sounds_like_check("deposit_chec
 
 // Returns `c` for `a.b.c`.
 pub fn last_part(dotted: Str) -> Str { dotted.cut_last('.').1 else dotted }
+
+pub fn is_class(name: Str) -> Bool { name.trim_prefix("_").get(0) is some('A'..='Z') }

@@ -67,8 +67,17 @@ fn Tracer.stands_for(self, one: Id, other: Id) -> Bool {
   }
 }
 
-// What has decided that the code gets this far.
-fn Tracer.steering_at(self, node: Node) -> Trace { @steering else constant(node) }
+// What has decided that the code gets this far, by a condition or by not raising.
+fn Tracer.steering_at(self, node: Node) -> Trace {
+  var steering = @steering else constant(node)
+  for guard in @guards {
+    if guard.activity is some(activity) and not guard.clauses.is_empty() {
+      steering = steering.or(activity)
+    }
+  }
+
+  steering
+}
 
 // What to go back to when the ways of a branch have met again.
 data Fork { steering: Trace?, jump_count: Int }
@@ -82,6 +91,7 @@ fn Tracer.fork(self) -> Fork {
 fn Tracer.steer(edit self, value: Id) {
   trace = @trace_of(value)
   @steering = (@steering else trace).or(trace)
+  @act(trace)
 }
 
 // If one way jumped elsewhere, the condition still decides whether what follows is reached.

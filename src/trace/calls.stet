@@ -94,14 +94,30 @@ fn Tracer.call_unseen(edit self, callee: Id, call: Call) -> Id {
   if names.is_assertion(name) and given.origin is :real {
     @record(node, :real_result, "{quoted(node)} is given a real result, from {@describe(given)}")
   } else if not is_real {
-    @doubt(node, "{quoted(node)} couldn't be traced, and may make a check")
+    @record(
+      node,
+      :unknown,
+      "{quoted(node)} couldn't be traced, and may make a check",
+      exceptions.any_error,
+    )
   } else if names.is_assertion(name) or (call.use is :effect and names.sounds_like_check(name)) {
-    @doubt(node, "{quoted(node)} may make a check, going by its name")
+    @record(
+      node,
+      :unknown,
+      "{quoted(node)} may make a check, going by its name",
+      exceptions.any_error,
+    )
   }
 
   trace = if is_real { real(node) } else { unknown(node).or(given) }
-  if is_real and @first_real_call is none { @first_real_call = node }
+  @note_call(node, trace)
   operands = [callee] + call.arguments()
   for operand in operands { @touch(operand, trace) }
   @call_result(Thing { shape: :opaque, node, trace }, "call {call.named.keys()}", operands)
+}
+
+fn Tracer.note_call(edit self, node: Node, trace: Trace) {
+  @act(trace)
+  can_fail_test = @is_live and @fate_of(exceptions.any_error).0 is not :swallowed
+  if can_fail_test and @first_real_call is none { @first_real_call = node }
 }

@@ -5,15 +5,21 @@ part of tracer
 fn Tracer.check_that(edit self, node: Node, condition: Id) {
   trace = @trace_of(condition)
   truth = @truth(condition)
+  if truth is none { @act(trace) }
   if truth == some(false) {
-    @check_not_reached(node)
+    @check_not_reached(node, exceptions.assertion_error)
   } else if @things[condition].shape is :self_comparison {
     @record(node, :itself, "compares a value with itself")
   } else if @things[condition].shape is :repeat {
-    @doubt(node, "both sides come from the same real code, so this only shows that it's repeatable")
-  } else if trace.is_fixed() and truth is none and not @steering_at(node).is_fixed() {
-    @doubt(
+    @record(
       node,
+      :unknown,
+      "both sides come from the same real code, so this only shows that it's repeatable",
+    )
+  } else if trace.is_fixed() and truth is none and not @steering_at(node).is_fixed() {
+    @record(
+      node,
+      :unknown,
       "only fixed values are checked, but if they fail, this is a check that real code doesn't lead here",
     )
   } else if trace.is_fixed() {
@@ -23,35 +29,50 @@ fn Tracer.check_that(edit self, node: Node, condition: Id) {
   } else if trace.origin is :real {
     @record(node, :real_result, "checks a real result, from {@describe(trace)}")
   } else {
-    @doubt(node, "checks {@describe(trace)}, which couldn't be traced to real code")
+    @record(node, :unknown, "checks {@describe(trace)}, which couldn't be traced to real code")
   }
 }
 
 // Records a check that fails whenever it's reached, such as `assert False`.
-fn Tracer.check_not_reached(edit self, node: Node) {
+fn Tracer.check_not_reached(edit self, node: Node, failure: Str) {
   steering = @steering_at(node)
-  match steering.origin {
-    :real =>
-      @record(node, :real_result, "fails if it's reached, which depends on {@describe(steering)}")
-    :unknown => @doubt(
-      node,
-      "fails if it's reached, which depends on {@describe(steering)}, and that couldn't be traced",
-    )
-    else => @doubt(node, "fails if it's reached, which doesn't seem to depend on real code")
+  cause = match steering.origin {
+    :real => "depends on {@describe(steering)}"
+    :unknown => "depends on {@describe(steering)}, and that couldn't be traced"
+    else => "doesn't seem to depend on real code"
   }
+
+  basis = if steering.origin is :real { Basis.real_result } else { :unknown }
+  @record(node, basis, "fails if it's reached, which {cause}", failure)
 }
 
-fn Tracer.record(edit self, node: Node, basis: Basis, explanation: Str) {
+// Records a check that raises `failure` if it doesn't pass.
+fn Tracer.record(
+  edit self,
+  node: Node,
+  basis: Basis,
+  explanation: Str,
+  failure: Str = exceptions.assertion_error,
+) {
   if not @is_live { return }
-  @add_finding(node, Check { reach: :reachable, catching: :uncaught, basis }, explanation)
+  (catching, clause) = @fate_of(failure)
+  fate = match (catching, clause) {
+    (:swallowed, some(by)) => ", but its failure is swallowed {@locate(by)}"
+    (:unsure, some(by)) => ", but its failure may be swallowed {@locate(by)}"
+    else => ""
+  }
+
+  @add_finding(node, Check { reach: :reachable, catching, basis }, explanation + fate)
 }
 
 fn Tracer.add_finding(edit self, node: Node, check: Check, explanation: Str) {
   grading.add(edit @findings, Finding { place: node.place, caller: none, check, explanation })
 }
 
-// Records that there may be a working check here.
-fn Tracer.doubt(edit self, node: Node, explanation: Str) { @record(node, :unknown, explanation) }
+// Records that there may be a working check, which may run at any time and so can't be caught here.
+fn Tracer.doubt(edit self, node: Node, explanation: Str) {
+  @add_finding(node, Check { reach: :reachable, catching: :uncaught, basis: :unknown }, explanation)
+}
 
 fn Tracer.describe(self, trace: Trace) -> Text { "{quoted(trace.source)} {@locate(trace.source)}" }
 

@@ -17,7 +17,7 @@ fn Tracer.evaluate(edit self, node: Node, use: Use = :value) -> Id {
     :other_literal => @make(:literal(:other(node.text)), node)
     :list | :tuple | :set | :dict => @evaluate_display(node)
     :identifier => @look_up(node)
-    :attribute => @attribute(node, @evaluate(node.child(:subject), :path), node.text)
+    :attribute => @attribute(node, @evaluate(node.child(:subject), :path), node.text, use)
     :subscript =>
       @subscript(node, @evaluate(node.child(:subject)), @evaluate(node.child(:subscript)))
     :comparison => @evaluate_comparison(node)
@@ -88,9 +88,14 @@ fn Tracer.look_up(edit self, node: Node) -> Id {
   @get(scope, node.text) else panic("the scope has the variable")
 }
 
-fn Tracer.attribute(edit self, node: Node, owner: Id, name: Str) -> Id {
-  match @things[owner].shape {
-    :imported(dotted) => @read_real(imported(node, "{dotted}.{name}"), ".{name}", [owner])
+fn Tracer.attribute(edit self, node: Node, owner: Id, name: Str, use: Use) -> Id {
+  thing = copy @things[owner]
+  match thing.shape {
+    :imported(dotted) => {
+      // It may be a property.
+      if use is not :path and not names.is_class(name) { @act(real(node)) }
+      @read_real(imported(node, "{dotted}.{name}"), ".{name}", [owner])
+    }
     :literal(_) | :scalar | :sequence(_) => @make_member(node, owner, name)
     :container if @trace_of(owner).is_fixed() => @make_member(node, owner, name)
     else => @derive(node, [owner], ".{name}")

@@ -25,6 +25,8 @@ fn Tracer.run(edit self, node: Node) {
     :for_loop => @run_for(node)
     :while_loop => @run_while(node)
     :break_statement | :continue_statement => @run_loop_jump(node)
+    :try_block => @run_try(node)
+    :raise_statement => @run_raise(node)
     :return_statement => @run_return(node)
     :import_statement | :import_from => @run_import(node)
     :function_def | :async_function_def => @define_function(node)
@@ -81,6 +83,7 @@ fn Tracer.change(edit self, node: Node, owner: Id, values: [Id]) {
   trace = @trace_of(owner)
   if not trace.is_fixed() {
     @recent = Recent {}
+    @act(trace)
     for value in values { @touch(value, trace) }
   }
 
@@ -95,6 +98,7 @@ fn Tracer.change(edit self, node: Node, owner: Id, values: [Id]) {
 }
 
 fn Tracer.run_import(edit self, node: Node) {
+  @act(real(node))
   for alias in node.children {
     (name, given) = syntax.alias_names(alias)
     if node.kind is :import_from {

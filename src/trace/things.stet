@@ -117,6 +117,7 @@ fn Tracer.derive_opaque(
   operands: [Id],
   operation: Str?,
 ) -> Id {
+  @act(trace)
   for operand in operands { @touch(operand, trace) }
   thing = Thing { shape: :opaque, node, trace }
   if operation is some(name) { @read_real(thing, name, operands) } else { @add(thing) }

@@ -2,10 +2,11 @@
 //
 // The tracer works like an interpreter whose values say where they came from. What it can't follow
 // becomes an unknown value or a doubt, so a gap here makes a test uncertain and not hollow.
-part things, statements, expressions, calls, checks, comparisons, branches, loops
+part things, statements, expressions, calls, checks, comparisons, branches, loops, handlers
 
 import /src/discovery { Test }
-import /src/grading { Basis, Check, Finding }
+import /src/exceptions
+import /src/grading { Basis, Catching, Check, Finding }
 import /src/known
 import /src/names
 import /src/project { Project }
@@ -16,7 +17,12 @@ type Slot = (Id, Text)
 type Slots = Map<Slot, Id>
 
 // The function or module whose code is being followed.
-data Frame { scope: Id, innermost_loop: Loop = Loop {}, return_count: Int = 0 }
+data Frame {
+  scope: Id,
+  innermost_loop: Loop = Loop {},
+  return_count: Int = 0,
+  handler: Node? = none,  // The `except` clause that's being followed.
+}
 
 pub type Tracer {
   project: Frozen<Project>,
@@ -39,6 +45,9 @@ pub type Tracer {
 
   // The least fixed of the conditions that led here.
   steering: Trace? = none,
+
+  // The blocks around this point that may be interrupted, with the innermost last.
+  guards: List<Guard> = [],
 
   findings: List<Finding> = [],
   first_real_call: Node? = none,
@@ -105,7 +114,11 @@ fn Tracer.get(self, owner: Id, name: Str) -> Id? {
   @slots.get(slot) else @settled.get(slot)
 }
 
-fn Tracer.set(edit self, owner: Id, name: Str, value: Id) { @slots[(owner, name)] = value }
+fn Tracer.set(edit self, owner: Id, name: Str, value: Id) {
+  slot: Slot = (owner, name)
+  for edit guard in @guards { guard.writes.add((slot, value)) }
+  @slots[slot] = value
+}
 
 fn Tracer.bind(edit self, name: Str, value: Id) { @set(@frame.scope, name, value) }
 

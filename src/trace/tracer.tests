@@ -1,3 +1,4 @@
+import /src/grading { Grade }
 import ./samples { as_test, evidence, graded, grades }
 
 test "a check on a real result is effective" {
@@ -153,4 +154,64 @@ test "a comprehension has its own variables, and a generator is always true" {
   expect graded("x = fee(1)\n[x for x in [1]]\nassert x") == :effective
   expect graded("y = 1\n[y := fee(n) for n in [1]]\nassert y") == :effective
   expect graded("assert (row > 0 for row in fee(1))") == :hollow
+}
+
+fn guarded(check: Str, handler: Str) -> Grade { graded("try:\n  {check}\n{handler}") }
+
+test "a check whose failure is swallowed is hollow" {
+  handler = each(
+    "except: pass",
+    "except Exception as e: print(e)",
+    "except (KeyError, AssertionError): bank.log('failed')",
+    "except BaseException: raise unittest.SkipTest()",
+    "except KeyError: raise\nexcept Exception: return",
+    "finally: return",
+  )
+  expect guarded("assert fee(1) == 2", handler) == :hollow
+}
+
+test "a check whose failure gets out is effective" {
+  handler = each(
+    "except Overdrawn: pass",
+    "except AssertionError: print('failed'); raise",
+    "except AssertionError as e: raise e\nexcept Exception: pass",
+    "except Exception: raise Overdrawn()",
+    "finally: pay(1)",
+  )
+  expect guarded("assert fee(1) == 2", handler) == :effective
+}
+
+test "a handler that may pass a failure on leaves the test uncertain" {
+  expect guarded("assert fee(1)", "except Exception:\n  if bank.STRICT: raise") == :uncertain
+  expect guarded("assert fee(1)", "except bank.ignored(): pass") == :uncertain
+}
+
+test "the evidence points to the handler" {
+  expect evidence(as_test("try:\n  assert fee(1)\nexcept Exception:\n  pass")) == [
+    "4: checks a real result, from `fee(...)` on line 4, but its failure is swallowed on line 5",
+  ]
+}
+
+test "a try can expect an exception" {
+  expect guarded("pay(-1); assert False", "except Overdrawn: pass") == :effective
+  expect guarded("pay(-1)", "except Overdrawn: pass\nelse: raise AssertionError") == :effective
+  expect guarded("pay(-1)", "except Overdrawn: return\nassert False") == :effective
+  expect guarded("ok = False; pay(-1)", "except Overdrawn: ok = True\nassert ok") == :effective
+  expect guarded("n = 1; pay(-1); n = 2", "except Overdrawn: pass\nassert n == 2") == :effective
+  expect guarded("pay(-1)", "except Overdrawn as e: assert e.code == 5") == :effective
+  expect guarded("pay(-1); assert False", "except Exception: pass") == :hollow
+  expect guarded("pay(-1)", "except Overdrawn: assert True") == :hollow
+  expect guarded("pay(-1)", "except Exception: pass") == :hollow
+}
+
+test "a failure that's kept for later still counts" {
+  expect guarded("bad = []; assert fee(1)", "except AssertionError: bad.append(1)\nassert not bad")
+    == :effective
+  expect guarded("return", "finally: assert fee(1)") == :effective
+  expect graded("x = 1\nwhile True:\n  try: break\n  finally: x = fee(1)\nassert x") == :effective
+}
+
+test "a raise is a check" {
+  expect graded("if fee(1) != 2:\n  raise ValueError('wrong')") == :effective
+  expect guarded("raise KeyError; assert fee(1)", "except KeyError: pass") == :hollow
 }

@@ -1,0 +1,233 @@
+// Follows `try` and `raise`, and works out whether a check's failure would be swallowed.
+part of tracer
+
+// An `except` clause, or something that acts like one.
+data Clause {
+  node: Node,
+  handled: List<Text>,
+
+  // What it does with a failure that it catches. It's `uncaught` if it passes the failure on.
+  outcome: Catching = :swallowed,
+}
+
+// A block that something may interrupt.
+data Guard {
+  clauses: List<Clause>,
+  entry: Way,
+
+  // The values that slots have been given inside it, any of which they may have on the way out.
+  writes: Set<(Slot, Id)> = Set(),
+
+  // The least fixed code that has run inside it, and so may have raised.
+  activity: Trace? = none,
+
+  // The last exception that the test, or a mock, raised inside it.
+  raised: Raised? = none,
+}
+
+data Raised { class: Text, trace: Trace }
+
+fn Tracer.open_guard(edit self, take clauses: List<Clause>) {
+  @guards.push(Guard { clauses, entry: @here() })
+}
+
+fn Tracer.close_guard(edit self) -> Guard { @guards.pop() else panic("a guard was opened") }
+
+// Returns the way out of a block that was interrupted at any point. `cause` did the interrupting.
+fn Tracer.interrupted(edit self, node: Node, guard: Guard, cause: Trace) -> Way {
+  var slots = try guard.entry
+  steering = replace(edit @steering, @steering_at(node).or(cause))
+  for (slot, id) in guard.writes {
+    slots[slot] = @either(node, id, slots.get(slot) else @settled.get(slot))
+  }
+
+  @steering = steering
+  slots
+}
+
+// Notes that code has run which the test doesn't decide, and which may raise.
+fn Tracer.act(edit self, by: Trace) {
+  if by.is_fixed() { return }
+  for edit guard in @guards { guard.activity = (guard.activity else by).or(by) }
+}
+
+// Returns what becomes of an exception that's raised here, and the clause that's responsible.
+fn Tracer.fate_of(self, class: Str) -> (Catching, Node?) {
+  var fate: (Catching, Node?) = (:uncaught, none)
+  for guard in reverse @guards {
+    for clause in guard.clauses {
+      matches = clause.handled.map(handled => exceptions.catches(handled, class))
+      is_sure = matches.has(:swallowed)
+      if is_sure and clause.outcome is :swallowed and fate.0 is :uncaught {
+        return (:swallowed, clause.node)
+      }
+
+      if (is_sure or matches.has(:unsure)) and clause.outcome is not :uncaught {
+        fate = (:unsure, clause.node)
+      }
+
+      if is_sure { break }
+    }
+  }
+
+  fate
+}
+
+fn Tracer.run_try(edit self, node: Node) {
+  if node.find(:finalbody) is none { return @run_handled(node) }
+  jump_count = @frame.jump_count()
+  @open_guard([])
+  @run_handled(node)
+  guard = @close_guard()
+  if @is_live
+      and @frame.jump_count() == jump_count
+      and guard.activity is none
+      and guard.raised is none {
+    return @run_block(node.all(:finalbody))
+  }
+
+  // The `finally` block runs on the ways that raise or jump, as well as the one that carries on.
+  ended = @here()
+  reason = @stop_reason
+  @resume(@interrupted(node, guard, guard.activity else constant(node)))
+  @run_block(node.all(:finalbody))
+  if @frame.jump_count() != jump_count { @add_to_jumps(node) }
+  @resume(ended)
+  @stop_reason = reason
+  if @is_live { @run_block(node.all(:finalbody)) }
+}
+
+// Lets the jumps that are under way see what a `finally` block has done.
+fn Tracer.add_to_jumps(edit self, node: Node) {
+  var ways = @frame.innermost_loop
+  if ways.broke is not none { ways.broke = @meet(node, ways.broke, @here()) }
+  if ways.continued is not none { ways.continued = @meet(node, ways.continued, @here()) }
+  @frame.innermost_loop = ways
+}
+
+fn Tracer.run_handled(edit self, node: Node) {
+  handlers = node.all(:handler)
+  var clauses = List<Clause>()
+  if always_jumps(node.all(:finalbody)) {
+    clauses.push(Clause { node: node.child(:finalbody), handled: ["BaseException"] })
+  }
+
+  @open_guard(replace(edit clauses, []))
+  for handler in handlers { clauses.push(@clause_for(handler)) }
+  fork = @fork()
+  @open_guard(clauses)
+  @run_block(node.all(:body))
+  guard = @close_guard()
+  cause = guard.activity else constant(node)
+  @steering = @steering_at(node).or(cause)
+  @run_block(node.all(:orelse))
+  for handler in handlers {
+    ended = @here()
+    @resume(@interrupted(node, guard, cause))
+    @run_handler(handler, cause.or(guard.raised?.trace else cause))
+    @meet_here(node, ended)
+  }
+
+  _ = @close_guard()
+  @close(fork)
+}
+
+fn Tracer.run_handler(edit self, handler: Node, cause: Trace) {
+  if not handler.text.is_empty() {
+    @bind(handler.text, @add(Thing {
+      shape: if cause.is_fixed() { :scalar } else { :opaque },
+      node: handler,
+      trace: cause,
+    }))
+  }
+
+  outer = replace(edit @frame.handler, handler)
+  @run_block(handler.all(:body))
+  @frame.handler = outer
+}
+
+// A `finally` block that returns throws away the exception that was on its way.
+fn always_jumps(block: [Node]) -> Bool {
+  block.any(
+    statement => statement.kind is :return_statement | :break_statement | :continue_statement
+  )
+}
+
+fn Tracer.clause_for(edit self, handler: Node) -> Clause {
+  handled = match handler.find(:condition) {
+    some(classes) => @exception_classes(@evaluate(classes))
+    none => ["BaseException"]
+  }
+
+  var outcome = Catching.swallowed
+  for statement in handler.all(:body) {
+    syntax.walk(statement, node => {
+      if is_failure(node) { outcome = :unsure }
+      not node.is_function()
+    })
+  }
+
+  if handler.all(:body).any(statement => is_failure(statement)) { outcome = :uncaught }
+  Clause { node: handler, handled, outcome }
+}
+
+// Whether a statement fails the test, going only by how it's written.
+fn is_failure(statement: Node) -> Bool {
+  match statement.kind {
+    :raise_statement => statement.find(:subject)?.last_name() != some("SkipTest")
+    :expression_statement => statement.child(:subject).last_name() == "fail"
+    :assert_statement => statement.child(:condition).text == "False"
+    else => false
+  }
+}
+
+// Names the class of an exception, or the classes in a tuple.
+fn Tracer.exception_classes(self, id: Id) -> List<Text> {
+  if @items_of(id) is some(items) { return items.flat_map(item => @exception_classes(item)) }
+  [@exception_class(id)]
+}
+
+fn Tracer.exception_class(self, id: Id) -> Text {
+  thing = @things[id]
+  match thing.shape {
+    :imported("builtins.Exception") => "Exception"
+    :imported("pytest.fail.Exception") => exceptions.pytest_failure
+    :imported(dotted)
+      if names.is_class(names.last_part(dotted)) and not dotted.ends_with(".Exception") =>
+        names.last_part(dotted)
+    _ if thing.node.kind is :call and names.is_class(thing.node.last_name()) =>
+      thing.node.last_name()
+    else => exceptions.untraced
+  }
+}
+
+fn Tracer.run_raise(edit self, node: Node) {
+  subject = node.find(:subject)
+  is_passing_on =
+    @frame.handler is some(handler) and (subject is none or subject?.text == some(handler.text))
+  if subject is some(exception) and not is_passing_on {
+    class = if exception.kind is :call and names.is_class(exception.last_name()) {
+      _ = @evaluate_arguments(exception, :value)
+      @exception_class(@evaluate(exception.child(:callee)))
+    } else {
+      @exception_class(@evaluate(exception))
+    }
+
+    if class == "SkipTest" { return @stop("the test is skipped {@locate(node)}") }
+
+    // Raising and catching is how a test may get about, unless what it raises is a failure.
+    if class == exceptions.assertion_error or @fate_of(class).0 is not :swallowed {
+      @check_not_reached(node, class)
+    }
+
+    return @raise(node, Raised { class, trace: constant(node) })
+  }
+
+  if not is_passing_on { @check_not_reached(node, exceptions.untraced) }
+  @stop("of the raise {@locate(node)}")
+}
+
+fn Tracer.raise(edit self, node: Node, raised: Raised) {
+  for edit guard in @guards { guard.raised = raised }
+  @stop("of the exception that's raised {@locate(node)}")
+}
