@@ -1,4 +1,5 @@
 // What's known about Python's own library and the test frameworks, by full name.
+import ./names
 
 // What a call of a known function does.
 pub type Meaning =
@@ -7,6 +8,11 @@ pub type Meaning =
   | build    // Returns something that may hold its arguments.
   | pass_on  // Stands for its first argument.
   | print
+  | suppress
+  | expect_exception
+  | expect_warning
+  | fail_test
+  | skip_test
   | reflect  // Can reach the caller's variables.
 
 pub fn meaning(dotted: Str) -> Meaning? {
@@ -14,7 +20,15 @@ pub fn meaning(dotted: Str) -> Meaning? {
   match dotted {
     "decimal.Decimal" | "fractions.Fraction" | "datetime.date" | "datetime.datetime"
       | "datetime.timedelta" => :measure
+    "contextlib.suppress" => :suppress
     "pytest.approx" => :pass_on
+    "pytest.warns" | "pytest.deprecated_call" => :expect_warning
+    "pytest.fail" => :fail_test
+    "pytest.skip" | "pytest.xfail" => :skip_test
+
+    // Several libraries have their own.
+    _ if names.last_part(dotted) is "raises" | "assert_raises" | "assert_raises_regex" =>
+      :expect_exception
     else => none
   }
 }
@@ -29,15 +43,19 @@ fn builtin_meaning(name: Str) -> Meaning? {
       | "sorted" | "sum" | "tuple" | "zip" => :build
     "print" => :print
     "eval" | "exec" | "globals" | "locals" => :reflect
-    else => if is_exception_name(name) { :build } else { none }
+    else => if is_builtin_exception(name) { :build } else { none }
   }
 }
 
-pub fn is_exception_name(name: Str) -> Bool {
-  name.ends_with("Error")
-    or name.ends_with("Exception")
-    or name is "StopIteration" | "SystemExit" | "KeyboardInterrupt"
-}
+const builtin_exceptions = """
+  ArithmeticError AssertionError AttributeError BaseException ConnectionError EOFError Exception
+  FileNotFoundError IOError ImportError IndexError KeyError KeyboardInterrupt LookupError
+  NotImplementedError OSError OverflowError PermissionError RuntimeError StopIteration SystemExit
+  TimeoutError TypeError ValueError ZeroDivisionError
+  """
+
+// Only the common ones are listed. Any other counts as real code.
+pub fn is_builtin_exception(name: Str) -> Bool { builtin_exceptions.words().has(name) }
 
 // Whether a method of a list, a dict or a set leaves it as it is.
 pub fn only_reads(method: Str) -> Bool {

@@ -71,6 +71,20 @@ fn Tracer.call_known(edit self, callee: Id, meaning: known.Meaning, call: Call) 
     } else {
       @make(:literal(:nothing), node)
     }
+    :suppress => @make(:suppressor(arguments.flat_map(id => @exception_classes(id))), node)
+    :expect_exception | :expect_warning => {
+      is_pytest = @things[callee].shape is :imported(dotted) and dotted.starts_with("pytest.")
+      failure = if is_pytest { exceptions.pytest_failure } else { exceptions.assertion_error }
+      @call_expectation(call, meaning is :expect_exception, failure)
+    }
+    :fail_test => {
+      @check_not_reached(node, exceptions.pytest_failure)
+      @make(:literal(:nothing), node)
+    }
+    :skip_test => {
+      @skip(node)
+      @make(:literal(:nothing), node)
+    }
     :reflect => {
       @doubt(node, "{quoted(node)} can run code and reach variables in ways that can't be followed")
       @make_opaque(unknown(node))
@@ -100,7 +114,8 @@ fn Tracer.call_unseen(edit self, callee: Id, call: Call) -> Id {
       "{quoted(node)} couldn't be traced, and may make a check",
       exceptions.any_error,
     )
-  } else if names.is_assertion(name) or (call.use is :effect and names.sounds_like_check(name)) {
+  } else if names.is_assertion(name)
+      or (call.use is :effect | :context and names.sounds_like_check(name)) {
     @record(
       node,
       :unknown,
@@ -113,6 +128,10 @@ fn Tracer.call_unseen(edit self, callee: Id, call: Call) -> Id {
   @note_call(node, trace)
   operands = [callee] + call.arguments()
   for operand in operands { @touch(operand, trace) }
+  if operands.any(id => @things[id].shape is :expectation(_)) {
+    @doubt(node, "{quoted(node)} is given an expectation, which it may enter")
+  }
+
   @call_result(Thing { shape: :opaque, node, trace }, "call {call.named.keys()}", operands)
 }
 

@@ -4,8 +4,9 @@ part of tracer
 // What an expression is evaluated for.
 type Use =
   | value
-  | effect  // Its value is thrown away.
-  | path    // It's called, or an attribute of it is wanted.
+  | effect   // Its value is thrown away.
+  | context  // It's entered by a `with` statement.
+  | path     // It's called, or an attribute of it is wanted.
 
 fn Tracer.evaluate(edit self, node: Node, use: Use = :value) -> Id {
   match node.kind {

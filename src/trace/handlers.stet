@@ -213,7 +213,7 @@ fn Tracer.run_raise(edit self, node: Node) {
       @exception_class(@evaluate(exception))
     }
 
-    if class == "SkipTest" { return @stop("the test is skipped {@locate(node)}") }
+    if class == "SkipTest" { return @skip(node) }
 
     // Raising and catching is how a test may get about, unless what it raises is a failure.
     if class == exceptions.assertion_error or @fate_of(class).0 is not :swallowed {
@@ -230,4 +230,9 @@ fn Tracer.run_raise(edit self, node: Node) {
 fn Tracer.raise(edit self, node: Node, raised: Raised) {
   for edit guard in @guards { guard.raised = raised }
   @stop("of the exception that's raised {@locate(node)}")
+}
+
+fn Tracer.skip(edit self, node: Node) {
+  @raise(node, Raised { class: "SkipTest", trace: constant(node) })
+  @stop_reason = "the test is skipped {@locate(node)}"
 }

@@ -25,6 +25,7 @@ fn Tracer.run(edit self, node: Node) {
     :for_loop => @run_for(node)
     :while_loop => @run_while(node)
     :break_statement | :continue_statement => @run_loop_jump(node)
+    :with_block => @run_with(node, node.all(:item))
     :try_block => @run_try(node)
     :raise_statement => @run_raise(node)
     :return_statement => @run_return(node)

@@ -34,6 +34,8 @@ type Shape =
   | self_comparison                // The true result of comparing a value with itself.
   | repeat                         // The result of comparing two runs of the same real code.
   | member(owner: Id, name: Text)  // A method that the tracer knows, bound to its object.
+  | expectation(Expectation)
+  | suppressor(handled: List<Text>)
   | scope(outer: Id?)
 
 fn Shape.is_mutable(self) -> Bool { self is :sequence(_) | :container | :member(_, _) }

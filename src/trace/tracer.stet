@@ -2,7 +2,16 @@
 //
 // The tracer works like an interpreter whose values say where they came from. What it can't follow
 // becomes an unknown value or a doubt, so a gap here makes a test uncertain and not hollow.
-part things, statements, expressions, calls, checks, comparisons, branches, loops, handlers
+part things
+part statements
+part expressions
+part calls
+part checks
+part comparisons
+part branches
+part loops
+part handlers
+part contexts
 
 import /src/discovery { Test }
 import /src/exceptions

@@ -215,3 +215,51 @@ test "a raise is a check" {
   expect graded("if fee(1) != 2:\n  raise ValueError('wrong')") == :effective
   expect guarded("raise KeyError; assert fee(1)", "except KeyError: pass") == :hollow
 }
+
+test "expecting an exception counts as a check" {
+  expect graded("with pytest.raises(Overdrawn):\n  pay(-1)") == :effective
+  expect graded("with pytest.raises(Exception):\n  pay(-1)\nassert True") == :effective
+  expect graded("pytest.raises(Overdrawn, pay, -1)") == :effective
+  expect graded("a = Account()\nwith pytest.raises(AttributeError):\n  a.balance = 1") == :effective
+  expect graded("a = Account()\nwith pytest.raises(KeyError):\n  del a[1]") == :effective
+  expect graded("with pytest.raises(AttributeError):\n  bank.secret") == :effective
+  expect graded("with pytest.raises(ImportError):\n  import bank.old") == :effective
+  expect graded("with pytest.raises(KeyError), bank.transaction():\n  raise KeyError") == :effective
+  expect graded("with pytest.warns(UserWarning):\n  pay(0)") == :effective
+  expect graded("with pytest.raises(ValueError):\n  int('x')") == :uncertain
+}
+
+test "an expectation that the test meets itself, or never enters, is hollow" {
+  expect graded("with pytest.raises(KeyError) as e:\n  raise KeyError('a')\nassert e.value")
+    == :hollow
+  expect graded("with pytest.raises(Overdrawn):\n  raise Overdrawn(5)") == :hollow
+  expect graded("pytest.raises(Overdrawn)\npay(-1)") == :hollow
+  expect graded("with pytest.raises(Overdrawn, match='5'):\n  raise Overdrawn(5)") == :uncertain
+  expect graded("with pytest.raises(bank.Error):\n  raise Overdrawn(5)") == :uncertain
+  expect graded("with pytest.raises(Exception):\n  pay(1)\n  raise Exception") == :uncertain
+  expect graded("bank.enter(pytest.raises(Overdrawn))\nassert True") == :uncertain
+}
+
+test "pytest's own failures get past `except Exception`" {
+  expect guarded("pay(-1); pytest.fail()", "except Exception: pass") == :effective
+  expect guarded("pytest.raises(Overdrawn, pay, 1)", "except Exception: pass") == :effective
+  expect guarded("pytest.raises(Overdrawn, pay, 1)", "except: pass") == :hollow
+}
+
+test "suppress swallows only what it names" {
+  expect graded("with contextlib.suppress(AssertionError):\n  assert fee(1)") == :hollow
+  expect graded("with contextlib.suppress(KeyError):\n  assert fee(1)") == :effective
+  expect graded("with contextlib.suppress(KeyError):\n  pay(1)\n  return\nassert False")
+    == :effective
+}
+
+test "a real context may stop an exception" {
+  expect graded("with bank.quiet():\n  raise KeyError\nassert fee(1)") == :effective
+  expect graded("n = 0\nwith bank.quiet():\n  pay(1)\n  n = 1\nassert n == 1") == :uncertain
+  expect graded("with bank.session() as s:\n  assert s.id == s.id") == :hollow
+}
+
+test "nothing after a skip is reached" {
+  expect graded("pytest.skip('later')\nassert fee(1)") == :hollow
+  expect graded("if bank.OFFLINE:\n  pytest.skip()\nassert fee(1)") == :effective
+}

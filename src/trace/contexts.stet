@@ -1,0 +1,153 @@
+// Follows `with` blocks, including those that expect an exception.
+part of tracer
+
+// Something like `pytest.raises(ValueError)`.
+data Expectation {
+  classes: List<Text>,  // It's empty if a warning or a log record is expected.
+  has_pattern: Bool,
+  failure: Text,  // What it raises if it's disappointed.
+}
+
+// Follows a `with` block, from the first of these items on.
+fn Tracer.run_with(edit self, node: Node, items: [Node]) {
+  [item, ..] = items else return @run_block(node.all(:body))
+  context = @evaluate(item.child(:subject), :context)
+  thing = copy @things[context]
+  match thing.shape {
+    :expectation(expectation) => {
+      info = @derive(thing.node, [])
+      @open_expectation(thing.node, expectation)
+      @run_entered(node, items, info)
+      @touch(info, @close_expectation(thing.node, expectation))
+    }
+    :suppressor(handled) => {
+      @open_guard([Clause { node: thing.node, handled }])
+      @run_entered(node, items, context)
+      guard = @close_guard()
+      @carry_on(node, guard, guard.activity else constant(node))
+    }
+    else => @run_with_unseen(node, items, context)
+  }
+}
+
+fn Tracer.run_entered(edit self, node: Node, items: [Node], value: Id) {
+  if items[0].find(:target) is some(target) { @assign(target, value) }
+  @run_with(node, items[1..])
+}
+
+// Such a context is trusted to let a failed assertion out, but it may stop other exceptions.
+fn Tracer.run_with_unseen(edit self, node: Node, items: [Node], context: Id) {
+  source = items[0].child(:subject)
+  value = @next_item(source, context)
+  @open_guard([])
+  @run_entered(node, items, value)
+  guard = @close_guard()
+  _ = @next_item(source, context)  // Leaving it runs code too.
+  if guard.activity is not none or guard.raised is not none {
+    @carry_on(node, guard, unknown(source))
+  }
+}
+
+// Goes on after a block whose exceptions are stopped.
+fn Tracer.carry_on(edit self, node: Node, guard: Guard, cause: Trace) {
+  fork = @fork()
+  has_ended = not @is_live
+  @steering = @steering_at(node).or(cause)
+  @meet_here(node, @interrupted(node, guard, cause))
+  if not has_ended { @close(fork) }
+}
+
+// Follows a call such as `pytest.raises(E)`, or `assertRaises(E, f, x)`, which calls `f` itself.
+fn Tracer.call_expectation(edit self, call: Call, is_exception: Bool, failure: Str) -> Id {
+  node = call.node
+  takes_pattern = node.last_name().lower_ascii().contains("regex")
+  expected = call.positional.first() else call.named.get("expected_exception")
+  classes: List<Text> = if not is_exception {
+    []
+  } else if expected is some(id) {
+    @exception_classes(id)
+  } else {
+    [exceptions.untraced]
+  }
+
+  expectation = Expectation {
+    classes,
+    has_pattern: takes_pattern or call.named.has("match"),
+    failure,
+  }
+
+  at = if takes_pattern { 2 } else if node.last_name() == "deprecated_call" { 0 } else { 1 }
+  callee = call.positional.get(at) else call.spread.first()
+  if callee is none or node.last_name().ends_with("Logs") {
+    if call.use is :effect {
+      @record(node, :no_check, "{quoted(node)} does nothing outside a `with` statement")
+    }
+
+    return @make(:expectation(expectation), node)
+  }
+
+  function = callee else panic("tested above")
+  @open_expectation(node, expectation)
+  rest = call.positional.last_items(max(call.positional.size - at - 1, 0))
+  inner = node.all(:argument).get(at) else node
+  _ = @call(function, Call { ..call, node: inner, use: :value, positional: copy rest })
+  @make_opaque(@close_expectation(node, expectation))
+}
+
+fn Tracer.open_expectation(edit self, node: Node, expectation: Expectation) {
+  @open_guard([Clause { node, handled: expectation.classes }])
+}
+
+// Judges an expectation, and returns the origin of what was raised.
+fn Tracer.close_expectation(edit self, node: Node, expectation: Expectation) -> Trace {
+  guard = @close_guard()
+  cause = guard.activity else constant(node)
+  staged = if @is_live { none } else { guard.raised }
+  @carry_on(node, guard, cause)
+
+  if staged is some(raised) and expectation.is_met_by(raised.class) {
+    if cause.is_fixed() {
+      @record(
+        node,
+        :constant,
+        "expects an exception that the test raises itself, {@locate(raised.trace.source)}",
+        expectation.failure,
+      )
+      return if known.is_builtin_exception(raised.class) {
+        raised.trace
+      } else {
+        real(raised.trace.source)
+      }
+    }
+
+    @record(
+      node,
+      :unknown,
+      "expects an exception that's raised {@locate(raised.trace.source)} even if real code raises none",
+      expectation.failure,
+    )
+  } else if cause.origin is :real {
+    what = if expectation.classes.is_empty() {
+      "a warning or a log record, or none,"
+    } else {
+      "an exception"
+    }
+
+    @record(
+      node,
+      :expected_exception,
+      "expects {what} from real code, such as {@describe(cause)}",
+      expectation.failure,
+    )
+  } else {
+    @record(node, :unknown, "what it expects couldn't be traced to real code", expectation.failure)
+  }
+
+  unknown(node).or(cause)
+}
+
+// Whether raising this class is sure to satisfy it, with no real code involved.
+fn Expectation.is_met_by(self, class: Str) -> Bool {
+  @classes.any(handled => exceptions.catches(handled, class) is :swallowed)
+    and (not @has_pattern or known.is_builtin_exception(class))
+}
