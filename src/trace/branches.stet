@@ -196,7 +196,7 @@ fn Tracer.pass_over(edit self, block: [Node], reason: Str) {
   var checks = List<Node>()
   for statement in block {
     syntax.walk(statement, node => {
-      if is_check(node) { checks.push(node) }
+      if outline.is_check(node) or @calls_checker(node) { checks.push(node) }
       true
     })
   }
@@ -210,12 +210,15 @@ fn Tracer.pass_over(edit self, block: [Node], reason: Str) {
   }
 }
 
-// Whether a node is a check, going only by how it's written.
-fn is_check(node: Node) -> Bool {
-  match node.kind {
-    :assert_statement => true
-    :raise_statement => node.find(:subject)?.last_name() == some("AssertionError")
-    :call => names.is_assertion(node.last_name()) or node.last_name() is "fail" | "raises" | "warns"
-    else => false
-  }
+// Whether a statement calls what is, or sounds like, a helper that makes a check.
+fn Tracer.calls_checker(self, statement: Node) -> Bool {
+  if statement.kind is not :expression_statement { return false }
+  call = statement.child(:subject)
+  if call.kind is not :call { return false }
+  name = call.last_name()
+  helper = @scope_of(name, @frame.scope).map(scope => @get(scope, name)) else none
+  names.sounds_like_check(name)
+    or (helper is some(id)
+      and @things[id].shape is :function(function)
+      and function.outline.has_check)
 }

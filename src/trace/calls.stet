@@ -4,6 +4,7 @@ part of tracer
 data Call {
   node: Node,
   use: Use = :value,
+  is_awaited: Bool = false,
   positional: List<Id> = [],
   named: Map<Text, Id> = Map(),
 
@@ -13,9 +14,9 @@ data Call {
 
 fn Call.arguments(self) -> List<Id> { @positional + @named.values() + @spread }
 
-fn Tracer.evaluate_call(edit self, node: Node, use: Use) -> Id {
+fn Tracer.evaluate_call(edit self, node: Node, use: Use, is_awaited: Bool = false) -> Id {
   callee = @evaluate(node.child(:callee), :path)
-  @call(callee, @evaluate_arguments(node, use))
+  @call(callee, Call { ..@evaluate_arguments(node, use), is_awaited })
 }
 
 fn Tracer.evaluate_arguments(edit self, node: Node, use: Use) -> Call {
@@ -45,10 +46,11 @@ fn Tracer.evaluate_arguments(edit self, node: Node, use: Use) -> Call {
 }
 
 fn Tracer.call(edit self, callee: Id, call: Call) -> Id {
-  thing = @things[callee]
+  thing = copy @things[callee]
   match thing.shape {
     :imported(dotted) if known.meaning(dotted) is some(meaning) =>
       @call_known(callee, meaning, call)
+    :function(function) => @call_function(callee, function, call)
     :member(owner, name) => @call_member(owner, name, call)
     else => @call_unseen(callee, call)
   }
@@ -102,37 +104,34 @@ fn Tracer.call_member(edit self, owner: Id, name: Str, call: Call) -> Id {
 // Calls code that isn't followed. It may keep its arguments, and change them at any time.
 fn Tracer.call_unseen(edit self, callee: Id, call: Call) -> Id {
   node = call.node
-  is_real = @trace_of(callee).origin is :real or @things[callee].shape is :imported(_)
+  is_real =
+    @trace_of(callee).origin is :real or @things[callee].shape is :imported(_) | :function(_)
   given = @trace_of_all(call.arguments(), node)
+  trace = if is_real { real(node) } else { unknown(node).or(given) }
+  @touch(callee, trace)
+
   name = node.last_name()
   if names.is_assertion(name) and given.origin is :real {
     @record(node, :real_result, "{quoted(node)} is given a real result, from {@describe(given)}")
-  } else if not is_real {
-    @record(
-      node,
-      :unknown,
-      "{quoted(node)} couldn't be traced, and may make a check",
-      exceptions.any_error,
-    )
-  } else if names.is_assertion(name)
-      or (call.use is :effect | :context and names.sounds_like_check(name)) {
-    @record(
-      node,
-      :unknown,
-      "{quoted(node)} may make a check, going by its name",
-      exceptions.any_error,
-    )
+  } else if @why_it_may_check(callee, call, is_real) is some(reason) {
+    @record(node, :unknown, "{quoted(node)} may make a check, {reason}", exceptions.any_error)
   }
 
-  trace = if is_real { real(node) } else { unknown(node).or(given) }
   @note_call(node, trace)
-  operands = [callee] + call.arguments()
-  for operand in operands { @touch(operand, trace) }
-  if operands.any(id => @things[id].shape is :expectation(_)) {
-    @doubt(node, "{quoted(node)} is given an expectation, which it may enter")
+  may_check = @hand_over(node, call.arguments(), trace) or @things[callee].may_check
+  thing = Thing { shape: :opaque, node, trace, may_check }
+  @call_result(thing, "call {call.named.keys()}", [callee] + call.arguments())
+}
+
+fn Tracer.why_it_may_check(self, callee: Id, call: Call, is_real: Bool) -> Text? {
+  name = call.node.last_name()
+  if not is_real { return "since it couldn't be traced" }
+  if names.is_assertion(name)
+      or (call.use is :effect | :context and names.sounds_like_check(name)) {
+    return "going by its name"
   }
 
-  @call_result(Thing { shape: :opaque, node, trace }, "call {call.named.keys()}", operands)
+  if @things[callee].may_check { "since it may lead to one that can't be followed" } else { none }
 }
 
 fn Tracer.note_call(edit self, node: Node, trace: Trace) {

@@ -66,7 +66,9 @@ fn Tracer.record(
 }
 
 fn Tracer.add_finding(edit self, node: Node, check: Check, explanation: Str) {
-  grading.add(edit @findings, Finding { place: node.place, caller: none, check, explanation })
+  caller = @calls.get(1)?.site  // The first call is that of the test itself.
+  @finding_count += 1
+  grading.add(edit @findings, Finding { place: node.place, caller, check, explanation })
 }
 
 // Records that there may be a working check, which may run at any time and so can't be caught here.
@@ -87,6 +89,7 @@ fn quoted(node: Node) -> Text {
   match node.kind {
     :identifier | :attribute | :call | :subscript => "`{abridged(node)}`"
     :parameter | :function_def | :async_function_def | :class_def => "`{node.text}`"
+    :lambda => "the lambda"
     :alias => "`{syntax.alias_names(node).1}`"
     else => "the value"
   }

@@ -83,7 +83,12 @@ fn Tracer.call_expectation(edit self, call: Call, is_exception: Bool, failure: S
       @record(node, :no_check, "{quoted(node)} does nothing outside a `with` statement")
     }
 
-    return @make(:expectation(expectation), node)
+    return @add(Thing {
+      shape: :expectation(expectation),
+      node,
+      trace: constant(node),
+      may_check: true,
+    })
   }
 
   function = callee else panic("tested above")

@@ -35,6 +35,8 @@ fn Tracer.evaluate(edit self, node: Node, use: Use = :value) -> Id {
       value
     }
     :call => @evaluate_call(node, use)
+    :await_expression => @evaluate_await(node, use)
+    :lambda => @make_function(node)
     else => {
       @doubt(node, "this kind of expression can't be followed")
       @make_opaque(unknown(node))
@@ -86,7 +88,9 @@ fn Tracer.item_at(self, owner: Id, key: Id) -> Id? {
 fn Tracer.look_up(edit self, node: Node) -> Id {
   scope =
     @scope_of(node.text, @frame.scope) else return @add(imported(node, "builtins.{node.text}"))
-  @get(scope, node.text) else panic("the scope has the variable")
+  value = @get(scope, node.text) else panic("the scope has the variable")
+  by = copy @volatile.get((scope, node.text)) else return value
+  @derive_opaque(node, by.or(@trace_of(value)), [value], none)
 }
 
 fn Tracer.attribute(edit self, node: Node, owner: Id, name: Str, use: Use) -> Id {

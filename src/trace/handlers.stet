@@ -94,7 +94,7 @@ fn Tracer.run_try(edit self, node: Node) {
   if @frame.jump_count() != jump_count { @add_to_jumps(node) }
   @resume(ended)
   @stop_reason = reason
-  if @is_live { @run_block(node.all(:finalbody)) }
+  if @is_live and @take_detour() { @run_block(node.all(:finalbody)) }
 }
 
 // Lets the jumps that are under way see what a `finally` block has done.
@@ -103,6 +103,9 @@ fn Tracer.add_to_jumps(edit self, node: Node) {
   if ways.broke is not none { ways.broke = @meet(node, ways.broke, @here()) }
   if ways.continued is not none { ways.continued = @meet(node, ways.continued, @here()) }
   @frame.innermost_loop = ways
+  if @frame.returned is not none {
+    @frame.returned = @meet(node, @frame.returned.take(), @here())
+  }
 }
 
 fn Tracer.run_handled(edit self, node: Node) {
@@ -216,9 +219,8 @@ fn Tracer.run_raise(edit self, node: Node) {
     if class == "SkipTest" { return @skip(node) }
 
     // Raising and catching is how a test may get about, unless what it raises is a failure.
-    if class == exceptions.assertion_error or @fate_of(class).0 is not :swallowed {
-      @check_not_reached(node, class)
-    }
+    is_check = @frame.raises_to_check and @fate_of(class).0 is not :swallowed
+    if is_check or class == exceptions.assertion_error { @check_not_reached(node, class) }
 
     return @raise(node, Raised { class, trace: constant(node) })
   }

@@ -20,7 +20,7 @@ fn Tracer.repeat(edit self, node: Node, pass: fn(edit Tracer)) -> Loop {
       if slot.0 < first_new { seen.add((slot, @vagueness(node, id, first_new))) }
     }
 
-    if seen.size == known_before and not is_first { break }
+    if (seen.size == known_before and not is_first) or not @take_detour() { break }
     is_first = false
   }
 

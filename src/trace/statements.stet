@@ -28,6 +28,7 @@ fn Tracer.run(edit self, node: Node) {
     :with_block => @run_with(node, node.all(:item))
     :try_block => @run_try(node)
     :raise_statement => @run_raise(node)
+    :global_names | :nonlocal_names => @declare_outer(node)
     :return_statement => @run_return(node)
     :import_statement | :import_from => @run_import(node)
     :function_def | :async_function_def => @define_function(node)
@@ -43,9 +44,25 @@ fn Tracer.run_expression(edit self, node: Node) {
 }
 
 fn Tracer.run_return(edit self, node: Node) {
-  if node.find(:subject) is some(subject) { _ = @evaluate(subject) }
-  @frame.return_count += 1
-  @stop("of the return {@locate(node)}")
+  value = if node.find(:subject) is some(subject) {
+    @evaluate(subject, @frame.use)
+  } else {
+    @make(:literal(:nothing), node)
+  }
+
+  @give_back(node, value)
+}
+
+fn Tracer.declare_outer(edit self, node: Node) {
+  var module = @frame.scope
+  while @things[module].shape is :scope(some(outer)) { module = outer }
+  for name in node.text.words() {
+    @frame.outer_names[name] = if node.kind is :global_names {
+      module
+    } else {
+      @scope_of(name, @frame.scope) else @frame.scope
+    }
+  }
 }
 
 fn Tracer.run_aug_assignment(edit self, node: Node) {
@@ -85,7 +102,7 @@ fn Tracer.change(edit self, node: Node, owner: Id, values: [Id]) {
   if not trace.is_fixed() {
     @recent = Recent {}
     @act(trace)
-    for value in values { @touch(value, trace) }
+    _ = @hand_over(node, values, trace)
   }
 
   if not @things[owner].shape.is_mutable() { return }
@@ -115,16 +132,19 @@ fn Tracer.run_import(edit self, node: Node) {
 
 fn imported(node: Node, dotted: Str) -> Thing {
   trace = if known.meaning(dotted) is none { real(node) } else { constant(node) }
-  Thing { shape: :imported(dotted), node, trace }
+  Thing {
+    shape: :imported(dotted),
+    node,
+    trace,
+    may_check: names.is_assertion(names.last_part(dotted)),
+  }
 }
 
 fn Tracer.define_function(edit self, node: Node) {
-  id = @add(Thing {
-    shape: :function(Function { scope: @frame.scope }),
-    node,
-    trace: unknown(node),
-  })
+  id = @make_function(node)
+  if @calls.is_empty() {
+    @definitions.edit_value(definitions => definitions[node.place] = id)
+  }
 
-  @definitions.edit_value(definitions => definitions[node.place] = id)
   @bind(node.text, id)
 }

@@ -40,8 +40,6 @@ type Shape =
 
 fn Shape.is_mutable(self) -> Bool { self is :sequence(_) | :container | :member(_, _) }
 
-data Function { scope: Id }
-
 data Thing {
   shape: Shape,
   node: Node,  // The expression or the definition that made it.
@@ -50,6 +48,9 @@ data Thing {
 
   // What may have changed it since it was made.
   touched: Trace? = none,
+
+  // Calling it may make a check that the tracer can't see. It's worked out when it's touched.
+  may_check: Bool = false,
 
   // An earlier thing that the same operation gave. See Recent.
   reading: Id? = none,
@@ -86,11 +87,22 @@ fn Tracer.trace_of_all(self, ids: [Id], node: Node) -> Trace {
 
 // Notes that a thing, and all that it holds, may be changed from now on by `by`.
 fn Tracer.touch(edit self, id: Id, by: Trace) {
-  thing = @things[id]
-  if not thing.shape.is_mutable() { return }
+  thing = copy @things[id]
+  is_released = thing.shape is :function(_) and not by.is_fixed()
+  if not thing.shape.is_mutable() and not is_released { return }
   if thing.touched is some(before) and Int(before.origin) >= Int(by.origin) { return }
   @things[id].edit_value(changed => changed.touched = by)
   for held in thing.holds { @touch(held, by) }
+
+  may_check = if thing.shape is :function(function) {
+    @release_function(function, by)
+  } else {
+    false
+  }
+
+  if may_check or thing.holds.any(held => @things[held].may_check) {
+    @things[id].edit_value(changed => changed.may_check = true)
+  }
 }
 
 // Returns the result of one of Python's own operations, which may share parts with its operands.
@@ -121,7 +133,13 @@ fn Tracer.derive_opaque(
 ) -> Id {
   @act(trace)
   for operand in operands { @touch(operand, trace) }
-  thing = Thing { shape: :opaque, node, trace }
+  thing = Thing {
+    shape: :opaque,
+    node,
+    trace,
+    may_check: operands.any(id => @things[id].may_check),
+  }
+
   if operation is some(name) { @read_real(thing, name, operands) } else { @add(thing) }
 }
 

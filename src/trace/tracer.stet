@@ -2,7 +2,7 @@
 //
 // The tracer works like an interpreter whose values say where they came from. What it can't follow
 // becomes an unknown value or a doubt, so a gap here makes a test uncertain and not hollow.
-part things
+part things, helpers
 part statements
 part expressions
 part calls
@@ -18,7 +18,9 @@ import /src/exceptions
 import /src/grading { Basis, Catching, Check, Finding }
 import /src/known
 import /src/names
+import /src/outline { Outline }
 import /src/project { Project }
+import /src/python
 import /src/syntax { Node, Place }
 
 // A variable of a scope, or an attribute of an object.
@@ -29,6 +31,13 @@ type Slots = Map<Slot, Id>
 data Frame {
   scope: Id,
   innermost_loop: Loop = Loop {},
+
+  use: Use = :value,         // What its caller wants its result for.
+  is_in_test: Bool = false,  // It's part of the test, and can't be the code under test.
+  raises_to_check: Bool = false,
+  outer_names: Map<Text, Id> = Map(),  // The scope of each `global` and `nonlocal` variable.
+  returned: Way = none,
+  result: Id? = none,
   return_count: Int = 0,
   handler: Node? = none,  // The `except` clause that's being followed.
 }
@@ -58,7 +67,16 @@ pub type Tracer {
   // The blocks around this point that may be interrupted, with the innermost last.
   guards: List<Guard> = [],
 
+  calls: List<Active> = [],
+  followed: Set<Place> = Set(),
+  detours: Int = 0,
+
+  // The variables that code which isn't followed may read, and those that it may assign.
+  watched: Map<Slot, Trace> = Map(),
+  volatile: Map<Slot, Trace> = Map(),
+
   findings: List<Finding> = [],
+  finding_count: Int = 0,
   first_real_call: Node? = none,
 }
 
@@ -68,6 +86,7 @@ pub fn Tracer.new(project: Frozen<Project>, file: Size) -> Tracer {
   tracer.load(file)
   tracer.findings.clear()
   tracer.first_real_call = none
+  if tracer.detours <= max_detours { tracer.detours = 0 }
   tracer
 }
 
@@ -79,8 +98,16 @@ fn Tracer.load(edit self, file: Size) {
 
   // Any test may change what a module holds, and the order of tests isn't known.
   for id in @frame.scope..@things.size {
-    if @things[id].shape.is_mutable() { _ = @touch(id, unknown(@things[id].node)) }
+    if @things[id].shape.is_mutable() { @touch(id, unknown(@things[id].node)) }
   }
+
+  syntax.walk(root, node => {
+    if node.kind is :global_names {
+      for name in node.text.words() { @volatile[(@frame.scope, name)] = unknown(node) }
+    }
+
+    true
+  })
 
   loaded = replace(edit @slots, Slots())
   @settled.edit_value(settled => {
@@ -97,13 +124,19 @@ pub fn Tracer.examine(self, subject: Test) -> List<Finding> {
 
 fn Tracer.run_test(edit self, subject: Test) {
   node = subject.function
-  some(:function(function)) = @definitions.get(node.place).map(id => @things[id].shape)
+  id = @definitions.get(node.place)
     else return @doubt(node, "the test's definition couldn't be followed")
+  thing = copy @things[id]
+  :function(function) = thing.shape else panic("a def makes a function")
 
-  @frame = Frame { scope: @make(:scope(function.scope), node) }
-  for parameter in node.all(:parameter) { @bind(parameter.text, @make_opaque(unknown(parameter))) }
-  @run_block(node.all(:body))
+  first = @things.size
+  _ = @follow(id, function, Call { node, use: :effect }, true)
   @is_live = true
+  @note_unused_functions(first)
+  if @detours > max_detours {
+    @doubt(node, "the test has too many calls and loops to follow them all")
+  }
+
   if @findings.is_empty() { @note_no_checks(node) }
 }
 
@@ -129,7 +162,14 @@ fn Tracer.set(edit self, owner: Id, name: Str, value: Id) {
   @slots[slot] = value
 }
 
-fn Tracer.bind(edit self, name: Str, value: Id) { @set(@frame.scope, name, value) }
+fn Tracer.bind(edit self, name: Str, value: Id) {
+  scope = @frame.outer_names.get(name) else @frame.scope
+  if @watched.get((scope, name)) is some(by) {
+    _ = @hand_over(@things[value].node, [value], copy by)
+  }
+
+  @set(scope, name, value)
+}
 
 // Returns the nearest scope that has a variable.
 fn Tracer.scope_of(self, name: Str, innermost: Id) -> Id? {

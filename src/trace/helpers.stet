@@ -1,0 +1,214 @@
+// Follows calls into functions whose source was read.
+//
+// Such a function may be a helper, or it may be the code under test. Its checks count either way.
+// Unless it's plainly part of the test, its result is taken to be a real one.
+part of tracer
+
+// These keep the time that a test takes within bounds. Past either, a call isn't followed.
+const max_call_depth = 16
+const max_detours = 5000
+
+data Function {
+  scope: Id,
+  outline: Frozen<Outline>,
+  defaults: Map<Text, Id>,
+  is_in_test: Bool,  // It's defined inside code that's part of the test.
+}
+
+fn Tracer.make_function(edit self, node: Node) -> Id {
+  var defaults = Map<Text, Id>()
+  for parameter in node.all(:parameter) {
+    if parameter.find(:subject) is some(value) { defaults[parameter.text] = @evaluate(value) }
+  }
+
+  function = Function {
+    scope: @frame.scope,
+    outline: Frozen.of(Outline.new(node)),
+    defaults,
+    is_in_test: @frame.is_in_test,
+  }
+
+  @add(Thing { shape: :function(function), node, trace: unknown(node) })
+}
+
+// Counts a call or a loop's pass, and returns false if there have been too many.
+fn Tracer.take_detour(edit self) -> Bool {
+  @detours += 1
+  @detours <= max_detours
+}
+
+fn Tracer.call_function(edit self, callee: Id, function: Function, call: Call) -> Id {
+  definition = copy @things[callee].node
+  is_deferred = definition.kind is :async_function_def and not call.is_awaited
+  if is_deferred and call.use is :effect {
+    @pass_over([definition], "the call {@locate(call.node)} is never awaited")
+    return @make(:scalar, call.node)
+  }
+
+  is_too_deep =
+    @calls.size >= max_call_depth or @calls.any(active => active.definition == definition.place)
+  if function.outline.is_generator or is_too_deep or not @take_detour() {
+    return @call_unseen(callee, call)
+  }
+
+  // A coroutine runs at some later time, when anything may have happened.
+  if is_deferred {
+    for id in [callee] + call.arguments() { @touch(id, real(call.node)) }
+  }
+
+  only_checks = function.outline.only_checks(definition.text)
+  finding_count = @finding_count
+  result = if function.is_in_test or only_checks {
+    @follow(callee, function, call, true)
+  } else {
+    @follow_as_real(callee, function, call)
+  }
+
+  if only_checks and @finding_count == finding_count {
+    @record(call.node, :no_check, "{quoted(definition)} {@locate(definition)} makes no check")
+  }
+
+  if is_deferred { @make_opaque(unknown(call.node).or(@trace_of(result))) } else { result }
+}
+
+fn Tracer.follow_as_real(edit self, callee: Id, function: Function, call: Call) -> Id {
+  node = call.node
+  @note_call(node, real(node))
+  was_live = @is_live
+  result = @follow(callee, function, call, false)
+  @is_live = was_live  // Real code that raises now may not once it's changed.
+  for id in call.arguments() { @touch(id, real(node)) }
+
+  // A function that only returns a constant may as well be a table of expected values.
+  is_given = call.arguments().is_empty() and @things[result].shape is :literal(_)
+  @touch(result, real(node))
+  trace = if is_given or @things[result].shape is :self_comparison {
+    unknown(node)
+  } else {
+    real(node)
+  }
+
+  thing = Thing { shape: :opaque, node, trace, may_check: @things[result].may_check }
+  @call_result(thing, "call {call.named.keys()}", [callee] + call.arguments())
+}
+
+// A call that's being followed.
+data Active { definition: Place, site: Place }
+
+// Follows a function's body, and returns what it does.
+fn Tracer.follow(edit self, callee: Id, function: Function, call: Call, is_in_test: Bool) -> Id {
+  definition = copy @things[callee].node
+  scope = @make(:scope(function.scope), definition)
+  raises_to_check = is_in_test or function.outline.raises_to_check(definition.text)
+  outer = replace(edit @frame, Frame { scope, use: call.use, is_in_test, raises_to_check })
+  steering = @steering
+  @calls.push(Active { definition: definition.place, site: call.node.place })
+  @followed.add(definition.place)
+
+  @bind_parameters(definition, function, call)
+  if definition.kind is :lambda {
+    @give_back(definition, @evaluate(definition.child(:body), call.use))
+  } else {
+    @run_block(definition.all(:body))
+    if @is_live {
+      @give_back(definition, @make(:literal(:nothing), definition))
+    }
+  }
+
+  _ = @calls.pop()
+  @steering = steering
+  var inner = replace(edit @frame, outer)
+  @resume(inner.returned.take())
+  if not function.outline.has_closures { @forget(scope) }
+  inner.result else @make(:scalar, call.node)
+}
+
+fn Tracer.give_back(edit self, node: Node, value: Id) {
+  if not @is_live { return }
+  @frame.result = if @frame.result is none { value } else { @either(node, value, @frame.result) }
+  @frame.returned = @meet(node, @frame.returned.take(), @here())
+  @frame.return_count += 1
+  @stop("of the return {@locate(node)}")
+}
+
+// Drops the variables of a call that has ended.
+fn Tracer.forget(edit self, scope: Id) {
+  @slots.retain((slot, _) => slot.0 != scope)
+  for edit guard in @guards { guard.writes.retain(((slot, _)) => slot.0 != scope) }
+}
+
+fn Tracer.bind_parameters(edit self, definition: Node, function: Function, call: Call) {
+  var positional = call.positional.reversed(), named = copy call.named
+  for parameter in definition.all(:parameter) {
+    name = parameter.text.trim_chars("*")
+    value = if parameter.text.starts_with("**") {
+      var keys = List<Id>()
+      for key in named.keys() { keys.push(@make(:literal(:text(key)), parameter)) }
+      @gather(parameter, :dict, keys + named.values(), call)
+    } else if parameter.text.starts_with("*") {
+      @gather(parameter, :tuple, replace(edit positional, []).reversed(), call)
+    } else {
+      given = positional.pop() else named.swap_remove(name)
+      given else @missing_argument(parameter, function.defaults.get(name), call)
+    }
+
+    @bind(name, value)
+  }
+}
+
+// Returns the value of `*args` or `**kwargs`.
+fn Tracer.gather(edit self, parameter: Node, kind: python.Kind, items: [Id], call: Call) -> Id {
+  if not call.spread.is_empty() { return @derive(parameter, items + call.spread) }
+  @make_sequence(Frozen.of(syntax.Syntax { ..parameter.value, kind }), items)
+}
+
+fn Tracer.missing_argument(edit self, parameter: Node, default_value: Id?, call: Call) -> Id {
+  if call.spread.is_empty() { return default_value else @make_opaque(unknown(parameter)) }
+  @derive(parameter, call.spread + if default_value is some(id) { [id] } else { [] })
+}
+
+fn Tracer.evaluate_await(edit self, node: Node, use: Use) -> Id {
+  subject = node.child(:subject)
+  if subject.kind is :call { return @evaluate_call(subject, use, is_awaited: true) }
+  @next_item(node, @evaluate(subject))
+}
+
+// Notes that code which isn't followed may call a function at any time. Returns whether that might
+// make a check.
+fn Tracer.release_function(edit self, function: Function, by: Trace) -> Bool {
+  var may_check = function.outline.has_check or (function.is_in_test and function.outline.has_raise)
+  for name in function.outline.mentions {
+    scope = @scope_of(name, function.scope)
+    slot: Slot = (scope else function.scope, name)
+    if function.is_in_test { @watched[slot] = by }
+    if function.outline.outer_names.has(name) { @volatile[slot] = by }
+    id = @get(slot.0, name) else continue
+    @touch(id, by)
+    if @things[id].may_check { may_check = true }
+  }
+
+  for id in function.defaults.values() { @touch(id, by) }
+  may_check
+}
+
+// Gives values to code that isn't followed, and returns whether any of them might make a check.
+fn Tracer.hand_over(edit self, node: Node, values: [Id], by: Trace) -> Bool {
+  for id in values { @touch(id, by) }
+  checker = values.first_where(id => @things[id].may_check) else return false
+  @doubt(
+    node,
+    "{@describe(unknown(@things[checker].node))} may make a check, in code that can't be followed",
+  )
+  true
+}
+
+// Reports the checks in functions that the test defines and never uses.
+fn Tracer.note_unused_functions(edit self, first: Id) {
+  for id in first..@things.size {
+    thing = copy @things[id]
+    :function(function) = thing.shape else continue
+    if function.is_in_test and thing.touched is none and not @followed.has(thing.node.place) {
+      @pass_over([thing.node], "{quoted(thing.node)} is never called")
+    }
+  }
+}
