@@ -14,6 +14,10 @@ data Call {
 
 fn Call.arguments(self) -> List<Id> { @positional + @named.values() + @spread }
 
+fn Call.bound_to(self, instance: Id) -> Call {
+  Call { ..self, positional: [instance] + @positional }
+}
+
 fn Tracer.evaluate_call(edit self, node: Node, use: Use, is_awaited: Bool = false) -> Id {
   callee = @evaluate(node.child(:callee), :path)
   @call(callee, Call { ..@evaluate_arguments(node, use), is_awaited })
@@ -51,6 +55,9 @@ fn Tracer.call(edit self, callee: Id, call: Call) -> Id {
     :imported(dotted) if known.meaning(dotted) is some(meaning) =>
       @call_known(callee, meaning, call)
     :function(function) => @call_function(callee, function, call)
+    :imported("builtins.super") => @make(:super, call.node)
+    :method(instance, function) => @call(function, call.bound_to(instance))
+    :member(owner, name) if @things[owner].shape is :instance => @call_test_case_method(name, call)
     :member(owner, name) => @call_member(owner, name, call)
     else => @call_unseen(callee, call)
   }
@@ -137,5 +144,7 @@ fn Tracer.why_it_may_check(self, callee: Id, call: Call, is_real: Bool) -> Text?
 fn Tracer.note_call(edit self, node: Node, trace: Trace) {
   @act(trace)
   can_fail_test = @is_live and @fate_of(exceptions.any_error).0 is not :swallowed
-  if can_fail_test and @first_real_call is none { @first_real_call = node }
+  if can_fail_test and not @is_in_shared_code and @first_real_call is none {
+    @first_real_call = node
+  }
 }

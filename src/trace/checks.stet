@@ -67,8 +67,17 @@ fn Tracer.record(
 
 fn Tracer.add_finding(edit self, node: Node, check: Check, explanation: Str) {
   caller = @calls.get(1)?.site  // The first call is that of the test itself.
+  var finding = Finding { place: node.place, caller, check, explanation }
   @finding_count += 1
-  grading.add(edit @findings, Finding { place: node.place, caller, check, explanation })
+
+  // A check in shared setup can fail the test, but may have nothing to do with what it's for.
+  if @is_in_shared_code {
+    if finding.grade() is :hollow { return }
+    finding.check.basis = :unknown
+    finding.explanation = "in shared setup or teardown: {explanation}"
+  }
+
+  grading.add(edit @findings, finding)
 }
 
 // Records that there may be a working check, which may run at any time and so can't be caught here.

@@ -26,6 +26,13 @@ fn Tracer.run_with(edit self, node: Node, items: [Node]) {
       guard = @close_guard()
       @carry_on(node, guard, guard.activity else constant(node))
     }
+    :subtest => {
+      @open_guard([])
+      @guards[@guards.size - 1].reports_failures = true
+      @run_entered(node, items, context)
+      guard = @close_guard()
+      if guard.raised is not none { @carry_on(node, guard, constant(node)) }
+    }
     else => @run_with_unseen(node, items, context)
   }
 }
@@ -60,7 +67,8 @@ fn Tracer.carry_on(edit self, node: Node, guard: Guard, cause: Trace) {
 // Follows a call such as `pytest.raises(E)`, or `assertRaises(E, f, x)`, which calls `f` itself.
 fn Tracer.call_expectation(edit self, call: Call, is_exception: Bool, failure: Str) -> Id {
   node = call.node
-  takes_pattern = node.last_name().lower_ascii().contains("regex")
+  takes_pattern =
+    node.last_name().lower_ascii().contains("regex") or node.last_name().ends_with("Message")
   expected = call.positional.first() else call.named.get("expected_exception")
   classes: List<Text> = if not is_exception {
     []

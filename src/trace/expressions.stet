@@ -101,6 +101,9 @@ fn Tracer.attribute(edit self, node: Node, owner: Id, name: Str, use: Use) -> Id
       if use is not :path and not names.is_class(name) { @act(real(node)) }
       @read_real(imported(node, "{dotted}.{name}"), ".{name}", [owner])
     }
+    :instance => @instance_attribute(node, owner, name)
+    :super => @super_attribute(node, name)
+    :class(_) => @class_attribute(node, owner, name)
     :literal(_) | :scalar | :sequence(_) => @make_member(node, owner, name)
     :container if @trace_of(owner).is_fixed() => @make_member(node, owner, name)
     else => @derive(node, [owner], ".{name}")

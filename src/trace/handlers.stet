@@ -14,6 +14,7 @@ data Clause {
 data Guard {
   clauses: List<Clause>,
   entry: Way,
+  reports_failures: Bool = false,  // It's a subtest, so no handler outside it gets a say.
 
   // The values that slots have been given inside it, any of which they may have on the way out.
   writes: Set<(Slot, Id)> = Set(),
@@ -55,6 +56,7 @@ fn Tracer.act(edit self, by: Trace) {
 fn Tracer.fate_of(self, class: Str) -> (Catching, Node?) {
   var fate: (Catching, Node?) = (:uncaught, none)
   for guard in reverse @guards {
+    if guard.reports_failures { break }
     for clause in guard.clauses {
       matches = clause.handled.map(handled => exceptions.catches(handled, class))
       is_sure = matches.has(:swallowed)
@@ -193,6 +195,7 @@ fn Tracer.exception_classes(self, id: Id) -> List<Text> {
 fn Tracer.exception_class(self, id: Id) -> Text {
   thing = @things[id]
   match thing.shape {
+    :class(_) => thing.node.text
     :imported("builtins.Exception") => "Exception"
     :imported("pytest.fail.Exception") => exceptions.pytest_failure
     :imported(dotted)

@@ -12,6 +12,7 @@ data Function {
   scope: Id,
   outline: Frozen<Outline>,
   defaults: Map<Text, Id>,
+  class: Id?,        // For a method, the scope of its class.
   is_in_test: Bool,  // It's defined inside code that's part of the test.
 }
 
@@ -22,7 +23,8 @@ fn Tracer.make_function(edit self, node: Node) -> Id {
   }
 
   function = Function {
-    scope: @frame.scope,
+    scope: @closure_scope(),
+    class: if @frame.is_class { some(@frame.scope) } else { @frame.class },
     outline: Frozen.of(Outline.new(node)),
     defaults,
     is_in_test: @frame.is_in_test,
@@ -58,7 +60,8 @@ fn Tracer.call_function(edit self, callee: Id, function: Function, call: Call) -
 
   only_checks = function.outline.only_checks(definition.text)
   finding_count = @finding_count
-  result = if function.is_in_test or only_checks {
+  is_given_self = call.arguments().any(id => @things[id].shape is :instance)
+  result = if function.is_in_test or only_checks or is_given_self {
     @follow(callee, function, call, true)
   } else {
     @follow_as_real(callee, function, call)
@@ -100,7 +103,14 @@ fn Tracer.follow(edit self, callee: Id, function: Function, call: Call, is_in_te
   definition = copy @things[callee].node
   scope = @make(:scope(function.scope), definition)
   raises_to_check = is_in_test or function.outline.raises_to_check(definition.text)
-  outer = replace(edit @frame, Frame { scope, use: call.use, is_in_test, raises_to_check })
+  outer = replace(edit @frame, Frame {
+    scope,
+    class: function.class,
+    use: call.use,
+    is_in_test,
+    raises_to_check,
+  })
+
   steering = @steering
   @calls.push(Active { definition: definition.place, site: call.node.place })
   @followed.add(definition.place)
@@ -177,15 +187,23 @@ fn Tracer.evaluate_await(edit self, node: Node, use: Use) -> Id {
 // make a check.
 fn Tracer.release_function(edit self, function: Function, by: Trace) -> Bool {
   var may_check = function.outline.has_check or (function.is_in_test and function.outline.has_raise)
+  var uses_self = function.class is some(class) and @instance?.lineage.has(class) == some(true)
   for name in function.outline.mentions {
     scope = @scope_of(name, function.scope)
     slot: Slot = (scope else function.scope, name)
     if function.is_in_test { @watched[slot] = by }
     if function.outline.outer_names.has(name) { @volatile[slot] = by }
     id = @get(slot.0, name) else continue
+    if @things[id].shape is :instance {
+      uses_self = true
+      continue
+    }
+
     @touch(id, by)
     if @things[id].may_check { may_check = true }
   }
+
+  if uses_self and @release_members(function.outline.mentions, by) { may_check = true }
 
   for id in function.defaults.values() { @touch(id, by) }
   may_check

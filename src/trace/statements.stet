@@ -31,14 +31,17 @@ fn Tracer.run(edit self, node: Node) {
     :global_names | :nonlocal_names => @declare_outer(node)
     :return_statement => @run_return(node)
     :import_statement | :import_from => @run_import(node)
-    :function_def | :async_function_def => @define_function(node)
+    :function_def | :async_function_def => @define(node, @make_function(node))
+    :class_def => @define_class(node)
     else => @doubt(node, "this kind of statement can't be followed")
   }
 }
 
 fn Tracer.run_expression(edit self, node: Node) {
   _ = @evaluate(node, :effect)
-  if node.kind is :comparison {
+  if node.kind is :attribute and names.is_assertion(node.text) {
+    @record(node, :no_check, "{quoted(node)} is named but never called")
+  } else if node.kind is :comparison {
     @record(node, :no_check, "the comparison's result is thrown away")
   }
 }
@@ -76,7 +79,8 @@ fn Tracer.run_aug_assignment(edit self, node: Node) {
 fn Tracer.assign(edit self, target: Node, value: Id) {
   match target.kind {
     :identifier => @bind(target.text, value)
-    :attribute => @change(target, @evaluate(target.child(:subject)), [value])
+    :attribute =>
+      @set_attribute(target, @evaluate(target.child(:subject), :path), target.text, value)
     :subscript => {
       parts = @evaluate_all(target.children)
       @change(target, parts[0], [parts[1], value])
@@ -84,6 +88,13 @@ fn Tracer.assign(edit self, target: Node, value: Id) {
     :starred => @assign(target.child(:subject), value)
     else => @unpack(target, value)
   }
+}
+
+fn Tracer.set_attribute(edit self, node: Node, owner: Id, name: Str, value: Id) {
+  if @things[owner].shape is not :instance { return @change(node, owner, [value]) }
+  @things[owner].edit_value(thing => thing.holds.push(value))
+  if copy @things[owner].touched is some(by) { @touch(value, by) }
+  @set(owner, name, value)
 }
 
 fn Tracer.unpack(edit self, pattern: Node, value: Id) {
@@ -140,10 +151,10 @@ fn imported(node: Node, dotted: Str) -> Thing {
   }
 }
 
-fn Tracer.define_function(edit self, node: Node) {
-  id = @make_function(node)
+fn Tracer.define(edit self, node: Node, id: Id) {
   if @calls.is_empty() {
     @definitions.edit_value(definitions => definitions[node.place] = id)
+    if node.kind is :class_def { @classes.push(id) }
   }
 
   @bind(node.text, id)

@@ -36,9 +36,16 @@ type Shape =
   | member(owner: Id, name: Text)  // A method that the tracer knows, bound to its object.
   | expectation(Expectation)
   | suppressor(handled: List<Text>)
+  | class(Class)
+  | instance  // The test's `self`.
+  | method(instance: Id, function: Id)
+  | super
+  | subtest
   | scope(outer: Id?)
 
-fn Shape.is_mutable(self) -> Bool { self is :sequence(_) | :container | :member(_, _) }
+fn Shape.is_mutable(self) -> Bool {
+  self is :sequence(_) | :container | :member(_, _) | :instance | :method(_, _)
+}
 
 data Thing {
   shape: Shape,
@@ -88,7 +95,7 @@ fn Tracer.trace_of_all(self, ids: [Id], node: Node) -> Trace {
 // Notes that a thing, and all that it holds, may be changed from now on by `by`.
 fn Tracer.touch(edit self, id: Id, by: Trace) {
   thing = copy @things[id]
-  is_released = thing.shape is :function(_) and not by.is_fixed()
+  is_released = thing.shape is :function(_) | :class(_) and not by.is_fixed()
   if not thing.shape.is_mutable() and not is_released { return }
   if thing.touched is some(before) and Int(before.origin) >= Int(by.origin) { return }
   @things[id].edit_value(changed => changed.touched = by)

@@ -2,7 +2,7 @@
 //
 // The tracer works like an interpreter whose values say where they came from. What it can't follow
 // becomes an unknown value or a doubt, so a gap here makes a test uncertain and not hollow.
-part things, helpers
+part things, helpers, classes, assertions, runner
 part statements
 part expressions
 part calls
@@ -32,6 +32,8 @@ data Frame {
   scope: Id,
   innermost_loop: Loop = Loop {},
 
+  is_class: Bool = false,
+  class: Id? = none,         // For a method, the scope of its class.
   use: Use = :value,         // What its caller wants its result for.
   is_in_test: Bool = false,  // It's part of the test, and can't be the code under test.
   raises_to_check: Bool = false,
@@ -52,7 +54,9 @@ pub type Tracer {
   // The slots as loading the modules left them. They're kept apart so that tests can share them.
   settled: Frozen<Slots> = Frozen.of(Slots()),
 
-  // The function that each `def` made.
+  classes: List<Id> = [],
+
+  // What each `def` and `class` made, outside functions.
   definitions: Frozen<Map<Place, Id>> = Frozen.of(Map<Place, Id>()),
 
   recent: Recent = Recent {},
@@ -75,6 +79,9 @@ pub type Tracer {
   watched: Map<Slot, Trace> = Map(),
   volatile: Map<Slot, Trace> = Map(),
 
+  instance: Instance? = none,
+  is_in_shared_code: Bool = false,  // It's setup or teardown, which isn't this test's alone.
+
   findings: List<Finding> = [],
   finding_count: Int = 0,
   first_real_call: Node? = none,
@@ -96,10 +103,7 @@ fn Tracer.load(edit self, file: Size) {
   @run_block(root.children)
   @steering = none
 
-  // Any test may change what a module holds, and the order of tests isn't known.
-  for id in @frame.scope..@things.size {
-    if @things[id].shape.is_mutable() { @touch(id, unknown(@things[id].node)) }
-  }
+  @share(@frame.scope)
 
   syntax.walk(root, node => {
     if node.kind is :global_names {
@@ -115,39 +119,26 @@ fn Tracer.load(edit self, file: Size) {
   })
 }
 
-// Returns what was found about a test's checks, in the order that they were met.
-pub fn Tracer.examine(self, subject: Test) -> List<Finding> {
-  var run = copy self
-  run.run_test(subject)
-  take run.findings
-}
-
-fn Tracer.run_test(edit self, subject: Test) {
-  node = subject.function
-  id = @definitions.get(node.place)
-    else return @doubt(node, "the test's definition couldn't be followed")
-  thing = copy @things[id]
-  :function(function) = thing.shape else panic("a def makes a function")
-
-  first = @things.size
-  _ = @follow(id, function, Call { node, use: :effect }, true)
-  @is_live = true
-  @note_unused_functions(first)
-  if @detours > max_detours {
-    @doubt(node, "the test has too many calls and loops to follow them all")
+// Notes that other tests may have changed the things from `first` on, since their order isn't
+// known.
+fn Tracer.share(edit self, first: Id) {
+  for id in first..@things.size {
+    thing = copy @things[id]
+    if thing.shape.is_mutable() { @touch(id, unknown(thing.node)) }
   }
 
-  if @findings.is_empty() { @note_no_checks(node) }
-}
+  // What these lead to has to be worked out again, now that more is defined.
+  for id in first..@things.size {
+    if @things[id].shape is :function(_) | :class(_) and @things[id].touched is not none {
+      @things[id].edit_value(thing => thing.touched = none)
+    }
+  }
 
-fn Tracer.note_no_checks(edit self, function: Node) {
-  if @first_real_call is some(call) {
-    @doubt(
-      call,
-      "the test has no check of its own, but fails if real code such as {quoted(call)} raises",
-    )
-  } else {
-    @record(function, :no_check, "the test has no check, and no error from real code can fail it")
+  own = @instance?.id else return
+  for slot, id in copy @slots {
+    if slot.0 == own and id >= first and @is_scalar(id) {
+      @slots[slot] = @make_opaque(unknown(@things[id].node))
+    }
   }
 }
 

@@ -327,3 +327,74 @@ test "recursion and runaway helpers are given up on, and never called hollow" {
 
   expect with_helper(chain, "h0()") == :uncertain
 }
+
+fn indented(lines: Str) -> Text { "  {lines.replace("\n", "\n  ")}\n" }
+
+// Grades a method of a TestCase that has these other members.
+fn method(body: Str, members: Str = "pass") -> Grade {
+  members_and_test = "def test_it(self):\n{indented(body)}{members}"
+  grades("class Fees(unittest.TestCase):\n{indented(members_and_test)}")[0]
+}
+
+test "unittest's assertions are judged as assert is" {
+  expect method("self.assertEqual(fee(1), 2)") == :effective
+  expect method("self.assertEqual(first=2, second=fee(1))") == :effective
+  expect method("self.assertIsNone(fee(1))") == :effective
+  expect method("self.assertContains(fee(1), 'x')") == :effective
+  expect method("if fee(1):\n  self.fail()") == :effective
+  expect method("with self.assertRaises(Overdrawn):\n  pay(-1)") == :effective
+  expect method("self.assertRaisesRegex(Overdrawn, 'x', lambda: pay(-1))") == :effective
+  expect method("with self.assertLogs('bank', 'INFO'):\n  pay(1)") == :effective
+  expect method("x = fee(1)\nself.assertGreaterEqual(x, x)") == :hollow
+  expect method("self.assertTrue('message', fee(1))") == :hollow
+  expect method("self.assertFalse(False, fee(1))") == :hollow
+  expect method("pay(1)\nself.assertEqual") == :hollow
+  expect method("self.skipTest('later')\nself.assertTrue(fee(1))") == :hollow
+}
+
+test "a subtest reports its own failure" {
+  expect method("try:\n  with self.subTest(): assert fee(1)\nexcept Exception: pass") == :effective
+  expect method("try:\n  self.assertRaises(KeyError, pay)\nexcept self.failureException: pass")
+    == :hollow
+}
+
+test "setup and helper methods are followed" {
+  setup = "def setUp(self):\n  super().setUp()\n  self.account = Account()\n  self.limit = 5"
+  expect method("self.assertEqual(self.account.balance, self.limit)", setup) == :effective
+  expect method("self.assertEqual(self.limit, 5)", setup) == :hollow
+  expect method("pay(lambda: self.note())\nassert self.limit == 5", setup) == :effective
+  expect method("self.same(fee(1))", "def same(self, x): self.assertEqual(x, x)") == :hollow
+  expect method("self.same(fee(1))", "def same(self, x): self.assertEqual(x, 2)") == :effective
+  expect method("assert self.n", "@classmethod\ndef setUpClass(cls): cls.n = 1") == :uncertain
+}
+
+test "a check that the test doesn't make itself leaves it uncertain" {
+  expect method("assert True", "def tearDown(self): assert fee(1)") == :uncertain
+  expect method("self.inherited_from_somewhere()\nassert True") == :uncertain
+  expect method("pay(self)\nassert True") == :uncertain
+  expect method(
+    "pay(self.later)\nassert True",
+    "def later(self): self.b()\ndef b(self): self.fail()",
+  ) == :uncertain
+  expect method("self.addCleanup(self.assertTrue, fee(1))\nassert True") == :uncertain
+}
+
+test "an inherited test is as good as it is in its best subclass" {
+  base = "class Base:\n  def get(self): return 1\n  def test_it(self): assert self.get()\n"
+  plain = "class TestA(Base): pass\n"
+  expect grades(base + plain) == [:hollow]
+  expect grades(base + plain + "class TestB(Base):\n  def get(self): return fee(1)") == [:effective]
+  expect grades("class Fees:\n  def test_it(self): assert fee(1)") == [:uncertain]
+  expect grades("if False:\n  def test_it(): assert fee(1)") == [:hollow]
+}
+
+test "any other class may be the code under test" {
+  till = "class Till:\n  LIMIT = 5\n  def total(self):\n    if self: raise KeyError\n    return 0"
+  expect with_helper(till, "assert Till().total() == 0") == :effective
+  expect with_helper(till, "assert Till.LIMIT == 5") == :effective
+  expect with_helper(till, "Till().total()\nassert True") == :hollow
+  expect with_helper("class Spy:\n  def send(self, x): assert x", "pay(Spy())\nassert True")
+    == :uncertain
+  expect graded("log = []\nclass Spy:\n  def send(self): log.append(1)\npay(Spy())\nassert log")
+    == :effective
+}

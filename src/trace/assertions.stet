@@ -1,0 +1,70 @@
+// Follows the methods of unittest.TestCase.
+part of tracer
+
+// What an assertion does with its first arguments.
+type Form = is_true | is_false | with_none(operator: Text) | binary(operator: Text)
+
+table form_of(method: Str) -> Form? {
+  "assertTrue" or "assert_" or "failUnless"   => :is_true
+  "assertFalse" or "failIf"                   => :is_false
+  "assertIsNone"                              => :with_none("Is")
+  "assertIsNotNone"                           => :with_none("IsNot")
+  "assertEqual" or "assertEquals" or "assertMultiLineEqual" => :binary("Eq")
+  "assertListEqual" or "assertTupleEqual" or "assertDictEqual" => :binary("Eq")
+  "assertSetEqual" or "assertSequenceEqual"   => :binary("Eq")
+  "assertAlmostEqual" or "assertCountEqual"   => :binary("Eq")
+  "assertNotEqual" or "assertNotEquals"       => :binary("NotEq")
+  "assertIs"                                  => :binary("Is")
+  "assertIsNot"                               => :binary("IsNot")
+  "assertLess"                                => :binary("Lt")
+  "assertLessEqual"                           => :binary("LtE")
+  "assertGreater"                             => :binary("Gt")
+  "assertGreaterEqual"                        => :binary("GtE")
+  "assertIn" or "assertNotIn" or "assertNotAlmostEqual" => :binary("other")
+  "assertIsInstance" or "assertNotIsInstance" => :binary("other")
+  "assertRegex" or "assertNotRegex"           => :binary("other")
+  else                                        => none
+}
+
+fn is_test_case_method(name: Str) -> Bool {
+  name.starts_with("assert")
+    or form_of(name) is not none
+    or setup_methods.has(name)
+    or teardown_methods.has(name)
+    or name is "fail" | "skipTest" | "subTest" | "addCleanup" | "addClassCleanup"
+      | "addAsyncCleanup"
+}
+
+fn Tracer.call_test_case_method(edit self, name: Str, call: Call) -> Id {
+  node = call.node
+  failure = exceptions.assertion_error
+  match name {
+    "assertRaises" | "assertRaisesRegex" | "assertRaisesRegexp" | "assertRaisesMessage" =>
+      return @call_expectation(call, true, failure)
+    "assertWarns" | "assertWarnsRegex" | "assertLogs" | "assertNoLogs" =>
+      return @call_expectation(call, false, failure)
+    "subTest" => return @make(:subtest, node)
+    "fail" => @check_not_reached(node, failure)
+    "skipTest" => @skip(node)
+    _ if name.ends_with("Cleanup") => _ = @hand_over(node, call.arguments(), unknown(node))
+    _ if form_of(name) is some(form) => @check_that(node, @condition_of(form, call))
+
+    // It's some framework's own assertion.
+    _ if name.starts_with("assert") => return @call_unseen(@make_opaque(unknown(node)), call)
+    else => {}
+  }
+
+  @make(:literal(:nothing), node)
+}
+
+fn Tracer.condition_of(edit self, form: Form, call: Call) -> Id {
+  node = call.node
+  match (form, call.positional[..]) {
+    (:is_true, [value, ..]) => value
+    (:is_false, [value, ..]) => @negate(node, value)
+    (:with_none(operator), [value, ..]) =>
+      @compare(node, operator, value, @make(:literal(:nothing), node))
+    (:binary(operator), [left, right, ..]) => @compare(node, operator, left, right)
+    else => @derive_scalar(node, call.arguments())
+  }
+}

@@ -1,0 +1,145 @@
+// Follows classes. Only a test's own class is looked into. Any other may be the code under test.
+part of tracer
+
+data Class {
+  scope: Id,                // It holds the members.
+  ancestors: List<Id>,      // Those whose source was read, in the order that Python searches them.
+  other_bases: List<Text>,  // The full names of the rest, including those of its ancestors.
+}
+
+fn Tracer.define_class(edit self, node: Node) {
+  bases = @evaluate_all(node.all(:base))
+  var class = Class { scope: @make(:scope(@closure_scope()), node), ancestors: [], other_bases: [] }
+  for base in bases { class.inherit(base, @things[base].shape) }
+
+  body = Frame { scope: class.scope, is_class: true, is_in_test: @frame.is_in_test }
+  outer = replace(edit @frame, body)
+  @run_block(node.all(:body))
+  @frame = outer
+
+  members = @slots.filter_map((slot, id) => if slot.0 == class.scope { some(id) } else { none })
+  id = @add(Thing { shape: :class(class), node, trace: real(node), holds: members + bases })
+  @define(node, id)
+}
+
+fn Class.inherit(edit self, base: Id, shape: Shape) {
+  match shape {
+    :class(parent) => {
+      line = [base] + parent.ancestors
+      @ancestors.retain(id => not line.has(id))  // A shared ancestor comes after all its heirs.
+      @ancestors.extend(line)
+      @other_bases.extend(parent.other_bases)
+    }
+    :imported("builtins.object" | "abc.ABC") => {}
+    :imported(dotted) => @other_bases.push(dotted)
+    else => @other_bases.push("?")
+  }
+}
+
+// Returns the scope that a function defined here can see, which is never a class's.
+fn Tracer.closure_scope(self) -> Id {
+  if @frame.is_class and @things[@frame.scope].shape is :scope(some(outer)) {
+    outer
+  } else {
+    @frame.scope
+  }
+}
+
+fn Tracer.class_of(self, id: Id) -> Class {
+  :class(class) = @things[id].shape else panic("it was made by define_class")
+  class
+}
+
+// Returns the scopes of a class and its ancestors.
+fn Tracer.lineage(self, class: Id) -> List<Id> {
+  ([class] + @class_of(class).ancestors).map(id => @class_of(id).scope)
+}
+
+fn Tracer.find_member(self, scopes: [Id], name: Str) -> Id? {
+  @get(try scopes.first_where(scope => @get(scope, name) is not none), name)
+}
+
+// A static method can be followed. Anything else in the class is real.
+fn Tracer.class_attribute(edit self, node: Node, class: Id, name: Str) -> Id {
+  member = @find_member(@lineage(class), name)
+  if member is some(id)
+      and @things[id].shape is :function(_)
+      and not @has_decorator(id, "classmethod") {
+    return id
+  }
+
+  @derive(node, [class], ".{name}")
+}
+
+fn Tracer.has_decorator(self, function: Id, name: Str) -> Bool {
+  @things[function].node.all(:decorator).any(decorator => decorator.last_name() == name)
+}
+
+// The `self` of the test that's being followed. It also stands for `cls`.
+data Instance {
+  id: Id,
+  lineage: List<Id>,
+  is_relied_on: Bool = false,  // The test has used something that a subclass could replace.
+}
+
+fn Tracer.instance_attribute(edit self, node: Node, instance: Id, name: Str) -> Id {
+  value =
+    @get(instance, name) else return @inherited(node, instance, @instance?.lineage else [], name)
+  if edit @instance is some(own) { own.is_relied_on = true }
+  by = copy @things[instance].touched else return value
+  if @is_scalar(value) { @make_opaque(by) } else { value }
+}
+
+// Looks for a member in these classes, and then in unittest.TestCase.
+fn Tracer.inherited(edit self, node: Node, instance: Id, scopes: [Id], name: Str) -> Id {
+  member = @find_member(scopes, name)
+  if member is none and name == "failureException" {
+    return @add(imported(node, "builtins.AssertionError"))
+  }
+
+  if member is none and is_test_case_method(name) {
+    return @add(Thing {
+      shape: :member(instance, name),
+      node,
+      trace: unknown(node),
+      may_check: true,
+    })
+  }
+
+  if edit @instance is some(own) { own.is_relied_on = true }
+  id = member else return @derive(node, [instance], ".{name}")
+  if @things[id].shape is not :function(_) {
+    // Another test may have assigned to it through the class.
+    return if @is_scalar(id) { @make_opaque(unknown(node)) } else { id }
+  }
+
+  if @has_decorator(id, "staticmethod") { return id }
+  if @has_decorator(id, "property") or @has_decorator(id, "cached_property") {
+    return @call(id, Call { node, positional: [instance] })
+  }
+
+  @add(Thing { shape: :method(instance, id), node, trace: unknown(node), holds: [id] })
+}
+
+// Follows `super().name`.
+fn Tracer.super_attribute(edit self, node: Node, name: Str) -> Id {
+  own = copy @instance else return @make_opaque(unknown(node))
+  at = own.lineage.find_where(scope => some(scope) == @frame.class)
+    else return @make_opaque(unknown(node))
+  @inherited(node, own.id, own.lineage[at + 1..], name)
+}
+
+// Notes that code which isn't followed may use these members of `self`. Returns whether that might
+// make a check.
+fn Tracer.release_members(edit self, mentions: Set<Text>, by: Trace) -> Bool {
+  own = copy @instance else return false
+  @touch(own.id, by)
+  var may_check = false
+  for name in mentions {
+    id = @get(own.id, name) else @find_member(own.lineage, name) else continue
+    @touch(id, by)
+    if @things[id].may_check { may_check = true }
+  }
+
+  may_check
+}

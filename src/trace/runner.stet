@@ -1,0 +1,131 @@
+// Takes a test through the steps that unittest or pytest would: its setup, its body and its
+// teardown.
+part of tracer
+
+const setup_methods: List<Text> = [
+  "setUpClass", "setup_class", "setUp", "asyncSetUp", "setup_method", "setup_function", "setup",
+]
+
+const teardown_methods: List<Text> = [
+  "teardown", "teardown_function", "teardown_method", "asyncTearDown", "tearDown", "teardown_class",
+  "tearDownClass",
+]
+
+// Returns what was found about a test's checks, in the order that they were met.
+pub fn Tracer.examine(self, subject: Test) -> List<Finding> {
+  node = subject.function
+  function = @definitions.get(node.place) else {
+    if subject.presence is :nested(_) or @detours > max_detours {
+      return grading.held_back([], :unsure, node.place, "its definition couldn't be followed")
+    }
+
+    return grading.held_back([], :unreachable, node.place, "this definition is never reached")
+  }
+
+  definition = subject.class else return @examine_in(function, none)
+  class = @definitions.get(definition.place) else panic("it's defined along with its methods")
+  heirs = @classes.filter(id => id == class or @class_of(id).ancestors.has(class))
+  is_open = heirs.any(id => @project.is_extended_elsewhere(@things[id].node))
+  runners = heirs.filter(id => @is_collected(id) and @inherits_unchanged(id, class, node.text))
+  if runners.is_empty() and not is_open {
+    reason = "nothing here shows that a test runner would collect this class"
+    return grading.held_back(@examine_in(function, class), :unsure, definition.place, reason)
+  }
+
+  // A test that several classes inherit is as good as it is in the best of them.
+  var best = @examine_in(function, runners.first() else class, is_open)
+  for runner in runners.last_items(max(runners.size - 1, 0)) {
+    if grading.grade(best) is :effective { break }
+    findings = @examine_in(function, runner, is_open)
+    if Int(grading.grade(findings)) > Int(grading.grade(best)) { best = findings }
+  }
+
+  best
+}
+
+// A base that wasn't read is taken to be a TestCase.
+fn Tracer.is_collected(self, class: Id) -> Bool {
+  lineage = @lineage(class)
+  if @find_member(lineage, "__test__") is some(flag) { return @truth(flag) != some(false) }
+  not @class_of(class).other_bases.is_empty()
+    or (@things[class].node.text.starts_with("Test") and @find_member(lineage, "__init__") is none)
+}
+
+fn Tracer.inherits_unchanged(self, heir: Id, class: Id, name: Str) -> Bool {
+  heir == class or @find_member(@lineage(heir), name) == @get(@class_of(class).scope, name)
+}
+
+// `is_open` says that the class has subclasses in other files.
+fn Tracer.examine_in(self, function: Id, class: Id?, is_open: Bool = false) -> List<Finding> {
+  var run = copy self
+  run.run_test(function, class)
+  if is_open
+      and run.instance?.is_relied_on == some(true)
+      and grading.grade(run.findings) is :hollow {
+    run.doubt(@things[function].node, "a subclass in another file may replace what this test uses")
+  }
+
+  take run.findings
+}
+
+fn Tracer.run_test(edit self, id: Id, class: Id?) {
+  thing = copy @things[id]
+  node = thing.node
+  :function(function) = thing.shape else panic("a def makes a function")
+  first = @things.size
+  var call = Call { node, use: :effect }
+  if class is some(owner) {
+    instance = @add(Thing { shape: :instance, node, trace: unknown(node), may_check: true })
+    @instance = Instance { id: instance, lineage: @lineage(owner) }
+    if not @has_decorator(id, "staticmethod") { call.positional.push(instance) }
+  }
+
+  @run_shared(setup_methods)
+  is_set_up = @is_live
+  finding_count = @finding_count
+  _ = @follow(id, function, call, true)
+  @is_live = true
+  @note_unused_functions(first)
+  if @finding_count == finding_count { @note_no_checks(node) }
+  if is_set_up { @run_shared(teardown_methods) }
+  if @detours > max_detours {
+    @doubt(node, "the test has too many calls and loops to follow them all")
+  }
+}
+
+// Runs whichever of these methods the test's class or module has.
+fn Tracer.run_shared(edit self, methods: [Text]) {
+  @is_in_shared_code = true
+  for name in methods {
+    scopes = @instance?.lineage else [@frame.scope]
+    if (@instance is none) != name.ends_with("_function") { continue }
+    id = @find_member(scopes, name) else continue
+    if edit @instance is some(own) { own.is_relied_on = true }
+    thing = copy @things[id]
+    :function(function) = thing.shape else {
+      _ = @call(id, Call { node: thing.node })
+      continue
+    }
+
+    first = @things.size
+    positional: List<Id> = if @instance is some(own) { [own.id] } else { [] }
+    if @is_live {
+      _ = @follow(id, function, Call { node: thing.node, use: :effect, positional }, true)
+    }
+
+    if name is "setUpClass" | "setup_class" { @share(first) }
+  }
+
+  @is_in_shared_code = false
+}
+
+fn Tracer.note_no_checks(edit self, function: Node) {
+  if @first_real_call is some(call) {
+    @doubt(
+      call,
+      "the test has no check of its own, but fails if real code such as {quoted(call)} raises",
+    )
+  } else {
+    @record(function, :no_check, "the test has no check, and no error from real code can fail it")
+  }
+}
