@@ -8,6 +8,7 @@ pub type Meaning =
   | build    // Returns something that may hold its arguments.
   | pass_on  // Stands for its first argument.
   | print
+  | decorate  // Marks a function, and leaves what it does alone.
   | suppress
   | expect_exception
   | expect_warning
@@ -22,6 +23,13 @@ pub fn meaning(dotted: Str) -> Meaning? {
       | "datetime.timedelta" => :measure
     "contextlib.suppress" => :suppress
     "pytest.approx" => :pass_on
+    "pytest.param" => :build
+    "unittest.skip" | "unittest.skipIf" | "unittest.skipUnless" | "unittest.expectedFailure" =>
+      :decorate
+    "functools.cached_property" | "functools.wraps" | "abc.abstractmethod" => :decorate
+    "hypothesis.given" | "hypothesis.settings" | "hypothesis.example" | "freezegun.freeze_time" =>
+      :decorate
+    _ if dotted.starts_with("pytest.mark.") or dotted.starts_with("parameterized.") => :decorate
     "pytest.warns" | "pytest.deprecated_call" => :expect_warning
     "pytest.fail" => :fail_test
     "pytest.skip" | "pytest.xfail" => :skip_test
@@ -42,6 +50,7 @@ fn builtin_meaning(name: Str) -> Meaning? {
     "dict" | "enumerate" | "frozenset" | "list" | "max" | "min" | "object" | "reversed" | "set"
       | "sorted" | "sum" | "tuple" | "zip" => :build
     "print" => :print
+    "classmethod" | "property" | "staticmethod" => :decorate
     "eval" | "exec" | "globals" | "locals" => :reflect
     else => if is_builtin_exception(name) { :build } else { none }
   }

@@ -1,4 +1,5 @@
 // What can be told about a function from how it's written, without following it.
+import ./exceptions
 import ./names
 import ./syntax { Node }
 
@@ -8,6 +9,7 @@ pub data Outline {
   outer_names: Set<Text> = Set(),  // Those that are declared `global` or `nonlocal`.
   has_check: Bool = false,
   has_raise: Bool = false,
+  has_catch_all: Bool = false,  // A handler stops a failed assertion, and raises nothing.
 
   // These cover only its own statements.
   has_closures: Bool = false,
@@ -38,6 +40,7 @@ fn Outline.add_anywhere(edit self, node: Node) {
     :identifier | :attribute => @mentions.add(node.text)
     :global_names | :nonlocal_names => for name in node.text.words() { @outer_names.add(name) }
     :raise_statement => @has_raise = true
+    :handler => if is_catch_all(node) { @has_catch_all = true }
     else => {}
   }
 
@@ -59,6 +62,14 @@ fn Outline.add_own(edit self, node: Node) {
     }
     else => {}
   }
+}
+
+fn is_catch_all(handler: Node) -> Bool {
+  if handler.all(:body).any(statement => statement.kind is :raise_statement) { return false }
+  classes = handler.find(:condition) else return true
+  ([classes] + classes.children).any(
+    class => exceptions.catches(class.last_name(), exceptions.assertion_error) is :swallowed
+  )
 }
 
 // Whether a node is a check, going only by how it's written.

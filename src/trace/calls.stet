@@ -14,6 +14,10 @@ data Call {
 
 fn Call.arguments(self) -> List<Id> { @positional + @named.values() + @spread }
 
+fn Call.argument(self, position: Size, name: Str) -> Id? {
+  @positional.get(position) else @named.get(name)
+}
+
 fn Call.bound_to(self, instance: Id) -> Call {
   Call { ..self, positional: [instance] + @positional }
 }
@@ -53,7 +57,7 @@ fn Tracer.call(edit self, callee: Id, call: Call) -> Id {
   thing = copy @things[callee]
   match thing.shape {
     :imported(dotted) if known.meaning(dotted) is some(meaning) =>
-      @call_known(callee, meaning, call)
+      @call_known(callee, dotted, meaning, call)
     :function(function) => @call_function(callee, function, call)
     :imported("builtins.super") => @make(:super, call.node)
     :method(instance, function) => @call(function, call.bound_to(instance))
@@ -63,7 +67,7 @@ fn Tracer.call(edit self, callee: Id, call: Call) -> Id {
   }
 }
 
-fn Tracer.call_known(edit self, callee: Id, meaning: known.Meaning, call: Call) -> Id {
+fn Tracer.call_known(edit self, callee: Id, dotted: Str, meaning: known.Meaning, call: Call) -> Id {
   node = call.node
   arguments = call.arguments()
   match meaning {
@@ -80,9 +84,11 @@ fn Tracer.call_known(edit self, callee: Id, meaning: known.Meaning, call: Call) 
     } else {
       @make(:literal(:nothing), node)
     }
+    :decorate if dotted.starts_with("builtins.") => @call_unseen(callee, call)
+    :decorate => @add(Thing { shape: :mark(@make_mark(dotted, call)), node, trace: unknown(node) })
     :suppress => @make(:suppressor(arguments.flat_map(id => @exception_classes(id))), node)
     :expect_exception | :expect_warning => {
-      is_pytest = @things[callee].shape is :imported(dotted) and dotted.starts_with("pytest.")
+      is_pytest = dotted.starts_with("pytest.")
       failure = if is_pytest { exceptions.pytest_failure } else { exceptions.assertion_error }
       @call_expectation(call, meaning is :expect_exception, failure)
     }

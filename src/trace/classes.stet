@@ -2,14 +2,21 @@
 part of tracer
 
 data Class {
-  scope: Id,                // It holds the members.
-  ancestors: List<Id>,      // Those whose source was read, in the order that Python searches them.
+  scope: Id,            // It holds the members.
+  ancestors: List<Id>,  // Those whose source was read, in the order that Python searches them.
+  decorators: List<Decorator>,
   other_bases: List<Text>,  // The full names of the rest, including those of its ancestors.
 }
 
 fn Tracer.define_class(edit self, node: Node) {
   bases = @evaluate_all(node.all(:base))
-  var class = Class { scope: @make(:scope(@closure_scope()), node), ancestors: [], other_bases: [] }
+  var class = Class {
+    scope: @make(:scope(@closure_scope()), node),
+    ancestors: [],
+    decorators: @evaluate_decorators(node),
+    other_bases: [],
+  }
+
   for base in bases { class.inherit(base, @things[base].shape) }
 
   body = Frame { scope: class.scope, is_class: true, is_in_test: @frame.is_in_test }
@@ -109,6 +116,9 @@ fn Tracer.inherited(edit self, node: Node, instance: Id, scopes: [Id], name: Str
   if edit @instance is some(own) { own.is_relied_on = true }
   id = member else return @derive(node, [instance], ".{name}")
   if @things[id].shape is not :function(_) {
+    // A method that's wrapped by a decorator still gets `self`.
+    if @things[id].node.is_function() { @touch(instance, real(node)) }
+
     // Another test may have assigned to it through the class.
     return if @is_scalar(id) { @make_opaque(unknown(node)) } else { id }
   }

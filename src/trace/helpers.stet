@@ -12,6 +12,7 @@ data Function {
   scope: Id,
   outline: Frozen<Outline>,
   defaults: Map<Text, Id>,
+  decorators: List<Decorator>,
   class: Id?,        // For a method, the scope of its class.
   is_in_test: Bool,  // It's defined inside code that's part of the test.
 }
@@ -25,6 +26,7 @@ fn Tracer.make_function(edit self, node: Node) -> Id {
   function = Function {
     scope: @closure_scope(),
     class: if @frame.is_class { some(@frame.scope) } else { @frame.class },
+    decorators: @evaluate_decorators(node),
     outline: Frozen.of(Outline.new(node)),
     defaults,
     is_in_test: @frame.is_in_test,

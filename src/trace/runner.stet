@@ -57,21 +57,46 @@ fn Tracer.inherits_unchanged(self, heir: Id, class: Id, name: Str) -> Bool {
 
 // `is_open` says that the class has subclasses in other files.
 fn Tracer.examine_in(self, function: Id, class: Id?, is_open: Bool = false) -> List<Finding> {
+  thing = copy @things[function]
+  :function(details) = thing.shape else panic("a def makes a function")
+  decorators = @decorators_of(details, class)
   var run = copy self
-  run.run_test(function, class)
+  run.run_test(function, details, class, decorators)
   if is_open
       and run.instance?.is_relied_on == some(true)
       and grading.grade(run.findings) is :hollow {
     run.doubt(@things[function].node, "a subclass in another file may replace what this test uses")
   }
 
-  take run.findings
+  var findings = take run.findings
+  if @why_it_may_not_start(thing.node, details, class) is some(reason) {
+    findings = grading.held_back(findings, :unsure, thing.node.place, reason)
+  }
+
+  // A skip goes last, since nothing else matters then.
+  for decorator in decorators.sorted_by(decorator => decorator.mark is some(:skip)) {
+    findings = allowing_for(decorator, findings)
+  }
+
+  findings
 }
 
-fn Tracer.run_test(edit self, id: Id, class: Id?) {
-  thing = copy @things[id]
-  node = thing.node
-  :function(function) = thing.shape else panic("a def makes a function")
+fn Tracer.why_it_may_not_start(self, node: Node, function: Function, class: Id?) -> Text? {
+  if function.outline.is_generator {
+    return "the test is a generator, whose body most runners never start"
+  }
+
+  bases = @class_of(try class).other_bases
+  is_plain = not bases.is_empty() and bases.all(base => base == "unittest.TestCase")
+  if node.kind is :async_function_def and is_plain and not is_wrapped(function.decorators) {
+    return "a plain TestCase never awaits an async test"
+  }
+
+  none
+}
+
+fn Tracer.run_test(edit self, id: Id, function: Function, class: Id?, decorators: [Decorator]) {
+  node = copy @things[id].node
   first = @things.size
   var call = Call { node, use: :effect }
   if class is some(owner) {
@@ -81,6 +106,7 @@ fn Tracer.run_test(edit self, id: Id, class: Id?) {
   }
 
   @run_shared(setup_methods)
+  @add_parameters(edit call, decorators)
   is_set_up = @is_live
   finding_count = @finding_count
   _ = @follow(id, function, call, true)
@@ -90,6 +116,16 @@ fn Tracer.run_test(edit self, id: Id, class: Id?) {
   if is_set_up { @run_shared(teardown_methods) }
   if @detours > max_detours {
     @doubt(node, "the test has too many calls and loops to follow them all")
+  }
+}
+
+fn Tracer.add_parameters(edit self, edit call: Call, decorators: [Decorator]) {
+  for decorator in decorators {
+    some(:parametrize(listed, trace)) = decorator.mark else continue
+    for name in listed {
+      shape: Shape = if trace.is_fixed() { :container } else { :opaque }
+      call.named[name] = @add(Thing { shape, node: decorator.node, trace })
+    }
   }
 }
 

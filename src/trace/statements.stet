@@ -157,5 +157,5 @@ fn Tracer.define(edit self, node: Node, id: Id) {
     if node.kind is :class_def { @classes.push(id) }
   }
 
-  @bind(node.text, id)
+  @bind(node.text, @decorated(id))
 }

@@ -41,6 +41,7 @@ type Shape =
   | method(instance: Id, function: Id)
   | super
   | subtest
+  | mark(Mark)
   | scope(outer: Id?)
 
 fn Shape.is_mutable(self) -> Bool {

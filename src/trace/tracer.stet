@@ -2,7 +2,7 @@
 //
 // The tracer works like an interpreter whose values say where they came from. What it can't follow
 // becomes an unknown value or a doubt, so a gap here makes a test uncertain and not hollow.
-part things, helpers, classes, assertions, runner
+part things, helpers, classes, assertions, runner, decorators
 part statements
 part expressions
 part calls

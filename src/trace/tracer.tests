@@ -398,3 +398,42 @@ test "any other class may be the code under test" {
   expect graded("log = []\nclass Spy:\n  def send(self): log.append(1)\npay(Spy())\nassert log")
     == :effective
 }
+
+fn decorated(decorator: Str, body: Str = "assert fee(1)") -> Grade {
+  grades("{decorator}\n{as_test(body)}")[0]
+}
+
+test "a test that's always skipped is hollow" {
+  expect decorated(
+    each("@pytest.mark.skip", "@unittest.skip('later')", "@unittest.skipUnless(0, '')")
+  ) == :hollow
+  expect decorated("off = pytest.mark.skipif(True, reason='')\n@off\n@bank.retry") == :hollow
+  expect decorated("pytestmark = [pytest.mark.skip()]") == :hollow
+  expect grades("@unittest.skip('')\nclass TestA:\n  def test_it(self): assert fee(1)") == [:hollow]
+}
+
+test "a test that may run is graded by its checks" {
+  expect decorated(
+    each("@pytest.mark.skipif(bank.OFFLINE)", "@pytest.mark.skipif('x > 1')", "@bank.retry(3)")
+  ) == :effective
+  expect decorated("@pytest.mark.slow", "assert True") == :hollow
+}
+
+test "a decorator that may change the outcome leaves a test uncertain" {
+  quiet =
+    "def quiet(f):\n  def run():\n    try: f()\n    except Exception: pass\n  return run\n@quiet"
+  expect decorated(quiet) == :uncertain
+  expect decorated("@pytest.mark.xfail") == :uncertain
+  expect decorated("@bank.must_raise(Overdrawn)", "pay(-1)\nassert True") == :uncertain
+  expect graded("log = []\n@bank.on_pay\ndef note(): log.append(1)\npay(1)\nassert log")
+    == :effective
+  expect grades("class A(unittest.TestCase):\n  async def test_it(self): assert fee(1)")
+    == [:uncertain]
+}
+
+test "a parameter is as real as its table" {
+  source = "@pytest.mark.parametrize('a, b', [(1, 1), (2, TWO)])\ndef test_it(a, b): assert A == b"
+  expect grades(source.replace("TWO", "2").replace("A", "a")) == [:hollow]
+  expect grades(source.replace("TWO", "2").replace("A", "fee(a)")) == [:effective]
+  expect grades(source.replace("TWO", "fee(2)").replace("A", "a")) == [:effective]
+}

@@ -1,0 +1,127 @@
+// Follows decorators and pytest's marks.
+part of tracer
+
+// A decorator whose meaning is known.
+type Mark = skip | expected_failure | parametrize(names: List<Text>, values: Trace) | harmless
+
+data Decorator {
+  node: Node,
+  mark: Mark?,                // It's none if the decorator may do anything.
+  may_swallow: Bool = false,  // Its source has a handler that would stop a failed assertion.
+}
+
+// Returns a definition's decorators, with the innermost first.
+fn Tracer.evaluate_decorators(edit self, definition: Node) -> List<Decorator> {
+  var decorators = List<Decorator>()
+  for node in reverse definition.all(:decorator) {
+    value = @evaluate(node, :path)
+    maker = if node.kind is :call and node.child(:callee).kind is not :call {
+      @evaluate(node.child(:callee), :path)
+    } else {
+      value
+    }
+
+    may_swallow = @things[maker].shape is :function(function) and function.outline.has_catch_all
+    decorators.push(Decorator { node, mark: @as_mark(node, value), may_swallow })
+  }
+
+  decorators
+}
+
+fn Tracer.as_mark(self, node: Node, value: Id) -> Mark? {
+  match @things[value].shape {
+    :mark(mark) => mark
+    :imported(dotted) if known.meaning(dotted) is some(:decorate) =>
+      @make_mark(dotted, Call { node })
+    else => none
+  }
+}
+
+fn Tracer.make_mark(self, dotted: Str, call: Call) -> Mark {
+  // pytest evaluates a condition that's given as a string.
+  condition = call.argument(0, "condition")
+  is_true = if condition is some(id) and @things[id].shape is :literal(:flag(_) | :integer(_)) {
+    @truth(id)
+  } else {
+    none
+  }
+
+  match dotted {
+    "unittest.skip" | "pytest.mark.skip" => :skip
+    "unittest.skipIf" | "pytest.mark.skipif" if is_true == some(true) => :skip
+    "unittest.skipUnless" if is_true == some(false) => :skip
+    "unittest.expectedFailure" => :expected_failure
+    "pytest.mark.xfail" if condition is none or is_true == some(true) => :expected_failure
+    "pytest.mark.parametrize" => @make_parametrize(call)
+    else => :harmless
+  }
+}
+
+fn Tracer.make_parametrize(self, call: Call) -> Mark {
+  listed = call.argument(0, "argnames") else return :harmless
+  values = call.argument(1, "argvalues") else return :harmless
+  if call.named.has("indirect") { return :harmless }
+  joined = @texts_in(@items_of(listed) else [listed]).join(" ").replace(",", " ")
+  :parametrize(joined.words().map(name => copy name), @trace_of(values))
+}
+
+fn Tracer.texts_in(self, values: [Id]) -> List<Text> {
+  values.filter_map(id => if @things[id].shape is :literal(:text(text)) {
+    some(copy text)
+  } else {
+    none
+  })
+}
+
+fn is_wrapped(decorators: [Decorator]) -> Bool {
+  decorators.any(decorator => decorator.mark is none)
+}
+
+// Returns what a decorated function's name stands for. A decorator may keep it, and call it later.
+fn Tracer.decorated(edit self, id: Id) -> Id {
+  thing = copy @things[id]
+  :function(function) = thing.shape else return id
+  wrapper = function.decorators.first_where(decorator => decorator.mark is none) else return id
+  trace = real(thing.node)
+  may_check = @hand_over(wrapper.node, [id], trace)
+  @add(Thing { shape: :opaque, node: thing.node, trace, may_check })
+}
+
+// Returns the decorators of a test, its classes and its module, including each `pytestmark`.
+fn Tracer.decorators_of(self, function: Function, class: Id?) -> List<Decorator> {
+  var decorators = function.decorators, scopes: List<Id> = [@frame.scope]
+  if class is some(id) {
+    for owner in [id] + @class_of(id).ancestors { decorators.extend(@class_of(owner).decorators) }
+    scopes.extend(@lineage(id))
+  }
+
+  for scope in scopes {
+    marks = @get(scope, "pytestmark") else continue
+    for id in [marks] + @things[marks].holds {
+      node = @things[id].node
+      if @as_mark(node, id) is some(mark) { decorators.push(Decorator { node, mark }) }
+    }
+  }
+
+  decorators
+}
+
+// Returns a test's findings as they stand with this decorator on it.
+fn allowing_for(decorator: Decorator, take findings: List<Finding>) -> List<Finding> {
+  place = decorator.node.place
+  match decorator.mark {
+    some(:skip) => grading.held_back(findings, :unreachable, place, "the test is always skipped")
+    some(:expected_failure) => grading.held_back(
+      findings,
+      :unsure,
+      place,
+      "the test is expected to fail, so a failure isn't reported",
+    )
+    some(_) => findings
+    none if decorator.may_swallow =>
+      grading.held_back(findings, :unsure, place, "this decorator may swallow the test's failures")
+    none if grading.grade(findings) is :hollow =>
+      grading.held_back(findings, :unsure, place, "this decorator may add a check of its own")
+    none => findings
+  }
+}
