@@ -24,6 +24,8 @@ pub fn meaning(dotted: Str) -> Meaning? {
     "contextlib.suppress" => :suppress
     "pytest.approx" => :pass_on
     "pytest.param" => :build
+    "pytest.fixture" | "pytest_asyncio.fixture" => :decorate
+    "contextlib.contextmanager" | "contextlib.asynccontextmanager" => :decorate
     "unittest.skip" | "unittest.skipIf" | "unittest.skipUnless" | "unittest.expectedFailure" =>
       :decorate
     "functools.cached_property" | "functools.wraps" | "abc.abstractmethod" => :decorate
@@ -69,4 +71,9 @@ pub fn is_builtin_exception(name: Str) -> Bool { builtin_exceptions.words().has(
 // Whether a method of a list, a dict or a set leaves it as it is.
 pub fn only_reads(method: Str) -> Bool {
   method is "copy" | "count" | "get" | "index" | "items" | "keys" | "values"
+}
+
+// Whether one of pytest's own fixtures shows what real code has done.
+pub fn is_real_fixture(name: Str) -> Bool {
+  name is "capfd" | "caplog" | "capsys" | "recwarn" | "tmp_path" | "tmp_path_factory" | "tmpdir"
 }

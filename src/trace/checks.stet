@@ -66,7 +66,8 @@ fn Tracer.record(
 }
 
 fn Tracer.add_finding(edit self, node: Node, check: Check, explanation: Str) {
-  caller = @calls.get(1)?.site  // The first call is that of the test itself.
+  // The first call is that of the test itself.
+  caller = if @is_in_shared_code { none } else { @calls.get(1)?.site }
   var finding = Finding { place: node.place, caller, check, explanation }
   @finding_count += 1
 

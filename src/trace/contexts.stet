@@ -26,6 +26,7 @@ fn Tracer.run_with(edit self, node: Node, items: [Node]) {
       guard = @close_guard()
       @carry_on(node, guard, guard.activity else constant(node))
     }
+    :manager(function, call) => @run_with_manager(node, items, context, function, call)
     :subtest => {
       @open_guard([])
       @guards[@guards.size - 1].reports_failures = true

@@ -2,7 +2,14 @@
 part of tracer
 
 // A decorator whose meaning is known.
-type Mark = skip | expected_failure | parametrize(names: List<Text>, values: Trace) | harmless
+type Mark =
+  | skip
+  | expected_failure
+  | parametrize(names: List<Text>, values: Trace)
+  | fixture(Fixture)
+  | use_fixtures(names: List<Text>)
+  | context_manager
+  | harmless
 
 data Decorator {
   node: Node,
@@ -53,6 +60,9 @@ fn Tracer.make_mark(self, dotted: Str, call: Call) -> Mark {
     "unittest.expectedFailure" => :expected_failure
     "pytest.mark.xfail" if condition is none or is_true == some(true) => :expected_failure
     "pytest.mark.parametrize" => @make_parametrize(call)
+    "pytest.mark.usefixtures" => :use_fixtures(@texts_in(call.positional))
+    "pytest.fixture" | "pytest_asyncio.fixture" => :fixture(@make_fixture(call))
+    "contextlib.contextmanager" | "contextlib.asynccontextmanager" => :context_manager
     else => :harmless
   }
 }

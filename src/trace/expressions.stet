@@ -36,6 +36,7 @@ fn Tracer.evaluate(edit self, node: Node, use: Use = :value) -> Id {
     }
     :call => @evaluate_call(node, use)
     :await_expression => @evaluate_await(node, use)
+    :yield_expression => @evaluate_yield(node)
     :lambda => @make_function(node)
     else => {
       @doubt(node, "this kind of expression can't be followed")

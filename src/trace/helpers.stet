@@ -41,6 +41,11 @@ fn Tracer.take_detour(edit self) -> Bool {
   @detours <= max_detours
 }
 
+fn Tracer.can_follow(edit self, definition: Node) -> Bool {
+  is_recursive = @calls.any(active => active.definition == definition.place)
+  not is_recursive and @calls.size < max_call_depth and @take_detour()
+}
+
 fn Tracer.call_function(edit self, callee: Id, function: Function, call: Call) -> Id {
   definition = copy @things[callee].node
   is_deferred = definition.kind is :async_function_def and not call.is_awaited
@@ -49,9 +54,11 @@ fn Tracer.call_function(edit self, callee: Id, function: Function, call: Call) -
     return @make(:scalar, call.node)
   }
 
-  is_too_deep =
-    @calls.size >= max_call_depth or @calls.any(active => active.definition == definition.place)
-  if function.outline.is_generator or is_too_deep or not @take_detour() {
+  if function.decorators.any(decorator => decorator.mark is some(:context_manager)) {
+    return @make_manager(callee, call)
+  }
+
+  if function.outline.is_generator or not @can_follow(definition) {
     return @call_unseen(callee, call)
   }
 
@@ -82,6 +89,12 @@ fn Tracer.follow_as_real(edit self, callee: Id, function: Function, call: Call) 
   was_live = @is_live
   result = @follow(callee, function, call, false)
   @is_live = was_live  // Real code that raises now may not once it's changed.
+  @as_real(call, callee, result)
+}
+
+// Returns what a call that may be of real code gives, in place of the value that following it gave.
+fn Tracer.as_real(edit self, call: Call, callee: Id, result: Id) -> Id {
+  node = call.node
   for id in call.arguments() { @touch(id, real(node)) }
 
   // A function that only returns a constant may as well be a table of expected values.

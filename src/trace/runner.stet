@@ -97,7 +97,6 @@ fn Tracer.why_it_may_not_start(self, node: Node, function: Function, class: Id?)
 
 fn Tracer.run_test(edit self, id: Id, function: Function, class: Id?, decorators: [Decorator]) {
   node = copy @things[id].node
-  first = @things.size
   var call = Call { node, use: :effect }
   if class is some(owner) {
     instance = @add(Thing { shape: :instance, node, trace: unknown(node), may_check: true })
@@ -107,6 +106,8 @@ fn Tracer.run_test(edit self, id: Id, function: Function, class: Id?, decorators
 
   @run_shared(setup_methods)
   @add_parameters(edit call, decorators)
+  @use_fixtures(edit call, decorators)
+  first = @things.size
   is_set_up = @is_live
   finding_count = @finding_count
   _ = @follow(id, function, call, true)

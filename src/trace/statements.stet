@@ -155,6 +155,9 @@ fn Tracer.define(edit self, node: Node, id: Id) {
   if @calls.is_empty() {
     @definitions.edit_value(definitions => definitions[node.place] = id)
     if node.kind is :class_def { @classes.push(id) }
+    if @things[id].shape is :function(function) and function.fixture() is not none {
+      @fixtures.push(id)
+    }
   }
 
   @bind(node.text, @decorated(id))

@@ -42,10 +42,11 @@ type Shape =
   | super
   | subtest
   | mark(Mark)
+  | manager(function: Id, Call)
   | scope(outer: Id?)
 
 fn Shape.is_mutable(self) -> Bool {
-  self is :sequence(_) | :container | :member(_, _) | :instance | :method(_, _)
+  self is :sequence(_) | :container | :member(_, _) | :instance | :method(_, _) | :manager(_, _)
 }
 
 data Thing {

@@ -2,7 +2,7 @@
 //
 // The tracer works like an interpreter whose values say where they came from. What it can't follow
 // becomes an unknown value or a doubt, so a gap here makes a test uncertain and not hollow.
-part things, helpers, classes, assertions, runner, decorators
+part things, helpers, classes, assertions, runner, decorators, fixtures
 part statements
 part expressions
 part calls
@@ -55,6 +55,7 @@ pub type Tracer {
   settled: Frozen<Slots> = Frozen.of(Slots()),
 
   classes: List<Id> = [],
+  fixtures: List<Id> = [],
 
   // What each `def` and `class` made, outside functions.
   definitions: Frozen<Map<Place, Id>> = Frozen.of(Map<Place, Id>()),
@@ -74,6 +75,7 @@ pub type Tracer {
   calls: List<Active> = [],
   followed: Set<Place> = Set(),
   detours: Int = 0,
+  pauses: List<Pause> = [],
 
   // The variables that code which isn't followed may read, and those that it may assign.
   watched: Map<Slot, Trace> = Map(),

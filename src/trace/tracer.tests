@@ -437,3 +437,46 @@ test "a parameter is as real as its table" {
   expect grades(source.replace("TWO", "2").replace("A", "fee(a)")) == [:effective]
   expect grades(source.replace("TWO", "fee(2)").replace("A", "a")) == [:effective]
 }
+
+fn with_fixture(fixture: Str, body: Str) -> Grade {
+  grades("@pytest.fixture{fixture}\ndef test_it(given):\n{indented(body)}")[0]
+}
+
+test "a fixture's value is traced" {
+  expect with_fixture("\ndef given(): return Account()", "assert given.balance == 0") == :effective
+  expect with_fixture("\ndef given(): return 5", "assert given == 5") == :hollow
+  expect with_fixture("(name='given')\ndef five(): return 5", "assert given == 5") == :hollow
+  expect with_fixture("\ndef given(given): return given", "assert given == 5") == :uncertain
+  expect with_fixture("(scope='module')\ndef given(): return []", "assert not given") == :uncertain
+  expect grades("def test_it(capsys):\n  pay(1)\n  assert capsys.readouterr().out") == [:effective]
+}
+
+test "a test sees a fixture as it is at its yield" {
+  cleared = "\ndef given():\n  log = [1]\n  yield log\n  log.append(fee(1))"
+  expect with_fixture(cleared, "assert given == [1]") == :hollow
+  expect with_fixture(cleared, "pay(given)\nassert given == [1]") == :effective
+  expect with_fixture("\ndef given():\n  try: yield\n  except Exception: pass", "assert fee(1)")
+    == :effective
+  expect with_fixture("\ndef given():\n  if fee(1): yield 1\n  else: yield fee(2)", "assert given")
+    == :effective
+}
+
+test "a fixture's own check leaves a test uncertain" {
+  expect with_fixture(
+    "\ndef given():\n  log = []\n  yield log\n  assert not log",
+    "pay(given)\nassert True",
+  ) == :uncertain
+  expect with_fixture("(autouse=True)\ndef audit():\n  yield\n  assert fee(1)", "assert True")
+    == :uncertain
+  expect with_fixture("\ndef unused():\n  assert fee(1)", "assert True") == :hollow
+}
+
+test "a context manager's handlers and checks are followed" {
+  quiet = "@contextlib.contextmanager\ndef manager():\n  try: yield\n  except Exception: "
+  expect with_helper(quiet + "pass", "with manager():\n  assert fee(1)") == :hollow
+  expect with_helper(quiet + "pass", "with manager():\n  pay(1)\nassert fee(1)") == :effective
+  expect with_helper(quiet + "raise", "with manager():\n  assert fee(1)") == :effective
+  expect with_helper(quiet + "return\n  assert False", "with manager():\n  pay(-1)") == :effective
+  expect with_helper(quiet + "return\n  assert False", "bank.enter(manager())\nassert True")
+    == :uncertain
+}

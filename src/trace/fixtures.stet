@@ -1,0 +1,202 @@
+// Follows pytest's fixtures and contextlib's managers, which both pause at a `yield`.
+part of tracer
+
+data Fixture { name: Text?, is_automatic: Bool, is_shared: Bool }
+
+// A generator's first `yield`, and how everything stood there.
+data Pause { value: Id, state: Tracer }
+
+// What a generator gave to the code that runs during its pause.
+data Yielded { value: Id, clauses: List<Clause> = [] }
+
+fn Tracer.make_fixture(self, call: Call) -> Fixture {
+  text =
+    @texts_in(call.named.filter_map((name, id) => if name == "name" { some(id) } else { none }))
+  Fixture {
+    name: text.first(),
+    is_automatic: call.named.get("autouse") is some(id) and @truth(id) != some(false),
+    is_shared: call.named.get("scope") is some(id)
+      and @things[id].shape is not :literal(:text("function")),
+  }
+}
+
+fn Function.fixture(self) -> Fixture? {
+  for decorator in @decorators {
+    if decorator.mark is some(:fixture(fixture)) { return fixture }
+  }
+
+  none
+}
+
+// Returns the fixtures that the test can use, each with its name. The nearest come first.
+fn Tracer.visible_fixtures(self) -> List<(Text, Id)> {
+  var visible = List<(Text, Id)>()
+  for scope in (@instance?.lineage else []) + [@frame.scope] {
+    for id in reverse @fixtures {
+      thing = @things[id]
+      :function(function) = thing.shape else panic("a fixture is a function")
+      is_here =
+        (function.class else function.scope) == scope or @get(scope, thing.node.text) == some(id)
+      if is_here {
+        visible.push((function.fixture()?.name else thing.node.text, id))
+      }
+    }
+  }
+
+  visible
+}
+
+// The fixtures of one test.
+type Request {
+  visible: List<(Text, Id)>,
+  values: Map<Text, Id>,  // Those that have been set up, and the parameters from a table.
+  started: Set<Id> = Set(),
+}
+
+// Sets up the test's fixtures, and adds those that it asks for to its call.
+fn Tracer.use_fixtures(edit self, edit call: Call, decorators: [Decorator]) {
+  var request = Request { visible: @visible_fixtures(), values: call.named }
+  @is_in_shared_code = true
+  for (name, id) in copy request.visible {
+    is_automatic =
+      @things[id].shape is :function(function) and function.fixture()?.is_automatic == some(true)
+    if is_automatic { _ = @fixture_value(edit request, name, call.node) }
+  }
+
+  for decorator in decorators {
+    some(:use_fixtures(listed)) = decorator.mark else continue
+    for name in listed { _ = @fixture_value(edit request, name, decorator.node) }
+  }
+
+  call.named.clear()
+  @fill_parameters(edit request, edit call)
+  @is_in_shared_code = false
+}
+
+fn Tracer.fill_parameters(edit self, edit request: Request, edit call: Call) {
+  for at, parameter in call.node.all(:parameter) {
+    is_wanted = parameter.find(:subject) is none and not parameter.text.starts_with("*")
+    if at >= call.positional.size and is_wanted {
+      call.named[parameter.text] = @fixture_value(edit request, parameter.text, parameter)
+    }
+  }
+}
+
+fn Tracer.fixture_value(edit self, edit request: Request, name: Str, parameter: Node) -> Id {
+  if request.values.get(name) is some(value) { return value }
+
+  // A fixture that asks for its own name gets the one that it overrides.
+  found =
+    request.visible.first_where(((given, id)) => given == name and not request.started.has(id))?.1
+  value = if found is some(id) {
+    @set_up_fixture(edit request, id)
+  } else {
+    @unseen_fixture(name, parameter)
+  }
+
+  request.values[name] = value
+  value
+}
+
+fn Tracer.unseen_fixture(edit self, name: Str, parameter: Node) -> Id {
+  if names.sounds_like_check(name) {
+    @doubt(parameter, "the fixture `{name}` may make a check, going by its name")
+  }
+
+  @make_opaque(if known.is_real_fixture(name) { real(parameter) } else { unknown(parameter) })
+}
+
+fn Tracer.set_up_fixture(edit self, edit request: Request, id: Id) -> Id {
+  request.started.add(id)
+  thing = copy @things[id]
+  :function(function) = thing.shape else panic("a fixture is a function")
+  var call = Call { node: thing.node }
+  if function.class is not none and @instance is some(own) { call.positional.push(own.id) }
+  @fill_parameters(edit request, edit call)
+
+  first = @things.size
+  value = if function.outline.is_generator {
+    @follow_to_yield(id, function, call).value
+  } else {
+    @follow(id, function, call, true)
+  }
+
+  if function.fixture()?.is_shared == some(true) { @share(first) }
+  if not is_wrapped(function.decorators) { return value }
+  @touch(value, unknown(thing.node))
+  @make_opaque(unknown(thing.node))
+}
+
+// Follows all of a generator for its checks, and then goes back to how things stood at its `yield`.
+fn Tracer.follow_to_yield(edit self, id: Id, function: Function, call: Call) -> Yielded {
+  outer_pauses = replace(edit @pauses, [])
+  was_live = @is_live
+  _ = @follow(id, function, call, true)
+  var pauses = replace(edit @pauses, outer_pauses)
+  if pauses.size != 1 {
+    if not pauses.is_empty() { @is_live = was_live }
+    return Yielded { value: @derive(call.node, pauses.map(pause => pause.value)) }
+  }
+
+  Pause { value, state } = pauses.pop() else panic("there's one")
+  var paused = state
+  inner_guards = paused.guards.split_off(@guards.size)
+  self = Tracer {
+    ..paused,
+    frame: @frame,
+    calls: @calls,
+    pauses: @pauses,
+    steering: @steering,
+    findings: @findings,
+    finding_count: @finding_count,
+    detours: @detours,
+  }
+
+  Yielded { value, clauses: inner_guards.reversed().flat_map(guard => guard.clauses) }
+}
+
+// Real code runs during the pause, and may get at anything that the generator has.
+fn Tracer.evaluate_yield(edit self, node: Node) -> Id {
+  value = if node.find(:subject) is some(subject) {
+    @evaluate(subject)
+  } else {
+    @make(:literal(:nothing), node)
+  }
+
+  if not @is_live { return value }
+  var earlier = replace(edit @pauses, [])
+  earlier.push(Pause { value, state: self })
+  @pauses = earlier
+
+  by = real(node)
+  @act(by)
+  @recent = Recent {}
+  @touch(value, by)
+  for id in @slots.values() { @touch(id, by) }
+  @make_opaque(by)
+}
+
+// A call of a function that's decorated with `contextmanager`.
+fn Tracer.make_manager(edit self, callee: Id, call: Call) -> Id {
+  holds = [callee] + call.arguments()
+  @add(Thing { shape: :manager(callee, call), node: call.node, trace: unknown(call.node), holds })
+}
+
+// The manager may be the code under test, so what it gives and is given counts as real.
+fn Tracer.run_with_manager(edit self, node: Node, items: [Node], context: Id, id: Id, call: Call) {
+  thing = copy @things[id]
+  :function(function) = thing.shape else panic("a manager is a function")
+  if not @can_follow(thing.node) {
+    _ = @hand_over(call.node, [context], real(call.node))
+    return @run_with_unseen(node, items, context)
+  }
+
+  @note_call(call.node, real(call.node))
+  yielded = @follow_to_yield(id, function, call)
+  @open_guard(yielded.clauses)
+  @run_entered(node, items, @as_real(call, id, yielded.value))
+  guard = @close_guard()
+  @touch(context, real(call.node))
+  @recent = Recent {}
+  if not yielded.clauses.is_empty() { @carry_on(node, guard, real(call.node)) }
+}
