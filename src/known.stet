@@ -9,6 +9,7 @@ pub type Meaning =
   | pass_on  // Stands for its first argument.
   | print
   | decorate  // Marks a function, and leaves what it does alone.
+  | mock
   | suppress
   | expect_exception
   | expect_warning
@@ -23,7 +24,8 @@ pub fn meaning(dotted: Str) -> Meaning? {
       | "datetime.timedelta" => :measure
     "contextlib.suppress" => :suppress
     "pytest.approx" => :pass_on
-    "pytest.param" => :build
+    "pytest.param" | "types.SimpleNamespace" => :build
+    _ if dotted.strip_prefix("unittest.mock.") is some(name) => mock_meaning(name)
     "pytest.fixture" | "pytest_asyncio.fixture" => :decorate
     "contextlib.contextmanager" | "contextlib.asynccontextmanager" => :decorate
     "unittest.skip" | "unittest.skipIf" | "unittest.skipUnless" | "unittest.expectedFailure" =>
@@ -43,14 +45,28 @@ pub fn meaning(dotted: Str) -> Meaning? {
   }
 }
 
+fn mock_meaning(name: Str) -> Meaning? {
+  match name.cut('.').0 {
+    "AsyncMock" | "MagicMock" | "Mock" | "NonCallableMagicMock" | "NonCallableMock" | "PropertyMock"
+        | "create_autospec" if not name.has('.') => :mock
+    "ANY" | "call" | "sentinel" => :build
+    else => none
+  }
+}
+
+// Returns the usual name of something that has several.
+pub fn usual_name(dotted: Str) -> Text {
+  if dotted.cut('.').0 == "mock" { "unittest.{dotted}" } else { dotted }
+}
+
 fn builtin_meaning(name: Str) -> Meaning? {
   match name {
     "abs" | "bool" | "callable" | "chr" | "float" | "hasattr" | "int" | "isinstance" | "len" | "ord"
-      | "round" | "str" | "type" => :measure
+      | "round" | "str" => :measure
     "all" | "any" | "bytes" | "divmod" | "format" | "hash" | "id" | "pow" | "range" | "repr" =>
       :convert
     "dict" | "enumerate" | "frozenset" | "list" | "max" | "min" | "object" | "reversed" | "set"
-      | "sorted" | "sum" | "tuple" | "zip" => :build
+      | "sorted" | "sum" | "tuple" | "type" | "zip" => :build
     "print" => :print
     "classmethod" | "property" | "staticmethod" => :decorate
     "eval" | "exec" | "globals" | "locals" => :reflect
@@ -76,4 +92,16 @@ pub fn only_reads(method: Str) -> Bool {
 // Whether one of pytest's own fixtures shows what real code has done.
 pub fn is_real_fixture(name: Str) -> Bool {
   name is "capfd" | "caplog" | "capsys" | "recwarn" | "tmp_path" | "tmp_path_factory" | "tmpdir"
+}
+
+// This includes the assertions as they're often written by mistake, without their `assert_`.
+pub fn is_mock_method(name: Str) -> Bool {
+  match name.trim_prefix("assert_") {
+    "attach_mock" | "configure_mock" | "reset_mock" => true
+    "any_call" | "called_once" | "called_once_with" | "called_with" | "has_calls" | "not_called" =>
+      true
+    "any_await" | "awaited" | "awaited_once" | "awaited_once_with" | "awaited_with" | "has_awaits"
+      | "not_awaited" => true
+    else => name == "assert_called"
+  }
 }

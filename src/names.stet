@@ -36,3 +36,7 @@ expect not sounds_like_check("checkout") and not sounds_like_check("deposit_chec
 pub fn last_part(dotted: Str) -> Str { dotted.cut_last('.').1 else dotted }
 
 pub fn is_class(name: Str) -> Bool { name.trim_prefix("_").get(0) is some('A'..='Z') }
+
+pub fn is_stand_in(class: Str) -> Bool {
+  words(class).any(word => word is "dummy" | "fake" | "mock" | "stub")
+}

@@ -61,6 +61,9 @@ fn Tracer.call(edit self, callee: Id, call: Call) -> Id {
     :function(function) => @call_function(callee, function, call)
     :imported("builtins.super") => @make(:super, call.node)
     :method(instance, function) => @call(function, call.bound_to(instance))
+    :mock => @call_mock(callee, call)
+    :member(owner, name) if @things[owner].shape is :mock => @call_mock_method(owner, name, call)
+    :class(_) if names.is_stand_in(thing.node.text) => @make_fake(callee, call)
     :member(owner, name) if @things[owner].shape is :instance => @call_test_case_method(name, call)
     :member(owner, name) => @call_member(owner, name, call)
     else => @call_unseen(callee, call)
@@ -86,6 +89,7 @@ fn Tracer.call_known(edit self, callee: Id, dotted: Str, meaning: known.Meaning,
     }
     :decorate if dotted.starts_with("builtins.") => @call_unseen(callee, call)
     :decorate => @add(Thing { shape: :mark(@make_mark(dotted, call)), node, trace: unknown(node) })
+    :mock => @call_mock_class(callee, call)
     :suppress => @make(:suppressor(arguments.flat_map(id => @exception_classes(id))), node)
     :expect_exception | :expect_warning => {
       is_pytest = dotted.starts_with("pytest.")

@@ -8,7 +8,7 @@ fn Tracer.check_that(edit self, node: Node, condition: Id) {
   if truth is none { @act(trace) }
   if truth == some(false) {
     @check_not_reached(node, exceptions.assertion_error)
-  } else if @things[condition].shape is :self_comparison {
+  } else if @things[condition].shape is :self_comparison and trace.origin is not :scripted {
     @record(node, :itself, "compares a value with itself")
   } else if @things[condition].shape is :repeat {
     @record(
@@ -21,6 +21,12 @@ fn Tracer.check_that(edit self, node: Node, condition: Id) {
       node,
       :unknown,
       "only fixed values are checked, but if they fail, this is a check that real code doesn't lead here",
+    )
+  } else if trace.origin is :scripted {
+    @record(
+      node,
+      :mock_script,
+      "only repeats a mock's answer, which was set up {@locate(trace.source)}",
     )
   } else if trace.is_fixed() {
     @record(node, :constant, "only constants are checked")

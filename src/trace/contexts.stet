@@ -121,10 +121,16 @@ fn Tracer.close_expectation(edit self, node: Node, expectation: Expectation) -> 
 
   if staged is some(raised) and expectation.is_met_by(raised.class) {
     if cause.is_fixed() {
+      (basis, who) = if raised.trace.origin is :scripted {
+        (Basis.mock_script, "a mock was told to raise")
+      } else {
+        (Basis.constant, "the test raises itself")
+      }
+
       @record(
         node,
-        :constant,
-        "expects an exception that the test raises itself, {@locate(raised.trace.source)}",
+        basis,
+        "expects an exception that {who} {@locate(raised.trace.source)}",
         expectation.failure,
       )
       return if known.is_builtin_exception(raised.class) {

@@ -102,6 +102,7 @@ fn Tracer.attribute(edit self, node: Node, owner: Id, name: Str, use: Use) -> Id
       if use is not :path and not names.is_class(name) { @act(real(node)) }
       @read_real(imported(node, "{dotted}.{name}"), ".{name}", [owner])
     }
+    :mock => @mock_attribute(node, owner, name, use)
     :instance => @instance_attribute(node, owner, name)
     :super => @super_attribute(node, name)
     :class(_) => @class_attribute(node, owner, name)

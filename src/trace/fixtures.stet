@@ -192,9 +192,10 @@ fn Tracer.run_with_manager(edit self, node: Node, items: [Node], context: Id, id
   }
 
   @note_call(call.node, real(call.node))
+  first = @things.size
   yielded = @follow_to_yield(id, function, call)
   @open_guard(yielded.clauses)
-  @run_entered(node, items, @as_real(call, id, yielded.value))
+  @run_entered(node, items, @as_real(call, id, yielded.value, first))
   guard = @close_guard()
   @touch(context, real(call.node))
   @recent = Recent {}

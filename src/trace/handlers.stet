@@ -49,6 +49,7 @@ fn Tracer.interrupted(edit self, node: Node, guard: Guard, cause: Trace) -> Way 
 // Notes that code has run which the test doesn't decide, and which may raise.
 fn Tracer.act(edit self, by: Trace) {
   if by.is_fixed() { return }
+  @activity += 1
   for edit guard in @guards { guard.activity = (guard.activity else by).or(by) }
 }
 

@@ -87,27 +87,48 @@ fn Tracer.follow_as_real(edit self, callee: Id, function: Function, call: Call) 
   node = call.node
   @note_call(node, real(node))
   was_live = @is_live
+  first = @things.size
   result = @follow(callee, function, call, false)
   @is_live = was_live  // Real code that raises now may not once it's changed.
-  @as_real(call, callee, result)
+  @as_real(call, callee, result, first)
 }
 
 // Returns what a call that may be of real code gives, in place of the value that following it gave.
-fn Tracer.as_real(edit self, call: Call, callee: Id, result: Id) -> Id {
+// The things from `first` on were made during the call.
+fn Tracer.as_real(edit self, call: Call, callee: Id, result: Id, first: Id) -> Id {
   node = call.node
-  for id in call.arguments() { @touch(id, real(node)) }
+  thing = copy @things[result]
 
   // A function that only returns a constant may as well be a table of expected values.
-  is_given = call.arguments().is_empty() and @things[result].shape is :literal(_)
-  @touch(result, real(node))
-  trace = if is_given or @things[result].shape is :self_comparison {
-    unknown(node)
-  } else {
-    real(node)
+  is_given = call.arguments().is_empty() and thing.shape is :literal(_)
+  is_doubtful = is_given or thing.shape is :self_comparison or @trace_of(result).origin is :scripted
+  for id in call.arguments() { @touch(id, real(node)) }
+
+  @act(real(node))
+
+  // Real code doesn't make mocks, so this is a helper that does.
+  if thing.shape is :mock and result >= first { return result }
+  if thing.shape is :sequence(items)
+      and thing.node.kind is :tuple
+      and items.any(id => @things[id].shape is :mock) {
+    var parts = List<Id>()
+    for id in items {
+      parts.push(
+        if @things[id].shape is :mock and id >= first {
+          id
+        } else {
+          @derive_opaque(node, real(node), [id], none)
+        }
+      )
+    }
+
+    return @make_sequence(thing.node, parts)
   }
 
-  thing = Thing { shape: :opaque, node, trace, may_check: @things[result].may_check }
-  @call_result(thing, "call {call.named.keys()}", [callee] + call.arguments())
+  @touch(result, real(node))
+  trace = if is_doubtful { unknown(node) } else { real(node) }
+  outcome = Thing { shape: :opaque, node, trace, may_check: @things[result].may_check }
+  @call_result(outcome, "call {call.named.keys()}", [callee] + call.arguments())
 }
 
 // A call that's being followed.

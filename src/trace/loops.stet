@@ -63,7 +63,8 @@ fn Tracer.run_for(edit self, node: Node) {
 
 fn Tracer.next_item(edit self, node: Node, iterable: Id) -> Id {
   @recent = Recent {}  // A generator may do anything.
-  is_flat = @things[iterable].holds.all(held => @is_scalar(held))
+  is_flat =
+    @things[iterable].shape is not :mock and @things[iterable].holds.all(held => @is_scalar(held))
   if is_flat { @derive_scalar(node, [iterable]) } else { @derive(node, [iterable]) }
 }
 

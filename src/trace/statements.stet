@@ -91,10 +91,14 @@ fn Tracer.assign(edit self, target: Node, value: Id) {
 }
 
 fn Tracer.set_attribute(edit self, node: Node, owner: Id, name: Str, value: Id) {
-  if @things[owner].shape is not :instance { return @change(node, owner, [value]) }
-  @things[owner].edit_value(thing => thing.holds.push(value))
-  if copy @things[owner].touched is some(by) { @touch(value, by) }
-  @set(owner, name, value)
+  match @things[owner].shape {
+    :mock => @set_on_mock(node, owner, name, value)
+    :instance => {
+      @hold(node, owner, [value])
+      @set(owner, name, value)
+    }
+    else => @change(node, owner, [value])
+  }
 }
 
 fn Tracer.unpack(edit self, pattern: Node, value: Id) {
@@ -141,7 +145,8 @@ fn Tracer.run_import(edit self, node: Node) {
   }
 }
 
-fn imported(node: Node, dotted: Str) -> Thing {
+fn imported(node: Node, name: Str) -> Thing {
+  dotted = known.usual_name(name)
   trace = if known.meaning(dotted) is none { real(node) } else { constant(node) }
   Thing {
     shape: :imported(dotted),

@@ -5,12 +5,13 @@ part of tracer
 type Id = Size
 
 // Where a value comes from. One that's made from several takes the last of their origins.
-type Origin = constant | unknown | real
+type Origin = constant | scripted | unknown | real
 
 // `source` is the expression that a report names as the origin.
 data Trace { origin: Origin, source: Node }
 
 fn constant(source: Node) -> Trace { Trace { origin: :constant, source } }
+fn scripted(source: Node) -> Trace { Trace { origin: :scripted, source } }
 fn unknown(source: Node) -> Trace { Trace { origin: :unknown, source } }
 fn real(source: Node) -> Trace { Trace { origin: :real, source } }
 
@@ -43,10 +44,17 @@ type Shape =
   | subtest
   | mark(Mark)
   | manager(function: Id, Call)
+  | mock
   | scope(outer: Id?)
 
 fn Shape.is_mutable(self) -> Bool {
-  self is :sequence(_) | :container | :member(_, _) | :instance | :method(_, _) | :manager(_, _)
+  self is :sequence(_)
+    | :container
+    | :member(_, _)
+    | :instance
+    | :method(_, _)
+    | :manager(_, _)
+    | :mock
 }
 
 data Thing {
@@ -87,6 +95,13 @@ fn Tracer.trace_of_all(self, ids: [Id], node: Node) -> Trace {
   while pending.pop() is some(id) and trace.origin is not :real {
     thing = @things[id]
     trace = trace.or(thing.trace)
+
+    // A mock doesn't become a real result by being used, but it's no longer sure how it behaves.
+    if thing.shape is :mock {
+      if @user_of(id) is not none { trace = trace.or(unknown(thing.node)) }
+      continue
+    }
+
     if thing.touched is some(touched) { trace = trace.or(touched) }
     if not thing.holds.is_empty() and seen.add(id) { pending.extend(thing.holds) }
   }
@@ -111,6 +126,17 @@ fn Tracer.touch(edit self, id: Id, by: Trace) {
 
   if may_check or thing.holds.any(held => @things[held].may_check) {
     @things[id].edit_value(changed => changed.may_check = true)
+  }
+}
+
+// Notes that an object refers to these values, so that whatever has it has them.
+fn Tracer.hold(edit self, node: Node, owner: Id, values: [Id]) {
+  @things[owner].edit_value(thing => thing.holds.extend(values))
+  by = copy @things[owner].touched else return
+  if @things[owner].shape is :mock {
+    _ = @hand_over(node, values, by)
+  } else {
+    for id in values { @touch(id, by) }
   }
 }
 
@@ -183,6 +209,7 @@ fn Tracer.entries_of(self, id: Id) -> Map<Text, Id>? {
 fn Tracer.truth(self, id: Id) -> Bool? {
   match @things[id].shape {
     :self_comparison => true
+    :mock if @user_of(id) is none => true
     :literal(:nothing) => false
     :literal(:flag(is_true)) => is_true
     :literal(:integer(number)) => number != 0

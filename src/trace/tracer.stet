@@ -2,7 +2,7 @@
 //
 // The tracer works like an interpreter whose values say where they came from. What it can't follow
 // becomes an unknown value or a doubt, so a gap here makes a test uncertain and not hollow.
-part things, helpers, classes, assertions, runner, decorators, fixtures
+part things, helpers, classes, assertions, runner, decorators, fixtures, mocks
 part statements
 part expressions
 part calls
@@ -84,6 +84,13 @@ pub type Tracer {
   instance: Instance? = none,
   is_in_shared_code: Bool = false,  // It's setup or teardown, which isn't this test's alone.
 
+  // How many times code has run that the test doesn't decide.
+  activity: Int = 0,
+
+  // What that count was when each attribute of a mock was last set.
+  written_at: Map<Slot, Int> = Map(),
+  own_calls: Map<Id, OwnCall> = Map(),
+
   findings: List<Finding> = [],
   finding_count: Int = 0,
   first_real_call: Node? = none,
@@ -128,6 +135,8 @@ fn Tracer.share(edit self, first: Id) {
     thing = copy @things[id]
     if thing.shape.is_mutable() { @touch(id, unknown(thing.node)) }
   }
+
+  @activity += 1
 
   // What these lead to has to be worked out again, now that more is defined.
   for id in first..@things.size {

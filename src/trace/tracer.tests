@@ -480,3 +480,72 @@ test "a context manager's handlers and checks are followed" {
   expect with_helper(quiet + "return\n  assert False", "bank.enter(manager())\nassert True")
     == :uncertain
 }
+
+fn with_mock(body: Str) -> Grade { graded("m = Mock()\nm.rate.return_value = 5\n{body}") }
+
+test "repeating a mock's script is hollow" {
+  expect with_mock("assert m.rate() == 5") == :hollow
+  expect with_mock("pay(m)\ngot = m.rate(fee(1))\nassert got * 2 > 9") == :hollow
+  expect with_mock("m.find().owner = 'Ann'\nassert m.find(1).owner == 'Ann'") == :hollow
+  expect with_mock("m.find.return_value = \{'n': Decimal(1)}\nassert m.find()['n'] == Decimal(1)")
+    == :hollow
+  expect with_mock("a = Account()\nm.find.return_value = a\nassert m.find() is a") == :hollow
+  expect with_mock("m.side_effect = [1, 2]\nassert m() == 1") == :hollow
+  expect with_mock("m.side_effect = lambda n: n + 1\nassert m(1) == 2") == :hollow
+  expect with_mock("pay(m)\nm.balance = 1\nassert m.balance == 1") == :hollow
+  expect with_mock("assert m.anything() is not None") == :hollow
+  expect with_mock("m.side_effect = Overdrawn(1)\nwith pytest.raises(Overdrawn):\n  m()") == :hollow
+  expect graded("import mock\nassert mock.Mock(**\{'a.return_value': 1}).a() == 1") == :hollow
+  expect evidence(as_test("m = Mock()\nm.return_value = 5\nassert m() == 5"))
+    == ["5: only repeats a mock's answer, which was set up on line 4"]
+}
+
+test "a mock's answer that has been through real code is a real result" {
+  expect with_mock("assert fee(m) == m.rate()") == :effective
+  expect with_mock("m.rate.return_value = fee(1)\nassert m.rate() == 5") == :effective
+  expect with_mock("m.rate.side_effect = fee\nassert m.rate(1) == 5") == :effective
+  expect with_mock("if fee(1): m.rate.return_value = 6\nassert m.rate() == 5") == :effective
+  expect with_mock("m.balance = 1\npay(m)\nassert m.balance == 1") == :effective
+  expect with_mock("m.side_effect = Overdrawn\nwith pytest.raises(Overdrawn):\n  pay(m)")
+    == :effective
+  expect with_mock("m.rows.return_value = []\npay(m)\nassert m.rows() == []") == :uncertain
+  expect graded("assert Mock(wraps=fee)(1) == 2") == :effective
+}
+
+test "a mock's calls are a real result once real code can make them" {
+  expect with_mock("pay(m)\nm.send.assert_called_once_with(5)") == :effective
+  expect with_mock("pay([m.send])\nassert m.method_calls == []") == :effective
+  expect with_mock("pay(m)\nassert m.open().close.call_count == 1") == :effective
+  expect with_mock("m.send(fee(1))\nm.send.assert_called_with(2)") == :effective
+  expect with_mock("if fee(1): m.send()\nm.send.assert_called()") == :effective
+  expect with_mock("p = mock.PropertyMock()\ntype(m).x = p\npay(m)\np.assert_called()") != :hollow
+  expect with_mock("pay(m)\nm.send(1)\nm.send.assert_called_once()") == :uncertain
+}
+
+test "they aren't if only the test makes them, or if the assertion is misspelled" {
+  expect with_mock("pay(1)\nm.send.assert_not_called()") == :hollow
+  expect with_mock("x = fee(1)\nm.send(x)\nm.send.assert_called_once_with(x)") == :hollow
+  expect with_mock("pay(m)\nm.send(1)\nm.send.assert_called_with(1)") == :hollow
+  expect with_mock("m.send(1)\nassert m.send.call_count == 1") == :hollow
+  expect with_mock(
+    each("pay(m)\nassert m.send.called_once_with(5)", "pay(m)\nm.send.assert_called")
+  ) == :hollow
+}
+
+test "a helper may make a mock, or be the real code that uses one" {
+  make = "def make(rate): return Mock(return_value=rate), fee(1)"
+  expect with_helper(make, "m, due = make(5)\nassert m() == 5") == :hollow
+  expect with_helper(make, "m, due = make(5)\nassert due == 5") == :effective
+  expect with_helper(
+    "def charge(m): m.send(5)",
+    "m = Mock()\ncharge(m)\nm.send.assert_called_with(5)",
+  ) == :effective
+  expect with_helper("def ask(m): return m()", "assert ask(Mock(return_value=5)) == 5")
+    == :uncertain
+}
+
+test "a stand-in that's written by hand isn't a real result by itself" {
+  fake = "class FakeRates:\n  def rate(self): return 5"
+  expect with_helper(fake, "assert FakeRates().rate() == 5") == :uncertain
+  expect with_helper(fake, "rates = FakeRates()\npay(rates)\nassert rates.asked") == :effective
+}

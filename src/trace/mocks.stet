@@ -1,0 +1,234 @@
+// Follows mocks: what they're told to answer, and who calls them.
+//
+// Once real code has a mock, the mock's record of calls and its plain attributes are real results.
+// Its scripted answers never are, since real code is trusted not to script it again.
+part of tracer
+
+// A call that the test itself was sure to make. `activity` is Tracer.activity at the time.
+data OwnCall { call: Call, activity: Int }
+
+fn Tracer.make_mock(edit self, node: Node) -> Id {
+  @add(Thing { shape: :mock, node, trace: scripted(node) })
+}
+
+// Follows `Mock(...)`.
+fn Tracer.call_mock_class(edit self, callee: Id, call: Call) -> Id {
+  // It passes calls to a real object.
+  if call.named.has("wraps") { return @call_unseen(callee, call) }
+  mock = @make_mock(call.node)
+  @configure(mock, call)
+  mock
+}
+
+fn Tracer.configure(edit self, mock: Id, call: Call) {
+  for key, value in call.named {
+    if key is "name" | "spec" | "spec_set" | "autospec" | "create" | "instance" | "new_callable" {
+      continue
+    }
+
+    path = key.split('.').list()
+    var owner = mock
+    for name in path[..path.size - 1] { owner = @attribute(call.node, owner, name, :path) }
+    @set_attribute(call.node, owner, path[path.size - 1], value)
+  }
+
+  if not call.spread.is_empty() {
+    @touch(mock, unknown(call.node))
+    @set(mock, "side_effect", @make_opaque(unknown(call.node)))
+  }
+}
+
+// Returns what may have used a mock, apart from the test itself.
+fn Tracer.user_of(self, mock: Id) -> Trace? {
+  by = try @things[mock].touched
+  if by.is_fixed() { none } else { by }
+}
+
+fn Tracer.set_on_mock(edit self, node: Node, mock: Id, name: Str, value: Id) {
+  if name.starts_with("__") { @touch(mock, unknown(node)) }  // Its operators aren't followed.
+  if @things[value].trace.origin is :constant and @things[value].shape is not :imported(_) {
+    @things[value].edit_value(thing => thing.trace = scripted(node))
+  }
+
+  @hold(node, mock, [value])
+  @set(mock, name, value)
+  @written_at[(mock, name)] = @activity
+}
+
+fn Tracer.mock_attribute(edit self, node: Node, mock: Id, name: Str, use: Use) -> Id {
+  if known.is_mock_method(name) { return @make_member(node, mock, name) }
+  if name is "called" | "call_count" | "await_count" {
+    return @make_record(node, mock, @user_of(mock))
+  }
+
+  if name is "call_args" | "call_args_list" | "mock_calls" | "method_calls" | "await_args"
+      | "await_args_list" {
+    return @make_record(node, mock, @history(mock, node))
+  }
+
+  stored = @get(mock, name)
+  is_child = stored is none or (stored is some(id) and @things[id].shape is :mock | :function(_))
+  is_script = name is "return_value" | "side_effect" or (is_child and use is :path)
+  is_fresh = @written_at.get((mock, name)) == some(@activity)
+  if @user_of(mock) is some(by) and not is_script and not is_fresh {
+    return @add(Thing { shape: :opaque, node, trace: by })
+  }
+
+  if stored is some(value) {
+    return if is_script { @answer(node, value) } else { value }
+  }
+
+  child = @make_mock(node)
+  @set_on_mock(node, mock, name, child)
+  _ = @written_at.swap_remove((mock, name))
+  child
+}
+
+// Real code that was given a scripted list probably didn't change it, but it may have.
+fn Tracer.answer(edit self, node: Node, value: Id) -> Id {
+  thing = copy @things[value]
+  is_shared_data =
+    thing.shape is :sequence(_) | :container and thing.touched is some(by) and not by.is_fixed()
+  if is_shared_data { @make_opaque(unknown(node)) } else { value }
+}
+
+fn Tracer.make_record(edit self, node: Node, mock: Id, by: Trace?) -> Id {
+  if by is some(trace) { return @make_opaque(trace) }
+  @add(Thing { shape: :container, node, trace: @things[mock].trace, holds: [mock] })
+}
+
+// Returns what has a say in the calls of a mock and its children, or in their arguments, if
+// anything but the test does.
+fn Tracer.history(self, mock: Id, node: Node) -> Trace? {
+  var trace = constant(node), pending: List<Id> = [mock], seen = Set<Id>()
+  while pending.pop() is some(id) {
+    if @things[id].shape is not :mock {
+      trace = trace.or(@trace_of(id))
+    } else if seen.add(id) {
+      trace = (@user_of(id) else trace).or(trace)
+      pending.extend(@things[id].holds)
+    }
+  }
+
+  if trace.is_fixed() { none } else { trace }
+}
+
+fn Tracer.call_mock(edit self, mock: Id, call: Call) -> Id {
+  node = call.node
+  @hold(node, mock, call.arguments())
+  steering = @steering_at(node)
+  if steering.is_fixed() {
+    @own_calls[mock] = OwnCall { call, activity: @activity }
+  } else {
+    _ = @own_calls.swap_remove(mock)
+    @touch(mock, steering)
+  }
+
+  if @get(mock, "side_effect") is some(effect) and @things[effect].shape is not :literal(:nothing) {
+    return @run_side_effect(effect, call)
+  }
+
+  @mock_attribute(node, mock, "return_value", :value)
+}
+
+fn Tracer.run_side_effect(edit self, effect: Id, call: Call) -> Id {
+  node = call.node
+  source = scripted(@things[effect].node)
+  class = @exception_class(effect)
+  if @is_exception_class(class) {
+    if @fate_of(class).0 is not :swallowed { @check_not_reached(node, class) }
+    @raise(node, Raised { class, trace: source })
+    return @make(:scalar, node)
+  }
+
+  if @things[effect].shape is :sequence(_) | :container {
+    return @next_item(node, @answer(node, effect))
+  }
+
+  result = @call(effect, call)
+  if @things[result].trace.origin is :constant {
+    @things[result].edit_value(thing => thing.trace = source)
+  }
+
+  result
+}
+
+fn Tracer.is_exception_class(self, class: Str) -> Bool {
+  is_handled =
+    @guards.any(guard => guard.clauses.any(clause => clause.handled.any(name => name == class)))
+  class != exceptions.untraced
+    and (is_handled
+      or known.is_builtin_exception(class)
+      or class.ends_with("Error")
+      or class.ends_with("Exception"))
+}
+
+fn Tracer.call_mock_method(edit self, mock: Id, name: Str, call: Call) -> Id {
+  node = call.node
+  if name == "configure_mock" {
+    @configure(mock, call)
+  } else if name == "attach_mock" {
+    @hold(node, mock, call.arguments())
+  } else if name.starts_with("assert_") {
+    @check_calls(mock, name, call)
+  } else if name != "reset_mock" {
+    if call.use is :effect {
+      @record(node, :no_check, "`{name}` isn't an assertion, so the mock just answers it")
+    }
+
+    return @make_mock(node)
+  }
+
+  @make(:literal(:nothing), node)
+}
+
+// Judges an assertion such as `assert_called_with`.
+fn Tracer.check_calls(edit self, mock: Id, name: Str, call: Call) {
+  node = call.node
+  own = copy @own_calls.get(mock)
+  has_arguments = name.ends_with("_with") or name.contains("_any_") or name.contains("_has_")
+  is_repeated = own is some(last) and (not has_arguments or @has_same_arguments(last.call, call))
+  is_latest = is_repeated and own?.activity == some(@activity) and not name.contains("_not_")
+  by = if has_arguments and not is_repeated { @history(mock, node) } else { @user_of(mock) }
+  trace = if is_repeated {
+    by else constant(node)
+  } else {
+    (by else constant(node)).or(@trace_of_all(call.arguments(), node))
+  }
+
+  if not trace.is_fixed() and is_latest and name.contains("_once") {
+    @record(
+      node,
+      :unknown,
+      "the test made this call itself, though real code could have made another",
+    )
+  } else if not trace.is_fixed() and not is_latest {
+    @act(trace)
+    basis = if trace.origin is :real { Basis.real_result } else { :unknown }
+    @record(node, basis, "checks how a mock was called, which depends on {@describe(trace)}")
+  } else if not @steering_at(node).is_fixed() and not is_repeated and not name.contains("_not_") {
+    @check_that(node, @make(:scalar, node))
+  } else if own is some(last) {
+    @record(
+      node,
+      :mock_script,
+      "checks only the call that the test itself made {@locate(last.call.node)}",
+    )
+  } else {
+    @record(node, :mock_script, "no real code has had the chance to call this mock")
+  }
+}
+
+fn Tracer.has_same_arguments(self, one: Call, other: Call) -> Bool {
+  one.spread.is_empty()
+    and other.spread.is_empty()
+    and one.named.keys() == other.named.keys()
+    and @are_same(one.arguments(), other.arguments())
+}
+
+// A stand-in that's written by hand isn't followed. It's unknown until real code has it.
+fn Tracer.make_fake(edit self, class: Id, call: Call) -> Id {
+  node = call.node
+  _ = @hand_over(node, [class], real(node))
+  @add(Thing { shape: :container, node, trace: unknown(node), holds: call.arguments() })
+}
