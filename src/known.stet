@@ -10,6 +10,9 @@ pub type Meaning =
   | print
   | decorate  // Marks a function, and leaves what it does alone.
   | mock
+  | patch  // Returns a patch that has yet to be started.
+  | start_patch
+  | stop_patches
   | suppress
   | expect_exception
   | expect_warning
@@ -23,6 +26,13 @@ pub fn meaning(dotted: Str) -> Meaning? {
     "decimal.Decimal" | "fractions.Fraction" | "datetime.date" | "datetime.datetime"
       | "datetime.timedelta" => :measure
     "contextlib.suppress" => :suppress
+    "unittest.mock.patch" | "unittest.mock.patch.object" => :patch
+    "pytest.mocker.patch" | "pytest.mocker.patch.object" | "pytest.monkeypatch.setattr" =>
+      :start_patch
+    "unittest.mock.patch.stopall" | "pytest.mocker.stopall" | "pytest.monkeypatch.undo" =>
+      :stop_patches
+    "pytest.mocker.stub" => :mock
+    _ if dotted.strip_prefix("pytest.mocker.") is some(name) => mock_meaning(name)
     "pytest.approx" => :pass_on
     "pytest.param" | "types.SimpleNamespace" => :build
     _ if dotted.strip_prefix("unittest.mock.") is some(name) => mock_meaning(name)

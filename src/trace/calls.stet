@@ -62,6 +62,8 @@ fn Tracer.call(edit self, callee: Id, call: Call) -> Id {
     :imported("builtins.super") => @make(:super, call.node)
     :method(instance, function) => @call(function, call.bound_to(instance))
     :mock => @call_mock(callee, call)
+    :member(owner, name) if copy @things[owner].shape is :patcher(patcher) =>
+      @call_patcher_method(patcher, name, call.node)
     :member(owner, name) if @things[owner].shape is :mock => @call_mock_method(owner, name, call)
     :class(_) if names.is_stand_in(thing.node.text) => @make_fake(callee, call)
     :member(owner, name) if @things[owner].shape is :instance => @call_test_case_method(name, call)
@@ -90,6 +92,18 @@ fn Tracer.call_known(edit self, callee: Id, dotted: Str, meaning: known.Meaning,
     :decorate if dotted.starts_with("builtins.") => @call_unseen(callee, call)
     :decorate => @add(Thing { shape: :mark(@make_mark(dotted, call)), node, trace: unknown(node) })
     :mock => @call_mock_class(callee, call)
+    :patch => @add(Thing {
+      shape: :patcher(@make_patcher(call)),
+      node,
+      trace: unknown(node),
+      holds: arguments,
+    })
+    :start_patch => @start_patch(@make_patcher(call))
+    :stop_patches => {
+      @patched.clear()
+      @written_at.clear()
+      @make(:literal(:nothing), node)
+    }
     :suppress => @make(:suppressor(arguments.flat_map(id => @exception_classes(id))), node)
     :expect_exception | :expect_warning => {
       is_pytest = dotted.starts_with("pytest.")

@@ -27,6 +27,10 @@ fn Tracer.run_with(edit self, node: Node, items: [Node]) {
       @carry_on(node, guard, guard.activity else constant(node))
     }
     :manager(function, call) => @run_with_manager(node, items, context, function, call)
+    :patcher(patcher) => {
+      @run_entered(node, items, @start_patch(patcher))
+      @stop_patch(patcher)
+    }
     :subtest => {
       @open_guard([])
       @guards[@guards.size - 1].reports_failures = true

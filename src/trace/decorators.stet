@@ -9,6 +9,7 @@ type Mark =
   | fixture(Fixture)
   | use_fixtures(names: List<Text>)
   | context_manager
+  | patch(Patcher)
   | harmless
 
 data Decorator {
@@ -38,6 +39,8 @@ fn Tracer.evaluate_decorators(edit self, definition: Node) -> List<Decorator> {
 fn Tracer.as_mark(self, node: Node, value: Id) -> Mark? {
   match @things[value].shape {
     :mark(mark) => mark
+    :patcher(patcher) => :patch(patcher)
+    :opaque if node.dotted_name().ends_with("patch.dict") => :harmless
     :imported(dotted) if known.meaning(dotted) is some(:decorate) =>
       @make_mark(dotted, Call { node })
     else => none

@@ -96,7 +96,13 @@ fn Tracer.look_up(edit self, node: Node) -> Id {
 
 fn Tracer.attribute(edit self, node: Node, owner: Id, name: Str, use: Use) -> Id {
   thing = copy @things[owner]
+  if thing.shape is :imported(_) | :opaque | :class(_)
+      and @stand_in_at(owner, name, use) is some(value) {
+    return value
+  }
+
   match thing.shape {
+    :patcher(_) => @make_member(node, owner, name)
     :imported(dotted) => {
       // It may be a property.
       if use is not :path and not names.is_class(name) { @act(real(node)) }

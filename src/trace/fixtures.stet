@@ -99,6 +99,7 @@ fn Tracer.fixture_value(edit self, edit request: Request, name: Str, parameter: 
 }
 
 fn Tracer.unseen_fixture(edit self, name: Str, parameter: Node) -> Id {
+  if name is "mocker" | "monkeypatch" { return @add(imported(parameter, "pytest.{name}")) }
   if names.sounds_like_check(name) {
     @doubt(parameter, "the fixture `{name}` may make a check, going by its name")
   }
@@ -112,6 +113,7 @@ fn Tracer.set_up_fixture(edit self, edit request: Request, id: Id) -> Id {
   :function(function) = thing.shape else panic("a fixture is a function")
   var call = Call { node: thing.node }
   if function.class is not none and @instance is some(own) { call.positional.push(own.id) }
+  @start_decorating_patches(function.decorators, edit call)
   @fill_parameters(edit request, edit call)
 
   first = @things.size
@@ -121,6 +123,7 @@ fn Tracer.set_up_fixture(edit self, edit request: Request, id: Id) -> Id {
     @follow(id, function, call, true)
   }
 
+  @stop_decorating_patches(function.decorators)
   if function.fixture()?.is_shared == some(true) { @share(first) }
   if not is_wrapped(function.decorators) { return value }
   @touch(value, unknown(thing.node))

@@ -50,6 +50,7 @@ fn Tracer.interrupted(edit self, node: Node, guard: Guard, cause: Trace) -> Way 
 fn Tracer.act(edit self, by: Trace) {
   if by.is_fixed() { return }
   @activity += 1
+  @expose_patches(by)
   for edit guard in @guards { guard.activity = (guard.activity else by).or(by) }
 }
 

@@ -67,14 +67,18 @@ fn Tracer.call_function(edit self, callee: Id, function: Function, call: Call) -
     for id in [callee] + call.arguments() { @touch(id, real(call.node)) }
   }
 
+  var patched_call = call
+  @start_decorating_patches(function.decorators, edit patched_call)
   only_checks = function.outline.only_checks(definition.text)
   finding_count = @finding_count
   is_given_self = call.arguments().any(id => @things[id].shape is :instance)
   result = if function.is_in_test or only_checks or is_given_self {
-    @follow(callee, function, call, true)
+    @follow(callee, function, patched_call, true)
   } else {
-    @follow_as_real(callee, function, call)
+    @follow_as_real(callee, function, patched_call)
   }
+
+  @stop_decorating_patches(function.decorators)
 
   if only_checks and @finding_count == finding_count {
     @record(call.node, :no_check, "{quoted(definition)} {@locate(definition)} makes no check")

@@ -106,6 +106,7 @@ fn Tracer.run_test(edit self, id: Id, function: Function, class: Id?, decorators
 
   @run_shared(setup_methods)
   @add_parameters(edit call, decorators)
+  @start_decorating_patches(decorators, edit call)
   @use_fixtures(edit call, decorators)
   first = @things.size
   is_set_up = @is_live
@@ -145,10 +146,11 @@ fn Tracer.run_shared(edit self, methods: [Text]) {
     }
 
     first = @things.size
-    positional: List<Id> = if @instance is some(own) { [own.id] } else { [] }
-    if @is_live {
-      _ = @follow(id, function, Call { node: thing.node, use: :effect, positional }, true)
-    }
+    var call = Call { node: thing.node, use: :effect }
+    if @instance is some(own) { call.positional.push(own.id) }
+    @start_decorating_patches(function.decorators, edit call)
+    if @is_live { _ = @follow(id, function, call, true) }
+    @stop_decorating_patches(function.decorators)
 
     if name is "setUpClass" | "setup_class" { @share(first) }
   }

@@ -45,6 +45,7 @@ type Shape =
   | mark(Mark)
   | manager(function: Id, Call)
   | mock
+  | patcher(Patcher)
   | scope(outer: Id?)
 
 fn Shape.is_mutable(self) -> Bool {
@@ -55,6 +56,7 @@ fn Shape.is_mutable(self) -> Bool {
     | :method(_, _)
     | :manager(_, _)
     | :mock
+    | :patcher(_)
 }
 
 data Thing {

@@ -2,7 +2,7 @@
 //
 // The tracer works like an interpreter whose values say where they came from. What it can't follow
 // becomes an unknown value or a doubt, so a gap here makes a test uncertain and not hollow.
-part things, helpers, classes, assertions, runner, decorators, fixtures, mocks
+part things, helpers, classes, assertions, runner, decorators, fixtures, mocks, patches
 part statements
 part expressions
 part calls
@@ -87,9 +87,14 @@ pub type Tracer {
   // How many times code has run that the test doesn't decide.
   activity: Int = 0,
 
-  // What that count was when each attribute of a mock was last set.
+  // What that count was when each attribute of a mock, or each stand-in, was last set.
   written_at: Map<Slot, Int> = Map(),
   own_calls: Map<Id, OwnCall> = Map(),
+
+  // The attributes that are patched now, and the stand-ins that real code hasn't yet had a chance
+  // to find.
+  patched: Set<Slot> = Set(),
+  planted: List<Id> = [],
 
   findings: List<Finding> = [],
   finding_count: Int = 0,

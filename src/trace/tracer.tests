@@ -549,3 +549,58 @@ test "a stand-in that's written by hand isn't a real result by itself" {
   expect with_helper(fake, "assert FakeRates().rate() == 5") == :uncertain
   expect with_helper(fake, "rates = FakeRates()\npay(rates)\nassert rates.asked") == :effective
 }
+
+test "calling the very thing that was patched only repeats its script" {
+  expect graded("with patch('bank.fee', return_value=5):\n  pay(1)\n  assert bank.fee(1) == 5")
+    == :hollow
+  expect graded("with patch('bank.RATE', 5):\n  assert bank.RATE == 5") == :hollow
+  expect graded(
+    "a = Account()\npatch.object(a, 'total', return_value=5).start()\nassert a.total() == 5"
+  ) == :hollow
+  expect graded("a = Account()\na.total = Mock(return_value=5)\nassert a.total() == 5") == :hollow
+  expect grades(
+    "def test_it(monkeypatch):\n  monkeypatch.setattr(bank, 'fee', lambda: 5)\n  assert bank.fee() == 5"
+  ) == [:hollow]
+  expect grades(
+    "def test_it(mocker):\n  mocker.patch('bank.fee', return_value=5)\n  assert bank.fee() == 5"
+  ) == [:hollow]
+  expect with_fixture(
+    "\ndef given():\n  with patch('bank.fee') as m: yield m",
+    "given.return_value = 5\nassert bank.fee() == 5",
+  ) == :hollow
+}
+
+test "what a patch doesn't cover is still real" {
+  expect graded("with patch('bank.fee', return_value=5):\n  assert fee(1) == 5") == :effective
+  expect graded("with patch('bank.fee', return_value=5):\n  pass\nassert bank.fee(1) == 5")
+    == :effective
+  expect graded(
+    "p = patch('bank.fee', return_value=5)\np.start()\np.stop()\nassert bank.fee() == 5"
+  ) == :effective
+  expect graded("with patch('bank.count', 0):\n  pay(1)\n  assert bank.count == 0") == :effective
+  expect graded("a = Account()\nm = a.log = Mock()\nassert a.log is m") == :effective
+  expect graded("a = Account()\na.log = Mock(return_value=1)\na.reset()\nassert a.log() == 1")
+    == :effective
+}
+
+test "real code finds a patched mock once it runs" {
+  expect graded("with patch('bank.send') as m:\n  pay(1)\nm.assert_called_once()") == :effective
+  expect graded("with patch('bank.send') as m:\n  bank.send(1)\nm.assert_called_once()") == :hollow
+  expect graded("log = []\nwith patch('bank.send', log.append):\n  pay(1)\nassert log")
+    == :effective
+  expect graded("def spy(n): assert n\nwith patch('bank.send', spy):\n  pay(1)\nassert True")
+    == :uncertain
+}
+
+test "decorators pass their mocks from the innermost out" {
+  source = """
+    @patch('bank.c', side_effect=fee)
+    class TestFees:
+      @patch('bank.b', return_value=2)
+      @patch('bank.RATE', 0)
+      @patch.object(bank, 'a', side_effect=fee)
+      def test_it(self, a, b, c): assert CALLED() == 2
+    """
+  expect grades(source.replace("CALLED", "b")) == [:hollow]
+  expect grades(source.replace("CALLED", each("a", "c", "bank.a"))) == [:effective]
+}
