@@ -8,7 +8,12 @@ import ./trace/tracer { Tracer }
 pub data Graded { name: Text, place: Place, grade: Grade, findings: List<Finding> }
 
 pub fn grade_file(project: Frozen<Project>, file: Size) -> List<Graded> {
-  tests = discovery.find_tests(project.files[file].tree.root)
+  // Elsewhere than in a test file, a test runs only if some other file inherits it.
+  tests = discovery.find_tests(project.files[file].tree.root).filter(found => {
+    project.files[file].is_test_file
+      or (found.class is some(class) and project.is_extended_elsewhere(class))
+  })
+
   if tests.is_empty() { return [] }
   loaded = Tracer.new(project, file)
   grade_all(tests, found => loaded.examine(found))

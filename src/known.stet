@@ -115,3 +115,10 @@ pub fn is_mock_method(name: Str) -> Bool {
     else => name == "assert_called"
   }
 }
+
+// Whether a builtin is one that no module would be expected to replace by `import *`.
+pub fn is_seldom_shadowed(name: Str) -> Bool {
+  name == "super"
+    or builtin_meaning(name) is not none
+      and name is not "abs" | "all" | "any" | "format" | "max" | "min" | "pow" | "round" | "sum"
+}

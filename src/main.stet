@@ -21,10 +21,10 @@ type Paths = List<cli.File> where it.size > 0
 Options is cli.Cli { paths as "PATH", only as "--only GRADE" }
 
 // Prints the report, and returns the grades.
-fn print_report(project: Frozen<Project>, test_files: [Size], only: [Grade]) -> List<Grade> {
+fn print_report(project: Frozen<Project>, only: [Grade]) -> List<Grade> {
   var grades = List<Grade>()
   io.with_stdout(add => {
-    for file in test_files {
+    for file in 0..project.files.size {
       for graded in audit.grade_file(project, file) {
         grades.push(graded.grade)
         if only.is_empty() or only.has(graded.grade) { add(report.entry(project, graded)) }
@@ -37,12 +37,12 @@ fn print_report(project: Frozen<Project>, test_files: [Size], only: [Grade]) -> 
   grades
 }
 
-fn exit_code(grades: [Grade], has_problems: Bool) -> u8 {
-  // Success means that tests were found, every file was read, and no test is hollow.
+fn exit_code(grades: [Grade], is_incomplete: Bool) -> u8 {
+  // Success means that tests were found, every test file was read, and no test is hollow.
   claim (result == 0)
-    == (grades.size > 0 and not has_problems and every grade in grades { grade is not :hollow })
+    == (grades.size > 0 and not is_incomplete and every grade in grades { grade is not :hollow })
 
-  if has_problems or grades.is_empty() { 2 } else if grades.has(:hollow) { 1 } else { 0 }
+  if is_incomplete or grades.is_empty() { 2 } else if grades.has(:hollow) { 1 } else { 0 }
 }
 
 fn complain(message: Str) { Log.line("hollow: {system.unquoted_line(message)}") }
@@ -54,10 +54,10 @@ fn main() -> u8 {
   for problem in read.problems { complain(problem) }
 
   project = Frozen.of(Project.new(take read.files))
-  grades = print_report(project, read.test_files, options.only) catch e {
+  grades = print_report(project, options.only) catch e {
     return io.report(2, "hollow: the report is incomplete: {e}")
   }
 
   if grades.is_empty() { complain("no tests were found") }
-  exit_code(grades, not read.problems.is_empty())
+  exit_code(grades, read.is_incomplete)
 }

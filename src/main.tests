@@ -22,6 +22,13 @@ fn with_tool(scene: fn()) {
     ("suite/.venv/test_other.py", "def test_other(): pass"),
     ("broken/test_old.py", "def test_old():\n  print 'hello'"),
     ("empty.py", ""),
+    ("shared/contract.py", "class Contract:\n  def test_it(self): self.same(1)\n"),
+    ("shared/helpers.py", "def same(x):\n  assert x == x\n"),
+    ("shared/old.py", "print 1"),
+    (
+      "shared/test_it.py",
+      "import bank, contract, helpers\nclass TestA(contract.Contract): pass\ndef test_b(): helpers.same(bank.fee())",
+    ),
     ("escape.py", "def test_it(): assert True  # \u{1b}[2J"),
   ]
   scenarios.run(main, autostart: false, files: files, scene)
@@ -93,5 +100,16 @@ test "a reader that goes away ends the tool with 141" with scenarios {
     process = start_command("suite")
     process.close_output()
     expect process.wait_for_exit(1m) == 141
+  })
+}
+
+test "a folder's other files are read for helpers and inherited tests" with scenarios {
+  with_tool(() => {
+    result = run_command("shared")
+    expect result.exit_code == 1
+      and result.stderr.starts_with("hollow: shared/old.py:1: not valid Python")
+    expect result.stdout.starts_with("shared/contract.py:2: uncertain: Contract.test_it\n")
+    expect result.stdout.contains("shared/helpers.py:2 | assert x == x\n")
+    expect result.stdout.contains("hollow: compares a value with itself (by way of line 3)\n")
   })
 }

@@ -40,3 +40,21 @@ pub fn is_class(name: Str) -> Bool { name.trim_prefix("_").get(0) is some('A'..=
 pub fn is_stand_in(class: Str) -> Bool {
   words(class).any(word => word is "dummy" | "fake" | "mock" | "stub")
 }
+
+// Whether a module is surely there for the tests' sake.
+pub fn is_support_module(dotted: Str) -> Bool {
+  top = words(dotted.trim_chars(".").cut('.').0)
+  top.any(word => word is "helpers" | "support" | "test" | "testing" | "testutils")
+    or words(dotted).any(word => word is "conftest" | "fakes" | "fixtures" | "mocks" | "tests")
+}
+
+// Whether it might be.
+pub fn may_hold_helpers(dotted: Str) -> Bool {
+  dotted.trim_chars(".") is "base" | "common" | "util" | "utils"
+    or words(dotted)
+      .any(word => word is "assertions" | "checks" | "helper" | "helpers" | "test" | "testing")
+}
+
+expect is_support_module("..helpers") and is_support_module("bank.tests.util")
+expect not is_support_module("click.testing") and may_hold_helpers("click.testing")
+expect not may_hold_helpers("bank.utils") and not may_hold_helpers("unittest")

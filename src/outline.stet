@@ -72,6 +72,16 @@ fn is_catch_all(handler: Node) -> Bool {
   )
 }
 
+pub fn has_assertion(function: Node) -> Bool {
+  var is_found = false
+  syntax.walk(function, node => {
+    if is_check(node) { is_found = true }
+    not is_found
+  })
+
+  is_found
+}
+
 // Whether a node is a check, going only by how it's written.
 pub fn is_check(node: Node) -> Bool {
   match node.kind {

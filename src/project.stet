@@ -1,10 +1,49 @@
 // The files that were read.
+import ./names
+import ./outline
 import ./syntax { Node, Tree }
 
-pub data File { name: Text, tree: Tree }
+pub data File {
+  name: Text,  // As the report shows it.
+  path: Text,  // Its real path, which imports are resolved against.
+  tree: Tree,
+  is_test_file: Bool,
+  is_support: Bool,  // It holds tests, or is there for their sake.
+}
+
+pub fn File.new(name: Str, path: Str, take tree: Tree, is_test_file: Bool) -> File {
+  is_named_so = path.trim_suffix(".py").split('/').list().last_items(2).any(part => {
+    part is "test" | "tests" or (path.ends_with("/{part}.py") and names.is_support_module(part))
+  })
+
+  is_support = is_test_file or is_named_so or tree.root.children.any(node => is_for_tests(node))
+  File { name, path, tree, is_test_file, is_support }
+}
+
+// Whether a top-level statement shows that its module is meant for tests.
+fn is_for_tests(statement: Node) -> Bool {
+  match statement.kind {
+    :import_statement => statement.children.any(alias => is_framework(alias.text))
+    :import_from => is_framework(statement.text)
+    :function_def => names.words(statement.text).first()
+        is some("assert" | "check" | "expect" | "verify")
+      and outline.has_assertion(statement)
+    else => false
+  }
+}
+
+fn is_framework(module: Str) -> Bool {
+  module.cut('.').0.cut(' ').0 is "mock" | "pytest" | "unittest"
+}
 
 pub type Project {
   pub readonly files: List<File>,
+
+  // Each file under its path without `.py`, and each package under its folder's.
+  modules: Map<Text, Size>,
+
+  // Those keys, grouped by their last names.
+  namesakes: Map<Text, List<Text>>,
 
   // For each class name, the files that use it as a base and have no such class of their own.
   extenders: Map<Text, Set<Size>>,
@@ -12,12 +51,59 @@ pub type Project {
 
 // Each file's places must have its position in the list.
 pub fn Project.new(take files: List<File>) -> Project {
-  var extenders = Map<Text, Set<Size>>()
+  var project = Project { files: [], modules: Map(), namesakes: Map(), extenders: Map() }
   for at, file in files {
-    for name in borrowed_bases(file.tree.root) { extenders.get_or_insert(name, Set()).add(at) }
+    key = file.path.trim_suffix(".py").trim_suffix("/__init__")
+    project.modules[key] = at
+    project.namesakes.get_or_insert(key.cut_last('/').1 else key, []).push(key)
+    for name in borrowed_bases(file.tree.root) {
+      project.extenders.get_or_insert(name, Set()).add(at)
+    }
   }
 
-  Project { files, extenders }
+  project.files = files
+  project
+}
+
+// Returns the file that an import names. It looks beside the importer, then in the folders above,
+// and then anywhere, so long as only one file fits.
+pub fn Project.resolve(self, importer: Size, dotted: Str) -> Size? {
+  name = dotted[dotted.skip(0, ".")..]
+  level = dotted.size - name.size
+  if level == 0 and (is_framework(name) or name == "builtins") { return none }
+  if not name.is_empty() and not @namesakes.has(names.last_part(name)) { return none }
+
+  tail = if name.is_empty() { "" } else { "/{name.replace(".", "/")}" }
+  folders = folders_above(@files[importer].path)
+  if level > 0 { return @modules.get("{try folders.get(level - 1)}{tail}") }
+  for folder in folders {
+    if @modules.get("{folder}{tail}") is some(file) { return file }
+  }
+
+  [key] =
+    (try @namesakes.get(names.last_part(name))).filter(key => key.ends_with(tail)) else return none
+  @modules.get(key)
+}
+
+// Returns the conftest.py files that apply to a file, with the nearest first.
+pub fn Project.conftests(self, file: Size) -> List<Size> {
+  folders_above(@files[file].path).filter_map(folder => @modules.get("{folder}/conftest"))
+}
+
+fn folders_above(path: Str) -> List<Str> {
+  var folders = List<Str>(), rest = path
+  while rest.cut_last('/') is (folder, some(_)) {
+    folders.push(folder)
+    rest = folder
+  }
+
+  folders
+}
+
+pub fn Project.has_asserting_function(self, file: Size, name: Str) -> Bool {
+  @files[file].tree.root.children.any(
+    node => node.is_function() and node.text == name and outline.has_assertion(node)
+  )
 }
 
 fn borrowed_bases(module: Node) -> List<Text> {

@@ -7,57 +7,70 @@ import ./syntax
 pub type Sources {
   pub files: List<File> = [],
 
-  // The positions of the files whose tests are to be graded.
-  pub test_files: List<Size> = [],
-
   // A message for each file or folder that couldn't be read.
   pub problems: List<Text> = [],
 
+  // Whether any of those may have held tests.
+  pub is_incomplete: Bool = false,
+
   // The real paths that have been met, so that a file that's named twice is graded once.
-  seen: Set<Text> = Set(),
+  seen: Map<Text, Size> = Map(),
 }
 
 pub fn Sources.new() -> Sources { Sources {} }
 
-// Adds a file whatever its name, or the test files in a folder and below it.
+// Adds a file whatever its name, or the Python files in a folder and below it.
 pub fn Sources.add(edit self, path: Path, name: Str) {
-  stat = io.stat(path) catch e { return @problems.push(e.unquoted()) }
-  if stat?.kind != some(:folder) { return @add_file(path, name) }
+  stat = io.stat(path) catch e { return @add_problem(e.unquoted(), true) }
+  if stat?.kind != some(:folder) { return @add_file(path, name, true) }
 
   entries = io.walk(path, enter: below => should_enter(base_name(below)), on_failure: (_, e) => {
-    @problems.push(e.unquoted())
+    @add_problem(e.unquoted(), true)
   }) catch e {
-    return @problems.push(e.unquoted())
+    return @add_problem(e.unquoted(), true)
   }
 
   prefix = if name == "." { "" } else { "{name.trim_suffix("/")}/" }
   for entry in entries {
-    if entry.stat.kind is not :folder and is_test_file(base_name(entry.name)) {
-      @add_file(entry.path, prefix + entry.name)
+    if entry.stat.kind is not :folder and entry.name.ends_with(".py") {
+      @add_file(entry.path, prefix + entry.name, has_test_name(base_name(entry.name)))
     }
   }
 }
 
-fn Sources.add_file(edit self, path: Path, name: Str) {
-  file = @read(path, name) catch e {
-    return @problems.push(match e {
+fn Sources.add_file(edit self, path: Path, name: Str, is_test_file: Bool) {
+  @read(path, name, is_test_file) catch e {
+    message = match e {
       io.Error(error) => "{name}: {error.reason}"
       python.InvalidPython(invalid) => {
         line = if invalid.line is some(number) { ":{number}" } else { "" }
         "{name}{line}: not valid Python: {invalid.message}"
       }
-    })
-  }
+    }
 
-  if file is some(position) { @test_files.push(position) }
+    @add_problem(message, is_test_file)
+  }
 }
 
-// Returns the file's position, or none if it has been met before.
-fn Sources.read(edit self, path: Path, name: Str) -> Size? {
-  if not @seen.add(io.real_path(path)) { return none }
+fn Sources.add_problem(edit self, message: Str, may_hold_tests: Bool) {
+  @problems.push_unique(message)
+  if may_hold_tests { @is_incomplete = true }
+}
+
+fn Sources.read(edit self, path: Path, name: Str, is_test_file: Bool) {
+  real_path = io.real_path(path)
+  if @seen.get(real_path) is some(at) {
+    if is_test_file and not @files[at].is_test_file {
+      @files[at].is_test_file = true
+      @files[at].is_support = true
+    }
+
+    return
+  }
+
   tree = syntax.parse(io.read(path), @files.size)
-  @files.push(File { name, tree })
-  @files.size - 1
+  @seen[real_path] = @files.size
+  @files.push(File.new(name, real_path, tree, is_test_file))
 }
 
 fn base_name(path: Str) -> Str { path.cut_last('/').1 else path }
@@ -66,7 +79,7 @@ fn should_enter(folder: Str) -> Bool {
   not folder.starts_with(".") and folder is not "__pycache__" | "node_modules" | "site-packages"
 }
 
-fn is_test_file(name: Str) -> Bool {
+fn has_test_name(name: Str) -> Bool {
   name.ends_with("_test.py")
     or name.ends_with("_tests.py")
     or (name.starts_with("test") and name.ends_with(".py"))

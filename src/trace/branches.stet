@@ -26,11 +26,13 @@ fn Tracer.meet(edit self, node: Node, take one: Way, take other: Way) -> Way {
   var slots = take one else panic("tested above")
   others = take other else panic("tested above")
   for slot in slots.keys() {
-    if not others.has(slot) { slots[slot] = @either(node, slots[slot], @settled.get(slot)) }
+    if not others.has(slot) {
+      slots[slot] = @either(node, slots[slot], @modules.slots.get(slot))
+    }
   }
 
   for slot, id in others {
-    slots[slot] = @either(node, id, slots.get(slot) else @settled.get(slot))
+    slots[slot] = @either(node, id, slots.get(slot) else @modules.slots.get(slot))
   }
 
   slots

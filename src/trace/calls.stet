@@ -135,8 +135,12 @@ fn Tracer.call_member(edit self, owner: Id, name: Str, call: Call) -> Id {
 // Calls code that isn't followed. It may keep its arguments, and change them at any time.
 fn Tracer.call_unseen(edit self, callee: Id, call: Call) -> Id {
   node = call.node
-  is_real =
-    @trace_of(callee).origin is :real or @things[callee].shape is :imported(_) | :function(_)
+  is_real = match @things[callee].shape {
+    :imported(_) => @things[callee].trace.origin is not :unknown
+    :function(_) => true
+    else => @trace_of(callee).origin is :real
+  }
+
   given = @trace_of_all(call.arguments(), node)
   trace = if is_real { real(node) } else { unknown(node).or(given) }
   @touch(callee, trace)

@@ -87,8 +87,7 @@ fn Tracer.item_at(self, owner: Id, key: Id) -> Id? {
 }
 
 fn Tracer.look_up(edit self, node: Node) -> Id {
-  scope =
-    @scope_of(node.text, @frame.scope) else return @add(imported(node, "builtins.{node.text}"))
+  scope = @scope_of(node.text, @frame.scope) else return @look_up_unassigned(node)
   value = @get(scope, node.text) else panic("the scope has the variable")
   by = copy @volatile.get((scope, node.text)) else return value
   @derive_opaque(node, by.or(@trace_of(value)), [value], none)
@@ -104,9 +103,11 @@ fn Tracer.attribute(edit self, node: Node, owner: Id, name: Str, use: Use) -> Id
   match thing.shape {
     :patcher(_) => @make_member(node, owner, name)
     :imported(dotted) => {
-      // It may be a property.
-      if use is not :path and not names.is_class(name) { @act(real(node)) }
-      @read_real(imported(node, "{dotted}.{name}"), ".{name}", [owner])
+      if @loaded_member(node, dotted, name) is some(value) { return value }
+      var member = @imported_from(node, dotted, name)
+      if thing.may_check { member.may_check = true }
+      if use is not :path { @act(member.trace) }  // It may be a property.
+      @read_real(member, ".{name}", [owner])
     }
     :mock => @mock_attribute(node, owner, name, use)
     :instance => @instance_attribute(node, owner, name)

@@ -31,8 +31,8 @@ fn Function.fixture(self) -> Fixture? {
 // Returns the fixtures that the test can use, each with its name. The nearest come first.
 fn Tracer.visible_fixtures(self) -> List<(Text, Id)> {
   var visible = List<(Text, Id)>()
-  for scope in (@instance?.lineage else []) + [@frame.scope] {
-    for id in reverse @fixtures {
+  for scope in (@instance?.lineage else []) + [@frame.scope] + @conftests {
+    for id in reverse @modules.fixtures {
       thing = @things[id]
       :function(function) = thing.shape else panic("a fixture is a function")
       is_here =

@@ -39,7 +39,7 @@ fn Tracer.interrupted(edit self, node: Node, guard: Guard, cause: Trace) -> Way 
   var slots = try guard.entry
   steering = replace(edit @steering, @steering_at(node).or(cause))
   for (slot, id) in guard.writes {
-    slots[slot] = @either(node, id, slots.get(slot) else @settled.get(slot))
+    slots[slot] = @either(node, id, slots.get(slot) else @modules.slots.get(slot))
   }
 
   @steering = steering
@@ -162,7 +162,7 @@ fn always_jumps(block: [Node]) -> Bool {
 
 fn Tracer.clause_for(edit self, handler: Node) -> Clause {
   handled = match handler.find(:condition) {
-    some(classes) => @exception_classes(@evaluate(classes))
+    some(classes) => @exception_classes(@evaluate(classes, :path))
     none => ["BaseException"]
   }
 
@@ -216,9 +216,9 @@ fn Tracer.run_raise(edit self, node: Node) {
   if subject is some(exception) and not is_passing_on {
     class = if exception.kind is :call and names.is_class(exception.last_name()) {
       _ = @evaluate_arguments(exception, :value)
-      @exception_class(@evaluate(exception.child(:callee)))
+      @exception_class(@evaluate(exception.child(:callee), :path))
     } else {
-      @exception_class(@evaluate(exception))
+      @exception_class(@evaluate(exception, :path))
     }
 
     if class == "SkipTest" { return @skip(node) }

@@ -17,7 +17,7 @@ fn Tracer.slot_on(self, owner: Id, name: Str) -> Slot {
   }
 }
 
-// This is the first thing that's made, and no variable's name has a dot.
+// It's the first thing that Tracer.new makes.
 const all_modules: Id = 0
 
 // Follows the arguments of `patch`, `patch.object` or `monkeypatch.setattr`.

@@ -14,7 +14,7 @@ const teardown_methods: List<Text> = [
 // Returns what was found about a test's checks, in the order that they were met.
 pub fn Tracer.examine(self, subject: Test) -> List<Finding> {
   node = subject.function
-  function = @definitions.get(node.place) else {
+  function = @modules.definitions.get(node.place) else {
     if subject.presence is :nested(_) or @detours > max_detours {
       return grading.held_back([], :unsure, node.place, "its definition couldn't be followed")
     }
@@ -23,8 +23,9 @@ pub fn Tracer.examine(self, subject: Test) -> List<Finding> {
   }
 
   definition = subject.class else return @examine_in(function, none)
-  class = @definitions.get(definition.place) else panic("it's defined along with its methods")
-  heirs = @classes.filter(id => id == class or @class_of(id).ancestors.has(class))
+  class =
+    @modules.definitions.get(definition.place) else panic("it's defined along with its methods")
+  heirs = @modules.classes.filter(id => id == class or @class_of(id).ancestors.has(class))
   is_open = heirs.any(id => @project.is_extended_elsewhere(@things[id].node))
   runners = heirs.filter(id => @is_collected(id) and @inherits_unchanged(id, class, node.text))
   if runners.is_empty() and not is_open {

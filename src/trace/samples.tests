@@ -9,17 +9,29 @@ const imports = "import contextlib, unittest, pytest, bank; from unittest import
   + "from unittest.mock import ANY, MagicMock, Mock, patch; from decimal import Decimal; "
   + "from bank import Account, Overdrawn, fee, pay\n"
 
-fn audited(source: Str) -> List<Graded> {
-  tree = syntax.parse(imports + source, 0)
-  audit.grade_file(Frozen.of(Project.new([File { name: "test_bank.py", tree }])), 0)
+// Grades the first of these files, each of which is a name and a source.
+fn audited(sources: [(Str, Str)]) -> List<Graded> {
+  var files = List<File>()
+  for at, (name, source) in sources {
+    files.push(File.new(name, "/work/{name}", syntax.parse(source, at), at == 0))
+  }
+
+  audit.grade_file(Frozen.of(Project.new(files)), 0)
 }
 
 // Returns the grade of each test in a file.
-pub fn grades(source: Str) -> List<Grade> { audited(source).map(found => found.grade) }
+pub fn grades(source: Str) -> List<Grade> { grades_among(source, []) }
+
+// The same for a file in the folder suite, with other files around it.
+pub fn grades_among(source: Str, others: [(Str, Str)]) -> List<Grade> {
+  whole = imports + source
+  audited([("suite/test_bank.py", whole[..])] + others).map(found => found.grade)
+}
 
 // Returns the evidence for the first test in a file.
 pub fn evidence(source: Str) -> List<Text> {
-  audited(source)[0].findings.map(finding => "{finding.place.line}: {finding.explanation}")
+  audited([("test_bank.py", imports + source)])[0].findings
+    .map(finding => "{finding.place.line}: {finding.explanation}")
 }
 
 // Makes a test function, whose body starts on line 3.

@@ -131,38 +131,12 @@ fn Tracer.change(edit self, node: Node, owner: Id, values: [Id]) {
   }
 }
 
-fn Tracer.run_import(edit self, node: Node) {
-  @act(real(node))
-  for alias in node.children {
-    (name, given) = syntax.alias_names(alias)
-    if node.kind is :import_from {
-      @bind(given, @add(imported(alias, "{node.text}.{name}")))
-    } else if given == name {
-      top = name.cut('.').0
-      @bind(top, @add(imported(alias, top)))
-    } else {
-      @bind(given, @add(imported(alias, name)))
-    }
-  }
-}
-
-fn imported(node: Node, name: Str) -> Thing {
-  dotted = known.usual_name(name)
-  trace = if known.meaning(dotted) is none { real(node) } else { constant(node) }
-  Thing {
-    shape: :imported(dotted),
-    node,
-    trace,
-    may_check: names.is_assertion(names.last_part(dotted)),
-  }
-}
-
 fn Tracer.define(edit self, node: Node, id: Id) {
   if @calls.is_empty() {
-    @definitions.edit_value(definitions => definitions[node.place] = id)
-    if node.kind is :class_def { @classes.push(id) }
+    @modules.definitions.edit_value(definitions => definitions[node.place] = id)
+    if node.kind is :class_def { @modules.classes.push(id) }
     if @things[id].shape is :function(function) and function.fixture() is not none {
-      @fixtures.push(id)
+      @modules.fixtures.push(id)
     }
   }
 

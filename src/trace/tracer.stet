@@ -2,7 +2,7 @@
 //
 // The tracer works like an interpreter whose values say where they came from. What it can't follow
 // becomes an unknown value or a doubt, so a gap here makes a test uncertain and not hollow.
-part things, helpers, classes, assertions, runner, decorators, fixtures, mocks, patches
+part things, helpers, classes, assertions, runner, decorators, fixtures, mocks, patches, modules
 part statements
 part expressions
 part calls
@@ -44,6 +44,20 @@ data Frame {
   handler: Node? = none,  // The `except` clause that's being followed.
 }
 
+// What loading the modules has made.
+data Modules {
+  scopes: Map<Size, Id> = Map(),         // By file.
+  stars: Map<Size, List<Text>> = Map(),  // The modules that each file imports `*` from.
+
+  // These are kept apart from a test's own slots, so that the tests can share them.
+  slots: Frozen<Slots> = Frozen.of(Slots()),
+
+  // What each `def` and `class` made, outside functions.
+  definitions: Frozen<Map<Place, Id>> = Frozen.of(Map<Place, Id>()),
+  classes: List<Id> = [],
+  fixtures: List<Id> = [],
+}
+
 pub type Tracer {
   project: Frozen<Project>,
   file: Size,
@@ -51,14 +65,8 @@ pub type Tracer {
   things: List<Frozen<Thing>> = [],
   slots: Slots = Map(),
 
-  // The slots as loading the modules left them. They're kept apart so that tests can share them.
-  settled: Frozen<Slots> = Frozen.of(Slots()),
-
-  classes: List<Id> = [],
-  fixtures: List<Id> = [],
-
-  // What each `def` and `class` made, outside functions.
-  definitions: Frozen<Map<Place, Id>> = Frozen.of(Map<Place, Id>()),
+  modules: Modules = Modules {},
+  conftests: List<Id> = [],  // Their scopes, with the nearest first.
 
   recent: Recent = Recent {},
 
@@ -103,34 +111,11 @@ pub type Tracer {
 
 // Follows the top level of a file, ready for its tests.
 pub fn Tracer.new(project: Frozen<Project>, file: Size) -> Tracer {
-  var tracer = Tracer { project, file, frame: Frame { scope: 0 } }
-  tracer.load(file)
-  tracer.findings.clear()
-  tracer.first_real_call = none
-  if tracer.detours <= max_detours { tracer.detours = 0 }
+  var tracer = Tracer { project, file, frame: Frame { scope: all_modules } }
+  _ = tracer.make(:scope(none), project.files[file].tree.root)
+  tracer.frame.scope = tracer.load(file)
+  for conftest in project.conftests(file) { tracer.conftests.push(tracer.load(conftest)) }
   tracer
-}
-
-fn Tracer.load(edit self, file: Size) {
-  root = @project.files[file].tree.root
-  @frame = Frame { scope: @make(:scope(none), root) }
-  @run_block(root.children)
-  @steering = none
-
-  @share(@frame.scope)
-
-  syntax.walk(root, node => {
-    if node.kind is :global_names {
-      for name in node.text.words() { @volatile[(@frame.scope, name)] = unknown(node) }
-    }
-
-    true
-  })
-
-  loaded = replace(edit @slots, Slots())
-  @settled.edit_value(settled => {
-    for slot, id in loaded { settled[slot] = id }
-  })
 }
 
 // Notes that other tests may have changed the things from `first` on, since their order isn't
@@ -160,7 +145,7 @@ fn Tracer.share(edit self, first: Id) {
 
 fn Tracer.get(self, owner: Id, name: Str) -> Id? {
   slot: Slot = (owner, name)
-  @slots.get(slot) else @settled.get(slot)
+  @slots.get(slot) else @modules.slots.get(slot)
 }
 
 fn Tracer.set(edit self, owner: Id, name: Str, value: Id) {

@@ -1,5 +1,5 @@
 import /src/grading { Grade }
-import ./samples { as_test, evidence, graded, grades }
+import ./samples { as_test, evidence, graded, grades, grades_among }
 
 test "a check on a real result is effective" {
   expect graded("assert fee(100) == 2") == :effective
@@ -603,4 +603,61 @@ test "decorators pass their mocks from the innermost out" {
     """
   expect grades(source.replace("CALLED", "b")) == [:hollow]
   expect grades(source.replace("CALLED", each("a", "c", "bank.a"))) == [:effective]
+}
+
+const helpers =
+  "def same(a, b): assert a == b\ndef make():\n  import mock\n  return mock.Mock(return_value=5)"
+
+fn importing(line: Str, body: Str, others: [(Str, Str)] = []) -> Grade {
+  grades_among("{line}\n{as_test(body)}", others)[0]
+}
+
+test "a helper in another file is followed" {
+  line = each(
+    "from helpers import same, make",
+    "from .helpers import *",
+    "from . import helpers as h; same = h.same; make = h.make",
+  )
+  files: List<(Str, Str)> = [("suite/helpers.py", helpers), ("other/helpers.py", "")]
+  expect importing(line, "same(fee(1), 2)", files) == :effective
+  expect importing(line, "x = fee(1)\nsame(x, x)", files) == :hollow
+  expect importing(line, "assert make()() == 5", files) == :hollow
+}
+
+test "a helper in a file that wasn't read leaves a test uncertain" {
+  expect importing(
+    each("from helpers import same", "from .utils import same"),
+    "same(fee(1), 2)\nassert True",
+  ) == :uncertain
+  expect importing("from tests.things import make", "assert make()() == 5") == :uncertain
+}
+
+test "other modules are real code, even beside the tests" {
+  source = "RATE = 5\ndef fee(n): return 2\ndef pay(n): assert n"
+  place = each("src/bank.py", "suite/bank.py")
+  expect importing("", "assert fee(1) == 2", [(place, source)]) == :effective
+  expect importing("", "assert bank.RATE == 5", [(place, source)]) == :effective
+  expect importing("", "fee(1)\nassert True", [(place, source)]) == :hollow
+  expect importing("", "pay(fee(1))\nassert True", [(place, source)]) == :uncertain
+  expect importing("", "assert fee(1) == 2", [("tests/bank.py", source)]) == :effective
+  expect importing("", "assert bank.RATE == 5", [("tests/bank.py", source)]) == :uncertain
+  expect importing("from money import *", "assert round(2.5) == 3") == :effective
+}
+
+test "fixtures come from the nearest conftest.py" {
+  source = "def test_it(rate): assert rate == 5"
+  fixed = "import pytest\n@pytest.fixture\ndef rate(): return 5"
+  from_bank = "import pytest, bank\n@pytest.fixture\ndef rate(): return bank.rate()"
+  expect grades_among(source, [("conftest.py", fixed)]) == [:hollow]
+  expect grades_among(source, [("conftest.py", fixed), ("suite/conftest.py", from_bank)])
+    == [:effective]
+  expect grades_among(source, [("other/conftest.py", fixed)]) == [:uncertain]
+}
+
+test "classes are followed across files, and imports may form a cycle" {
+  base = "import unittest, test_bank\nclass Base(unittest.TestCase):\n  def same(self, x): self.assertIs(x, x)"
+  source = "from base import Base\nclass A(Base):\n  def test_it(self): self.same(fee(1))"
+  expect grades_among(source, [("suite/base.py", base)]) == [:hollow]
+  heir = "from test_bank import A as Parent\nclass B(Parent):\n  def same(self, x): assert x"
+  expect grades_among(source, [("suite/base.py", base), ("suite/test_b.py", heir)]) == [:uncertain]
 }

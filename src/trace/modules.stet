@@ -1,0 +1,123 @@
+// Follows imports. A module that supports the tests is loaded, and any other is real code.
+part of tracer
+
+// Follows the top level of a file, unless that's been done, and returns its scope.
+fn Tracer.load(edit self, file: Size) -> Id {
+  if @modules.scopes.get(file) is some(scope) { return scope }
+  root = copy @project.files[file].tree.root
+  scope = @make(:scope(none), root)
+  @modules.scopes[file] = scope
+
+  // Nothing that's under way in the importer has a bearing on it.
+  var loader = Tracer {
+    project: copy @project,
+    file: @file,
+    frame: Frame { scope },
+    things: replace(edit @things, []),
+    modules: replace(edit @modules, Modules {}),
+    volatile: replace(edit @volatile, Map()),
+  }
+
+  loader.run_block(root.children)
+  loader.settle(root)
+  @things = take loader.things
+  @modules = take loader.modules
+  @volatile = take loader.volatile
+  if loader.detours > max_detours { @detours = loader.detours }
+  scope
+}
+
+fn Tracer.settle(edit self, root: Node) {
+  @share(@frame.scope)
+  syntax.walk(root, node => {
+    if node.kind is :global_names {
+      for name in node.text.words() { @volatile[(@frame.scope, name)] = unknown(node) }
+    }
+
+    true
+  })
+
+  loaded = replace(edit @slots, Slots())
+  @modules.slots.edit_value(settled => {
+    for slot, id in loaded { settled[slot] = id }
+  })
+}
+
+fn Tracer.run_import(edit self, node: Node) {
+  @act(real(node))
+  for alias in node.children {
+    (name, given) = syntax.alias_names(alias)
+    if name == "*" {
+      @modules.stars.get_or_insert(node.place.file, []).push(node.text)
+    } else if node.kind is :import_from {
+      @bind(
+        given,
+        @loaded_member(alias, node.text, name) else @add(@imported_from(alias, node.text, name)),
+      )
+    } else if given == name {
+      top = name.cut('.').0
+      @bind(top, @add(imported(alias, top)))
+    } else {
+      @bind(given, @add(imported(alias, name)))
+    }
+  }
+}
+
+// Returns something from a module that supports the tests, if its source was read.
+fn Tracer.loaded_member(edit self, node: Node, module: Str, name: Str) -> Id? {
+  file = try @project.resolve(node.place.file, module)
+  if not @project.files[file].is_support and not names.is_support_module(module) { return none }
+  value = try @get(@load(file), name)
+
+  // The module may be the code under test after all, and its constants what's being checked.
+  if @is_scalar(value) { @make_opaque(unknown(node)) } else { value }
+}
+
+// Returns something from a module that isn't followed.
+fn Tracer.imported_from(self, node: Node, module: Str, name: Str) -> Thing {
+  dotted = if module.ends_with(".") { module + name } else { "{module}.{name}" }
+  var thing = imported(node, dotted)
+  if thing.trace.is_fixed() or @project.resolve(node.place.file, dotted) is not none {
+    return thing
+  }
+
+  if names.is_support_module(module) {
+    thing.trace = unknown(node)
+    thing.may_check = true
+  } else if @project.resolve(node.place.file, module) is some(file) {
+    if @project.has_asserting_function(file, name) { thing.may_check = true }
+  } else if names.may_hold_helpers(module) {
+    thing.may_check = true
+  }
+
+  thing
+}
+
+fn imported(node: Node, name: Str) -> Thing {
+  dotted = known.usual_name(name)
+  trace = if known.meaning(dotted) is none { real(node) } else { constant(node) }
+  Thing {
+    shape: :imported(dotted),
+    node,
+    trace,
+    may_check: names.is_assertion(names.last_part(dotted)),
+  }
+}
+
+// Looks up a name that nothing has assigned, so it's a builtin or comes from `import *`.
+fn Tracer.look_up_unassigned(edit self, node: Node) -> Id {
+  name = node.text
+  modules = copy @modules.stars.get(node.place.file) else []
+  for module in reverse modules {
+    if @loaded_member(node, module, name) is some(value) { return value }
+    if known.meaning("{module}.{name}") is not none {
+      return @add(imported(node, "{module}.{name}"))
+    }
+  }
+
+  if modules.last() is some(module) and not known.is_seldom_shadowed(name) {
+    return @add(@imported_from(node, module, name))
+  }
+
+  @add(imported(node, "builtins.{name}"))
+}
