@@ -103,7 +103,12 @@ pub fn held_back(findings: [Finding], reach: Reach, place: Place, reason: Str) -
   var lowered: List<Finding> = [Finding { place, caller: none, check, explanation: reason }]
   for finding in findings {
     var changed = finding
-    if finding.grade() is :effective { changed.explanation = "if it ran: {finding.explanation}" }
+    if reach is :unreachable and finding.grade() is not :hollow {
+      changed.explanation = "if it ran: {finding.explanation}"
+    } else if finding.grade() is :effective {
+      changed.explanation = "apart from that: {finding.explanation}"
+    }
+
     if finding.check.reach is not :unreachable { changed.check.reach = reach }
     lowered.push(changed)
   }

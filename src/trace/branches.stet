@@ -219,7 +219,7 @@ fn Tracer.calls_checker(self, statement: Node) -> Bool {
   if call.kind is not :call { return false }
   name = call.last_name()
   helper = @scope_of(name, @frame.scope).map(scope => @get(scope, name)) else none
-  names.sounds_like_check(name)
+  (@frame.is_in_test and names.sounds_like_check(name))
     or (helper is some(id)
       and @things[id].shape is :function(function)
       and function.outline.has_check)

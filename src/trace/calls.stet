@@ -152,7 +152,7 @@ fn Tracer.call_unseen(edit self, callee: Id, call: Call) -> Id {
     @record(node, :unknown, "{quoted(node)} may make a check, {reason}", exceptions.any_error)
   }
 
-  @note_call(node, trace)
+  @act(trace)
   may_check = @hand_over(node, call.arguments(), trace) or @things[callee].may_check
   thing = Thing { shape: :opaque, node, trace, may_check }
   @call_result(thing, "call {call.named.keys()}", [callee] + call.arguments())
@@ -167,12 +167,4 @@ fn Tracer.why_it_may_check(self, callee: Id, call: Call, is_real: Bool) -> Text?
   }
 
   if @things[callee].may_check { "since it may lead to one that can't be followed" } else { none }
-}
-
-fn Tracer.note_call(edit self, node: Node, trace: Trace) {
-  @act(trace)
-  can_fail_test = @is_live and @fate_of(exceptions.any_error).0 is not :swallowed
-  if can_fail_test and not @is_in_shared_code and @first_real_call is none {
-    @first_real_call = node
-  }
 }

@@ -106,6 +106,7 @@ fn quoted(node: Node) -> Text {
     :identifier | :attribute | :call | :subscript => "`{abridged(node)}`"
     :parameter | :function_def | :async_function_def | :class_def => "`{node.text}`"
     :lambda => "the lambda"
+    :import_statement | :import_from => "this import"
     :alias => "`{syntax.alias_names(node).1}`"
     else => "the value"
   }

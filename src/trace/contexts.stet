@@ -137,11 +137,7 @@ fn Tracer.close_expectation(edit self, node: Node, expectation: Expectation) -> 
         "expects an exception that {who} {@locate(raised.trace.source)}",
         expectation.failure,
       )
-      return if known.is_builtin_exception(raised.class) {
-        raised.trace
-      } else {
-        real(raised.trace.source)
-      }
+      return raised.contents
     }
 
     @record(

@@ -194,7 +194,7 @@ fn Tracer.run_with_manager(edit self, node: Node, items: [Node], context: Id, id
     return @run_with_unseen(node, items, context)
   }
 
-  @note_call(call.node, real(call.node))
+  @act(real(call.node))
   first = @things.size
   yielded = @follow_to_yield(id, function, call)
   @open_guard(yielded.clauses)

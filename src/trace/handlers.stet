@@ -26,7 +26,11 @@ data Guard {
   raised: Raised? = none,
 }
 
-data Raised { class: Text, trace: Trace }
+data Raised {
+  class: Text,
+  trace: Trace,     // Who decided to raise it.
+  contents: Trace,  // Where the exception's class and arguments come from.
+}
 
 fn Tracer.open_guard(edit self, take clauses: List<Clause>) {
   @guards.push(Guard { clauses, entry: @here() })
@@ -51,6 +55,10 @@ fn Tracer.act(edit self, by: Trace) {
   if by.is_fixed() { return }
   @activity += 1
   @expose_patches(by)
+  if @is_live and @first_real_code is none and @fate_of(exceptions.any_error).0 is not :swallowed {
+    @first_real_code = by.source
+  }
+
   for edit guard in @guards { guard.activity = (guard.activity else by).or(by) }
 }
 
@@ -131,7 +139,7 @@ fn Tracer.run_handled(edit self, node: Node) {
   for handler in handlers {
     ended = @here()
     @resume(@interrupted(node, guard, cause))
-    @run_handler(handler, cause.or(guard.raised?.trace else cause))
+    @run_handler(handler, cause.or(guard.raised?.contents else cause))
     @meet_here(node, ended)
   }
 
@@ -214,12 +222,11 @@ fn Tracer.run_raise(edit self, node: Node) {
   is_passing_on =
     @frame.handler is some(handler) and (subject is none or subject?.text == some(handler.text))
   if subject is some(exception) and not is_passing_on {
-    class = if exception.kind is :call and names.is_class(exception.last_name()) {
-      _ = @evaluate_arguments(exception, :value)
-      @exception_class(@evaluate(exception.child(:callee), :path))
-    } else {
-      @exception_class(@evaluate(exception, :path))
-    }
+    // Making an exception doesn't count as running real code.
+    is_new = exception.kind is :call and names.is_class(exception.last_name())
+    value = @evaluate(if is_new { exception.child(:callee) } else { exception }, :path)
+    arguments = if is_new { @evaluate_arguments(exception, :value).arguments() } else { [] }
+    class = @exception_class(value)
 
     if class == "SkipTest" { return @skip(node) }
 
@@ -227,7 +234,11 @@ fn Tracer.run_raise(edit self, node: Node) {
     is_check = @frame.raises_to_check and @fate_of(class).0 is not :swallowed
     if is_check or class == exceptions.assertion_error { @check_not_reached(node, class) }
 
-    return @raise(node, Raised { class, trace: constant(node) })
+    return @raise(node, Raised {
+      class,
+      trace: constant(node),
+      contents: @trace_of_all([value] + arguments, node),
+    })
   }
 
   if not is_passing_on { @check_not_reached(node, exceptions.untraced) }
@@ -235,11 +246,17 @@ fn Tracer.run_raise(edit self, node: Node) {
 }
 
 fn Tracer.raise(edit self, node: Node, raised: Raised) {
-  for edit guard in @guards { guard.raised = raised }
+  for edit guard in @guards {
+    guard.raised = Raised {
+      ..raised,
+      contents: raised.contents.or(guard.raised?.contents else raised.contents),
+    }
+  }
+
   @stop("of the exception that's raised {@locate(node)}")
 }
 
 fn Tracer.skip(edit self, node: Node) {
-  @raise(node, Raised { class: "SkipTest", trace: constant(node) })
+  @raise(node, Raised { class: "SkipTest", trace: constant(node), contents: constant(node) })
   @stop_reason = "the test is skipped {@locate(node)}"
 }

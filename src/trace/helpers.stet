@@ -89,7 +89,7 @@ fn Tracer.call_function(edit self, callee: Id, function: Function, call: Call) -
 
 fn Tracer.follow_as_real(edit self, callee: Id, function: Function, call: Call) -> Id {
   node = call.node
-  @note_call(node, real(node))
+  @act(real(node))
   was_live = @is_live
   first = @things.size
   result = @follow(callee, function, call, false)

@@ -137,7 +137,7 @@ fn Tracer.run_side_effect(edit self, effect: Id, call: Call) -> Id {
   class = @exception_class(effect)
   if @is_exception_class(class) {
     if @fate_of(class).0 is not :swallowed { @check_not_reached(node, class) }
-    @raise(node, Raised { class, trace: source })
+    @raise(node, Raised { class, trace: source, contents: source.or(@trace_of(effect)) })
     return @make(:scalar, node)
   }
 

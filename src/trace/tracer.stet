@@ -106,7 +106,7 @@ pub type Tracer {
 
   findings: List<Finding> = [],
   finding_count: Int = 0,
-  first_real_call: Node? = none,
+  first_real_code: Node? = none,  // The first whose errors would fail the test.
 }
 
 // Follows the top level of a file, ready for its tests.

@@ -33,6 +33,7 @@ test "what can't be traced is uncertain" {
 test "a test with no check is hollow, unless real code can fail it" {
   expect graded("pass") == :hollow
   expect graded("pay(5)") == :uncertain
+  expect graded(each("bank.RATE", "import bank.old", "'>>> fee(1)'")) == :uncertain
 }
 
 test "comparing a value with itself is hollow" {
@@ -660,4 +661,16 @@ test "classes are followed across files, and imports may form a cycle" {
   expect grades_among(source, [("suite/base.py", base)]) == [:hollow]
   heir = "from test_bank import A as Parent\nclass B(Parent):\n  def same(self, x): assert x"
   expect grades_among(source, [("suite/base.py", base), ("suite/test_b.py", heir)]) == [:uncertain]
+}
+
+test "an exception that the test raises may still hold a real result" {
+  expect guarded("raise Overdrawn(5)", "except Overdrawn as e: assert e.amount == 5") == :effective
+  expect graded(
+    "x = fee(1)\nwith pytest.raises(KeyError) as e:\n  raise KeyError(x)\nassert e.value.args"
+  ) == :effective
+}
+
+test "dead code in a real function isn't taken for the test's check" {
+  expect with_helper("def connect(tls):\n  if tls: bank.load_verify_paths()", "connect(False)")
+    == :uncertain
 }
