@@ -8,6 +8,7 @@ pub type Meaning =
   | build    // Returns something that may hold its arguments.
   | pass_on  // Stands for its first argument.
   | print
+  | set_attribute
   | decorate  // Marks a function, and leaves what it does alone.
   | mock
   | patch  // Returns a patch that has yet to be started.
@@ -78,6 +79,7 @@ fn builtin_meaning(name: Str) -> Meaning? {
     "dict" | "enumerate" | "frozenset" | "list" | "max" | "min" | "object" | "reversed" | "set"
       | "sorted" | "sum" | "tuple" | "type" | "zip" => :build
     "print" => :print
+    "setattr" => :set_attribute
     "classmethod" | "property" | "staticmethod" => :decorate
     "eval" | "exec" | "globals" | "locals" => :reflect
     else => if is_builtin_exception(name) { :build } else { none }
@@ -122,3 +124,5 @@ pub fn is_seldom_shadowed(name: Str) -> Bool {
     or builtin_meaning(name) is not none
       and name is not "abs" | "all" | "any" | "format" | "max" | "min" | "pow" | "round" | "sum"
 }
+
+pub fn is_script(attribute: Str) -> Bool { attribute is "return_value" | "side_effect" }

@@ -73,9 +73,9 @@ fn Tracer.stands_for(self, one: Id, other: Id) -> Bool {
 fn Tracer.steering_at(self, node: Node) -> Trace {
   var steering = @steering else constant(node)
   for guard in @guards {
-    if guard.activity is some(activity) and not guard.clauses.is_empty() {
-      steering = steering.or(activity)
-    }
+    activity = guard.activity else continue
+    if not guard.clauses.is_empty() { steering = steering.or(activity) }
+    if guard.is_unseen { steering = steering.or(unknown(activity.source)) }
   }
 
   steering

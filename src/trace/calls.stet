@@ -104,6 +104,7 @@ fn Tracer.call_known(edit self, callee: Id, dotted: Str, meaning: known.Meaning,
       @written_at.clear()
       @make(:literal(:nothing), node)
     }
+    :set_attribute => @call_setattr(callee, call)
     :suppress => @make(:suppressor(arguments.flat_map(id => @exception_classes(id))), node)
     :expect_exception | :expect_warning => {
       is_pytest = dotted.starts_with("pytest.")
@@ -123,6 +124,16 @@ fn Tracer.call_known(edit self, callee: Id, dotted: Str, meaning: known.Meaning,
       @make_opaque(unknown(node))
     }
   }
+}
+
+fn Tracer.call_setattr(edit self, callee: Id, call: Call) -> Id {
+  if call.positional is [owner, key, value] and copy @things[key].shape is :literal(:text(name)) {
+    @set_attribute(call.node, owner, name, value)
+    return @make(:literal(:nothing), call.node)
+  }
+
+  @may_be_rescripted = true
+  @call_unseen(callee, call)
 }
 
 // Calls a method of a string, a list or the like.

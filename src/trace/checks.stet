@@ -16,7 +16,7 @@ fn Tracer.check_that(edit self, node: Node, condition: Id) {
       :unknown,
       "both sides come from the same real code, so this only shows that it's repeatable",
     )
-  } else if trace.is_fixed() and truth is none and not @steering_at(node).is_fixed() {
+  } else if trace.is_fixed() and truth is none and @is_contingent(node) {
     @record(
       node,
       :unknown,
@@ -37,6 +37,11 @@ fn Tracer.check_that(edit self, node: Node, condition: Id) {
   } else {
     @record(node, :unknown, "checks {@describe(trace)}, which couldn't be traced to real code")
   }
+}
+
+// Whether real code may decide if a failure here comes about, or gets out.
+fn Tracer.is_contingent(self, node: Node) -> Bool {
+  not @steering_at(node).is_fixed() or @fate_of(exceptions.assertion_error).0 is :unsure
 }
 
 // Records a check that fails whenever it's reached, such as `assert False`.

@@ -52,6 +52,7 @@ fn Tracer.run_with_unseen(edit self, node: Node, items: [Node], context: Id) {
   source = items[0].child(:subject)
   value = @next_item(source, context)
   @open_guard([])
+  @guards[@guards.size - 1].is_unseen = true
   @run_entered(node, items, value)
   guard = @close_guard()
   _ = @next_item(source, context)  // Leaving it runs code too.

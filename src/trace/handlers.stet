@@ -14,6 +14,7 @@ data Clause {
 data Guard {
   clauses: List<Clause>,
   entry: Way,
+  is_unseen: Bool = false,  // It's a context that isn't followed, which may stop an exception.
   reports_failures: Bool = false,  // It's a subtest, so no handler outside it gets a say.
 
   // The values that slots have been given inside it, any of which they may have on the way out.
@@ -122,12 +123,8 @@ fn Tracer.add_to_jumps(edit self, node: Node) {
 
 fn Tracer.run_handled(edit self, node: Node) {
   handlers = node.all(:handler)
+  @open_guard(finally_clauses(node.all(:finalbody)))
   var clauses = List<Clause>()
-  if always_jumps(node.all(:finalbody)) {
-    clauses.push(Clause { node: node.child(:finalbody), handled: ["BaseException"] })
-  }
-
-  @open_guard(replace(edit clauses, []))
   for handler in handlers { clauses.push(@clause_for(handler)) }
   fork = @fork()
   @open_guard(clauses)
@@ -162,10 +159,26 @@ fn Tracer.run_handler(edit self, handler: Node, cause: Trace) {
 }
 
 // A `finally` block that returns throws away the exception that was on its way.
-fn always_jumps(block: [Node]) -> Bool {
-  block.any(
+fn finally_clauses(block: [Node]) -> List<Clause> {
+  is_sure = block.any(
     statement => statement.kind is :return_statement | :break_statement | :continue_statement
   )
+  var may_return = false
+  for statement in block {
+    syntax.walk(statement, node => {
+      if node.kind is :return_statement { may_return = true }
+      not node.is_function()
+    })
+  }
+
+  if not is_sure and not may_return { return [] }
+  [
+    Clause {
+      node: block[0],
+      handled: ["BaseException"],
+      outcome: if is_sure { :swallowed } else { :unsure },
+    },
+  ]
 }
 
 fn Tracer.clause_for(edit self, handler: Node) -> Clause {

@@ -227,6 +227,12 @@ fn Tracer.evaluate_await(edit self, node: Node, use: Use) -> Id {
 // make a check.
 fn Tracer.release_function(edit self, function: Function, by: Trace) -> Bool {
   var may_check = function.outline.has_check or (function.is_in_test and function.outline.has_raise)
+  if function.outline.mentions.any(
+    name => known.is_script(name) or name is "setattr" | "configure_mock"
+  ) {
+    @may_be_rescripted = true
+  }
+
   var uses_self = function.class is some(class) and @instance?.lineage.has(class) == some(true)
   for name in function.outline.mentions {
     scope = @scope_of(name, function.scope)

@@ -68,7 +68,7 @@ fn Tracer.mock_attribute(edit self, node: Node, mock: Id, name: Str, use: Use) -
 
   stored = @get(mock, name)
   is_child = stored is none or (stored is some(id) and @things[id].shape is :mock | :function(_))
-  is_script = name is "return_value" | "side_effect" or (is_child and use is :path)
+  is_script = known.is_script(name) or (is_child and use is :path)
   is_fresh = @written_at.get((mock, name)) == some(@activity)
   if @user_of(mock) is some(by) and not is_script and not is_fresh {
     return @add(Thing { shape: :opaque, node, trace: by })
@@ -124,6 +124,7 @@ fn Tracer.call_mock(edit self, mock: Id, call: Call) -> Id {
     @touch(mock, steering)
   }
 
+  if @may_be_rescripted and @user_of(mock) is not none { return @make_opaque(unknown(node)) }
   if @get(mock, "side_effect") is some(effect) and @things[effect].shape is not :literal(:nothing) {
     return @run_side_effect(effect, call)
   }
@@ -171,7 +172,10 @@ fn Tracer.call_mock_method(edit self, mock: Id, name: Str, call: Call) -> Id {
     @hold(node, mock, call.arguments())
   } else if name.starts_with("assert_") {
     @check_calls(mock, name, call)
-  } else if name != "reset_mock" {
+  } else if name == "reset_mock" {
+    @own_calls.clear()
+    @touch(mock, @steering_at(node))
+  } else {
     if call.use is :effect {
       @record(node, :no_check, "`{name}` isn't an assertion, so the mock just answers it")
     }
@@ -196,6 +200,12 @@ fn Tracer.check_calls(edit self, mock: Id, name: Str, call: Call) {
     (by else constant(node)).or(@trace_of_all(call.arguments(), node))
   }
 
+  is_sure_to_pass = if name.contains("_not_") {
+    own is none
+  } else {
+    is_repeated and not name.contains("_once")
+  }
+
   if not trace.is_fixed() and is_latest and name.contains("_once") {
     @record(
       node,
@@ -206,7 +216,7 @@ fn Tracer.check_calls(edit self, mock: Id, name: Str, call: Call) {
     @act(trace)
     basis = if trace.origin is :real { Basis.real_result } else { :unknown }
     @record(node, basis, "checks how a mock was called, which depends on {@describe(trace)}")
-  } else if not @steering_at(node).is_fixed() and not is_repeated and not name.contains("_not_") {
+  } else if @is_contingent(node) and not is_sure_to_pass {
     @check_that(node, @make(:scalar, node))
   } else if own is some(last) {
     @record(

@@ -99,6 +99,9 @@ pub type Tracer {
   written_at: Map<Slot, Int> = Map(),
   own_calls: Map<Id, OwnCall> = Map(),
 
+  // The test may have changed a mock's script in some way that wasn't followed.
+  may_be_rescripted: Bool = false,
+
   // The attributes that are patched now, and the stand-ins that real code hasn't yet had a chance
   // to find.
   patched: Set<Slot> = Set(),

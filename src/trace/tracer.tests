@@ -674,3 +674,19 @@ test "dead code in a real function isn't taken for the test's check" {
   expect with_helper("def connect(tls):\n  if tls: bank.load_verify_paths()", "connect(False)")
     == :uncertain
 }
+
+// These came from test/against_python.py.
+test "a mock can be scripted or reset in roundabout ways" {
+  expect with_mock("setattr(m.rate, 'return_value', fee(1))\nassert m.rate() == 5") == :effective
+  expect with_mock("for x in [m.rate]: x.return_value = fee(1)\nassert m.rate() == 5") == :uncertain
+  expect with_mock("def later(): m.rate.return_value = 1\npay(later)\nassert m.rate() == 5")
+    == :uncertain
+  expect with_mock("m.send()\nif fee(1): m.reset_mock()\nm.send.assert_called()") == :effective
+  expect with_mock("pay(lambda: setattr(m.rate, 'return_value', 1))\nassert m.rate() == 5")
+    == :uncertain
+}
+
+test "a fixed check isn't hollow if real code decides whether its failure counts" {
+  expect graded("with bank.quiet():\n  pay(1)\n  assert 'a' in 'b'") == :uncertain
+  expect guarded("assert 'a' in 'b'", "finally:\n  if fee(1): return") == :uncertain
+}
