@@ -92,7 +92,8 @@ fn Tracer.compare(edit self, node: Node, operator: Str, left: Id, right: Id) -> 
 }
 
 // Whether two values are one object, one reading of it, or built alike from such values.
-fn Tracer.is_same(self, left: Id, right: Id) -> Bool {
+// Lists that share parts could take for ever to compare, so it only looks `depth` levels down.
+fn Tracer.is_same(self, left: Id, right: Id, depth: Int = 4) -> Bool {
   if (@things[left].reading else left) == (@things[right].reading else right) { return true }
   if @things[left].shape is :literal(one) and @things[right].shape is :literal(other) {
     return one == other
@@ -100,13 +101,15 @@ fn Tracer.is_same(self, left: Id, right: Id) -> Bool {
 
   some(left_items) = @items_of(left) else return false
   some(right_items) = @items_of(right) else return false
-  @things[left].node.kind == @things[right].node.kind and @are_same(left_items, right_items)
+  depth > 0
+    and @things[left].node.kind == @things[right].node.kind
+    and @are_same(left_items, right_items, depth - 1)
 }
 
-fn Tracer.are_same(self, left: [Id], right: [Id]) -> Bool {
+fn Tracer.are_same(self, left: [Id], right: [Id], depth: Int = 4) -> Bool {
   if left.size != right.size { return false }
   for at, one in left {
-    if not @is_same(one, right[at]) { return false }
+    if not @is_same(one, right[at], depth) { return false }
   }
 
   true

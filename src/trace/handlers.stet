@@ -211,8 +211,7 @@ fn is_failure(statement: Node) -> Bool {
 
 // Names the class of an exception, or the classes in a tuple.
 fn Tracer.exception_classes(self, id: Id) -> List<Text> {
-  if @items_of(id) is some(items) { return items.flat_map(item => @exception_classes(item)) }
-  [@exception_class(id)]
+  (@items_of(id) else [id]).map(item => @exception_class(item))
 }
 
 fn Tracer.exception_class(self, id: Id) -> Text {

@@ -146,6 +146,8 @@ fn Tracer.run_side_effect(edit self, effect: Id, call: Call) -> Id {
     return @next_item(node, @answer(node, effect))
   }
 
+  // Mocks that are each other's side effects would go round for ever.
+  if not @take_detour() { return @make_opaque(unknown(node)) }
   result = @call(effect, call)
   if @things[result].trace.origin is :constant {
     @things[result].edit_value(thing => thing.trace = source)

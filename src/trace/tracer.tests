@@ -690,3 +690,9 @@ test "a fixed check isn't hollow if real code decides whether its failure counts
   expect graded("with bank.quiet():\n  pay(1)\n  assert 'a' in 'b'") == :uncertain
   expect guarded("assert 'a' in 'b'", "finally:\n  if fee(1): return") == :uncertain
 }
+
+test "values that refer to themselves or share their parts are no trouble" {
+  expect with_mock("m.side_effect = m\nassert m()") == :uncertain
+  expect graded("x = y = 1\n" + "x = (x, x); y = (y, y)\n".repeat(60) + "assert x == y") == :hollow
+  expect graded("xs = []\nxs.append(xs)\npay(xs)\nassert xs") == :effective
+}
