@@ -59,7 +59,7 @@ pub fn meaning(dotted: Str) -> Meaning? {
 fn mock_meaning(name: Str) -> Meaning? {
   match name.cut('.').0 {
     "AsyncMock" | "MagicMock" | "Mock" | "NonCallableMagicMock" | "NonCallableMock" | "PropertyMock"
-        | "create_autospec" if not name.has('.') => :mock
+        | "create_autospec" | "mock_open" if not name.has('.') => :mock
     "ANY" | "call" | "sentinel" => :build
     else => none
   }

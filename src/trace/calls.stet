@@ -166,7 +166,9 @@ fn Tracer.call_unseen(edit self, callee: Id, call: Call) -> Id {
   @act(trace)
   may_check = @hand_over(node, call.arguments(), trace) or @things[callee].may_check
   thing = Thing { shape: :opaque, node, trace, may_check }
-  @call_result(thing, "call {call.named.keys()}", [callee] + call.arguments())
+  result = @call_result(thing, "call {call.named.keys()}", [callee] + call.arguments())
+  if names.is_class(name) { @made_by[result] = callee }
+  result
 }
 
 fn Tracer.why_it_may_check(self, callee: Id, call: Call, is_real: Bool) -> Text? {

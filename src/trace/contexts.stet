@@ -50,7 +50,12 @@ fn Tracer.run_entered(edit self, node: Node, items: [Node], value: Id) {
 // Such a context is trusted to let a failed assertion out, but it may stop other exceptions.
 fn Tracer.run_with_unseen(edit self, node: Node, items: [Node], context: Id) {
   source = items[0].child(:subject)
-  value = @next_item(source, context)
+  value = if @things[context].shape is :mock {
+    @enter_mock(source, context)
+  } else {
+    @next_item(source, context)
+  }
+
   @open_guard([])
   @guards[@guards.size - 1].is_unseen = true
   @run_entered(node, items, value)

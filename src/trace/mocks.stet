@@ -45,12 +45,15 @@ fn Tracer.user_of(self, mock: Id) -> Trace? {
 }
 
 fn Tracer.set_on_mock(edit self, node: Node, mock: Id, name: Str, value: Id) {
-  if name.starts_with("__") { @touch(mock, unknown(node)) }  // Its operators aren't followed.
+  // Its operators aren't followed.
+  if name.starts_with("__") and not name.ends_with("enter__") { @touch(mock, unknown(node)) }
   if @things[value].trace.origin is :constant and @things[value].shape is not :imported(_) {
     @things[value].edit_value(thing => thing.trace = scripted(node))
   }
 
-  @hold(node, mock, [value])
+  // Real code that has the mock already can't get at the new value until it next runs.
+  @things[mock].edit_value(thing => thing.holds.push(value))
+  if @user_of(mock) is not none { @planted.push(value) }
   @set(mock, name, value)
   @written_at[(mock, name)] = @activity
 }
@@ -68,7 +71,9 @@ fn Tracer.mock_attribute(edit self, node: Node, mock: Id, name: Str, use: Use) -
 
   stored = @get(mock, name)
   is_child = stored is none or (stored is some(id) and @things[id].shape is :mock | :function(_))
-  is_script = known.is_script(name) or (is_child and use is :path)
+  is_scripted_child =
+    stored is some(id) and ["return_value", "side_effect"].any(part => @written_at.has((id, part)))
+  is_script = known.is_script(name) or (is_child and (use is :path or is_scripted_child))
   is_fresh = @written_at.get((mock, name)) == some(@activity)
   if @user_of(mock) is some(by) and not is_script and not is_fresh {
     return @add(Thing { shape: :opaque, node, trace: by })
@@ -80,6 +85,7 @@ fn Tracer.mock_attribute(edit self, node: Node, mock: Id, name: Str, use: Use) -
 
   child = @make_mock(node)
   @set_on_mock(node, mock, name, child)
+  if copy @user_of(mock) is some(by) { @touch(child, by) }
   _ = @written_at.swap_remove((mock, name))
   child
 }
@@ -243,4 +249,10 @@ fn Tracer.make_fake(edit self, class: Id, call: Call) -> Id {
   node = call.node
   _ = @hand_over(node, [class], real(node))
   @add(Thing { shape: :container, node, trace: unknown(node), holds: call.arguments() })
+}
+
+// Returns what `with mock as x` gives.
+fn Tracer.enter_mock(edit self, node: Node, mock: Id) -> Id {
+  name = if @get(mock, "__aenter__") is none { "__enter__" } else { "__aenter__" }
+  @call(@mock_attribute(node, mock, name, :path), Call { node })
 }

@@ -107,6 +107,11 @@ fn imported(node: Node, name: Str) -> Thing {
 // Looks up a name that nothing has assigned, so it's a builtin or comes from `import *`.
 fn Tracer.look_up_unassigned(edit self, node: Node) -> Id {
   name = node.text
+  if @patched.has((all_modules, "builtins.{name}"))
+      and @get(all_modules, "builtins.{name}") is some(value) {
+    return value
+  }
+
   modules = copy @modules.stars.get(node.place.file) else []
   for module in reverse modules {
     if @loaded_member(node, module, name) is some(value) { return value }

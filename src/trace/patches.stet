@@ -93,7 +93,11 @@ fn Tracer.is_stand_in(self, id: Id) -> Bool {
 fn Tracer.stand_in_at(self, owner: Id, name: Str, use: Use) -> Id? {
   if @written_at.is_empty() { return none }
   slot = @slot_on(owner, name)
-  value = try @get(slot.0, slot.1)
+  value = @get(slot.0, slot.1) else {
+    inherited = try @stand_in_at(try @made_by.get(owner), name, use)
+    return if @things[inherited].shape is :mock and use is :path { inherited } else { none }
+  }
+
   is_fresh = @written_at.get(slot) == some(@activity)
   is_called = use is :path and @is_stand_in(value)
 

@@ -107,6 +107,9 @@ pub type Tracer {
   patched: Set<Slot> = Set(),
   planted: List<Id> = [],
 
+  // The class of each real object that the test has made, whose patches apply to it.
+  made_by: Map<Id, Id> = Map(),
+
   findings: List<Finding> = [],
   finding_count: Int = 0,
   first_real_code: Node? = none,  // The first whose errors would fail the test.

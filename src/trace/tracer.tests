@@ -696,3 +696,26 @@ test "values that refer to themselves or share their parts are no trouble" {
   expect graded("x = y = 1\n" + "x = (x, x); y = (y, y)\n".repeat(60) + "assert x == y") == :hollow
   expect graded("xs = []\nxs.append(xs)\npay(xs)\nassert xs") == :effective
 }
+
+test "a script is still a script when real code had the mock beforehand" {
+  expect with_mock("pay(m)\nm.rows.return_value = \{'n': 1}\nassert m.rows() == \{'n': 1}")
+    == :hollow
+  expect with_mock("pay(m)\nm.rate.side_effect = KeyError\npytest.raises(KeyError, m.rate)")
+    == :hollow
+  expect with_mock("pay(m)\nm.rows = rows = []\npay(1)\nassert rows == []") == :effective
+  expect with_mock("pay(m)\nm.log = log = Mock()\npay(1)\nlog.assert_called()") == :effective
+}
+
+test "a script is followed through a with block, a patched class and a patched builtin" {
+  expect with_mock("m.__enter__.return_value.n.return_value = 1\nwith m as x:\n  assert x.n() == 1")
+    == :hollow
+  expect with_mock("with m as x:\n  pay(x)\nx.send.assert_called()") == :effective
+  expect graded(
+    "with patch('bank.Account.total', return_value=5):\n  assert Account().total() == 5"
+  ) == :hollow
+  expect graded("with patch('bank.Account.total', return_value=5):\n  assert Account().fee() == 5")
+    == :effective
+  expect graded(
+    "with patch('builtins.open', mock.mock_open(read_data='a')):\n  assert open('f').read() == 'a'"
+  ) == :hollow
+}
