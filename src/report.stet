@@ -30,6 +30,7 @@ fn by_way_of(finding: Finding) -> Text {
 }
 
 pub fn summary(grades: [Grade]) -> Text {
-  counts = Grade.all.reversed().map(grade => "{grades.count(given => given == grade)} {grade.name}")
+  counts = Grade.all.reversed()
+    .map(grade => "{grades.count(given => given == grade).with_commas()} {grade.name}")
   "{grades.size.with_noun("test", "tests")}: {counts.join(", ")}\n"
 }

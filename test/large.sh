@@ -1,0 +1,28 @@
+#!/bin/sh
+# Grades a suite of 5,000 tests, and files that are as deep as Python's parser allows.
+set -eu
+
+python3 - <<'END'
+import os
+
+os.mkdir("suite")
+for file in range(100):
+    with open(f"suite/test_{file}.py", "w") as out:
+        out.write("from unittest.mock import Mock\nfrom bank import fee\n")
+        for test in range(25):
+            out.write(f"def test_real_{test}():\n    assert fee({test}) == 2\n")
+            out.write(f"def test_echo_{test}():\n    assert Mock(return_value=2)() == 2\n")
+
+with open("test_deep.py", "w") as out:
+    out.write("from bank import fee\n")
+    for helper in range(30):
+        out.write(f"def helper_{helper}(): return helper_{helper + 1}()" + " + 1" * 2000 + "\n")
+    out.write("def test_sums(): assert helper_0()\n")
+    out.write("def test_branches():\n    if fee(0): pass\n" + "    elif fee(1): assert False\n" * 800)
+    out.write("def test_loops():\n")
+    out.writelines(" " * depth + "for n in fee(1):\n" for depth in range(1, 60))
+    out.write(" " * 60 + "assert True\n")
+END
+
+test "$("$PROGRAM" suite | tail -n 1)" = '5,000 tests: 2,500 effective, 0 uncertain, 2,500 hollow'
+test "$("$PROGRAM" test_deep.py | tail -n 1)" = '3 tests: 2 effective, 1 uncertain, 0 hollow'
