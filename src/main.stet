@@ -13,7 +13,7 @@ import ./sources { Sources }
 // Finds Python tests that cannot fail. Each PATH is a file, or a folder to search.
 data Options {
   paths: Paths,
-  only: List<Grade>,  // list only the tests with this grade, which may be repeated
+  only: List<Grade>,  // list only the tests with this grade
 }
 
 type Paths = List<cli.File> where it.size > 0

@@ -92,7 +92,7 @@ fn Tracer.fork(self) -> Fork {
 
 fn Tracer.steer(edit self, value: Id) {
   trace = @trace_of(value)
-  @steering = (@steering else trace).or(trace)
+  @steering = trace.or(@steering else trace)
   @act(trace)
 }
 

@@ -56,11 +56,9 @@ fn Tracer.act(edit self, by: Trace) {
   if by.is_fixed() { return }
   @activity += 1
   @expose_patches(by)
-  if @is_live and @first_real_code is none and @fate_of(exceptions.any_error).0 is not :swallowed {
-    @first_real_code = by.source
-  }
+  if @is_live and @fate_of(exceptions.any_error).0 is not :swallowed { @last_real_code = by.source }
 
-  for edit guard in @guards { guard.activity = (guard.activity else by).or(by) }
+  for edit guard in @guards { guard.activity = by.or(guard.activity else by) }
 }
 
 // Returns what becomes of an exception that's raised here, and the clause that's responsible.

@@ -112,7 +112,7 @@ fn Tracer.run_test(edit self, id: Id, function: Function, class: Id?, decorators
   first = @things.size
   is_set_up = @is_live
   finding_count = @finding_count
-  @first_real_code = none
+  @last_real_code = none
   _ = @follow(id, function, call, true)
   @is_live = true
   @note_unused_functions(first)
@@ -164,7 +164,7 @@ fn Tracer.note_no_checks(edit self, function: Node) {
   first = function.child(:body)
   if first.kind is :expression_statement and first.child(:subject).text.contains(">>>") {
     @doubt(first, "the test has no check of its own, but its docstring may be run by doctest")
-  } else if copy @first_real_code is some(call) {
+  } else if copy @last_real_code is some(call) {
     @doubt(
       call,
       "the test has no check of its own, but fails if real code such as {quoted(call)} raises",

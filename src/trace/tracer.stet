@@ -1,8 +1,9 @@
 // Follows a test through its code without running it, and reports on each check that it meets.
 //
 // The tracer works like an interpreter whose values say where they came from. What it can't follow
-// becomes an unknown value or a doubt, so a gap here makes a test uncertain and not hollow.
-part things, helpers, classes, assertions, runner, decorators, fixtures, mocks, patches, modules
+// becomes an unknown value or a doubt, so a gap here makes a test uncertain and not hollow. Start
+// with things.stet, for the values, and runner.stet, which takes a test from setup to teardown.
+part things
 part statements
 part expressions
 part calls
@@ -12,6 +13,15 @@ part branches
 part loops
 part handlers
 part contexts
+part helpers
+part classes
+part assertions
+part runner
+part decorators
+part fixtures
+part mocks
+part patches
+part modules
 
 import /src/discovery { Test }
 import /src/exceptions
@@ -82,7 +92,7 @@ pub type Tracer {
 
   calls: List<Active> = [],
   followed: Set<Place> = Set(),
-  detours: Int = 0,
+  detours: Int = 0,  // Calls and extra passes, which max_detours limits.
   pauses: List<Pause> = [],
 
   // The variables that code which isn't followed may read, and those that it may assign.
@@ -112,7 +122,7 @@ pub type Tracer {
 
   findings: List<Finding> = [],
   finding_count: Int = 0,
-  first_real_code: Node? = none,  // The first whose errors would fail the test.
+  last_real_code: Node? = none,  // The last whose errors would fail the test.
 }
 
 // Follows the top level of a file, ready for its tests.

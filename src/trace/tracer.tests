@@ -719,3 +719,8 @@ test "a script is followed through a with block, a patched class and a patched b
     "with patch('builtins.open', mock.mock_open(read_data='a')):\n  assert open('f').read() == 'a'"
   ) == :hollow
 }
+
+test "the evidence names the real code that ran last, which is usually the point of the test" {
+  expect evidence(as_test("with pytest.raises(Overdrawn):\n  pay(Account())"))
+    == ["3: expects an exception from real code, such as `pay(...)` on line 4"]
+}
