@@ -724,3 +724,7 @@ test "the evidence names the real code that ran last, which is usually the point
   expect evidence(as_test("with pytest.raises(Overdrawn):\n  pay(Account())"))
     == ["3: expects an exception from real code, such as `pay(...)` on line 4"]
 }
+
+test "a mock that comes out of a list still has the real result that it was given" {
+  expect graded("for row in [Mock(total=fee(1))]:\n  assert row.total == 5") == :effective
+}
