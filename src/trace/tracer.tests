@@ -728,3 +728,19 @@ test "the evidence names the real code that ran last, which is usually the point
 test "a mock that comes out of a list still has the real result that it was given" {
   expect graded("for row in [Mock(total=fee(1))]:\n  assert row.total == 5") == :effective
 }
+
+test "a real result in a mock is never hollow, by whatever way the test comes to the mock" {
+  finding = each("x = m", "x = [m][-1]", "x = list(\{1: m}.values())[0]", "for x in [m]: pass")
+  (giving, check) = each(
+    ("IT.total = fee(1)", "assert IT.total == 5"),
+    ("IT.rate.return_value = fee(1)", "assert IT.rate() == 5"),
+    ("IT.rate.side_effect = fee", "assert IT.rate(1) == 5"),
+    ("IT.find().owner.name = fee(1)", "assert IT.find().owner.name == 5"),
+    ("IT.rows = [Mock(total=fee(1))]", "assert IT.rows[-1].total == 5"),
+    ("IT.send(fee(1))", "assert IT.send.call_args == mock.call(5)"),
+    ("IT(fee(1))", "IT.assert_called_with(5)"),
+  )
+  given = giving.replace("IT", each("m", "x"))
+  expect with_mock("{finding}\n{given}\n{check.replace("IT", each("m", "x"))}\nassert True")
+    != :hollow
+}
