@@ -67,7 +67,7 @@ fn Tracer.call(edit self, callee: Id, call: Call) -> Id {
     :member(owner, name) if @things[owner].shape is :mock => @call_mock_method(owner, name, call)
     :class(_) if names.is_stand_in(thing.node.text) => @make_fake(callee, call)
     :member(owner, name) if @things[owner].shape is :instance => @call_test_case_method(name, call)
-    :member(owner, name) => @call_member(owner, name, call)
+    :member(owner, name) if thing.trace.is_fixed() => @call_member(owner, name, call)
     else => @call_unseen(callee, call)
   }
 }

@@ -114,11 +114,21 @@ fn Tracer.attribute(edit self, node: Node, owner: Id, name: Str, use: Use) -> Id
     :super => @super_attribute(node, name)
     :class(_) => @class_attribute(node, owner, name)
     :literal(_) | :scalar | :sequence(_) => @make_member(node, owner, name)
-    :container if @trace_of(owner).is_fixed() => @make_member(node, owner, name)
+    :container if @trace_of(owner).is_fixed() => @container_attribute(node, owner, name)
     else => @derive(node, [owner], ".{name}")
   }
 }
 
 fn Tracer.make_member(edit self, node: Node, owner: Id, name: Str) -> Id {
   @add(Thing { shape: :member(owner, name), node, trace: constant(node), holds: [owner] })
+}
+
+// A container may stand for any mock that it holds, as an item of `[a, b]` does.
+fn Tracer.container_attribute(edit self, node: Node, owner: Id, name: Str) -> Id {
+  mocks = @parts_of([owner], enters_mocks: false).filter(id => @things[id].shape is :mock)
+  stored = @trace_of_all(mocks.filter_map(mock => @get(mock, name)), node)
+  trace = stored.or(@trace_within(mocks, node))
+  member = @make_member(node, owner, name)
+  if not trace.is_fixed() { @things[member].edit_value(thing => thing.trace = trace) }
+  member
 }

@@ -119,6 +119,12 @@ fn Tracer.history(self, mock: Id, node: Node) -> Trace? {
   if trace.is_fixed() { none } else { trace }
 }
 
+// Returns the origin of some part of these mocks, when it isn't known which.
+fn Tracer.trace_within(self, mocks: [Id], node: Node) -> Trace {
+  trace = @trace_of_all(@parts_of(mocks, enters_mocks: true), node)
+  if trace.is_fixed() { trace } else { unknown(node) }
+}
+
 fn Tracer.call_mock(edit self, mock: Id, call: Call) -> Id {
   node = call.node
   @hold(node, mock, call.arguments())

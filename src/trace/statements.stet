@@ -126,8 +126,9 @@ fn Tracer.change(edit self, node: Node, owner: Id, values: [Id]) {
   @things[owner].edit_value(thing => thing.holds.extend(values))
   @touch(owner, @steering_at(node))
 
-  // A container may be a part of one that it was derived from, which then holds these values too.
-  if @things[owner].shape is :container and not values.all(value => @is_scalar(value)) {
+  // Either may be a part of what it was derived from, which then holds these values too.
+  if @things[owner].shape is :container | :member(_, _)
+      and not values.all(value => @is_scalar(value)) {
     @touch(owner, unknown(node).or(@trace_of_all(values, node)))
   }
 }

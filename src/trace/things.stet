@@ -111,6 +111,17 @@ fn Tracer.trace_of_all(self, ids: [Id], node: Node) -> Trace {
   trace
 }
 
+// Returns these things and all that they hold.
+fn Tracer.parts_of(self, ids: [Id], enters_mocks: Bool) -> List<Id> {
+  var pending = ids.reversed(), parts = Set<Id>()
+  while pending.pop() is some(id) {
+    thing = @things[id]
+    if parts.add(id) and (enters_mocks or thing.shape is not :mock) { pending.extend(thing.holds) }
+  }
+
+  parts.keys()
+}
+
 // Notes that a thing, and all that it holds, may be changed from now on by `by`.
 fn Tracer.touch(edit self, id: Id, by: Trace) {
   thing = copy @things[id]
