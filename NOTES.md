@@ -1,17 +1,11 @@
 # Notes
 
 ## Open questions
-- **Is a test that calls real code, but has no check at all, hollow?** It can still fail if that
-  code raises, and the check may be inside what it calls. It's graded uncertain.
-- **Is a hidden test hollow even if its checks are good?** They never run, so they aren't
-  reachable. It's graded hollow, and so is a test that's always skipped.
-- **Is `assert x == x` a check on a real result, when x is one?** It could fail for a NaN or a broken
-  `__eq__`, but the spec names self-comparison as a fault. It's graded hollow.
-- **Does expecting an exception count if the test or its mock raises it?** It's a check like any
-  other, and with no real code involved it's graded hollow.
+None.
 
 ## Rules that must always hold
-1. A test with a reachable, uncaught check on a real result is never called hollow.
+1. A test with a reachable, uncaught check on a real result is never called hollow, whichever
+   standard calls the result went through.
 2. Expecting an exception counts as a check.
 3. Every test gets exactly one grade, including one hidden by a later test of the same name.
 4. A test whose checks are all unreachable, swallowed, self-comparing, constant or repeats of a
@@ -20,6 +14,10 @@
 6. The tests are only read. None is run or changed, and a file that can't be read is reported.
 
 ## Other rules
+- A test that calls real code, but has no check at all, is uncertain.
+- A hidden test is hollow even if its checks are good, and so is a test that's always skipped.
+- `assert x == x` is hollow, even when x is a real result.
+- Expecting an exception that the test or its mock raises, with no real code involved, is hollow.
 - In a folder, the test files are `test*.py`, `*_test.py` and `*_tests.py`. A file that's named on the
   command line is one whatever it's called. A file that's named twice is graded once.
 - Hidden folders, `site-packages`, `node_modules` and links to folders aren't searched.
@@ -28,8 +26,13 @@
 - A test is a `def` in a module or a class whose name starts with `test`, unless it's a fixture or a
   property. A test in another file is listed only if some other file inherits its class.
 - An inherited test is listed once, where it's defined, with the grade of its best subclass in that file.
-- Python's common builtins, `Decimal`, `Fraction` and dates aren't real code. Any other import is,
-  unless it's named like a helper module.
+- Python's common builtins, `Decimal`, `Fraction`, dates, `math`'s constants and `re`'s flags aren't
+  real code, and nor are the plain calls that README.md lists. Any other import is, unless it's named
+  like a helper module.
+- An event loop is one that came from `asyncio` or `uvloop`. One from a fixture that wasn't read is
+  untraced, as is the result of a test's own coroutine that isn't awaited or run where it's made.
+- A function that a standard call is given is real if it's beside the tests, or names anything real.
+  Any other function of the test's own is untraced.
 - A function beside the tests may be the code under test, so its result counts as real. The test
   class's methods, fixtures, and functions inside a test are part of the test.
 - A constant that real code chose, by a branch or by raising, is a real result. So is a list that real

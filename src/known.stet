@@ -20,12 +20,37 @@ pub type Meaning =
   | fail_test
   | skip_test
   | reflect  // Can reach the caller's variables.
+  | plain(Plain)
+
+// A call that adds nothing real. Unlike those above, it's real code when it's given anything real.
+pub type Plain =
+  | compute  // Returns a value that can't change.
+  | parse
+  | shallow_copy
+  | deep_copy
+  | get_attribute
+  | iterate
+  | advance
+  | run  // Awaits its first argument.
+  | find_loop
+
+// The full name that any event loop goes by.
+pub const event_loop = "asyncio.AbstractEventLoop"
 
 pub fn meaning(dotted: Str) -> Meaning? {
   if dotted.strip_prefix("builtins.") is some(name) { return builtin_meaning(name) }
   match dotted {
     "decimal.Decimal" | "fractions.Fraction" | "datetime.date" | "datetime.datetime"
       | "datetime.timedelta" => :measure
+    "json.dumps" | "re.fullmatch" | "re.match" | "re.search" => :plain(:compute)
+    "json.loads" => :plain(:parse)
+    "copy.copy" => :plain(:shallow_copy)
+    "copy.deepcopy" => :plain(:deep_copy)
+    "asyncio.run" | "asyncio.runners.run" => :plain(:run)
+    _ if dotted.cut('.').0 is "asyncio" | "uvloop" => loop_meaning(names.last_part(dotted))
+    _ if dotted.strip_prefix("math.") is some(name) and math_names.words().has(name) =>
+      :plain(:compute)
+    _ if dotted.strip_prefix("re.") is some(name) and re_flags.words().has(name) => :measure
     "contextlib.suppress" => :suppress
     "unittest.mock.patch" | "unittest.mock.patch.object" => :patch
     "pytest.mocker.patch" | "pytest.mocker.patch.object" | "pytest.monkeypatch.setattr" =>
@@ -56,6 +81,25 @@ pub fn meaning(dotted: Str) -> Meaning? {
   }
 }
 
+// These are listed so that `from math import *` isn't taken to supply any other name.
+const math_names = """
+  acos acosh asin asinh atan atan2 atanh cbrt ceil comb copysign cos cosh degrees dist e erf erfc
+  exp exp2 expm1 fabs factorial floor fma fmod frexp fsum gamma gcd hypot inf isclose isfinite isinf
+  isnan isqrt lcm ldexp lgamma log log10 log1p log2 modf nan nextafter perm pi pow prod radians
+  remainder sin sinh sqrt sumprod tan tanh tau trunc ulp
+  """
+
+const re_flags = "A ASCII DOTALL I IGNORECASE L LOCALE M MULTILINE NOFLAG S U UNICODE VERBOSE X"
+
+fn loop_meaning(name: Str) -> Meaning? {
+  match name {
+    "run_until_complete" => :plain(:run)
+    "get_event_loop" | "get_event_loop_policy" | "get_running_loop" | "new_event_loop" | "EventLoop"
+      | "ProactorEventLoop" | "SelectorEventLoop" => :plain(:find_loop)
+    else => none
+  }
+}
+
 fn mock_meaning(name: Str) -> Meaning? {
   match name.cut('.').0 {
     "AsyncMock" | "MagicMock" | "Mock" | "NonCallableMagicMock" | "NonCallableMock" | "PropertyMock"
@@ -78,6 +122,9 @@ fn builtin_meaning(name: Str) -> Meaning? {
       :convert
     "dict" | "enumerate" | "frozenset" | "list" | "max" | "min" | "object" | "reversed" | "set"
       | "sorted" | "sum" | "tuple" | "type" | "zip" => :build
+    "getattr" => :plain(:get_attribute)
+    "iter" => :plain(:iterate)
+    "next" => :plain(:advance)
     "print" => :print
     "setattr" => :set_attribute
     "classmethod" | "property" | "staticmethod" => :decorate

@@ -63,7 +63,8 @@ fn Tracer.either(edit self, node: Node, one: Id, other: Id?) -> Id {
 fn Tracer.stands_for(self, one: Id, other: Id) -> Bool {
   match (@things[one].shape, @things[other].shape) {
     (:literal(a), :literal(b)) => a == b
-    (:imported(a), :imported(b)) => one == other or (a == b and @things[one].node.kind is :alias)
+    (:imported(a), :imported(b)) =>
+      one == other or (a == b and (@things[one].node.kind is :alias or a == known.event_loop))
     (:imported(_), :literal(:nothing)) => @things[one].node.kind is :alias  // An optional import.
     else => one == other
   }

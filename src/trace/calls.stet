@@ -24,15 +24,24 @@ fn Call.bound_to(self, instance: Id) -> Call {
 
 fn Tracer.evaluate_call(edit self, node: Node, use: Use, is_awaited: Bool = false) -> Id {
   callee = @evaluate(node.child(:callee), :path)
-  @call(callee, Call { ..@evaluate_arguments(node, use), is_awaited })
+  is_runner =
+    @things[callee].shape is :imported(dotted) and known.meaning(dotted) is some(:plain(:run))
+  awaited = if is_runner { awaited_argument(node) } else { none }
+  @call(callee, Call { ..@evaluate_arguments(node, use, awaited), is_awaited })
 }
 
-fn Tracer.evaluate_arguments(edit self, node: Node, use: Use) -> Call {
+// `awaited` is the first argument's value, if it's a coroutine that the call will run.
+fn Tracer.evaluate_arguments(edit self, node: Node, use: Use, awaited: Node? = none) -> Call {
   var call = Call { node, use }
-  for argument in node.all(:argument) {
-    value = @evaluate(
-      if argument.kind is :keyword | :starred { argument.child(:subject) } else { argument }
-    )
+  for at, argument in node.all(:argument) {
+    value = if at == 0 and awaited is some(coroutine) {
+      @evaluate_call(coroutine, use, is_awaited: true)
+    } else {
+      @evaluate(
+        if argument.kind is :keyword | :starred { argument.child(:subject) } else { argument }
+      )
+    }
+
     match argument.kind {
       :keyword if not argument.text.is_empty() => call.named[argument.text] = value
       :keyword => if @entries_of(value) is some(entries) {
@@ -83,6 +92,7 @@ fn Tracer.call_known(edit self, callee: Id, dotted: Str, meaning: known.Meaning,
         and @truth(arguments[0]) == some(false) => @make_sequence(node, [])
     :convert => @derive_scalar(node, [callee] + arguments)
     :build => @derive(node, [callee] + arguments)
+    :plain(plain) => @call_plain(callee, plain, call)
     :pass_on => call.positional.first() else @derive(node, arguments)
     :print => if call.named.has("file") {
       @call_unseen(callee, call)
@@ -163,12 +173,17 @@ fn Tracer.call_unseen(edit self, callee: Id, call: Call) -> Id {
     @record(node, :unknown, "{quoted(node)} may make a check, {reason}", exceptions.any_error)
   }
 
-  @act(trace)
-  may_check = @hand_over(node, call.arguments(), trace) or @things[callee].may_check
-  thing = Thing { shape: :opaque, node, trace, may_check }
-  result = @call_result(thing, "call {call.named.keys()}", [callee] + call.arguments())
+  result = @unseen_result(callee, call, call.arguments(), trace)
   if names.is_class(name) { @made_by[result] = callee }
   result
+}
+
+// Notes that code which isn't followed has run with the values in `given`, and returns its result.
+fn Tracer.unseen_result(edit self, callee: Id, call: Call, given: [Id], trace: Trace) -> Id {
+  @act(trace)
+  may_check = @hand_over(call.node, given, trace) or @things[callee].may_check
+  thing = Thing { shape: :opaque, node: call.node, trace, may_check }
+  @call_result(thing, "call {call.named.keys()}", [callee] + call.arguments())
 }
 
 fn Tracer.why_it_may_check(self, callee: Id, call: Call, is_real: Bool) -> Text? {

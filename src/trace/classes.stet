@@ -89,6 +89,10 @@ data Instance {
   is_relied_on: Bool = false,  // The test has used something that a subclass could replace.
 }
 
+fn Tracer.is_test_method(self, function: Function) -> Bool {
+  function.class is some(class) and @instance?.lineage.has(class) == some(true)
+}
+
 fn Tracer.instance_attribute(edit self, node: Node, instance: Id, name: Str) -> Id {
   value =
     @get(instance, name) else return @inherited(node, instance, @instance?.lineage else [], name)

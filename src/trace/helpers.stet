@@ -84,7 +84,9 @@ fn Tracer.call_function(edit self, callee: Id, function: Function, call: Call) -
     @record(call.node, :no_check, "{quoted(definition)} {@locate(definition)} makes no check")
   }
 
-  if is_deferred { @make_opaque(unknown(call.node).or(@trace_of(result))) } else { result }
+  if not is_deferred { return result }
+  trace = unknown(call.node).or(@trace_of(result))
+  @add(Thing { shape: :opaque, node: trace.source, trace, holds: [callee] })
 }
 
 fn Tracer.follow_as_real(edit self, callee: Id, function: Function, call: Call) -> Id {
@@ -233,7 +235,7 @@ fn Tracer.release_function(edit self, function: Function, by: Trace) -> Bool {
     @may_be_rescripted = true
   }
 
-  var uses_self = function.class is some(class) and @instance?.lineage.has(class) == some(true)
+  var uses_self = @is_test_method(function)
   for name in function.outline.mentions {
     scope = @scope_of(name, function.scope)
     slot: Slot = (scope else function.scope, name)

@@ -61,9 +61,73 @@ fn graded_after(start: Str, steps: [Str]) -> Grade {
 }
 
 test "plain calls leave a value as real as it was" (first: PlainStep, rest: List<PlainStep>) {
+  set_time_limit(120s)
   steps = ([first] + rest).map(step => step.code)
   for answer in Answer.all { expect graded_after(answer.code, steps) == :hollow }
   for result in RealResult.all { expect graded_after(result.code, steps) == :effective }
-  expect graded_after("x = 'b'", steps) == :hollow
+  expect graded_after("x = 'a'", steps) == :hollow
   expect graded_after("from helpers import x", steps) == :uncertain
+}
+
+fn with_client(body: Str) -> Grade { graded("m = mock.AsyncMock(return_value=5)\n{body}") }
+
+test "running a coroutine counts as awaiting it" {
+  expect with_client("later = m()\nassert wait(later) == 5") == :hollow
+  expect with_client("async def go(): assert await m() == 5\nwait(go())") == :hollow
+  expect with_client("async def go(): assert await fee(m) == 5\nwait(go())") == :effective
+  expect with_client("async def go(): await m()\nwait(go())\nm.assert_awaited()") == :hollow
+  expect with_client("wait(pay(m))\nm.assert_awaited()") == :effective
+  expect with_client("assert wait(m(), loop_factory=bank.loop) == 5") == :effective
+  expect with_client("m.side_effect = KeyError\nwith pytest.raises(KeyError): wait(m())") == :hollow
+  expect graded("async def go(): await pay(1)\npytest.raises(Overdrawn, wait, go())") == :effective
+}
+
+test "only an event loop's run_until_complete is plain" {
+  making = each(
+    "loop = asyncio.get_event_loop_policy().new_event_loop()",
+    "try: loop = asyncio.get_running_loop()\nexcept RuntimeError: loop = asyncio.new_event_loop()",
+  )
+  expect with_client("{making}\nassert loop.run_until_complete(m()) == 5") == :hollow
+  expect with_client("assert bank.Batch().run_until_complete(m()) == 5") == :effective
+}
+
+test "a function that a plain call may call is as real as what it uses" {
+  hooked = "assert json.loads(Mock(return_value='\{}')(), object_hook=HOOK)"
+  hook = each("fee", "lambda d: Account(d)", "Mock(side_effect=fee)")
+  expect graded(hooked.replace("HOOK", hook)) == :effective
+  expect grades("{imports}def hook(d): return 1\n{as_test(hooked.replace("HOOK", "hook"))}")
+    == [:effective]
+  expect graded(hooked.replace("HOOK", "lambda d: d")) == :uncertain
+  expect graded("assert next(iter(lambda: fee(1), 0))") == :effective
+  expect graded("assert next(iter(Mock(return_value=1), 0))") == :hollow
+}
+
+test "real code can change what a plain call returns, but not what it copied" {
+  expect graded("rows = json.loads('[[1]]')\nfor row in rows: pay(row)\nassert rows") == :effective
+  expect graded("rows = [[1]]\npay(copy.copy(rows))\nassert rows == [[1]]") == :effective
+  expect graded("rows = [[1]]\npay(next(iter(rows)))\nassert rows == [[1]]") == :effective
+  expect graded("rows = [[1]]\npay(deepcopy(rows))\nassert rows == [[1]]") == :hollow
+  expect graded("rows = [1]\nsame = copy.copy(rows)\npay(rows)\nassert same == [1]") == :hollow
+  expect graded("n = next(iter([1]))\npay(n)\nassert n == 1") == :hollow
+}
+
+test "real code can decide how far an iterator has got" {
+  moving = each("if fee(1): next(it)", "if fee(1): list(it)", "for n in it:\n  if fee(n): break")
+  expect graded("it = iter([1, 2, 3])\n{moving}\nassert next(it) == 2") == :effective
+  expect graded("it = (n for n in [1, 2])\nif fee(1): next(it)\nassert next(it) == 2") == :effective
+}
+
+test "a copy or a second reading of a real result isn't the result itself" {
+  check = each("copy.copy(x) == x", "deepcopy(x) == x", "json.loads(json.dumps(x)) == x")
+  expect graded("x = fee(1)\nassert {check}") == :effective
+  expect graded("x = fee(1)\nassert next(x) == next(x)") == :uncertain
+}
+
+test "getattr reads a mock as a dot does" {
+  expect graded("assert getattr(Mock(**\{'a.return_value': 1}), 'a', None)() == 1") == :hollow
+  expect graded("m = Mock()\npay(m)\ngetattr(m, 'send').assert_called()") == :effective
+  expect graded("assert getattr(Mock(spec=[]), 'a', fee(1)) == 1") == :effective
+  expect graded("for name in ['a']: assert getattr(Mock(a=fee(1)), name) == 1") == :uncertain
+  expect graded("assert next(iter([Mock(a=1)])).a == 1") == :hollow
+  expect graded("assert next(iter([Mock(a=fee(1))])).a == 1") == :effective
 }

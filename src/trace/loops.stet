@@ -63,9 +63,12 @@ fn Tracer.run_for(edit self, node: Node) {
 
 fn Tracer.next_item(edit self, node: Node, iterable: Id) -> Id {
   @recent = Recent {}  // A generator may do anything.
-  is_flat =
-    @things[iterable].shape is not :mock and @things[iterable].holds.all(held => @is_scalar(held))
-  if is_flat { @derive_scalar(node, [iterable]) } else { @derive(node, [iterable]) }
+  if @is_flat(iterable) { @derive_scalar(node, [iterable]) } else { @derive(node, [iterable]) }
+}
+
+// Whether none of its items can change.
+fn Tracer.is_flat(self, iterable: Id) -> Bool {
+  @things[iterable].shape is not :mock and @things[iterable].holds.all(held => @is_scalar(held))
 }
 
 fn Tracer.run_while(edit self, node: Node) {

@@ -71,6 +71,8 @@ data Thing {
   // Calling it may make a check that the tracer can't see. It's worked out when it's touched.
   may_check: Bool = false,
 
+  is_iterator: Bool = false,  // Any operation on it may use it up.
+
   // An earlier thing that the same operation gave. See Recent.
   reading: Id? = none,
   likeness: Id? = none,
@@ -105,6 +107,7 @@ fn Tracer.trace_of_all(self, ids: [Id], node: Node) -> Trace {
     }
 
     if thing.touched is some(touched) { trace = trace.or(touched) }
+    if thing.shape is :opaque { continue }
     if not thing.holds.is_empty() and seen.add(id) { pending.extend(thing.holds) }
   }
 
@@ -156,7 +159,7 @@ fn Tracer.hold(edit self, node: Node, owner: Id, values: [Id]) {
 // Returns the result of one of Python's own operations, which may share parts with its operands.
 // Name the `operation` if doing it twice in a row is sure to give equal results.
 fn Tracer.derive(edit self, node: Node, operands: [Id], operation: Str? = none) -> Id {
-  trace = @trace_of_all(operands, node)
+  trace = @use_operands(node, operands)
   if trace.is_fixed() {
     return @add(Thing { shape: :container, node, trace, holds: copy operands })
   }
@@ -166,9 +169,18 @@ fn Tracer.derive(edit self, node: Node, operands: [Id], operation: Str? = none) 
 
 // The same for a result that can't change, such as a length.
 fn Tracer.derive_scalar(edit self, node: Node, operands: [Id], operation: Str? = none) -> Id {
-  trace = @trace_of_all(operands, node)
+  trace = @use_operands(node, operands)
   if trace.is_fixed() { return @add(Thing { shape: :scalar, node, trace }) }
   @derive_opaque(node, trace, operands, operation)
+}
+
+fn Tracer.use_operands(edit self, node: Node, operands: [Id]) -> Trace {
+  trace = @trace_of_all(operands, node)
+  for id in operands {
+    if @things[id].is_iterator { @use_up(node, id) }
+  }
+
+  trace
 }
 
 // An operator of a real object is real code, which gets the other operands.

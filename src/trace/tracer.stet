@@ -7,6 +7,7 @@ part things
 part statements
 part expressions
 part calls
+part library
 part checks
 part comparisons
 part branches
