@@ -262,3 +262,42 @@ test "a plain standard call on something untraced is uncertain" with scenarios {
   stdout = "1 test: 0 effective, 1 uncertain, 0 hollow\n"
   expect_report(source, "--only effective", CommandResult { exit_code: 0, stdout })
 }
+
+test "another standard call on a mock's answer is uncertain" with scenarios {
+  source = """
+    import base64, os
+    from unittest.mock import Mock
+    import bank
+
+    def test_token():
+        token = Mock(return_value="YQ==")
+        assert base64.b64decode(token()) == b"a"
+
+    def test_exported():
+        path = Mock(return_value="out.csv")
+        bank.export("out.csv")
+        assert os.path.exists(path())
+    """
+  stdout = "2 tests: 0 effective, 2 uncertain, 0 hollow\n"
+  expect_report(source, "--only effective", CommandResult { exit_code: 0, stdout })
+}
+
+test "another standard call on anything else is real" with scenarios {
+  source = """
+    import base64, json, os
+    import bank
+
+    def test_token():
+        assert base64.b64decode(bank.token()) == b"a"
+
+    def test_exported():
+        bank.export("out.csv")
+        assert os.path.exists("out.csv")
+
+    def test_saved():
+        bank.save("out.json")
+        assert json.loads(open("out.json").read()) == \{"balance": 100}
+    """
+  stdout = "3 tests: 3 effective, 0 uncertain, 0 hollow\n"
+  expect_report(source, "--only hollow", CommandResult { exit_code: 0, stdout })
+}
