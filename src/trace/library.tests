@@ -3,7 +3,9 @@ import /src/grading { Grade }
 import ./samples { as_test, grades }
 
 const imports = "import asyncio, copy, json, math, re; import json as js; from math import *; "
-  + "from asyncio import run as wait; from copy import deepcopy; from re import fullmatch\n"
+  + "from asyncio import run as wait; from copy import deepcopy; from re import fullmatch; "
+  + "import base64, collections, datetime, functools, hashlib, io, os.path; from pathlib import Path; "
+  + "from base64 import b64decode as decode\n"
 
 fn graded(body: Str) -> Grade { grades(imports + as_test(body))[0] }
 
@@ -28,6 +30,32 @@ table PlainStep | code: Str {
   whole         | "x = fullmatch('a', string=x)"
   close         | "x = math.isclose(math.pi, x)"
   starred       | "x = sqrt(x)"
+}
+
+// Each puts `x` through some other part of the library.
+table OtherStep | code: Str {
+  function      | "x = base64.b64encode(x)"
+  renamed       | "x = decode(s=x).decode()"
+  builtin       | "x = list(map(str, x))"
+  of_type       | "x = datetime.date.fromisoformat(x).year"
+  constant      | "x = os.path.join(os.sep, x)"
+  compiled      | "x = re.compile('a').match(x)"
+  operator      | "x = Path('a') / x"
+  compared      | "x = Path(x) == Path('a')"
+  updated       | "digest = hashlib.sha256()\ndigest.update(x)\nx = digest.hexdigest()"
+  printed       | "out = io.StringIO()\nprint(x, file=out)\nx = out.getvalue()"
+  hooked        | "x = json.loads(x, object_pairs_hook=collections.OrderedDict)"
+  closure       | "def get(value=x): return value\nx = functools.partial(get)()"
+  timed         | "async def go(value): return value\nx = wait(asyncio.wait_for(go(x), 1))"
+}
+
+type Step = plain(PlainStep) | other(OtherStep)
+
+fn Step.code(self) -> Str {
+  match self {
+    :plain(step) => step.code
+    :other(step) => step.code
+  }
 }
 
 // Each leaves a mock's answer in `x`.
@@ -67,6 +95,17 @@ test "plain calls leave a value as real as it was" (first: PlainStep, rest: List
   for result in RealResult.all { expect graded_after(result.code, steps) == :effective }
   expect graded_after("x = 'a'", steps) == :hollow
   expect graded_after("from helpers import x", steps) == :uncertain
+}
+
+test "any other call makes a mock's answer uncertain, and leaves a real result real" (
+  before: List<Step>,
+  other: OtherStep,
+  after: List<Step>,
+) {
+  set_time_limit(120s)
+  steps = (before + [Step.other(other)] + after).map(step => step.code())
+  for answer in Answer.all { expect graded_after(answer.code, steps) == :uncertain }
+  for result in RealResult.all { expect graded_after(result.code, steps) == :effective }
 }
 
 fn with_client(body: Str) -> Grade { graded("m = mock.AsyncMock(return_value=5)\n{body}") }
