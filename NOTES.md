@@ -9,7 +9,7 @@ None.
 2. Expecting an exception counts as a check.
 3. Every test gets exactly one grade, including one hidden by a later test of the same name.
 4. A test whose checks are all unreachable, swallowed, self-comparing, constant or repeats of a
-   mock's script is never called effective.
+   mock's script is never called effective. That includes repeats through the standard library.
 5. Every grade comes with evidence that points to a line.
 6. The tests are only read. None is run or changed, and a file that can't be read is reported.
 
@@ -29,6 +29,11 @@ None.
 - Python's common builtins, `Decimal`, `Fraction`, dates, `math`'s constants and `re`'s flags aren't
   real code, and nor are the plain calls that README.md lists. Any other import is, unless it's named
   like a helper module.
+- What the rest of the standard library makes from constants, such as `Path("a")` or `os.sep`, is
+  real by itself, but uncertain together with a mock's answer. It's real in both cases once real code
+  has been given it, or if it may have been read from a file or the like after real code ran.
+- A mock counts as a mock's answer when a standard call is given it. The library may keep it, as it
+  does a log handler, so its record of calls is real once real code runs, and uncertain until then.
 - An event loop is one that came from `asyncio` or `uvloop`. One from a fixture that wasn't read is
   untraced, as is the result of a test's own coroutine that isn't awaited or run where it's made.
 - A function that a standard call is given is real if it's beside the tests, or names anything real.

@@ -156,15 +156,19 @@ fn Tracer.call_member(edit self, owner: Id, name: Str, call: Call) -> Id {
 // Calls code that isn't followed. It may keep its arguments, and change them at any time.
 fn Tracer.call_unseen(edit self, callee: Id, call: Call) -> Id {
   node = call.node
-  is_real = match @things[callee].shape {
+  library = @library_trace(callee, call)
+  is_real = library is not none or match @things[callee].shape {
     :imported(_) => @things[callee].trace.origin is not :unknown
     :function(_) => true
     else => @trace_of(callee).origin is :real
   }
 
   given = @trace_of_all(call.arguments(), node)
-  trace = if is_real { real(node) } else { unknown(node).or(given) }
-  @touch(callee, trace)
+  trace = library else if is_real { real(node) } else { @untraced_result(callee, call) }
+
+  // Reading a file doesn't make the object that read it any more real.
+  is_reading = library is not none and trace.is_own() and not given.is_own()
+  @touch(callee, if is_reading { from_library(node) } else { trace })
 
   name = node.last_name()
   if names.is_assertion(name) and given.origin is :real {
@@ -178,11 +182,22 @@ fn Tracer.call_unseen(edit self, callee: Id, call: Call) -> Id {
   result
 }
 
+// Code that couldn't be traced may be the project's own, and so do more than repeat its arguments.
+fn Tracer.untraced_result(self, callee: Id, call: Call) -> Trace {
+  for id in call.arguments() {
+    given = @trace_of(id)
+    if given.origin is :real { return real(given.source) }
+  }
+
+  @trace_of(callee).blurred(call.node)
+}
+
 // Notes that code which isn't followed has run with the values in `given`, and returns its result.
 fn Tracer.unseen_result(edit self, callee: Id, call: Call, given: [Id], trace: Trace) -> Id {
   @act(trace)
   may_check = @hand_over(call.node, given, trace) or @things[callee].may_check
-  thing = Thing { shape: :opaque, node: call.node, trace, may_check }
+  holds = if trace.via_library { [callee] + given } else { [] }
+  thing = Thing { shape: :opaque, node: call.node, trace, holds, may_check }
   @call_result(thing, "call {call.named.keys()}", [callee] + call.arguments())
 }
 

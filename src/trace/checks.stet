@@ -34,6 +34,12 @@ fn Tracer.check_that(edit self, node: Node, condition: Id) {
     @record(node, :constant, "the condition is true whatever the values in it are")
   } else if trace.origin is :real {
     @record(node, :real_result, "checks a real result, from {@describe(trace)}")
+  } else if trace.is_relayed() {
+    @record(
+      node,
+      :unknown,
+      "may only repeat a mock's answer through the standard library, in {@describe(trace)}",
+    )
   } else {
     @record(node, :unknown, "checks {@describe(trace)}, which couldn't be traced to real code")
   }

@@ -98,7 +98,7 @@ fn Tracer.instance_attribute(edit self, node: Node, instance: Id, name: Str) -> 
     @get(instance, name) else return @inherited(node, instance, @instance?.lineage else [], name)
   if edit @instance is some(own) { own.is_relied_on = true }
   by = copy @things[instance].touched else return value
-  if @is_scalar(value) { @make_opaque(by) } else { value }
+  if @is_scalar(value) { @make_opaque(by.or(@trace_of(value))) } else { value }
 }
 
 // Looks for a member in these classes, and then in unittest.TestCase.
@@ -118,7 +118,13 @@ fn Tracer.inherited(edit self, node: Node, instance: Id, scopes: [Id], name: Str
   }
 
   if edit @instance is some(own) { own.is_relied_on = true }
-  id = member else return @derive(node, [instance], ".{name}")
+  id = member else {
+    // It isn't a mock's answer just because `self` has a mock.
+    held = @trace_of(instance)
+    trace = if held.is_own() or held.via_library { real(held.source) } else { unknown(held.source) }
+    return @derive_opaque(node, trace, [instance], ".{name}")
+  }
+
   if @things[id].shape is not :function(_) {
     // A method that's wrapped by a decorator still gets `self`.
     if @things[id].node.is_function() { @touch(instance, real(node)) }

@@ -85,7 +85,7 @@ fn Tracer.compare(edit self, node: Node, operator: Str, left: Id, right: Id) -> 
   }
 
   if is_repeat and not trace.is_fixed() {
-    return @add(Thing { shape: :repeat, node, trace: unknown(node) })
+    return @add(Thing { shape: :repeat, node, trace: trace.blurred(node) })
   }
 
   @derive_scalar(node, [left, right])

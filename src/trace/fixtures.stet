@@ -104,6 +104,7 @@ fn Tracer.unseen_fixture(edit self, name: Str, parameter: Node) -> Id {
     @doubt(parameter, "the fixture `{name}` may make a check, going by its name")
   }
 
+  @has_run_own_code = true
   @make_opaque(if known.is_real_fixture(name) { real(parameter) } else { unknown(parameter) })
 }
 

@@ -55,6 +55,7 @@ fn Tracer.interrupted(edit self, node: Node, guard: Guard, cause: Trace) -> Way 
 fn Tracer.act(edit self, by: Trace) {
   if by.is_fixed() { return }
   @activity += 1
+  if not by.via_library and not by.has_answer { @note_own_code(by) }
   @expose_patches(by)
   if @is_live and @fate_of(exceptions.any_error).0 is not :swallowed { @last_real_code = by.source }
 

@@ -64,7 +64,7 @@ fn Tracer.call_function(edit self, callee: Id, function: Function, call: Call) -
 
   // A coroutine runs at some later time, when anything may have happened.
   if is_deferred {
-    for id in [callee] + call.arguments() { @touch(id, real(call.node)) }
+    for id in [callee] + call.arguments() { @touch(id, from_library(call.node)) }
   }
 
   var patched_call = call
@@ -107,7 +107,9 @@ fn Tracer.as_real(edit self, call: Call, callee: Id, result: Id, first: Id) -> I
 
   // A function that only returns a constant may as well be a table of expected values.
   is_given = call.arguments().is_empty() and thing.shape is :literal(_)
-  is_doubtful = is_given or thing.shape is :self_comparison or @trace_of(result).origin is :scripted
+  inner = @trace_of(result)
+  is_answer = inner.origin is :scripted or inner.is_relayed()
+  is_doubtful = is_given or thing.shape is :self_comparison or is_answer
   for id in call.arguments() { @touch(id, real(node)) }
 
   @act(real(node))
@@ -132,7 +134,7 @@ fn Tracer.as_real(edit self, call: Call, callee: Id, result: Id, first: Id) -> I
   }
 
   @touch(result, real(node))
-  trace = if is_doubtful { unknown(node) } else { real(node) }
+  trace = if is_doubtful { inner.blurred(node) } else { real(node) }
   outcome = Thing { shape: :opaque, node, trace, may_check: @things[result].may_check }
   @call_result(outcome, "call {call.named.keys()}", [callee] + call.arguments())
 }
@@ -259,6 +261,7 @@ fn Tracer.release_function(edit self, function: Function, by: Trace) -> Bool {
 
 // Gives values to code that isn't followed, and returns whether any of them might make a check.
 fn Tracer.hand_over(edit self, node: Node, values: [Id], by: Trace) -> Bool {
+  if by.via_library { @lend(values) }
   for id in values { @touch(id, by) }
   checker = values.first_where(id => @things[id].may_check) else return false
   @doubt(

@@ -34,12 +34,21 @@ fn Tracer.call_plain(edit self, callee: Id, plain: known.Plain, call: Call) -> I
   }
 
   given = @trace_of_all(operands, node).or(@trace_if_called(called, node)).or(given)
-  if not given.is_fixed() { return @unseen_result(callee, call, operands, given) }
+  if not given.is_fixed() {
+    trace = if given.has_answer { relayed(node) } else { given }
+    return @unseen_result(callee, call, operands, trace)
+  }
+
   for id in called {
     if @things[id].shape is :mock | :member(_, _) { @touch(id, @steering_at(node)) }
   }
 
-  @plain_result(node, plain, operands)
+  value = @plain_result(node, plain, operands)
+  if given.has_answer {
+    @things[value].edit_value(thing => thing.trace = thing.trace.or(scripted(given.source)))
+  }
+
+  value
 }
 
 // Returns the result of such a call, when the test alone decides it.
@@ -83,6 +92,41 @@ fn awaited_argument(call: Node) -> Node? {
   argument = try call.find(:argument)
   value = if argument.kind is :keyword { argument.child(:subject) } else { argument }
   if value.kind is :call { value } else { none }
+}
+
+// Returns the origin of any other call's result, if it's a call of the standard library.
+fn Tracer.library_trace(edit self, callee: Id, call: Call) -> Trace? {
+  node = call.node
+  owner = @trace_of(callee)
+  var reach = standard.Reach.reads
+  match copy @things[callee].shape {
+    :imported(dotted) if owner.via_library or owner.is_fixed() => reach = try standard.reach(dotted)
+    :function(_) => return none
+    else => if not owner.via_library { return none }
+  }
+
+  if reach is :runs { @has_run_own_code = true }
+  given = @trace_if_called(call.arguments(), node)
+  if given.is_own() { return real(node) }
+  if given.has_answer or owner.has_answer { return relayed(node) }
+  may_read = reach is :runs
+    or given.origin is :unknown
+    or (reach is :reads and not names.is_class(node.last_name()))
+  if may_read and @has_run_own_code { real(node) } else { from_library(node) }
+}
+
+// The library may keep what it's given, as it does a log handler, where real code will find it.
+fn Tracer.lend(edit self, values: [Id]) {
+  for id in values {
+    if @things[id].shape is :mock or not @things[id].trace.has_answer { @lent.push(id) }
+  }
+}
+
+// Notes that code has run which may be the project's own.
+fn Tracer.note_own_code(edit self, by: Trace) {
+  @has_run_own_code = true
+  if not by.is_own() { return }
+  for id in replace(edit @lent, []) { @touch(id, by) }
 }
 
 // Returns the origin of these values, and of what any function or mock among them would return.

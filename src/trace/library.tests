@@ -170,3 +170,62 @@ test "getattr reads a mock as a dot does" {
   expect graded("assert next(iter([Mock(a=1)])).a == 1") == :hollow
   expect graded("assert next(iter([Mock(a=fee(1))])).a == 1") == :effective
 }
+
+fn with_answer(body: Str) -> Grade { graded("m = Mock(return_value='a')\n{body}") }
+
+test "any other call counts as real code when it's given no mock's answer" {
+  expect graded("assert decode('YQ==') == b'a'") == :effective
+  expect graded("from helpers import reply\nassert decode(reply) == b'a'") == :effective
+  expect with_answer("from helpers import service\nassert decode(service(m))") == :effective
+  expect graded("out = 'a'\npay(Mock(return_value=out))\nassert os.path.exists(out)") == :effective
+  expect with_answer("import importlib\nassert importlib.import_module('bank').fee(m())")
+    == :effective
+}
+
+test "a mock's answer can be checked against what real code may have written" {
+  check = each(
+    "open('out').read() == m()",
+    "re.search(m(), Path('out').read_text())",
+    "os.environ['OUT'] == m()",
+  )
+  expect with_answer("pay(1)\nassert {check}") == :effective
+}
+
+test "a value from the library alone doesn't make a mock's answer real" {
+  expect with_answer("pay(m)\nassert decode(m()) == decode('a')") == :uncertain
+  expect with_answer("assert open(os.path.join(os.path.dirname(__file__), m()))") == :uncertain
+  expect with_answer("d = collections.defaultdict(list)\nd[1].append(m())\nassert d") == :uncertain
+  expect with_answer("with pytest.raises(ValueError): decode(m())") == :uncertain
+  expect graded("assert Mock(return_value=Path('a'))().name == 'a'") == :uncertain
+}
+
+test "real code can get at what the library was given" {
+  body = each(
+    "q = collections.deque([m()])\npay(q)\nassert not q",
+    "text = io.StringIO(m())\npay(map(str, text))\nassert text.tell()",
+    "import logging\nlogging.root.addHandler(m)\npay(1)\nm.handle.assert_called()",
+    "with contextlib.redirect_stdout(m): pay(1)\nm.write.assert_called_with(m())",
+    "assert list(map(lambda n: fee(n), m())) == [1]",
+  )
+  expect with_answer(body) == :effective
+}
+
+test "a helper or a shared mock doesn't hide that a value is a mock's answer" {
+  above =
+    "{imports}M = Mock(text='a')\ndef unpack(x): return decode(x)\ndef run(x): return wait(x)\n"
+  body = each(
+    "assert decode(M.text)",
+    "assert unpack(M.text)",
+    "m = mock.AsyncMock(return_value=1)\nasync def go(): return await m()\nassert run(go())",
+  )
+  expect grades(above + as_test(body)) == [:uncertain]
+}
+
+test "the evidence names the mock's script, or the call that it went through" {
+  start = "import base64, json\nm = Mock(return_value=\{'text': '1'})\n"
+  expect samples.evidence(as_test("{start}assert json.loads(m()['text'])"))
+    == ["5: only repeats a mock's answer, which was set up on line 4"]
+  expect samples.evidence(as_test("{start}assert base64.b64decode(m()['text'])")) == [
+    "5: may only repeat a mock's answer through the standard library, in `base64.b64decode(...)` on line 5",
+  ]
+}

@@ -28,12 +28,12 @@ fn Tracer.repeat(edit self, node: Node, pass: fn(edit Tracer)) -> Loop {
 }
 
 // How well a slot's value is known. There are only a few of these, so a loop's passes soon end.
-data Vagueness { origin: Origin, steering: Origin, is_new: Bool, is_touched: Bool }
+data Vagueness { value: Standing, steering: Standing, is_new: Bool, is_touched: Bool }
 
 fn Tracer.vagueness(self, node: Node, id: Id, first_new: Id) -> Vagueness {
   Vagueness {
-    origin: @trace_of(id).origin,
-    steering: @steering_at(node).origin,
+    value: @trace_of(id).standing(),
+    steering: @steering_at(node).standing(),
     is_new: id >= first_new,
     is_touched: @things[id].touched is not none,
   }

@@ -48,7 +48,9 @@ fn Tracer.set_on_mock(edit self, node: Node, mock: Id, name: Str, value: Id) {
   // Its operators aren't followed.
   if name.starts_with("__") and not name.ends_with("enter__") { @touch(mock, unknown(node)) }
   if @things[value].trace.origin is :constant and @things[value].shape is not :imported(_) {
-    @things[value].edit_value(thing => thing.trace = scripted(node))
+    // It's still the test's own constant too, so it isn't an answer until the mock gives it back.
+    script = Trace { ..scripted(node), has_answer: @things[value].trace.has_answer }
+    @things[value].edit_value(thing => thing.trace = script)
   }
 
   // Real code that has the mock already can't get at the new value until it next runs.
@@ -76,10 +78,13 @@ fn Tracer.mock_attribute(edit self, node: Node, mock: Id, name: Str, use: Use) -
   is_script = known.is_script(name) or (is_child and (use is :path or is_scripted_child))
   is_fresh = @written_at.get((mock, name)) == some(@activity)
   if @user_of(mock) is some(by) and not is_script and not is_fresh {
-    return @add(Thing { shape: :opaque, node, trace: by })
+    kept = if by.via_library { stored else mock } else { mock }
+    trace = by.or(@things[mock].trace).or(@trace_of(kept))
+    return @add(Thing { shape: :opaque, node, trace })
   }
 
   if stored is some(value) {
+    @mark_answer(value, @things[value].trace.source)
     return if is_script { @answer(node, value) } else { value }
   }
 
@@ -90,12 +95,21 @@ fn Tracer.mock_attribute(edit self, node: Node, mock: Id, name: Str, use: Use) -
   child
 }
 
+// Notes that the test has got a value from a mock, along with any items in it.
+fn Tracer.mark_answer(edit self, value: Id, source: Node) {
+  if @things[value].trace.has_answer { return }
+  mark = Trace { ..constant(source), has_answer: true }
+  @things[value].edit_value(thing => thing.trace = thing.trace.or(mark))
+  :sequence(items) = copy @things[value].shape else return
+  for id in items { @mark_answer(id, source) }
+}
+
 // Real code that was given a scripted list probably didn't change it, but it may have.
 fn Tracer.answer(edit self, node: Node, value: Id) -> Id {
   thing = copy @things[value]
   is_shared_data =
     thing.shape is :sequence(_) | :container and thing.touched is some(by) and not by.is_fixed()
-  if is_shared_data { @make_opaque(unknown(node)) } else { value }
+  if is_shared_data { @make_opaque(scripted(node).blurred(node)) } else { value }
 }
 
 fn Tracer.make_record(edit self, node: Node, mock: Id, by: Trace?) -> Id {
@@ -122,7 +136,7 @@ fn Tracer.history(self, mock: Id, node: Node) -> Trace? {
 // Returns the origin of some part of these mocks, when it isn't known which.
 fn Tracer.trace_within(self, mocks: [Id], node: Node) -> Trace {
   trace = @trace_of_all(@parts_of(mocks, enters_mocks: true), node)
-  if trace.is_fixed() { trace } else { unknown(node) }
+  if trace.is_fixed() { trace } else { trace.blurred(node) }
 }
 
 fn Tracer.call_mock(edit self, mock: Id, call: Call) -> Id {
@@ -136,7 +150,10 @@ fn Tracer.call_mock(edit self, mock: Id, call: Call) -> Id {
     @touch(mock, steering)
   }
 
-  if @may_be_rescripted and @user_of(mock) is not none { return @make_opaque(unknown(node)) }
+  if @may_be_rescripted and @user_of(mock) is not none {
+    return @make_opaque(scripted(node).blurred(node))
+  }
+
   if @get(mock, "side_effect") is some(effect) and @things[effect].shape is not :literal(:nothing) {
     return @run_side_effect(effect, call)
   }
@@ -155,12 +172,14 @@ fn Tracer.run_side_effect(edit self, effect: Id, call: Call) -> Id {
   }
 
   if @things[effect].shape is :sequence(_) | :container {
+    @mark_answer(effect, source.source)
     return @next_item(node, @answer(node, effect))
   }
 
   // Mocks that are each other's side effects would go round for ever.
   if not @take_detour() { return @make_opaque(unknown(node)) }
   result = @call(effect, call)
+  @mark_answer(result, source.source)
   if @things[result].trace.origin is :constant {
     @things[result].edit_value(thing => thing.trace = source)
   }

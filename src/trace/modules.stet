@@ -23,6 +23,7 @@ fn Tracer.load(edit self, file: Size) -> Id {
   @things = take loader.things
   @modules = take loader.modules
   @volatile = take loader.volatile
+  @lent.extend(loader.lent)
   if loader.detours > max_detours { @detours = loader.detours }
   scope
 }
@@ -44,7 +45,15 @@ fn Tracer.settle(edit self, root: Node) {
 }
 
 fn Tracer.run_import(edit self, node: Node) {
-  @act(real(node))
+  modules = if node.kind is :import_from {
+    [node.text]
+  } else {
+    node.children.map(alias => syntax.alias_names(alias).0)
+  }
+
+  // A file's own imports are taken to write nothing that its tests go on to read.
+  is_own = not @calls.is_empty() and modules.any(module => standard.reach(module) is none)
+  @act(if is_own { real(node) } else { from_library(node) })
   for alias in node.children {
     (name, given) = syntax.alias_names(alias)
     if name == "*" {
@@ -95,7 +104,14 @@ fn Tracer.imported_from(self, node: Node, module: Str, name: Str) -> Thing {
 
 fn imported(node: Node, name: Str) -> Thing {
   dotted = known.usual_name(name)
-  trace = if known.meaning(dotted) is none { real(node) } else { constant(node) }
+  trace = if known.meaning(dotted) is not none {
+    constant(node)
+  } else if standard.reach(dotted) is not none {
+    from_library(node)
+  } else {
+    real(node)
+  }
+
   Thing {
     shape: :imported(dotted),
     node,

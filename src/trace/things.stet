@@ -7,17 +7,63 @@ type Id = Size
 // Where a value comes from. One that's made from several takes the last of their origins.
 type Origin = constant | scripted | unknown | real
 
-// `source` is the expression that a report names as the origin.
-data Trace { origin: Origin, source: Node }
+data Trace {
+  origin: Origin,
+  source: Node,  // The expression that a report names as the origin.
+
+  // What the standard library gives counts as real, until a mock's answer goes into it too. Then
+  // it's unknown. Both flags are dropped once the project's own code has a say in the value.
+  has_answer: Bool = false,
+  via_library: Bool = false,
+}
 
 fn constant(source: Node) -> Trace { Trace { origin: :constant, source } }
-fn scripted(source: Node) -> Trace { Trace { origin: :scripted, source } }
+fn scripted(source: Node) -> Trace { Trace { origin: :scripted, source, has_answer: true } }
 fn unknown(source: Node) -> Trace { Trace { origin: :unknown, source } }
 fn real(source: Node) -> Trace { Trace { origin: :real, source } }
+fn from_library(source: Node) -> Trace { Trace { origin: :real, source, via_library: true } }
+fn relayed(source: Node) -> Trace { from_library(source).or(scripted(source)) }
 
 fn Trace.or(self, other: Trace) -> Trace {
-  if Int(other.origin) > Int(@origin) { other } else { self }
+  claim result.is_own() == (@is_own() or other.is_own())
+  claim if (@has_answer or other.has_answer) and not result.is_own() {
+    result.has_answer and result.origin is not :real
+  }
+
+  claim if result.is_fixed() { @is_fixed() and other.is_fixed() }
+
+  if @is_own() or other.is_own() {
+    return real(if @origin is :real { @source } else { other.source })
+  }
+
+  has_answer = @has_answer or other.has_answer
+  via_library = @via_library or other.via_library
+  last = if other.rank() > @rank() { other } else { self }
+  origin = if has_answer and via_library { Origin.unknown } else { last.origin }
+  Trace { origin, source: last.source, has_answer, via_library }
 }
+
+// Of two traces, the one with the higher rank names the source.
+fn Trace.rank(self) -> Int {
+  if @is_relayed() { return Int(Origin.real) + 1 }
+  if @origin is :constant and not @has_answer { -1 } else { Int(@origin) }
+}
+
+// Returns an unknown trace, which remembers only whether a mock's answer went into this one.
+fn Trace.blurred(self, source: Node) -> Trace {
+  Trace { ..unknown(source), has_answer: @has_answer }
+}
+
+// All that a trace says, apart from its source.
+type Standing = (Origin, Bool, Bool)
+
+fn Trace.standing(self) -> Standing { (@origin, @has_answer, @via_library) }
+
+// Whether it's real by more than the standard library.
+fn Trace.is_own(self) -> Bool { @origin is :real and not @via_library }
+
+// Whether it's a mock's answer that the standard library has had.
+fn Trace.is_relayed(self) -> Bool { @has_answer and @via_library }
 
 // Whether the test alone decides the value.
 fn Trace.is_fixed(self) -> Bool { Int(@origin) < Int(Origin.unknown) }
@@ -78,6 +124,9 @@ data Thing {
   likeness: Id? = none,
 }
 
+// Such an object is as real as whatever is put into it. Touching it touches what it was made from.
+fn Thing.is_from_library(self) -> Bool { @shape is :opaque and @trace.via_library }
+
 fn Tracer.add(edit self, take thing: Thing) -> Id {
   @things.push(Frozen.of(thing))
   @things.size - 1
@@ -96,7 +145,7 @@ fn Tracer.trace_of(self, id: Id) -> Trace { @trace_of_all([id], @things[id].node
 
 fn Tracer.trace_of_all(self, ids: [Id], node: Node) -> Trace {
   var trace = constant(node), pending = ids.reversed(), seen = Set<Id>()
-  while pending.pop() is some(id) and trace.origin is not :real {
+  while pending.pop() is some(id) and not trace.is_own() {
     thing = @things[id]
     trace = trace.or(thing.trace)
 
@@ -126,11 +175,12 @@ fn Tracer.parts_of(self, ids: [Id], enters_mocks: Bool) -> List<Id> {
 }
 
 // Notes that a thing, and all that it holds, may be changed from now on by `by`.
-fn Tracer.touch(edit self, id: Id, by: Trace) {
+fn Tracer.touch(edit self, id: Id, user: Trace) {
   thing = copy @things[id]
-  is_released = thing.shape is :function(_) | :class(_) and not by.is_fixed()
-  if not thing.shape.is_mutable() and not is_released { return }
-  if thing.touched is some(before) and Int(before.origin) >= Int(by.origin) { return }
+  is_released = thing.shape is :function(_) | :class(_) and not user.is_fixed()
+  if not thing.shape.is_mutable() and not is_released and not thing.is_from_library() { return }
+  by = (thing.touched else user).or(user)
+  if thing.touched?.standing() == some(by.standing()) { return }
   @things[id].edit_value(changed => changed.touched = by)
   for held in thing.holds { @touch(held, by) }
 
@@ -192,11 +242,15 @@ fn Tracer.derive_opaque(
   operation: Str?,
 ) -> Id {
   @act(trace)
-  for operand in operands { @touch(operand, trace) }
+  for operand in operands {
+    if trace.is_own() or not @things[operand].is_from_library() { @touch(operand, trace) }
+  }
+
   thing = Thing {
     shape: :opaque,
     node,
     trace,
+    holds: if trace.via_library { copy operands } else { [] },
     may_check: operands.any(id => @things[id].may_check),
   }
 

@@ -32,6 +32,7 @@ import /src/names
 import /src/outline { Outline }
 import /src/project { Project }
 import /src/python
+import /src/standard
 import /src/syntax { Node, Place }
 
 // A variable of a scope, or an attribute of an object.
@@ -118,6 +119,9 @@ pub type Tracer {
   patched: Set<Slot> = Set(),
   planted: List<Id> = [],
 
+  has_run_own_code: Bool = false,  // The project's code may have run, and written a file.
+  lent: List<Id> = [],             // What the standard library has been given since it last ran.
+
   // The class of each real object that the test has made, whose patches apply to it.
   made_by: Map<Id, Id> = Map(),
 
@@ -155,7 +159,7 @@ fn Tracer.share(edit self, first: Id) {
   own = @instance?.id else return
   for slot, id in copy @slots {
     if slot.0 == own and id >= first and @is_scalar(id) {
-      @slots[slot] = @make_opaque(unknown(@things[id].node))
+      @slots[slot] = @make_opaque(@things[id].trace.blurred(@things[id].node))
     }
   }
 }
