@@ -34,6 +34,8 @@ None.
   has been given it, or if it may have been read from a file or the like after real code ran.
 - A mock counts as a mock's answer when a standard call is given it. The library may keep it, as it
   does a log handler, so its record of calls is real once real code runs, and uncertain until then.
+- A name that `import *` may take from either the standard library or the project is uncertain when
+  it's given a mock's answer and nothing real. Otherwise it's real, even if it's given the mock itself.
 - An event loop is one that came from `asyncio` or `uvloop`. One from a fixture that wasn't read is
   untraced, as is the result of a test's own coroutine that isn't awaited or run where it's made.
 - A function that a standard call is given is real if it's beside the tests, or names anything real.

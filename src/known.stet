@@ -89,6 +89,9 @@ const math_names = """
   remainder sin sinh sqrt sumprod tan tanh tau trunc ulp
   """
 
+// Whether `meaning` covers all that a test is likely to get from it by `import *`.
+pub fn has_all_names_of(module: Str) -> Bool { module is "math" | "unittest.mock" }
+
 const re_flags = "A ASCII DOTALL I IGNORECASE L LOCALE M MULTILINE NOFLAG S U UNICODE VERBOSE X"
 
 fn loop_meaning(name: Str) -> Meaning? {

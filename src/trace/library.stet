@@ -100,7 +100,12 @@ fn Tracer.library_trace(edit self, callee: Id, call: Call) -> Trace? {
   owner = @trace_of(callee)
   var reach = standard.Reach.reads
   match copy @things[callee].shape {
-    :imported(dotted) if owner.via_library or owner.is_fixed() => reach = try standard.reach(dotted)
+    :imported(dotted) if owner.is_fixed() => reach = try standard.reach(dotted)
+    :imported(dotted) if owner.via_library => reach = standard.reach(dotted) else {
+      // It came by `import *`, and may as well be the project's. It's that if it takes a mock.
+      if call.arguments().any(id => @things[id].shape is :mock) { return none }
+      standard.Reach.runs
+    }
     :function(_) => return none
     else => if not owner.via_library { return none }
   }

@@ -229,3 +229,24 @@ test "the evidence names the mock's script, or the call that it went through" {
     "5: may only repeat a mock's answer through the standard library, in `base64.b64decode(...)` on line 5",
   ]
 }
+
+fn starring(modules: Str, body: Str) -> Grade {
+  lines = modules.words().map(module => "from {module} import *\n").join("")
+  grades(lines + as_test("m = Mock(return_value=4)\n{body}"))[0]
+}
+
+test "a name that the project's `import *` may supply isn't taken for the library's" {
+  expect starring("math ledger", "assert log(1) == 0") == :effective
+  expect starring("re ledger", "assert S(1) == 1") == :effective
+  expect starring("ledger math unittest.mock", "assert total(m()) == 1") == :effective
+  expect starring("ledger base64", "post(m)\nm.send.assert_called()") == :effective
+  expect starring("ledger base64", "assert Book.of(m())") == :effective
+}
+
+test "a name that the library may supply doesn't make a mock's answer effective" {
+  expect starring("ledger math", "assert sqrt(m()) == 2") == :hollow
+  expect starring("math ledger", "assert sqrt(m()) == 2") == :uncertain
+  expect starring("ledger", each("assert hex(m())", "assert abs(m())")) == :uncertain
+  expect starring(each("base64", "base64 ledger", "ledger base64"), "assert b64encode(m())")
+    == :uncertain
+}

@@ -129,16 +129,31 @@ fn Tracer.look_up_unassigned(edit self, node: Node) -> Id {
   }
 
   modules = copy @modules.stars.get(node.place.file) else []
-  for module in reverse modules {
+  own = modules.find_last_where(module => standard.reach(module) is none)
+  is_builtin = standard.reach("builtins.{name}") is not none
+  var may_be_standard = is_builtin or known.meaning("builtins.{name}") is not none
+  for at, module in reverse modules {
     if @loaded_member(node, module, name) is some(value) { return value }
-    if known.meaning("{module}.{name}") is not none {
-      return @add(imported(node, "{module}.{name}"))
+    if known.meaning("{module}.{name}") is some(meaning) {
+      may_be_replaced = (meaning is :plain(_) or module == "re") and (own else at) > at
+      if not may_be_replaced { return @add(imported(node, "{module}.{name}")) }
+      may_be_standard = true
+    } else if standard.reach(module) is not none and not known.has_all_names_of(module) {
+      may_be_standard = true
     }
   }
 
-  if modules.last() is some(module) and not known.is_seldom_shadowed(name) {
-    return @add(@imported_from(node, module, name))
+  if modules.is_empty() or known.is_seldom_shadowed(name) or (is_builtin and own is none) {
+    return @add(imported(node, "builtins.{name}"))
   }
 
-  @add(imported(node, "builtins.{name}"))
+  last = modules.size - 1
+  var thing = if own is some(at) and at < last {
+    imported(node, "{modules[at]}.{name}")
+  } else {
+    @imported_from(node, modules[last], name)
+  }
+
+  if may_be_standard and thing.trace.is_own() { thing.trace = from_library(node) }
+  @add(thing)
 }
