@@ -36,6 +36,8 @@ None.
   does a log handler, so its record of calls is real once real code runs, and uncertain until then.
 - A name that `import *` may take from either the standard library or the project is uncertain when
   it's given a mock's answer and nothing real. Otherwise it's real, even if it's given the mock itself.
+- A module of the project's with a standard name, such as `statistics.py`, is real code if it was
+  read, and is beside or above the test and outside any package.
 - An event loop is one that came from `asyncio` or `uvloop`. One from a fixture that wasn't read is
   untraced, as is the result of a test's own coroutine that isn't awaited or run where it's made.
 - A function that a standard call is given is real if it's beside the tests, or names anything real.

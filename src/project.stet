@@ -85,6 +85,14 @@ pub fn Project.resolve(self, importer: Size, dotted: Str) -> Size? {
   @modules.get(key)
 }
 
+// Whether an import of a top-level module finds one of the project's files before any library's.
+pub fn Project.shadows(self, importer: Size, module: Str) -> Bool {
+  @namesakes.has(module) and folders_above(@files[importer].path).any(folder => {
+    is_package = @modules.has(folder)
+    @modules.has("{folder}/{module}") and not is_package
+  })
+}
+
 // Returns the conftest.py files that apply to a file, with the nearest first.
 pub fn Project.conftests(self, file: Size) -> List<Size> {
   folders_above(@files[file].path).filter_map(folder => @modules.get("{folder}/conftest"))

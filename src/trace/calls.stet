@@ -65,7 +65,7 @@ fn Tracer.evaluate_arguments(edit self, node: Node, use: Use, awaited: Node? = n
 fn Tracer.call(edit self, callee: Id, call: Call) -> Id {
   thing = copy @things[callee]
   match thing.shape {
-    :imported(dotted) if known.meaning(dotted) is some(meaning) =>
+    :imported(dotted) if thing.trace.is_fixed() and known.meaning(dotted) is some(meaning) =>
       @call_known(callee, dotted, meaning, call)
     :function(function) => @call_function(callee, function, call)
     :imported("builtins.super") => @make(:super, call.node)

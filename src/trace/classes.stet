@@ -105,7 +105,7 @@ fn Tracer.instance_attribute(edit self, node: Node, instance: Id, name: Str) -> 
 fn Tracer.inherited(edit self, node: Node, instance: Id, scopes: [Id], name: Str) -> Id {
   member = @find_member(scopes, name)
   if member is none and name == "failureException" {
-    return @add(imported(node, "builtins.AssertionError"))
+    return @add(@imported(node, "builtins.AssertionError"))
   }
 
   if member is none and is_test_case_method(name) {

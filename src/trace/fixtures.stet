@@ -99,7 +99,7 @@ fn Tracer.fixture_value(edit self, edit request: Request, name: Str, parameter: 
 }
 
 fn Tracer.unseen_fixture(edit self, name: Str, parameter: Node) -> Id {
-  if name is "mocker" | "monkeypatch" { return @add(imported(parameter, "pytest.{name}")) }
+  if name is "mocker" | "monkeypatch" { return @add(@imported(parameter, "pytest.{name}")) }
   if names.sounds_like_check(name) {
     @doubt(parameter, "the fixture `{name}` may make a check, going by its name")
   }

@@ -6,7 +6,7 @@ fn Tracer.call_plain(edit self, callee: Id, plain: known.Plain, call: Call) -> I
   node = call.node
   var operands = call.arguments()
   if plain is :find_loop and call.use is not :effect and @trace_of_all(operands, node).is_fixed() {
-    return @add(imported(node, known.event_loop))
+    return @add(@imported(node, known.event_loop))
   }
 
   if plain is :find_loop { return @call_unseen(callee, call) }

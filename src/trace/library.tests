@@ -250,3 +250,17 @@ test "a name that the library may supply doesn't make a mock's answer effective"
   expect starring(each("base64", "base64 ledger", "ledger base64"), "assert b64encode(m())")
     == :uncertain
 }
+
+test "the project's own module is real code, even with a standard name" {
+  source = "import copy, statistics\n" + as_test(
+    each("assert copy.copy(1) == 1", "assert statistics.mean(Mock(return_value=[1])()) == 1")
+  )
+  own: List<(Str, Str)> = [("copy.py", ""), ("suite/statistics.py", "")]
+  expect samples.grades_among(source, own) == [:effective]
+}
+
+test "a module inside a package doesn't take a standard name" {
+  package: List<(Str, Str)> = [("suite/__init__.py", ""), ("suite/copy.py", "")]
+  expect samples.grades_among("import copy\n" + as_test("assert copy.copy(1) == 1"), package)
+    == [:hollow]
+}

@@ -65,9 +65,9 @@ fn Tracer.run_import(edit self, node: Node) {
       )
     } else if given == name {
       top = name.cut('.').0
-      @bind(top, @add(imported(alias, top)))
+      @bind(top, @add(@imported(alias, top)))
     } else {
-      @bind(given, @add(imported(alias, name)))
+      @bind(given, @add(@imported(alias, name)))
     }
   }
 }
@@ -85,7 +85,7 @@ fn Tracer.loaded_member(edit self, node: Node, module: Str, name: Str) -> Id? {
 // Returns something from a module that isn't followed.
 fn Tracer.imported_from(self, node: Node, module: Str, name: Str) -> Thing {
   dotted = if module.ends_with(".") { module + name } else { "{module}.{name}" }
-  var thing = imported(node, dotted)
+  var thing = @imported(node, dotted)
   if thing.trace.is_fixed() or @project.resolve(node.place.file, dotted) is not none {
     return thing
   }
@@ -102,9 +102,14 @@ fn Tracer.imported_from(self, node: Node, module: Str, name: Str) -> Thing {
   thing
 }
 
-fn imported(node: Node, name: Str) -> Thing {
+fn Tracer.imported(self, node: Node, name: Str) -> Thing {
   dotted = known.usual_name(name)
-  trace = if known.meaning(dotted) is not none {
+  meaning = known.meaning(dotted)
+  is_shadowed =
+    meaning is none | some(:plain(_)) and @project.shadows(node.place.file, dotted.cut('.').0)
+  trace = if is_shadowed {
+    real(node)
+  } else if meaning is not none {
     constant(node)
   } else if standard.reach(dotted) is not none {
     from_library(node)
@@ -136,7 +141,7 @@ fn Tracer.look_up_unassigned(edit self, node: Node) -> Id {
     if @loaded_member(node, module, name) is some(value) { return value }
     if known.meaning("{module}.{name}") is some(meaning) {
       may_be_replaced = (meaning is :plain(_) or module == "re") and (own else at) > at
-      if not may_be_replaced { return @add(imported(node, "{module}.{name}")) }
+      if not may_be_replaced { return @add(@imported(node, "{module}.{name}")) }
       may_be_standard = true
     } else if standard.reach(module) is not none and not known.has_all_names_of(module) {
       may_be_standard = true
@@ -144,12 +149,12 @@ fn Tracer.look_up_unassigned(edit self, node: Node) -> Id {
   }
 
   if modules.is_empty() or known.is_seldom_shadowed(name) or (is_builtin and own is none) {
-    return @add(imported(node, "builtins.{name}"))
+    return @add(@imported(node, "builtins.{name}"))
   }
 
   last = modules.size - 1
   var thing = if own is some(at) and at < last {
-    imported(node, "{modules[at]}.{name}")
+    @imported(node, "{modules[at]}.{name}")
   } else {
     @imported_from(node, modules[last], name)
   }
