@@ -17,12 +17,15 @@ from unittest import mock
 RUNS = 40
 
 HEADER = '''\
-import contextlib, unittest, bank
+import asyncio, contextlib, copy, json, math, re, unittest, bank
 from unittest.mock import Mock, patch
 from bank import Overdrawn, fee, pay
 
 def check_same(a, b):
     assert a == b
+
+async def soon(value):
+    return value
 
 def quietly(action):
     try:
@@ -45,13 +48,17 @@ class Tests(unittest.TestCase):
         self.assertEqual(a, b)
 '''
 
-START = ["a = b = 0", "xs = []", "ys = [0]", "d = {'k': 0}", "m = Mock(n=0)", "m.rate.return_value = 0"]
+START = ["a = b = 0", "xs = []", "ys = [0]", "d = {'k': 0}", "m = Mock(n=0)", "m.rate.return_value = 0",
+         "it = iter([0, 1, 2, 0])"]
 
 VALUES = [
     "0", "0", "0", "1", "a", "a", "a", "b", "b", "self.n", "len(xs)", "ys[0]", "ys[-1]", "sum(ys)", "d['k']",
     "d.get('k')", "m.n", "m.rate()", "m.send.call_count", "len(m.mock_calls)", "fee(1)", "bank.fee(1)", "bank.count",
     "(V + V)", "(V or V)", "(V and V)", "(V if C else V)", "max(V, V)", "[V, V][1]", "(lambda: V)()",
     "len([n for n in ys if C])", "(a := V)",
+    "json.loads(json.dumps(V))", "copy.copy(ys)[-1]", "len(copy.deepcopy(xs))", "getattr(m, 'n')",
+    "getattr(self, 'n', V)", "next(iter(xs), V)", "next(it, 0)", "math.floor(V)", "bool(re.match('0', str(V)))",
+    "asyncio.run(soon(V))", "json.loads('{}', object_hook=lambda _: V)", "math.floor(fee(1))", "fee(1)",
 ]
 CONDITIONS = ["V", "not V", "V == V", "V == 0", "V != 2", "V <= V", "V < 2", "True", "False", "C or C", "C and C"]
 ACTIONS = [
@@ -61,6 +68,8 @@ ACTIONS = [
     "m.xs = xs", "m.reset_mock()", "bank.hook = m.send", "bank.hook = xs.append", "pay(0)", "pay(0)", "pay(xs)", "pay(d)",
     "pay(m)", "pay([m.send, ys])", "pay(lambda n: xs.append(n))", "pay(lambda n: setattr(self, 'n', n))",
     "setattr(m.rate, 'return_value', V)", "return", "raise Overdrawn()",
+    "ys = copy.copy(ys)", "d = copy.deepcopy(d)", "d = json.loads(json.dumps(d))", "it = iter(ys)", "next(it, 0)",
+    "pay(copy.copy(d))", "pay(next(iter([xs])))", "pay(getattr(m, 'send'))", "a = copy.copy(fee(1))",
 ]
 CHECKS = [
     "assert C", "assert C", "assert V == 0", "assert not xs", "assert ys == [0]", "self.assertEqual(V, V)",

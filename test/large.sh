@@ -1,5 +1,5 @@
 #!/bin/sh
-# Grades a suite of 5,000 tests, and files that are as deep as Python's parser allows.
+# Grades a suite of 5,000 tests, long chains of calls, and files as deep as Python's parser allows.
 set -eu
 
 python3 - <<'END'
@@ -22,7 +22,14 @@ with open("test_deep.py", "w") as out:
     out.write("def test_loops():\n")
     out.writelines(" " * depth + "for n in fee(1):\n" for depth in range(1, 60))
     out.write(" " * 60 + "assert True\n")
+
+with open("test_long.py", "w") as out:
+    out.write("import base64, json\nfrom unittest.mock import Mock\nfrom bank import pay\n")
+    for name, step, end in [("plain", "json.dumps", "x"), ("other", "base64.b64encode", "x"), ("real", "map", "pay(x)")]:
+        out.write(f"def test_{name}():\n    x = Mock(return_value='a')()\n")
+        out.write(f"    x = {step}(x)\n" * 3000 + f"    assert {end}\n")
 END
 
 test "$("$PROGRAM" suite | tail -n 1)" = '5,000 tests: 2,500 effective, 0 uncertain, 2,500 hollow'
 test "$("$PROGRAM" test_deep.py | tail -n 1)" = '3 tests: 2 effective, 1 uncertain, 0 hollow'
+test "$("$PROGRAM" test_long.py | tail -n 1)" = '3 tests: 1 effective, 1 uncertain, 1 hollow'
