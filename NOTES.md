@@ -32,6 +32,8 @@ None.
 - What the rest of the standard library makes from constants, such as `Path("a")` or `os.sep`, is
   real by itself, but uncertain together with a mock's answer. It's real in both cases once real code
   has been given it, or if it may have been read from a file or the like after real code ran.
+- `os.environ`, `sys.argv`, `sys.modules` and `sys.path` are always real, and `subprocess`,
+  `importlib` and the like count as running the project's code.
 - A mock counts as a mock's answer when a standard call is given it. The library may keep it, as it
   does a log handler, so its record of calls is real once real code runs, and uncertain until then.
 - A name that `import *` may take from either the standard library or the project is uncertain when

@@ -34,7 +34,7 @@ const modules =
   listed(computing_modules, reading_modules, "ctypes importlib pkgutil runpy subprocess")
 
 const computing_builtins = """
-  __file__ __name__ aiter anext ascii bin bytearray bytes complex delattr dict dir filter float
+  __file__ __name__ aiter anext ascii bin bytearray bytes compile complex delattr dict dir filter float
   frozenset hex int issubclass list map memoryview object oct set slice str tuple vars
   """
 

@@ -113,11 +113,16 @@ fn Tracer.library_trace(edit self, callee: Id, call: Call) -> Trace? {
   if reach is :runs { @has_run_own_code = true }
   given = @trace_if_called(call.arguments(), node)
   if given.is_own() { return real(node) }
-  if given.has_answer or owner.has_answer { return relayed(node) }
+  if given.has_answer or owner.has_answer {
+    if reach is :reads { @may_have_saved_answer = true }
+    return relayed(node)
+  }
+
   may_read = reach is :runs
     or given.origin is :unknown
     or (reach is :reads and not names.is_class(node.last_name()))
-  if may_read and @has_run_own_code { real(node) } else { from_library(node) }
+  if may_read and @has_run_own_code { return real(node) }
+  if may_read and @may_have_saved_answer { relayed(node) } else { from_library(node) }
 }
 
 // The library may keep what it's given, as it does a log handler, where real code will find it.

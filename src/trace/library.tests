@@ -191,6 +191,13 @@ test "a mock's answer can be checked against what real code may have written" {
   expect with_answer("pay(1)\nassert {check}") == :effective
 }
 
+test "a mock's answer that's saved and read back isn't a real result" {
+  saving = "Path('out').write_text(m())"
+  expect with_answer("{saving}\nassert open('out').read() == 'a'") == :uncertain
+  expect with_answer("{saving}\npay(1)\nassert open('out').read() == 'b'") == :effective
+  expect with_answer("decode(m())\nassert os.path.exists('out')") == :effective
+}
+
 test "a value from the library alone doesn't make a mock's answer real" {
   expect with_answer("pay(m)\nassert decode(m()) == decode('a')") == :uncertain
   expect with_answer("assert open(os.path.join(os.path.dirname(__file__), m()))") == :uncertain

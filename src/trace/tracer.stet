@@ -119,8 +119,12 @@ pub type Tracer {
   patched: Set<Slot> = Set(),
   planted: List<Id> = [],
 
-  has_run_own_code: Bool = false,  // The project's code may have run, and written a file.
-  lent: List<Id> = [],             // What the standard library has been given since it last ran.
+  // Who may have written what the standard library reads, such as a file.
+  has_run_own_code: Bool = false,
+  may_have_saved_answer: Bool = false,
+
+  // What the library has been given since the project's own code last ran.
+  lent: List<Id> = [],
 
   // The class of each real object that the test has made, whose patches apply to it.
   made_by: Map<Id, Id> = Map(),
