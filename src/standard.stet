@@ -34,8 +34,8 @@ const modules =
   listed(computing_modules, reading_modules, "ctypes importlib pkgutil runpy subprocess")
 
 const computing_builtins = """
-  __file__ __name__ aiter anext ascii bin bytearray bytes compile complex delattr dict dir filter float
-  frozenset hex int issubclass list map memoryview object oct set slice str tuple vars
+  __file__ __name__ aiter anext ascii bin bytearray bytes compile complex delattr dict dir filter
+  float frozenset hex int issubclass list map memoryview object oct set slice str tuple vars
   """
 
 const computing_modules = """
