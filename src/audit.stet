@@ -5,7 +5,15 @@ import ./project { Project }
 import ./syntax { Place }
 import ./trace/tracer { Tracer }
 
-pub data Graded { name: Text, place: Place, grade: Grade, findings: List<Finding> }
+pub type Graded {
+  pub readonly name: Text,
+  pub readonly place: Place,
+  pub readonly grade: Grade,
+  pub readonly findings: List<Finding>,
+}
+  // Every grade follows from its evidence, and at least one line of that has the same grade.
+  claim @grade == grading.grade(@findings)
+  claim any finding in @findings { finding.grade() == @grade }
 
 pub fn grade_file(project: Frozen<Project>, file: Size) -> List<Graded> {
   // Elsewhere than in a test file, a test runs only if some other file inherits it.
@@ -43,9 +51,12 @@ fn grade_all(tests: [Test], examine: fn(Test) -> List<Finding>) -> List<Graded> 
 }
 
 fn allowing_for_presence(subject: Test, take findings: List<Finding>) -> List<Finding> {
+  claim result.size > 0
   claim if subject.presence is :hidden(_) { grading.grade(result) is :hollow }
 
   match subject.presence {
+    :present if findings.is_empty() =>
+      grading.held_back([], :unsure, subject.function.place, "nothing was found out about the test")
     :present => findings
     :hidden(by) => grading.held_back(
       findings,

@@ -46,14 +46,16 @@ spec fn cannot_work(check: Check) -> Bool {
     or check.basis is :mock_script | :itself | :constant | :no_check
 }
 
-// A test is as good as its best check.
+// A test is as good as its best check. It takes evidence to call one hollow.
 pub fn grade(findings: [Finding]) -> Grade {
   claim (result is :effective) == any finding in findings { works(finding.check) }
-  claim (result is :hollow) == every finding in findings { cannot_work(finding.check) }
+  claim (result is :hollow)
+    == (findings.size > 0 and every finding in findings { cannot_work(finding.check) })
+  claim findings.is_empty() or any finding in findings { finding.grade() == result }
 
   if findings.any(finding => finding.grade() is :effective) { return :effective }
   if findings.any(finding => finding.grade() is :uncertain) { return :uncertain }
-  :hollow
+  if findings.is_empty() { :uncertain } else { :hollow }
 }
 
 // The harm would be to throw away a test that might protect something.
@@ -93,6 +95,7 @@ fn rank(finding: Finding) -> Int {
 // Lowers the findings of a test that doesn't run, or may not, and puts the reason first.
 pub fn held_back(findings: [Finding], reach: Reach, place: Place, reason: Str) -> List<Finding> {
   require reach is not :reachable
+  claim result.size == findings.size + 1 and result[0].place == place
   claim if reach is :unreachable {
     every finding in result { finding.check.reach is :unreachable }
   }

@@ -9,7 +9,7 @@ fn at_line(
 }
 
 test "a test is as good as its best check" {
-  expect grade([]) == :hollow
+  expect grade([]) == :uncertain
   expect grade([at_line(1, :itself), at_line(2, :real_result, catching: :swallowed)]) == :hollow
   expect grade([at_line(1, :itself), at_line(2, :unknown)]) == :uncertain
   expect grade([at_line(1, :real_result, reach: :unsure)]) == :uncertain

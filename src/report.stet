@@ -7,6 +7,17 @@ import ./syntax { Place }
 
 // Returns a heading, and then each line of evidence with what it shows.
 pub fn entry(project: Project, graded: Graded) -> Text {
+  // The file's own text mustn't be able to forge a line of the report, or control the terminal.
+  entry_lines(project, graded)
+      .map(line => "{printf.replace_control_chars(line.replace("\t", " "))}\n")
+      .join("")
+    + "\n"
+}
+
+fn entry_lines(project: Project, graded: Graded) -> List<Text> {
+  // No heading stands alone, and no finding is left out.
+  claim result.size >= 3 and result.size == 1 + 2 * graded.findings.size
+
   var lines: List<Text> = ["{located(project, graded.place)}: {graded.grade.name}: {graded.name}"]
   for finding in graded.findings {
     place = finding.place
@@ -17,8 +28,7 @@ pub fn entry(project: Project, graded: Graded) -> Text {
     lines.push("         {finding.grade().name}: {finding.explanation}{by_way_of(finding)}")
   }
 
-  // The file's own text mustn't be able to forge a line of the report, or control the terminal.
-  lines.map(line => "{printf.replace_control_chars(line.replace("\t", " "))}\n").join("") + "\n"
+  lines
 }
 
 fn located(project: Project, place: Place) -> Text {
