@@ -1,6 +1,7 @@
 """The Python side of python.stet. It flattens ast's tree into rows, and judges nothing."""
 import ast
-import importlib.util
+import io
+import tokenize
 import warnings
 
 from stet import InvalidPython, Kind, Parsed, Role, Row
@@ -171,10 +172,17 @@ def flatten(tree):
     return rows
 
 
+def source_lines(source):
+    """Splits a file as Python's parser does, which settles the line endings before it decodes."""
+    source = source.replace(b"\r\n", b"\n").replace(b"\r", b"\n")
+    encoding, _ = tokenize.detect_encoding(io.BytesIO(source).readline)
+    return source.decode(encoding).split("\n")
+
+
 def parse(source):
     try:
         tree = ast.parse(source)
-        lines = importlib.util.decode_source(source).split("\n")
+        lines = source_lines(source)
     except SyntaxError as error:
         raise InvalidPython(error.lineno if (error.lineno or 0) > 0 else None, encodable(error.msg))
     except ValueError as error:

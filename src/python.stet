@@ -88,7 +88,10 @@ pub type Role =
 // `text` is the node's name, operator or literal. A node's children follow it, each with its own.
 pub data Row { kind: Kind, role: Role, text: Text, line: Size, child_count: Size }
 
+// Evidence quotes a node's line, so each row has to have one.
 pub data Parsed { rows: List<Row>, lines: List<Text> }
+  where rows.all(row => 1 <= row.line <= lines.size)
+
 pub data InvalidPython { line: Size?, message: Text }
 
 pub port Python {

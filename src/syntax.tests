@@ -24,6 +24,19 @@ test "a file is decoded as it declares" {
   expect parse(concat(["# coding: latin-1\n'", [0xa3], "'"]), 0).lines[1] == "'£'"
 }
 
+test "a node's line is the one that it's on, whatever the encoding and the line endings" {
+  ending = each("\n", "\r", "\r\n")
+  top = each("", "\u{feff}", "# coding: unicode_escape\n", "\r# coding: latin-1\r")
+  tree = parse("{top}a = 1 {ending}\u{c}{ending}b = 2", 0)
+  expect tree.lines[tree.root.children[1].place.line - 1] == "b = 2"
+}
+
+test "an encoding can make line endings of its own" {
+  top = each("\r# coding: unicode_escape\r", "# coding: unicode_escape\n \r")
+  tree = parse(top + `\na = 1\nb = 2`, 0)
+  expect tree.lines[tree.root.children[1].place.line - 1] == "b = 2"
+}
+
 test "literals that Stet can't hold are kept as text" {
   expect first_statement(`'\ud800'`) == `expression_statement('\ud800')`
   expect first_statement("9223372036854775808") == "expression_statement(0x8000000000000000)"
