@@ -1,0 +1,262 @@
+"""What the random tests share: Python to draw from, a bank to run it against, and the command."""
+import os
+import random
+import re
+import subprocess
+import sys
+import traceback
+import types
+import unittest
+from unittest import mock
+
+HEADER = '''\
+import asyncio, contextlib, copy, json, math, re, unittest, bank
+from unittest.mock import Mock, patch
+from bank import Overdrawn, fee, pay
+
+def check_same(a, b):
+    assert a == b
+
+async def soon(value):
+    return value
+
+def quietly(action):
+    try:
+        action()
+    except AssertionError:
+        pass
+
+@contextlib.contextmanager
+def ignoring(error):
+    try:
+        yield
+    except error:
+        pass
+
+class Tests(unittest.TestCase):
+    def setUp(self):
+        self.n = 0
+
+    def same(self, a, b):
+        self.assertEqual(a, b)
+'''
+
+START = ["a = b = 0", "xs = []", "ys = [0]", "d = {'k': 0}", "m = Mock(n=0)", "m.rate.return_value = 0",
+         "it = iter([0, 1, 2, 0])"]
+
+VALUES = [
+    "0", "0", "0", "1", "a", "a", "a", "b", "b", "self.n", "len(xs)", "ys[0]", "ys[-1]", "sum(ys)", "d['k']",
+    "d.get('k')", "m.n", "m.rate()", "m.send.call_count", "len(m.mock_calls)", "fee(1)", "bank.fee(1)", "bank.count",
+    "(V + V)", "(V or V)", "(V and V)", "(V if C else V)", "max(V, V)", "[V, V][1]", "(lambda: V)()",
+    "len([n for n in ys if C])", "(a := V)",
+    "json.loads(json.dumps(V))", "copy.copy(ys)[-1]", "len(copy.deepcopy(xs))", "getattr(m, 'n')",
+    "getattr(self, 'n', V)", "next(iter(xs), V)", "next(it, 0)", "math.floor(V)", "bool(re.match('0', str(V)))",
+    "asyncio.run(soon(V))", "json.loads('{}', object_hook=lambda _: V)", "math.floor(fee(1))", "fee(1)",
+]
+CONDITIONS = ["V", "not V", "V == V", "V == 0", "V != 2", "V <= V", "V < 2", "True", "False", "C or C", "C and C"]
+ACTIONS = [
+    "a = V", "a = V", "b = V", "a = fee(1)", "a += V", "a, b = b, a", "self.n = V", "xs.append(V)", "xs += [V]",
+    "ys[0] = V", "ys = ys + [V]", "xs = ys", "ys = list(ys)", "d['k'] = V", "d.update(k=V)", "d['xs'] = xs", "m.n = V",
+    "m.rate.return_value = V", "m.rate.side_effect = lambda: b", "m.rate.side_effect = Overdrawn", "m.send(V)",
+    "m.xs = xs", "m.reset_mock()", "bank.hook = m.send", "bank.hook = xs.append", "pay(0)", "pay(0)", "pay(xs)", "pay(d)",
+    "pay(m)", "pay([m.send, ys])", "pay(lambda n: xs.append(n))", "pay(lambda n: setattr(self, 'n', n))",
+    "setattr(m.rate, 'return_value', V)", "return", "raise Overdrawn()",
+    "ys = copy.copy(ys)", "d = copy.deepcopy(d)", "d = json.loads(json.dumps(d))", "it = iter(ys)", "next(it, 0)",
+    "pay(copy.copy(d))", "pay(next(iter([xs])))", "pay(getattr(m, 'send'))", "a = copy.copy(fee(1))",
+]
+CHECKS = [
+    "assert C", "assert C", "assert V == 0", "assert not xs", "assert ys == [0]", "self.assertEqual(V, V)",
+    "self.assertFalse(V)", "self.same(V, 0)", "check_same(V, V)", "self.fail()", "m.send.assert_not_called()",
+    "m.send.assert_called()", "m.send.assert_called_once_with(V)", "m.send.assert_called_with(0)",
+    "self.assertRaises(Overdrawn, pay, 0)", "quietly(lambda: self.assertFalse(V))",
+]
+CLASSES = ["Overdrawn", "Overdrawn", "AssertionError", "Exception", "KeyError"]
+
+# Each B is a block, and each L is one that may break or continue.
+COMPOUNDS = [
+    ["if C:", "B"],
+    ["if C:", "B", "else:", "B"],
+    ["for n in range(3):", "L"],
+    ["for b in range(V):", "L", "else:", "B"],
+    ["try:", "B", "except E:", "B"],
+    ["try:", "B", "except E:", "B", "else:", "B"],
+    ["try:", "B", "except E:", "    raise"],
+    ["try:", "B", "finally:", "B"],
+    ["with contextlib.suppress(E):", "B"],
+    ["with ignoring(E):", "B"],
+    ["with bank.transaction():", "B"],
+    ["with self.assertRaises(E):", "B"],
+    ["with self.subTest():", "B"],
+    ["with patch('bank.fee', m.rate):", "B"],
+    ["with patch('bank.hook', m.send):", "B"],
+    ["def inner():", "    nonlocal a, b, xs, ys", "B", "inner()"],
+    ["def later(n):", "    nonlocal a, b, xs, ys", "B", "bank.hook = later"],
+]
+
+
+def expand(rng, template, depth=0):
+    def fill(match):
+        choices = {"V": VALUES, "C": CONDITIONS, "E": CLASSES}[match[0]]
+        if depth > 2:
+            choices = [choice for choice in choices if not re.search(r"\b[VC]\b", choice)]
+        text = expand(rng, rng.choice(choices), depth + 1)
+        return f"({text})" if match[0] == "C" else text
+
+    return re.sub(r"\b[VCE]\b", fill, template)
+
+
+def block(rng, depth, in_loop):
+    lines = []
+    for _ in range(rng.randint(1, 3 - min(depth, 1))):
+        roll = rng.random()
+        if roll < 0.35 and depth < 3:
+            for part in rng.choice(COMPOUNDS):
+                if part in "BL":
+                    lines += ["    " + line for line in block(rng, depth + 1, part == "L")]
+                else:
+                    lines.append(expand(rng, part))
+        elif roll < 0.45 and in_loop:
+            lines.append(expand(rng, "if C: " + rng.choice(["break", "continue"])))
+        else:
+            lines.append(expand(rng, rng.choice(CHECKS if roll > 0.85 else ACTIONS)))
+    return lines
+
+
+def as_method(name, body):
+    """Returns a method for the class in HEADER, or None if Python refuses it, as it does some uses of :=."""
+    source = f"def {name}(self):\n" + "".join(f"    {line}\n" for line in START + body)
+    try:
+        compile(source, name, "exec")
+    except SyntaxError:
+        return None
+    return "".join(f"    {line}\n" for line in source.splitlines())
+
+
+class Overdrawn(Exception):
+    pass
+
+
+def make_bank():
+    bank = types.ModuleType("bank")
+
+    def meddle(value):
+        if isinstance(value, mock.Mock):
+            bank.rng.choice([lambda: value(1), lambda: value.send(0), lambda: setattr(value, "n", 1)])()
+            meddle(vars(value).get("xs"))
+        elif isinstance(value, list):
+            for item in list(value):
+                meddle(item)
+            value.append(1)
+        elif isinstance(value, dict):
+            value["k"] = 1
+            meddle(value.get("xs"))
+        elif callable(value):
+            value(1)
+
+    def pay(value):
+        bank.count = bank.rng.randrange(2)
+        hook, bank.hook = bank.hook, None  # A hook may call pay.
+        try:
+            for target in (value, hook):
+                if bank.rng.random() < 0.4:
+                    meddle(target)
+        finally:
+            bank.hook = hook
+        if bank.rng.random() < 0.3:
+            raise Overdrawn()
+
+    class Transaction:
+        def __enter__(self):
+            pass
+
+        def __exit__(self, kind, error, traceback):
+            return kind is Overdrawn and bank.rng.random() < 0.5
+
+    bank.Overdrawn, bank.pay, bank.transaction = Overdrawn, pay, Transaction
+    bank.fee = lambda amount: bank.rng.choice([0, 0, 1, 2])
+    return bank
+
+
+class Outcome(unittest.TestResult):
+    """Notes where a run's checks failed, and whether anything else went wrong."""
+
+    def __init__(self):
+        super().__init__()
+        self.failed_at, self.is_broken = [], False
+
+    def addFailure(self, test, error):
+        frames = traceback.walk_tb(error[2])
+        self.failed_at.append(tuple(line for frame, line in frames if frame.f_code.co_filename == "<string>"))
+
+    def addError(self, test, error):
+        self.is_broken = True
+
+    def addSubTest(self, test, subtest, error):
+        if error:
+            (self.addFailure if issubclass(error[0], AssertionError) else self.addError)(test, error)
+
+
+class Suite:
+    """Some methods for the class in HEADER, by name, with the grade that the command gives each."""
+
+    def __init__(self, tests):
+        source = HEADER + "".join(tests.values())
+        graded = grade({"test_random.py": source})
+        assert [entry.name for entry in graded] == [f"Tests.{name}" for name in tests], "each test must have one grade"
+        self.tests, self.entries = tests, dict(zip(tests, graded))
+        self.bank = sys.modules["bank"] = make_bank()
+        self.module = {}
+        exec(source, self.module)
+
+    def graded(self, grade):
+        return [name for name, entry in self.entries.items() if entry.grade == grade]
+
+    def outcomes(self, name, runs):
+        """Runs a test against a bank that behaves differently each time."""
+        for run in range(runs):
+            self.bank.rng, self.bank.hook, self.bank.count = random.Random(run), None, run % 2
+            yield self.module["Tests"](name).run(Outcome())
+
+    def has_working_check(self, name):
+        """Whether the bank decides that a check fails: on one run it does, and on another it doesn't."""
+        seen = set()
+        for outcome in self.outcomes(name, 40):
+            if not outcome.is_broken:
+                seen.add(frozenset(outcome.failed_at))
+            if len(seen) > 1:
+                return True
+        return False
+
+    def expect_none(self, names, fault):
+        for name in sorted(names, key=lambda name: len(self.tests[name]))[:8]:
+            print(f"{fault}:\n{self.tests[name]}{self.entries[name].text}\n")
+        assert not names, f"{len(names)} of {len(self.tests)} tests are {fault}"
+
+
+def grade(files):
+    """Runs the command on these sources, by name. Each grade must have evidence that quotes a line."""
+    for name, source in files.items():
+        with open(name, "w") as file:
+            file.write(source)
+
+    report = subprocess.run([os.environ["PROGRAM"], *files], capture_output=True, text=True)
+    assert report.returncode in (0, 1) and not report.stderr, report.stderr
+    lines = {name: source.split("\n") for name, source in files.items()}
+    entries = []
+    for text in report.stdout.split("\n\n")[:-1]:
+        heading, *evidence = text.split("\n")
+        file, line, given, name = re.fullmatch(r"(\S+):(\d+): (\w+): (\S+)", heading).groups()
+        assert f"def {name.split('.')[-1]}(" in lines[file][int(line) - 1], f"it isn't defined there:\n{text}"
+        assert any(verdict.startswith(f"         {given}: ") for verdict in evidence[1::2]), f"no evidence:\n{text}"
+        for quote in evidence[::2]:
+            number, quoted = quote.split(" | ", 1)
+            assert int(number) > 0 and lines[file][int(number) - 1].strip() == quoted, f"misquoted:\n{text}"
+        entries.append(types.SimpleNamespace(file=file, line=int(line), grade=given, name=name, text=text))
+    return entries
+
+
+def for_each_seed(check, usual_seeds):
+    """Checks the seeds on the command line, or else the usual ones."""
+    for seed in map(int, sys.argv[1:] or usual_seeds):
+        print(f"seed {seed}", flush=True)
+        check(random.Random(seed))
