@@ -7,10 +7,14 @@ import sys
 import traceback
 import types
 import unittest
+import warnings
 from unittest import mock
 
+# The random tests make on purpose the mistakes that Python warns of.
+warnings.simplefilter("ignore")
+
 HEADER = '''\
-import asyncio, contextlib, copy, json, math, re, unittest, bank
+import ast, asyncio, collections, contextlib, copy, json, math, pickle, re, unittest, bank
 from unittest.mock import Mock, patch
 from bank import Overdrawn, fee, pay
 
