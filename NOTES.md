@@ -16,7 +16,8 @@ None.
 ## Other rules
 - A test that calls real code, but has no check at all, is uncertain.
 - A hidden test is hollow even if its checks are good, and so is a test that's always skipped.
-- `assert x == x` is hollow, even when x is a real result.
+- `assert x == x` and `assert x in [x]` are hollow, even when x is a real result. A check on
+  `x != x` is effective, since that's how a test looks for NaN.
 - Expecting an exception that the test or its mock raises, with no real code involved, is hollow.
 - In a folder, the test files are `test*.py`, `*_test.py` and `*_tests.py`. A file that's named on the
   command line is one whatever it's called. A file that's named twice is graded once.

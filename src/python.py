@@ -148,6 +148,10 @@ def text(node):
             return type(op).__name__
         case ast.Compare(ops=ops):
             return " ".join(type(op).__name__ for op in ops)
+        case ast.FormattedValue(conversion=conversion):
+            return f"format {conversion}"
+        case ast.Slice(lower=lower, upper=upper, step=step):
+            return ":".join("_" if part else "" for part in (lower, upper, step))
         case ast.Global(names=names) | ast.Nonlocal(names=names):
             return " ".join(names)
         case ast.ImportFrom(level=level, module=module):

@@ -20,11 +20,18 @@ table form_of(method: Str) -> Form? {
   "assertLessEqual"                           => :binary("LtE")
   "assertGreater"                             => :binary("Gt")
   "assertGreaterEqual"                        => :binary("GtE")
-  "assertIn" or "assertNotIn" or "assertNotAlmostEqual" => :binary("other")
+  "assertIn"                                  => :binary("In")
+  "assertNotIn" or "assertNotAlmostEqual"     => :binary("other")
   "assertIsInstance" or "assertNotIsInstance" => :binary("other")
   "assertRegex" or "assertNotRegex"           => :binary("other")
   else                                        => none
 }
+
+// The names that unittest gives those arguments, with each pair in order.
+const operand_names = """
+  expr obj first second a b expr1 expr2 member container list1 list2 tuple1 tuple2 set1 set2 seq1
+  seq2 d1 d2
+  """
 
 fn is_test_case_method(name: Str) -> Bool {
   name.starts_with("assert")
@@ -59,7 +66,8 @@ fn Tracer.call_test_case_method(edit self, name: Str, call: Call) -> Id {
 
 fn Tracer.condition_of(edit self, form: Form, call: Call) -> Id {
   node = call.node
-  match (form, call.positional[..]) {
+  operands = call.positional + operand_names.words().filter_map(name => call.named.get(name))
+  match (form, operands[..]) {
     (:is_true, [value, ..]) => value
     (:is_false, [value, ..]) => @negate(node, value)
     (:with_none(operator), [value, ..]) =>

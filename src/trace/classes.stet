@@ -98,7 +98,8 @@ fn Tracer.instance_attribute(edit self, node: Node, instance: Id, name: Str) -> 
     @get(instance, name) else return @inherited(node, instance, @instance?.lineage else [], name)
   if edit @instance is some(own) { own.is_relied_on = true }
   by = copy @things[instance].touched else return value
-  if @is_scalar(value) { @make_opaque(by.or(@trace_of(value))) } else { value }
+  if not @is_scalar(value) { return value }
+  @as_reading(@make_opaque(by.or(@trace_of(value))), ".{name}", [instance, value])
 }
 
 // Looks for a member in these classes, and then in unittest.TestCase.

@@ -12,12 +12,17 @@ type Recent {
 
 // Returns the result of an operation that only reads, such as `account.balance`.
 fn Tracer.read_real(edit self, take thing: Thing, operation: Str, operands: [Id]) -> Id {
-  id = @things.size
-  reading = @key(operation, operands, operand => operand.reading)
   likeness = @key(operation, operands, operand => operand.likeness)
-  thing.reading = @recent.readings.get_or_insert(reading, id)
-  thing.likeness = @recent.likenesses.get_or_insert(likeness, id)
-  @add(thing)
+  thing.likeness = @recent.likenesses.get_or_insert(likeness, @things.size)
+  @as_reading(@add(thing), operation, operands)
+}
+
+// Notes that a new thing is equal to any that the same operation has just given, and returns it.
+fn Tracer.as_reading(edit self, id: Id, operation: Str, operands: [Id]) -> Id {
+  key = @key(operation, operands, operand => operand.reading)
+  first = @recent.readings.get_or_insert(key, id)
+  @things[id].edit_value(thing => thing.reading = first)
+  id
 }
 
 // Returns the result of a call, which is like that of the last one if it's the same call.
@@ -68,7 +73,12 @@ fn Tracer.evaluate_comparison(edit self, node: Node) -> Id {
 fn Tracer.compare(edit self, node: Node, operator: Str, left: Id, right: Id) -> Id {
   trace = @trace_of_all([left, right], node)
   is_reflexive = operator is "Eq" | "LtE" | "GtE"
-  is_itself = if operator == "Is" { left == right } else { is_reflexive and @is_same(left, right) }
+  is_itself = match operator {
+    "Is" => left == right
+    "In" => (@items_in_order(right) else []).any(item => @is_same(left, item))
+    else => is_reflexive and @is_same(left, right)
+  }
+
   if is_itself and (left == right or not trace.is_fixed()) {
     return @add(Thing { shape: :self_comparison, node, trace })
   }

@@ -27,7 +27,7 @@ fn Tracer.evaluate(edit self, node: Node, use: Use = :value) -> Id {
     :bool_op => @evaluate_bool_op(node, node.children)
     :unary_op if node.text == "Not" => @negate(node, @evaluate(node.child(:subject)))
     :binary_op | :unary_op => @operate(node, @evaluate_all(node.children))
-    :formatted => @derive_scalar(node, @evaluate_all(node.children))
+    :formatted => @derive_scalar(node, @evaluate_all(node.children), "'{node.text}'")
     :starred => @derive(node, @evaluate_all(node.children))
     :named_expression => {
       value = @evaluate(node.child(:subject))
@@ -63,6 +63,10 @@ fn Tracer.make_sequence(edit self, node: Node, items: [Id]) -> Id {
 }
 
 fn Tracer.operate(edit self, node: Node, operands: [Id]) -> Id {
+  if node.text == "USub" and @things[operands[0]].shape is :literal(:integer(number)) {
+    return @add(Thing { shape: :literal(:integer(-number)), node, trace: @trace_of(operands[0]) })
+  }
+
   if operands.all(operand => @is_scalar(operand)) {
     return @derive_scalar(node, operands, node.text)
   }
@@ -80,7 +84,10 @@ fn Tracer.subscript(edit self, node: Node, owner: Id, key: Id) -> Id {
 
 fn Tracer.item_at(self, owner: Id, key: Id) -> Id? {
   match @things[key].shape {
-    :literal(:integer(at)) => (try @items_in_order(owner)).get(at)
+    :literal(:integer(at)) => {
+      items = try @items_in_order(owner)
+      items.get(if at < 0 { items.size + at } else { at })
+    }
     :literal(:text(name)) => (try @entries_of(owner)).get(name)
     else => none
   }
@@ -90,7 +97,10 @@ fn Tracer.look_up(edit self, node: Node) -> Id {
   scope = @scope_of(node.text, @frame.scope) else return @look_up_unassigned(node)
   value = @get(scope, node.text) else panic("the scope has the variable")
   by = copy @volatile.get((scope, node.text)) else return value
-  @derive_opaque(node, by.or(@trace_of(value)), [value], none)
+  @as_reading(@derive_opaque(node, by.or(@trace_of(value)), [value], none), node.text, [
+    scope,
+    value,
+  ])
 }
 
 fn Tracer.attribute(edit self, node: Node, owner: Id, name: Str, use: Use) -> Id {

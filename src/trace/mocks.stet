@@ -63,12 +63,12 @@ fn Tracer.set_on_mock(edit self, node: Node, mock: Id, name: Str, value: Id) {
 fn Tracer.mock_attribute(edit self, node: Node, mock: Id, name: Str, use: Use) -> Id {
   if known.is_mock_method(name) { return @make_member(node, mock, name) }
   if name is "called" | "call_count" | "await_count" {
-    return @make_record(node, mock, @user_of(mock))
+    return @make_record(node, mock, name, @user_of(mock))
   }
 
   if name is "call_args" | "call_args_list" | "mock_calls" | "method_calls" | "await_args"
       | "await_args_list" {
-    return @make_record(node, mock, @history(mock, node))
+    return @make_record(node, mock, name, @history(mock, node))
   }
 
   stored = @get(mock, name)
@@ -80,7 +80,8 @@ fn Tracer.mock_attribute(edit self, node: Node, mock: Id, name: Str, use: Use) -
   if @user_of(mock) is some(by) and not is_script and not is_fresh {
     kept = if by.via_library { stored else mock } else { mock }
     trace = by.or(@things[mock].trace).or(@trace_of(kept))
-    return @add(Thing { shape: :opaque, node, trace })
+    value = @add(Thing { shape: :opaque, node, trace })
+    return @as_reading(value, ".{name}", [mock, stored else mock])
   }
 
   if stored is some(value) {
@@ -112,8 +113,8 @@ fn Tracer.answer(edit self, node: Node, value: Id) -> Id {
   if is_shared_data { @make_opaque(scripted(node).blurred(node)) } else { value }
 }
 
-fn Tracer.make_record(edit self, node: Node, mock: Id, by: Trace?) -> Id {
-  if by is some(trace) { return @make_opaque(trace) }
+fn Tracer.make_record(edit self, node: Node, mock: Id, name: Str, by: Trace?) -> Id {
+  if by is some(trace) { return @as_reading(@make_opaque(trace), ".{name}", [mock]) }
   @add(Thing { shape: :container, node, trace: @things[mock].trace, holds: [mock] })
 }
 
@@ -141,6 +142,7 @@ fn Tracer.trace_within(self, mocks: [Id], node: Node) -> Trace {
 
 fn Tracer.call_mock(edit self, mock: Id, call: Call) -> Id {
   node = call.node
+  @recent.readings.clear()
   @hold(node, mock, call.arguments())
   steering = @steering_at(node)
   if steering.is_fixed() {
@@ -199,6 +201,7 @@ fn Tracer.is_exception_class(self, class: Str) -> Bool {
 
 fn Tracer.call_mock_method(edit self, mock: Id, name: Str, call: Call) -> Id {
   node = call.node
+  @recent.readings.clear()
   if name == "configure_mock" {
     @configure(mock, call)
   } else if name == "attach_mock" {

@@ -220,8 +220,10 @@ fn Tracer.derive(edit self, node: Node, operands: [Id], operation: Str? = none) 
 // The same for a result that can't change, such as a length.
 fn Tracer.derive_scalar(edit self, node: Node, operands: [Id], operation: Str? = none) -> Id {
   trace = @use_operands(node, operands)
-  if trace.is_fixed() { return @add(Thing { shape: :scalar, node, trace }) }
-  @derive_opaque(node, trace, operands, operation)
+  if not trace.is_fixed() { return @derive_opaque(node, trace, operands, operation) }
+  id = @add(Thing { shape: :scalar, node, trace })
+  name = operation else return id
+  if operands.all(operand => @is_scalar(operand)) { @as_reading(id, name, operands) } else { id }
 }
 
 fn Tracer.use_operands(edit self, node: Node, operands: [Id]) -> Trace {

@@ -45,6 +45,30 @@ test "comparing a value with itself is hollow" {
   expect graded("assert fee(1) == ANY") == :hollow
 }
 
+test "so is comparing two readings with nothing between them" {
+  reading =
+    each("m.n", "m.send.call_count", "self.n", "n", "f'\{x:>5}'", "x[-1]", "x[1:]", "x + 2 * 3")
+  check = each("assert IT == IT", "assert IT in (0, IT)", "self.assertEqual(second=IT, first=IT)")
+  start = "m, x, n, self.n = Mock(), fee(1), 0, 0\ndef later():\n  nonlocal n\n  n = self.n = 1"
+  expect method("{start}\npay(m, later)\n{check.replace("IT", reading)}") == :hollow
+  expect graded("x = fee(1)\nassert [0, x][-1] == x") == :hollow
+}
+
+test "readings that only look alike aren't the same" {
+  check = each(
+    "x[1:] == x[:1]",
+    "f'\{x!r}' == f'\{x!s}'",
+    "x in \{0: x}",
+    "[x, 0][-1] == x",
+    "m.call_count + 1 == [m(), m.call_count + 1][1]",
+    "m.call_count == [m.reset_mock(), m.call_count][1]",
+    "m.n == [pay(1), m.n][1]",
+  )
+  expect graded("m, x = Mock(), fee(1)\npay(m)\nassert {check}") == :effective
+  expect graded("m = Mock()\npay(m)\nn = m.call_count\npay(m)\nassert m.call_count == n")
+    == :effective
+}
+
 test "two readings aren't the same once real code has run between them" {
   expect graded("a = Account()\nbefore = a.balance\na.pay(0)\nassert a.balance == before")
     == :effective
