@@ -54,6 +54,8 @@ None.
   shared setup or teardown.
 - These checks are uncertain: comparing two runs of the same real call, the answer of a hand-written
   fake, a fixture or base class that wasn't read, and a check that always fails.
+- A check is at best uncertain if nothing seems to lead to it: it's in a handler that nothing raises
+  for, or after a check that always fails, or after a loop, a `with` or a `match` that always leaves.
 - A test isn't called hollow if it has an unknown decorator, gives real code a function that holds a
   check, or calls something that sounds like a check, such as `verify_ledger()`.
 - Helpers are followed 16 deep, without recursion, and for 5,000 calls and loop passes in a test.

@@ -1,16 +1,37 @@
 // Follows both ways of a branch, and reports the checks that no way reaches.
 part of tracer
 
-// The slots on one way through the code, or none if no run comes that way.
-type Way = Slots?
+// How things stand on one way through the code, or none if no run comes that way.
+type Way = State?
+
+data State { slots: Slots, obstacles: List<Text> }
 
 fn Tracer.here(self) -> Way {
-  if @is_live { @slots } else { none }
+  if @is_live { State { slots: @slots, obstacles: @obstacles } } else { none }
 }
 
 fn Tracer.resume(edit self, take way: Way) {
   @is_live = way is not none
-  if take way is some(slots) { @slots = slots }
+  State { slots, obstacles } = take way else return
+  @slots = slots
+  @obstacles = obstacles
+}
+
+// Notes that perhaps no run comes this way, whatever real code does. It's still followed, but no
+// check on it is effective. `reason` finishes the sentence "may never be reached, because …".
+fn Tracer.obstruct(edit self, reason: Str) { @obstacles.push(reason) }
+
+fn obstructed(take way: Way, reason: Str) -> Way {
+  var state = try take way
+  state.obstacles.push(reason)
+  state
+}
+
+// Where two ways meet, only the obstacles from before they parted still count.
+fn shared_obstacles(one: [Text], other: [Text]) -> List<Text> {
+  var size = 0
+  while size < min(one.size, other.size) and one[size] == other[size] { size += 1 }
+  copy one[..size]
 }
 
 // Ends this way through the code. `reason` finishes the sentence "never reached, because …".
@@ -23,8 +44,10 @@ fn Tracer.stop(edit self, reason: Str) {
 fn Tracer.meet(edit self, node: Node, take one: Way, take other: Way) -> Way {
   if one is none { return other }
   if other is none { return one }
-  var slots = take one else panic("tested above")
-  others = take other else panic("tested above")
+  first = take one else panic("tested above")
+  second = take other else panic("tested above")
+  var slots = take first.slots
+  others = take second.slots
   for slot in slots.keys() {
     if not others.has(slot) {
       slots[slot] = @either(node, slots[slot], @modules.slots.get(slot))
@@ -35,7 +58,7 @@ fn Tracer.meet(edit self, node: Node, take one: Way, take other: Way) -> Way {
     slots[slot] = @either(node, id, slots.get(slot) else @modules.slots.get(slot))
   }
 
-  slots
+  State { slots, obstacles: shared_obstacles(first.obstacles, second.obstacles) }
 }
 
 fn Tracer.meet_here(edit self, node: Node, take other: Way) { @resume(@meet(node, @here(), other)) }
@@ -139,10 +162,18 @@ fn Tracer.run_match(edit self, node: Node) {
     @run_block(case.all(:body))
     after = @meet(node, after, @here())
     @resume(unmatched)
+    if matches_anything(case) {
+      @obstruct("the case {@locate(case.child(:target))} takes anything")
+    }
   }
 
   @meet_here(node, after)
   @close(fork)
+}
+
+fn matches_anything(case: Node) -> Bool {
+  pattern = case.child(:target)
+  pattern.kind is :capture and pattern.children.is_empty() and case.find(:condition) is none
 }
 
 fn Tracer.match_pattern(edit self, pattern: Node, subject: Id) {

@@ -61,6 +61,7 @@ fn Tracer.check_not_reached(edit self, node: Node, failure: Str) {
 
   basis = if steering.origin is :real { Basis.real_result } else { :unknown }
   @record(node, basis, "fails if it's reached, which {cause}", failure)
+  @obstruct("the check {@locate(node)} always fails")
 }
 
 // Records a check that raises `failure` if it doesn't pass.
@@ -79,7 +80,14 @@ fn Tracer.record(
     else => ""
   }
 
-  @add_finding(node, Check { reach: :reachable, catching, basis }, explanation + fate)
+  reach = if @obstacles.is_empty() { grading.Reach.reachable } else { :unsure }
+  doubt = match @obstacles.last() {
+    some(reason) if grading.grade_of(:reachable, catching, basis) is :effective =>
+      ", but may never be reached, because {reason}"
+    else => ""
+  }
+
+  @add_finding(node, Check { reach, catching, basis }, explanation + fate + doubt)
 }
 
 fn Tracer.add_finding(edit self, node: Node, check: Check, explanation: Str) {

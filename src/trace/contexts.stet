@@ -71,7 +71,12 @@ fn Tracer.carry_on(edit self, node: Node, guard: Guard, cause: Trace) {
   fork = @fork()
   has_ended = not @is_live
   @steering = @steering_at(node).or(cause)
-  @meet_here(node, @interrupted(node, guard, cause))
+  var way = @interrupted(node, guard, cause)
+  if guard.activity is none and guard.raised is none {
+    way = obstructed(way, "nothing seems to raise in the block {@locate(node)}")
+  }
+
+  @meet_here(node, way)
   if not has_ended { @close(fork) }
 }
 

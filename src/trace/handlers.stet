@@ -41,14 +41,14 @@ fn Tracer.close_guard(edit self) -> Guard { @guards.pop() else panic("a guard wa
 
 // Returns the way out of a block that was interrupted at any point. `cause` did the interrupting.
 fn Tracer.interrupted(edit self, node: Node, guard: Guard, cause: Trace) -> Way {
-  var slots = try guard.entry
+  var state = try guard.entry
   steering = replace(edit @steering, @steering_at(node).or(cause))
   for (slot, id) in guard.writes {
-    slots[slot] = @either(node, id, slots.get(slot) else @modules.slots.get(slot))
+    state.slots[slot] = @either(node, id, state.slots.get(slot) else @modules.slots.get(slot))
   }
 
   @steering = steering
-  slots
+  state
 }
 
 // Notes that code has run which the test doesn't decide, and which may raise.
@@ -132,15 +132,33 @@ fn Tracer.run_handled(edit self, node: Node) {
   cause = guard.activity else constant(node)
   @steering = @steering_at(node).or(cause)
   @run_block(node.all(:orelse))
-  for handler in handlers {
+  for at, handler in handlers {
     ended = @here()
     @resume(@interrupted(node, guard, cause))
+    if not guard.seems_to_reach(at) {
+      @obstruct("nothing seems to raise what's handled {@locate(handler)}")
+    }
+
     @run_handler(handler, cause.or(guard.raised?.contents else cause))
     @meet_here(node, ended)
   }
 
   _ = @close_guard()
   @close(fork)
+}
+
+// Whether the block was seen to run something whose exception would go to this one of its clauses.
+fn Guard.seems_to_reach(self, at: Size) -> Bool {
+  clause = @clauses[at]
+  if @activity is none {
+    return @raised is some(raised) and clause.is_sure_to_catch(raised.class)
+  }
+
+  clause.handled.any(class => not @clauses[..at].any(earlier => earlier.is_sure_to_catch(class)))
+}
+
+fn Clause.is_sure_to_catch(self, class: Str) -> Bool {
+  @handled.any(handled => exceptions.catches(handled, class) is :swallowed)
 }
 
 fn Tracer.run_handler(edit self, handler: Node, cause: Trace) {

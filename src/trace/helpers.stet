@@ -93,9 +93,11 @@ fn Tracer.follow_as_real(edit self, callee: Id, function: Function, call: Call) 
   node = call.node
   @act(real(node))
   was_live = @is_live
+  obstacles = @obstacles
   first = @things.size
   result = @follow(callee, function, call, false)
   @is_live = was_live  // Real code that raises now may not once it's changed.
+  @obstacles = obstacles
   @as_real(call, callee, result, first)
 }
 

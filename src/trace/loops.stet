@@ -39,8 +39,9 @@ fn Tracer.vagueness(self, node: Node, id: Id, first_new: Id) -> Vagueness {
   }
 }
 
-fn Tracer.may_finish_loop(edit self, node: Node) {
-  @frame.innermost_loop.finished = @meet(node, @frame.innermost_loop.finished.take(), @here())
+fn Tracer.may_finish_loop(edit self, node: Node, obstacle: Str? = none) {
+  way = if obstacle is some(reason) { obstructed(@here(), reason) } else { @here() }
+  @frame.innermost_loop.finished = @meet(node, @frame.innermost_loop.finished.take(), way)
 }
 
 fn Tracer.run_for(edit self, node: Node) {
@@ -50,10 +51,18 @@ fn Tracer.run_for(edit self, node: Node) {
     return @run_block(node.all(:orelse))
   }
 
+  // What the test itself has filled is gone through at least once.
+  var needs_pass = @trace_of(iterable).is_fixed()
   fork = @fork()
   exits = @repeat(node, tracer => {
     tracer.steer(iterable)
-    tracer.may_finish_loop(node)
+    if needs_pass {
+      tracer.may_finish_loop(node, "the loop {tracer.locate(node)} doesn't seem to run to its end")
+    } else {
+      tracer.may_finish_loop(node)
+    }
+
+    needs_pass = false
     tracer.assign(node.child(:target), tracer.next_item(node, iterable))
     tracer.run_block(node.all(:body))
   })

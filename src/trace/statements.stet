@@ -38,6 +38,11 @@ fn Tracer.run(edit self, node: Node) {
 }
 
 fn Tracer.run_expression(edit self, node: Node) {
+  if node.kind is :generator {
+    _ = @evaluate(node.child(:item).child(:iterable))
+    return @pass_over([node], "the generator {@locate(node)} is thrown away")
+  }
+
   _ = @evaluate(node, :effect)
   if node.kind is :attribute and names.is_assertion(node.text) {
     @record(node, :no_check, "{quoted(node)} is named but never called")

@@ -86,6 +86,9 @@ pub type Tracer {
   is_live: Bool = true,
   stop_reason: Text = "",
 
+  // Why perhaps none does, with the earliest reason first.
+  obstacles: List<Text> = [],
+
   // The least fixed of the conditions that led here.
   steering: Trace? = none,
 

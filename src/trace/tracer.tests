@@ -241,6 +241,40 @@ test "a raise is a check" {
   expect guarded("raise KeyError; assert fee(1)", "except KeyError: pass") == :hollow
 }
 
+test "a check isn't effective if nothing seems to lead to it" {
+  body = each(
+    "try: x = 1\nexcept KeyError: assert fee(1)",
+    "try: raise KeyError\nexcept KeyError: pass\nexcept Overdrawn: assert fee(1)",
+    "try: pay(1)\nexcept Exception: pass\nexcept Overdrawn: assert fee(1)",
+    "with contextlib.suppress(KeyError): return\nassert fee(1)",
+    "for n in [1, 2]: break\nelse: assert fee(1)",
+    "for n in range(2): return\nassert fee(1)",
+    "match fee(1):\n  case _: return\nassert fee(1)",
+    "assert False\nassert fee(1)",
+  )
+  expect graded(body) == :uncertain
+  expect method("(self.assertTrue(n) for n in fee(1))") == :hollow
+}
+
+test "it is once any other way leads there too" {
+  start = each(
+    "try: int('x')\nexcept ValueError: pass",
+    "with contextlib.suppress(KeyError): \{}['k']",
+    "for n in [1, 2]:\n  if fee(n): return",
+    "for n in [1, 2]: break",
+    "for n in fee(1): return",
+    "match fee(1):\n  case n if n: return",
+    "def stop(): assert False\nif given: stop()",
+  )
+  expect grades("def test_it(given):\n{indented("{start}\nassert fee(2)")}") == [:effective]
+}
+
+test "the evidence says what may stand in a check's way" {
+  expect evidence(as_test("try: pass\nexcept KeyError: assert fee(1)")) == [
+    "4: checks a real result, from `fee(...)` on line 4, but may never be reached, because nothing seems to raise what's handled on line 4",
+  ]
+}
+
 test "expecting an exception counts as a check" {
   expect graded("with pytest.raises(Overdrawn):\n  pay(-1)") == :effective
   expect graded("with pytest.raises(Exception):\n  pay(-1)\nassert True") == :effective
