@@ -56,6 +56,9 @@ None.
   fake, a fixture or base class that wasn't read, and a check that always fails.
 - A check is at best uncertain if nothing seems to lead to it: it's in a handler that nothing raises
   for, or after a check that always fails, or after a loop, a `with` or a `match` that always leaves.
+- Few conditions on constants are worked out. A check that depends on any other, such as
+  `if 1 + 1 == 3`, is at best uncertain. But one on a loop's variable or a parameter from a table is
+  taken to go both ways.
 - A test isn't called hollow if it has an unknown decorator, gives real code a function that holds a
   check, or calls something that sounds like a check, such as `verify_ledger()`.
 - Helpers are followed 16 deep, without recursion, and for 5,000 calls and loop passes in a test.

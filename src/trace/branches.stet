@@ -76,11 +76,10 @@ fn Tracer.either(edit self, node: Node, one: Id, other: Id?) -> Id {
   choices = [one, other else one]
   trace = @trace_of_all(choices, node).or(steering)
   if not trace.is_fixed() { return @derive_opaque(node, trace, choices, none) }
-  if choices.all(id => @is_scalar(id)) {
-    @derive_scalar(node, choices)
-  } else {
-    @derive(node, choices)
-  }
+  is_scalar = choices.all(id => @is_scalar(id))
+  value = if is_scalar { @derive_scalar(node, choices) } else { @derive(node, choices) }
+  @things[value].edit_value(thing => thing.trace.varies = trace.varies)
+  value
 }
 
 fn Tracer.stands_for(self, one: Id, other: Id) -> Bool {
@@ -120,6 +119,15 @@ fn Tracer.steer(edit self, value: Id) {
   @act(trace)
 }
 
+// Goes on as if a condition's truth were `taken`, and returns the other way. If constants may
+// decide it in some way that isn't worked out, either way may be one that's never taken.
+fn Tracer.split(edit self, branch: Node, condition: Id, taken: Bool = true) -> Way {
+  var other = @here()
+  if @may_always_be(condition, taken) { other = obstructed(other, @perhaps_always(branch, taken)) }
+  if @may_always_be(condition, not taken) { @obstruct(@perhaps_always(branch, not taken)) }
+  other
+}
+
 // If one way jumped elsewhere, the condition still decides whether what follows is reached.
 fn Tracer.close(edit self, fork: Fork) {
   if @frame.jump_count() == fork.jump_count { @steering = fork.steering }
@@ -136,10 +144,10 @@ fn Tracer.run_if(edit self, node: Node) {
 
   fork = @fork()
   @steer(condition)
-  before = @here()
+  otherwise = @split(node, condition)
   @run_block(node.all(:body))
   after_body = @here()
-  @resume(before)
+  @resume(otherwise)
   @run_block(node.all(:orelse))
   @meet_here(node, after_body)
   @close(fork)
@@ -149,6 +157,10 @@ fn Tracer.always(self, branch: Node, is_true: Bool) -> Text {
   "the condition {@locate(branch)} is always {is_true}"
 }
 
+fn Tracer.perhaps_always(self, branch: Node, is_true: Bool) -> Text {
+  "constants may keep the condition {@locate(branch)} {is_true}"
+}
+
 // Any case may match, or none.
 fn Tracer.run_match(edit self, node: Node) {
   subject = @evaluate(node.child(:subject))
@@ -156,28 +168,41 @@ fn Tracer.run_match(edit self, node: Node) {
   @steer(subject)
   var after: Way = none
   for case in node.all(:item) {
-    @match_pattern(case.child(:target), subject)
-    if case.find(:condition) is some(guard) { @steer(@evaluate(guard)) }
-    unmatched = @here()
+    unmatched = @enter_case(case, subject)
     @run_block(case.all(:body))
     after = @meet(node, after, @here())
     @resume(unmatched)
-    if matches_anything(case) {
-      @obstruct("the case {@locate(case.child(:target))} takes anything")
-    }
   }
 
   @meet_here(node, after)
   @close(fork)
 }
 
-fn matches_anything(case: Node) -> Bool {
+// Goes on as if a case has matched, and returns the other way.
+fn Tracer.enter_case(edit self, case: Node, subject: Id) -> Way {
   pattern = case.child(:target)
-  pattern.kind is :capture and pattern.children.is_empty() and case.find(:condition) is none
+  compared = [subject] + @match_pattern(pattern, subject)
+  unmatched = if pattern.kind is :capture and pattern.children.is_empty() {
+    obstructed(@here(), "the case {@locate(pattern)} takes anything")
+  } else if @trace_of_all(compared, pattern).is_settled() {
+    @split(pattern, @make(:scalar, pattern))
+  } else {
+    @here()
+  }
+
+  condition = @evaluate(case.find(:condition) else return unmatched)
+  @steer(condition)
+  @meet(pattern, unmatched, @split(pattern, condition))
 }
 
-fn Tracer.match_pattern(edit self, pattern: Node, subject: Id) {
-  if pattern.kind is :identifier | :attribute { return @steer(@evaluate(pattern)) }
+// Binds a pattern's names, and returns the values that it looks up.
+fn Tracer.match_pattern(edit self, pattern: Node, subject: Id) -> List<Id> {
+  if pattern.kind is :identifier | :attribute {
+    value = @evaluate(pattern)
+    @steer(value)
+    return [value]
+  }
+
   if pattern.kind is :capture and not pattern.text.is_empty() {
     @bind(
       pattern.text,
@@ -185,7 +210,9 @@ fn Tracer.match_pattern(edit self, pattern: Node, subject: Id) {
     )
   }
 
-  for inner in pattern.children { @match_pattern(inner, subject) }
+  var values = List<Id>()
+  for inner in pattern.children { values.extend(@match_pattern(inner, subject)) }
+  values
 }
 
 fn Tracer.evaluate_conditional(edit self, node: Node) -> Id {
@@ -196,10 +223,10 @@ fn Tracer.evaluate_conditional(edit self, node: Node) -> Id {
 
   fork = @fork()
   @steer(condition)
-  before = @here()
+  otherwise = @split(node, condition)
   one = @evaluate(node.child(:body))
   after_one = @here()
-  @resume(before)
+  @resume(otherwise)
   other = @evaluate(node.child(:orelse))
   @meet_here(node, after_one)
   value = @either(node, one, other)
@@ -216,12 +243,16 @@ fn Tracer.evaluate_bool_op(edit self, node: Node, operands: [Node]) -> Id {
 
   fork = @fork()
   @steer(first)
-  before = @here()
+  first_may_decide = @may_always_be(first, deciding)
+  decided = @split(node, first, not deciding)
   rest = @evaluate_bool_op(node, operands[1..])
-  @meet_here(node, before)
+  is_decided = @truth(rest) == some(deciding)
+  may_be_decided = first_may_decide or @may_always_be(rest, deciding)
+  @meet_here(node, decided)
   @close(fork)
   value = @derive(node, [first, rest])
-  if @truth(rest) == some(deciding) { @recent.truths[value] = deciding }
+  if is_decided { @recent.truths[value] = deciding }
+  if may_be_decided { @recent.leanings.add((value, deciding)) }
   value
 }
 

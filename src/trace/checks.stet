@@ -32,6 +32,8 @@ fn Tracer.check_that(edit self, node: Node, condition: Id) {
     @record(node, :constant, "only constants are checked")
   } else if truth == some(true) {
     @record(node, :constant, "the condition is true whatever the values in it are")
+  } else if @may_always_be(condition, true) {
+    @record(node, :unknown, "constants may keep the condition true, whatever else is in it")
   } else if trace.origin is :real {
     @record(node, :real_result, "checks a real result, from {@describe(trace)}")
   } else if trace.is_relayed() {

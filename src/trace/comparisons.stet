@@ -8,6 +8,9 @@ type Recent {
 
   // Real values whose truth is known, such as `x or 1`, until a call may have changed them.
   truths: Map<Id, Bool> = Map(),
+
+  // Those whose truth a constant may settle, such as `x or a in b`, each with that truth.
+  leanings: Set<(Id, Bool)> = Set(),
 }
 
 // Returns the result of an operation that only reads, such as `account.balance`.
@@ -30,6 +33,7 @@ fn Tracer.call_result(edit self, take thing: Thing, operation: Str, operands: [I
   key = @key(operation, operands, operand => operand.likeness)
   @recent.readings.clear()
   @recent.truths.clear()
+  @recent.leanings.clear()
   if not @recent.likenesses.has(key) { @recent.likenesses.clear() }
   thing.likeness = @recent.likenesses.get_or_insert(key, @things.size)
   @add(thing)
@@ -133,6 +137,12 @@ fn Tracer.is_alike(self, left: Id, right: Id) -> Bool {
 fn Tracer.outcome(self, operator: Str, left: Id, right: Id) -> Bool? {
   is_anything = [left, right].any(id => @things[id].shape is :imported("unittest.mock.ANY"))
   if operator == "Eq" and (is_anything or @is_same(left, right)) { return true }
+  is_object = @things[left].shape is :sequence(_)
+    or (@things[left].shape is :imported(_) and @things[left].trace.is_fixed())
+  if operator is "Is" | "IsNot" and is_object and @things[right].shape is :literal(:nothing) {
+    return operator == "IsNot"
+  }
+
   :literal(one) = @things[left].shape else return none
   :literal(other) = @things[right].shape else return none
   match (one, other) {
@@ -160,6 +170,14 @@ fn ordering(operator: Str, is_less: Bool, is_equal: Bool) -> Bool? {
 }
 
 fn Tracer.negate(edit self, node: Node, value: Id) -> Id {
-  is_true = @truth(value) else return @derive_scalar(node, [value])
-  @add(Thing { shape: :literal(:flag(not is_true)), node, trace: @trace_of(value) })
+  if @truth(value) is some(is_true) {
+    return @add(Thing { shape: :literal(:flag(not is_true)), node, trace: @trace_of(value) })
+  }
+
+  opposite = @derive_scalar(node, [value])
+  for is_true in [false, true] {
+    if @recent.leanings.has((value, is_true)) { @recent.leanings.add((opposite, not is_true)) }
+  }
+
+  opposite
 }

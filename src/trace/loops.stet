@@ -8,6 +8,7 @@ data Loop { finished: Way = none, broke: Way = none, continued: Way = none, jump
 fn Tracer.repeat(edit self, node: Node, pass: fn(edit Tracer)) -> Loop {
   outer = replace(edit @frame.innermost_loop, Loop {})
   first_new = @things.size
+  @steering = (@steering else varying(node)).or(varying(node))
   var seen = Set<(Slot, Vagueness)>(), is_first = true
   while @is_live {
     top = @here()
@@ -39,8 +40,7 @@ fn Tracer.vagueness(self, node: Node, id: Id, first_new: Id) -> Vagueness {
   }
 }
 
-fn Tracer.may_finish_loop(edit self, node: Node, obstacle: Str? = none) {
-  way = if obstacle is some(reason) { obstructed(@here(), reason) } else { @here() }
+fn Tracer.finish_loop(edit self, node: Node, take way: Way) {
   @frame.innermost_loop.finished = @meet(node, @frame.innermost_loop.finished.take(), way)
 }
 
@@ -56,12 +56,13 @@ fn Tracer.run_for(edit self, node: Node) {
   fork = @fork()
   exits = @repeat(node, tracer => {
     tracer.steer(iterable)
+    var finished = tracer.here()
     if needs_pass {
-      tracer.may_finish_loop(node, "the loop {tracer.locate(node)} doesn't seem to run to its end")
-    } else {
-      tracer.may_finish_loop(node)
+      finished =
+        obstructed(finished, "the loop {tracer.locate(node)} doesn't seem to run to its end")
     }
 
+    tracer.finish_loop(node, finished)
     needs_pass = false
     tracer.assign(node.child(:target), tracer.next_item(node, iterable))
     tracer.run_block(node.all(:body))
@@ -72,7 +73,14 @@ fn Tracer.run_for(edit self, node: Node) {
 
 fn Tracer.next_item(edit self, node: Node, iterable: Id) -> Id {
   @recent = Recent {}  // A generator may do anything.
-  if @is_flat(iterable) { @derive_scalar(node, [iterable]) } else { @derive(node, [iterable]) }
+  item = if @is_flat(iterable) {
+    @derive_scalar(node, [iterable])
+  } else {
+    @derive(node, [iterable])
+  }
+
+  @things[item].edit_value(thing => thing.trace.varies = true)
+  item
 }
 
 // Whether none of its items can change.
@@ -86,7 +94,7 @@ fn Tracer.run_while(edit self, node: Node) {
     condition = tracer.evaluate(node.child(:condition))
     truth = tracer.truth(condition)
     if truth is none { tracer.steer(condition) }
-    if truth != some(true) { tracer.may_finish_loop(node) }
+    if truth != some(true) { tracer.finish_loop(node, tracer.split(node, condition)) }
     if truth == some(false) { tracer.stop(tracer.always(node, false)) }
     tracer.run_block(node.all(:body))
   })
@@ -127,7 +135,7 @@ fn Tracer.evaluate_comprehension(edit self, node: Node) -> Id {
     shadowed = @variables_assigned_by(clauses)
     fork = @fork()
     exits = @repeat(node, tracer => {
-      tracer.may_finish_loop(node)
+      tracer.finish_loop(node, tracer.here())
       parts.extend(tracer.run_clauses(node, first))
     })
 
@@ -148,10 +156,13 @@ fn Tracer.run_clauses(edit self, node: Node, first: Id) -> List<Id> {
     iterable = if at == 0 { first } else { @evaluate(clause.child(:iterable)) }
     @steer(iterable)
     @assign(clause.child(:target), @next_item(clause, iterable))
-    conditions = @evaluate_all(clause.all(:condition))
-    for condition in conditions { @steer(condition) }
     parts.push(iterable)
-    parts.extend(conditions)
+    for filter in clause.all(:condition) {
+      condition = @evaluate(filter)
+      @steer(condition)
+      _ = @split(filter, condition)
+      parts.push(condition)
+    }
   }
 
   parts + @evaluate_all(node.all(:key) + node.all(:subject))

@@ -49,7 +49,7 @@ fn Tracer.set_on_mock(edit self, node: Node, mock: Id, name: Str, value: Id) {
   if name.starts_with("__") and not name.ends_with("enter__") { @touch(mock, unknown(node)) }
   if @things[value].trace.origin is :constant and @things[value].shape is not :imported(_) {
     // It's still the test's own constant too, so it isn't an answer until the mock gives it back.
-    script = Trace { ..scripted(node), has_answer: @things[value].trace.has_answer }
+    script = Trace { ..@things[value].trace, origin: :scripted, source: node }
     @things[value].edit_value(thing => thing.trace = script)
   }
 

@@ -128,7 +128,8 @@ fn Tracer.add_parameters(edit self, edit call: Call, decorators: [Decorator]) {
     some(:parametrize(listed, trace)) = decorator.mark else continue
     for name in listed {
       shape: Shape = if trace.is_fixed() { :container } else { :opaque }
-      call.named[name] = @add(Thing { shape, node: decorator.node, trace })
+      call.named[name] =
+        @add(Thing { shape, node: decorator.node, trace: Trace { ..trace, varies: true } })
     }
   }
 }

@@ -15,6 +15,9 @@ data Trace {
   // it's unknown. Both flags are dropped once the project's own code has a say in the value.
   has_answer: Bool = false,
   via_library: Bool = false,
+
+  // A loop or a table of parameters may give it another value each time.
+  varies: Bool = false,
 }
 
 fn constant(source: Node) -> Trace { Trace { origin: :constant, source } }
@@ -22,6 +25,7 @@ fn scripted(source: Node) -> Trace { Trace { origin: :scripted, source, has_answ
 fn unknown(source: Node) -> Trace { Trace { origin: :unknown, source } }
 fn real(source: Node) -> Trace { Trace { origin: :real, source } }
 fn from_library(source: Node) -> Trace { Trace { origin: :real, source, via_library: true } }
+fn varying(source: Node) -> Trace { Trace { origin: :constant, source, varies: true } }
 fn relayed(source: Node) -> Trace { from_library(source).or(scripted(source)) }
 
 fn Trace.or(self, other: Trace) -> Trace {
@@ -40,7 +44,7 @@ fn Trace.or(self, other: Trace) -> Trace {
   via_library = @via_library or other.via_library
   last = if other.rank() > @rank() { other } else { self }
   origin = if has_answer and via_library { Origin.unknown } else { last.origin }
-  Trace { origin, source: last.source, has_answer, via_library }
+  Trace { origin, source: last.source, has_answer, via_library, varies: @varies or other.varies }
 }
 
 // Of two traces, the one with the higher rank names the source.
@@ -55,9 +59,9 @@ fn Trace.blurred(self, source: Node) -> Trace {
 }
 
 // All that a trace says, apart from its source.
-type Standing = (Origin, Bool, Bool)
+type Standing = (Origin, Bool, Bool, Bool)
 
-fn Trace.standing(self) -> Standing { (@origin, @has_answer, @via_library) }
+fn Trace.standing(self) -> Standing { (@origin, @has_answer, @via_library, @varies) }
 
 // Whether it's real by more than the standard library.
 fn Trace.is_own(self) -> Bool { @origin is :real and not @via_library }
@@ -67,6 +71,9 @@ fn Trace.is_relayed(self) -> Bool { @has_answer and @via_library }
 
 // Whether the test alone decides the value.
 fn Trace.is_fixed(self) -> Bool { Int(@origin) < Int(Origin.unknown) }
+
+// Whether it's also the same each time.
+fn Trace.is_settled(self) -> Bool { @is_fixed() and not @varies }
 
 type Literal = nothing | flag(Bool) | integer(Int) | text(Text) | other(Text)
 
@@ -299,4 +306,10 @@ fn Tracer.truth(self, id: Id) -> Bool? {
     :opaque => @recent.truths.get(id)
     else => none
   }
+}
+
+// Whether `bool(value)` is always `is_true`, or may be for all that was worked out.
+fn Tracer.may_always_be(self, id: Id, is_true: Bool) -> Bool {
+  if @truth(id) is some(truth) { return truth == is_true }
+  @trace_of(id).is_settled() or @recent.leanings.has((id, is_true))
 }

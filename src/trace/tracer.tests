@@ -269,6 +269,43 @@ test "it is once any other way leads there too" {
   expect grades("def test_it(given):\n{indented("{start}\nassert fee(2)")}") == [:effective]
 }
 
+test "a check isn't effective if constants decide whether it's reached, in a way that isn't worked out" {
+  body = each(
+    "if NO: assert fee(1)",
+    "if fee(1) and NO: assert fee(1)",
+    "if not (fee(1) and NO): return\nassert fee(1)",
+    "while NO: assert fee(1)",
+    "while not NO: pay(1)\nassert fee(1)",
+    "for n in fee(1):\n  if NO: assert n",
+    "NO and self.assertTrue(fee(1))",
+    "self.assertTrue(fee(1)) if NO else 0",
+    "[self.assertTrue(n) for n in fee(1) if NO]",
+    "match NO:\n  case True: assert fee(1)",
+    "match NO:\n  case False: return\nassert fee(1)",
+    "match fee(1):\n  case n if NO: assert n",
+    "assert fee(1) or not NO",
+  )
+  expect method(body.replace("NO", each("(1 + 1 == 3)", "('a' in 'b')", "len([])"))) == :uncertain
+  expect graded("assert fee(1) or [0]") == :hollow
+}
+
+test "it is if it's reached either way, or the constants change from one time to the next" {
+  body = each(
+    "if 'a' in 'b': pay(1)\nassert fee(1)",
+    "def go():\n  if 'a' in 'b': return\n  pay(1)\ngo()\nassert fee(1)",
+    "for n in [1, 2]:\n  if n % 2: assert fee(n)",
+    "seen = []\nwhile len(seen) < 2:\n  if len(seen): assert fee(1)\n  seen.append(1)",
+    "match 1:\n  case bank.ONE: assert fee(1)",
+    "expected = [1]\nif expected is not None: assert fee(1) == expected",
+    "error = KeyError\nif error is not None: pytest.raises(error, pay)",
+    "assert fee(1) and 'a' in 'ab'",
+    "assert (fee(1) or 1 + 1) == 2",
+  )
+  expect graded(body) == :effective
+  source = "@pytest.mark.parametrize('n', [1, 2])\ndef test_it(n):\n  if n % 2: assert fee(n)"
+  expect grades(source) == [:effective]
+}
+
 test "the evidence says what may stand in a check's way" {
   expect evidence(as_test("try: pass\nexcept KeyError: assert fee(1)")) == [
     "4: checks a real result, from `fee(...)` on line 4, but may never be reached, because nothing seems to raise what's handled on line 4",
