@@ -55,7 +55,8 @@ None.
 - These checks are uncertain: comparing two runs of the same real call, the answer of a hand-written
   fake, a fixture or base class that wasn't read, and a check that always fails.
 - A check is at best uncertain if nothing seems to lead to it: it's in a handler that nothing raises
-  for, or after a check that always fails, or after a loop, a `with` or a `match` that always leaves.
+  for, or in a loop that nothing was seen to fill, or after a check that always fails, or after a
+  loop, a `with` or a `match` that always leaves.
 - Few conditions on constants are worked out. A check that depends on any other, such as
   `if 1 + 1 == 3`, is at best uncertain. But one on a loop's variable or a parameter from a table is
   taken to go both ways.

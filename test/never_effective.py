@@ -133,7 +133,7 @@ SCRIPTED = [
 ]
 
 # Each leaves a constant or a mock's answer as it is. The last few don't count as plain calls.
-PLAIN_STEPS = ["{}", "{}", "{}", "copy.deepcopy({})", "next(iter([{}]))", "asyncio.run(soon({}))", "[{}][0]"]
+PLAIN_STEPS = ["{}", "{}", "{}", "copy.deepcopy({})", "next(iter([{}]))", "asyncio.run(own({}))", "[{}][0]"]
 OTHER_STEPS = ["pickle.loads(pickle.dumps({}))", "collections.deque([{}]).pop()", "ast.literal_eval(repr({}))"]
 
 EQUALS = [
@@ -248,7 +248,7 @@ class Writer:
 
 def write_test(rng, name):
     while True:
-        if method := as_method(name, Writer(rng).quiet_block(0)):
+        if method := as_method(name, ["async def own(value): return value"] + Writer(rng).quiet_block(0)):
             return method
 
 

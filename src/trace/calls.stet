@@ -65,8 +65,10 @@ fn Tracer.evaluate_arguments(edit self, node: Node, use: Use, awaited: Node? = n
 fn Tracer.call(edit self, callee: Id, call: Call) -> Id {
   thing = copy @things[callee]
   match thing.shape {
-    :imported(dotted) if thing.trace.is_fixed() and known.meaning(dotted) is some(meaning) =>
-      @call_known(callee, dotted, meaning, call)
+    :imported(dotted) if thing.trace.is_fixed() and known.meaning(dotted) is some(meaning) => {
+      is_empty = @gives_nothing(dotted, call)
+      @noting_emptiness(@call_known(callee, dotted, meaning, call), is_empty)
+    }
     :function(function) => @call_function(callee, function, call)
     :imported("builtins.super") => @make(:super, call.node)
     :method(instance, function) => @call(function, call.bound_to(instance))
@@ -149,8 +151,9 @@ fn Tracer.call_setattr(edit self, callee: Id, call: Call) -> Id {
 // Calls a method of a string, a list or the like.
 fn Tracer.call_member(edit self, owner: Id, name: Str, call: Call) -> Id {
   arguments = call.arguments()
+  is_empty = arguments.is_empty() and @seems_empty(owner)
   if not known.only_reads(name) { @change(call.node, owner, arguments) }
-  @derive(call.node, [owner] + arguments)
+  @noting_emptiness(@derive(call.node, [owner] + arguments), is_empty)
 }
 
 // Calls code that isn't followed. It may keep its arguments, and change them at any time.

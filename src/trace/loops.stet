@@ -52,7 +52,8 @@ fn Tracer.run_for(edit self, node: Node) {
   }
 
   // What the test itself has filled is gone through at least once.
-  var needs_pass = @trace_of(iterable).is_fixed()
+  is_empty = @seems_empty(iterable)
+  var needs_pass = @trace_of(iterable).is_fixed() and not is_empty
   fork = @fork()
   exits = @repeat(node, tracer => {
     tracer.steer(iterable)
@@ -64,11 +65,50 @@ fn Tracer.run_for(edit self, node: Node) {
 
     tracer.finish_loop(node, finished)
     needs_pass = false
+    if is_empty { tracer.obstruct_loop(node) }
     tracer.assign(node.child(:target), tracer.next_item(node, iterable))
     tracer.run_block(node.all(:body))
   })
 
   @leave_loop(node, exits, fork)
+}
+
+fn Tracer.obstruct_loop(edit self, node: Node) {
+  @obstruct("the loop {@locate(node)} seems to have nothing to go through")
+}
+
+// Whether nothing was seen to go into it, though that isn't sure.
+fn Tracer.seems_empty(self, id: Id) -> Bool {
+  thing = @things[id]
+  match thing.shape {
+    :literal(:text(text)) => text.is_empty()
+    :sequence(_) => thing.holds.is_empty() and thing.touched?.origin != some(:real)
+    else => thing.is_from_nothing and thing.touched is none
+  }
+}
+
+// Whether a call of a known function seems to give an empty collection, or its size.
+fn Tracer.gives_nothing(self, dotted: Str, call: Call) -> Bool {
+  if not call.spread.is_empty() { return false }
+  match (dotted.trim_prefix("builtins."), call.positional[..]) {
+    ("dict" | "frozenset" | "list" | "set" | "tuple", []) => call.named.is_empty()
+    (
+      "enumerate" | "frozenset" | "iter" | "len" | "list" | "reversed" | "set" | "sorted" | "tuple",
+      [first, ..],
+    ) => @seems_empty(first)
+    ("zip", _) => call.positional.any(id => @seems_empty(id))
+    ("range", [start, stop]) if @outcome("GtE", start, stop) is some(is_empty) => is_empty
+    ("range", [stop] | [_, stop]) => @seems_empty(stop)
+    else => false
+  }
+}
+
+fn Tracer.noting_emptiness(edit self, id: Id, is_empty: Bool) -> Id {
+  if is_empty {
+    @things[id].edit_value(thing => thing.is_from_nothing = true)
+  }
+
+  id
 }
 
 fn Tracer.next_item(edit self, node: Node, iterable: Id) -> Id {
@@ -130,13 +170,17 @@ fn Tracer.run_loop_jump(edit self, node: Node) {
 fn Tracer.evaluate_comprehension(edit self, node: Node) -> Id {
   clauses = node.all(:item)
   first = @evaluate(clauses[0].child(:iterable))
-  var parts: List<Id> = [first]
+  var parts: List<Id> = [first], is_empty = true
   if @items_of(first) is not some([]) {
+    obstacle_count = @obstacles.size
+    starts_empty = @seems_empty(first)
     shadowed = @variables_assigned_by(clauses)
     fork = @fork()
     exits = @repeat(node, tracer => {
       tracer.finish_loop(node, tracer.here())
+      if starts_empty { tracer.obstruct_loop(node) }
       parts.extend(tracer.run_clauses(node, first))
+      if tracer.obstacles.size <= obstacle_count { is_empty = false }
     })
 
     @resume(exits.finished)
@@ -145,8 +189,12 @@ fn Tracer.evaluate_comprehension(edit self, node: Node) -> Id {
   }
 
   value = @derive(node, parts)
+  if is_empty and @things[value].trace.origin is :real {
+    @things[value].edit_value(thing => thing.trace = thing.trace.blurred(node))
+  }
+
   if node.kind is :generator { @recent.truths[value] = true }
-  value
+  @noting_emptiness(value, is_empty)
 }
 
 // Follows one pass of a comprehension, and returns all that goes into its result.
@@ -155,6 +203,7 @@ fn Tracer.run_clauses(edit self, node: Node, first: Id) -> List<Id> {
   for at, clause in node.all(:item) {
     iterable = if at == 0 { first } else { @evaluate(clause.child(:iterable)) }
     @steer(iterable)
+    if at > 0 and @seems_empty(iterable) { @obstruct_loop(clause) }
     @assign(clause.child(:target), @next_item(clause, iterable))
     parts.push(iterable)
     for filter in clause.all(:condition) {

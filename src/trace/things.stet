@@ -124,7 +124,8 @@ data Thing {
   // Calling it may make a check that the tracer can't see. It's worked out when it's touched.
   may_check: Bool = false,
 
-  is_iterator: Bool = false,  // Any operation on it may use it up.
+  is_iterator: Bool = false,      // Any operation on it may use it up.
+  is_from_nothing: Bool = false,  // It's made from what seems empty, as `sorted([])` is.
 
   // An earlier thing that the same operation gave. See Recent.
   reading: Id? = none,

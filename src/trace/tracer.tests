@@ -158,6 +158,34 @@ test "a check in a loop that can't get to it is hollow" {
   expect graded("assert all(fee(n) for n in [])") == :hollow
 }
 
+test "a check in a loop isn't effective if nothing seems to go into the loop" {
+  items = each(
+    "''",
+    "set()",
+    "range(2, 2)",
+    "range(len([]))",
+    "\{}.items()",
+    "enumerate(sorted([], key=abs))",
+    "zip(fee(1), [])",
+    "[n for n in []]",
+    "CASES",
+  )
+  body = each("for n in ITEMS: assert fee(n)", "assert all(fee(n) for n in ITEMS)")
+  expect grades("CASES = []\n" + as_test(body.replace("ITEMS", items))) == [:uncertain]
+}
+
+test "it is once the test or real code may have filled it" {
+  start = each(
+    "xs = set()\nxs.add(1)",
+    "xs = list()\npay(xs)",
+    "xs = []\npay(xs)\nxs = sorted(xs)",
+    "xs = dict(a=[])",
+    "xs = range(2, 0, -1)",
+    "xs = [n for n in [1, 2] if n % 2]",
+  )
+  expect graded("{start}\nfor n in xs: assert fee(n)") == :effective
+}
+
 test "a loop's later passes count as much as its first" {
   expect graded("for n in [1, 2]:\n  assert fee(n)") == :effective
   expect graded("a = b = c = 1\nfor n in [1, 2, 3, 4]:\n  assert a\n  a = b\n  b = c\n  c = fee(n)")
