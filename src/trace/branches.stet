@@ -49,19 +49,21 @@ fn Tracer.meet(edit self, node: Node, take one: Way, take other: Way) -> Way {
   var slots = take first.slots
   others = take second.slots
   for slot in slots.keys() {
-    if not others.has(slot) {
-      slots[slot] = @either(node, slots[slot], @modules.slots.get(slot))
-    }
+    if not others.has(slot) { slots[slot] = @either_in(node, slot, slots[slot], none) }
   }
 
-  for slot, id in others {
-    slots[slot] = @either(node, id, slots.get(slot) else @modules.slots.get(slot))
-  }
+  for slot, id in others { slots[slot] = @either_in(node, slot, id, slots.get(slot)) }
 
   State { slots, obstacles: shared_obstacles(first.obstacles, second.obstacles) }
 }
 
 fn Tracer.meet_here(edit self, node: Node, take other: Way) { @resume(@meet(node, @here(), other)) }
+
+// Returns what a slot holds once two ways have met. One of them may not have set it.
+fn Tracer.either_in(edit self, node: Node, slot: Slot, one: Id, other: Id?) -> Id {
+  second = other else @modules.slots.get(slot)
+  if second is none and @is_made_on_demand(slot, one) { one } else { @either(node, one, second) }
+}
 
 // Returns a value that stands for both. Which it is depends on whatever steered the code.
 fn Tracer.either(edit self, node: Node, one: Id, other: Id?) -> Id {

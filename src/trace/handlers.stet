@@ -44,7 +44,7 @@ fn Tracer.interrupted(edit self, node: Node, guard: Guard, cause: Trace) -> Way 
   var state = try guard.entry
   steering = replace(edit @steering, @steering_at(node).or(cause))
   for (slot, id) in guard.writes {
-    state.slots[slot] = @either(node, id, state.slots.get(slot) else @modules.slots.get(slot))
+    state.slots[slot] = @either_in(node, slot, id, state.slots.get(slot))
   }
 
   @steering = steering

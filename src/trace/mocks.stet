@@ -4,8 +4,17 @@
 // Its scripted answers never are, since real code is trusted not to script it again.
 part of tracer
 
-// A call that the test itself was sure to make. `activity` is Tracer.activity at the time.
-data OwnCall { call: Call, activity: Int }
+// A call that the test itself made.
+data OwnCall {
+  call: Call,
+  activity: Int,  // Tracer.activity at the time.
+  tally: Id,
+  is_sure: Bool,  // Nothing but the test decided that it was made.
+}
+
+// A slot of a mock that gets a new value at each call. Like any other, it becomes real where a way
+// that real code chose meets another, and not before.
+const tally_slot = "<calls>"
 
 fn Tracer.make_mock(edit self, node: Node) -> Id {
   @add(Thing { shape: :mock, node, trace: scripted(node) })
@@ -44,6 +53,20 @@ fn Tracer.user_of(self, mock: Id) -> Trace? {
   if by.is_fixed() { none } else { by }
 }
 
+// The same for what may have called it, or decided whether the test does.
+fn Tracer.caller_of(self, mock: Id) -> Trace? {
+  tally = @get(mock, tally_slot) else return @user_of(mock)
+  trace = @trace_of(tally)
+  if trace.is_fixed() { @user_of(mock) } else { (@user_of(mock) else trace).or(trace) }
+}
+
+// Returns the test's last call of a mock, if every run that gets here has made it.
+fn Tracer.own_call(self, mock: Id) -> OwnCall? {
+  own = try @own_calls.get(mock)
+  tally = try @get(mock, tally_slot)
+  if tally == own.tally or (own.is_sure and @trace_of(tally).is_fixed()) { own } else { none }
+}
+
 fn Tracer.set_on_mock(edit self, node: Node, mock: Id, name: Str, value: Id) {
   // Its operators aren't followed.
   if name.starts_with("__") and not name.ends_with("enter__") { @touch(mock, unknown(node)) }
@@ -63,7 +86,7 @@ fn Tracer.set_on_mock(edit self, node: Node, mock: Id, name: Str, value: Id) {
 fn Tracer.mock_attribute(edit self, node: Node, mock: Id, name: Str, use: Use) -> Id {
   if known.is_mock_method(name) { return @make_member(node, mock, name) }
   if name is "called" | "call_count" | "await_count" {
-    return @make_record(node, mock, name, @user_of(mock))
+    return @make_record(node, mock, name, @caller_of(mock))
   }
 
   if name is "call_args" | "call_args_list" | "mock_calls" | "method_calls" | "await_args"
@@ -96,6 +119,11 @@ fn Tracer.mock_attribute(edit self, node: Node, mock: Id, name: Str, use: Use) -
   child
 }
 
+// Whether it's a child that a mock made by itself, and so would make on any other way too.
+fn Tracer.is_made_on_demand(self, slot: Slot, value: Id) -> Bool {
+  @things[slot.0].shape is :mock and @things[value].shape is :mock and not @written_at.has(slot)
+}
+
 // Notes that the test has got a value from a mock, along with any items in it.
 fn Tracer.mark_answer(edit self, value: Id, source: Node) {
   if @things[value].trace.has_answer { return }
@@ -126,7 +154,7 @@ fn Tracer.history(self, mock: Id, node: Node) -> Trace? {
     if @things[id].shape is not :mock {
       trace = trace.or(@trace_of(id))
     } else if seen.add(id) {
-      trace = (@user_of(id) else trace).or(trace)
+      trace = (@caller_of(id) else trace).or(trace)
       pending.extend(@things[id].holds)
     }
   }
@@ -144,13 +172,11 @@ fn Tracer.call_mock(edit self, mock: Id, call: Call) -> Id {
   node = call.node
   @recent.readings.clear()
   @hold(node, mock, call.arguments())
-  steering = @steering_at(node)
-  if steering.is_fixed() {
-    @own_calls[mock] = OwnCall { call, activity: @activity }
-  } else {
-    _ = @own_calls.swap_remove(mock)
-    @touch(mock, steering)
-  }
+  earlier = @get(mock, tally_slot).map(id => @trace_of(id))
+  tally = @add(Thing { shape: :scalar, node, trace: earlier else constant(node) })
+  @set(mock, tally_slot, tally)
+  is_sure = @steering_at(node).is_fixed()
+  @own_calls[mock] = OwnCall { call, activity: @activity, tally, is_sure }
 
   if @may_be_rescripted and @user_of(mock) is not none {
     return @make_opaque(scripted(node).blurred(node))
@@ -175,6 +201,10 @@ fn Tracer.run_side_effect(edit self, effect: Id, call: Call) -> Id {
 
   if @things[effect].shape is :sequence(_) | :container {
     @mark_answer(effect, source.source)
+
+    // How far it has got depends on how the code got here.
+    steering = @steering_at(node)
+    if not steering.is_fixed() { @touch(effect, steering) }
     return @next_item(node, @answer(node, effect))
   }
 
@@ -225,11 +255,11 @@ fn Tracer.call_mock_method(edit self, mock: Id, name: Str, call: Call) -> Id {
 // Judges an assertion such as `assert_called_with`.
 fn Tracer.check_calls(edit self, mock: Id, name: Str, call: Call) {
   node = call.node
-  own = copy @own_calls.get(mock)
+  own = @own_call(mock)
   has_arguments = name.ends_with("_with") or name.contains("_any_") or name.contains("_has_")
   is_repeated = own is some(last) and (not has_arguments or @has_same_arguments(last.call, call))
   is_latest = is_repeated and own?.activity == some(@activity) and not name.contains("_not_")
-  by = if has_arguments and not is_repeated { @history(mock, node) } else { @user_of(mock) }
+  by = if has_arguments and not is_repeated { @history(mock, node) } else { @caller_of(mock) }
   trace = if is_repeated {
     by else constant(node)
   } else {
@@ -237,7 +267,7 @@ fn Tracer.check_calls(edit self, mock: Id, name: Str, call: Call) {
   }
 
   is_sure_to_pass = if name.contains("_not_") {
-    own is none
+    @get(mock, tally_slot) is none
   } else {
     is_repeated and not name.contains("_once")
   }

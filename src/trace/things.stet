@@ -159,7 +159,7 @@ fn Tracer.trace_of_all(self, ids: [Id], node: Node) -> Trace {
 
     // A mock doesn't become a real result by being used, but it's no longer sure how it behaves.
     if thing.shape is :mock {
-      if @user_of(id) is not none { trace = trace.or(unknown(thing.node)) }
+      if @caller_of(id) is not none { trace = trace.or(unknown(thing.node)) }
       continue
     }
 

@@ -656,6 +656,37 @@ test "they aren't if only the test makes them, or if the assertion is misspelled
   ) == :hollow
 }
 
+test "nor are they when real code decides only whether the call and its check are both reached" {
+  around = each(
+    "if fee(1):\n  BODY",
+    "for n in fee(1):\n  BODY",
+    "try:\n  pay(1); BODY\nexcept Overdrawn: pass",
+  )
+  body = each(
+    "x = Mock(); x.send(1); x.send.assert_called_with(1)",
+    "x = Mock(); x.send(1); assert x.send.call_count == 1",
+    "x = Mock(return_value=[1]); assert x() == [1]",
+  )
+  expect graded(around.replace("BODY", body)) != :effective
+}
+
+test "they are once a way that real code chose has met another" {
+  calling = each(
+    "if fee(1): m.send()",
+    "m.send()\nif fee(1): m.send()\nm.send()",
+    "for n in fee(1): m.send()",
+    "try: pay(1); m.send()\nexcept Overdrawn: pass",
+    "def go():\n  if fee(1): return\n  m.send()\ngo()",
+  )
+  check =
+    each("assert m.send.call_count == 2", "assert m.mock_calls", "m.send.assert_called_once()")
+  expect with_mock("{calling}\n{check}") != :hollow
+  expect with_mock("{calling}\nassert m.send.call_count == 2") == :effective
+  expect with_mock("m(1)\nif fee(1): m(2)\nelse: m.assert_called_with(2)") == :uncertain
+  expect with_mock("m(1)\nif fee(1): m(2)\nelse: m.assert_not_called()") == :uncertain
+  expect with_mock("m.side_effect = [1, 2]\nif fee(1): m()\nassert m() == 1") == :uncertain
+}
+
 test "a helper may make a mock, or be the real code that uses one" {
   make = "def make(rate): return Mock(return_value=rate), fee(1)"
   expect with_helper(make, "m, due = make(5)\nassert m() == 5") == :hollow
