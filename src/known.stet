@@ -151,6 +151,11 @@ pub fn only_reads(method: Str) -> Bool {
   method is "copy" | "count" | "get" | "index" | "items" | "keys" | "values"
 }
 
+// Whether a method of a string returns a value that can't change.
+pub fn gives_scalar(method: Str) -> Bool {
+  method is not "maketrans" | "rsplit" | "split" | "splitlines" and not method.starts_with("_")
+}
+
 // Whether one of pytest's own fixtures shows what real code has done.
 pub fn is_real_fixture(name: Str) -> Bool {
   name is "capfd" | "caplog" | "capsys" | "recwarn" | "tmp_path" | "tmp_path_factory" | "tmpdir"

@@ -20,7 +20,9 @@ QUIET_COMPOUNDS = [compound for compound in COMPOUNDS if "assertRaises" not in c
 CONTAINED_COMPOUNDS = [compound for compound in QUIET_COMPOUNDS if not re.search("subTest|later", compound[0])]
 
 # In the templates, V, C and E are as in drawing.py. X and Y are new variables, and K is a constant.
-CONSTANTS = ["0", "2", "'a'", "None", "(1, 2)", "[1]", "{'k': 1}", "(1 + 1)", "len('ab')", "1.5", "'A'.lower()"]
+# So is I, which can't change. A list would be a real result once real code could get at it.
+IMMUTABLES = ["0", "2", "'a'", "None", "(1, 2)", "(1 + 1)", "len('ab')", "1.5", "'A'.lower()"]
+CONSTANTS = IMMUTABLES + ["[1]", "{'k': 1}"]
 
 # Each has a block D that never runs. A block Q may run, and its own checks can't work.
 UNREACHABLE = [
@@ -119,8 +121,8 @@ CONSTANT = [
 SCRIPTED = [
     (["X = Mock(return_value=K)"], "X(V)", "K"),
     (["X = Mock()", "X.rate.return_value = K"], "X.rate(V)", "K"),
-    (["X = Mock()", "X.rate.return_value = K", "pay(X)"], "X.rate()", "K"),
-    (["X = Mock()", "pay(X)", "X.rate.return_value = K"], "X.rate()", "K"),
+    (["X = Mock()", "X.rate.return_value = I", "pay(X)"], "X.rate()", "I"),
+    (["X = Mock()", "pay(X)", "X.rate.return_value = I"], "X.rate()", "I"),
     (["X = Mock()", "X.find().total = K"], "X.find(V).total", "K"),
     (["X = Mock(total=K)"], "X.total", "K"),
     (["X = Mock(**{'rate.return_value': K})"], "X.rate()", "K"),
@@ -190,7 +192,7 @@ class Writer:
     def fill(self, template, depth):
         """Returns a template's lines, with its names, words and blocks filled in."""
         number = next(self.numbers)
-        names = {"X": f"x{number}", "Y": f"y{number}", "K": self.rng.choice(CONSTANTS)}
+        names = {"X": f"x{number}", "Y": f"y{number}", "K": self.rng.choice(CONSTANTS), "I": self.rng.choice(IMMUTABLES)}
         lines = []
         for part in template:
             if part in ("B", "L", "Q"):
@@ -200,7 +202,7 @@ class Writer:
             elif part == "S":
                 lines += indented(self.contained_block(depth + 1))
             else:
-                lines.append(expand(self.rng, self.with_words(re.sub(r"\b[XYK]\b", lambda name: names[name[0]], part))))
+                lines.append(expand(self.rng, self.with_words(re.sub(r"\b[XYKI]\b", lambda name: names[name[0]], part))))
         return lines
 
     def with_words(self, text):

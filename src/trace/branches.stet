@@ -246,15 +246,26 @@ fn Tracer.evaluate_bool_op(edit self, node: Node, operands: [Node]) -> Id {
   fork = @fork()
   @steer(first)
   first_may_decide = @may_always_be(first, deciding)
+  first_may_not = @may_always_be(first, not deciding)
+  first_is_real = @trace_of(first).origin is :real
   decided = @split(node, first, not deciding)
   rest = @evaluate_bool_op(node, operands[1..])
   is_decided = @truth(rest) == some(deciding)
   may_be_decided = first_may_decide or @may_always_be(rest, deciding)
+
+  // An operand that's real but may never decide mustn't make the other count as real.
+  may_be_undecided = if @may_always_be(rest, not deciding) {
+    first_may_not or (not first_is_real and @trace_of(rest).origin is :real)
+  } else {
+    first_may_not and first_is_real and @trace_of(rest).origin is not :real
+  }
+
   @meet_here(node, decided)
   @close(fork)
   value = @derive(node, [first, rest])
   if is_decided { @recent.truths[value] = deciding }
   if may_be_decided { @recent.leanings.add((value, deciding)) }
+  if may_be_undecided { @recent.leanings.add((value, not deciding)) }
   value
 }
 

@@ -151,6 +151,10 @@ fn Tracer.call_setattr(edit self, callee: Id, call: Call) -> Id {
 // Calls a method of a string, a list or the like.
 fn Tracer.call_member(edit self, owner: Id, name: Str, call: Call) -> Id {
   arguments = call.arguments()
+  if @things[owner].shape is :literal(:text(_)) and known.gives_scalar(name) {
+    return @derive_scalar(call.node, [owner] + arguments)
+  }
+
   is_empty = arguments.is_empty() and @seems_empty(owner)
   if not known.only_reads(name) { @change(call.node, owner, arguments) }
   @noting_emptiness(@derive(call.node, [owner] + arguments), is_empty)

@@ -28,8 +28,12 @@ fn Tracer.run_with(edit self, node: Node, items: [Node]) {
     }
     :manager(function, call) => @run_with_manager(node, items, context, function, call)
     :patcher(patcher) => {
-      @run_entered(node, items, @start_patch(patcher))
+      stand_in = @start_patch(patcher)
+      @run_entered(node, items, stand_in)
       @stop_patch(patcher)
+
+      // If real code hasn't found it by now, it won't.
+      if @planted.find(stand_in) is some(at) { _ = @planted.remove(at) }
     }
     :subtest => {
       @open_guard([])

@@ -73,9 +73,9 @@ fn Tracer.plain_result(edit self, node: Node, plain: known.Plain, operands: [Id]
     :advance => {
       sources = if first.is_iterator { first.holds + operands[1..] } else { copy operands }
       is_scalar = sources.all(id => @is_flat(id)) and operands[1..].all(id => @is_scalar(id))
-      item = if is_scalar { @derive_scalar(node, operands) } else { @derive(node, operands) }
       @use_up(node, operands[0])
-      item
+      if is_scalar { return @add(Thing { shape: :scalar, node, trace }) }
+      @add(Thing { shape: :container, node, trace, holds: sources })
     }
     else => @derive(node, operands)
   }
@@ -128,8 +128,15 @@ fn Tracer.library_trace(edit self, callee: Id, call: Call) -> Trace? {
 // The library may keep what it's given, as it does a log handler, where real code will find it.
 fn Tracer.lend(edit self, values: [Id]) {
   for id in values {
-    if @things[id].shape is :mock or not @things[id].trace.has_answer { @lent.push(id) }
+    if @is_answer(id) { continue }
+    items = @items_of(id) else []
+    lent = if items.any(item => @is_answer(item)) { items } else { [id] }
+    @lent.extend(lent.filter(part => not @is_answer(part)))
   }
+}
+
+fn Tracer.is_answer(self, id: Id) -> Bool {
+  @things[id].shape is not :mock and @things[id].trace.has_answer
 }
 
 // Notes that code has run which may be the project's own.

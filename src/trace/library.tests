@@ -156,6 +156,10 @@ test "real code can decide how far an iterator has got" {
   expect graded("it = (n for n in [1, 2])\nif fee(1): next(it)\nassert next(it) == 2") == :effective
 }
 
+test "an item isn't real just because real code decided to take it" {
+  expect graded("if fee(1): assert next(iter([[1]])) == [1]") == :uncertain
+}
+
 test "a copy or a second reading of a real result isn't the result itself" {
   check = each("copy.copy(x) == x", "deepcopy(x) == x", "json.loads(json.dumps(x)) == x")
   expect graded("x = fee(1)\nassert {check}") == :effective
@@ -202,6 +206,7 @@ test "a value from the library alone doesn't make a mock's answer real" {
   expect with_answer("pay(m)\nassert decode(m()) == decode('a')") == :uncertain
   expect with_answer("assert open(os.path.join(os.path.dirname(__file__), m()))") == :uncertain
   expect with_answer("d = collections.defaultdict(list)\nd[1].append(m())\nassert d") == :uncertain
+  expect graded("x = Mock(rows=[1]).rows\ncollections.deque([x])\npay(1)\nassert x") == :uncertain
   expect with_answer("with pytest.raises(ValueError): decode(m())") == :uncertain
   expect graded("assert Mock(return_value=Path('a'))().name == 'a'") == :uncertain
 }
@@ -211,6 +216,7 @@ test "real code can get at what the library was given" {
     "q = collections.deque([m()])\npay(q)\nassert not q",
     "text = io.StringIO(m())\npay(map(str, text))\nassert text.tell()",
     "import logging\nlogging.root.addHandler(m)\npay(1)\nm.handle.assert_called()",
+    "import logging\nlogging.basicConfig(handlers=[m, m()])\npay(1)\nm.handle.assert_called()",
     "with contextlib.redirect_stdout(m): pay(1)\nm.write.assert_called_with(m())",
     "assert list(map(lambda n: fee(n), m())) == [1]",
   )

@@ -149,6 +149,14 @@ test "a condition that a constant settles is hollow" {
   expect graded("xs = fee(1) or [3]\npay(xs)\nassert xs") == :effective
 }
 
+test "a real operand that constants may settle doesn't make the rest of a condition real" {
+  settled = each("(fee(1) or 1 + 1)", "('a' in 'ab' or fee(1))")
+  rest = each("'a' in 'ab'", "given")
+  check = each("{settled} and {rest}", "{rest} and {settled}")
+  expect grades("def test_it(given): assert {check}") == [:uncertain]
+  expect grades("def test_it(given): assert {check} and fee(2)") == [:effective]
+}
+
 test "a check in a loop that can't get to it is hollow" {
   expect graded("cases = []\nfor case in cases:\n  assert fee(case)") == :hollow
   expect graded("for n in range(0):\n  assert fee(n)") == :hollow
@@ -745,6 +753,14 @@ test "real code finds a patched mock once it runs" {
     == :effective
   expect graded("def spy(n): assert n\nwith patch('bank.send', spy):\n  pay(1)\nassert True")
     == :uncertain
+}
+
+test "real code can't find a patch that has ended, or change a string" {
+  expect graded("with patch('bank.fee', return_value=[1]): x = bank.fee()\npay(1)\nassert x == [1]")
+    == :hollow
+  expect graded("with patch('bank.send') as m: pass\npay(1)\nm.assert_not_called()") == :hollow
+  expect graded("x = 'A'.lower()\npay(x)\nassert x == 'a'") == :hollow
+  expect graded("x = 'a b'.split()\npay(x)\nassert x == ['a', 'b']") == :effective
 }
 
 test "decorators pass their mocks from the innermost out" {
