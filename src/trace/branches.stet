@@ -62,6 +62,11 @@ fn Tracer.meet_here(edit self, node: Node, take other: Way) { @resume(@meet(node
 // Returns what a slot holds once two ways have met. One of them may not have set it.
 fn Tracer.either_in(edit self, node: Node, slot: Slot, one: Id, other: Id?) -> Id {
   second = other else @modules.slots.get(slot)
+  if slot.1 == change_slot and second != some(one) {
+    @touch(slot.0, @trace_of_all([one, second else one], node))
+    return one
+  }
+
   if second is none and @is_made_on_demand(slot, one) { one } else { @either(node, one, second) }
 }
 
@@ -146,12 +151,15 @@ fn Tracer.run_if(edit self, node: Node) {
 
   fork = @fork()
   @steer(condition)
+  is_real = @trace_of(condition).origin is :real
+  outer = replace(edit @unreal_branch_at, if is_real { none } else { some(@activity) })
   otherwise = @split(node, condition)
   @run_block(node.all(:body))
   after_body = @here()
   @resume(otherwise)
   @run_block(node.all(:orelse))
   @meet_here(node, after_body)
+  @unreal_branch_at = outer
   @close(fork)
 }
 

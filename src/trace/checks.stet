@@ -55,13 +55,17 @@ fn Tracer.is_contingent(self, node: Node) -> Bool {
 // Records a check that fails whenever it's reached, such as `assert False`.
 fn Tracer.check_not_reached(edit self, node: Node, failure: Str) {
   steering = @steering_at(node)
+
+  // Real code that only leads to `if x: fail()` has no more say than it has in `assert not x`.
+  is_real = steering.origin is :real and @unreal_branch_at != some(@activity)
   cause = match steering.origin {
-    :real => "depends on {@describe(steering)}"
+    :real if is_real => "depends on {@describe(steering)}"
+    :real => "depends on a condition that couldn't be traced to real code"
     :unknown => "depends on {@describe(steering)}, and that couldn't be traced"
     else => "doesn't seem to depend on real code"
   }
 
-  basis = if steering.origin is :real { Basis.real_result } else { :unknown }
+  basis = if is_real { Basis.real_result } else { :unknown }
   @record(node, basis, "fails if it's reached, which {cause}", failure)
   @obstruct("the check {@locate(node)} always fails")
 }

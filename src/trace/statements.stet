@@ -130,13 +130,26 @@ fn Tracer.change(edit self, node: Node, owner: Id, values: [Id]) {
 
   if not @things[owner].shape.is_mutable() { return }
   @things[owner].edit_value(thing => thing.holds.extend(values))
-  @touch(owner, @steering_at(node))
+  @note_change(node, owner)
 
   // Either may be a part of what it was derived from, which then holds these values too.
   if @things[owner].shape is :container | :member(_, _)
       and not values.all(value => @is_scalar(value)) {
     @touch(owner, unknown(node).or(@trace_of_all(values, node)))
   }
+}
+
+// A slot of an object that says who decided to change it on this way through the code.
+const change_slot = "<changed>"
+
+// Real code that decides on a change has a say in the object only once this way meets one without
+// the change. Until then it's the same on every run that gets here. See either_in.
+fn Tracer.note_change(edit self, node: Node, owner: Id) {
+  steering = @steering_at(node)
+  if steering.is_fixed() { return @touch(owner, steering) }
+  @touch(owner, varying(node))
+  earlier = @get(owner, change_slot).map(id => @trace_of(id))
+  @set(owner, change_slot, @make_opaque(steering.or(earlier else steering)))
 }
 
 fn Tracer.define(edit self, node: Node, id: Id) {

@@ -92,6 +92,9 @@ pub type Tracer {
   // The least fixed of the conditions that led here.
   steering: Trace? = none,
 
+  // If the innermost `if` has a condition that isn't real, what `activity` was as it was entered.
+  unreal_branch_at: Int? = none,
+
   // The blocks around this point that may be interrupted, with the innermost last.
   guards: List<Guard> = [],
 

@@ -141,6 +141,26 @@ test "a constant that real code chose is a real result" {
   expect graded("x = 1\nif fee(1):\n  pay(1)\nassert x + 1 == 2") == :hollow
 }
 
+test "a change that real code chose isn't a real result until its way meets another" {
+  expect graded("for n in fee(1):\n  xs = [1]\n  xs.append(2)\n  assert xs == [1, 2]") == :uncertain
+  changing = each(
+    "if fee(1): xs.append(1)",
+    "if fee(1): xs.append(1)\nelse: xs.append(2)",
+    "for n in fee(1): xs.append(1)",
+    "while True:\n  if fee(1): break\n  xs.append(1)",
+    "with contextlib.suppress(Overdrawn): pay(1); xs.append(1)",
+    "def go():\n  if fee(1): return\n  xs.append(1)\ngo()",
+  )
+  expect graded("xs = []\n{changing}\nassert xs == [1]") == :effective
+}
+
+test "a failure isn't a real check if real code only leads to its condition" {
+  source = "def test_it(given):\n  for n in fee(1):\n    if given != 2:\n      BODY"
+  expect grades(source.replace("BODY", "pytest.fail()")) == [:uncertain]
+  expect grades(source.replace("BODY", "if n: pytest.fail()")) == [:effective]
+  expect grades(source.replace("BODY", "pass\n    pytest.fail()")) == [:effective]
+}
+
 test "a condition that a constant settles is hollow" {
   expect graded("assert fee(1) == 2 or 3") == :hollow
   expect graded("assert True or fee(1)") == :hollow
