@@ -16,8 +16,11 @@ COUNT = 1500
 QUIET_ACTIONS = [action for action in ACTIONS if "Overdrawn" not in action]
 QUIET_COMPOUNDS = [compound for compound in COMPOUNDS if "assertRaises" not in compound[0]]
 
-# A subtest reports its own failure, and a hook may be called when the handler has gone.
-CONTAINED_COMPOUNDS = [compound for compound in QUIET_COMPOUNDS if not re.search("subTest|later", compound[0])]
+# A hook may be called at any time, as when a mock is only half set up or a handler has gone.
+PROMPT_COMPOUNDS = [compound for compound in QUIET_COMPOUNDS if "later" not in compound[0]]
+
+# A subtest reports its own failure.
+CONTAINED_COMPOUNDS = [compound for compound in PROMPT_COMPOUNDS if "subTest" not in compound[0]]
 
 # In the templates, V, C and E are as in drawing.py. X and Y are new variables, and K is a constant.
 # So is I, which can't change. A list would be a real result once real code could get at it.
@@ -229,7 +232,7 @@ class Writer:
     def sure_check(self, table, steps, forms):
         setup, left, right = self.rng.choice(table)
         lines = self.actions() + [self.rng.choice(forms).format(self.rng.choice(steps).format(left), right)]
-        return setup + (self.nested(lines, QUIET_COMPOUNDS) if self.rng.random() < 0.3 else lines)
+        return setup + (self.nested(lines, PROMPT_COMPOUNDS) if self.rng.random() < 0.3 else lines)
 
     def quiet_block(self, depth):
         lines = self.fill(self.actions(), depth)

@@ -82,7 +82,7 @@ fn Tracer.either(edit self, node: Node, one: Id, other: Id?) -> Id {
 
   choices = [one, other else one]
   trace = @trace_of_all(choices, node).or(steering)
-  if not trace.is_fixed() { return @derive_opaque(node, trace, choices, none) }
+  if not trace.is_fixed() { return @combine(node, trace, choices, none) }
   is_scalar = choices.all(id => @is_scalar(id))
   value = if is_scalar { @derive_scalar(node, choices) } else { @derive(node, choices) }
   @things[value].edit_value(thing => thing.trace.varies = trace.varies)
@@ -95,8 +95,16 @@ fn Tracer.stands_for(self, one: Id, other: Id) -> Bool {
     (:imported(a), :imported(b)) =>
       one == other or (a == b and (@things[one].node.kind is :alias or a == known.event_loop))
     (:imported(_), :literal(:nothing)) => @things[one].node.kind is :alias  // An optional import.
+    (:function(a), :function(b)) if a.defaults.is_empty() and a.decorators.is_empty() =>
+      one == other or (a.scope == b.scope and @is_same_definition(one, other))
     else => one == other
   }
+}
+
+// A line can hold several lambdas, but only one `def`.
+fn Tracer.is_same_definition(self, one: Id, other: Id) -> Bool {
+  [one, other].all(id => @things[id].node.kind is not :lambda)
+    and @things[one].node.place == @things[other].node.place
 }
 
 // What has decided that the code gets this far, by a condition or by not raising.

@@ -138,7 +138,8 @@ fn Tracer.answer(edit self, node: Node, value: Id) -> Id {
   thing = copy @things[value]
   is_shared_data =
     thing.shape is :sequence(_) | :container and thing.touched is some(by) and not by.is_fixed()
-  if is_shared_data { @make_opaque(scripted(node).blurred(node)) } else { value }
+  if not is_shared_data { return value }
+  @add(Thing { shape: :opaque, node, trace: scripted(node).blurred(node), reading: value })
 }
 
 fn Tracer.make_record(edit self, node: Node, mock: Id, name: Str, by: Trace?) -> Id {

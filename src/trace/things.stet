@@ -135,6 +135,9 @@ data Thing {
 // Such an object is as real as whatever is put into it. Touching it touches what it was made from.
 fn Thing.is_from_library(self) -> Bool { @shape is :opaque and @trace.via_library }
 
+// Only what it holds can change.
+fn Thing.is_tuple(self) -> Bool { @shape is :sequence(_) and @node.kind is :tuple }
+
 fn Tracer.add(edit self, take thing: Thing) -> Id {
   @things.push(Frozen.of(thing))
   @things.size - 1
@@ -163,7 +166,7 @@ fn Tracer.trace_of_all(self, ids: [Id], node: Node) -> Trace {
       continue
     }
 
-    if thing.touched is some(touched) { trace = trace.or(touched) }
+    if thing.touched is some(touched) and not thing.is_tuple() { trace = trace.or(touched) }
     if thing.shape is :opaque { continue }
     if not thing.holds.is_empty() and seen.add(id) { pending.extend(thing.holds) }
   }
@@ -252,6 +255,11 @@ fn Tracer.derive_opaque(
   operation: Str?,
 ) -> Id {
   @act(trace)
+  @combine(node, trace, operands, operation)
+}
+
+// The same, when no code runs to make the result.
+fn Tracer.combine(edit self, node: Node, trace: Trace, operands: [Id], operation: Str?) -> Id {
   for operand in operands {
     if trace.is_own() or not @things[operand].is_from_library() { @touch(operand, trace) }
   }
@@ -273,7 +281,7 @@ fn Tracer.is_scalar(self, id: Id) -> Bool { @things[id].shape is :literal(_) | :
 fn Tracer.items_of(self, id: Id) -> List<Id>? {
   thing = @things[id]
   :sequence(items) = thing.shape else return none
-  if thing.touched is none or thing.node.kind is :tuple { items } else { none }
+  if thing.touched is none or thing.is_tuple() { items } else { none }
 }
 
 // The same for a list or a tuple.

@@ -303,6 +303,7 @@ test "a check isn't effective if nothing seems to lead to it" {
     "try: raise KeyError\nexcept KeyError: pass\nexcept Overdrawn: assert fee(1)",
     "try: pay(1)\nexcept Exception: pass\nexcept Overdrawn: assert fee(1)",
     "with contextlib.suppress(KeyError): return\nassert fee(1)",
+    "x = 1\nif fee(1): return\nx = 2\nwith contextlib.suppress(KeyError): return\nassert fee(1)",
     "for n in [1, 2]: break\nelse: assert fee(1)",
     "for n in range(2): return\nassert fee(1)",
     "match fee(1):\n  case _: return\nassert fee(1)",
@@ -874,6 +875,15 @@ test "a mock can be scripted or reset in roundabout ways" {
   expect with_mock("m.send()\nif fee(1): m.reset_mock()\nm.send.assert_called()") == :effective
   expect with_mock("pay(lambda: setattr(m.rate, 'return_value', 1))\nassert m.rate() == 5")
     == :uncertain
+}
+
+// These came from test/never_effective.py.
+test "a value isn't made real by a function that a loop defines again, or by sharing a tuple" {
+  expect graded("for n in fee(1):\n  x = [1]\n  def go(): assert x == [1]\n  go()") == :hollow
+  expect graded("x = (1, 2)\npay(x)\nassert sum(x) == 3") == :hollow
+  expect graded("x = (1, [])\npay(x)\nassert x == (1, [])") == :effective
+  expect graded("x = []\nm = Mock(return_value=x)\npay(x)\nassert m() == x") == :hollow
+  expect graded("f = (lambda: 1) if fee(1) else (lambda: 2)\nassert f() == 1") == :effective
 }
 
 test "a fixed check isn't hollow if real code decides whether its failure counts" {
