@@ -82,7 +82,7 @@ fn Tracer.either(edit self, node: Node, one: Id, other: Id?) -> Id {
 
   choices = [one, other else one]
   trace = @trace_of_all(choices, node).or(steering)
-  if not trace.is_fixed() { return @combine(node, trace, choices, none) }
+  if not trace.is_fixed() { return @choose(node, trace, choices) }
   is_scalar = choices.all(id => @is_scalar(id))
   value = if is_scalar { @derive_scalar(node, choices) } else { @derive(node, choices) }
   @things[value].edit_value(thing => thing.trace.varies = trace.varies)
@@ -278,7 +278,13 @@ fn Tracer.evaluate_bool_op(edit self, node: Node, operands: [Node]) -> Id {
 
   @meet_here(node, decided)
   @close(fork)
-  value = @derive(node, [first, rest])
+  trace = @trace_of_all([first, rest], node)
+  value = if trace.is_fixed() {
+    @derive(node, [first, rest])
+  } else {
+    @choose(node, trace, [first, rest])
+  }
+
   if is_decided { @recent.truths[value] = deciding }
   if may_be_decided { @recent.leanings.add((value, deciding)) }
   if may_be_undecided { @recent.leanings.add((value, not deciding)) }

@@ -143,6 +143,7 @@ fn Tracer.outcome(self, operator: Str, left: Id, right: Id) -> Bool? {
     return operator == "IsNot"
   }
 
+  if operator is "In" | "NotIn" and @items_of(right) is some([]) { return operator == "NotIn" }
   :literal(one) = @things[left].shape else return none
   :literal(other) = @things[right].shape else return none
   match (one, other) {

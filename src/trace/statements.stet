@@ -125,7 +125,9 @@ fn Tracer.change(edit self, node: Node, owner: Id, values: [Id]) {
     @recent = Recent {}
     @act(trace)
     _ = @hand_over(node, values, trace)
-    if trace.via_library { @touch(owner, trace.or(@trace_of_all(values, node))) }
+    if trace.via_library or @things[owner].is_choice {
+      @touch(owner, trace.or(@trace_of_all(values, node)))
+    }
   }
 
   if not @things[owner].shape.is_mutable() { return }

@@ -125,6 +125,7 @@ data Thing {
   may_check: Bool = false,
 
   is_iterator: Bool = false,      // Any operation on it may use it up.
+  is_choice: Bool = false,        // It's one of the things that it holds.
   is_from_nothing: Bool = false,  // It's made from what seems empty, as `sorted([])` is.
 
   // An earlier thing that the same operation gave. See Recent.
@@ -189,7 +190,8 @@ fn Tracer.parts_of(self, ids: [Id], enters_mocks: Bool) -> List<Id> {
 fn Tracer.touch(edit self, id: Id, user: Trace) {
   thing = copy @things[id]
   is_released = thing.shape is :function(_) | :class(_) and not user.is_fixed()
-  if not thing.shape.is_mutable() and not is_released and not thing.is_from_library() { return }
+  has_parts = thing.is_choice or thing.is_from_library()
+  if not thing.shape.is_mutable() and not is_released and not has_parts { return }
   by = (thing.touched else user).or(user)
   if thing.touched?.standing() == some(by.standing()) { return }
   @things[id].edit_value(changed => changed.touched = by)
@@ -255,11 +257,6 @@ fn Tracer.derive_opaque(
   operation: Str?,
 ) -> Id {
   @act(trace)
-  @combine(node, trace, operands, operation)
-}
-
-// The same, when no code runs to make the result.
-fn Tracer.combine(edit self, node: Node, trace: Trace, operands: [Id], operation: Str?) -> Id {
   for operand in operands {
     if trace.is_own() or not @things[operand].is_from_library() { @touch(operand, trace) }
   }
@@ -273,6 +270,12 @@ fn Tracer.combine(edit self, node: Node, trace: Trace, operands: [Id], operation
   }
 
   if operation is some(name) { @read_real(thing, name, operands) } else { @add(thing) }
+}
+
+// Returns a value that's one of these. Nothing runs, and they're left alone until it's used.
+fn Tracer.choose(edit self, node: Node, trace: Trace, choices: [Id]) -> Id {
+  may_check = choices.any(id => @things[id].may_check)
+  @add(Thing { shape: :opaque, node, trace, holds: copy choices, may_check, is_choice: true })
 }
 
 fn Tracer.is_scalar(self, id: Id) -> Bool { @things[id].shape is :literal(_) | :scalar }

@@ -355,6 +355,7 @@ test "it is if it's reached either way, or the constants change from one time to
     "match 1:\n  case bank.ONE: assert fee(1)",
     "expected = [1]\nif expected is not None: assert fee(1) == expected",
     "error = KeyError\nif error is not None: pytest.raises(error, pay)",
+    "skipped = ()\nassert 'a' in skipped or fee(1)",
     "assert fee(1) and 'a' in 'ab'",
     "assert (fee(1) or 1 + 1) == 2",
   )
@@ -884,6 +885,15 @@ test "a value isn't made real by a function that a loop defines again, or by sha
   expect graded("x = (1, [])\npay(x)\nassert x == (1, [])") == :effective
   expect graded("x = []\nm = Mock(return_value=x)\npay(x)\nassert m() == x") == :hollow
   expect graded("f = (lambda: 1) if fee(1) else (lambda: 2)\nassert f() == 1") == :effective
+}
+
+test "a value that real code may have chosen is left alone until the choice is used" {
+  start = "xs = [1]\n" + each("y = xs if fee(1) else []", "y = fee(1) or xs", "if fee(1): y = xs")
+  expect graded("{start}\nassert xs == [1]") == :hollow
+  using = each("pay(y)", "pay([y])", "y.append(2)", "y[0] = 2", "y += [2]", "del y[0]")
+  expect graded("{start}\n{using}\nassert xs == [1]") == :effective
+  checker = "def go(): assert fee(1)\nf = go if fee(2) else print"
+  expect graded("{checker}\n{each("f()", "pay(f)")}\nassert True") == :uncertain
 }
 
 test "a fixed check isn't hollow if real code decides whether its failure counts" {
