@@ -49,7 +49,9 @@ fn Tracer.check_that(edit self, node: Node, condition: Id) {
 
 // Whether real code may decide if a failure here comes about, or gets out.
 fn Tracer.is_contingent(self, node: Node) -> Bool {
-  not @steering_at(node).is_fixed() or @fate_of(exceptions.assertion_error).0 is :unsure
+  not @steering_at(node).is_fixed()
+    or @fate_of(exceptions.assertion_error).0 is :unsure
+    or @may_lose_failure()
 }
 
 // Records a check that fails whenever it's reached, such as `assert False`.

@@ -15,6 +15,7 @@ data Guard {
   clauses: List<Clause>,
   entry: Way,
   is_unseen: Bool = false,  // It's a context that isn't followed, which may stop an exception.
+  has_finally: Bool = false,
   reports_failures: Bool = false,  // It's a subtest, so no handler outside it gets a say.
 
   // The values that slots have been given inside it, any of which they may have on the way out.
@@ -85,10 +86,22 @@ fn Tracer.fate_of(self, class: Str) -> (Catching, Node?) {
   fate
 }
 
+// Whether code that runs on a failure's way out may raise something else in its place, which a
+// block further out may then stop.
+fn Tracer.may_lose_failure(self) -> Bool {
+  outermost =
+    @guards.find_where(guard => guard.is_unseen or not guard.clauses.is_empty()) else return false
+  @guards[outermost + 1..].any(guard => {
+    guard.has_finally
+      or guard.clauses.any(clause => clause.is_sure_to_catch(exceptions.assertion_error))
+  })
+}
+
 fn Tracer.run_try(edit self, node: Node) {
   if node.find(:finalbody) is none { return @run_handled(node) }
   jump_count = @frame.jump_count()
   @open_guard([])
+  @guards[@guards.size - 1].has_finally = true
   @run_handled(node)
   guard = @close_guard()
   if @is_live
