@@ -7,6 +7,7 @@ pub data Outline {
   // These cover the functions inside it too.
   mentions: Set<Text> = Set(),     // The names of variables and attributes.
   outer_names: Set<Text> = Set(),  // Those that are declared `global` or `nonlocal`.
+  free_names: Set<Text> = Set(),   // The variables that may belong to a scope outside it.
   has_check: Bool = false,
   has_raise: Bool = false,
   has_catch_all: Bool = false,  // A handler stops a failed assertion, and raises nothing.
@@ -32,7 +33,29 @@ pub fn Outline.new(function: Node) -> Outline {
     })
   }
 
+  outline.free_names = free_names(function).union(outline.outer_names)
   outline
+}
+
+// Leaves out only the parameters and the inner functions, whose names are often used again.
+fn free_names(function: Node) -> Set<Text> {
+  var used = Set<Text>()
+  var own = Set.of(function.all(:parameter).map(parameter => copy parameter.text.trim_chars("*")))
+  for statement in function.all(:body) {
+    syntax.walk(statement, node => {
+      if node.kind is :identifier { used.add(node.text) }
+      if not node.is_function() and node.kind is not :class_def { return true }
+      if not node.text.is_empty() { own.add(node.text) }
+      syntax.walk(node, inner => {
+        if inner.kind is :identifier { used.add(inner.text) }
+        true
+      })
+
+      false
+    })
+  }
+
+  used.difference(own)
 }
 
 fn Outline.add_anywhere(edit self, node: Node) {

@@ -240,7 +240,7 @@ fn Tracer.release_function(edit self, function: Function, by: Trace) -> Bool {
   }
 
   var uses_self = @is_test_method(function)
-  for name in function.outline.mentions {
+  for name in function.outline.free_names {
     scope = @scope_of(name, function.scope)
     slot: Slot = (scope else function.scope, name)
     if function.is_in_test { @watched[slot] = by }

@@ -887,6 +887,21 @@ test "a value isn't made real by a function that a loop defines again, or by sha
   expect graded("f = (lambda: 1) if fee(1) else (lambda: 2)\nassert f() == 1") == :effective
 }
 
+test "a function that real code is given can't get at a variable that it only shares a name with" {
+  hook = each(
+    "def hook(xs): xs.append(1)",
+    "def hook(): bank.xs()",
+    "def hook():\n  def xs(): pass\n  xs()",
+  )
+  expect graded("xs = [1]\n{hook}\npay(hook)\nassert xs == [1]") == :hollow
+  using = each(
+    "def go(): xs.append(1)",
+    "def go(xs=xs): xs.append(1)",
+    "class A:\n    def xs(): xs.pop()",
+  )
+  expect graded("xs = [1]\ndef hook():\n  {using}\npay(hook)\nassert xs == [1]") == :effective
+}
+
 test "a value that real code may have chosen is left alone until the choice is used" {
   start = "xs = [1]\n" + each("y = xs if fee(1) else []", "y = fee(1) or xs", "if fee(1): y = xs")
   expect graded("{start}\nassert xs == [1]") == :hollow
