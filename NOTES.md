@@ -16,6 +16,9 @@ None.
 ## Other rules
 - A test that calls real code, but has no check at all, is uncertain.
 - A hidden test is hollow even if its checks are good, and so is a test that's always skipped.
+- A test is hidden if every way through its file takes its name or its class's, by a definition, an
+  assignment, an import or the like. It's uncertain if it may have been kept first, or if only an
+  exception or constants could leave it its name. Any other branch is taken to go both ways.
 - `assert x == x` and `assert x in [x]` are hollow, even when x is a real result. A check on
   `x != x` is effective, since that's how a test looks for NaN.
 - Expecting an exception that the test or its mock raises, with no real code involved, is hollow.

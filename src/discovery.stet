@@ -1,6 +1,6 @@
 // Finds the tests in a file. It reads the definitions as they're written, so it also finds those
 // that a test runner would never see.
-import ./python
+import ./bindings { Definition, Later, Rebinding }
 import ./syntax { Node }
 
 // Whether a test is still there when Python has finished loading its file. Each case holds the
@@ -8,7 +8,7 @@ import ./syntax { Node }
 pub type Presence =
   | present
   | hidden(Node)   // A later statement takes its name, or its class's.
-  | rebound(Node)  // The same, but it may have been kept in some other way first.
+  | rebound(Node)  // The same, but that isn't sure, or it may have been kept in some other way.
   | nested(Node)   // Its class is made inside a function.
 
 pub data Test { name: Text, function: Node, class: Node?, presence: Presence }
@@ -19,50 +19,41 @@ data Scope { node: Node, prefix: Text, presence: Presence }
 // Returns the tests in the order of their lines.
 pub fn find_tests(module: Node) -> List<Test> {
   var tests = List<Test>()
-  search(edit tests, Scope { node: module, prefix: "", presence: :present }, module.children, Map())
+  search(edit tests, Scope { node: module, prefix: "", presence: :present }, Later())
   tests.sort_by(found => found.function.place.line)
   tests
 }
 
-// `later` has, for each name, the next statement that's sure to bind it after this block.
-fn search(edit tests: List<Test>, scope: Scope, block: [Node], take later: Map<Text, Node>) {
-  for statement in reverse block {
-    if statement.kind is :class_def or statement.is_function() {
-      add_definition(edit tests, scope, statement, later.get(statement.text))
-    } else {
-      for role in [python.Role.body, :orelse, :finalbody, :handler, :item] {
-        inner = statement.all(role).filter(child => has_definitions(child))
-        if role is :handler | :item {
-          for branch in inner { search(edit tests, scope, branch.children, copy later) }
-        } else if not inner.is_empty() {
-          search(edit tests, scope, statement.all(role), copy later)
-        }
-      }
+// `after` has the names that are taken once the scope's own statements have run.
+fn search(edit tests: List<Test>, scope: Scope, after: Later) {
+  for definition in bindings.definitions(scope.node.all(:body), after) {
+    node = definition.node
+    name = scope.prefix + node.text
+    if node.kind is :class_def {
+      inside = Scope { node, prefix: "{name}.", presence: presence_in(scope, definition) }
+      search(edit tests, inside, definition.members)
+    } else if not is_test(node) {
+      search(edit tests, Scope { node, prefix: "{name}.", presence: :nested(node) }, Later())
+    } else if not scope.node.is_function() {
+      class = if scope.node.kind is :class_def { some(scope.node) } else { none }
+      tests.push(Test { name, function: node, class, presence: presence_in(scope, definition) })
     }
-
-    for name in names_bound_by(statement) { later[name] = statement }
   }
 }
 
-fn add_definition(edit tests: List<Test>, scope: Scope, definition: Node, rebinding: Node?) {
-  name = scope.prefix + definition.text
-  own = if rebinding is some(statement) {
-    presence_after(scope, definition, statement)
-  } else {
-    :present
+fn presence_in(scope: Scope, definition: Definition) -> Presence {
+  own = match definition.rebinding {
+    some(rebinding) => presence_after(scope, definition.node, rebinding)
+    none => :present
   }
 
-  presence = if own is :hidden(_) or scope.presence is :present { own } else { scope.presence }
+  match scope.presence {
+    _ if own is :hidden(_) => own
+    :present => own
 
-  if definition.kind is :class_def {
-    inside = Scope { node: definition, prefix: "{name}.", presence }
-    search(edit tests, inside, definition.all(:body), Map())
-  } else if not is_test(definition) {
-    inside = Scope { node: definition, prefix: "{name}.", presence: :nested(definition) }
-    search(edit tests, inside, definition.all(:body), Map())
-  } else if not scope.node.is_function() {
-    class = if scope.node.kind is :class_def { some(scope.node) } else { none }
-    tests.push(Test { name, function: definition, class, presence })
+    // It may have been kept in some other way than in its class.
+    :hidden(by) => presence_after(scope, definition.node, Rebinding { by, is_sure: true })
+    else => scope.presence
   }
 }
 
@@ -72,56 +63,57 @@ fn is_test(function: Node) -> Bool {
       .any(decorator => decorator.last_name() is "fixture" | "property" | "setter")
 }
 
-fn has_definitions(node: Node) -> Bool {
-  node.kind is :class_def | :function_def | :async_function_def
-    or (node.role is :body | :orelse | :finalbody | :handler or node.kind is :match_case)
-      and node.children.any(child => has_definitions(child))
-}
-
-fn names_bound_by(statement: Node) -> List<Text> {
-  is_bare_annotation = statement.kind is :assignment and statement.find(:subject) is none
-  match statement.kind {
-    :function_def | :async_function_def | :class_def => [statement.text]
-    :assignment | :deletion if not is_bare_annotation =>
-      statement.all(:target).filter(target => target.kind is :identifier).map(target => target.text)
-    :import_from => statement.children.map(alias => syntax.alias_names(alias).1)
-    else => []
-  }
-}
-
-fn presence_after(scope: Scope, definition: Node, rebinding: Node) -> Presence {
-  if is_used_before(scope, definition, rebinding) {
+fn presence_after(scope: Scope, definition: Node, rebinding: Rebinding) -> Presence {
+  by = rebinding.by
+  if is_used_before(scope, definition, by) {
     // A class that's used is nearly always a base, whose tests are then inherited.
-    return if definition.kind is :class_def { :present } else { :rebound(rebinding) }
+    return if definition.kind is :class_def { :present } else { :rebound(by) }
   }
 
   may_be_registered = definition.all(:decorator).any(decorator => not only_marks(decorator))
-  if may_be_registered { :rebound(rebinding) } else { :hidden(rebinding) }
+  if may_be_registered or not rebinding.is_sure { :rebound(by) } else { :hidden(by) }
 }
 
-// Whether anything reads the definition's name while it still has it. A function's body doesn't
-// count, since that runs later.
+// Whether anything reads the definition's name while it still has it. A function's body counts
+// only if something that runs by then names the function.
 fn is_used_before(scope: Scope, definition: Node, rebinding: Node) -> Bool {
-  var last_line = rebinding.place.line, is_used = false
+  var last_line = rebinding.place.line
   syntax.walk(rebinding, node => {
     last_line = max(last_line, node.place.line)
     true
   })
 
+  var pending = List<Text>(), helpers = Map<Text, List<Node>>()
   for statement in scope.node.all(:body) {
-    syntax.walk(statement, node => {
-      is_between = definition.place.line < node.place.line <= last_line
-      if is_between and node.kind is :identifier and node.role is not :target {
-        if node.text == definition.text or node.text is "globals" | "locals" | "vars" {
-          is_used = true
-        }
-      }
-
-      not node.is_function()
+    walk_eagerly(statement, node => {
+      if node.place.line > last_line { return }
+      if node.place.line > definition.place.line and is_read(node) { pending.push(node.text) }
+      if node.kind is :function_def | :class_def { helpers.get_or_insert(node.text, []).push(node) }
     })
   }
 
-  is_used
+  while pending.pop() is some(name) {
+    if name == definition.text or name is "globals" | "locals" | "vars" { return true }
+    for helper in helpers.swap_remove(name) else [] {
+      syntax.walk(helper, node => {
+        if is_read(node) { pending.push(node.text) }
+        true
+      })
+    }
+  }
+
+  false
+}
+
+fn is_read(node: Node) -> Bool { node.kind is :identifier and node.role is not :target }
+
+// Visits all that runs along with a statement, which leaves out the bodies of its functions.
+fn walk_eagerly(statement: Node, visit: fn(Node)) {
+  var pending: List<Node> = [statement]
+  while pending.pop() is some(node) {
+    visit(node)
+    pending.extend(node.children.filter(child => child.role is not :body or not node.is_function()))
+  }
 }
 
 // Whether a decorator is one of the usual ones, which keep no copy of what they decorate.

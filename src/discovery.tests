@@ -58,7 +58,37 @@ test "a test isn't hidden by a definition that may not run" {
   expect listed("def test_a(): pass\ntest_a: int") == ["test_a"]
 }
 
+test "a test is hidden if every way takes its name" {
+  later = each(
+    "if x: test_a = 1\nelse: del test_a",
+    "if True: import bank as test_a",
+    "with x as test_a: pass",
+    "try: pass\nfinally: (test_a := 1)",
+    "while True:\n  test_a = 1\n  break",
+  )
+  expect listed("def test_a(): pass\n{later}")[0].starts_with("test_a hidden by")
+  expect listed("def test_a(): pass\nwith x:\n  def test_a(): pass")
+    == ["test_a hidden by 3", "test_a"]
+}
+
+test "it's in doubt if only an exception or an empty loop would leave it its name" {
+  later = each(
+    "try:\n  import x\n  test_a = 1\nexcept ImportError: pass",
+    "for n in [1]:\n  pass\n  test_a = 1",
+    "if 1 + 1 == 2:\n  pass\n  test_a = 1",
+  )
+  expect listed("def test_a(): pass\n{later}") == ["test_a rebound by 4"]
+  expect listed("try:\n  def test_a(): pass\n  import x\n  test_a = 1\nexcept ImportError: pass")
+    == ["test_a rebound by 4"]
+  expect listed("for n in x:\n  def test_a(): pass\n  if n: break\n  test_a = 1") == ["test_a"]
+  expect listed("class T:\n  def test_a(s): pass\ndel T.test_a") == ["T.test_a rebound by 3"]
+}
+
 test "a test isn't hidden if it may have been kept" {
+  keeping =
+    each("@uses(test_a)\ndef f(): pass", "def f(x=test_a):\n  pass", "def f(): keep(test_a)\nf()")
+  expect listed("def test_a(): pass\n{keeping}\ntest_a = 1") == ["test_a rebound by 4"]
+  expect listed("class T:\n  @keep\n  def test_a(s): pass\nT = 1") == ["T.test_a rebound by 4"]
   expect listed("def test_a(): pass\ntest_b = test_a\ndef test_a(): pass")
     == ["test_a rebound by 3", "test_a"]
   expect listed("def test_a(): pass\ntest_a = wrap(\n test_a)") == ["test_a rebound by 2"]

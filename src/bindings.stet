@@ -1,0 +1,203 @@
+// Works out which definitions in a module or a class lose their names to later statements.
+//
+// It goes backward through the statements, and along every way that they can be run.
+import ./syntax { Node }
+
+// A statement that takes a name. It isn't sure to if an exception, or a loop that doesn't go as it
+// seems to, can get round it.
+pub data Rebinding { by: Node, is_sure: Bool }
+
+// The names that are taken from some point on, whichever way the branches go.
+pub type Later = Map<Text, Rebinding>
+
+pub data Definition {
+  node: Node,
+  rebinding: Rebinding?,
+  members: Later,  // For a class, those that are taken from outside it, as by `del A.test_b`.
+}
+
+// What follows each way of leaving a block early.
+data Exits { broke: Later = Later(), continued: Later = Later(), caught: List<Later> = [] }
+
+// Returns the functions and classes that a scope defines, in no particular order.
+pub fn definitions(body: [Node], after: Later) -> List<Definition> {
+  var found = List<Definition>()
+  _ = before_block(edit found, body, after, Exits {})
+  found
+}
+
+fn before_block(
+  edit found: List<Definition>,
+  block: [Node],
+  take later: Later,
+  exits: Exits,
+) -> Later {
+  for statement in reverse block {
+    later = before(edit found, statement, later, exits)
+    if may_raise(statement) {
+      for caught in exits.caught { later = mostly(later, caught) }
+    }
+  }
+
+  later
+}
+
+fn before(edit found: List<Definition>, statement: Node, take later: Later, exits: Exits) -> Later {
+  match statement.kind {
+    :function_def | :async_function_def | :class_def => {
+      members = if statement.kind is :class_def {
+        members_of(statement.text, later)
+      } else {
+        Later()
+      }
+
+      found.push(Definition { node: statement, rebinding: later.get(statement.text), members })
+      taking(later, [statement.text], statement)
+    }
+    :if_statement => {
+      body = before_block(edit found, statement.all(:body), later, exits)
+      orelse = before_block(edit found, statement.all(:orelse), later, exits)
+      branching(statement.child(:condition), body, orelse)
+    }
+    :for_loop | :while_loop => before_loop(edit found, statement, later, exits)
+    :try_block => before_try(edit found, statement, later, exits)
+    :match_block => before_match(edit found, statement, later, exits)
+    :with_block => {
+      inside = Exits { ..exits, caught: exits.caught + [later] }
+      body = before_block(edit found, statement.all(:body), later, inside)
+      taking(body, statement.all(:item).flat_map(item => names_bound_by(item)), statement)
+    }
+    :break_statement => exits.broke
+    :continue_statement => exits.continued
+    else => taking(later, names_bound_by(statement), statement)
+  }
+}
+
+fn before_loop(edit found: List<Definition>, node: Node, after: Later, exits: Exits) -> Later {
+  orelse = before_block(edit found, node.all(:orelse), after, exits)
+
+  // After a pass, the loop either ends, or goes on and may yet break.
+  continued = mostly(orelse, after)
+  inside = Exits { ..exits, broke: after, continued }
+  body = before_block(edit found, node.all(:body), continued, inside)
+  if node.kind is :while_loop { return branching(node.child(:condition), body, orelse) }
+  entered = taking(body, node.all(:target).flat_map(target => names_in(target)), node)
+  if is_constant(node.child(:iterable)) { mostly(entered, orelse) } else { both(entered, orelse) }
+}
+
+fn before_try(edit found: List<Definition>, node: Node, later: Later, exits: Exits) -> Later {
+  after = before_block(edit found, node.all(:finalbody), later, exits)
+  for handler in node.all(:handler) {
+    _ = before_block(edit found, handler.all(:body), after, exits)
+  }
+
+  orelse = before_block(edit found, node.all(:orelse), after, exits)
+  before_block(edit found, node.all(:body), orelse, Exits {
+    ..exits,
+    caught: exits.caught + [after],
+  })
+}
+
+fn before_match(edit found: List<Definition>, node: Node, after: Later, exits: Exits) -> Later {
+  var rest = after
+  for case in reverse node.all(:item) {
+    body = before_block(edit found, case.all(:body), after, exits)
+    pattern = case.child(:target)
+    takes_anything = pattern.kind is :capture and pattern.children.is_empty()
+    rest = if takes_anything and case.find(:condition) is none {
+      mostly(body, rest)
+    } else {
+      both(body, rest)
+    }
+  }
+
+  rest
+}
+
+fn branching(condition: Node, if_true: Later, if_false: Later) -> Later {
+  if condition.kind is :bool_literal | :int_literal {
+    return if condition.text is "False" | "0" { if_false } else { if_true }
+  }
+
+  if not is_constant(condition) { return both(if_true, if_false) }
+  var later = mostly(if_true, if_false)
+  for name, rebinding in mostly(if_false, if_true) { later[name] = rebinding }
+  later
+}
+
+// Joins two ways, either of which may be taken.
+fn both(one: Later, other: Later) -> Later {
+  var later = mostly(one, other)
+  later.retain((name, _) => other.has(name))
+  later
+}
+
+// Joins the usual way with one that may never be taken.
+fn mostly(take usual: Later, rare: Later) -> Later {
+  for name, edit rebinding in usual { rebinding = joined(rebinding, rare.get(name)) }
+
+  usual
+}
+
+// Keeps the later statement, since the definition can be used up to there.
+fn joined(one: Rebinding, other: Rebinding?) -> Rebinding {
+  claim result.is_sure == (one.is_sure and other is some(second) and second.is_sure)
+
+  second = other else return Rebinding { ..one, is_sure: false }
+  by = if second.by.place.line > one.by.place.line { second.by } else { one.by }
+  Rebinding { by, is_sure: one.is_sure and second.is_sure }
+}
+
+fn taking(take later: Later, names: [Text], by: Node) -> Later {
+  for name in names { later[name] = Rebinding { by, is_sure: true } }
+  later
+}
+
+// The class's name may stand for another by then.
+fn members_of(class: Str, later: Later) -> Later {
+  var members = Later()
+  for name, rebinding in later {
+    if name.cut('.') is (owner, some(member)) and owner == class {
+      members[member] = Rebinding { ..rebinding, is_sure: false }
+    }
+  }
+
+  members
+}
+
+fn may_raise(statement: Node) -> Bool {
+  is_plain_function = statement.is_function()
+    and statement.children.all(child => child.role is :body | :parameter)
+    and statement.all(:parameter).all(parameter => parameter.children.is_empty())
+  not is_plain_function and statement.kind is not :pass_statement
+}
+
+fn is_constant(expression: Node) -> Bool {
+  var has_variable = false
+  syntax.walk(expression, node => {
+    if node.kind is :identifier and node.text != "range" { has_variable = true }
+    not has_variable
+  })
+
+  not has_variable
+}
+
+fn names_bound_by(statement: Node) -> List<Text> {
+  match statement.kind {
+    :import_from => statement.children.map(alias => syntax.alias_names(alias).1)
+    :import_statement =>
+      statement.children.map(alias => copy syntax.alias_names(alias).1.cut('.').0)
+    :assignment if statement.find(:subject) is none => []  // It's only an annotation.
+    :expression_statement => names_bound_by(statement.child(:subject))
+    else => statement.all(:target).flat_map(target => names_in(target))
+  }
+}
+
+// An attribute is given by its dotted name.
+fn names_in(target: Node) -> List<Text> {
+  match target.kind {
+    :identifier | :attribute => [target.dotted_name()]
+    :tuple | :list | :starred => target.children.flat_map(part => names_in(part))
+    else => []
+  }
+}
