@@ -1,7 +1,7 @@
 // Finds the tests in a file. It reads the definitions as they're written, so it also finds those
 // that a test runner would never see.
 import ./bindings { Definition, Later, Rebinding }
-import ./syntax { Node }
+import ./syntax { Node, Place }
 
 // Whether a test is still there when Python has finished loading its file. Each case holds the
 // statement that's responsible.
@@ -39,6 +39,20 @@ fn search(edit tests: List<Test>, scope: Scope, after: Later) {
       tests.push(Test { name, function: node, class, presence: presence_in(scope, definition) })
     }
   }
+}
+
+// Returns the classes that lose their names, and those inside them. Only an heir can run their
+// tests.
+pub fn replaced_classes(scope: Node, is_replaced: Bool = false) -> Set<Place> {
+  var places = Set<Place>()
+  for definition in bindings.definitions(scope.all(:body), Later()) {
+    if definition.node.kind is not :class_def { continue }
+    is_lost = is_replaced or definition.rebinding is not none
+    if is_lost { places.add(definition.node.place) }
+    places.add_all(replaced_classes(definition.node, is_lost))
+  }
+
+  places
 }
 
 fn presence_in(scope: Scope, definition: Definition) -> Presence {

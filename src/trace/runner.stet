@@ -27,7 +27,12 @@ pub fn Tracer.examine(self, subject: Test) -> List<Finding> {
     @modules.definitions.get(definition.place) else panic("it's defined along with its methods")
   heirs = @modules.classes.filter(id => id == class or @class_of(id).ancestors.has(class))
   is_open = heirs.any(id => @project.is_extended_elsewhere(@things[id].node))
-  runners = heirs.filter(id => @is_collected(id) and @inherits_unchanged(id, class, node.text))
+  runners = heirs.filter(id => {
+    @is_collected(id)
+      and @inherits_unchanged(id, class, node.text)
+      and (subject.presence is not :present or @is_sure_to_remain(@things[id].node))
+  })
+
   if runners.is_empty() and not is_open {
     reason = "nothing here shows that a test runner would collect this class"
     return grading.held_back(@examine_in(function, class), :unsure, definition.place, reason)
@@ -52,8 +57,14 @@ fn Tracer.is_collected(self, class: Id) -> Bool {
     or (@things[class].node.text.starts_with("Test") and @find_member(lineage, "__init__") is none)
 }
 
+fn Tracer.is_sure_to_remain(self, class: Node) -> Bool {
+  not @replaced_classes.has(class.place) and not @modules.obstacles.has(class.place)
+}
+
 fn Tracer.inherits_unchanged(self, heir: Id, class: Id, name: Str) -> Bool {
-  heir == class or @find_member(@lineage(heir), name) == @get(@class_of(class).scope, name)
+  heir == class
+    or (@get(@class_of(class).scope, name) is some(own)
+      and @find_member(@lineage(heir), name) == some(own))
 }
 
 // `is_open` says that the class has subclasses in other files.
@@ -83,6 +94,10 @@ fn Tracer.examine_in(self, function: Id, class: Id?, is_open: Bool = false) -> L
 }
 
 fn Tracer.why_it_may_not_start(self, node: Node, function: Function, class: Id?) -> Text? {
+  if @modules.obstacles.get(node.place) is some(reason) {
+    return "this definition may never be reached, because {reason}"
+  }
+
   if function.outline.is_generator {
     return "the test is a generator, whose body most runners never start"
   }

@@ -157,6 +157,7 @@ fn Tracer.note_change(edit self, node: Node, owner: Id) {
 fn Tracer.define(edit self, node: Node, id: Id) {
   if @calls.is_empty() {
     @modules.definitions.edit_value(definitions => definitions[node.place] = id)
+    if @obstacles.last() is some(reason) { @modules.obstacles[node.place] = reason }
     if node.kind is :class_def { @modules.classes.push(id) }
     if @things[id].shape is :function(function) and function.fixture() is not none {
       @modules.fixtures.push(id)

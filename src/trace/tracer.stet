@@ -66,6 +66,7 @@ data Modules {
 
   // What each `def` and `class` made, outside functions.
   definitions: Frozen<Map<Place, Id>> = Frozen.of(Map<Place, Id>()),
+  obstacles: Map<Place, Text> = Map(),  // Why one of those may never be reached.
   classes: List<Id> = [],
   fixtures: List<Id> = [],
 }
@@ -79,6 +80,7 @@ pub type Tracer {
 
   modules: Modules = Modules {},
   conftests: List<Id> = [],  // Their scopes, with the nearest first.
+  replaced_classes: Set<Place> = Set(),
 
   recent: Recent = Recent {},
 
@@ -145,6 +147,7 @@ pub fn Tracer.new(project: Frozen<Project>, file: Size) -> Tracer {
   var tracer = Tracer { project, file, frame: Frame { scope: all_modules } }
   _ = tracer.make(:scope(none), project.files[file].tree.root)
   tracer.frame.scope = tracer.load(file)
+  tracer.replaced_classes = discovery.replaced_classes(project.files[file].tree.root)
   for conftest in project.conftests(file) { tracer.conftests.push(tracer.load(conftest)) }
   tracer
 }

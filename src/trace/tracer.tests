@@ -542,6 +542,22 @@ test "an inherited test is as good as it is in its best subclass" {
   expect grades("if False:\n  def test_it(): assert fee(1)") == [:hollow]
 }
 
+test "a class that has lost its name runs its tests only through an heir" {
+  base = "class TestA:\n  def test_it(self): assert fee(1)\n"
+  expect grades(base + each("class TestA(TestA): pass", "class TestB(TestA): pass\ndel TestA"))
+    == [:effective]
+  expect grades(base + "class TestA(TestA):\n  def test_it(self): assert fee(2)")
+    == [:uncertain, :effective]
+  expect grades(base + "class TestB(TestA): pass\ndel TestA, TestB") == [:uncertain]
+  again = "class TestA(TestA):\n  def test_it(self): pass"
+  expect grades("for n in fee(1):\n{indented(base + again)}")[0] == :uncertain
+}
+
+test "a test is uncertain if constants may keep it from being defined" {
+  expect grades("if 'a' in 'b':\n  def test_it(): assert fee(1)") == [:uncertain]
+  expect grades("if bank.ONLINE:\n  def test_it(): assert fee(1)") == [:effective]
+}
+
 test "any other class may be the code under test" {
   till = "class Till:\n  LIMIT = 5\n  def total(self):\n    if self: raise KeyError\n    return 0"
   expect with_helper(till, "assert Till().total() == 0") == :effective
