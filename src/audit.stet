@@ -53,6 +53,8 @@ fn grade_all(tests: [Test], examine: fn(Test) -> List<Finding>) -> List<Graded> 
 fn allowing_for_presence(subject: Test, take findings: List<Finding>) -> List<Finding> {
   claim result.size > 0
   claim if subject.presence is :hidden(_) { grading.grade(result) is :hollow }
+  claim if subject.presence is :rebound(_) | :nested(_) { grading.grade(result) is :uncertain }
+  claim if subject.presence is :present { grading.grade(result) == grading.grade(old findings) }
 
   match subject.presence {
     :present if findings.is_empty() =>

@@ -141,8 +141,6 @@ fn mostly(take usual: Later, rare: Later) -> Later {
 
 // Keeps the later statement, since the definition can be used up to there.
 fn joined(one: Rebinding, other: Rebinding?) -> Rebinding {
-  claim result.is_sure == (one.is_sure and other is some(second) and second.is_sure)
-
   second = other else return Rebinding { ..one, is_sure: false }
   by = if second.by.place.line > one.by.place.line { second.by } else { one.by }
   Rebinding { by, is_sure: one.is_sure and second.is_sure }

@@ -81,6 +81,11 @@ pub fn add(edit findings: List<Finding>, take finding: Finding) {
     any kept in findings { not cannot_work(kept.check) }
   }
 
+  // Nor does it make up a check that works.
+  claim if grade(findings) is :effective {
+    works((old finding).check) or grade(old findings) is :effective
+  }
+
   at = findings.find_last_where(
     kept => kept.place == finding.place and kept.caller == finding.caller
   ) else return findings.push(finding)
@@ -101,6 +106,7 @@ pub fn held_back(findings: [Finding], reach: Reach, place: Place, reason: Str) -
   }
 
   claim if reach is :unsure { result.size > 0 and not cannot_work(result[0].check) }
+  claim grade(result) == if reach is :unreachable { Grade.hollow } else { :uncertain }
 
   check = Check { reach, catching: :uncaught, basis: :unknown }
   var lowered: List<Finding> = [Finding { place, caller: none, check, explanation: reason }]

@@ -80,6 +80,12 @@ fn Tracer.record(
   explanation: Str,
   failure: Str = exceptions.assertion_error,
 ) {
+  // A check makes its test effective only if it's on a way that's open, and on something real.
+  claim if grading.grade(@findings) is :effective
+      and grading.grade(old @findings) is not :effective {
+    @is_live and @obstacles.is_empty() and basis is :real_result | :expected_exception
+  }
+
   if not @is_live { return }
   (catching, clause) = @fate_of(failure)
   fate = match (catching, clause) {

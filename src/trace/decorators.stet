@@ -121,6 +121,15 @@ fn Tracer.decorators_of(self, function: Function, class: Id?) -> List<Decorator>
 
 // Returns a test's findings as they stand with this decorator on it.
 fn allowing_for(decorator: Decorator, take findings: List<Finding>) -> List<Finding> {
+  // Only a skip makes a test hollow, and no decorator makes one effective.
+  claim if decorator.mark is some(:skip) {
+    grading.grade(result) is :hollow
+  } else {
+    grading.grade(result) is :uncertain or grading.grade(result) == grading.grade(old findings)
+  }
+
+  claim if decorator.mark is some(:expected_failure) { grading.grade(result) is :uncertain }
+
   place = decorator.node.place
   match decorator.mark {
     some(:skip) => grading.held_back(findings, :unreachable, place, "the test is always skipped")
