@@ -67,6 +67,11 @@ fn Tracer.either_in(edit self, node: Node, slot: Slot, one: Id, other: Id?) -> I
     return one
   }
 
+  // On the way without a side effect, a mock gives its return value.
+  if second is none and slot.1 == "side_effect" {
+    return @choose(node, @trace_of(one).or(@steering_at(node)).or(unknown(node)), [one])
+  }
+
   if second is none and @is_made_on_demand(slot, one) { one } else { @either(node, one, second) }
 }
 

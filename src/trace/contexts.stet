@@ -38,9 +38,15 @@ fn Tracer.run_with(edit self, node: Node, items: [Node]) {
     :subtest => {
       @open_guard([])
       @guards[@guards.size - 1].reports_failures = true
+      finding_count = @finding_count
       @run_entered(node, items, context)
       guard = @close_guard()
-      if guard.raised is not none { @carry_on(node, guard, constant(node)) }
+      if guard.raised is not none {
+        @carry_on(node, guard, constant(node))
+      } else if @finding_count != finding_count {
+        failed = @interrupted(node, guard, constant(node))
+        @meet_here(node, obstructed(failed, "the subtest {@locate(node)} would have to fail first"))
+      }
     }
     else => @run_with_unseen(node, items, context)
   }

@@ -884,6 +884,16 @@ test "dead code in a real function isn't taken for the test's check" {
 }
 
 // These came from test/against_python.py.
+test "a test goes on after a subtest has failed" {
+  expect method("with self.subTest():\n  assert 'a' in 'b'\n  return\nassert fee(1)") == :uncertain
+}
+
+test "a side effect that's set on only one way may not be there" {
+  expect with_mock("if fee(1): m.rate.side_effect = lambda: 1\nassert m.rate() == 5") == :effective
+  expect with_mock("m.return_value = fee(1)\nif 'a' in 'b': m.side_effect = [1]\nassert m() == 5")
+    == :uncertain
+}
+
 test "a mock can be scripted or reset in roundabout ways" {
   expect with_mock("setattr(m.rate, 'return_value', fee(1))\nassert m.rate() == 5") == :effective
   expect with_mock("for x in [m.rate]: x.return_value = fee(1)\nassert m.rate() == 5") == :uncertain
