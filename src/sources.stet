@@ -41,7 +41,8 @@ pub fn Sources.add(edit self, path: Path, name: Str) {
 fn Sources.add_file(edit self, path: Path, name: Str, is_test_file: Bool) {
   // A file that isn't read is reported, and the run is incomplete if it's a test file.
   claim Sources.read returned _
-    or (not @problems.is_empty() and (@is_incomplete or not is_test_file))
+    or (@problems.any(problem => problem.starts_with(name))
+      and (@is_incomplete or not is_test_file))
 
   @read(path, name, is_test_file) catch e {
     message = match e {
