@@ -1,7 +1,10 @@
 # Notes
 
 ## Open questions
-None.
+- Should a check be uncertain when it's behind a condition on a loop's variable, or on a parameter
+  from a table? Rule 4 is broken if no item meets the condition, as in `for n in [1, 2]: if n > 5: …`.
+  But sound tests are often written that way, so for now it's taken to go both ways. README.md lists
+  this with the other known cases where rule 4 isn't kept.
 
 ## Rules that must always hold
 1. A test with a reachable, uncaught check on a real result is never called hollow, whichever
@@ -30,6 +33,7 @@ None.
 - A test is a `def` in a module or a class whose name starts with `test`, unless it's a fixture or a
   property. A test in another file is listed only if some other file inherits its class.
 - An inherited test is listed once, where it's defined, with the grade of its best subclass in that file.
+  A class that loses its name doesn't count, so the test is uncertain if no subclass is left to run it.
 - Python's common builtins, `Decimal`, `Fraction`, dates, `math`'s constants and `re`'s flags aren't
   real code, and nor are the plain calls that README.md lists. Any other import is, unless it's named
   like a helper module.
@@ -50,8 +54,8 @@ None.
   Any other function of the test's own is untraced.
 - A function beside the tests may be the code under test, so its result counts as real. The test
   class's methods, fixtures, and functions inside a test are part of the test.
-- A constant that real code chose, by a branch or by raising, is a real result. So is a list that real
-  code was given, and the record of calls of a mock that it could reach.
+- A constant that real code chose, by a branch or by raising, is a real result once the ways have
+  met. So is a list that real code was given, and the record of calls of a mock that it could reach.
 - These are at best uncertain: an expected failure, a generator test, an async test in a plain
   `TestCase`, a class that no runner seems to collect, and a test whose only working check is in
   shared setup or teardown.
@@ -61,8 +65,7 @@ None.
   for, or in a loop that nothing was seen to fill, or after a check that always fails, or after a
   loop, a `with` or a `match` that always leaves.
 - Few conditions on constants are worked out. A check that depends on any other, such as
-  `if 1 + 1 == 3`, is at best uncertain. But one on a loop's variable or a parameter from a table is
-  taken to go both ways.
+  `if 1 + 1 == 3`, is at best uncertain, unless a loop or a table of parameters varies the constants.
 - A test isn't called hollow if it has an unknown decorator, gives real code a function that holds a
   check, or calls something that sounds like a check, such as `verify_ledger()`.
 - Helpers are followed 16 deep, without recursion, and for 5,000 calls and loop passes in a test.
