@@ -28,6 +28,16 @@ fn Tracer.as_reading(edit self, id: Id, operation: Str, operands: [Id]) -> Id {
   id
 }
 
+// Returns a new list. It's only like another that's made in the same way, since either may be
+// changed.
+fn Tracer.derive_copy(edit self, node: Node, operands: [Id], operation: Str) -> Id {
+  key = @key(operation, operands, operand => operand.likeness else operand.reading)
+  id = @derive(node, operands)
+  first = @recent.likenesses.get_or_insert(key, id)
+  @things[id].edit_value(thing => thing.likeness = first)
+  id
+}
+
 // Returns the result of a call, which is like that of the last one if it's the same call.
 fn Tracer.call_result(edit self, take thing: Thing, operation: Str, operands: [Id]) -> Id {
   key = @key(operation, operands, operand => operand.likeness)

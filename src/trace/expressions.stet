@@ -73,12 +73,18 @@ fn Tracer.operate(edit self, node: Node, operands: [Id]) -> Id {
 
   // Streams and pipelines give the other operators effects.
   is_arithmetic = node.text is "Add" | "Sub" | "Mult" | "Div" | "FloorDiv" | "Mod" | "Pow" | "USub"
+  if is_arithmetic and operands.any(id => @things[id].shape is :sequence(_)) {
+    return @derive_copy(node, operands, node.text)
+  }
+
   if is_arithmetic { return @derive(node, operands, node.text) }
   @recent = Recent {}
   @derive(node, operands)
 }
 
 fn Tracer.subscript(edit self, node: Node, owner: Id, key: Id) -> Id {
+  is_slice = node.child(:subscript).kind is :formatted and node.child(:subscript).text.has(':')
+  if is_slice { return @derive_copy(node, [owner, key], "[:]") }
   @item_at(owner, key) else @derive(node, [owner, key], "[]")
 }
 

@@ -46,12 +46,18 @@ test "comparing a value with itself is hollow" {
 }
 
 test "so is comparing two readings with nothing between them" {
-  reading =
-    each("m.n", "m.send.call_count", "self.n", "n", "f'\{x:>5}'", "x[-1]", "x[1:]", "x + 2 * 3")
+  reading = each("m.n", "m.send.call_count", "self.n", "n", "f'\{x:>5}'", "x[-1]", "x + 2 * 3")
   check = each("assert IT == IT", "assert IT in (0, IT)", "self.assertEqual(second=IT, first=IT)")
   start = "m, x, n, self.n = Mock(), fee(1), 0, 0\ndef later():\n  nonlocal n\n  n = self.n = 1"
   expect method("{start}\npay(m, later)\n{check.replace("IT", reading)}") == :hollow
   expect graded("x = fee(1)\nassert [0, x][-1] == x") == :hollow
+}
+
+test "two copies that are made alike are uncertain, since one may have been changed" {
+  made = each("xs[1:]", "xs + ys")
+  start = "xs, ys = {each("fee(1)", "[1, 2]")}, [1]\nx, y = {made}, {made}"
+  expect graded("{start}\npay(x)\nassert x == y") == :uncertain
+  expect graded("x = fee(1)\nassert x[1:] == x[1:]") == :uncertain
 }
 
 test "readings that only look alike aren't the same" {
