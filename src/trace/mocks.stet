@@ -60,7 +60,7 @@ fn Tracer.caller_of(self, mock: Id) -> Trace? {
   if trace.is_fixed() { @user_of(mock) } else { (@user_of(mock) else trace).or(trace) }
 }
 
-// Returns the test's last call of a mock, if every run that gets here has made it.
+// Returns the test's last call of a mock, unless real code has decided whether it was made.
 fn Tracer.own_call(self, mock: Id) -> OwnCall? {
   own = try @own_calls.get(mock)
   tally = try @get(mock, tally_slot)
@@ -273,7 +273,8 @@ fn Tracer.check_calls(edit self, mock: Id, name: Str, call: Call) {
     is_repeated and not name.contains("_once")
   }
 
-  if not trace.is_fixed() and is_latest and name.contains("_once") {
+  is_made_every_way = own?.tally == @get(mock, tally_slot)
+  if not trace.is_fixed() and is_latest and (name.contains("_once") or not is_made_every_way) {
     @record(
       node,
       :unknown,

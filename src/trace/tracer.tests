@@ -894,6 +894,10 @@ test "a test goes on after a subtest has failed" {
   expect method("with self.subTest():\n  assert 'a' in 'b'\n  return\nassert fee(1)") == :uncertain
 }
 
+test "a call that the test may not have made leaves room for real code's" {
+  expect with_mock("pay(m)\nif 'a' in 'b': m.send(1)\nm.send.assert_called_with(1)") == :uncertain
+}
+
 test "a side effect that's set on only one way may not be there" {
   expect with_mock("if fee(1): m.rate.side_effect = lambda: 1\nassert m.rate() == 5") == :effective
   expect with_mock("m.return_value = fee(1)\nif 'a' in 'b': m.side_effect = [1]\nassert m() == 5")
