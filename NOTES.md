@@ -59,8 +59,9 @@
 - These are at best uncertain: an expected failure, a generator test, an async test in a plain
   `TestCase`, a class that no runner seems to collect, and a test whose only working check is in
   shared setup or teardown.
-- These checks are uncertain: comparing two runs of the same real call, the answer of a hand-written
-  fake, a fixture or base class that wasn't read, and a check that always fails.
+- These checks are uncertain: comparing two runs of the same real call or two slices that are the
+  same, the answer of a hand-written fake, a fixture or base class that wasn't read, and a check
+  that always fails.
 - A check is at best uncertain if nothing seems to lead to it: it's in a handler that nothing raises
   for, or in a loop that nothing was seen to fill, or after a check that always fails, or after a
   loop, a `with` or a `match` that always leaves.

@@ -102,10 +102,10 @@ fn Tracer.compare(edit self, node: Node, operator: Str, left: Id, right: Id) -> 
   }
 
   // Two reads of a property may give different objects, which a test of a cache looks for.
-  is_repeat = if operator == "Is" {
-    @is_same(left, right)
-  } else {
-    is_reflexive and @is_alike(left, right)
+  is_repeat = match operator {
+    "Is" => @is_same(left, right)
+    "In" => (@items_in_order(right) else []).any(item => @is_alike(left, item))
+    else => is_reflexive and @is_alike(left, right)
   }
 
   if is_repeat and not trace.is_fixed() {

@@ -57,7 +57,7 @@ test "two copies that are made alike are uncertain, since one may have been chan
   made = each("xs[1:]", "xs + ys")
   start = "xs, ys = {each("fee(1)", "[1, 2]")}, [1]\nx, y = {made}, {made}"
   expect graded("{start}\npay(x)\nassert x == y") == :uncertain
-  expect graded("x = fee(1)\nassert x[1:] == x[1:]") == :uncertain
+  expect graded("x = fee(1)\nassert x[1:] {each("== x[1:]", "in [x[1:]]")}") == :uncertain
 }
 
 test "readings that only look alike aren't the same" {
