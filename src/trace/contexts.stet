@@ -78,7 +78,8 @@ fn Tracer.run_with_unseen(edit self, node: Node, items: [Node], context: Id) {
 
 // Goes on after a block whose exceptions are stopped.
 fn Tracer.carry_on(edit self, node: Node, guard: Guard, cause: Trace) {
-  fork = @fork()
+  // If the block may have jumped elsewhere, an exception can be what leads on from it.
+  fork = Fork { ..@fork(), jump_count: guard.jump_count }
   has_ended = not @is_live
   @steering = @steering_at(node).or(cause)
   var way = @interrupted(node, guard, cause)

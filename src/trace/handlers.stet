@@ -14,6 +14,7 @@ data Clause {
 data Guard {
   clauses: List<Clause>,
   entry: Way,
+  jump_count: Int,          // That of its frame, as it was entered.
   is_unseen: Bool = false,  // It's a context that isn't followed, which may stop an exception.
   has_finally: Bool = false,
   reports_failures: Bool = false,  // It's a subtest, so no handler outside it gets a say.
@@ -35,7 +36,7 @@ data Raised {
 }
 
 fn Tracer.open_guard(edit self, take clauses: List<Clause>) {
-  @guards.push(Guard { clauses, entry: @here() })
+  @guards.push(Guard { clauses, entry: @here(), jump_count: @frame.jump_count() })
 }
 
 fn Tracer.close_guard(edit self) -> Guard { @guards.pop() else panic("a guard was opened") }

@@ -950,6 +950,8 @@ test "a value that real code may have chosen is left alone until the choice is u
 test "a fixed check isn't hollow if real code decides whether its failure counts" {
   expect graded("with bank.quiet():\n  pay(1)\n  assert 'a' in 'b'") == :uncertain
   expect guarded("assert 'a' in 'b'", "finally:\n  if fee(1): return") == :uncertain
+  leaving = "with contextlib.suppress(Overdrawn):\n  pay(1)\n  if 'a' in 'ab': return"
+  expect graded("{leaving}\nassert 'a' in 'b'") == :uncertain
   outer = each("with bank.quiet():", "with contextlib.suppress(Overdrawn):")
   way_out = each("finally: pay(1)", "except AssertionError: pay(1); raise")
   expect graded("{outer}\n  try: assert 'a' in 'b'\n  {way_out}") == :uncertain
