@@ -1010,3 +1010,19 @@ test "a real result in a mock is never hollow, by whatever way the test comes to
   expect with_mock("{finding}\n{given}\n{check.replace("IT", each("m", "x"))}\nassert True")
     != :hollow
 }
+
+test "a real result that's given as an option isn't lost" {
+  body = each(
+    "assert Mock(None, fee)(1) == 2",
+    "assert mock.mock_open(read_data=fee(1))().read() == 'a'",
+    "assert hasattr(Mock(spec=Account), 'deposit')",
+    "m = Mock()\nm.attach_mock(Mock(return_value=fee(1)), 'rate')\nassert m.rate() == 2",
+    "with patch('bank.main', new_callable=Account) as a: assert a.balance == 0",
+    "x = fee(1)\nwith patch('sys.stdout') as out: print(x)\nout.write.assert_any_call('2')",
+    "assert 2 == pytest.approx(2.1, abs=fee(1))",
+    "with pytest.raises(ValueError, match=bank.MESSAGE): raise ValueError('a')",
+    "x = fee(1)\nwith pytest.raises(ValueError, match='2'): raise ValueError(x)",
+  )
+  expect graded(body) != :hollow
+  expect method("self.assertAlmostEqual(1.0, 1.1, delta=fee(1))") != :hollow
+}
