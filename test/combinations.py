@@ -1,0 +1,116 @@
+#!/usr/bin/env python3
+"""Compares grades with what unittest does, for every combination of some ways to write a file.
+
+Each kind below writes whole files, with one test in each. A file is run many times against a "bank"
+that behaves differently on every run. If that decides whether the test fails, it must not be called
+hollow (rules 1 and 2). Otherwise it must not be called effective (rule 4). Name kinds to run just those.
+"""
+import collections
+import contextlib
+import io
+import random
+import sys
+import textwrap
+import types
+import unittest
+from itertools import product
+
+from drawing import Overdrawn, grade, make_bank
+
+RUNS = 16
+
+HEADER = '''\
+import asyncio, contextlib, functools, math, operator, typing, unittest, bank
+from unittest import mock
+from unittest.mock import AsyncMock, MagicMock, Mock, patch
+from bank import Overdrawn, fee, pay
+'''
+
+KINDS = {}
+
+
+def kind(function):
+    KINDS[function.__name__] = function
+    return function
+
+
+def indented(text):
+    return textwrap.indent(text, "    ")
+
+
+def file(body, top="", members="", decorator="", bottom=""):
+    method = f"{decorator}\ndef test_it(self):\n{indented(body)}\n{members}"
+    return f"{HEADER}{top}\nclass Tests(unittest.TestCase):\n{indented(method)}\n{bottom}\n"
+
+
+@kind
+def options():
+    """A value, real or not, goes in by each argument of a call that hollow has its own rules for."""
+    bodies = [
+        "assert mock.CLASS(return_value=x)() == 0",
+        "assert mock.CLASS(None, None, x)() == 0",
+        "assert mock.CLASS(side_effect=lambda: x)() == 0",
+        "assert mock.CLASS(None, lambda: x)() == 0",
+        "assert mock.CLASS(wraps=lambda: x)() == 0",
+        "assert hasattr(mock.CLASS(['a'] * x), 'a')",
+        "assert hasattr(mock.CLASS(spec=['a'] * x), 'a')",
+        "assert hasattr(mock.CLASS(spec_set=['a'] * x), 'a')",
+        "assert 'a0' in repr(mock.CLASS(name=f'a{x}'))",
+        "m = mock.CLASS()\nm.attach_mock(Mock(return_value=x), 'rate')\nassert m.rate() == 0",
+        "m = mock.CLASS()\nm.attach_mock(attribute='rate', mock=Mock(return_value=x))\nassert m.rate() == 0",
+        "m = mock.CLASS()\nm.configure_mock(n=x)\nassert m.n == 0",
+        "with patch('bank.RATE', new_callable=mock.CLASS, return_value=x) as m: assert m() == 0",
+        "with patch('bank.RATE', new_callable=lambda: x) as m: assert m == 0",
+        "with patch('bank.RATE', spec=['a'] * x) as m: assert hasattr(m, 'a')",
+        "with patch('sys.stdout') as m: print(x)\nm.write.assert_any_call('0')",
+        "assert mock.mock_open(read_data=str(x))().read() == '0'",
+        "assert mock.mock_open(None, str(x))().read() == '0'",
+        "self.assertAlmostEqual(1.0, 1.1, x)",
+        "self.assertAlmostEqual(1.0, 1.1, places=x)",
+        "self.assertNotAlmostEqual(1.0, 1.1, delta=x)",
+        "self.assertAlmostEqual(1.0, 1.0, msg=x)",
+        "self.assertSequenceEqual([1], [1], seq_type=[list, tuple, tuple][x])",
+        "with self.assertRaisesRegex(KeyError, str(x)): raise KeyError(0)",
+        "with self.assertRaisesRegex(KeyError, '0'): raise KeyError(x)",
+    ]
+    for value, body, name in product(["fee(1)", "0"], bodies, ["Mock", "MagicMock"]):
+        yield file(f"x = {value}\n{body.replace('CLASS', name)}")
+
+
+# Running them
+
+
+def outcome(code, name, run):
+    """Returns how many times a run fails. It isn't a check's doing if the bank's own error gets out."""
+    bank = sys.modules["bank"] = make_bank()
+    bank.rng, bank.hook, bank.count, bank.RATE = random.Random(run), None, run % 2, run % 3
+    module = sys.modules[name] = types.ModuleType(name)
+    result = unittest.TestResult()
+    with contextlib.suppress(unittest.SkipTest), contextlib.redirect_stdout(io.StringIO()):
+        exec(code, vars(module))
+        unittest.defaultTestLoader.loadTestsFromModule(module).run(result)
+    return len(result.failures) + sum(Overdrawn.__name__ not in text.splitlines()[-1] for _, text in result.errors)
+
+
+def check(title):
+    files = {f"test_{title}_{number}.py": source for number, source in enumerate(dict.fromkeys(KINDS[title]()))}
+    entries = grade(files)
+    assert [entry.file for entry in entries] == list(files), "each file must have one grade"
+    tally, wrong = collections.Counter(), []
+    for entry in entries:
+        code = compile(files[entry.file], entry.file, "exec")
+        works = len({outcome(code, entry.file[:-3], run) for run in range(RUNS)}) > 1
+        tally[works, entry.grade] += 1
+        if entry.grade == ("hollow" if works else "effective"):
+            wrong.append(f"{files[entry.file].removeprefix(HEADER).strip()}\n{entry.text}\n")
+
+    print(*sorted(wrong, key=len)[:8], sep="\n", end="")
+    assert not wrong, f"{len(wrong)} of {len(files)} grades are wrong"
+
+    # Calling every test uncertain would keep the rules too.
+    print(f"{title}: of {len(files)} tests, {tally[True, 'effective']} are effective and {tally[False, 'hollow']} hollow")
+    assert tally[True, "effective"] + tally[False, "hollow"] > len(files) / 4
+
+
+for title in sys.argv[1:] or KINDS:
+    check(title)
