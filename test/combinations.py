@@ -52,6 +52,7 @@ def options():
         "assert mock.CLASS(side_effect=lambda: x)() == 0",
         "assert mock.CLASS(None, lambda: x)() == 0",
         "assert mock.CLASS(wraps=lambda: x)() == 0",
+        "m = Mock()\nif x: pay(mock.CLASS(wraps=m))\nassert not m.mock_calls",
         "assert hasattr(mock.CLASS(['a'] * x), 'a')",
         "assert hasattr(mock.CLASS(spec=['a'] * x), 'a')",
         "assert hasattr(mock.CLASS(spec_set=['a'] * x), 'a')",

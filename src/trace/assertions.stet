@@ -54,7 +54,7 @@ fn Tracer.call_test_case_method(edit self, name: Str, call: Call) -> Id {
     "fail" => @check_not_reached(node, failure)
     "skipTest" => @skip(node)
     _ if name.ends_with("Cleanup") => _ = @hand_over(node, call.arguments(), unknown(node))
-    _ if form_of(name) is some(form) => @check_that(node, @condition_of(form, call))
+    _ if form_of(name) is some(form) => @check_that(node, @condition_of(name, form, call))
 
     // It's some framework's own assertion.
     _ if name.starts_with("assert") => return @call_unseen(@make_opaque(unknown(node)), call)
@@ -64,7 +64,18 @@ fn Tracer.call_test_case_method(edit self, name: Str, call: Call) -> Id {
   @make(:literal(:nothing), node)
 }
 
-fn Tracer.condition_of(edit self, form: Form, call: Call) -> Id {
+// Returns the arguments that change how an assertion compares its first two.
+fn options_of(name: Str, call: Call) -> List<Id> {
+  options = if name.ends_with("AlmostEqual") {
+    [call.argument(2, "places"), call.argument(4, "delta")]
+  } else {
+    [call.argument(3, "seq_type"), none]
+  }
+
+  options.filter_map(option => option)
+}
+
+fn Tracer.condition_of(edit self, method: Str, form: Form, call: Call) -> Id {
   node = call.node
   operands = call.positional + operand_names.words().filter_map(name => call.named.get(name))
   match (form, operands[..]) {
@@ -72,7 +83,8 @@ fn Tracer.condition_of(edit self, form: Form, call: Call) -> Id {
     (:is_false, [value, ..]) => @negate(node, value)
     (:with_none(operator), [value, ..]) =>
       @compare(node, operator, value, @make(:literal(:nothing), node))
-    (:binary(operator), [left, right, ..]) => @compare(node, operator, left, right)
+    (:binary(operator), [left, right, ..]) =>
+      @allowing_for_options(node, @compare(node, operator, left, right), options_of(method, call))
     else => @derive_scalar(node, call.arguments())
   }
 }

@@ -86,19 +86,26 @@ fn Tracer.call(edit self, callee: Id, call: Call) -> Id {
 fn Tracer.call_known(edit self, callee: Id, dotted: Str, meaning: known.Meaning, call: Call) -> Id {
   node = call.node
   arguments = call.arguments()
+  specs = arguments.filter_map(id => @get(id, spec_slot))
   match meaning {
-    :measure => @derive_scalar(node, [callee] + arguments, "call")
+    :measure => @derive_scalar(node, [callee] + arguments + specs, "call")
     :convert
       if node.last_name() == "range"
         and arguments.size == 1
         and @truth(arguments[0]) == some(false) => @make_sequence(node, [])
-    :convert => @derive_scalar(node, [callee] + arguments)
+    :convert => @derive_scalar(node, [callee] + arguments + specs)
     :build => @derive(node, [callee] + arguments)
     :plain(plain) => @call_plain(callee, plain, call)
-    :pass_on => call.positional.first() else @derive(node, arguments)
+    :pass_on => match call.positional[..] {
+      [value, ..] => @allowing_for_options(node, value, arguments[1..])
+      else => @derive(node, arguments)
+    }
     :print => if call.named.has("file") {
       @call_unseen(callee, call)
     } else {
+      // Standard output may be one of the things that are patched.
+      given = @trace_of_all(arguments, node)
+      if not given.is_fixed() { @expose_patches(given) }
       @make(:literal(:nothing), node)
     }
     :decorate if dotted.starts_with("builtins.") => @call_unseen(callee, call)
@@ -136,6 +143,14 @@ fn Tracer.call_known(edit self, callee: Id, dotted: Str, meaning: known.Meaning,
       @make_opaque(unknown(node))
     }
   }
+}
+
+// A fixed value is unknown if real code may decide an option that goes with it, such as a
+// tolerance.
+fn Tracer.allowing_for_options(edit self, node: Node, value: Id, options: [Id]) -> Id {
+  trace = @trace_of(value)
+  if not trace.is_fixed() or @trace_of_all(options, node).is_fixed() { return value }
+  @make_opaque(trace.blurred(node))
 }
 
 fn Tracer.call_setattr(edit self, callee: Id, call: Call) -> Id {

@@ -4,7 +4,7 @@ part of tracer
 // Something like `pytest.raises(ValueError)`.
 data Expectation {
   classes: List<Text>,  // It's empty if a warning or a log record is expected.
-  has_pattern: Bool,
+  pattern: Id?,
   failure: Text,  // What it raises if it's disappointed.
 }
 
@@ -107,7 +107,7 @@ fn Tracer.call_expectation(edit self, call: Call, is_exception: Bool, failure: S
 
   expectation = Expectation {
     classes,
-    has_pattern: takes_pattern or call.named.has("match"),
+    pattern: if takes_pattern { call.arguments().get(1) } else { call.named.get("match") },
     failure,
   }
 
@@ -146,7 +146,13 @@ fn Tracer.close_expectation(edit self, node: Node, expectation: Expectation) -> 
   @carry_on(node, guard, cause)
 
   if staged is some(raised) and expectation.is_met_by(raised.class) {
-    if cause.is_fixed() {
+    is_message_fixed = if expectation.pattern is some(pattern) {
+      @trace_of(pattern).or(raised.contents).is_fixed()
+    } else {
+      true
+    }
+
+    if cause.is_fixed() and is_message_fixed {
       (basis, who) = if raised.trace.origin is :scripted {
         (Basis.mock_script, "a mock was told to raise")
       } else {
@@ -191,5 +197,5 @@ fn Tracer.close_expectation(edit self, node: Node, expectation: Expectation) -> 
 // Whether raising this class is sure to satisfy it, with no real code involved.
 fn Expectation.is_met_by(self, class: Str) -> Bool {
   @classes.any(handled => exceptions.catches(handled, class) is :swallowed)
-    and (not @has_pattern or known.is_builtin_exception(class))
+    and (@pattern is none or known.is_builtin_exception(class))
 }

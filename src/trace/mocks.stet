@@ -22,18 +22,41 @@ fn Tracer.make_mock(edit self, node: Node) -> Id {
 
 // Follows `Mock(...)`.
 fn Tracer.call_mock_class(edit self, callee: Id, call: Call) -> Id {
-  // It passes calls to a real object.
-  if call.named.has("wraps") { return @call_unseen(callee, call) }
+  if call.named.get("wraps") is some(id) and @trace_if_called([id], call.node).origin is :real {
+    return @call_unseen(callee, call)
+  }
+
   mock = @make_mock(call.node)
   @configure(mock, call)
+
+  // What's given by position, or by one of these names, isn't followed to where it ends up.
+  loose = call.positional.last_items(max(call.positional.size - 1, 0))
+    + ["read_data", "wraps"].filter_map(name => call.named.get(name))
+  if not loose.all(id => @is_scalar(id)) { @script_unseen(mock, call.node, loose) }
+  spec = call.positional.first_items(1) + spec_options.filter_map(name => call.named.get(name))
+  if not @trace_of_all(spec, call.node).is_fixed() {
+    @set(mock, spec_slot, @make_opaque(unknown(call.node)))
+  }
+
   mock
+}
+
+// These say what a mock looks like, and not what it answers.
+const spec_options: List<Text> = ["name", "spec", "spec_set", "autospec", "create", "instance"]
+
+// A slot that a mock has if the test alone doesn't decide what it looks like.
+const spec_slot = "<spec>"
+
+// Notes that these values have gone into a mock's script, in some way that isn't followed.
+fn Tracer.script_unseen(edit self, mock: Id, node: Node, values: [Id]) {
+  @touch(mock, unknown(node))
+  @hold(node, mock, values)
+  @set(mock, "side_effect", @make_opaque(unknown(node)))
 }
 
 fn Tracer.configure(edit self, mock: Id, call: Call) {
   for key, value in call.named {
-    if key is "name" | "spec" | "spec_set" | "autospec" | "create" | "instance" | "new_callable" {
-      continue
-    }
+    if spec_options.has(key) { continue }
 
     path = key.split('.').list()
     var owner = mock
@@ -41,10 +64,7 @@ fn Tracer.configure(edit self, mock: Id, call: Call) {
     @set_attribute(call.node, owner, path[path.size - 1], value)
   }
 
-  if not call.spread.is_empty() {
-    @touch(mock, unknown(call.node))
-    @set(mock, "side_effect", @make_opaque(unknown(call.node)))
-  }
+  if not call.spread.is_empty() { @script_unseen(mock, call.node, call.spread) }
 }
 
 // Returns what may have used a mock, apart from the test itself.
@@ -236,7 +256,13 @@ fn Tracer.call_mock_method(edit self, mock: Id, name: Str, call: Call) -> Id {
   if name == "configure_mock" {
     @configure(mock, call)
   } else if name == "attach_mock" {
-    @hold(node, mock, call.arguments())
+    if call.argument(0, "mock") is some(child)
+        and call.argument(1, "attribute") is some(key)
+        and copy @things[key].shape is :literal(:text(attribute)) {
+      @set_on_mock(node, mock, attribute, child)
+    } else {
+      @script_unseen(mock, node, call.arguments())
+    }
   } else if name.starts_with("assert_") {
     @check_calls(mock, name, call)
   } else if name == "reset_mock" {

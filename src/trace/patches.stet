@@ -46,7 +46,7 @@ fn Tracer.make_patcher(self, call: Call) -> Patcher {
 // Puts a patch in place, and returns its stand-in.
 fn Tracer.start_patch(edit self, patcher: Patcher) -> Id {
   node = patcher.options.node
-  value = patcher.replacement else @call_mock_class(@make_opaque(real(node)), patcher.options)
+  value = patcher.replacement else @make_stand_in(patcher.options)
   @planted.push(value)
   (owner, name) = patcher.slot else return value
   if @things[owner].shape is :mock | :instance {
@@ -58,6 +58,14 @@ fn Tracer.start_patch(edit self, patcher: Patcher) -> Id {
   }
 
   value
+}
+
+// Returns what a patch makes when it isn't given a replacement.
+fn Tracer.make_stand_in(edit self, options: Call) -> Id {
+  var call = Call { ..options, use: :value, positional: [] }
+  maker = call.named.swap_remove("new_callable")
+    else return @call_mock_class(@make_opaque(real(call.node)), call)
+  @call(maker, call)
 }
 
 fn Tracer.plant(edit self, slot: Slot, value: Id) {
