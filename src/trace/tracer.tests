@@ -1026,3 +1026,15 @@ test "a real result that's given as an option isn't lost" {
   expect graded(body) != :hollow
   expect method("self.assertAlmostEqual(1.0, 1.1, delta=fee(1))") != :hollow
 }
+
+test "the project's own names don't mean what a framework's do" {
+  expect graded("assert bank.payroll.raises(2024) == [3]") == :effective
+  expect importing("from bank.payroll import raises", "assert raises(2024) == [3]") == :effective
+  expect graded("with bank.raises(Overdrawn): pay(1)\nassert True") == :uncertain
+  expect graded("try: assert fee(1)\nexcept bank.AssertionError: pass") == :uncertain
+  expect graded("try: assert fee(1)\nexcept bank.ERRORS: pass") == :uncertain
+
+  own = "failureException = Overdrawn"
+  expect method("try: self.assertTrue(fee(1))\nexcept AssertionError: pass", own) != :hollow
+  expect method("try: self.assertTrue(fee(1))\nexcept Overdrawn: pass", own) == :hollow
+}
