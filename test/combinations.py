@@ -5,15 +5,19 @@ Each kind below writes whole files, with one test in each. A file is run many ti
 that behaves differently on every run. If that decides whether the test fails, it must not be called
 hollow (rules 1 and 2). Otherwise it must not be called effective (rule 4). Name kinds to run just those.
 """
+import builtins
 import collections
 import contextlib
 import io
+import keyword
+import math
 import random
 import sys
 import textwrap
 import types
 import unittest
 from itertools import product
+from unittest import mock
 
 from drawing import Overdrawn, grade, make_bank
 
@@ -76,6 +80,27 @@ def options():
     ]
     for value, body, name in product(["fee(1)", "0"], bodies, ["Mock", "MagicMock"]):
         yield file(f"x = {value}\n{body.replace('CLASS', name)}")
+
+
+@kind
+def namesakes():
+    """The bank has something of its own with a name that Python, unittest, mock or pytest uses."""
+    pytest_names = ["approx", "fail", "fixture", "mark", "param", "raises", "skip", "warns", "xfail"]
+    names = {*dir(builtins), *dir(mock), *dir(unittest), *dir(contextlib), *dir(math), *pytest_names}
+    for name in sorted(name for name in names if not name.startswith("_") and not keyword.iskeyword(name)):
+        # It's set in a way that hollow doesn't follow, as if the bank had defined it.
+        yield file(f"assert bank.{name}(1) == 0", f"vars(bank)['{name}'] = fee")
+        yield file(f"assert {name}(1) == 0", f"vars(bank)['{name}'] = fee\nfrom bank import {name}")
+        if name.endswith(("Error", "Exception")):
+            yield file(f"try: assert fee(1)\nexcept bank.{name}: pass", f"vars(bank)['{name}'] = Overdrawn")
+
+    for caught in ["(KeyError, AssertionError)", "KeyError"]:
+        yield file("try: assert fee(1)\nexcept bank.ERRORS: pass", f"vars(bank)['ERRORS'] = {caught}")
+
+    classes = ["AssertionError", "KeyError", "Exception"]
+    checks = ["assert fee(1)", "self.assertTrue(fee(1))", "if fee(1): self.fail()", "self.assertRaises(Overdrawn, pay, 0)"]
+    for failure, caught, check in product(classes[:2], classes + ["self.failureException"], checks):
+        yield file(f"try:\n    {check}\nexcept {caught}: pass", members=f"failureException = {failure}")
 
 
 # Running them
