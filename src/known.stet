@@ -74,11 +74,18 @@ pub fn meaning(dotted: Str) -> Meaning? {
     "pytest.fail" => :fail_test
     "pytest.skip" | "pytest.xfail" => :skip_test
 
-    // Several libraries have their own.
-    _ if names.last_part(dotted) is "raises" | "assert_raises" | "assert_raises_regex" =>
+    // Several libraries have their own, but a payroll has raises too.
+    _ if names.last_part(dotted) is "assert_raises" | "assert_raises_regex" => :expect_exception
+    _ if dotted.strip_suffix(".raises") is some(module) and is_for_testing(module) =>
       :expect_exception
     else => none
   }
+}
+
+fn is_for_testing(module: Str) -> Bool {
+  names.is_support_module(module)
+    or names.may_hold_helpers(module)
+    or names.words(module).any(word => word is "nose" | "pytest")
 }
 
 // These are listed so that `from math import *` isn't taken to supply any other name.

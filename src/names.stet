@@ -20,7 +20,7 @@ pub fn is_assertion(name: Str) -> Bool { name.trim_prefix("_").starts_with("asse
 // Such a function may be a check, if it's called for its effect.
 pub fn sounds_like_check(name: Str) -> Bool {
   verbs: List<Text> = [
-    "check", "compare", "confirm", "ensure", "exit", "expect", "fail", "raise", "require",
+    "check", "compare", "confirm", "ensure", "exit", "expect", "fail", "raise", "raises", "require",
     "reraise", "test", "validate",
   ]
 

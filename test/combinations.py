@@ -87,6 +87,7 @@ def namesakes():
     """The bank has something of its own with a name that Python, unittest, mock or pytest uses."""
     pytest_names = ["approx", "fail", "fixture", "mark", "param", "raises", "skip", "warns", "xfail"]
     names = {*dir(builtins), *dir(mock), *dir(unittest), *dir(contextlib), *dir(math), *pytest_names}
+    names.remove("load_tests")  # unittest calls a file's own to get its tests, and then loads none.
     for name in sorted(name for name in names if not name.startswith("_") and not keyword.iskeyword(name)):
         # It's set in a way that hollow doesn't follow, as if the bank had defined it.
         yield file(f"assert bank.{name}(1) == 0", f"vars(bank)['{name}'] = fee")

@@ -44,7 +44,11 @@ fn is_test_case_method(name: Str) -> Bool {
 
 fn Tracer.call_test_case_method(edit self, name: Str, call: Call) -> Id {
   node = call.node
-  failure = exceptions.assertion_error
+  failure = match @find_member(@instance?.lineage else [], "failureException") {
+    some(class) => @exception_class(class)
+    none => exceptions.assertion_error
+  }
+
   match name {
     "assertRaises" | "assertRaisesRegex" | "assertRaisesRegexp" | "assertRaisesMessage" =>
       return @call_expectation(call, true, failure)
@@ -54,7 +58,7 @@ fn Tracer.call_test_case_method(edit self, name: Str, call: Call) -> Id {
     "fail" => @check_not_reached(node, failure)
     "skipTest" => @skip(node)
     _ if name.ends_with("Cleanup") => _ = @hand_over(node, call.arguments(), unknown(node))
-    _ if form_of(name) is some(form) => @check_that(node, @condition_of(name, form, call))
+    _ if form_of(name) is some(form) => @check_that(node, @condition_of(name, form, call), failure)
 
     // It's some framework's own assertion.
     _ if name.starts_with("assert") => return @call_unseen(@make_opaque(unknown(node)), call)

@@ -1,49 +1,49 @@
 // Judges each check, and words the evidence.
 part of tracer
 
-// Records a check that passes if `condition` is true.
-fn Tracer.check_that(edit self, node: Node, condition: Id) {
-  trace = @trace_of(condition)
+// Records a check that passes if `condition` is true, and otherwise raises `failure`.
+fn Tracer.check_that(
+  edit self,
+  node: Node,
+  condition: Id,
+  failure: Str = exceptions.assertion_error,
+) {
   truth = @truth(condition)
-  if truth is none { @act(trace) }
-  if truth == some(false) {
-    @check_not_reached(node, exceptions.assertion_error)
-  } else if @things[condition].shape is :self_comparison and trace.origin is not :scripted {
-    @record(node, :itself, "compares a value with itself")
+  if truth == some(false) { return @check_not_reached(node, failure) }
+  if truth is none { @act(@trace_of(condition)) }
+  (basis, explanation) = @judge(node, condition, truth)
+  @record(node, basis, explanation, failure)
+}
+
+// Returns what decides a condition that isn't sure to be false, and says so in words.
+fn Tracer.judge(self, node: Node, condition: Id, truth: Bool?) -> (Basis, Text) {
+  trace = @trace_of(condition)
+  if @things[condition].shape is :self_comparison and trace.origin is not :scripted {
+    (:itself, "compares a value with itself")
   } else if @things[condition].shape is :repeat {
-    @record(
-      node,
-      :unknown,
-      "both sides come from the same real code, so this only shows that it's repeatable",
-    )
+    (:unknown, "both sides come from the same real code, so this only shows that it's repeatable")
   } else if trace.is_fixed() and truth is none and @is_contingent(node) {
-    @record(
-      node,
+    (
       :unknown,
       "only fixed values are checked, but if they fail, this is a check that real code doesn't lead here",
     )
   } else if trace.origin is :scripted {
-    @record(
-      node,
-      :mock_script,
-      "only repeats a mock's answer, which was set up {@locate(trace.source)}",
-    )
+    (:mock_script, "only repeats a mock's answer, which was set up {@locate(trace.source)}")
   } else if trace.is_fixed() {
-    @record(node, :constant, "only constants are checked")
+    (:constant, "only constants are checked")
   } else if truth == some(true) {
-    @record(node, :constant, "the condition is true whatever the values in it are")
+    (:constant, "the condition is true whatever the values in it are")
   } else if @may_always_be(condition, true) {
-    @record(node, :unknown, "constants may keep the condition true, whatever else is in it")
+    (:unknown, "constants may keep the condition true, whatever else is in it")
   } else if trace.origin is :real {
-    @record(node, :real_result, "checks a real result, from {@describe(trace)}")
+    (:real_result, "checks a real result, from {@describe(trace)}")
   } else if trace.is_relayed() {
-    @record(
-      node,
+    (
       :unknown,
       "may only repeat a mock's answer through the standard library, in {@describe(trace)}",
     )
   } else {
-    @record(node, :unknown, "checks {@describe(trace)}, which couldn't be traced to real code")
+    (:unknown, "checks {@describe(trace)}, which couldn't be traced to real code")
   }
 }
 

@@ -249,11 +249,16 @@ fn Tracer.exception_class(self, id: Id) -> Text {
   thing = @things[id]
   match thing.shape {
     :class(_) => thing.node.text
-    :imported("builtins.Exception") => "Exception"
     :imported("pytest.fail.Exception") => exceptions.pytest_failure
-    :imported(dotted)
-      if names.is_class(names.last_part(dotted)) and not dotted.ends_with(".Exception") =>
-        names.last_part(dotted)
+    :imported(dotted) if names.is_class(names.last_part(dotted)) => {
+      name = names.last_part(dotted)
+
+      // Only Python's own classes are sure to catch a failure, and a constant may be a tuple of
+      // any.
+      is_namesake = not dotted.starts_with("builtins.")
+        and exceptions.catches(name, exceptions.assertion_error) is :swallowed
+      if is_namesake or name == name.upper_ascii() { exceptions.untraced } else { name }
+    }
     _ if thing.node.kind is :call and names.is_class(thing.node.last_name()) =>
       thing.node.last_name()
     else => exceptions.untraced
