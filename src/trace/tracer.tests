@@ -400,6 +400,22 @@ test "an expectation that the test meets itself, or never enters, is hollow" {
   expect graded("bank.enter(pytest.raises(Overdrawn))\nassert True") == :uncertain
 }
 
+test "an expectation still counts when it comes out of a table, a loop or a choice" {
+  body = "with context: pay(1)\nassert True"
+  table_row = each("pytest.raises(Overdrawn)", "pytest.param(pytest.raises(Overdrawn), id='a')")
+  expect grades(
+    "@pytest.mark.parametrize('context', [{table_row}, contextlib.nullcontext()])\n"
+      + as_test(body).replace("()", "(context)")
+  ) == [:uncertain]
+  expect graded(
+    "context = pytest.raises(Overdrawn) if fee(1) else contextlib.nullcontext()\n{body}"
+  ) == :uncertain
+  expect graded("for context in [pytest.raises(Overdrawn)]:\n  with context: pay(1)\nassert True")
+    == :uncertain
+  expect graded("for context in [contextlib.suppress(Exception)]:\n  with context: assert fee(1)")
+    == :uncertain
+}
+
 test "pytest's own failures get past `except Exception`" {
   expect guarded("pay(-1); pytest.fail()", "except Exception: pass") == :effective
   expect guarded("pytest.raises(Overdrawn, pay, 1)", "except Exception: pass") == :effective
