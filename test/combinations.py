@@ -104,6 +104,38 @@ def namesakes():
         yield file(f"try:\n    {check}\nexcept {caught}: pass", members=f"failureException = {failure}")
 
 
+@kind
+def contexts():
+    """A context that checks, swallows or does nothing gets to its `with` by each of several routes."""
+    uses = [
+        ("self.assertRaises(Overdrawn)", "pay(0)"),
+        ("contextlib.suppress(AssertionError)", "assert fee(1)"),
+        ("contextlib.suppress(KeyError)", "assert fee(1)"),
+        ("contextlib.nullcontext()", "assert fee(1)"),
+    ]
+    routes = [
+        "with CONTEXT: BODY",
+        "x = CONTEXT\nwith x: BODY",
+        "x = {'k': CONTEXT}\nwith x['k']: BODY",
+        "x = {'k': CONTEXT}\nwith x.get('k'): BODY",
+        "x = []\nx.append(CONTEXT)\nwith x[0]: BODY",
+        "for x in [CONTEXT]:\n    with x: BODY",
+        "for n, x in [(1, CONTEXT)]:\n    with x: BODY",
+        "for n, x in [(fee(1), CONTEXT)]:\n    with x: BODY",
+        "x = CONTEXT if fee(1) else CONTEXT\nwith x: BODY",
+        "x = None\nwith x or CONTEXT: BODY",
+        "def x(): return CONTEXT\nwith x(): BODY",
+        "def x(n):\n    if n: return CONTEXT\n    return CONTEXT\nwith x(fee(1)): BODY",
+        "self.x = CONTEXT\nwith self.x: BODY",
+        "self.enterContext(CONTEXT)\nBODY",
+        "with contextlib.ExitStack() as x:\n    x.enter_context(CONTEXT)\n    BODY",
+    ]
+    for (context, body), route in product(uses, routes):
+        # A cleanup isn't told of the test's exception.
+        if "enterContext" not in route or "assert" in body:
+            yield file(route.replace("CONTEXT", context).replace("BODY", body) + "\nassert True")
+
+
 # Running them
 
 
