@@ -193,6 +193,10 @@ fn Tracer.call_unseen(edit self, callee: Id, call: Call) -> Id {
   @touch(callee, if is_reading { from_library(node) } else { trace })
 
   name = node.last_name()
+  if name is "enter_context" | "enter_async_context" {
+    for id in call.arguments() { @add_to_exit_stack(node, id) }
+  }
+
   if names.is_assertion(name) and given.origin is :real {
     @record(node, :real_result, "{quoted(node)} is given a real result, from {@describe(given)}")
   } else if @why_it_may_check(callee, call, is_real) is some(reason) {

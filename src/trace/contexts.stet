@@ -66,13 +66,42 @@ fn Tracer.run_with_unseen(edit self, node: Node, items: [Node], context: Id) {
     @next_item(source, context)
   }
 
-  @open_guard([])
+  if @holds_check(context) {
+    @record(source, :unknown, "{quoted(source)} may expect an exception", exceptions.untraced)
+  }
+
+  @open_guard(@possible_clauses(source, context))
   @guards[@guards.size - 1].is_unseen = true
   @run_entered(node, items, value)
   guard = @close_guard()
   _ = @next_item(source, context)  // Leaving it runs code too.
   if guard.activity is not none or guard.raised is not none {
     @carry_on(node, guard, unknown(source))
+  }
+}
+
+// Whether a value may be something like an expectation, or have one in it.
+fn Tracer.holds_check(self, value: Id) -> Bool {
+  @parts_of([value], enters_mocks: false).any(id => @things[id].may_check)
+}
+
+// Returns a clause for each `suppress` that a context may turn out to be.
+fn Tracer.possible_clauses(self, node: Node, context: Id) -> List<Clause> {
+  @suppressors_in([context]).map(id => {
+    :suppressor(handled) = @things[id].shape else panic("only suppressors were kept")
+    Clause { node, handled, outcome: :unsure }
+  })
+}
+
+fn Tracer.suppressors_in(self, values: [Id]) -> List<Id> {
+  @parts_of(values, enters_mocks: false).filter(id => @things[id].shape is :suppressor(_))
+}
+
+// An ExitStack is a context that isn't followed, and goes on to act as any that it's given.
+fn Tracer.add_to_exit_stack(edit self, node: Node, context: Id) {
+  clauses = @possible_clauses(node, context)
+  for edit guard in @guards {
+    if guard.is_unseen { guard.clauses.extend(clauses) }
   }
 }
 

@@ -5,7 +5,7 @@ part of tracer
 type Mark =
   | skip
   | expected_failure
-  | parametrize(names: List<Text>, values: Trace)
+  | parametrize(names: List<Text>, values: Trace, may_check: Bool)
   | fixture(Fixture)
   | use_fixtures(names: List<Text>)
   | context_manager
@@ -75,7 +75,7 @@ fn Tracer.make_parametrize(self, call: Call) -> Mark {
   values = call.argument(1, "argvalues") else return :harmless
   if call.named.has("indirect") { return :harmless }
   joined = @texts_in(@items_of(listed) else [listed]).join(" ").replace(",", " ")
-  :parametrize(joined.words().map(name => copy name), @trace_of(values))
+  :parametrize(joined.words().map(name => copy name), @trace_of(values), @holds_check(values))
 }
 
 fn Tracer.texts_in(self, values: [Id]) -> List<Text> {

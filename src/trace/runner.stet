@@ -140,11 +140,15 @@ fn Tracer.run_test(edit self, id: Id, function: Function, class: Id?, decorators
 
 fn Tracer.add_parameters(edit self, edit call: Call, decorators: [Decorator]) {
   for decorator in decorators {
-    some(:parametrize(listed, trace)) = decorator.mark else continue
+    some(:parametrize(listed, trace, may_check)) = decorator.mark else continue
     for name in listed {
       shape: Shape = if trace.is_fixed() { :container } else { :opaque }
-      call.named[name] =
-        @add(Thing { shape, node: decorator.node, trace: Trace { ..trace, varies: true } })
+      call.named[name] = @add(Thing {
+        shape,
+        node: decorator.node,
+        trace: Trace { ..trace, varies: true },
+        may_check,
+      })
     }
   }
 }

@@ -261,11 +261,12 @@ fn Tracer.derive_opaque(
     if trace.is_own() or not @things[operand].is_from_library() { @touch(operand, trace) }
   }
 
+  suppressors = if trace.via_library { [] } else { @suppressors_in(operands) }
   thing = Thing {
     shape: :opaque,
     node,
     trace,
-    holds: if trace.via_library { copy operands } else { [] },
+    holds: if trace.via_library { copy operands } else { suppressors },
     may_check: operands.any(id => @things[id].may_check),
   }
 
