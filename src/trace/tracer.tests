@@ -243,6 +243,28 @@ test "a comprehension has its own variables, and a generator is always true" {
   expect graded("assert (row > 0 for row in fee(1))") == :hollow
 }
 
+test "a check in a generator or a coroutine isn't made until that's run" {
+  (start, made, running) = each(
+    ("def f(): assert fee(1)", "x = (f() for n in [1])", "list(x)"),
+    ("async def f(): assert fee(1)", "x = f()", "asyncio.run(x)"),
+  )
+  expect graded("import asyncio\n{start}\n{made}") == :uncertain
+  expect graded("import asyncio\n{start}\ntry: {made}\nexcept Exception: pass\n{running}")
+    == :uncertain
+  expect graded("import asyncio\n{start}\n{made}\ntry: {running}\nexcept Exception: pass")
+    == :uncertain
+}
+
+test "real code may decide whether that's ever so" {
+  expect graded("m = Mock()\npay(m(n) for n in [1, 2])\nassert m.call_count == 1") != :hollow
+  expect graded("m = mock.AsyncMock()\npay(m())\nm.assert_awaited()") != :hollow
+}
+
+test "a generator or a coroutine that hasn't been run is always true" {
+  expect with_helper("async def is_paid(): return fee(1) == 2", "assert is_paid()") == :hollow
+  expect graded("x = (fee(n) == 2 for n in [1])\npay(1)\nassert x") == :hollow
+}
+
 fn guarded(check: Str, handler: Str) -> Grade { graded("try:\n  {check}\n{handler}") }
 
 test "a check whose failure is swallowed is hollow" {
