@@ -5,6 +5,7 @@ Each kind below writes whole files, with one test in each. A file is run many ti
 that behaves differently on every run. If that decides whether the test fails, it must not be called
 hollow (rules 1 and 2). Otherwise it must not be called effective (rule 4). Name kinds to run just those.
 """
+import asyncio
 import builtins
 import collections
 import contextlib
@@ -136,6 +137,33 @@ def contexts():
             yield file(route.replace("CONTEXT", context).replace("BODY", body) + "\nassert True")
 
 
+@kind
+def deferred():
+    """A generator or a coroutine is made in one place, and then run in another, or not at all."""
+    things = [
+        ("def f(): assert fee(1)", "(f() for n in [1])", "list(x)", "assert True"),
+        ("async def f(): assert fee(1)", "f()", "asyncio.run(x)", "assert True"),
+        ("def f():\n    assert fee(1)\n    yield", "f()", "list(x)", "assert True"),
+        ("m = Mock()", "(m() for n in [1])", "list(x)", "m.assert_called()"),
+        ("m = AsyncMock()", "m()", "asyncio.run(x)", "m.assert_awaited()"),
+        ("m = AsyncMock()", "m()", "asyncio.run(x)", "assert m.await_count == 1"),
+        ("m = Mock()\nasync def f(): m()", "f()", "asyncio.run(x)", "m.assert_called()"),
+        ("n = 0", "(n for _ in [1])", "n = fee(1)", "assert list(x) == [0]"),
+        ("", "(fee(n) for n in [1])", "pay(0)", "assert x"),
+        ("async def f(): return fee(1)", "f()", "pay(0)", "assert x"),
+    ]
+    guarded = ["{}", "try:\n    {}\nexcept AssertionError: pass"]
+    for (start, made, running, end), making, using in product(things, guarded, guarded):
+        for use in ["pass", running, f"if fee(1): {running}", "bank.perhaps(x)"]:
+            yield file("\n".join([start, making.format(f"x = {made}"), using.format(use), end]))
+
+    consumers = ["list({})", "all({})", "sum({})", "sorted({})", "[*{}]", "set({})", "1 in {}", "next({})", "[n for n in {}]",
+                 "for n in {}: pass", "[].extend({})", "n, = {}", "iter({})", "zip({})", "enumerate({})", "print({})",
+                 "bool({})", "str({})", "[{}]", "(n for n in {})", "map(str, {})", "[].append({})"]
+    for consumer, using, check in product(consumers, guarded, ["assert fee(1)", "assert True"]):
+        yield file(f"def f():\n    {check}\n    return 1\n" + using.format(consumer.format("(f() for n in [1])")))
+
+
 # Running them
 
 
@@ -143,6 +171,7 @@ def outcome(code, name, run):
     """Returns how many times a run fails. It isn't a check's doing if the bank's own error gets out."""
     bank = sys.modules["bank"] = make_bank()
     bank.rng, bank.hook, bank.count, bank.RATE = random.Random(run), None, run % 2, run % 3
+    bank.perhaps = lambda lazy: bank.fee(1) and (asyncio.run if asyncio.iscoroutine(lazy) else list)(lazy)
     module = sys.modules[name] = types.ModuleType(name)
     result = unittest.TestResult()
     with contextlib.suppress(unittest.SkipTest), contextlib.redirect_stdout(io.StringIO()):
