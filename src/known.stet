@@ -153,6 +153,12 @@ const builtin_exceptions = """
 // Only the common ones are listed. Any other counts as real code.
 pub fn is_builtin_exception(name: Str) -> Bool { builtin_exceptions.words().has(name) }
 
+// Whether a builtin goes through the items of its first argument before it returns.
+pub fn takes_items(builtin: Str) -> Bool {
+  builtin is "all" | "any" | "bytes" | "dict" | "frozenset" | "list" | "max" | "min" | "next"
+    | "set" | "sorted" | "sum" | "tuple"
+}
+
 // Whether a method of a list, a dict or a set leaves it as it is.
 pub fn only_reads(method: Str) -> Bool {
   method is "copy" | "count" | "get" | "index" | "items" | "keys" | "values"

@@ -9,6 +9,7 @@ import asyncio
 import builtins
 import collections
 import contextlib
+import inspect
 import io
 import keyword
 import math
@@ -171,7 +172,7 @@ def outcome(code, name, run):
     """Returns how many times a run fails. It isn't a check's doing if the bank's own error gets out."""
     bank = sys.modules["bank"] = make_bank()
     bank.rng, bank.hook, bank.count, bank.RATE = random.Random(run), None, run % 2, run % 3
-    bank.perhaps = lambda lazy: bank.fee(1) and (asyncio.run if asyncio.iscoroutine(lazy) else list)(lazy)
+    bank.perhaps = lambda lazy: bank.fee(1) and (asyncio.run if inspect.iscoroutine(lazy) else list)(lazy)
     module = sys.modules[name] = types.ModuleType(name)
     result = unittest.TestResult()
     with contextlib.suppress(unittest.SkipTest), contextlib.redirect_stdout(io.StringIO()):

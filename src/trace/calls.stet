@@ -24,22 +24,31 @@ fn Call.bound_to(self, instance: Id) -> Call {
 
 fn Tracer.evaluate_call(edit self, node: Node, use: Use, is_awaited: Bool = false) -> Id {
   callee = @evaluate(node.child(:callee), :path)
-  is_runner =
-    @things[callee].shape is :imported(dotted) and known.meaning(dotted) is some(:plain(:run))
-  awaited = if is_runner { awaited_argument(node) } else { none }
-  @call(callee, Call { ..@evaluate_arguments(node, use, awaited), is_awaited })
+  awaited = if @runs_coroutine(node, callee) { awaited_argument(node) } else { none }
+  @call(callee, Call {
+    ..@evaluate_arguments(node, use, awaited, @takes_items(callee)),
+    is_awaited,
+  })
 }
 
 // `awaited` is the first argument's value, if it's a coroutine that the call will run.
-fn Tracer.evaluate_arguments(edit self, node: Node, use: Use, awaited: Node? = none) -> Call {
+fn Tracer.evaluate_arguments(
+  edit self,
+  node: Node,
+  use: Use,
+  awaited: Node? = none,
+  takes_items: Bool = false,
+) -> Call {
   var call = Call { node, use }
   for at, argument in node.all(:argument) {
     value = if at == 0 and awaited is some(coroutine) {
       @evaluate_call(coroutine, use, is_awaited: true)
+    } else if argument.kind is :starred {
+      @evaluate_items(argument.child(:subject))
+    } else if at == 0 and takes_items and argument.kind is :generator {
+      @evaluate_items(argument)
     } else {
-      @evaluate(
-        if argument.kind is :keyword | :starred { argument.child(:subject) } else { argument }
-      )
+      @evaluate(if argument.kind is :keyword { argument.child(:subject) } else { argument })
     }
 
     match argument.kind {

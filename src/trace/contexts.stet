@@ -171,7 +171,9 @@ fn Tracer.open_expectation(edit self, node: Node, expectation: Expectation) {
 fn Tracer.close_expectation(edit self, node: Node, expectation: Expectation) -> Trace {
   guard = @close_guard()
   cause = guard.activity else constant(node)
-  staged = if @is_live { none } else { guard.raised }
+
+  // The library may be passing on what the test's own coroutine raised.
+  staged = if @is_live and not cause.via_library { none } else { guard.raised }
   @carry_on(node, guard, cause)
 
   if staged is some(raised) and expectation.is_met_by(raised.class) {

@@ -22,13 +22,14 @@ fn Tracer.evaluate(edit self, node: Node, use: Use = :value) -> Id {
     :subscript =>
       @subscript(node, @evaluate(node.child(:subject)), @evaluate(node.child(:subscript)))
     :comparison => @evaluate_comparison(node)
-    :comprehension | :generator => @evaluate_comprehension(node)
+    :comprehension => @evaluate_comprehension(node)
+    :generator => @evaluate_generator(node)
     :conditional => @evaluate_conditional(node)
     :bool_op => @evaluate_bool_op(node, node.children)
     :unary_op if node.text == "Not" => @negate(node, @evaluate(node.child(:subject)))
     :binary_op | :unary_op => @operate(node, @evaluate_all(node.children))
     :formatted => @derive_scalar(node, @evaluate_all(node.children), "'{node.text}'")
-    :starred => @derive(node, @evaluate_all(node.children))
+    :starred => @derive(node, [@evaluate_items(node.child(:subject))])
     :named_expression => {
       value = @evaluate(node.child(:subject))
       @assign(node.child(:target), value)

@@ -62,11 +62,17 @@ fn Tracer.call_function(edit self, callee: Id, function: Function, call: Call) -
     return @call_unseen(callee, call)
   }
 
-  // A coroutine runs at some later time, when anything may have happened.
-  if is_deferred {
-    for id in [callee] + call.arguments() { @touch(id, from_library(call.node)) }
-  }
+  if not is_deferred { return @follow_call(callee, function, call) }
 
+  // A coroutine runs at some later time, when anything may have happened.
+  for id in [callee] + call.arguments() { @touch(id, unknown(call.node)) }
+  result = @follow_deferred(call.node, tracer => tracer.follow_call(callee, function, call))
+  trace = unknown(call.node).or(@trace_of(result))
+  @add(Thing { shape: :opaque, node: trace.source, trace, holds: [callee], is_deferred: true })
+}
+
+fn Tracer.follow_call(edit self, callee: Id, function: Function, call: Call) -> Id {
+  definition = copy @things[callee].node
   var patched_call = call
   @start_decorating_patches(function.decorators, edit patched_call)
   only_checks = function.outline.only_checks(definition.text)
@@ -84,9 +90,7 @@ fn Tracer.call_function(edit self, callee: Id, function: Function, call: Call) -
     @record(call.node, :no_check, "{quoted(definition)} {@locate(definition)} makes no check")
   }
 
-  if not is_deferred { return result }
-  trace = unknown(call.node).or(@trace_of(result))
-  @add(Thing { shape: :opaque, node: trace.source, trace, holds: [callee] })
+  result
 }
 
 fn Tracer.follow_as_real(edit self, callee: Id, function: Function, call: Call) -> Id {

@@ -35,6 +35,7 @@ fn Tracer.call_plain(edit self, callee: Id, plain: known.Plain, call: Call) -> I
 
   given = @trace_of_all(operands, node).or(@trace_if_called(called, node)).or(given)
   if not given.is_fixed() {
+    if plain is :advance and @things[first].is_iterator { @use_up(node, first) }
     trace = if given.has_answer { relayed(node) } else { given }
     return @unseen_result(callee, call, operands, trace)
   }

@@ -45,7 +45,7 @@ fn Tracer.finish_loop(edit self, node: Node, take way: Way) {
 }
 
 fn Tracer.run_for(edit self, node: Node) {
-  iterable = @evaluate(node.child(:iterable))
+  iterable = @evaluate_items(node.child(:iterable))
   if @items_of(iterable) is some([]) {
     @pass_over(node.all(:body), "the loop {@locate(node)} has nothing to go through")
     return @run_block(node.all(:orelse))
@@ -169,7 +169,7 @@ fn Tracer.run_loop_jump(edit self, node: Node) {
 
 fn Tracer.evaluate_comprehension(edit self, node: Node) -> Id {
   clauses = node.all(:item)
-  first = @evaluate(clauses[0].child(:iterable))
+  first = @evaluate_items(clauses[0].child(:iterable))
   var parts: List<Id> = [first], is_empty = true
   if @items_of(first) is not some([]) {
     obstacle_count = @obstacles.size
@@ -193,7 +193,6 @@ fn Tracer.evaluate_comprehension(edit self, node: Node) -> Id {
     @things[value].edit_value(thing => thing.trace = thing.trace.blurred(node))
   }
 
-  if node.kind is :generator { @recent.truths[value] = true }
   @noting_emptiness(value, is_empty)
 }
 
@@ -201,7 +200,7 @@ fn Tracer.evaluate_comprehension(edit self, node: Node) -> Id {
 fn Tracer.run_clauses(edit self, node: Node, first: Id) -> List<Id> {
   var parts = List<Id>()
   for at, clause in node.all(:item) {
-    iterable = if at == 0 { first } else { @evaluate(clause.child(:iterable)) }
+    iterable = if at == 0 { first } else { @evaluate_items(clause.child(:iterable)) }
     @steer(iterable)
     if at > 0 and @seems_empty(iterable) { @obstruct_loop(clause) }
     @assign(clause.child(:target), @next_item(clause, iterable))

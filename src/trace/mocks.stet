@@ -105,6 +105,10 @@ fn Tracer.set_on_mock(edit self, node: Node, mock: Id, name: Str, value: Id) {
 
 fn Tracer.mock_attribute(edit self, node: Node, mock: Id, name: Str, use: Use) -> Id {
   if known.is_mock_method(name) { return @make_member(node, mock, name) }
+  if name is "await_count" | "await_args" | "await_args_list" and @may_be_awaited_later(mock) {
+    return @make_record(node, mock, name, unknown(node))
+  }
+
   if name is "called" | "call_count" | "await_count" {
     return @make_record(node, mock, name, @caller_of(mock))
   }
@@ -137,6 +141,11 @@ fn Tracer.mock_attribute(edit self, node: Node, mock: Id, name: Str, use: Use) -
   if copy @user_of(mock) is some(by) { @touch(child, by) }
   _ = @written_at.swap_remove((mock, name))
   child
+}
+
+// Whether the only awaits that a mock can have had are of the test's own calls, at some later time.
+fn Tracer.may_be_awaited_later(self, mock: Id) -> Bool {
+  @unawaited.has(mock) and @user_of(mock) is none
 }
 
 // Whether it's a child that a mock made by itself, and so would make on any other way too.
@@ -196,6 +205,7 @@ fn Tracer.call_mock(edit self, mock: Id, call: Call) -> Id {
   earlier = @get(mock, tally_slot).map(id => @trace_of(id))
   tally = @add(Thing { shape: :scalar, node, trace: earlier else constant(node) })
   @set(mock, tally_slot, tally)
+  if not call.is_awaited and call.use is not :effect { @unawaited.add(mock) }
   is_sure = @steering_at(node).is_fixed()
   @own_calls[mock] = OwnCall { call, activity: @activity, tally, is_sure }
 
@@ -282,6 +292,14 @@ fn Tracer.call_mock_method(edit self, mock: Id, name: Str, call: Call) -> Id {
 // Judges an assertion such as `assert_called_with`.
 fn Tracer.check_calls(edit self, mock: Id, name: Str, call: Call) {
   node = call.node
+  if name.contains("await") and @may_be_awaited_later(mock) {
+    return @record(
+      node,
+      :unknown,
+      "the test called this mock, and what awaits that couldn't be traced",
+    )
+  }
+
   own = @own_call(mock)
   has_arguments = name.ends_with("_with") or name.contains("_any_") or name.contains("_has_")
   is_repeated = own is some(last) and (not has_arguments or @has_same_arguments(last.call, call))

@@ -125,6 +125,7 @@ data Thing {
   may_check: Bool = false,
 
   is_iterator: Bool = false,      // Any operation on it may use it up.
+  is_deferred: Bool = false,      // It's a generator or a coroutine, and not what that gives.
   is_choice: Bool = false,        // It's one of the things that it holds.
   is_from_nothing: Bool = false,  // It's made from what seems empty, as `sorted([])` is.
 
@@ -309,6 +310,7 @@ fn Tracer.entries_of(self, id: Id) -> Map<Text, Id>? {
 // Returns what `bool(value)` is sure to be.
 fn Tracer.truth(self, id: Id) -> Bool? {
   match @things[id].shape {
+    _ if @things[id].is_deferred => true
     :self_comparison => true
     :mock if @user_of(id) is none => true
     :literal(:nothing) => false

@@ -12,6 +12,7 @@ part checks
 part comparisons
 part branches
 part loops
+part deferred
 part handlers
 part contexts
 part helpers
@@ -118,6 +119,7 @@ pub type Tracer {
   // What that count was when each attribute of a mock, or each stand-in, was last set.
   written_at: Map<Slot, Int> = Map(),
   own_calls: Map<Id, OwnCall> = Map(),
+  unawaited: Set<Id> = Set(),  // The mocks whose results the test has kept without awaiting them.
 
   // The test may have changed a mock's script in some way that wasn't followed.
   may_be_rescripted: Bool = false,

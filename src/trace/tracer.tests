@@ -260,6 +260,13 @@ test "real code may decide whether that's ever so" {
   expect graded("m = mock.AsyncMock()\npay(m())\nm.assert_awaited()") != :hollow
 }
 
+test "any event loop runs a coroutine, and passes on what it raises" {
+  expect graded("async def f(): assert fee(1)\nbank.loop.run_until_complete(f())") == :effective
+  raising = "import asyncio\nasync def f(): raise KeyError"
+  expect graded("{raising}\nwith pytest.raises(KeyError): asyncio.run(asyncio.wait_for(f(), 1))")
+    == :uncertain
+}
+
 test "a generator or a coroutine that hasn't been run is always true" {
   expect with_helper("async def is_paid(): return fee(1) == 2", "assert is_paid()") == :hollow
   expect graded("x = (fee(n) == 2 for n in [1])\npay(1)\nassert x") == :hollow
@@ -482,7 +489,7 @@ test "a helper that checks nothing makes its test hollow" {
   expect with_helper("def check(x):\n  try: assert x\n  except: pass", "check(fee(1))") == :hollow
   expect with_helper("async def check(x):\n  assert x", "check(fee(1))") == :hollow
   expect graded("def inner():\n  assert fee(1)\npay(1)") == :hollow
-  expect graded("async def inner():\n  assert fee(1)\nbank.run(inner())") == :effective
+  expect graded("async def inner():\n  assert fee(1)\nbank.run(inner())") == :uncertain
 }
 
 test "a function beside the tests may be the code under test" {
