@@ -573,6 +573,20 @@ test "setup and helper methods are followed" {
   expect method("assert self.n", "@classmethod\ndef setUpClass(cls): cls.n = 1") == :uncertain
 }
 
+test "so is a module's setup, and whatever else runs before a test" {
+  name = each("setUpModule", "setup_module")
+  script = "m = Mock(return_value=1)\ndef {name}(): m.return_value = fee(1)"
+  expect with_helper(script, "assert m() == 1") != :hollow
+  expect with_helper("def {name}(): raise unittest.SkipTest()", "assert fee(1)") == :hollow
+  expect with_helper("def tearDownModule(): assert fee(1)", "assert True") == :uncertain
+
+  members =
+    "def get(self): return 2\ndef __init__(self, name):\n  super().__init__(name)\n  self.get = fee"
+  expect method("assert self.get() == 2", members) == :effective
+  class = "class TestA:\n  def get(self): return 2\n  def test_it(self): assert self.get() == 2"
+  expect grades("{class}\nTestA.get = lambda self: fee(1)") == [:uncertain]
+}
+
 test "a check that the test doesn't make itself leaves it uncertain" {
   expect method("assert True", "def tearDown(self): assert fee(1)") == :uncertain
   expect method("self.inherited_from_somewhere()\nassert True") == :uncertain
