@@ -165,6 +165,30 @@ def deferred():
         yield file(f"def f():\n    {check}\n    return 1\n" + using.format(consumer.format("(f() for n in [1])")))
 
 
+@kind
+def hooks():
+    """Each function that unittest calls around a test may check, skip, or set up what the test uses."""
+    places = [
+        dict(bottom="def setUpModule(): STEP"),
+        dict(bottom="def tearDownModule(): STEP"),
+        dict(members="@classmethod\ndef setUpClass(cls): STEP"),
+        dict(members="@classmethod\ndef tearDownClass(cls): STEP"),
+        dict(members="def setUp(self): STEP"),
+        dict(members="def tearDown(self): STEP"),
+    ]
+    steps = ["pass", "assert fee(1)", "m.return_value = fee(1)", "raise unittest.SkipTest()"]
+    for place, step, check in product(places, steps, ["assert m() == 0", "assert fee(1)"]):
+        yield file(check, "m = Mock(return_value=0)", **{part: text.replace("STEP", step) for part, text in place.items()})
+
+    for value in ["fee(1)", "0"]:
+        own = "def get(self): return 0\n"
+        replacing = f"    self.get = lambda: {value}"
+        yield file("assert self.get() == 0", members=f"{own}def __init__(self, name):\n    super().__init__(name)\n{replacing}")
+        yield file("assert self.get() == 0", members=f"{own}def setUp(self):\n{replacing}")
+        yield file("assert self.get() == 0", members=own, bottom=f"Tests.get = lambda self: {value}")
+        yield file("assert self.get() == 0", members=own, bottom=f"setattr(Tests, 'get', lambda self: {value})")
+
+
 # Running them
 
 
