@@ -184,6 +184,7 @@ def hooks():
         own = "def get(self): return 0\n"
         replacing = f"    self.get = lambda: {value}"
         yield file("assert self.get() == 0", members=f"{own}def __init__(self, name):\n    super().__init__(name)\n{replacing}")
+        yield file("assert self.n == 0", members=f"def setUp(self):\n    unittest.TestCase.setUp(self)\n    self.n = {value}")
         yield file("assert self.get() == 0", members=f"{own}def setUp(self):\n{replacing}")
         yield file("assert self.get() == 0", members=own, bottom=f"Tests.get = lambda self: {value}")
         yield file("assert self.get() == 0", members=own, bottom=f"setattr(Tests, 'get', lambda self: {value})")

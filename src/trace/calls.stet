@@ -78,6 +78,12 @@ fn Tracer.call(edit self, callee: Id, call: Call) -> Id {
       is_empty = @gives_nothing(dotted, call)
       @noting_emptiness(@call_known(callee, dotted, meaning, call), is_empty)
     }
+    :imported(dotted)
+      if dotted.strip_prefix("unittest.TestCase.") is some(name)
+        and is_test_case_method(name)
+        and call.positional is [own, ..]
+        and @things[own].shape is :instance =>
+          @call_test_case_method(name, Call { ..call, positional: copy call.positional[1..] })
     :function(function) => @call_function(callee, function, call)
     :imported("builtins.super") => @make(:super, call.node)
     :method(instance, function) => @call(function, call.bound_to(instance))

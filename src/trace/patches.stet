@@ -87,6 +87,13 @@ fn Tracer.stop_patch(edit self, patcher: Patcher) {
 // Follows an assignment to an attribute of something real. A stand-in is remembered.
 fn Tracer.set_on_real(edit self, node: Node, owner: Id, name: Str, value: Id) {
   @change(node, owner, [value])
+
+  // The class may be a test's, whose members are followed.
+  if copy @things[owner].shape is :class(class)
+      and @find_member(@lineage(owner), name) is some(member) {
+    @set(class.scope, name, @choose(node, unknown(node), [member, value]))
+  }
+
   slot = @slot_on(owner, name)
   _ = @patched.swap_remove(slot)
   if @is_stand_in(value) { @plant(slot, value) } else { _ = @written_at.swap_remove(slot) }

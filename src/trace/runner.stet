@@ -2,13 +2,15 @@
 // teardown.
 part of tracer
 
+// A name that ends in `_function`, `_module` or `Module` is looked for in the module.
 const setup_methods: List<Text> = [
-  "setUpClass", "setup_class", "setUp", "asyncSetUp", "setup_method", "setup_function", "setup",
+  "setUpModule", "setup_module", "setUpClass", "setup_class", "__init__", "setUp", "asyncSetUp",
+  "setup_method", "setup_function", "setup",
 ]
 
 const teardown_methods: List<Text> = [
   "teardown", "teardown_function", "teardown_method", "asyncTearDown", "tearDown", "teardown_class",
-  "tearDownClass",
+  "tearDownClass", "teardown_module", "tearDownModule",
 ]
 
 // Returns what was found about a test's checks, in the order that they were met.
@@ -157,10 +159,11 @@ fn Tracer.add_parameters(edit self, edit call: Call, decorators: [Decorator]) {
 fn Tracer.run_shared(edit self, methods: [Text]) {
   @is_in_shared_code = true
   for name in methods {
-    scopes = @instance?.lineage else [@frame.scope]
-    if (@instance is none) != name.ends_with("_function") { continue }
-    id = @find_member(scopes, name) else continue
-    if edit @instance is some(own) { own.is_relied_on = true }
+    is_for_module = name.lower_ascii().ends_with("module")
+    if not is_for_module and (@instance is none) != name.ends_with("_function") { continue }
+    owner = if is_for_module { none } else { copy @instance }
+    id = @find_member(owner?.lineage else [@frame.scope], name) else continue
+    if owner is not none and edit @instance is some(own) { own.is_relied_on = true }
     thing = copy @things[id]
     :function(function) = thing.shape else {
       _ = @call(id, Call { node: thing.node })
@@ -169,12 +172,12 @@ fn Tracer.run_shared(edit self, methods: [Text]) {
 
     first = @things.size
     var call = Call { node: thing.node, use: :effect }
-    if @instance is some(own) { call.positional.push(own.id) }
+    if owner is some(own) { call.positional.push(own.id) }
     @start_decorating_patches(function.decorators, edit call)
     if @is_live { _ = @follow(id, function, call, true) }
     @stop_decorating_patches(function.decorators)
 
-    if name is "setUpClass" | "setup_class" { @share(first) }
+    if name is "setUpModule" | "setup_module" | "setUpClass" | "setup_class" { @share(first) }
   }
 
   @is_in_shared_code = false
