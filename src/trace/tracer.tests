@@ -654,6 +654,32 @@ test "a test that may run is graded by its checks" {
   expect decorated("@pytest.mark.slow", "assert True") == :hollow
 }
 
+test "a test that constants may keep from ever running isn't effective" {
+  test_it = as_test("assert fee(1)")
+  expect grades("@unittest.skipIf('broken', '')\n{test_it}") == [:hollow]
+  expect grades("@pytest.mark.skipif(reason='later')\n{test_it}") == [:hollow]
+  before = each(
+    "@pytest.mark.skipif(1 + 1 == 2, reason='')",
+    "@pytest.mark.skipif('True', reason='')",
+    "@pytest.mark.parametrize('n', [])",
+    "@pytest.mark.parametrize('n', [pytest.param(1, marks=pytest.mark.skip)])",
+    "__test__ = False",
+  )
+  expect grades("{before}\n{test_it}") == [:uncertain]
+  behind = each("pytest.skip('later', allow_module_level=True)", "test_it.__test__ = False")
+  expect grades("{test_it}{behind}") == [:uncertain]
+  expect grades("if __name__ == '__main__':\n  def test_it(): assert fee(1)") == [:uncertain]
+}
+
+test "one that a skip leaves some way to run still is" {
+  before = each(
+    "@pytest.mark.skipif('sys.maxsize < 9', reason='')",
+    "@pytest.mark.skipif(bank.IS_OLD, reason='')",
+    "@pytest.mark.parametrize('n', [1, pytest.param(2, marks=pytest.mark.skip)])",
+  )
+  expect grades("{before}\n{as_test("assert fee(1)")}") == [:effective]
+}
+
 test "a decorator that may change the outcome leaves a test uncertain" {
   quiet =
     "def quiet(f):\n  def run():\n    try: f()\n    except Exception: pass\n  return run\n@quiet"
