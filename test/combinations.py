@@ -190,6 +190,23 @@ def hooks():
         yield file("assert self.get() == 0", members=own, bottom=f"setattr(Tests, 'get', lambda self: {value})")
 
 
+@kind
+def skips():
+    """A test is kept from running, or let run, by each kind of condition in each place."""
+    conditions = ["True", "False", "0", "1", "None", "'broken'", "''", "[]", "[0]", "not 1", "1 + 1 == 2", "1 + 1 == 3",
+                  "'a' in 'b'", "FLAG", "not FLAG", "FLAG or bank.count", "bank.count", "__name__ == '__main__'",
+                  "typing.TYPE_CHECKING"]
+    for condition in conditions:
+        for name in ["skipIf", "skipUnless"]:
+            decorator = f"@unittest.{name}({condition}, 'why')"
+            yield file("assert fee(1)", "FLAG = True", decorator=decorator)
+            yield file("assert fee(1)", f"FLAG = True\n{decorator}")
+        yield file("assert fee(1)", f"FLAG = True\nif {condition}: raise unittest.SkipTest()")
+        yield file("assert fee(1)", "FLAG = True", bottom=f"if {condition}: raise unittest.SkipTest()")
+        yield file(f"if {condition}: self.skipTest('why')\nassert fee(1)", "FLAG = True")
+        yield file(f"if {condition}: assert fee(1)", "FLAG = True")
+
+
 # Running them
 
 
