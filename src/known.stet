@@ -51,6 +51,7 @@ pub fn meaning(dotted: Str) -> Meaning? {
     _ if dotted.strip_prefix("math.") is some(name) and math_names.words().has(name) =>
       :plain(:compute)
     _ if dotted.strip_prefix("re.") is some(name) and re_flags.words().has(name) => :measure
+    "typing.TYPE_CHECKING" => :measure
     "contextlib.suppress" => :suppress
     "unittest.mock.patch" | "unittest.mock.patch.object" => :patch
     "pytest.mocker.patch" | "pytest.mocker.patch.object" | "pytest.monkeypatch.setattr" =>
@@ -132,6 +133,7 @@ fn builtin_meaning(name: Str) -> Meaning? {
       :convert
     "dict" | "enumerate" | "frozenset" | "list" | "max" | "min" | "object" | "reversed" | "set"
       | "sorted" | "sum" | "tuple" | "type" | "zip" => :build
+    "__name__" => :measure
     "getattr" => :plain(:get_attribute)
     "iter" => :plain(:iterate)
     "next" => :plain(:advance)

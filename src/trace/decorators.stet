@@ -4,6 +4,7 @@ part of tracer
 // A decorator whose meaning is known.
 type Mark =
   | skip
+  | possible_skip  // Constants decide whether it's a skip, in a way that isn't worked out.
   | expected_failure
   | parametrize(names: List<Text>, values: Trace, may_check: Bool)
   | fixture(Fixture)
@@ -48,7 +49,6 @@ fn Tracer.as_mark(self, node: Node, value: Id) -> Mark? {
 }
 
 fn Tracer.make_mark(self, dotted: Str, call: Call) -> Mark {
-  // pytest evaluates a condition that's given as a string.
   condition = call.argument(0, "condition")
   is_true = if condition is some(id) and @things[id].shape is :literal(:flag(_) | :integer(_)) {
     @truth(id)
@@ -58,8 +58,18 @@ fn Tracer.make_mark(self, dotted: Str, call: Call) -> Mark {
 
   match dotted {
     "unittest.skip" | "pytest.mark.skip" => :skip
-    "unittest.skipIf" | "pytest.mark.skipif" if is_true == some(true) => :skip
-    "unittest.skipUnless" if is_true == some(false) => :skip
+    "pytest.mark.skipif" if condition is none and call.spread.is_empty() => :skip
+
+    // pytest evaluates a condition that's given as a string.
+    "pytest.mark.skipif"
+      if condition is some(id) and @things[id].shape is :literal(:text(code)) => if code is "True"
+          | "1" {
+            :possible_skip
+          } else {
+            :harmless
+          }
+    "unittest.skipIf" | "pytest.mark.skipif" if condition is some(id) => @skip_when(id, true)
+    "unittest.skipUnless" if condition is some(id) => @skip_when(id, false)
     "unittest.expectedFailure" => :expected_failure
     "pytest.mark.xfail" if condition is none or is_true == some(true) => :expected_failure
     "pytest.mark.parametrize" => @make_parametrize(call)
@@ -70,12 +80,27 @@ fn Tracer.make_mark(self, dotted: Str, call: Call) -> Mark {
   }
 }
 
+fn Tracer.skip_when(self, condition: Id, is_true: Bool) -> Mark {
+  if @truth(condition) == some(is_true) { return :skip }
+  if @may_always_be(condition, is_true) { :possible_skip } else { :harmless }
+}
+
 fn Tracer.make_parametrize(self, call: Call) -> Mark {
   listed = call.argument(0, "argnames") else return :harmless
   values = call.argument(1, "argvalues") else return :harmless
+
+  // pytest reads the table later, so the file may yet add to it.
+  if @seems_empty(values) or (@items_of(values) is some(rows) and rows.all(row => @has_skip(row))) {
+    return :possible_skip
+  }
+
   if call.named.has("indirect") { return :harmless }
   joined = @texts_in(@items_of(listed) else [listed]).join(" ").replace(",", " ")
   :parametrize(joined.words().map(name => copy name), @trace_of(values), @holds_check(values))
+}
+
+fn Tracer.has_skip(self, row: Id) -> Bool {
+  @parts_of([row], enters_mocks: false).any(id => @as_mark(@things[id].node, id) is some(:skip))
 }
 
 fn Tracer.texts_in(self, values: [Id]) -> List<Text> {
@@ -128,7 +153,9 @@ fn allowing_for(decorator: Decorator, take findings: List<Finding>) -> List<Find
     grading.grade(result) is :uncertain or grading.grade(result) == grading.grade(old findings)
   }
 
-  claim if decorator.mark is some(:expected_failure) { grading.grade(result) is :uncertain }
+  claim if decorator.mark is some(:expected_failure | :possible_skip) {
+    grading.grade(result) is :uncertain
+  }
 
   place = decorator.node.place
   match decorator.mark {
@@ -139,6 +166,8 @@ fn allowing_for(decorator: Decorator, take findings: List<Finding>) -> List<Find
       place,
       "the test is expected to fail, so a failure isn't reported",
     )
+    some(:possible_skip) =>
+      grading.held_back(findings, :unsure, place, "constants may keep the test skipped")
     some(_) => findings
     none if decorator.may_swallow =>
       grading.held_back(findings, :unsure, place, "this decorator may swallow the test's failures")

@@ -19,6 +19,8 @@ fn Tracer.load(edit self, file: Size) -> Id {
   }
 
   loader.run_block(root.children)
+  failure = if loader.is_live { loader.obstacles.last() } else { some(loader.stop_reason) }
+  if copy failure is some(reason) { loader.modules.failures[file] = reason }
   loader.settle(root)
   @things = take loader.things
   @modules = take loader.modules

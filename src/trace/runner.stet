@@ -83,7 +83,7 @@ fn Tracer.examine_in(self, function: Id, class: Id?, is_open: Bool = false) -> L
   }
 
   var findings = take run.findings
-  if @why_it_may_not_start(thing.node, details, class) is some(reason) {
+  if @why_it_may_not_start(function, details, class) is some(reason) {
     findings = grading.held_back(findings, :unsure, thing.node.place, reason)
   }
 
@@ -95,9 +95,20 @@ fn Tracer.examine_in(self, function: Id, class: Id?, is_open: Bool = false) -> L
   findings
 }
 
-fn Tracer.why_it_may_not_start(self, node: Node, function: Function, class: Id?) -> Text? {
+fn Tracer.why_it_may_not_start(self, id: Id, function: Function, class: Id?) -> Text? {
+  node = @things[id].node
   if @modules.obstacles.get(node.place) is some(reason) {
     return "this definition may never be reached, because {reason}"
+  }
+
+  if @modules.failures.get(node.place.file) is some(reason) {
+    return "its file may never be loaded to the end, because {reason}"
+  }
+
+  if [id, @frame.scope].any(
+    owner => @get(owner, "__test__") is some(flag) and @truth(flag) == some(false)
+  ) {
+    return "`__test__` is false, so pytest leaves the test out"
   }
 
   if function.outline.is_generator {

@@ -103,6 +103,7 @@ fn Tracer.set_attribute(edit self, node: Node, owner: Id, name: Str, value: Id) 
       @hold(node, owner, [value])
       @set(owner, name, value)
     }
+    :function(_) if name == "__test__" => @set(owner, name, value)
     :imported(_) | :opaque | :class(_) => @set_on_real(node, owner, name, value)
     else => @change(node, owner, [value])
   }

@@ -68,6 +68,7 @@ data Modules {
   // What each `def` and `class` made, outside functions.
   definitions: Frozen<Map<Place, Id>> = Frozen.of(Map<Place, Id>()),
   obstacles: Map<Place, Text> = Map(),  // Why one of those may never be reached.
+  failures: Map<Size, Text> = Map(),    // Why the end of a file may never be.
   classes: List<Id> = [],
   fixtures: List<Id> = [],
 }
