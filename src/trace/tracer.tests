@@ -954,6 +954,22 @@ test "fixtures come from the nearest conftest.py" {
   expect grades_among(source, [("other/conftest.py", fixed)]) == [:uncertain]
 }
 
+const fixed_rate = "import pytest\n@pytest.fixture\ndef rate(): return 5\n"
+const real_rate = "import pytest, bank\n@pytest.fixture\ndef rate(): return bank.rate()\n"
+
+test "a fixture that the file imports comes before conftest.py's" {
+  files: List<(Str, Str)> = [("conftest.py", fixed_rate), ("suite/shared.py", real_rate)]
+  source = "def test_it(rate): assert rate == 5"
+  expect grades_among("from shared import *\n{source}", files) == [:effective]
+  expect grades_among("from bank.plugin import rate\n{source}", files) == [:uncertain]
+}
+
+test "a subclass in another file may have a fixture of its own" {
+  source = "{fixed_rate}class TestA:\n  def test_it(self, rate): assert rate == 5"
+  heir = "import test_bank\n{real_rate}class TestB(test_bank.TestA): pass"
+  expect grades_among(source, [("suite/test_b.py", heir)]) == [:uncertain]
+}
+
 test "classes are followed across files, and imports may form a cycle" {
   base = "import unittest, test_bank\nclass Base(unittest.TestCase):\n  def same(self, x): self.assertIs(x, x)"
   source = "from base import Base\nclass A(Base):\n  def test_it(self): self.same(fee(1))"
