@@ -964,6 +964,38 @@ test "a fixture that the file imports comes before conftest.py's" {
   expect grades_among("from bank.plugin import rate\n{source}", files) == [:uncertain]
 }
 
+// The ways that a file can come to have a fixture, which is in the module NAME unless it's its own.
+table Route | line: Str {
+  own       | ""
+  by_name   | "from NAME import rate\n"
+  by_star   | "from NAME import *\n"
+}
+
+fn Route.to(self, module: Str, fixture: Str) -> Text {
+  if self is :own { fixture } else { @line.replace("NAME", module) }
+}
+
+test "the nearest fixture decides the grade, by whatever route each one comes" {
+  (near, far, grade) =
+    each((real_rate, fixed_rate, Grade.effective), (fixed_rate, real_rate, Grade.hollow))
+  near_file = each(Route.all).to("near", near)
+  far_file = each(Route.all).to("far", far)
+  (in_module, in_folder) = each((near_file[..], ""), ("", near_file[..]))
+  files: List<(Str, Str)> = [
+    ("near.py", near),
+    ("far.py", far),
+    ("suite/conftest.py", in_folder),
+    ("conftest.py", far_file),
+  ]
+  expect grades_among("{in_module}def test_it(rate): assert rate == 5", files) == [grade]
+
+  // If the nearer one's source wasn't read, the other can't stand in for it.
+  if near_file.ends_with("import rate\n") {
+    expect grades_among("{in_module}def test_it(rate): assert rate == 5", files[1..])
+      == [:uncertain]
+  }
+}
+
 test "a subclass in another file may have a fixture of its own" {
   source = "{fixed_rate}class TestA:\n  def test_it(self, rate): assert rate == 5"
   heir = "import test_bank\n{real_rate}class TestB(test_bank.TestA): pass"
