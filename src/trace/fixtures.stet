@@ -28,10 +28,13 @@ fn Function.fixture(self) -> Fixture? {
   none
 }
 
+// Returns the scopes that pytest looks in for the test's fixtures, with the nearest first.
+fn Tracer.fixture_scopes(self) -> List<Id> { (@instance?.lineage else []) + @fixture_modules }
+
 // Returns the fixtures that the test can use, each with its name. The nearest come first.
 fn Tracer.visible_fixtures(self) -> List<(Text, Id)> {
   var visible = List<(Text, Id)>()
-  for scope in (@instance?.lineage else []) + [@frame.scope] + @conftests {
+  for scope in @fixture_scopes() {
     for id in reverse @modules.fixtures {
       thing = @things[id]
       :function(function) = thing.shape else panic("a fixture is a function")
@@ -88,7 +91,8 @@ fn Tracer.fixture_value(edit self, edit request: Request, name: Str, parameter: 
   // A fixture that asks for its own name gets the one that it overrides.
   found =
     request.visible.first_where(((given, id)) => given == name and not request.started.has(id))?.1
-  value = if found is some(id) {
+  if edit @instance is some(own) { own.is_relied_on = true }
+  value = if found is some(id) and not @may_be_overridden(id, name) {
     @set_up_fixture(edit request, id)
   } else {
     @unseen_fixture(name, parameter)
@@ -96,6 +100,19 @@ fn Tracer.fixture_value(edit self, edit request: Request, name: Str, parameter: 
 
   request.values[name] = value
   value
+}
+
+// Whether something nearer has a fixture's name, and may be a fixture whose source wasn't read.
+fn Tracer.may_be_overridden(self, fixture: Id, name: Str) -> Bool {
+  nearest = @find_member(@fixture_scopes(), name) else return false
+  thing = @things[nearest]
+  @things[fixture].node.text == name and match thing.shape {
+    :imported(dotted) => dotted.cut_last('.') is (module, some(_))
+      and standard.reach(dotted) is none
+      and @project.resolve(thing.node.place.file, module) is none
+    :opaque => true
+    else => false
+  }
 }
 
 fn Tracer.unseen_fixture(edit self, name: Str, parameter: Node) -> Id {

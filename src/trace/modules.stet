@@ -30,6 +30,17 @@ fn Tracer.load(edit self, file: Size) -> Id {
   scope
 }
 
+// Loads a file for its fixtures, and any that it takes more of them from by `import *`.
+fn Tracer.add_fixture_module(edit self, file: Size) {
+  scope = @load(file)
+  if @fixture_modules.has(scope) { return }
+  @fixture_modules.push(scope)
+  starred = copy @modules.stars.get(file) else []
+  for module in reverse starred {
+    if @support_file(file, module) is some(source) { @add_fixture_module(source) }
+  }
+}
+
 fn Tracer.settle(edit self, root: Node) {
   @share(@frame.scope)
   syntax.walk(root, node => {
@@ -74,11 +85,15 @@ fn Tracer.run_import(edit self, node: Node) {
   }
 }
 
-// Returns something from a module that supports the tests, if its source was read.
+// Returns the file that an import names, if it was read and supports the tests.
+fn Tracer.support_file(self, importer: Size, module: Str) -> Size? {
+  file = try @project.resolve(importer, module)
+  if @project.files[file].is_support or names.is_support_module(module) { file } else { none }
+}
+
+// Returns something from such a file.
 fn Tracer.loaded_member(edit self, node: Node, module: Str, name: Str) -> Id? {
-  file = try @project.resolve(node.place.file, module)
-  if not @project.files[file].is_support and not names.is_support_module(module) { return none }
-  value = try @get(@load(file), name)
+  value = try @get(@load(try @support_file(node.place.file, module)), name)
 
   // The module may be the code under test after all, and its constants what's being checked.
   if @is_scalar(value) { @make_opaque(unknown(node)) } else { value }

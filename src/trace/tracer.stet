@@ -81,7 +81,7 @@ pub type Tracer {
   slots: Slots = Map(),
 
   modules: Modules = Modules {},
-  conftests: List<Id> = [],  // Their scopes, with the nearest first.
+  fixture_modules: List<Id> = [],  // The scopes of those that have a say, with the nearest first.
   replaced_classes: Set<Place> = Set(),
 
   recent: Recent = Recent {},
@@ -151,7 +151,7 @@ pub fn Tracer.new(project: Frozen<Project>, file: Size) -> Tracer {
   _ = tracer.make(:scope(none), project.files[file].tree.root)
   tracer.frame.scope = tracer.load(file)
   tracer.replaced_classes = discovery.replaced_classes(project.files[file].tree.root)
-  for conftest in project.conftests(file) { tracer.conftests.push(tracer.load(conftest)) }
+  for source in [file] + project.conftests(file) { tracer.add_fixture_module(source) }
   tracer
 }
 
