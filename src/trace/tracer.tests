@@ -944,6 +944,13 @@ test "other modules are real code, even beside the tests" {
   expect importing("from money import *", "assert round(2.5) == 3") == :effective
 }
 
+test "a module isn't part of the tests just because one of its functions checks something" {
+  files: List<(Str, Str)> = [("limits.py", "TIERS = (1, 2)\ndef check_limit(n): assert n < 3")]
+  line = "from limits import TIERS, check_limit"
+  expect importing(line, "assert TIERS == (1, 2)", files) != :hollow
+  expect importing(line, "assert check_limit(1) is None", files) != :hollow
+}
+
 test "fixtures come from the nearest conftest.py" {
   source = "def test_it(rate): assert rate == 5"
   fixed = "import pytest\n@pytest.fixture\ndef rate(): return 5"
