@@ -951,6 +951,32 @@ test "a module isn't part of the tests just because one of its functions checks 
   expect importing(line, "assert check_limit(1) is None", files) != :hollow
 }
 
+test "nothing that a module defines is the test's own constant, however the module looks" {
+  sign = each("", "import unittest", "def check_limit(n): assert n < 3")
+  value = each(
+    "1",
+    "'a'",
+    "None",
+    "(1, 2)",
+    "((1,), 2)",
+    "[1]",
+    "\{'k': 1}",
+    "\{1}",
+    "frozenset([1])",
+    "range(2)",
+    "1 + 1",
+  )
+  (definition, use) = each(
+    ("X = {value}", "X"),
+    ("def X(): return {value}", "X()"),
+    ("def X(n): return {value}", "X(1)"),
+    ("class X: n = {value}", "X.n"),
+    ("def verify_x(n): assert n\nX = verify_x", "X(1)"),
+  )
+  files: List<(Str, Str)> = [("limits.py", "{sign}\n{definition}")]
+  expect importing("from limits import X", "assert {use} == {value}", files) != :hollow
+}
+
 test "fixtures come from the nearest conftest.py" {
   source = "def test_it(rate): assert rate == 5"
   fixed = "import pytest\n@pytest.fixture\ndef rate(): return 5"
