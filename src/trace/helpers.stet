@@ -75,7 +75,9 @@ fn Tracer.follow_call(edit self, callee: Id, function: Function, call: Call) -> 
   definition = copy @things[callee].node
   var patched_call = call
   @start_decorating_patches(function.decorators, edit patched_call)
-  only_checks = function.outline.only_checks(definition.text)
+
+  // Nobody wants a helper's result if all that it does is to check.
+  only_checks = call.use is :effect and function.outline.only_checks(definition.text)
   finding_count = @finding_count
   is_given_self = call.arguments().any(id => @things[id].shape is :instance)
   result = if function.is_in_test or only_checks or is_given_self {

@@ -96,7 +96,8 @@ fn Tracer.loaded_member(edit self, node: Node, module: Str, name: Str) -> Id? {
   value = try @get(@load(try @support_file(node.place.file, module)), name)
 
   // The module may be the code under test after all, and its constants what's being checked.
-  if @is_scalar(value) { @make_opaque(unknown(node)) } else { value }
+  is_constant = @is_scalar(value) or (@things[value].is_tuple() and @trace_of(value).is_fixed())
+  if is_constant { @make_opaque(unknown(node)) } else { value }
 }
 
 // Returns something from a module that isn't followed.
