@@ -634,6 +634,14 @@ test "any other class may be the code under test" {
     == :effective
 }
 
+test "real code has a class of the test's as soon as it helps to make it" {
+  spy = "calls = []\nclass Spy(bank.Plugin):\n  def send(self, n): calls.append(n)"
+  expect graded("{spy}\npay(1)\nassert calls == [1]") == :uncertain
+  expect graded("class Spy(bank.Plugin):\n  def send(self, n): assert n\npay(1)\nassert True")
+    == :uncertain
+  expect graded("class A(metaclass=bank.Meta):\n  def f(): return 1\nassert A.f() == 1") != :hollow
+}
+
 fn decorated(decorator: Str, body: Str = "assert fee(1)") -> Grade {
   grades("{decorator}\n{as_test(body)}")[0]
 }
