@@ -207,14 +207,47 @@ def skips():
         yield file(f"if {condition}: assert fee(1)", "FLAG = True")
 
 
+@kind
+def classes():
+    """The test defines a class, which the bank comes by in each way that it can, or not at all."""
+    definitions = ["class A:", "class A(dict):", "class A(bank.Plugin):", "@bank.register\nclass A:",
+                   "class A(metaclass=bank.Meta):", "class B(bank.Plugin): pass\nclass A(B):"]
+    uses = [
+        ("def send(n): calls.append(n)", "assert not calls"),
+        ("def send(n): m(n)", "m.assert_not_called()"),
+        ("def send(n): assert not n", "assert True"),
+        ("def rate(): return 0", "assert A.rate() == 0"),
+    ]
+    for definition, (member, check), passing in product(definitions, uses, ["pass", "bank.register(A)"]):
+        yield file(f"calls, m = [], Mock()\n{definition}\n    {member}\n{passing}\n{check}")
+
+
 # Running them
+
+
+def bank_for(run):
+    bank = make_bank()
+
+    def register(plugin):
+        if hasattr(plugin, "rate"):
+            plugin.rate = lambda: bank.fee(1)
+        if hasattr(plugin, "send") and bank.fee(1):
+            plugin.send(1)
+        return plugin
+
+    class Meta(type):
+        def __init__(cls, *details):
+            register(cls)
+
+    bank.register, bank.Meta, bank.Plugin = register, Meta, Meta("Plugin", (), {})
+    bank.rng, bank.hook, bank.count, bank.RATE = random.Random(run), None, run % 2, run % 3
+    bank.perhaps = lambda lazy: bank.fee(1) and (asyncio.run if inspect.iscoroutine(lazy) else list)(lazy)
+    return bank
 
 
 def outcome(code, name, run):
     """Returns how many times a run fails. It isn't a check's doing if the bank's own error gets out."""
-    bank = sys.modules["bank"] = make_bank()
-    bank.rng, bank.hook, bank.count, bank.RATE = random.Random(run), None, run % 2, run % 3
-    bank.perhaps = lambda lazy: bank.fee(1) and (asyncio.run if inspect.iscoroutine(lazy) else list)(lazy)
+    sys.modules["bank"] = bank_for(run)
     module = sys.modules[name] = types.ModuleType(name)
     result = unittest.TestResult()
     with contextlib.suppress(unittest.SkipTest), contextlib.redirect_stdout(io.StringIO()):
