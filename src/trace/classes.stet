@@ -6,6 +6,9 @@ data Class {
   ancestors: List<Id>,  // Those whose source was read, in the order that Python searches them.
   decorators: List<Decorator>,
   other_bases: List<Text>,  // The full names of the rest, including those of its ancestors.
+
+  // A test defined it, and code that isn't followed had a hand in that, and may have kept it.
+  is_given_away: Bool = false,
 }
 
 fn Tracer.define_class(edit self, node: Node) {
@@ -18,6 +21,9 @@ fn Tracer.define_class(edit self, node: Node) {
   }
 
   for base in bases { class.inherit(base, @things[base].shape) }
+  options = @evaluate_arguments(node, :value).arguments()
+  class.is_given_away = @frame.is_in_test
+    and (is_wrapped(class.decorators) or (bases + options).any(id => @may_take_heirs(id)))
 
   body = Frame { scope: class.scope, is_class: true, is_in_test: @frame.is_in_test }
   outer = replace(edit @frame, body)
@@ -26,7 +32,15 @@ fn Tracer.define_class(edit self, node: Node) {
 
   members = @slots.filter_map((slot, id) => if slot.0 == class.scope { some(id) } else { none })
   id = @add(Thing { shape: :class(class), node, trace: real(node), holds: members + bases })
+  if @class_of(id).is_given_away { _ = @hand_over(node, [id], unknown(node)) }
   @define(node, id)
+}
+
+// Whether a base or a metaclass may run the project's code on each class that's made with it.
+fn Tracer.may_take_heirs(self, id: Id) -> Bool {
+  if @things[id].shape is :class(class) { return class.is_given_away }
+  trace = @trace_of(id)
+  not trace.is_fixed() and not trace.via_library
 }
 
 fn Class.inherit(edit self, base: Id, shape: Shape) {
@@ -66,12 +80,14 @@ fn Tracer.find_member(self, scopes: [Id], name: Str) -> Id? {
   @get(try scopes.first_where(scope => @get(scope, name) is not none), name)
 }
 
-// A static method can be followed. Anything else in the class is real.
+// A static method can be followed, unless other code may have replaced the test's own. Anything
+// else in the class is real.
 fn Tracer.class_attribute(edit self, node: Node, class: Id, name: Str) -> Id {
   member = @find_member(@lineage(class), name)
   if member is some(id)
-      and @things[id].shape is :function(_)
-      and not @has_decorator(id, "classmethod") {
+      and @things[id].shape is :function(function)
+      and not @has_decorator(id, "classmethod")
+      and not (function.is_in_test and @things[class].touched is not none) {
     return id
   }
 
