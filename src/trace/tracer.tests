@@ -302,6 +302,31 @@ test "a handler that may pass a failure on leaves the test uncertain" {
   expect guarded("assert fee(1)", "except bank.ignored(): pass") == :uncertain
 }
 
+test "a failure doesn't get out just because its handler has a raise" {
+  handler = each("return\n  raise", "pytest.skip('flaky')\n  raise", "bank.job.fail()")
+  expect graded("try: assert fee(1)\nexcept AssertionError:\n  {handler}") == :uncertain
+  expect graded(
+    "try:\n  try: assert fee(1)\n  except AssertionError: raise KeyError\nexcept KeyError: pass"
+  ) == :uncertain
+  expect graded("try: assert fee(1)\nfinally: pytest.skip('flaky')") == :uncertain
+}
+
+test "a context or a decorator whose source was read may swallow a failure" {
+  quiet = "class Quiet:\n  def __enter__(self): pass\n  def __exit__(self, *error): return True"
+  expect with_helper(quiet, "with Quiet(): assert fee(1)") == :uncertain
+  expect with_helper(quiet.replace("True", "False"), "with Quiet(): assert fee(1)") == :effective
+  wrapper = each("with contextlib.suppress(Exception): f()", "pass")
+  expect with_helper(
+    "def quiet(f):\n  def run():\n    {wrapper}\n  return run\n@quiet",
+    "assert fee(1)",
+  ) == :uncertain
+}
+
+test "an expectation that the test's own failure meets can't fail" {
+  expect method("with self.assertRaises(Exception):\n  pay(1)\n  self.fail()") == :uncertain
+  expect method("with self.assertRaises(Overdrawn):\n  pay(1)\n  self.fail()") == :effective
+}
+
 test "the evidence points to the handler" {
   expect evidence(as_test("try:\n  assert fee(1)\nexcept Exception:\n  pass")) == [
     "4: checks a real result, from `fee(...)` on line 4, but its failure is swallowed on line 5",
