@@ -222,6 +222,34 @@ def classes():
         yield file(f"calls, m = [], Mock()\n{definition}\n    {member}\n{passing}\n{check}")
 
 
+@kind
+def handlers():
+    """Each thing that can be done on a failure's way out is done by each thing that can stand there."""
+    steps = ["pass", "raise", "raise KeyError", "self.fail()", "assert False", "return", "continue", "break",
+             "self.skipTest('flaky')", "raise unittest.SkipTest", "if True: continue", "Mock().fail()"]
+    arounds = ["{}", "try:\n{}\nexcept KeyError: pass", "try:\n{}\nexcept AssertionError: pass"]
+    for clause, first, second, around in product(["except AssertionError", "finally"], steps, steps[:2], arounds):
+        if clause != "finally" or "raise" not in (first, second):
+            body = f"for _ in [1]:\n    try: assert x\n    {clause}:\n        {first}\n        {second}"
+            yield file("x = fee(1)\n" + around.format(body if around == "{}" else indented(body)))
+
+    for answer in ["pass", "return", "return None", "return False", "return True", "return kind is AssertionError"]:
+        quiet = f"class Quiet:\n    def __enter__(self): pass\n    def __exit__(self, kind, *rest): {answer}\nclass Heir(Quiet): pass"
+        for use in ["with Quiet():", "with Heir():", "x = Quiet()\nwith x:"]:
+            yield file(f"{use} assert fee(1)", quiet)
+    for answer in ["True", "False"]:
+        yield file(f"m = MagicMock()\nm.__exit__.return_value = {answer}\nwith m: assert fee(1)")
+
+    for call in ["f(*args)", "pass", "with contextlib.suppress(AssertionError): f(*args)", "try: f(*args)\nexcept Exception: pass"]:
+        function = f"def wrap(f):\n    def run(*args):\n{indented(indented(call))}\n    return run"
+        yield file("assert fee(1)", function, decorator="@wrap")
+        yield file("assert fee(1)", f"def making():\n{indented(function)}\n    return wrap", decorator="@making()")
+
+    for expected, end in product(["Overdrawn", "AssertionError", "Exception"], ["pass", "self.fail()", "assert False"]):
+        if (expected, end) != ("AssertionError", "pass"):  # That would fail on every run.
+            yield file(f"with self.assertRaises({expected}):\n    {'fee(1)' if expected == 'AssertionError' else 'pay(0)'}\n    {end}")
+
+
 # Running them
 
 
