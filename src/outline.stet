@@ -10,7 +10,7 @@ pub data Outline {
   free_names: Set<Text> = Set(),   // The variables that may belong to a scope outside it.
   has_check: Bool = false,
   has_raise: Bool = false,
-  has_catch_all: Bool = false,  // A handler stops a failed assertion, and raises nothing.
+  has_catch_all: Bool = false,  // A handler or a `suppress` stops a failed assertion.
 
   // These cover only its own statements.
   has_closures: Bool = false,
@@ -64,6 +64,9 @@ fn Outline.add_anywhere(edit self, node: Node) {
     :global_names | :nonlocal_names => for name in node.text.words() { @outer_names.add(name) }
     :raise_statement => @has_raise = true
     :handler => if is_catch_all(node) { @has_catch_all = true }
+    :call => if node.last_name() == "suppress" and node.all(:argument).any(catches_failure) {
+      @has_catch_all = true
+    }
     else => {}
   }
 
@@ -90,9 +93,11 @@ fn Outline.add_own(edit self, node: Node) {
 fn is_catch_all(handler: Node) -> Bool {
   if handler.all(:body).any(statement => statement.kind is :raise_statement) { return false }
   classes = handler.find(:condition) else return true
-  ([classes] + classes.children).any(
-    class => exceptions.catches(class.last_name(), exceptions.assertion_error) is :swallowed
-  )
+  ([classes] + classes.children).any(catches_failure)
+}
+
+fn catches_failure(class: Node) -> Bool {
+  exceptions.catches(class.last_name(), exceptions.assertion_error) is :swallowed
 }
 
 pub fn has_assertion(function: Node) -> Bool {

@@ -69,7 +69,9 @@ fn Tracer.check_not_reached(edit self, node: Node, failure: Str) {
 
   basis = if is_real { Basis.real_result } else { :unknown }
   @record(node, basis, "fails if it's reached, which {cause}", failure)
-  @obstruct("the check {@locate(node)} always fails")
+  obstacle = "the check {@locate(node)} always fails"
+  for edit guard in @guards { guard.own_failure = OwnFailure { class: failure, obstacle } }
+  @obstruct(obstacle)
 }
 
 // Records a check that raises `failure` if it doesn't pass.

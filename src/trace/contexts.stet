@@ -57,7 +57,8 @@ fn Tracer.run_entered(edit self, node: Node, items: [Node], value: Id) {
   @run_with(node, items[1..])
 }
 
-// Such a context is trusted to let a failed assertion out, but it may stop other exceptions.
+// Unless there's a sign that it won't, such a context is trusted to let a failed assertion out. It
+// may stop other exceptions.
 fn Tracer.run_with_unseen(edit self, node: Node, items: [Node], context: Id) {
   source = items[0].child(:subject)
   value = if @things[context].shape is :mock {
@@ -70,7 +71,12 @@ fn Tracer.run_with_unseen(edit self, node: Node, items: [Node], context: Id) {
     @record(source, :unknown, "{quoted(source)} may expect an exception", exceptions.untraced)
   }
 
-  @open_guard(@possible_clauses(source, context))
+  var clauses = @possible_clauses(source, context)
+  if @exit_may_swallow(context) {
+    clauses.push(Clause { node: source, handled: ["BaseException"], outcome: :unsure })
+  }
+
+  @open_guard(clauses)
   @guards[@guards.size - 1].is_unseen = true
   @run_entered(node, items, value)
   guard = @close_guard()
@@ -78,6 +84,29 @@ fn Tracer.run_with_unseen(edit self, node: Node, items: [Node], context: Id) {
   if guard.activity is not none or guard.raised is not none {
     @carry_on(node, guard, unknown(source))
   }
+}
+
+// Whether a context's `__exit__` was read or scripted, and may return something true.
+fn Tracer.exit_may_swallow(self, context: Id) -> Bool {
+  ["__exit__", "__aexit__"].any(name => {
+    if @things[context].shape is :mock {
+      return @get(context, name) is some(exit)
+        and @get(exit, "return_value") is some(answer)
+        and @truth(answer) != some(false)
+    }
+
+    @made_by.get(context) is some(class)
+      and @things[class].shape is :class(_)
+      and @find_member(@lineage(class), name) is some(exit)
+      and has_node(@things[exit].node.all(:body), may_return_true)
+  })
+}
+
+fn may_return_true(statement: Node) -> Bool {
+  statement.kind is :return_statement
+    and statement.find(:subject) is some(value)
+    and value.kind is not :none_literal
+    and value.text != "False"
 }
 
 // Whether a value may be something like an expectation, or have one in it.
@@ -174,9 +203,20 @@ fn Tracer.close_expectation(edit self, node: Node, expectation: Expectation) -> 
 
   // The library may be passing on what the test's own coroutine raised.
   staged = if @is_live and not cause.via_library { none } else { guard.raised }
+  fails_by_itself = @is_live
+    and guard.own_failure is some(failure)
+    and expectation.is_met_by(failure.class)
+    and @obstacles.has(failure.obstacle)
   @carry_on(node, guard, cause)
 
-  if staged is some(raised) and expectation.is_met_by(raised.class) {
+  if fails_by_itself {
+    @record(
+      node,
+      :unknown,
+      "the test's own failure meets this, even if real code raises nothing",
+      expectation.failure,
+    )
+  } else if staged is some(raised) and expectation.is_met_by(raised.class) {
     is_message_fixed = if expectation.pattern is some(pattern) {
       @trace_of(pattern).or(raised.contents).is_fixed()
     } else {

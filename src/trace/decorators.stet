@@ -16,7 +16,7 @@ type Mark =
 data Decorator {
   node: Node,
   mark: Mark?,                // It's none if the decorator may do anything.
-  may_swallow: Bool = false,  // Its source has a handler that would stop a failed assertion.
+  may_swallow: Bool = false,  // Its source would stop a failed assertion, or never call the test.
 }
 
 // Returns a definition's decorators, with the innermost first.
@@ -30,11 +30,27 @@ fn Tracer.evaluate_decorators(edit self, definition: Node) -> List<Decorator> {
       value
     }
 
-    may_swallow = @things[maker].shape is :function(function) and function.outline.has_catch_all
+    may_swallow = (@things[maker].shape is :function(function) and function.outline.has_catch_all)
+      or @drops_argument(value, maker)
     decorators.push(Decorator { node, mark: @as_mark(node, value), may_swallow })
   }
 
   decorators
+}
+
+// Whether a decorator never names the function that it's given. `maker` is what returned it.
+fn Tracer.drops_argument(self, decorator: Id, maker: Id) -> Bool {
+  source = @things[maker].node
+  if @things[maker].shape is not :function(_) { return false }
+  definitions = if decorator == maker {
+    [source]
+  } else {
+    source.all(:body).filter(node => node.is_function())
+  }
+
+  [definition] = definitions else return false
+  parameter = definition.find(:parameter) else return false
+  not Outline.new(definition).mentions.has(parameter.text.trim_chars("*"))
 }
 
 fn Tracer.as_mark(self, node: Node, value: Id) -> Mark? {

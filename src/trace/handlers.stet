@@ -8,6 +8,7 @@ data Clause {
 
   // What it does with a failure that it catches. It's `uncaught` if it passes the failure on.
   outcome: Catching = :swallowed,
+  may_convert: Bool = false,  // What it passes on may be of another class.
 }
 
 // A block that something may interrupt.
@@ -27,7 +28,13 @@ data Guard {
 
   // The last exception that the test, or a mock, raised inside it.
   raised: Raised? = none,
+
+  // The last check inside it that always fails.
+  own_failure: OwnFailure? = none,
 }
+
+// `obstacle` stands on the ways that have met the check.
+data OwnFailure { class: Text, obstacle: Text }
 
 data Raised {
   class: Text,
@@ -66,11 +73,11 @@ fn Tracer.act(edit self, by: Trace) {
 
 // Returns what becomes of an exception that's raised here, and the clause that's responsible.
 fn Tracer.fate_of(self, class: Str) -> (Catching, Node?) {
-  var fate: (Catching, Node?) = (:uncaught, none)
+  var fate: (Catching, Node?) = (:uncaught, none), raised = class
   for guard in reverse @guards {
     if guard.reports_failures { break }
     for clause in guard.clauses {
-      matches = clause.handled.map(handled => exceptions.catches(handled, class))
+      matches = clause.handled.map(handled => exceptions.catches(handled, raised))
       is_sure = matches.has(:swallowed)
       if is_sure and clause.outcome is :swallowed and fate.0 is :uncaught {
         return (:swallowed, clause.node)
@@ -80,7 +87,10 @@ fn Tracer.fate_of(self, class: Str) -> (Catching, Node?) {
         fate = (:unsure, clause.node)
       }
 
-      if is_sure { break }
+      if is_sure {
+        if clause.may_convert { raised = exceptions.untraced }
+        break
+      }
     }
   }
 
@@ -100,6 +110,10 @@ fn Tracer.may_lose_failure(self) -> Bool {
 
 fn Tracer.run_try(edit self, node: Node) {
   if node.find(:finalbody) is none { return @run_handled(node) }
+  if node.all(:finalbody).first_where(is_failure) is some(failure) {
+    @obstruct("what's raised {@locate(failure)} takes the place of any failure")
+  }
+
   jump_count = @frame.jump_count()
   @open_guard([])
   @guards[@guards.size - 1].has_finally = true
@@ -189,20 +203,12 @@ fn Tracer.run_handler(edit self, handler: Node, cause: Trace) {
   @frame.handler = outer
 }
 
-// A `finally` block that returns throws away the exception that was on its way.
+// A `finally` block that jumps or skips throws away the exception that was on its way.
 fn finally_clauses(block: [Node]) -> List<Clause> {
+  if not has_node(block, is_way_out) { return [] }
   is_sure = block.any(
     statement => statement.kind is :return_statement | :break_statement | :continue_statement
   )
-  var may_return = false
-  for statement in block {
-    syntax.walk(statement, node => {
-      if node.kind is :return_statement { may_return = true }
-      not node.is_function()
-    })
-  }
-
-  if not is_sure and not may_return { return [] }
   [
     Clause {
       node: block[0],
@@ -218,26 +224,56 @@ fn Tracer.clause_for(edit self, handler: Node) -> Clause {
     none => ["BaseException"]
   }
 
-  var outcome = Catching.swallowed
-  for statement in handler.all(:body) {
+  body = handler.all(:body)
+  outcome: Catching = match body.find_where(is_failure) {
+    some(at) if not has_node(body[..at], is_way_out) => :uncaught
+    _ if has_node(body, is_failure) => :unsure
+    else => :swallowed
+  }
+
+  may_convert = has_node(body, node => is_failure(node) and not passes_on(node, handler))
+  Clause { node: handler, handled, outcome, may_convert }
+}
+
+// Whether any node in a block fits, outside the functions that the block defines.
+fn has_node(block: [Node], fits: fn(Node) -> Bool) -> Bool {
+  var is_found = false
+  for statement in block {
     syntax.walk(statement, node => {
-      if is_failure(node) { outcome = :unsure }
-      not node.is_function()
+      if fits(node) { is_found = true }
+      not is_found and not node.is_function()
     })
   }
 
-  if handler.all(:body).any(statement => is_failure(statement)) { outcome = :uncaught }
-  Clause { node: handler, handled, outcome }
+  is_found
 }
 
 // Whether a statement fails the test, going only by how it's written.
 fn is_failure(statement: Node) -> Bool {
   match statement.kind {
-    :raise_statement => statement.find(:subject)?.last_name() != some("SkipTest")
-    :expression_statement => statement.child(:subject).last_name() == "fail"
+    :raise_statement => not is_way_out(statement)
+    :expression_statement =>
+      statement.child(:subject).dotted_name() is "fail" | "pytest.fail" | "self.fail"
     :assert_statement => statement.child(:condition).text == "False"
     else => false
   }
+}
+
+// The same for one that may leave its block without failing the test.
+fn is_way_out(statement: Node) -> Bool {
+  match statement.kind {
+    :return_statement | :break_statement | :continue_statement => true
+    :raise_statement | :expression_statement =>
+      statement.find(:subject)?.last_name() is some("SkipTest" | "skip" | "skipTest" | "xfail")
+    else => false
+  }
+}
+
+// Whether a statement raises the exception that a handler has caught.
+fn passes_on(statement: Node, handler: Node) -> Bool {
+  if statement.kind is not :raise_statement { return false }
+  subject = statement.find(:subject) else return true
+  subject.kind is :identifier and subject.text == handler.text
 }
 
 // Names the class of an exception, or the classes in a tuple.

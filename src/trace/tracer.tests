@@ -316,10 +316,9 @@ test "a context or a decorator whose source was read may swallow a failure" {
   expect with_helper(quiet, "with Quiet(): assert fee(1)") == :uncertain
   expect with_helper(quiet.replace("True", "False"), "with Quiet(): assert fee(1)") == :effective
   wrapper = each("with contextlib.suppress(Exception): f()", "pass")
-  expect with_helper(
-    "def quiet(f):\n  def run():\n    {wrapper}\n  return run\n@quiet",
-    "assert fee(1)",
-  ) == :uncertain
+  expect grades(
+    "def quiet(f):\n  def run():\n    {wrapper}\n  return run\n@quiet\n" + as_test("assert fee(1)")
+  ) == [:uncertain]
 }
 
 test "an expectation that the test's own failure meets can't fail" {
