@@ -356,6 +356,11 @@ test "a raise is a check" {
   expect guarded("raise KeyError; assert fee(1)", "except KeyError: pass") == :hollow
 }
 
+test "so is one in a handler that gives its exception no name" {
+  expect graded("try: pay(1)\nexcept Overdrawn: raise AssertionError('refused')\nassert True")
+    == :effective
+}
+
 test "a check isn't effective if nothing seems to lead to it" {
   body = each(
     "try: x = 1\nexcept KeyError: assert fee(1)",
