@@ -250,6 +250,19 @@ def handlers():
             yield file(f"with self.assertRaises({expected}):\n    {'fee(1)' if expected == 'AssertionError' else 'pay(0)'}\n    {end}")
 
 
+@kind
+def failures():
+    """The test fails in each way, in each place that the bank may or may not lead to."""
+    ways = ["self.fail()", "assert False", "assert 0, 'why'", "raise AssertionError", "raise AssertionError('why')",
+            "raise AssertionError('why') from None", "raise self.failureException('why')", "raise KeyError('why')",
+            "raise error", "raise errors[0]"]
+    places = ["if fee(1): {}", "for _ in range(fee(1)): {}", "try: pay(0)\nexcept Overdrawn: {}",
+              "try: pay(0)\nexcept Overdrawn as e: {}", "try: pay(0)\nexcept Overdrawn: pass\nelse: {}",
+              "with contextlib.suppress(Overdrawn):\n    pay(0)\n    {}", "try: pass\nexcept Overdrawn: {}"]
+    for way, place in product(ways, places):
+        yield file(f"error = AssertionError()\nerrors = [error]\n{place.format(way)}\nassert True")
+
+
 # Running them
 
 
