@@ -303,8 +303,7 @@ fn Tracer.exception_class(self, id: Id) -> Text {
 
 fn Tracer.run_raise(edit self, node: Node) {
   subject = node.find(:subject)
-  is_passing_on =
-    @frame.handler is some(handler) and (subject is none or subject?.text == some(handler.text))
+  is_passing_on = @frame.handler is some(handler) and passes_on(node, handler)
   if subject is some(exception) and not is_passing_on {
     // Making an exception doesn't count as running real code.
     is_new = exception.kind is :call and names.is_class(exception.last_name())
