@@ -899,6 +899,31 @@ test "calling the very thing that was patched only repeats its script" {
   ) == :hollow
 }
 
+test "it does however the patch is written" {
+  expect graded("with patch(target='bank.fee', return_value=5): assert bank.fee() == 5") == :hollow
+  expect graded(
+    "with patch('bank.fee', return_value=5):\n  from bank import fee\n  assert fee() == 5"
+  ) == :hollow
+  expect grades(
+    "def test_it(class_mocker):\n  class_mocker.patch('bank.fee', return_value=5)\n  assert bank.fee() == 5"
+  ) == [:hollow]
+  expect graded(
+    "with patch.object(Account, 'n', new_callable=mock.PropertyMock, return_value=5):\n  assert Account().n == 5"
+  ) == :hollow
+}
+
+test "a patch that isn't followed exactly leaves the name that it patches in doubt" {
+  patcher = each(
+    "patch(f'\{__name__}.fee', return_value=5)",
+    "patch('test_bank.fee', return_value=5)",
+    "patch.multiple(bank, fee=Mock(return_value=5))",
+  )
+  expect graded("with {patcher}: assert fee(Account()) == 5") == :uncertain
+  expect graded("with {patcher}: assert pay(1) == 5") == :effective
+  expect method("self.enterContext(patch('bank.fee', return_value=5))\nassert bank.fee() == 5")
+    == :uncertain
+}
+
 test "what a patch doesn't cover is still real" {
   expect graded("with patch('bank.fee', return_value=5):\n  assert fee(1) == 5") == :effective
   expect graded("with patch('bank.fee', return_value=5):\n  pass\nassert bank.fee(1) == 5")
