@@ -263,6 +263,36 @@ def failures():
         yield file(f"error = AssertionError()\nerrors = [error]\n{place.format(way)}\nassert True")
 
 
+@kind
+def patches():
+    """Each way to write a patch is started in each way, and then the patched thing or another is called."""
+    patchers = [
+        ("patch('bank.fee', return_value=0)", "bank.fee(1)"),
+        ("patch(target='bank.fee', new=Mock(return_value=0))", "bank.fee(1)"),
+        ("patch('bank' + '.fee', return_value=0)", "bank.fee(1)"),
+        ("patch(f'{MODULE}.fee', return_value=0)", "bank.fee(1)"),
+        ("patch('%s.fee' % __name__, return_value=0)", "fee(1)"),
+        ("patch(TARGET, return_value=0)", "bank.fee(1)"),
+        ("patch.object(bank, 'fee', return_value=0)", "bank.fee(bank.count)"),
+        ("patch.object(target=bank, attribute='fee', return_value=0)", "bank.fee(1)"),
+        ("patch.multiple(bank, fee=Mock(return_value=0))", "bank.fee(bank.count)"),
+        ("patch.object(bank.Account, 'n', new_callable=mock.PropertyMock, return_value=0)", "bank.Account().n"),
+        ("patch('bank.Account.n', mock.PropertyMock(return_value=0))", "bank.Account().n"),
+    ]
+    starts = ["with {0}: {1}", "x = {0}\nwith x: {1}", "x = {0}\nx.start()\n{1}", "self.enterContext({0})\n{1}",
+              "with contextlib.ExitStack() as x:\n    x.enter_context({0})\n    {1}", "with {0}: pass\n{1}",
+              "with contextlib.ExitStack() as x: x.enter_context({0})\n{1}"]
+    top = "MODULE, TARGET = 'bank', 'bank.fee'"
+    for patcher, patched in patchers:
+        for check in [f"assert {patched} == 0", "assert bank.count == 0"]:
+            yield file(check, top, decorator=f"@{patcher}").replace("test_it(self)", "test_it(self, *mocks)")
+            for start in starts:
+                yield file(start.format(patcher, check), top)
+
+    for start in starts:
+        yield file(start.format(patchers[0][0], "from bank import fee as x; assert x(1) == 0"))
+
+
 # Running them
 
 
@@ -280,6 +310,7 @@ def bank_for(run):
         def __init__(cls, *details):
             register(cls)
 
+    bank.Account = type("Account", (), {"n": run % 2})
     bank.register, bank.Meta, bank.Plugin = register, Meta, Meta("Plugin", (), {})
     bank.rng, bank.hook, bank.count, bank.RATE = random.Random(run), None, run % 2, run % 3
     bank.perhaps = lambda lazy: bank.fee(1) and (asyncio.run if inspect.iscoroutine(lazy) else list)(lazy)
