@@ -53,11 +53,11 @@ pub fn meaning(dotted: Str) -> Meaning? {
     _ if dotted.strip_prefix("re.") is some(name) and re_flags.words().has(name) => :measure
     "typing.TYPE_CHECKING" => :measure
     "contextlib.suppress" => :suppress
-    "unittest.mock.patch" | "unittest.mock.patch.object" => :patch
+    "unittest.mock.patch" | "unittest.mock.patch.multiple" | "unittest.mock.patch.object" => :patch
     "pytest.mocker.patch" | "pytest.mocker.patch.object" | "pytest.monkeypatch.setattr" =>
       :start_patch
-    "unittest.mock.patch.stopall" | "pytest.mocker.stopall" | "pytest.monkeypatch.undo" =>
-      :stop_patches
+    "unittest.mock.patch.stopall" | "pytest.mocker.stop" | "pytest.mocker.stopall"
+      | "pytest.monkeypatch.undo" => :stop_patches
     "pytest.mocker.stub" => :mock
     _ if dotted.strip_prefix("pytest.mocker.") is some(name) => mock_meaning(name)
     "pytest.approx" => :pass_on

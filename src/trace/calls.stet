@@ -127,7 +127,13 @@ fn Tracer.call_known(edit self, callee: Id, dotted: Str, meaning: known.Meaning,
     :decorate => @add(Thing { shape: :mark(@make_mark(dotted, call)), node, trace: unknown(node) })
     :mock => @call_mock_class(callee, call)
     :patch => @add(Thing {
-      shape: :patcher(@make_patcher(call)),
+      shape: :patcher(
+        if dotted.ends_with(".multiple") {
+          @make_multiple_patcher(call)
+        } else {
+          @make_patcher(call)
+        }
+      ),
       node,
       trace: unknown(node),
       holds: arguments,
@@ -208,7 +214,7 @@ fn Tracer.call_unseen(edit self, callee: Id, call: Call) -> Id {
   @touch(callee, if is_reading { from_library(node) } else { trace })
 
   name = node.last_name()
-  if name is "enter_context" | "enter_async_context" {
+  if name is "enter_context" | "enter_async_context" | "enterContext" | "enterClassContext" {
     for id in call.arguments() { @add_to_exit_stack(node, id) }
   }
 
@@ -225,12 +231,14 @@ fn Tracer.call_unseen(edit self, callee: Id, call: Call) -> Id {
 
 // Code that couldn't be traced may be the project's own, and so do more than repeat its arguments.
 fn Tracer.untraced_result(self, callee: Id, call: Call) -> Trace {
+  trace = @trace_of(callee).blurred(call.node)
+  if trace.has_answer { return trace }  // It may as well be a mock.
   for id in call.arguments() {
     given = @trace_of(id)
     if given.origin is :real { return real(given.source) }
   }
 
-  @trace_of(callee).blurred(call.node)
+  trace
 }
 
 // Notes that code which isn't followed has run with the values in `given`, and returns its result.

@@ -103,6 +103,12 @@ fn Tracer.item_at(self, owner: Id, key: Id) -> Id? {
 fn Tracer.look_up(edit self, node: Node) -> Id {
   scope = @scope_of(node.text, @frame.scope) else return @look_up_unassigned(node)
   value = @get(scope, node.text) else panic("the scope has the variable")
+  if copy @things[value].shape is :imported(dotted) {
+    for name in [node.text[..], names.last_part(dotted)] {
+      if @maybe_stand_in(node, name) is some(stand_in) { return stand_in }
+    }
+  }
+
   by = copy @volatile.get((scope, node.text)) else return value
   @as_reading(@derive_opaque(node, by.or(@trace_of(value)), [value], none), node.text, [
     scope,
@@ -114,8 +120,11 @@ fn Tracer.attribute(edit self, node: Node, owner: Id, name: Str, use: Use) -> Id
   thing = copy @things[owner]
   if thing.shape is :imported(_) | :opaque | :class(_)
       and @stand_in_at(owner, name, use) is some(value) {
-    return value
+    return if @is_property(value) { @call(value, Call { node }) } else { value }
   }
+
+  is_patchable = thing.shape is :imported(_) or @made_by.has(owner)
+  if is_patchable and @maybe_stand_in(node, name) is some(value) { return value }
 
   match thing.shape {
     :patcher(_) => @make_member(node, owner, name)

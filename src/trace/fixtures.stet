@@ -116,7 +116,11 @@ fn Tracer.may_be_overridden(self, fixture: Id, name: Str) -> Bool {
 }
 
 fn Tracer.unseen_fixture(edit self, name: Str, parameter: Node) -> Id {
-  if name is "mocker" | "monkeypatch" { return @add(@imported(parameter, "pytest.{name}")) }
+  if name == "monkeypatch" { return @add(@imported(parameter, "pytest.monkeypatch")) }
+  if name is "mocker" | "class_mocker" | "module_mocker" | "package_mocker" | "session_mocker" {
+    return @add(@imported(parameter, "pytest.mocker"))
+  }
+
   if names.sounds_like_check(name) {
     @doubt(parameter, "the fixture `{name}` may make a check, going by its name")
   }

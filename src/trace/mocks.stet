@@ -28,6 +28,9 @@ fn Tracer.call_mock_class(edit self, callee: Id, call: Call) -> Id {
 
   mock = @make_mock(call.node)
   @configure(mock, call)
+  if @things[callee].shape is :imported(dotted) and dotted.ends_with(".PropertyMock") {
+    @set(mock, property_slot, @make(:scalar, call.node))
+  }
 
   // What's given by position, or by one of these names, isn't followed to where it ends up.
   loose = call.positional.last_items(max(call.positional.size - 1, 0))
@@ -46,6 +49,11 @@ const spec_options: List<Text> = ["name", "spec", "spec_set", "autospec", "creat
 
 // A slot that a mock has if the test alone doesn't decide what it looks like.
 const spec_slot = "<spec>"
+
+// A slot that a PropertyMock has, which is called when it's read from an instance.
+const property_slot = "<property>"
+
+fn Tracer.is_property(self, id: Id) -> Bool { @get(id, property_slot) is not none }
 
 // Notes that these values have gone into a mock's script, in some way that isn't followed.
 fn Tracer.script_unseen(edit self, mock: Id, node: Node, values: [Id]) {

@@ -72,10 +72,14 @@ fn Tracer.run_import(edit self, node: Node) {
     if name == "*" {
       @modules.stars.get_or_insert(node.place.file, []).push(node.text)
     } else if node.kind is :import_from {
-      @bind(
-        given,
-        @loaded_member(alias, node.text, name) else @add(@imported_from(alias, node.text, name)),
-      )
+      // Real code may have assigned to anything else that was patched in.
+      value = if @patched_at("{node.text}.{name}") is some(id) and @is_stand_in(id) {
+        some(id)
+      } else {
+        @loaded_member(alias, node.text, name)
+      }
+
+      @bind(given, value else @add(@imported_from(alias, node.text, name)))
     } else if given == name {
       top = name.cut('.').0
       @bind(top, @add(@imported(alias, top)))
@@ -146,10 +150,7 @@ fn Tracer.imported(self, node: Node, name: Str) -> Thing {
 // Looks up a name that nothing has assigned, so it's a builtin or comes from `import *`.
 fn Tracer.look_up_unassigned(edit self, node: Node) -> Id {
   name = node.text
-  if @patched.has((all_modules, "builtins.{name}"))
-      and @get(all_modules, "builtins.{name}") is some(value) {
-    return value
-  }
+  if @patched_at("builtins.{name}") is some(value) { return value }
 
   modules = copy @modules.stars.get(node.place.file) else []
   own = modules.find_last_where(module => standard.reach(module) is none)

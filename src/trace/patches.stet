@@ -3,8 +3,9 @@ part of tracer
 
 // What `patch(...)` returns.
 data Patcher {
-  slot: Slot?,       // It's none if the target couldn't be traced.
-  replacement: Id?,  // It's none if the patch makes a mock.
+  slot: Slot? = none,      // It's none if the target couldn't be traced.
+  names: List<Text> = [],  // The last part of each name that it seems to patch.
+  replacement: Id?,        // It's none if the patch makes a mock.
   options: Call,
 }
 
@@ -24,23 +25,56 @@ const all_modules: Id = 0
 fn Tracer.make_patcher(self, call: Call) -> Patcher {
   var options = call
   replacement = options.named.swap_remove("new") else options.named.swap_remove("value")
-  match call.positional[..] {
-    [target, ..] if @things[target].shape is :literal(:text(dotted)) => Patcher {
-      slot: if dotted.has('.') { some((all_modules, copy dotted)) } else { none },
-      replacement: call.positional.get(1) else replacement,
+  target = call.argument(0, "target") else return Patcher { replacement, options }
+  _ = options.named.swap_remove("target")
+  is_text = @things[target].shape is :literal(:text(_)) | :scalar
+  attribute = call.positional.get(1) else options.named.swap_remove("attribute")
+  if attribute is some(key) and not is_text and call.node.last_name() != "patch" {
+    texts = @texts_in([key])
+    return Patcher {
+      slot: texts.first().map(name => @slot_on(target, name)),
+      names: texts,
+      replacement: call.positional.get(2) else replacement,
       options,
     }
-    [owner, attribute, ..] if call.node.last_name() != "patch" => {
-      slot = if @things[attribute].shape is :literal(:text(name)) {
-        some(@slot_on(owner, name))
-      } else {
-        none
-      }
-
-      Patcher { slot, replacement: call.positional.get(2) else replacement, options }
-    }
-    else => Patcher { slot: none, replacement: call.positional.get(1) else replacement, options }
   }
+
+  Patcher {
+    slot: @slot_named(target, call.node.place.file),
+    names: last_text(@things[target].node).map(text => copy names.last_part(text)),
+    replacement: call.positional.get(1) else replacement,
+    options,
+  }
+}
+
+// A file's own variables aren't kept under their full names, so they have no such slot.
+fn Tracer.slot_named(self, target: Id, file: Size) -> Slot? {
+  :literal(:text(dotted)) = @things[target].shape else return none
+  (module, some(_)) = dotted.cut_last('.') else return none
+  if @project.resolve(file, module) == some(file) { none } else { (all_modules, copy dotted) }
+}
+
+// Returns the last string that's written in an expression, if there's any.
+fn last_text(expression: Node) -> List<Text> {
+  var texts = List<Text>()
+  syntax.walk(expression, node => {
+    if node.kind is :text_literal { texts = [node.text] }
+    true
+  })
+
+  texts
+}
+
+// Follows the arguments of `patch.multiple`, which gives a dict of its stand-ins.
+fn Tracer.make_multiple_patcher(edit self, call: Call) -> Patcher {
+  node = call.node
+  stand_ins = Thing { shape: :container, node, trace: unknown(node), holds: call.named.values() }
+  Patcher { names: call.named.keys(), replacement: @add(stand_ins), options: call }
+}
+
+// Returns what's read from a name that a patch may have replaced, in a place that wasn't traced.
+fn Tracer.maybe_stand_in(edit self, node: Node, name: Str) -> Id? {
+  if @maybe_patched.has(name) { @make_opaque(scripted(node).blurred(node)) } else { none }
 }
 
 // Puts a patch in place, and returns its stand-in.
@@ -48,6 +82,7 @@ fn Tracer.start_patch(edit self, patcher: Patcher) -> Id {
   node = patcher.options.node
   value = patcher.replacement else @make_stand_in(patcher.options)
   @planted.push(value)
+  if patcher.slot is none { @maybe_patched.extend(patcher.names) }
   (owner, name) = patcher.slot else return value
   if @things[owner].shape is :mock | :instance {
     @set_attribute(node, owner, name, value)
@@ -109,8 +144,9 @@ fn Tracer.stand_in_at(self, owner: Id, name: Str, use: Use) -> Id? {
   if @written_at.is_empty() { return none }
   slot = @slot_on(owner, name)
   value = @get(slot.0, slot.1) else {
-    inherited = try @stand_in_at(try @made_by.get(owner), name, use)
-    return if @things[inherited].shape is :mock and use is :path { inherited } else { none }
+    inherited = try @stand_in_at(try @made_by.get(owner), name, :path)
+    is_run = use is :path or @is_property(inherited)
+    return if @things[inherited].shape is :mock and is_run { inherited } else { none }
   }
 
   is_fresh = @written_at.get(slot) == some(@activity)
@@ -119,6 +155,11 @@ fn Tracer.stand_in_at(self, owner: Id, name: Str, use: Use) -> Id? {
   // An assignment may run a setter, and real code may assign again. It won't undo a patch.
   is_sure = if @patched.has(slot) { is_fresh or is_called } else { is_fresh and is_called }
   if is_sure { value } else { none }
+}
+
+// Returns the stand-in that a patch has put under this full name.
+fn Tracer.patched_at(self, dotted: Str) -> Id? {
+  if @patched.has((all_modules, copy dotted)) { @get(all_modules, dotted) } else { none }
 }
 
 // Real code is about to run, and can find whatever has been patched in.

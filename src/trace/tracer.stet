@@ -130,6 +130,9 @@ pub type Tracer {
   patched: Set<Slot> = Set(),
   planted: List<Id> = [],
 
+  // The names that a patch has had, if it isn't known where it is or when it ends.
+  maybe_patched: Set<Text> = Set(),
+
   // Who may have written what the standard library reads, such as a file.
   has_run_own_code: Bool = false,
   may_have_saved_answer: Bool = false,

@@ -925,6 +925,12 @@ test "a patch that isn't followed exactly leaves the name that it patches in dou
 }
 
 test "what a patch doesn't cover is still real" {
+  expect graded(
+    "with patch('bank.count', 0):\n  pay(1)\n  from bank import count\n  assert count == 0"
+  ) == :effective
+  expect grades(
+    "def test_it(mocker):\n  mocker.stop(mocker.patch('bank.fee'))\n  assert bank.fee()"
+  ) == [:effective]
   expect graded("with patch('bank.fee', return_value=5):\n  assert fee(1) == 5") == :effective
   expect graded("with patch('bank.fee', return_value=5):\n  pass\nassert bank.fee(1) == 5")
     == :effective
