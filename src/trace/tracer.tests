@@ -94,6 +94,25 @@ test "running the same real code twice is uncertain" {
   expect graded("assert fee(100) == fee(101)") == :effective
 }
 
+test "it is for a method, a builtin or a call that's given a list too" {
+  side = each("x.total()", "x.owner().name()", "sorted(x)", "repr(x)", "fee([1])")
+  expect graded("x = Account()\nassert {side} == {side}") == :uncertain
+  expect graded("x = Account()\na = x.total()\nb = x.total()\nassert a == b") == :uncertain
+  expect graded("x = Account()\na = x.total()\nx.pay()\nassert a == x.total()") == :effective
+}
+
+test "a value that's compared with itself isn't made effective by what's around it" {
+  check = each(
+    "np.testing.assert_array_equal(x, x)",
+    "import math\nassert math.isclose(x, x)",
+    "assert bool(x == x)",
+    "assert x in \{x}",
+    "if x is not x: pytest.fail()",
+    "assert Mock(return_value=bank.OK)() is bank.OK",
+  )
+  expect graded("x = fee(1)\n{check}") != :effective
+}
+
 test "a real result is followed into a container and out again" {
   expect graded("box = \{}\nbox['due'] = fee(1)\nassert box == \{}") == :effective
   expect graded("xs = []\nalias = xs\nxs += [fee(1)]\nassert alias") == :effective
