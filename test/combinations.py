@@ -293,6 +293,19 @@ def patches():
         yield file(start.format(patchers[0][0], "from bank import fee as x; assert x(1) == 0"))
 
 
+@kind
+def both_sides():
+    """Each kind of expression stands on both sides of each kind of comparison, or on one of them."""
+    sides = ["x", "x.real", "x.bit_length()", "x.conjugate().bit_length()", "abs(x)", "hash(x)", "sum([x])", "max(x, 1)",
+             "len(repr(x))", "operator.neg(x)", "bank.total([x])", "bank.total(rows=[x, 1])", "[x][:1][0]", "bank.count"]
+    checks = ["assert {} == {}", "assert bool({} == {})", "assert all([{} >= {}])", "assert {} in {{{}}}",
+              "assert ({} == {}) is True", "self.assertEqual({}, {})", "self.assertAlmostEqual(first={}, second={})",
+              "assert math.isclose({}, {})", "bank.assert_same({}, {})", "same({}, {})"]
+    for side, check in product(sides, checks):
+        for other in [side, "fee(2)"]:
+            yield file(f"x = fee(1)\n{check.format(side, other)}", "def same(a, b): assert a == b")
+
+
 # Running them
 
 
@@ -310,6 +323,7 @@ def bank_for(run):
         def __init__(cls, *details):
             register(cls)
 
+    bank.total, bank.assert_same = lambda rows: sum(rows), unittest.TestCase().assertEqual
     bank.Account = type("Account", (), {"n": run % 2})
     bank.register, bank.Meta, bank.Plugin = register, Meta, Meta("Plugin", (), {})
     bank.rng, bank.hook, bank.count, bank.RATE = random.Random(run), None, run % 2, run % 3
