@@ -48,7 +48,7 @@ fn Tracer.evaluate_arguments(
     } else if at == 0 and takes_items and argument.kind is :generator {
       @evaluate_items(argument)
     } else {
-      @evaluate(if argument.kind is :keyword { argument.child(:subject) } else { argument })
+      @evaluate(value_of(argument))
     }
 
     match argument.kind {
@@ -68,6 +68,7 @@ fn Tracer.evaluate_arguments(
     }
   }
 
+  @note_twins(node, call.arguments())
   call
 }
 
@@ -110,6 +111,8 @@ fn Tracer.call_known(edit self, callee: Id, dotted: Str, meaning: known.Meaning,
         and @truth(arguments[0]) == some(false) => @make_sequence(node, [])
     :convert => @derive_scalar(node, [callee] + arguments + specs)
     :build => @derive(node, [callee] + arguments)
+    :plain(_) if dotted == "math.isclose" and @is_given_twins(call) =>
+      @add(Thing { shape: :repeat, node, trace: unknown(node) })
     :plain(plain) => @call_plain(callee, plain, call)
     :pass_on => match call.positional[..] {
       [value, ..] => @allowing_for_options(node, value, arguments[1..])
@@ -218,7 +221,9 @@ fn Tracer.call_unseen(edit self, callee: Id, call: Call) -> Id {
     for id in call.arguments() { @add_to_exit_stack(node, id) }
   }
 
-  if names.is_assertion(name) and given.origin is :real {
+  if names.is_assertion(name) and @is_given_twins(call) {
+    @record(node, :unknown, "{quoted(node)} seems to be given the same value twice")
+  } else if names.is_assertion(name) and given.origin is :real {
     @record(node, :real_result, "{quoted(node)} is given a real result, from {@describe(given)}")
   } else if @why_it_may_check(callee, call, is_real) is some(reason) {
     @record(node, :unknown, "{quoted(node)} may make a check, {reason}", exceptions.any_error)

@@ -38,13 +38,19 @@ fn Tracer.derive_copy(edit self, node: Node, operands: [Id], operation: Str) -> 
   id
 }
 
-// Returns the result of a call, which is like that of the last one if it's the same call.
+// Returns the result of a call, which is like that of the last one if it's the same call. The first
+// operand is what's called.
 fn Tracer.call_result(edit self, take thing: Thing, operation: Str, operands: [Id]) -> Id {
   key = @key(operation, operands, operand => operand.likeness)
   @recent.readings.clear()
   @recent.truths.clear()
   @recent.leanings.clear()
-  if not @recent.likenesses.has(key) { @recent.likenesses.clear() }
+  if not @recent.likenesses.has(key) {
+    // The method that's called is the same one the next time.
+    method = @things[operands[0]].likeness
+    @recent.likenesses.retain((_, first) => some(first) == method)
+  }
+
   thing.likeness = @recent.likenesses.get_or_insert(key, @things.size)
   @add(thing)
 }
@@ -74,6 +80,7 @@ fn Literal.key(self) -> Text {
 
 fn Tracer.evaluate_comparison(edit self, node: Node) -> Id {
   operands = @evaluate_all(node.children)
+  @note_twins(node, operands)
   var links = List<Id>()
   for at, operator in node.text.words().list() {
     links.push(@compare(node, operator, operands[at], operands[at + 1]))
@@ -83,18 +90,63 @@ fn Tracer.evaluate_comparison(edit self, node: Node) -> Id {
   if open.size <= 1 { open.first() else links[0] } else { @derive_scalar(node, open) }
 }
 
+// Notes that the first two of an expression's operands are alike, if it made them in the same way.
+fn Tracer.note_twins(edit self, node: Node, operands: [Id]) {
+  [left, right, ..] = operands else return
+  [one, other, ..] =
+    node.children.filter(child => child.role is not :callee).map(value_of) else return
+  is_list_of_one = other.kind is :list | :set | :tuple and other.children.size == 1
+  if is_list_of_one
+      and @items_of(right) is some([item])
+      and is_written_alike(one, other.children[0]) {
+    return @make_alike(left, item)
+  }
+
+  if is_written_alike(one, other) { @make_alike(left, right) }
+}
+
+fn Tracer.make_alike(edit self, first: Id, second: Id) {
+  likeness = @things[first].likeness else first
+  @things[second].edit_value(thing => thing.likeness = likeness)
+}
+
+fn value_of(argument: Node) -> Node {
+  if argument.kind is :keyword { argument.child(:subject) } else { argument }
+}
+
+fn is_written_alike(one: Node, other: Node) -> Bool {
+  if one.kind != other.kind or one.text != other.text or one.children.size != other.children.size {
+    return false
+  }
+
+  for at, child in one.children {
+    if not is_written_alike(child, other.children[at]) { return false }
+  }
+
+  true
+}
+
+// Whether a call's first two arguments aren't fixed, and are the same or come from the same code.
+fn Tracer.is_given_twins(self, call: Call) -> Bool {
+  call.arguments() is [left, right, ..]
+    and not @trace_of(left).is_fixed()
+    and (@is_same(left, right) or @is_alike(left, right))
+}
+
 // `operator` is ast's name for it. Any other name stands for a comparison that's never worked out.
 fn Tracer.compare(edit self, node: Node, operator: Str, left: Id, right: Id) -> Id {
   trace = @trace_of_all([left, right], node)
   is_reflexive = operator is "Eq" | "LtE" | "GtE"
   is_itself = match operator {
     "Is" => left == right
-    "In" => (@items_in_order(right) else []).any(item => @is_same(left, item))
+    "In" => @members_of(right).any(item => @is_same(left, item))
     else => is_reflexive and @is_same(left, right)
   }
 
   if is_itself and (left == right or not trace.is_fixed()) {
-    return @add(Thing { shape: :self_comparison, node, trace })
+    // Nothing that's made from the answer is real.
+    answer = if trace.is_fixed() { trace } else { trace.blurred(node) }
+    return @add(Thing { shape: :self_comparison, node, trace: answer })
   }
 
   if @outcome(operator, left, right) is some(is_true) {
@@ -103,8 +155,9 @@ fn Tracer.compare(edit self, node: Node, operator: Str, left: Id, right: Id) -> 
 
   // Two reads of a property may give different objects, which a test of a cache looks for.
   is_repeat = match operator {
-    "Is" => @is_same(left, right)
-    "In" => (@items_in_order(right) else []).any(item => @is_alike(left, item))
+    "Is" =>
+      @is_same(left, right) or (@things[left].shape is :imported(_) and @is_alike(left, right))
+    "In" => @members_of(right).any(item => @is_alike(left, item))
     else => is_reflexive and @is_alike(left, right)
   }
 
@@ -113,6 +166,11 @@ fn Tracer.compare(edit self, node: Node, operator: Str, left: Id, right: Id) -> 
   }
 
   @derive_scalar(node, [left, right])
+}
+
+// Returns the items of a list, a tuple or a set, if they're known.
+fn Tracer.members_of(self, id: Id) -> List<Id> {
+  if @things[id].node.kind is :dict { [] } else { @items_of(id) else [] }
 }
 
 // Whether two values are one object, one reading of it, or built alike from such values.
@@ -147,6 +205,7 @@ fn Tracer.is_alike(self, left: Id, right: Id) -> Bool {
 fn Tracer.outcome(self, operator: Str, left: Id, right: Id) -> Bool? {
   is_anything = [left, right].any(id => @things[id].shape is :imported("unittest.mock.ANY"))
   if operator == "Eq" and (is_anything or @is_same(left, right)) { return true }
+  if operator == "IsNot" and left == right { return false }
   is_object = @things[left].shape is :sequence(_)
     or (@things[left].shape is :imported(_) and @things[left].trace.is_fixed())
   if operator is "Is" | "IsNot" and is_object and @things[right].shape is :literal(:nothing) {

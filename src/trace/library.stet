@@ -90,8 +90,7 @@ fn Tracer.use_up(edit self, node: Node, iterator: Id) {
 
 // Returns the coroutine of a call such as `asyncio.run(f())`, if it's made on the spot.
 fn awaited_argument(call: Node) -> Node? {
-  argument = try call.find(:argument)
-  value = if argument.kind is :keyword { argument.child(:subject) } else { argument }
+  value = value_of(try call.find(:argument))
   if value.kind is :call { value } else { none }
 }
 

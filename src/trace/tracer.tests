@@ -137,7 +137,7 @@ test "they pass a real result on" {
   expect graded("xs = list(range(3))\npay(*[xs])\nassert xs == [0, 1, 2]") == :effective
   expect graded("log = []\npay(on_done=log.append)\nassert not log") == :effective
   expect graded("d = \{}\nd.setdefault('a', []).append(fee(1))\nassert d == \{}") == :effective
-  expect graded("rows = fee(1)\nassert list(rows) == list(rows)") == :effective
+  expect graded("rows = fee(1)\nassert list(rows) == list(rows)") == :uncertain
   expect graded("assert sorted([2, 1], key=fee) == [1, 2]") == :effective
   expect graded("x = 1\nexec('assert fee(x)')") == :uncertain
 }
