@@ -429,6 +429,13 @@ test "a check isn't effective if constants decide whether it's reached, in a way
   expect graded("assert fee(1) or [0]") == :hollow
 }
 
+test "nor is it if it's real only on a way that constants may rule out" {
+  expect graded("x = 2\nif 1 + 1 == 3: x = fee(1)\nassert x == 2") == :uncertain
+  expect graded("x = fee(1) if 1 + 1 == 3 else 2\nassert x == 2") == :uncertain
+  expect graded("xs = []\nif 1 + 1 == 3: pay(xs)\nassert xs == []") == :uncertain
+  expect graded("x = fee(1) if 1 + 1 == 3 else fee(2)\nassert x == 2") == :effective
+}
+
 test "it is if it's reached either way, or the constants change from one time to the next" {
   body = each(
     "if 'a' in 'b': pay(1)\nassert fee(1)",
