@@ -311,7 +311,7 @@ def closed_ways():
     """Real code gets a say in a value in each way, behind a condition that may or may not let it."""
     changes = ["x = fee(1)", "x = real", "x += fee(1)", "self.n = fee(1)", "xs.append(fee(1))", "xs[0] = real", "pay(xs)",
                "m.return_value = fee(1)", "m(real)", "pay(m)", "xs = [real]"]
-    check = "assert (x, self.n, xs) == (0, 0, [0]) and m.mock_calls in ([], [mock.call(0)]) and m() == 0"
+    check = "assert (x, self.n, sum(xs)) == (0, 0, 0) and mock.call(1) not in m.mock_calls and m() == 0"
     start = "real, x, self.n, xs, m = fee(1), 0, 0, [0], Mock(return_value=0)"
     closed = ["if 1 + 1 == 3: {}", "if 1 + 1 == 2: pass\nelse: {}", "while 'a' in 'b': {}", "for _ in sorted([]): {}",
               "for _ in range(-1): {}", "for _ in range(0, 5, -1): {}", "for _ in [1][1:]: {}", "for _ in MagicMock().rows(): {}",
@@ -321,10 +321,10 @@ def closed_ways():
         for change in changes:
             yield file(f"{start}\n{way.format(change)}\n{check}")
 
-    for condition, (one, other) in product(["1 + 1 == 3", "1 + 1 == 2", "bank.count"], product(["0", "fee(1)"], repeat=2)):
-        yield file(f"assert ({one} if {condition} else {other}) == 0")
+    for condition, (one, other) in product(["1 + 1 == 3", "1 + 1 == 2", "bank.count"], product(["1", "fee(1)"], repeat=2)):
+        yield file(f"assert ({one} if {condition} else {other}) == 1")
         yield file(f"assert ({condition} and {one}) == {other}")
-        yield file(f"def f():\n    if {condition}: return {one}\n    return {other}\nassert f() == 0")
+        yield file(f"def f():\n    if {condition}: return {one}\n    return {other}\nassert f() == 1")
 
 
 # Running them

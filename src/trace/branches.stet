@@ -46,15 +46,40 @@ fn Tracer.meet(edit self, node: Node, take one: Way, take other: Way) -> Way {
   if other is none { return one }
   first = take one else panic("tested above")
   second = take other else panic("tested above")
-  var slots = take first.slots
-  others = take second.slots
+  obstacles = shared_obstacles(first.obstacles, second.obstacles)
+  var slots = take first.slots, others = take second.slots
+  if first.obstacles.size > obstacles.size { @discount_all(node, edit slots, others) }
+  if second.obstacles.size > obstacles.size { @discount_all(node, edit others, slots) }
   for slot in slots.keys() {
     if not others.has(slot) { slots[slot] = @either_in(node, slot, slots[slot], none) }
   }
 
   for slot, id in others { slots[slot] = @either_in(node, slot, id, slots.get(slot)) }
 
-  State { slots, obstacles: shared_obstacles(first.obstacles, second.obstacles) }
+  State { slots, obstacles }
+}
+
+// Returns a value from a way that may never be taken. It can't be what makes a choice real.
+fn Tracer.discounted(edit self, node: Node, value: Id, other: Id? = none) -> Id {
+  is_real = @trace_of(value).origin is :real
+  if not is_real or (other is some(id) and @trace_of(id).origin is :real) { return value }
+  @choose(node, unknown(node), [value])
+}
+
+// The same for all that such a way has set.
+fn Tracer.discount_all(edit self, node: Node, edit slots: Slots, others: Slots) {
+  for slot, edit id in slots {
+    other = others.get(slot) else @modules.slots.get(slot)
+    if other is some(rival) and rival != id { id = @discounted(node, id, rival) }
+  }
+}
+
+// Returns a value that stands for those of two ways, each with the obstacles on it.
+fn Tracer.either_way(edit self, node: Node, one: (Id, List<Text>), other: (Id, List<Text>)) -> Id {
+  shared_count = shared_obstacles(one.1, other.1).size
+  first = if one.1.size > shared_count { @discounted(node, one.0, other.0) } else { one.0 }
+  second = if other.1.size > shared_count { @discounted(node, other.0, one.0) } else { other.0 }
+  @either(node, first, second)
 }
 
 fn Tracer.meet_here(edit self, node: Node, take other: Way) { @resume(@meet(node, @here(), other)) }
@@ -249,22 +274,22 @@ fn Tracer.evaluate_conditional(edit self, node: Node) -> Id {
   fork = @fork()
   @steer(condition)
   otherwise = @split(node, condition)
-  one = @evaluate(node.child(:body))
+  one = (@evaluate(node.child(:body)), @obstacles)
   after_one = @here()
   @resume(otherwise)
-  other = @evaluate(node.child(:orelse))
+  other = (@evaluate(node.child(:orelse)), @obstacles)
   @meet_here(node, after_one)
-  value = @either(node, one, other)
+  value = @either_way(node, one, other)
   @close(fork)
   value
 }
 
 // Follows `and` or `or`, from the first of these operands on.
-fn Tracer.evaluate_bool_op(edit self, node: Node, operands: [Node]) -> Id {
+fn Tracer.evaluate_bool_op(edit self, node: Node, operands: [Node], use: Use) -> Id {
   deciding = node.text == "Or"  // The truth of an operand that settles the answer.
   first = @evaluate(operands[0])
   if operands.size == 1 or @truth(first) == some(deciding) { return first }
-  if @truth(first) is not none { return @evaluate_bool_op(node, operands[1..]) }
+  if @truth(first) is not none { return @evaluate_bool_op(node, operands[1..], use) }
 
   fork = @fork()
   @steer(first)
@@ -272,7 +297,7 @@ fn Tracer.evaluate_bool_op(edit self, node: Node, operands: [Node]) -> Id {
   first_may_not = @may_always_be(first, not deciding)
   first_is_real = @trace_of(first).origin is :real
   decided = @split(node, first, not deciding)
-  rest = @evaluate_bool_op(node, operands[1..])
+  rest = @evaluate_bool_op(node, operands[1..], use)
   is_decided = @truth(rest) == some(deciding)
   may_be_decided = first_may_decide or @may_always_be(rest, deciding)
 
@@ -285,7 +310,15 @@ fn Tracer.evaluate_bool_op(edit self, node: Node, operands: [Node]) -> Id {
 
   @meet_here(node, decided)
   @close(fork)
-  trace = @trace_of_all([first, rest], node)
+
+  // An assertion that a constant always fails would have been noticed.
+  counted = if first_may_decide and use is not :check {
+    @discounted(node, rest, first)
+  } else {
+    rest
+  }
+
+  trace = @trace_of_all([first, counted], node)
   value = if trace.is_fixed() {
     @derive(node, [first, rest])
   } else {

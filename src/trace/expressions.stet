@@ -4,6 +4,7 @@ part of tracer
 // What an expression is evaluated for.
 type Use =
   | value
+  | check    // It's asserted.
   | effect   // Its value is thrown away.
   | context  // It's entered by a `with` statement.
   | path     // It's called, or an attribute of it is wanted.
@@ -25,7 +26,7 @@ fn Tracer.evaluate(edit self, node: Node, use: Use = :value) -> Id {
     :comprehension => @evaluate_comprehension(node)
     :generator => @evaluate_generator(node)
     :conditional => @evaluate_conditional(node)
-    :bool_op => @evaluate_bool_op(node, node.children)
+    :bool_op => @evaluate_bool_op(node, node.children, use)
     :unary_op if node.text == "Not" => @negate(node, @evaluate(node.child(:subject)))
     :binary_op | :unary_op => @operate(node, @evaluate_all(node.children))
     :formatted => @derive_scalar(node, @evaluate_all(node.children), "'{node.text}'")
@@ -85,8 +86,20 @@ fn Tracer.operate(edit self, node: Node, operands: [Id]) -> Id {
 
 fn Tracer.subscript(edit self, node: Node, owner: Id, key: Id) -> Id {
   is_slice = node.child(:subscript).kind is :formatted and node.child(:subscript).text.has(':')
-  if is_slice { return @derive_copy(node, [owner, key], "[:]") }
+  if is_slice {
+    is_empty = @starts_past_end(node.child(:subscript), owner)
+    return @noting_emptiness(@derive_copy(node, [owner, key], "[:]"), is_empty)
+  }
+
   @item_at(owner, key) else @derive(node, [owner, key], "[]")
+}
+
+fn Tracer.starts_past_end(self, slice: Node, owner: Id) -> Bool {
+  if @seems_empty(owner) { return true }
+  slice.text == "_::"
+    and slice.children[0].text.to_int() is some(start)
+    and @items_in_order(owner) is some(items)
+    and start >= items.size
 }
 
 fn Tracer.item_at(self, owner: Id, key: Id) -> Id? {

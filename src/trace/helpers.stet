@@ -187,7 +187,12 @@ fn Tracer.follow(edit self, callee: Id, function: Function, call: Call, is_in_te
 
 fn Tracer.give_back(edit self, node: Node, value: Id) {
   if not @is_live { return }
-  @frame.result = if @frame.result is none { value } else { @either(node, value, @frame.result) }
+  @frame.result = if copy @frame.result is some(earlier) {
+    @either_way(node, (value, @obstacles), (earlier, @frame.returned?.obstacles else []))
+  } else {
+    value
+  }
+
   @frame.returned = @meet(node, @frame.returned.take(), @here())
   @frame.return_count += 1
   @stop("of the return {@locate(node)}")

@@ -143,7 +143,8 @@ fn Tracer.is_answer(self, id: Id) -> Bool {
 fn Tracer.note_own_code(edit self, by: Trace) {
   @has_run_own_code = true
   if not by.is_own() { return }
-  for id in replace(edit @lent, []) { @touch(id, by) }
+  lent = if @obstacles.is_empty() { replace(edit @lent, []) } else { copy @lent }
+  for id in lent { @touch(id, by) }
 }
 
 // Returns the origin of these values, and of what any function or mock among them would return.

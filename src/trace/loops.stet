@@ -83,6 +83,7 @@ fn Tracer.seems_empty(self, id: Id) -> Bool {
   match thing.shape {
     :literal(:text(text)) => text.is_empty()
     :sequence(_) => thing.holds.is_empty() and thing.touched?.origin != some(:real)
+    :mock => @user_of(id) is none  // A MagicMock has no items unless it's told to.
     else => thing.is_from_nothing and thing.touched is none
   }
 }
@@ -98,6 +99,9 @@ fn Tracer.gives_nothing(self, dotted: Str, call: Call) -> Bool {
     ) => @seems_empty(first)
     ("zip", _) => call.positional.any(id => @seems_empty(id))
     ("range", [start, stop]) if @outcome("GtE", start, stop) is some(is_empty) => is_empty
+    ("range", [stop]) if @things[stop].shape is :literal(:integer(count)) => count <= 0
+    ("range", [start, stop, step]) if @things[step].shape is :literal(:integer(size)) =>
+      @outcome(if size < 0 { "LtE" } else { "GtE" }, start, stop) == some(true)
     ("range", [stop] | [_, stop]) => @seems_empty(stop)
     else => false
   }

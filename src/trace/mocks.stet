@@ -105,7 +105,7 @@ fn Tracer.set_on_mock(edit self, node: Node, mock: Id, name: Str, value: Id) {
   }
 
   // Real code that has the mock already can't get at the new value until it next runs.
-  @things[mock].edit_value(thing => thing.holds.push(value))
+  @add_parts(node, mock, [value])
   if @user_of(mock) is not none { @planted.push(value) }
   @set(mock, name, value)
   @written_at[(mock, name)] = @activity

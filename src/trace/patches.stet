@@ -165,7 +165,12 @@ fn Tracer.patched_at(self, dotted: Str) -> Id? {
 // Real code is about to run, and can find whatever has been patched in.
 fn Tracer.expose_patches(edit self, by: Trace) {
   if @planted.is_empty() { return }
-  planted = if by.origin is :real { replace(edit @planted, []) } else { copy @planted }
+  planted = if by.origin is :real and @obstacles.is_empty() {
+    replace(edit @planted, [])
+  } else {
+    copy @planted
+  }
+
   _ = @hand_over(by.source, planted, by)
 }
 

@@ -13,7 +13,7 @@ fn Tracer.run(edit self, node: Node) {
   match node.kind {
     :pass_statement => {}
     :expression_statement => @run_expression(node.child(:subject))
-    :assert_statement => @check_that(node, @evaluate(node.child(:condition)))
+    :assert_statement => @check_that(node, @evaluate(node.child(:condition), :check))
     :assignment => if node.find(:subject) is some(subject) {
       value = @evaluate(subject)
       for target in node.all(:target) { @assign(target, value) }
@@ -132,7 +132,7 @@ fn Tracer.change(edit self, node: Node, owner: Id, values: [Id]) {
   }
 
   if not @things[owner].shape.is_mutable() { return }
-  @things[owner].edit_value(thing => thing.holds.extend(values))
+  @add_parts(node, owner, values)
   @note_change(node, owner)
 
   // Either may be a part of what it was derived from, which then holds these values too.

@@ -193,7 +193,15 @@ fn Tracer.touch(edit self, id: Id, user: Trace) {
   is_released = thing.shape is :function(_) | :class(_) and not user.is_fixed()
   has_parts = thing.is_choice or thing.is_from_library()
   if not thing.shape.is_mutable() and not is_released and not has_parts { return }
-  by = (thing.touched else user).or(user)
+
+  // A touch outlasts its way, which may be one that's never taken.
+  sure = if user.origin is :real and not @obstacles.is_empty() {
+    user.blurred(user.source)
+  } else {
+    user
+  }
+
+  by = (thing.touched else sure).or(sure)
   if thing.touched?.standing() == some(by.standing()) { return }
   @things[id].edit_value(changed => changed.touched = by)
   for held in thing.holds { @touch(held, by) }
@@ -209,9 +217,17 @@ fn Tracer.touch(edit self, id: Id, user: Trace) {
   }
 }
 
+// What goes into an object outlasts its way too.
+fn Tracer.add_parts(edit self, node: Node, owner: Id, values: [Id]) {
+  for value in values {
+    part = if @obstacles.is_empty() { value } else { @discounted(node, value) }
+    @things[owner].edit_value(thing => thing.holds.push(part))
+  }
+}
+
 // Notes that an object refers to these values, so that whatever has it has them.
 fn Tracer.hold(edit self, node: Node, owner: Id, values: [Id]) {
-  @things[owner].edit_value(thing => thing.holds.extend(values))
+  @add_parts(node, owner, values)
   by = copy @things[owner].touched else return
   if @things[owner].shape is :mock {
     _ = @hand_over(node, values, by)
