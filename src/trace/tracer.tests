@@ -678,6 +678,14 @@ test "a test is uncertain if constants may keep it from being defined" {
   expect grades("if bank.ONLINE:\n  def test_it(): assert fee(1)") == [:effective]
 }
 
+test "so is one that constants, or a later import *, may hide" {
+  working = as_test("assert fee(1)")
+  expect grades("IS_NEW = True\n{working}if IS_NEW:\n  def test_it(): pass")[0] == :uncertain
+  other: List<(Str, Str)> = [("suite/more.py", "def test_it(): pass")]
+  expect grades_among("{working}from more import *", other) == [:uncertain]
+  expect grades_among("from more import *\n{working}", other) == [:effective]
+}
+
 test "any other class may be the code under test" {
   till = "class Till:\n  LIMIT = 5\n  def total(self):\n    if self: raise KeyError\n    return 0"
   expect with_helper(till, "assert Till().total() == 0") == :effective
