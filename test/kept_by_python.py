@@ -20,6 +20,8 @@ HEADER = '''\
 import bank, contextlib, unittest
 from bank import fee, keep, wrap
 from unittest.mock import patch
+ON = True
+OFF = not ON
 '''
 
 # T is the name of a test, K that of a class, and F a flag. N is the name of either.
@@ -84,6 +86,9 @@ COMPOUNDS = [
     ["if True:", "B"],
     ["if 'a' in 'b':", "B"],
     ["if False:", "B", "else:", "B"],
+    ["if ON:", "B"],
+    ["if OFF:", "B", "else:", "B"],
+    ["for n in range(ON + 1):", "B"],
     ["for n in range(2):", "B"],
     ["for n in bank.FLAGS[:F]:", "B"],
     ["for n in [1]:", "B", "    if F: break", "B", "else:", "B"],
