@@ -17,14 +17,23 @@ pub type Graded {
 
 pub fn grade_file(project: Frozen<Project>, file: Size) -> List<Graded> {
   // Elsewhere than in a test file, a test runs only if some other file inherits it.
-  tests = discovery.find_tests(project.files[file].tree.root).filter(found => {
-    project.files[file].is_test_file
-      or (found.class is some(class) and project.is_extended_elsewhere(class))
-  })
+  tests = discovery.find_tests(project.files[file].tree.root)
+    .filter(found => {
+      project.files[file].is_test_file
+        or (found.class is some(class) and project.is_extended_elsewhere(class))
+    })
+    .map(found => allowing_for_imports(project, found))
 
   if tests.is_empty() { return [] }
   loaded = Tracer.new(project, file)
   grade_all(tests, found => loaded.examine(found))
+}
+
+// A later `import *` takes a test's name, or its class's, unless the module keeps that to itself.
+fn allowing_for_imports(project: Project, take found: Test) -> Test {
+  if found.presence is not :present { return found }
+  by = project.later_star_import(found.function.place, found.name.cut('.').0) else return found
+  Test { ..found, presence: :rebound(by) }
 }
 
 fn grade_all(tests: [Test], examine: fn(Test) -> List<Finding>) -> List<Graded> {

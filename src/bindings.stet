@@ -16,13 +16,18 @@ pub data Definition {
   members: Later,  // For a class, those that are taken from outside it, as by `del A.test_b`.
 }
 
-// What follows each way of leaving a block early.
-data Exits { broke: Later = Later(), continued: Later = Later(), caught: List<Later> = [] }
+// What follows each way of leaving a block early, and the variables that a branch can't vary by.
+data Around {
+  constants: Frozen<Set<Text>>,
+  broke: Later = Later(),
+  continued: Later = Later(),
+  caught: List<Later> = [],
+}
 
 // Returns the functions and classes that a scope defines, in no particular order.
-pub fn definitions(body: [Node], after: Later) -> List<Definition> {
+pub fn definitions(body: [Node], after: Later, constants: Frozen<Set<Text>>) -> List<Definition> {
   var found = List<Definition>()
-  _ = before_block(edit found, body, after, Exits {})
+  _ = before_block(edit found, body, after, Around { constants })
   found
 }
 
@@ -30,19 +35,24 @@ fn before_block(
   edit found: List<Definition>,
   block: [Node],
   take later: Later,
-  exits: Exits,
+  around: Around,
 ) -> Later {
   for statement in reverse block {
-    later = before(edit found, statement, later, exits)
+    later = before(edit found, statement, later, around)
     if may_raise(statement) {
-      for caught in exits.caught { later = mostly(later, caught) }
+      for caught in around.caught { later = mostly(later, caught) }
     }
   }
 
   later
 }
 
-fn before(edit found: List<Definition>, statement: Node, take later: Later, exits: Exits) -> Later {
+fn before(
+  edit found: List<Definition>,
+  statement: Node,
+  take later: Later,
+  around: Around,
+) -> Later {
   match statement.kind {
     :function_def | :async_function_def | :class_def => {
       members = if statement.kind is :class_def {
@@ -55,53 +65,60 @@ fn before(edit found: List<Definition>, statement: Node, take later: Later, exit
       taking(later, [statement.text], statement)
     }
     :if_statement => {
-      body = before_block(edit found, statement.all(:body), later, exits)
-      orelse = before_block(edit found, statement.all(:orelse), later, exits)
-      branching(statement.child(:condition), body, orelse)
+      body = before_block(edit found, statement.all(:body), later, around)
+      orelse = before_block(edit found, statement.all(:orelse), later, around)
+      branching(statement.child(:condition), body, orelse, around)
     }
-    :for_loop | :while_loop => before_loop(edit found, statement, later, exits)
-    :try_block => before_try(edit found, statement, later, exits)
-    :match_block => before_match(edit found, statement, later, exits)
+    :for_loop | :while_loop => before_loop(edit found, statement, later, around)
+    :try_block => before_try(edit found, statement, later, around)
+    :match_block => before_match(edit found, statement, later, around)
     :with_block => {
-      inside = Exits { ..exits, caught: exits.caught + [later] }
+      inside = Around { ..around, caught: around.caught + [later] }
       body = before_block(edit found, statement.all(:body), later, inside)
       taking(body, statement.all(:item).flat_map(item => names_bound_by(item)), statement)
     }
-    :break_statement => exits.broke
-    :continue_statement => exits.continued
+    :break_statement => around.broke
+    :continue_statement => around.continued
     else => taking(later, names_bound_by(statement), statement)
   }
 }
 
-fn before_loop(edit found: List<Definition>, node: Node, after: Later, exits: Exits) -> Later {
-  orelse = before_block(edit found, node.all(:orelse), after, exits)
+fn before_loop(edit found: List<Definition>, node: Node, after: Later, around: Around) -> Later {
+  orelse = before_block(edit found, node.all(:orelse), after, around)
 
   // After a pass, the loop either ends, or goes on and may yet break.
   continued = mostly(orelse, after)
-  inside = Exits { ..exits, broke: after, continued }
+  inside = Around { ..around, broke: after, continued }
   body = before_block(edit found, node.all(:body), continued, inside)
-  if node.kind is :while_loop { return branching(node.child(:condition), body, orelse) }
-  entered = taking(body, node.all(:target).flat_map(target => names_in(target)), node)
-  if is_constant(node.child(:iterable)) { mostly(entered, orelse) } else { both(entered, orelse) }
-}
-
-fn before_try(edit found: List<Definition>, node: Node, later: Later, exits: Exits) -> Later {
-  after = before_block(edit found, node.all(:finalbody), later, exits)
-  for handler in node.all(:handler) {
-    _ = before_block(edit found, handler.all(:body), after, exits)
+  if node.kind is :while_loop {
+    return branching(node.child(:condition), body, orelse, around)
   }
 
-  orelse = before_block(edit found, node.all(:orelse), after, exits)
-  before_block(edit found, node.all(:body), orelse, Exits {
-    ..exits,
-    caught: exits.caught + [after],
+  entered = taking(body, node.all(:target).flat_map(target => names_in(target)), node)
+  if is_constant(node.child(:iterable), around.constants) {
+    mostly(entered, orelse)
+  } else {
+    both(entered, orelse)
+  }
+}
+
+fn before_try(edit found: List<Definition>, node: Node, later: Later, around: Around) -> Later {
+  after = before_block(edit found, node.all(:finalbody), later, around)
+  for handler in node.all(:handler) {
+    _ = before_block(edit found, handler.all(:body), after, around)
+  }
+
+  orelse = before_block(edit found, node.all(:orelse), after, around)
+  before_block(edit found, node.all(:body), orelse, Around {
+    ..around,
+    caught: around.caught + [after],
   })
 }
 
-fn before_match(edit found: List<Definition>, node: Node, after: Later, exits: Exits) -> Later {
+fn before_match(edit found: List<Definition>, node: Node, after: Later, around: Around) -> Later {
   var rest = after
   for case in reverse node.all(:item) {
-    body = before_block(edit found, case.all(:body), after, exits)
+    body = before_block(edit found, case.all(:body), after, around)
     pattern = case.child(:target)
     takes_anything = pattern.kind is :capture and pattern.children.is_empty()
     rest = if takes_anything and case.find(:condition) is none {
@@ -114,12 +131,12 @@ fn before_match(edit found: List<Definition>, node: Node, after: Later, exits: E
   rest
 }
 
-fn branching(condition: Node, if_true: Later, if_false: Later) -> Later {
+fn branching(condition: Node, if_true: Later, if_false: Later, around: Around) -> Later {
   if condition.kind is :bool_literal | :int_literal {
     return if condition.text is "False" | "0" { if_false } else { if_true }
   }
 
-  if not is_constant(condition) { return both(if_true, if_false) }
+  if not is_constant(condition, around.constants) { return both(if_true, if_false) }
   var later = mostly(if_true, if_false)
   for name, rebinding in mostly(if_false, if_true) { later[name] = rebinding }
   later
@@ -170,10 +187,35 @@ fn may_raise(statement: Node) -> Bool {
   not is_plain_function and statement.kind is not :pass_statement
 }
 
-fn is_constant(expression: Node) -> Bool {
+// Returns the variables that a module gives a constant, and that nothing else in it assigns to.
+pub fn constants_of(module: Node) -> Frozen<Set<Text>> {
+  var counts = Map<Text, Int>(), constants = Set<Text>()
+  syntax.walk(module, node => {
+    if node.role is :target {
+      for name in names_in(node) { counts.increment(name) }
+    }
+
+    true
+  })
+
+  for statement in module.children {
+    if statement.kind is not :assignment { continue }
+    value = statement.find(:subject) else continue
+    if is_constant(value, constants) {
+      constants.extend(names_bound_by(statement).filter(name => counts.get(name) == some(1)))
+    }
+  }
+
+  Frozen.of(constants)
+}
+
+fn is_constant(expression: Node, constants: Set<Text>) -> Bool {
   var has_variable = false
   syntax.walk(expression, node => {
-    if node.kind is :identifier and node.text != "range" { has_variable = true }
+    if node.kind is :identifier and node.text != "range" and not constants.has(node.text) {
+      has_variable = true
+    }
+
     not has_variable
   })
 

@@ -14,26 +14,31 @@ pub type Presence =
 pub data Test { name: Text, function: Node, class: Node?, presence: Presence }
 
 // A module, a class, or a function that may define classes.
-data Scope { node: Node, prefix: Text, presence: Presence }
+data Scope { node: Node, prefix: Text, presence: Presence, constants: Frozen<Set<Text>> }
 
 // Returns the tests in the order of their lines.
 pub fn find_tests(module: Node) -> List<Test> {
   var tests = List<Test>()
-  search(edit tests, Scope { node: module, prefix: "", presence: :present }, Later())
+  constants = bindings.constants_of(module)
+  search(edit tests, Scope { node: module, prefix: "", presence: :present, constants }, Later())
   tests.sort_by(found => found.function.place.line)
   tests
 }
 
 // `after` has the names that are taken once the scope's own statements have run.
 fn search(edit tests: List<Test>, scope: Scope, after: Later) {
-  for definition in bindings.definitions(scope.node.all(:body), after) {
+  for definition in bindings.definitions(scope.node.all(:body), after, scope.constants) {
     node = definition.node
     name = scope.prefix + node.text
     if node.kind is :class_def {
-      inside = Scope { node, prefix: "{name}.", presence: presence_in(scope, definition) }
+      inside = Scope { ..scope, node, prefix: "{name}.", presence: presence_in(scope, definition) }
       search(edit tests, inside, definition.members)
     } else if not is_test(node) {
-      search(edit tests, Scope { node, prefix: "{name}.", presence: :nested(node) }, Later())
+      search(
+        edit tests,
+        Scope { ..scope, node, prefix: "{name}.", presence: :nested(node) },
+        Later(),
+      )
     } else if not scope.node.is_function() {
       class = if scope.node.kind is :class_def { some(scope.node) } else { none }
       tests.push(Test { name, function: node, class, presence: presence_in(scope, definition) })
@@ -43,13 +48,17 @@ fn search(edit tests: List<Test>, scope: Scope, after: Later) {
 
 // Returns the classes that lose their names, and those inside them. Only an heir can run their
 // tests.
-pub fn replaced_classes(scope: Node, is_replaced: Bool = false) -> Set<Place> {
+pub fn replaced_classes(module: Node) -> Set<Place> {
+  replaced_in(module, false, bindings.constants_of(module))
+}
+
+fn replaced_in(scope: Node, is_replaced: Bool, constants: Frozen<Set<Text>>) -> Set<Place> {
   var places = Set<Place>()
-  for definition in bindings.definitions(scope.all(:body), Later()) {
+  for definition in bindings.definitions(scope.all(:body), Later(), constants) {
     if definition.node.kind is not :class_def { continue }
     is_lost = is_replaced or definition.rebinding is not none
     if is_lost { places.add(definition.node.place) }
-    places.add_all(replaced_classes(definition.node, is_lost))
+    places.add_all(replaced_in(definition.node, is_lost, constants))
   }
 
   places

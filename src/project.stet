@@ -1,14 +1,15 @@
 // The files that were read.
 import ./names
 import ./outline
-import ./syntax { Node, Tree }
+import ./syntax { Node, Place, Tree }
 
 pub data File {
   name: Text,  // As the report shows it.
   path: Text,  // Its real path, which imports are resolved against.
   tree: Tree,
   is_test_file: Bool,
-  is_support: Bool,  // It holds tests, or is there for their sake.
+  is_support: Bool,          // It holds tests, or is there for their sake.
+  star_imports: List<Node>,  // Those at its top level.
 }
 
 pub fn File.new(name: Str, path: Str, take tree: Tree, is_test_file: Bool) -> File {
@@ -17,7 +18,10 @@ pub fn File.new(name: Str, path: Str, take tree: Tree, is_test_file: Bool) -> Fi
   })
 
   is_support = is_test_file or is_named_so or tree.root.children.any(node => is_for_tests(node))
-  File { name, path, tree, is_test_file, is_support }
+  star_imports = tree.root.children.filter(
+    node => node.kind is :import_from and node.children.any(alias => alias.text == "*")
+  )
+  File { name, path, tree, is_test_file, is_support, star_imports }
 }
 
 // Whether a top-level statement shows that its module is meant for tests.
@@ -112,6 +116,17 @@ pub fn Project.has_asserting_function(self, file: Size, name: Str) -> Bool {
   @files[file].tree.root.children.any(
     node => node.is_function() and node.text == name and outline.has_assertion(node)
   )
+}
+
+// Returns an `import *` after this place, from a file that defines this name.
+pub fn Project.later_star_import(self, place: Place, name: Str) -> Node? {
+  @files[place.file].star_imports.first_where(node => {
+    node.place.line > place.line
+      and @resolve(place.file, node.text) is some(source)
+      and @files[source].tree.root.children.any(
+        other => (other.is_function() or other.kind is :class_def) and other.text == name
+      )
+  })
 }
 
 fn borrowed_bases(module: Node) -> List<Text> {
