@@ -1034,6 +1034,16 @@ test "a helper in a file that wasn't read leaves a test uncertain" {
   expect importing("from tests.things import make", "assert make()() == 5") == :uncertain
 }
 
+test "so does a check in the style of another library" {
+  (line, check) = each(
+    ("import pytest_check as check", "check.equal(fee(1), 2)"),
+    ("from expects import expect, equal", "expect(fee(1)).to(equal(2))"),
+    ("from nose.tools import eq_", "eq_(fee(1), 2)"),
+    ("import sure", "fee(1).should.equal(2)"),
+  )
+  expect importing(line, "{check}\nassert True") == :uncertain
+}
+
 test "other modules are real code, even beside the tests" {
   source = "RATE = 5\ndef fee(n): return 2\ndef pay(n): assert n"
   place = each("src/bank.py", "suite/bank.py")
