@@ -1044,6 +1044,19 @@ test "so does a check in the style of another library" {
   expect importing(line, "{check}\nassert True") == :uncertain
 }
 
+test "a word for a check counts wherever it stands in a call" {
+  word = each("assume", "check", "expect", "must", "should", "verify", "assert_that")
+  call = each(
+    "WORD(x)",
+    "WORD.equal(x, 2)",
+    "WORD(x).to.equal(2)",
+    "x.WORD.be(2)",
+    "bank.WORD(x).is_true()",
+  )
+  expect graded("x = fee(1)\n{call.replace("WORD", word)}\nassert True") != :hollow
+  expect graded("x = fee(1)\n{call.replace("WORD", "ledger")}\nassert True") == :hollow
+}
+
 test "other modules are real code, even beside the tests" {
   source = "RATE = 5\ndef fee(n): return 2\ndef pay(n): assert n"
   place = each("src/bank.py", "suite/bank.py")
