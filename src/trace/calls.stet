@@ -259,7 +259,7 @@ fn Tracer.why_it_may_check(self, callee: Id, call: Call, is_real: Bool) -> Text?
   name = call.node.last_name()
   if not is_real { return "since it couldn't be traced" }
   if names.is_assertion(name)
-      or (call.use is :effect | :context and names.sounds_like_check(name)) {
+      or (call.use is :effect | :context and names.has_word_for_check(call.node.dotted_name())) {
     return "going by its name"
   }
 
