@@ -1,5 +1,5 @@
 #!/bin/sh
-# Grades a suite of 5,000 tests, long chains of calls, and files as deep as Python's parser allows.
+# Grades a suite of 5,000 tests, long chains of calls and classes, and files as deep as Python's parser allows.
 set -eu
 
 python3 - <<'END'
@@ -28,8 +28,14 @@ with open("test_long.py", "w") as out:
     for name, step, end in [("plain", "json.dumps", "x"), ("other", "base64.b64encode", "x"), ("real", "map", "pay(x)")]:
         out.write(f"def test_{name}():\n    x = Mock(return_value='a')()\n")
         out.write(f"    x = {step}(x)\n" * 3000 + f"    assert {end}\n")
+
+with open("test_diamonds.py", "w") as out:
+    out.write("import unittest, bank\nclass A0(unittest.TestCase):\n    def test_it(self): assert bank.fee(1)\n")
+    for n in range(40):
+        out.write(f"class B{n}(A{n}): pass\nclass C{n}(A{n}): pass\nclass A{n + 1}(B{n}, C{n}): pass\n")
 END
 
+test "$(timeout 10 "$PROGRAM" test_diamonds.py | tail -n 1)" = '1 test: 1 effective, 0 uncertain, 0 hollow'
 test "$("$PROGRAM" suite | tail -n 1)" = '5,000 tests: 2,500 effective, 0 uncertain, 2,500 hollow'
 test "$("$PROGRAM" test_deep.py | tail -n 1)" = '3 tests: 2 effective, 1 uncertain, 0 hollow'
 test "$("$PROGRAM" test_long.py | tail -n 1)" = '3 tests: 1 effective, 1 uncertain, 1 hollow'
