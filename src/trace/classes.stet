@@ -49,7 +49,7 @@ fn Class.inherit(edit self, base: Id, shape: Shape) {
       line = [base] + parent.ancestors
       @ancestors.retain(id => not line.has(id))  // A shared ancestor comes after all its heirs.
       @ancestors.extend(line)
-      @other_bases.extend(parent.other_bases)
+      for name in parent.other_bases { @other_bases.push_unique(name) }
     }
     :imported("builtins.object" | "abc.ABC") => {}
     :imported(dotted) => @other_bases.push(dotted)
