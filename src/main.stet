@@ -42,6 +42,10 @@ fn exit_code(grades: [Grade], is_incomplete: Bool) -> u8 {
   claim (result == 0)
     == (grades.size > 0 and not is_incomplete and every grade in grades { grade is not :hollow })
 
+  // A run that missed tests can't pass for one that only found hollow ones.
+  claim (result == 1) == (not is_incomplete and any grade in grades { grade is :hollow })
+  claim result <= 2
+
   if is_incomplete or grades.is_empty() { 2 } else if grades.has(:hollow) { 1 } else { 0 }
 }
 

@@ -82,10 +82,29 @@ fn Tracer.record(
   explanation: Str,
   failure: Str = exceptions.assertion_error,
 ) {
-  // A check makes its test effective only if it's on a way that's open, and on something real.
+  // A check makes its test effective only if it's on an open way, uncaught and on something real.
   claim if grading.grade(@findings) is :effective
       and grading.grade(old @findings) is not :effective {
-    @is_live and @obstacles.is_empty() and basis is :real_result | :expected_exception
+    @is_live
+      and @obstacles.is_empty()
+      and (old @fate_of(failure)).0 is :uncaught
+      and basis is :real_result | :expected_exception
+  }
+
+  // Such a check does make it effective, unless it's in shared setup.
+  claim if @is_live
+      and @obstacles.is_empty()
+      and (old @fate_of(failure)).0 is :uncaught
+      and basis is :real_result | :expected_exception
+      and not @is_in_shared_code {
+    grading.grade(@findings) is :effective
+  }
+
+  // The harm would be to lose a check that may work, wherever it is.
+  claim if @is_live
+      and (old @fate_of(failure)).0 is not :swallowed
+      and basis is :real_result | :expected_exception | :unknown {
+    grading.grade(@findings) is not :hollow
   }
 
   if not @is_live { return }
