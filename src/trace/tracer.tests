@@ -803,6 +803,13 @@ test "a fixture's own check leaves a test uncertain" {
   expect with_fixture("\ndef unused():\n  assert fee(1)", "assert True") == :hollow
 }
 
+const patching_fixture = "@pytest.fixture\ndef send(mocker): return mocker.patch('bank.send')\n"
+
+test "a fixture that wasn't read may call what an earlier one has patched" {
+  expect grades("{patching_fixture}def test_it(send, account): send.assert_called()")
+    == [:uncertain]
+}
+
 test "a context manager's handlers and checks are followed" {
   quiet = "@contextlib.contextmanager\ndef manager():\n  try: yield\n  except Exception: "
   expect with_helper(quiet + "pass", "with manager():\n  assert fee(1)") == :hollow
