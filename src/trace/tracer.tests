@@ -810,6 +810,18 @@ test "a fixture that wasn't read may call what an earlier one has patched" {
     == [:uncertain]
 }
 
+test "not reading a fixture can't make a test hollow" {
+  (before, parameters) = each(
+    ("", "send, account"),
+    ("@pytest.fixture\ndef outer(account): pass\n", "send, outer"),
+    ("@pytest.fixture(autouse=True)\ndef outer(send, account): pass\n", "send"),
+  )
+  check = each("send.assert_called()", "send.assert_not_called()", "assert send.call_count == 1")
+  source = "{patching_fixture}{before}def test_it({parameters}): {check}\n"
+  expect grades("{source}@pytest.fixture\ndef account(): return Account()") == [:effective]
+  expect grades(source) == [:uncertain]
+}
+
 test "a context manager's handlers and checks are followed" {
   quiet = "@contextlib.contextmanager\ndef manager():\n  try: yield\n  except Exception: "
   expect with_helper(quiet + "pass", "with manager():\n  assert fee(1)") == :hollow
