@@ -110,7 +110,7 @@ fn Tracer.may_be_overridden(self, fixture: Id, name: Str) -> Bool {
     :imported(dotted) => dotted.cut_last('.') is (module, some(_))
       and standard.reach(dotted) is none
       and @project.resolve(thing.node.place.file, module) is none
-    :opaque => true
+    :opaque | :mark(_) => true
     else => false
   }
 }
@@ -126,7 +126,9 @@ fn Tracer.unseen_fixture(edit self, name: Str, parameter: Node) -> Id {
   }
 
   @has_run_own_code = true
-  @make_opaque(if known.is_real_fixture(name) { real(parameter) } else { unknown(parameter) })
+  if known.is_real_fixture(name) { return @make_opaque(real(parameter)) }
+  @act(unknown(parameter))
+  @make_opaque(unknown(parameter))
 }
 
 fn Tracer.set_up_fixture(edit self, edit request: Request, id: Id) -> Id {

@@ -1138,6 +1138,7 @@ test "a fixture that the file imports comes before conftest.py's" {
   files: List<(Str, Str)> = [("conftest.py", fixed_rate), ("suite/shared.py", real_rate)]
   source = "def test_it(rate): assert rate == 5"
   expect grades_among("from shared import *\n{source}", files) == [:effective]
+  expect grades_among("rate = pytest.fixture(bank.rate)\n{source}", files) == [:uncertain]
   expect grades_among("from bank.plugin import rate\n{source}", files) == [:uncertain]
 }
 
