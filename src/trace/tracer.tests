@@ -1045,6 +1045,11 @@ test "a helper in another file is followed" {
   expect importing(line, "assert make()() == 5", files) == :hollow
 }
 
+test "so is one whose check has been taken out" {
+  files: List<(Str, Str)> = [("suite/checks.py", "def assert_same(a, b): pass")]
+  expect importing("from checks import assert_same", "assert_same(fee(1), 2)", files) == :hollow
+}
+
 test "a helper in a file that wasn't read leaves a test uncertain" {
   expect importing(
     each("from helpers import same", "from .utils import same"),
