@@ -1050,6 +1050,23 @@ test "so is one whose check has been taken out" {
   expect importing("from checks import assert_same", "assert_same(fee(1), 2)", files) == :hollow
 }
 
+test "an assertion gets the same grade in any file as it does beside the test" {
+  body = each(
+    "pass",
+    "a == b",
+    "print(a == b)",
+    "assert a == b",
+    "assert a == a",
+    "try: assert a == b\n  except AssertionError: pass",
+  )
+  helper = "def assert_same(a, b):\n  {body}"
+  module = each("checks", "helpers", "ledger", "utils")
+  path = "suite/{module}.py"
+  check = "assert_same(fee(1), 2)"
+  expect importing("from {module} import assert_same", check, [(path, helper)])
+    == with_helper(helper, check)
+}
+
 test "a helper in a file that wasn't read leaves a test uncertain" {
   expect importing(
     each("from helpers import same", "from .utils import same"),
