@@ -29,9 +29,10 @@ fn is_for_tests(statement: Node) -> Bool {
   match statement.kind {
     :import_statement => statement.children.any(alias => is_framework(alias.text))
     :import_from => is_framework(statement.text)
-    :function_def => names.words(statement.text).first()
-        is some("assert" | "check" | "expect" | "verify")
-      and outline.has_assertion(statement)
+    :function_def if outline.has_assertion(statement) =>
+      names.words(statement.text).first() is some("assert" | "check" | "expect" | "verify")
+    :function_def => names.is_assertion(statement.text)
+      and outline.Outline.new(statement).only_checks(statement.text)
     else => false
   }
 }
