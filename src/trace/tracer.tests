@@ -130,6 +130,21 @@ test "Python's own functions don't make a constant real" {
   expect graded("rows = fee(1)\nassert len(rows) == len(rows)") == :hollow
 }
 
+test "nor do they after an import * from the standard library" {
+  module = each("math", "unittest.mock", "decimal", "itertools")
+  call = each(
+    "abs(-2)",
+    "all([1])",
+    "any([1])",
+    "format(2)",
+    "max(1, 2)",
+    "min(2, 3)",
+    "round(2.1)",
+    "sum([2])",
+  )
+  expect importing("from {module} import *", "assert {call} == 2") == :hollow
+}
+
 test "they pass a real result on" {
   expect graded("assert len(fee(1)) == 2") == :effective
   expect graded("assert ', '.join([fee(1)]) == 'a'") == :effective
