@@ -154,8 +154,9 @@ fn Tracer.look_up_unassigned(edit self, node: Node) -> Id {
 
   modules = copy @modules.stars.get(node.place.file) else []
   own = modules.find_last_where(module => standard.reach(module) is none)
-  is_builtin = standard.reach("builtins.{name}") is not none
-  var may_be_standard = is_builtin or known.meaning("builtins.{name}") is not none
+  is_builtin =
+    standard.reach("builtins.{name}") is not none or known.meaning("builtins.{name}") is not none
+  var may_be_standard = is_builtin
   for at, module in reverse modules {
     if @loaded_member(node, module, name) is some(value) { return value }
     if known.meaning("{module}.{name}") is some(meaning) {
