@@ -111,6 +111,9 @@ test "a value that's compared with itself isn't made effective by what's around 
     "assert Mock(return_value=bank.OK)() is bank.OK",
   )
   expect graded("x = fee(1)\n{check}") != :effective
+
+  // Real code's hash decides whether a set finds it.
+  expect graded("x = fee(1)\nassert x in \{x}") == :uncertain
 }
 
 test "a real result is followed into a container and out again" {
@@ -304,6 +307,13 @@ test "any event loop runs a coroutine, and passes on what it raises" {
 test "a generator or a coroutine that hasn't been run is always true" {
   expect with_helper("async def is_paid(): return fee(1) == 2", "assert is_paid()") == :hollow
   expect graded("x = (fee(n) == 2 for n in [1])\npay(1)\nassert x") == :hollow
+}
+
+test "what it gives when it's run isn't, even if a plain function handed it on" {
+  start = "import asyncio\nasync def f(): return fee(1)\ndef make(): return f()"
+  check =
+    each("assert asyncio.run(make())", "async def go(): assert await make()\nasyncio.run(go())")
+  expect graded("{start}\n{check}") == :effective
 }
 
 fn guarded(check: Str, handler: Str) -> Grade { graded("try:\n  {check}\n{handler}") }
