@@ -158,6 +158,10 @@ def deferred():
         for use in ["pass", running, f"if fee(1): {running}", "bank.perhaps(x)"]:
             yield file("\n".join([start, making.format(f"x = {made}"), using.format(use), end]))
 
+    for made, value in product(["f()", "(lambda: f())()", "Mock(side_effect=f)()", "AsyncMock(side_effect=f)()"], ["fee(1)", "1"]):
+        for check in ["assert asyncio.run({})", "x = {}\nassert asyncio.run(x)", "async def g(): assert await {}\nasyncio.run(g())"]:
+            yield file(f"async def f(): return {value}\n{check.format(made)}")
+
     consumers = ["list({})", "all({})", "sum({})", "sorted({})", "[*{}]", "set({})", "1 in {}", "next({})", "[n for n in {}]",
                  "for n in {}: pass", "[].extend({})", "n, = {}", "iter({})", "zip({})", "enumerate({})", "print({})",
                  "bool({})", "str({})", "[{}]", "(n for n in {})", "map(str, {})", "[].append({})"]
