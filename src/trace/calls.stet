@@ -25,10 +25,11 @@ fn Call.bound_to(self, instance: Id) -> Call {
 fn Tracer.evaluate_call(edit self, node: Node, use: Use, is_awaited: Bool = false) -> Id {
   callee = @evaluate(node.child(:callee), :path)
   awaited = if @runs_coroutine(node, callee) { awaited_argument(node) } else { none }
-  @call(callee, Call {
-    ..@evaluate_arguments(node, use, awaited, @takes_items(callee)),
-    is_awaited,
-  })
+  call = @evaluate_arguments(node, use, awaited, @takes_items(callee))
+  result = @call(callee, Call { ..call, is_awaited })
+
+  // A plain function may have returned the coroutine that's awaited.
+  if is_awaited and @things[result].is_deferred { @next_item(node, result) } else { result }
 }
 
 // `awaited` is the first argument's value, if it's a coroutine that the call will run.

@@ -139,7 +139,7 @@ fn Tracer.compare(edit self, node: Node, operator: Str, left: Id, right: Id) -> 
   is_reflexive = operator is "Eq" | "LtE" | "GtE"
   is_itself = match operator {
     "Is" => left == right
-    "In" => @members_of(right).any(item => @is_same(left, item))
+    "In" => (@items_in_order(right) else []).any(item => @is_same(left, item))
     else => is_reflexive and @is_same(left, right)
   }
 

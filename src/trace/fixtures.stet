@@ -213,7 +213,7 @@ fn Tracer.make_manager(edit self, callee: Id, call: Call) -> Id {
 fn Tracer.run_with_manager(edit self, node: Node, items: [Node], context: Id, id: Id, call: Call) {
   thing = copy @things[id]
   :function(function) = thing.shape else panic("a manager is a function")
-  if not @can_follow(thing.node) {
+  if not @can_follow(id) {
     _ = @hand_over(call.node, [context], real(call.node))
     return @run_with_unseen(node, items, context)
   }

@@ -41,8 +41,10 @@ fn Tracer.take_detour(edit self) -> Bool {
   @detours <= max_detours
 }
 
-fn Tracer.can_follow(edit self, definition: Node) -> Bool {
-  is_recursive = @calls.any(active => active.definition == definition.place)
+fn Tracer.can_follow(edit self, function: Id) -> Bool {
+  is_recursive = @calls.any(
+    active => active.function == function or @is_same_definition(active.function, function)
+  )
   not is_recursive and @calls.size < max_call_depth and @take_detour()
 }
 
@@ -58,9 +60,7 @@ fn Tracer.call_function(edit self, callee: Id, function: Function, call: Call) -
     return @make_manager(callee, call)
   }
 
-  if function.outline.is_generator or not @can_follow(definition) {
-    return @call_unseen(callee, call)
-  }
+  if function.outline.is_generator or not @can_follow(callee) { return @call_unseen(callee, call) }
 
   if not is_deferred { return @follow_call(callee, function, call) }
 
@@ -148,7 +148,7 @@ fn Tracer.as_real(edit self, call: Call, callee: Id, result: Id, first: Id) -> I
 }
 
 // A call that's being followed.
-data Active { definition: Place, site: Place }
+data Active { function: Id, site: Place }
 
 // Follows a function's body, and returns what it does.
 fn Tracer.follow(edit self, callee: Id, function: Function, call: Call, is_in_test: Bool) -> Id {
@@ -164,7 +164,7 @@ fn Tracer.follow(edit self, callee: Id, function: Function, call: Call, is_in_te
   })
 
   steering = @steering
-  @calls.push(Active { definition: definition.place, site: call.node.place })
+  @calls.push(Active { function: callee, site: call.node.place })
   @followed.add(definition.place)
 
   @bind_parameters(definition, function, call)
