@@ -16,7 +16,7 @@ pub data Definition {
   members: Later,  // For a class, those that are taken from outside it, as by `del A.test_b`.
 }
 
-// What follows each way of leaving a block early, and the variables that a branch can't vary by.
+// What follows each way of leaving a block early, and the file's variables that never change.
 data Around {
   constants: Frozen<Set<Text>>,
   broke: Later = Later(),

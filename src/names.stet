@@ -32,8 +32,8 @@ pub fn sounds_like_check(name: Str) -> Bool {
 expect sounds_like_check("checkTotal") and sounds_like_check("total_should_be")
 expect not sounds_like_check("checkout") and not sounds_like_check("deposit_check")
 
-// The same for a call such as `expect(x).to.equal(2)`, by its dotted name. The parts before the
-// last are often the names of variables, so they have to be just the word.
+// Whether a call such as `expect(x).to.equal(2)` may be one, by its dotted name. The parts before
+// the last are often the names of variables, so they have to be just the word.
 pub fn has_word_for_check(dotted: Str) -> Bool {
   sounds_like_check(last_part(dotted)) or dotted.split('.').any(part => {
     is_assertion(part)

@@ -101,7 +101,8 @@ def namesakes():
         yield file("try: assert fee(1)\nexcept bank.ERRORS: pass", f"vars(bank)['ERRORS'] = {caught}")
 
     classes = ["AssertionError", "KeyError", "Exception"]
-    checks = ["assert fee(1)", "self.assertTrue(fee(1))", "if fee(1): self.fail()", "self.assertRaises(Overdrawn, pay, 0)"]
+    checks = ["assert fee(1)", "self.assertTrue(fee(1))", "if fee(1): self.fail()",
+              "self.assertRaises(Overdrawn, pay, 0)"]
     for failure, caught, check in product(classes[:2], classes + ["self.failureException"], checks):
         yield file(f"try:\n    {check}\nexcept {caught}: pass", members=f"failureException = {failure}")
 
@@ -158,13 +159,16 @@ def deferred():
         for use in ["pass", running, f"if fee(1): {running}", "bank.perhaps(x)"]:
             yield file("\n".join([start, making.format(f"x = {made}"), using.format(use), end]))
 
-    for made, value in product(["f()", "(lambda: f())()", "Mock(side_effect=f)()", "AsyncMock(side_effect=f)()"], ["fee(1)", "1"]):
-        for check in ["assert asyncio.run({})", "x = {}\nassert asyncio.run(x)", "async def g(): assert await {}\nasyncio.run(g())"]:
-            yield file(f"async def f(): return {value}\n{check.format(made)}")
+    routes = ["f()", "(lambda: f())()", "Mock(side_effect=f)()", "AsyncMock(side_effect=f)()"]
+    checks = ["assert asyncio.run({})", "x = {}\nassert asyncio.run(x)",
+              "async def g(): assert await {}\nasyncio.run(g())"]
+    for made, value, check in product(routes, ["fee(1)", "1"], checks):
+        yield file(f"async def f(): return {value}\n{check.format(made)}")
 
-    consumers = ["list({})", "all({})", "sum({})", "sorted({})", "[*{}]", "set({})", "1 in {}", "next({})", "[n for n in {}]",
-                 "for n in {}: pass", "[].extend({})", "n, = {}", "iter({})", "zip({})", "enumerate({})", "print({})",
-                 "bool({})", "str({})", "[{}]", "(n for n in {})", "map(str, {})", "[].append({})"]
+    consumers = ["list({})", "all({})", "sum({})", "sorted({})", "[*{}]", "set({})", "1 in {}", "next({})",
+                 "[n for n in {}]", "for n in {}: pass", "[].extend({})", "n, = {}", "iter({})", "zip({})",
+                 "enumerate({})", "print({})", "bool({})", "str({})", "[{}]", "(n for n in {})", "map(str, {})",
+                 "[].append({})"]
     for consumer, using, check in product(consumers, guarded, ["assert fee(1)", "assert True"]):
         yield file(f"def f():\n    {check}\n    return 1\n" + using.format(consumer.format("(f() for n in [1])")))
 
@@ -182,13 +186,15 @@ def hooks():
     ]
     steps = ["pass", "assert fee(1)", "m.return_value = fee(1)", "raise unittest.SkipTest()"]
     for place, step, check in product(places, steps, ["assert m() == 0", "assert fee(1)"]):
-        yield file(check, "m = Mock(return_value=0)", **{part: text.replace("STEP", step) for part, text in place.items()})
+        yield file(check, "m = Mock(return_value=0)", **place).replace("STEP", step)
 
     for value in ["fee(1)", "0"]:
         own = "def get(self): return 0\n"
         replacing = f"    self.get = lambda: {value}"
-        yield file("assert self.get() == 0", members=f"{own}def __init__(self, name):\n    super().__init__(name)\n{replacing}")
-        yield file("assert self.n == 0", members=f"def setUp(self):\n    unittest.TestCase.setUp(self)\n    self.n = {value}")
+        yield file("assert self.get() == 0",
+                   members=f"{own}def __init__(self, name):\n    super().__init__(name)\n{replacing}")
+        yield file("assert self.n == 0",
+                   members=f"def setUp(self):\n    unittest.TestCase.setUp(self)\n    self.n = {value}")
         yield file("assert self.get() == 0", members=f"{own}def setUp(self):\n{replacing}")
         yield file("assert self.get() == 0", members=own, bottom=f"Tests.get = lambda self: {value}")
         yield file("assert self.get() == 0", members=own, bottom=f"setattr(Tests, 'get', lambda self: {value})")
@@ -238,20 +244,22 @@ def handlers():
             yield file("x = fee(1)\n" + around.format(body if around == "{}" else indented(body)))
 
     for answer in ["pass", "return", "return None", "return False", "return True", "return kind is AssertionError"]:
-        quiet = f"class Quiet:\n    def __enter__(self): pass\n    def __exit__(self, kind, *rest): {answer}\nclass Heir(Quiet): pass"
+        quiet = f"class Quiet:\n    def __enter__(self): pass\n    def __exit__(self, kind, *rest): {answer}"
         for use in ["with Quiet():", "with Heir():", "x = Quiet()\nwith x:"]:
-            yield file(f"{use} assert fee(1)", quiet)
+            yield file(f"{use} assert fee(1)", f"{quiet}\nclass Heir(Quiet): pass")
     for answer in ["True", "False"]:
         yield file(f"m = MagicMock()\nm.__exit__.return_value = {answer}\nwith m: assert fee(1)")
 
-    for call in ["f(*args)", "pass", "with contextlib.suppress(AssertionError): f(*args)", "try: f(*args)\nexcept Exception: pass"]:
+    for call in ["f(*args)", "pass", "with contextlib.suppress(AssertionError): f(*args)",
+                 "try: f(*args)\nexcept Exception: pass"]:
         function = f"def wrap(f):\n    def run(*args):\n{indented(indented(call))}\n    return run"
         yield file("assert fee(1)", function, decorator="@wrap")
         yield file("assert fee(1)", f"def making():\n{indented(function)}\n    return wrap", decorator="@making()")
 
     for expected, end in product(["Overdrawn", "AssertionError", "Exception"], ["pass", "self.fail()", "assert False"]):
         if (expected, end) != ("AssertionError", "pass"):  # That would fail on every run.
-            yield file(f"with self.assertRaises({expected}):\n    {'fee(1)' if expected == 'AssertionError' else 'pay(0)'}\n    {end}")
+            call = "fee(1)" if expected == "AssertionError" else "pay(0)"
+            yield file(f"with self.assertRaises({expected}):\n    {call}\n    {end}")
 
 
 @kind
@@ -300,8 +308,9 @@ def patches():
 @kind
 def both_sides():
     """Each kind of expression stands on both sides of each kind of comparison, or on one of them."""
-    sides = ["x", "x.real", "x.bit_length()", "x.conjugate().bit_length()", "abs(x)", "hash(x)", "sum([x])", "max(x, 1)",
-             "len(repr(x))", "operator.neg(x)", "bank.total([x])", "bank.total(rows=[x, 1])", "[x][:1][0]", "bank.count"]
+    sides = ["x", "x.real", "x.bit_length()", "x.conjugate().bit_length()", "abs(x)", "hash(x)", "sum([x])",
+             "max(x, 1)", "len(repr(x))", "operator.neg(x)", "bank.total([x])", "bank.total(rows=[x, 1])",
+             "[x][:1][0]", "bank.count"]
     checks = ["assert {} == {}", "assert bool({} == {})", "assert all([{} >= {}])", "assert {} in {{{}}}",
               "assert ({} == {}) is True", "self.assertEqual({}, {})", "self.assertAlmostEqual(first={}, second={})",
               "assert math.isclose({}, {})", "bank.assert_same({}, {})", "same({}, {})"]
@@ -313,19 +322,20 @@ def both_sides():
 @kind
 def closed_ways():
     """Real code gets a say in a value in each way, behind a condition that may or may not let it."""
-    changes = ["x = fee(1)", "x = real", "x += fee(1)", "self.n = fee(1)", "xs.append(fee(1))", "xs[0] = real", "pay(xs)",
-               "m.return_value = fee(1)", "m(real)", "pay(m)", "xs = [real]"]
+    changes = ["x = fee(1)", "x = real", "x += fee(1)", "self.n = fee(1)", "xs.append(fee(1))", "xs[0] = real",
+               "pay(xs)", "m.return_value = fee(1)", "m(real)", "pay(m)", "xs = [real]"]
     check = "assert (x, self.n, sum(xs)) == (0, 0, 0) and mock.call(1) not in m.mock_calls and m() == 0"
     start = "real, x, self.n, xs, m = fee(1), 0, 0, [0], Mock(return_value=0)"
     closed = ["if 1 + 1 == 3: {}", "if 1 + 1 == 2: pass\nelse: {}", "while 'a' in 'b': {}", "for _ in sorted([]): {}",
-              "for _ in range(-1): {}", "for _ in range(0, 5, -1): {}", "for _ in [1][1:]: {}", "for _ in MagicMock().rows(): {}",
-              "try: pass\nexcept KeyError: {}"]
+              "for _ in range(-1): {}", "for _ in range(0, 5, -1): {}", "for _ in [1][1:]: {}",
+              "for _ in MagicMock().rows(): {}", "try: pass\nexcept KeyError: {}"]
     for way in closed + ["if 1 + 1 == 2: {}", "if fee(1): {}", "for _ in range(2): {}", "if True: {}"]:
         yield file(way.format("assert fee(1)"))
         for change in changes:
             yield file(f"{start}\n{way.format(change)}\n{check}")
 
-    for condition, (one, other) in product(["1 + 1 == 3", "1 + 1 == 2", "bank.count"], product(["1", "fee(1)"], repeat=2)):
+    values = ["1", "fee(1)"]
+    for condition, one, other in product(["1 + 1 == 3", "1 + 1 == 2", "bank.count"], values, values):
         yield file(f"assert ({one} if {condition} else {other}) == 1")
         yield file(f"assert ({condition} and {one}) == {other}")
         yield file(f"def f():\n    if {condition}: return {one}\n    return {other}\nassert f() == 1")
@@ -383,8 +393,9 @@ def check(title):
     assert not wrong, f"{len(wrong)} of {len(files)} grades are wrong"
 
     # Calling every test uncertain would keep the rules too.
-    print(f"{title}: of {len(files)} tests, {tally[True, 'effective']} are effective and {tally[False, 'hollow']} hollow")
-    assert tally[True, "effective"] + tally[False, "hollow"] > len(files) / 4
+    effective, hollow = tally[True, "effective"], tally[False, "hollow"]
+    print(f"{title}: of {len(files)} tests, {effective} are effective and {hollow} hollow")
+    assert effective + hollow > len(files) / 4
 
 
 for title in sys.argv[1:] or KINDS:

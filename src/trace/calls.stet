@@ -130,18 +130,11 @@ fn Tracer.call_known(edit self, callee: Id, dotted: Str, meaning: known.Meaning,
     :decorate if dotted.starts_with("builtins.") => @call_unseen(callee, call)
     :decorate => @add(Thing { shape: :mark(@make_mark(dotted, call)), node, trace: unknown(node) })
     :mock => @call_mock_class(callee, call)
-    :patch => @add(Thing {
-      shape: :patcher(
-        if dotted.ends_with(".multiple") {
-          @make_multiple_patcher(call)
-        } else {
-          @make_patcher(call)
-        }
-      ),
-      node,
-      trace: unknown(node),
-      holds: arguments,
-    })
+    :patch => {
+      is_multiple = dotted.ends_with(".multiple")
+      patcher = if is_multiple { @make_multiple_patcher(call) } else { @make_patcher(call) }
+      @add(Thing { shape: :patcher(patcher), node, trace: unknown(node), holds: arguments })
+    }
     :start_patch => @start_patch(@make_patcher(call))
     :stop_patches => {
       @patched.clear()

@@ -72,18 +72,13 @@ fn Tracer.make_mark(self, dotted: Str, call: Call) -> Mark {
     none
   }
 
+  // pytest evaluates a condition that's given as a string.
+  code = if condition is some(id) { copy @texts_in([id]).first() } else { none }
   match dotted {
     "unittest.skip" | "pytest.mark.skip" => :skip
     "pytest.mark.skipif" if condition is none and call.spread.is_empty() => :skip
-
-    // pytest evaluates a condition that's given as a string.
-    "pytest.mark.skipif"
-      if condition is some(id) and @things[id].shape is :literal(:text(code)) => if code is "True"
-          | "1" {
-            :possible_skip
-          } else {
-            :harmless
-          }
+    "pytest.mark.skipif" if code is some("True" | "1") => :possible_skip
+    "pytest.mark.skipif" if code is not none => :harmless
     "unittest.skipIf" | "pytest.mark.skipif" if condition is some(id) => @skip_when(id, true)
     "unittest.skipUnless" if condition is some(id) => @skip_when(id, false)
     "unittest.expectedFailure" => :expected_failure

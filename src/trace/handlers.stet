@@ -289,8 +289,7 @@ fn Tracer.exception_class(self, id: Id) -> Text {
     :imported(dotted) if names.is_class(names.last_part(dotted)) => {
       name = names.last_part(dotted)
 
-      // Only Python's own classes are sure to catch a failure, and a constant may be a tuple of
-      // any.
+      // Only Python's own classes are sure to catch a failure. A name in capitals may be a tuple.
       is_namesake = not dotted.starts_with("builtins.")
         and exceptions.catches(name, exceptions.assertion_error) is :swallowed
       if is_namesake or name == name.upper_ascii() { exceptions.untraced } else { name }

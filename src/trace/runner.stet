@@ -105,9 +105,8 @@ fn Tracer.why_it_may_not_start(self, id: Id, function: Function, class: Id?) -> 
     return "its file may never be loaded to the end, because {reason}"
   }
 
-  if [id, @frame.scope].any(
-    owner => @get(owner, "__test__") is some(flag) and @truth(flag) == some(false)
-  ) {
+  flags = [id, @frame.scope].filter_map(owner => @get(owner, "__test__"))
+  if flags.any(flag => @truth(flag) == some(false)) {
     return "`__test__` is false, so pytest leaves the test out"
   }
 

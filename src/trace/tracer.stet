@@ -68,7 +68,7 @@ data Modules {
   // What each `def` and `class` made, outside functions.
   definitions: Frozen<Map<Place, Id>> = Frozen.of(Map<Place, Id>()),
   obstacles: Map<Place, Text> = Map(),  // Why one of those may never be reached.
-  failures: Map<Size, Text> = Map(),    // Why the end of a file may never be.
+  failures: Map<Size, Text> = Map(),    // The same for the end of a file.
   classes: List<Id> = [],
   fixtures: List<Id> = [],
 }
@@ -81,7 +81,7 @@ pub type Tracer {
   slots: Slots = Map(),
 
   modules: Modules = Modules {},
-  fixture_modules: List<Id> = [],  // The scopes of those that have a say, with the nearest first.
+  fixture_modules: List<Id> = [],  // The scopes that pytest searches, with the nearest first.
   replaced_classes: Set<Place> = Set(),
 
   recent: Recent = Recent {},
