@@ -3,8 +3,19 @@
 ## Open questions
 - Should a check be uncertain when it's behind a condition on a loop's variable, or on a parameter
   from a table? Rule 4 is broken if no item meets the condition, as in `for n in [1, 2]: if n > 5: …`.
-  But sound tests are often written that way, so for now it's taken to go both ways. README.md lists
-  this with the other known cases where rule 4 isn't kept.
+  But sound tests are often written that way, so for now it's taken to go both ways. Doubting it would
+  make about 1 in 1,000 of the tests of CPython, sympy and networkx uncertain, and probably more of a
+  suite that leans on `parametrize`.
+- Should a check that any real value passes be hollow, such as `assert f"got {x}"` or
+  `assertIsNotNone(x == 2)`? The spec doesn't list that kind, and says that a check on a real result is
+  never hollow, so it's effective.
+- Should a mock's answer be doubted once it has been inside a real object, as in
+  `Account(gateway).gateway.rate()`? Real code could have replaced it, so for now it's a real result.
+- Should a test be hollow if it's only useful together with another test, or in another file that
+  imports its class? For now each is judged by itself, where it's defined. Doubting these would make
+  uncertain any hollow test that uses a module's mock, or whose class another file uses.
+
+README.md lists the known cases where rules 1 and 4 aren't kept.
 
 ## Rules that must always hold
 1. A test with a reachable, uncaught check on a real result is never called hollow, whichever
@@ -20,14 +31,16 @@
 - A test that calls real code, but has no check at all, is uncertain.
 - A hidden test is hollow even if its checks are good, and so is a test that's always skipped.
 - A test is hidden if every way through its file takes its name or its class's, by a definition, an
-  assignment, an import or the like. It's uncertain if it may have been kept first, or if only an
-  exception or constants could leave it its name. Any other branch is taken to go both ways.
+  assignment, an import or the like. It's uncertain if it may have been kept first, if only an
+  exception or constants could leave it its name, or if a later `import *` may take it. A variable that's
+  only ever given one constant counts as a constant. Any other branch is taken to go both ways.
 - `assert x == x` and `assert x in [x]` are hollow, even when x is a real result. A check on
   `x != x` is effective, since that's how a test looks for NaN.
 - Expecting an exception that the test or its mock raises, with no real code involved, is hollow.
 - In a folder, the test files are `test*.py`, `*_test.py` and `*_tests.py`. A file that's named on the
   command line is one whatever it's called. A file that's named twice is graded once.
-- Hidden folders, `site-packages`, `node_modules` and links to folders aren't searched.
+- Hidden folders, `site-packages`, `node_modules` and links to folders aren't searched. A link to a file
+  outside the folder is reported as unreadable.
 - A folder's other Python files are read for helpers, fixtures and base classes. One that can't be
   parsed is reported, but doesn't change the exit code.
 - A test is a `def` in a module or a class whose name starts with `test`, unless it's a fixture or a
@@ -50,6 +63,8 @@
   read, and is beside or above the test and outside any package.
 - An event loop is one that came from `asyncio` or `uvloop`. One from a fixture that wasn't read is
   untraced, as is the result of a test's own coroutine that isn't awaited or run where it's made.
+- A check inside such a coroutine is uncertain, as is one in a generator expression that isn't gone
+  through where it's made. A check on the coroutine or the generator itself is hollow.
 - A function that a standard call is given is real if it's beside the tests, or names anything real.
   Any other function of the test's own is untraced.
 - A function beside the tests may be the code under test, so its result counts as real. The test
@@ -57,17 +72,23 @@
 - A constant that real code chose, by a branch or by raising, is a real result once the ways have
   met. So is a list that real code was given, and the record of calls of a mock that it could reach.
 - These are at best uncertain: an expected failure, a generator test, an async test in a plain
-  `TestCase`, a class that no runner seems to collect, and a test whose only working check is in
-  shared setup or teardown.
-- These checks are uncertain: comparing two runs of the same real call or two slices that are the
-  same, the answer of a hand-written fake, a fixture or base class that wasn't read, and a check
-  that always fails.
+  `TestCase`, a class that no runner seems to collect, a test whose only working check is in shared setup
+  or teardown, and one that constants, an empty table, `__test__` or the end of its file may skip.
+- These checks are uncertain: comparing two runs of the same real call or two sides that are written
+  alike, the answer of a hand-written fake, a fixture or base class that wasn't read, and a check that
+  always fails. So is one on a name that a patch may have replaced, where its target or its end isn't
+  known, and one on constants whose tolerance or pattern is real.
+- A check is at best uncertain if its handler may leave before raising it again, or if it's inside a
+  context whose `__exit__` was read and may return something true. So is an expectation that comes from
+  a table or a choice, or that the test's own failure would meet.
 - A check is at best uncertain if nothing seems to lead to it: it's in a handler that nothing raises
   for, or in a loop that nothing was seen to fill, or after a check that always fails, or after a
   loop, a `with` or a `match` that always leaves.
 - Few conditions on constants are worked out. A check that depends on any other, such as
   `if 1 + 1 == 3`, is at best uncertain, unless a loop or a table of parameters varies the constants.
+  So is a check on a value that's real only on such a way. `__name__` and `TYPE_CHECKING` are constants.
 - A test isn't called hollow if it has an unknown decorator, gives real code a function that holds a
-  check, or calls something that sounds like a check, such as `verify_ledger()`.
+  check, or calls something that sounds like a check, such as `verify_ledger()` or `expect(x).to_be(2)`.
+  Nor is it if it relies on a class of its own that a real base, metaclass or decorator may have kept.
 - Helpers are followed 16 deep, without recursion, and for 5,000 calls and loop passes in a test.
   What might be a check beyond that keeps the test from being called hollow.
