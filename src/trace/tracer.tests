@@ -1262,6 +1262,15 @@ test "a side effect that's set on only one way may not be there" {
     == :uncertain
 }
 
+test "nor may a value that's put back after real code has had the mock" {
+  body = each(
+    "with contextlib.suppress(Overdrawn):\n  pay(m)\n  m.n = 0\nassert m.n == 0",
+    "pay(m)\nif fee(1): m.n = 0\nassert m.n == 0",
+    "pay(m)\nif fee(1): m.n = 0\nelse: assert m.n == 0",
+  )
+  expect graded("m = Mock(n=0)\n{body}") != :hollow
+}
+
 test "a mock can be scripted or reset in roundabout ways" {
   expect with_mock("setattr(m.rate, 'return_value', fee(1))\nassert m.rate() == 5") == :effective
   expect with_mock("for x in [m.rate]: x.return_value = fee(1)\nassert m.rate() == 5") == :uncertain
