@@ -23,7 +23,7 @@ from unittest import mock
 
 from drawing import Overdrawn, grade, make_bank
 
-RUNS = 16
+RUNS = 40
 
 HEADER = '''\
 import asyncio, contextlib, functools, math, operator, typing, unittest, bank
@@ -341,6 +341,22 @@ def closed_ways():
         yield file(f"def f():\n    if {condition}: return {one}\n    return {other}\nassert f() == 1")
 
 
+@kind
+def rewrites():
+    """Real code may change an attribute, and the test sets it again on some of the ways to its check."""
+    subjects = [
+        ("m = Mock(n=0)", "if fee(1): pay(m)", "m.n = 0", "assert m.n == 0"),
+        ("m, x = Mock(), 0; m.n = x", "pay(m)", "m.n = x", "assert m.n == 0"),
+        ("m = Mock(return_value=0); bank.rate = m", "bank.swap()", "bank.rate = m", "assert bank.rate() == 0"),
+    ]
+    shapes = ["{0}\n{1}\n{2}", "{1}\n{0}\n{2}", "{0}\nif fee(1): {1}\n{2}", "{0}\nif fee(1): {1}\nelse: {2}",
+              "{0}\nif fee(1):\n    {1}\n    {2}", "{0}\nfor _ in range(fee(1)): {1}\n{2}",
+              "with contextlib.suppress(Overdrawn):\n    {0}\n    pay(0)\n    {1}\n{2}",
+              "try:\n    {0}\n    pay(0)\n    {1}\nexcept Overdrawn: {2}"]
+    for (start, *steps), shape in product(subjects, shapes):
+        yield file(f"{start}\n{shape.format(*steps)}")
+
+
 # Running them
 
 
@@ -359,6 +375,7 @@ def bank_for(run):
             register(cls)
 
     bank.total, bank.assert_same = lambda rows: sum(rows), unittest.TestCase().assertEqual
+    bank.swap = lambda: setattr(bank, "rate", lambda: bank.fee(1))
     bank.Account = type("Account", (), {"n": run % 2})
     bank.register, bank.Meta, bank.Plugin = register, Meta, Meta("Plugin", (), {})
     bank.rng, bank.hook, bank.count, bank.RATE = random.Random(run), None, run % 2, run % 3
