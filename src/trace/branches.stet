@@ -92,7 +92,8 @@ fn Tracer.either_in(edit self, node: Node, slot: Slot, one: Id, other: Id?) -> I
     return one
   }
 
-  if second is none and slot.1 == tally_slot { return @either(node, one, @make(:scalar, node)) }
+  is_marker = slot.1 == tally_slot or slot.1.starts_with(stamp_prefix)
+  if second is none and is_marker { return @either(node, one, @make(:scalar, node)) }
 
   // On the way without a side effect, a mock gives its return value.
   if second is none and slot.1 == "side_effect" {

@@ -16,6 +16,25 @@ data OwnCall {
 // that real code chose meets another, and not before.
 const tally_slot = "<calls>"
 
+// `stamp` is in a slot of its own, which keeps it only on ways that are sure to have made the
+// write.
+data Write { activity: Int, stamp: Id }
+
+const stamp_prefix = "<set> "
+
+fn Tracer.note_write(edit self, node: Node, slot: Slot) {
+  stamp = @make(:scalar, node)
+  @set(slot.0, stamp_prefix + slot.1, stamp)
+  @written_at[slot] = Write { activity: @activity, stamp }
+}
+
+// Whether the test has set a slot since real code last ran. It's none if only some ways have.
+fn Tracer.is_fresh(self, slot: Slot) -> Bool? {
+  write = @written_at.get(slot) else return false
+  if write.activity != @activity { return false }
+  if @get(slot.0, stamp_prefix + slot.1) == some(write.stamp) { true } else { none }
+}
+
 fn Tracer.make_mock(edit self, node: Node) -> Id {
   @add(Thing { shape: :mock, node, trace: scripted(node) })
 }
@@ -108,7 +127,7 @@ fn Tracer.set_on_mock(edit self, node: Node, mock: Id, name: Str, value: Id) {
   @add_parts(node, mock, [value])
   if @user_of(mock) is not none { @planted.push(value) }
   @set(mock, name, value)
-  @written_at[(mock, name)] = @activity
+  @note_write(node, (mock, name))
 }
 
 fn Tracer.mock_attribute(edit self, node: Node, mock: Id, name: Str, use: Use) -> Id {
@@ -131,11 +150,16 @@ fn Tracer.mock_attribute(edit self, node: Node, mock: Id, name: Str, use: Use) -
   is_scripted_child =
     stored is some(id) and ["return_value", "side_effect"].any(part => @written_at.has((id, part)))
   is_script = known.is_script(name) or (is_child and (use is :path or is_scripted_child))
-  is_fresh = @written_at.get((mock, name)) == some(@activity)
-  if @user_of(mock) is some(by) and not is_script and not is_fresh {
+  is_fresh = @is_fresh((mock, name))
+  if @user_of(mock) is some(by) and not is_script and is_fresh != some(true) {
     kept = if by.via_library { stored else mock } else { mock }
     trace = by.or(@things[mock].trace).or(@trace_of(kept))
-    value = @add(Thing { shape: :opaque, node, trace })
+    value = @add(Thing {
+      shape: :opaque,
+      node,
+      trace: if is_fresh is none { trace.blurred(node) } else { trace },
+    })
+
     return @as_reading(value, ".{name}", [mock, stored else mock])
   }
 

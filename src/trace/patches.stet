@@ -106,7 +106,7 @@ fn Tracer.make_stand_in(edit self, options: Call) -> Id {
 fn Tracer.plant(edit self, slot: Slot, value: Id) {
   @recent = Recent {}
   @set(slot.0, slot.1, value)
-  @written_at[slot] = @activity
+  @note_write(copy @things[value].node, slot)
 }
 
 fn Tracer.stop_patch(edit self, patcher: Patcher) {
@@ -149,7 +149,7 @@ fn Tracer.stand_in_at(self, owner: Id, name: Str, use: Use) -> Id? {
     return if @things[inherited].shape is :mock and is_run { inherited } else { none }
   }
 
-  is_fresh = @written_at.get(slot) == some(@activity)
+  is_fresh = @is_fresh(slot) == some(true)
   is_called = use is :path and @is_stand_in(value)
 
   // An assignment may run a setter, and real code may assign again. It won't undo a patch.

@@ -117,8 +117,8 @@ pub type Tracer {
   // How many times code has run that the test doesn't decide.
   activity: Int = 0,
 
-  // What that count was when each attribute of a mock, or each stand-in, was last set.
-  written_at: Map<Slot, Int> = Map(),
+  // When each attribute of a mock, or each stand-in, was last set.
+  written_at: Map<Slot, Write> = Map(),
   own_calls: Map<Id, OwnCall> = Map(),
   unawaited: Set<Id> = Set(),  // The mocks whose results the test has kept without awaiting them.
 
