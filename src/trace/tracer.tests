@@ -212,6 +212,25 @@ test "a condition that a constant settles is hollow" {
   expect graded("xs = fee(1) or [3]\npay(xs)\nassert xs") == :effective
 }
 
+test "a message in place of a condition is always true" {
+  message =
+    each("f'got \{fee(1)}'", "f'\{fee(1)!r:>5} '", "f'\{fee(1)}' 'short'", "f'\{bank.RATE=}'")
+  check =
+    each("assert IT", "self.assertTrue(IT)", "x = IT\npay(1)\nassert x", "assert fee(2) or IT")
+  expect method(check.replace("IT", message)) == :hollow
+}
+
+test "an f-string that may be empty, or that's compared, is a real result" {
+  check = each(
+    "f'\{fee(1)}'",
+    "f'\{fee(1):.0s}\{fee(2)}' ''",
+    "f'got \{fee(1)}' == 'got 2'",
+    "f'got \{fee(1)}' and fee(2)",
+    "len(fee(1)) >= 0",
+  )
+  expect graded("assert {check}") == :effective
+}
+
 test "a real operand that constants may settle doesn't make the rest of a condition real" {
   settled = each("(fee(1) or 1 + 1)", "('a' in 'ab' or fee(1))")
   rest = each("'a' in 'ab'", "given")
