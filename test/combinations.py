@@ -357,6 +357,16 @@ def rewrites():
         yield file(f"{start}\n{shape.format(*steps)}")
 
 
+@kind
+def messages():
+    """An f-string, with or without fixed text in each place, stands where each kind of condition does."""
+    parts = ["", "got ", "{{", "{x}", "{x!s}", "{x:s}", "{x:.1}", "{x:{''}}"]
+    checks = ["assert {}", "self.assertTrue({})", "self.assertFalse(not {})", "y = {}\npay(y)\nassert y",
+              "assert fee(1) or {}", "if not {}: self.fail()", "assert {} and fee(1)", "assert 'a' in {}"]
+    for first, second, check in product(parts, parts[:4], checks):
+        yield file(f"x = 'a' * fee(1)\n{check.format('f' + repr(first + second))}")
+
+
 # Running them
 
 
