@@ -6,9 +6,6 @@
   But sound tests are often written that way, so for now it's taken to go both ways. Doubting it would
   make about 1 in 1,000 of the tests of CPython, sympy and networkx uncertain, and probably more of a
   suite that leans on `parametrize`.
-- Should a check that any real value passes be hollow, such as `assert f"got {x}"` or
-  `assertIsNotNone(x == 2)`? The spec doesn't list that kind, and says that a check on a real result is
-  never hollow, so it's effective.
 - Should a mock's answer be doubted once it has been inside a real object, as in
   `Account(gateway).gateway.rate()`? Real code could have replaced it, so for now it's a real result.
 - Should a test be hollow if it's only useful together with another test, or in another file that
@@ -36,6 +33,8 @@ README.md lists the known cases where rules 1 and 4 aren't kept.
   only ever given one constant counts as a constant. Any other branch is taken to go both ways.
 - `assert x == x` and `assert x in [x]` are hollow, even when x is a real result. A check on
   `x != x` is effective, since that's how a test looks for NaN.
+- An f-string with any fixed text is always true, so `assert f"got {x}"` is hollow, as
+  `assert (x == 2, "why")` is. Any other weak check on a real result is effective.
 - Expecting an exception that the test or its mock raises, with no real code involved, is hollow.
 - In a folder, the test files are `test*.py`, `*_test.py` and `*_tests.py`. A file that's named on the
   command line is one whatever it's called. A file that's named twice is graded once.

@@ -29,7 +29,7 @@ fn Tracer.evaluate(edit self, node: Node, use: Use = :value) -> Id {
     :bool_op => @evaluate_bool_op(node, node.children, use)
     :unary_op if node.text == "Not" => @negate(node, @evaluate(node.child(:subject)))
     :binary_op | :unary_op => @operate(node, @evaluate_all(node.children))
-    :formatted => @derive_scalar(node, @evaluate_all(node.children), "'{node.text}'")
+    :formatted => @evaluate_formatted(node)
     :starred => @derive(node, [@evaluate_items(node.child(:subject))])
     :named_expression => {
       value = @evaluate(node.child(:subject))
@@ -58,6 +58,16 @@ fn Tracer.evaluate_display(edit self, node: Node) -> Id {
   has_spread = node.children.any(item => item.kind is :starred)
     or (node.kind is :dict and node.all(:key).size * 2 != items.size)
   if has_spread { @derive(node, items) } else { @make_sequence(node, items) }
+}
+
+// Follows an f-string, one of its fields, or a slice.
+fn Tracer.evaluate_formatted(edit self, node: Node) -> Id {
+  if node.text.is_empty() and node.children.is_empty() { return @make(:literal(:text("")), node) }
+  id = @derive_scalar(node, @evaluate_all(node.children), "'{node.text}'")
+  has_fixed_text = node.text.is_empty()
+    and node.children.any(part => part.kind is not :formatted and not part.text.is_empty())
+  if has_fixed_text { @things[id].edit_value(thing => thing.is_message = true) }
+  id
 }
 
 fn Tracer.make_sequence(edit self, node: Node, items: [Id]) -> Id {

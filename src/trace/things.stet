@@ -128,6 +128,7 @@ data Thing {
   is_deferred: Bool = false,      // It's a generator or a coroutine, and not what that gives.
   is_choice: Bool = false,        // It's one of the things that it holds.
   is_from_nothing: Bool = false,  // It's made from what seems empty, as `sorted([])` is.
+  is_message: Bool = false,       // It's an f-string with some fixed text, so it's never empty.
 
   // An earlier thing that the same operation gave. See Recent.
   reading: Id? = none,
@@ -326,7 +327,7 @@ fn Tracer.entries_of(self, id: Id) -> Map<Text, Id>? {
 // Returns what `bool(value)` is sure to be.
 fn Tracer.truth(self, id: Id) -> Bool? {
   match @things[id].shape {
-    _ if @things[id].is_deferred => true
+    _ if @things[id].is_deferred or @things[id].is_message => true
     :self_comparison => true
     :mock if @user_of(id) is none => true
     :literal(:nothing) => false
