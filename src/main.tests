@@ -301,3 +301,101 @@ test "another standard call on anything else is real" with scenarios {
   stdout = "3 tests: 3 effective, 0 uncertain, 0 hollow\n"
   expect_report(source, "--only hollow", CommandResult { exit_code: 0, stdout })
 }
+
+test "a mock that's read back from a real object is uncertain" with scenarios {
+  source = """
+    import unittest
+    from unittest.mock import Mock
+    from bank import Service
+
+    class TestService(unittest.TestCase):
+        def setUp(self):
+            self.repo = Mock()
+            self.repo.find.return_value = 7
+            self.service = Service(self.repo)
+
+        def test_read_back(self):
+            self.assertEqual(self.service.repo.find(1), 7)
+
+        def test_through_the_service(self):
+            self.assertEqual(self.service.find(1), 7)
+
+    def test_by_keyword():
+        repo = Mock()
+        repo.find.return_value = 7
+        assert Service(repo=repo).repo.find(1) == 7
+
+    def test_other_method():
+        repo = Mock()
+        repo.find.return_value = 7
+        assert Service(repo).ledger.total() == 7
+
+    def test_keeps_its_repo():
+        repo = Mock()
+        assert Service(repo).repo is repo
+    """
+  stdout = """
+    test_a.py:14: effective: TestService.test_through_the_service
+        15 | self.assertEqual(self.service.find(1), 7)
+             effective: checks a real result, from `self.service.find(...)` on line 15
+
+    test_a.py:22: effective: test_other_method
+        25 | assert Service(repo).ledger.total() == 7
+             effective: checks a real result, from `Service(...).ledger.total()` on line 25
+
+    test_a.py:27: effective: test_keeps_its_repo
+        29 | assert Service(repo).repo is repo
+             effective: checks a real result, from `Service(...)` on line 29
+
+    5 tests: 3 effective, 2 uncertain, 0 hollow
+
+    """
+  expect_report(source, "--only effective", CommandResult { exit_code: 0, stdout })
+}
+
+test "a path that the test scripted, or a scripted method of a spy, repeats the script"
+    with scenarios {
+  source = """
+    from unittest.mock import Mock
+    from bank import Ledger, Service
+
+    def test_same_path():
+        s = Service(Mock())
+        s.repo.find.return_value = 7
+        assert s.repo.find(1) == 7
+
+    def test_same_path_after_real_code():
+        s = Service(Mock())
+        s.repo.find.return_value = 7
+        s.reload()
+        assert s.repo.find(1) == 7
+
+    def test_through_the_service():
+        s = Service(Mock())
+        s.repo.find.return_value = 7
+        assert s.find(1) == 7
+
+    def test_wrapped_and_scripted():
+        ledger = Mock(wraps=Ledger())
+        ledger.total.return_value = 7
+        assert ledger.total() == 7
+
+    def test_wrapped_only():
+        ledger = Mock(wraps=Ledger())
+        ledger.total.return_value = 7
+        assert ledger.count() == 0
+    """
+  stdout = """
+    test_a.py:15: effective: test_through_the_service
+        18 | assert s.find(1) == 7
+             effective: checks a real result, from `s.find(...)` on line 18
+
+    test_a.py:25: effective: test_wrapped_only
+        28 | assert ledger.count() == 0
+             effective: checks a real result, from `ledger.count()` on line 28
+
+    5 tests: 2 effective, 1 uncertain, 2 hollow
+
+    """
+  expect_report(source, "--only effective", CommandResult { exit_code: 1, stdout })
+}

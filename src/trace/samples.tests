@@ -7,7 +7,7 @@ import /src/syntax
 // These go on one line above each sample, so a sample's own first line is line 2.
 const imports = "import contextlib, unittest, pytest, bank; from unittest import mock; "
   + "from unittest.mock import ANY, MagicMock, Mock, patch; from decimal import Decimal; "
-  + "from bank import Account, Overdrawn, fee, pay\n"
+  + "from bank import Account, Overdrawn, Service, fee, pay\n"
 
 // Grades the first of these files, each of which is a name and a source.
 fn audited(sources: [(Str, Str)]) -> List<Graded> {
