@@ -367,6 +367,25 @@ def messages():
         yield file(f"x = 'a' * fee(1)\n{check.format('f' + repr(first + second))}")
 
 
+@kind
+def held_mocks():
+    """A real object gets a mock by each route, the mock is scripted in each way, and each path is called."""
+    routes = ["s = bank.Service(m)", "s = bank.Service(repo=m)", "s = bank.connect([m])", "s = make(m)",
+              "s = bank.Service(None)\ns.attach(m)", "s = bank.Service(None)\ns.repo = m",
+              "s = bank.Service(bank.Service(m)).repo", "with bank.Service(m) as s: pass"]
+    scripts = ["m.find.return_value = {}", "m.find.side_effect = lambda: {}", "s.repo.find.return_value = {}",
+               "s.repo.find = Mock(return_value={})", "s.repo.configure_mock(**{{'find.return_value': {}}})"]
+    for route, script, value, step, path in product(routes, scripts, ["0", "x"], ["pass", "fee(1)"], ["s.repo", "s"]):
+        yield file(f"m, x = Mock(), fee(1)\n{route}\n{script.format(value)}\n{step}\nassert {path}.find() == 0",
+                   "def make(m): return bank.Service(m)")
+
+    for script, step, path in product(scripts, ["pass", "s.reload()"], ["s.repo", "s.cache", "m"]):
+        for made in ["Mock()", "Mock(wraps=bank.Ledger())"]:
+            start = f"m = {made}\ns = bank.Service(m)\n{script.format(0)}\n{step}"
+            yield file(f"{start}\nassert {path}.find() == 0")
+            yield file(f"{start}\nassert m.count() == 0")
+
+
 # Running them
 
 
@@ -384,6 +403,26 @@ def bank_for(run):
         def __init__(cls, *details):
             register(cls)
 
+    class Ledger:
+        find = count = lambda self: bank.fee(1)
+
+    class Service(contextlib.AbstractContextManager):
+        def __init__(self, repo):
+            self.repo, self.cache = repo, Ledger()
+
+        def attach(self, repo):
+            self.repo = repo
+
+        def find(self):
+            return self.repo.find() + bank.fee(1)
+
+        def reload(self):
+            self.repo = Ledger()
+
+        def __exit__(self, *error):
+            pass
+
+    bank.Ledger, bank.Service, bank.connect = Ledger, Service, lambda repos: Service(repos[0])
     bank.total, bank.assert_same = lambda rows: sum(rows), unittest.TestCase().assertEqual
     bank.swap = lambda: setattr(bank, "rate", lambda: bank.fee(1))
     bank.Account = type("Account", (), {"n": run % 2})
