@@ -6,8 +6,6 @@
   But sound tests are often written that way, so for now it's taken to go both ways. Doubting it would
   make about 1 in 1,000 of the tests of CPython, sympy and networkx uncertain, and probably more of a
   suite that leans on `parametrize`.
-- Should a mock's answer be doubted once it has been inside a real object, as in
-  `Account(gateway).gateway.rate()`? Real code could have replaced it, so for now it's a real result.
 - Should a test be hollow if it's only useful together with another test, or in another file that
   imports its class? For now each is judged by itself, where it's defined. Doubting these would make
   uncertain any hollow test that uses a module's mock, or whose class another file uses.
@@ -36,6 +34,13 @@ README.md lists the known cases where rules 1 and 4 aren't kept.
 - An f-string with any fixed text is always true, so `assert f"got {x}"` is hollow, as
   `assert (x == 2, "why")` is. Any other weak check on a real result is effective.
 - Expecting an exception that the test or its mock raises, with no real code involved, is hollow.
+- When a real object was given a mock, and a method that's scripted on that mock is called on one of
+  the object's attributes, a check on the answer is uncertain. The object's own methods stay real.
+- An object is given a mock by the call that returns it, by a call of its method, or by an assignment.
+- If the test scripted the very path that it calls, as by `s.repo.find.return_value = 7`, the check is
+  hollow. It's uncertain if real code has run since, or if the path may be a real function's, as in
+  `bank.fee.return_value = 7`.
+- A scripted method of `Mock(wraps=Ledger())` is a mock's answer, and its other methods are real.
 - In a folder, the test files are `test*.py`, `*_test.py` and `*_tests.py`. A file that's named on the
   command line is one whatever it's called. A file that's named twice is graded once.
 - Hidden folders, `site-packages`, `node_modules` and links to folders aren't searched. A link to a file

@@ -96,7 +96,7 @@ fn Tracer.call(edit self, callee: Id, call: Call) -> Id {
     :class(_) if names.is_stand_in(thing.node.text) => @make_fake(callee, call)
     :member(owner, name) if @things[owner].shape is :instance => @call_test_case_method(name, call)
     :member(owner, name) if thing.trace.is_fixed() => @call_member(owner, name, call)
-    else => @call_unseen(callee, call)
+    else => @call_on_path(callee, call)
   }
 }
 
@@ -137,8 +137,7 @@ fn Tracer.call_known(edit self, callee: Id, dotted: Str, meaning: known.Meaning,
     }
     :start_patch => @start_patch(@make_patcher(call))
     :stop_patches => {
-      @patched.clear()
-      @written_at.clear()
+      @stop_all_patches()
       @make(:literal(:nothing), node)
     }
     :set_attribute => @call_setattr(callee, call)
@@ -225,6 +224,7 @@ fn Tracer.call_unseen(edit self, callee: Id, call: Call) -> Id {
 
   result = @unseen_result(callee, call, call.arguments(), trace)
   if names.is_class(name) { @made_by[result] = callee }
+  if trace.is_own() { @give_arguments(callee, call, result) }
   result
 }
 

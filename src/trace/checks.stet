@@ -37,6 +37,8 @@ fn Tracer.judge(self, node: Node, condition: Id, truth: Bool?) -> (Basis, Text) 
     (:unknown, "constants may keep the condition true, whatever else is in it")
   } else if trace.origin is :real {
     (:real_result, "checks a real result, from {@describe(trace)}")
+  } else if trace.is_read_back {
+    (:unknown, "may only read back what the test put there, in {@describe(trace)}")
   } else if trace.is_relayed() {
     (
       :unknown,

@@ -67,6 +67,7 @@ fn Tracer.run_with_unseen(edit self, node: Node, items: [Node], context: Id) {
     @next_item(source, context)
   }
 
+  @share_gifts(context, value)
   if @holds_check(context) {
     @record(source, :unknown, "{quoted(source)} may expect an exception", exceptions.untraced)
   }

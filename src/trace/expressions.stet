@@ -164,7 +164,7 @@ fn Tracer.attribute(edit self, node: Node, owner: Id, name: Str, use: Use) -> Id
     :class(_) => @class_attribute(node, owner, name)
     :literal(_) | :scalar | :sequence(_) => @make_member(node, owner, name)
     :container if @trace_of(owner).is_fixed() => @container_attribute(node, owner, name)
-    else => @derive(node, [owner], ".{name}")
+    else => @unseen_attribute(node, owner, name, use)
   }
 }
 

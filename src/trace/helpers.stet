@@ -123,19 +123,16 @@ fn Tracer.as_real(edit self, call: Call, callee: Id, result: Id, first: Id) -> I
   @act(real(node))
 
   // Real code doesn't make mocks, so this is a helper that does.
-  if thing.shape is :mock and result >= first { return result }
+  if @is_mock(result) and result >= first { return result }
   if thing.shape is :sequence(items)
       and thing.node.kind is :tuple
-      and items.any(id => @things[id].shape is :mock) {
+      and items.any(id => @is_mock(id)) {
     var parts = List<Id>()
     for id in items {
-      parts.push(
-        if @things[id].shape is :mock and id >= first {
-          id
-        } else {
-          @derive_opaque(node, real(node), [id], none)
-        }
-      )
+      is_new_mock = @is_mock(id) and id >= first
+      part = if is_new_mock { id } else { @derive_opaque(node, real(node), [id], none) }
+      @share_gifts(id, part)
+      parts.push(part)
     }
 
     return @make_sequence(thing.node, parts)
@@ -144,7 +141,10 @@ fn Tracer.as_real(edit self, call: Call, callee: Id, result: Id, first: Id) -> I
   @touch(result, real(node))
   trace = if is_doubtful { inner.blurred(node) } else { real(node) }
   outcome = Thing { shape: :opaque, node, trace, may_check: @things[result].may_check }
-  @call_result(outcome, "call {call.named.keys()}", [callee] + call.arguments())
+  id = @call_result(outcome, "call {call.named.keys()}", [callee] + call.arguments())
+  @share_gifts(result, id)
+  @give_arguments(callee, call, id)
+  id
 }
 
 // A call that's being followed.

@@ -32,7 +32,11 @@ fn Tracer.note_write(edit self, node: Node, slot: Slot) {
 fn Tracer.is_fresh(self, slot: Slot) -> Bool? {
   write = @written_at.get(slot) else return false
   if write.activity != @activity { return false }
-  if @get(slot.0, stamp_prefix + slot.1) == some(write.stamp) { true } else { none }
+  if @is_set_every_way(slot) { true } else { none }
+}
+
+fn Tracer.is_set_every_way(self, slot: Slot) -> Bool {
+  @written_at.get(slot) is some(write) and @get(slot.0, stamp_prefix + slot.1) == some(write.stamp)
 }
 
 fn Tracer.make_mock(edit self, node: Node) -> Id {
@@ -42,7 +46,10 @@ fn Tracer.make_mock(edit self, node: Node) -> Id {
 // Follows `Mock(...)`.
 fn Tracer.call_mock_class(edit self, callee: Id, call: Call) -> Id {
   if call.named.get("wraps") is some(id) and @trace_if_called([id], call.node).origin is :real {
-    return @call_unseen(callee, call)
+    spy = @call_unseen(callee, call)
+    @things[spy].edit_value(thing => thing.is_spy = true)
+    @configure_path((spy, ""), call)
+    return spy
   }
 
   mock = @make_mock(call.node)
@@ -245,11 +252,13 @@ fn Tracer.call_mock(edit self, mock: Id, call: Call) -> Id {
     return @make_opaque(scripted(node).blurred(node))
   }
 
-  if @get(mock, "side_effect") is some(effect) and @things[effect].shape is not :literal(:nothing) {
-    return @run_side_effect(effect, call)
-  }
-
+  if @side_effect(mock) is some(effect) { return @run_side_effect(effect, call) }
   @mock_attribute(node, mock, "return_value", :value)
+}
+
+fn Tracer.side_effect(self, mock: Id) -> Id? {
+  effect = try @get(mock, "side_effect")
+  if @things[effect].shape is :literal(:nothing) { none } else { effect }
 }
 
 fn Tracer.run_side_effect(edit self, effect: Id, call: Call) -> Id {

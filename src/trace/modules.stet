@@ -16,6 +16,7 @@ fn Tracer.load(edit self, file: Size) -> Id {
     things: replace(edit @things, []),
     modules: replace(edit @modules, Modules {}),
     volatile: replace(edit @volatile, Map()),
+    given: replace(edit @given, Map()),
   }
 
   loader.run_block(root.children)
@@ -25,6 +26,7 @@ fn Tracer.load(edit self, file: Size) -> Id {
   @things = take loader.things
   @modules = take loader.modules
   @volatile = take loader.volatile
+  @given = take loader.given
   @lent.extend(loader.lent)
   if loader.detours > max_detours { @detours = loader.detours }
   scope

@@ -90,6 +90,7 @@ fn Tracer.start_patch(edit self, patcher: Patcher) -> Id {
     if owner != all_modules { @change(node, owner, []) }
     @plant((owner, name), value)
     @patched.add((owner, name))
+    if owner != all_modules { @replace_on_path(@path_to(owner, name), value) }
   }
 
   value
@@ -114,14 +115,28 @@ fn Tracer.stop_patch(edit self, patcher: Patcher) {
   @recent = Recent {}
   _ = @patched.swap_remove(slot)
   _ = @written_at.swap_remove(slot)
+  @forget_script(slot)
   if @things[slot.0].shape is :mock | :instance {
     @set(slot.0, slot.1, @make_opaque(unknown(patcher.options.node)))
   }
 }
 
+fn Tracer.stop_all_patches(edit self) {
+  for slot in replace(edit @patched, Set()) { @forget_script(slot) }
+  @written_at.clear()
+}
+
+fn Tracer.forget_script(edit self, attribute: Slot) {
+  _ = @slots.swap_remove(script_slot(@path_to(attribute.0, attribute.1)))
+}
+
 // Follows an assignment to an attribute of something real. A stand-in is remembered.
 fn Tracer.set_on_real(edit self, node: Node, owner: Id, name: Str, value: Id) {
+  path = @path_to(owner, name)
+  if @script_path(node, path, value) { return }
   @change(node, owner, [value])
+  @give(@path_of(owner), [value])
+  @replace_on_path(path, value)
 
   // The class may be a test's, whose members are followed.
   if copy @things[owner].shape is :class(class)
@@ -135,7 +150,7 @@ fn Tracer.set_on_real(edit self, node: Node, owner: Id, name: Str, value: Id) {
 }
 
 fn Tracer.is_stand_in(self, id: Id) -> Bool {
-  @things[id].shape is :mock or (@things[id].shape is :function(function) and function.is_in_test)
+  @is_mock(id) or (@things[id].shape is :function(function) and function.is_in_test)
 }
 
 // Returns the stand-in that the test has put in an attribute of something real, if the attribute

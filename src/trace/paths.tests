@@ -61,7 +61,6 @@ test "the very path that the test scripted is hollow, until real code runs" {
     ("s.repo.find.return_value.total = 7", "s.repo.find(1).total == 7"),
     ("s.repo.find = Mock(return_value=7)", "s.repo.find(1) == 7"),
     ("patch.object(s.repo, 'find', return_value=7).start()", "s.repo.find(1) == 7"),
-    ("bank.repo.find.return_value = 7", "bank.repo.find(1) == 7"),
   )
   start = "s = Service(Mock())\n{script}"
   expect graded("{start}\nassert {check}\nassert {check}") == :hollow
@@ -80,6 +79,10 @@ test "it isn't hollow if something real may be the answer" {
   )
   expect graded("repo, real = Mock(), fee(1)\ns = Service(repo)\n{script}\nassert s.repo.find(1)")
     != :hollow
+
+  // These may be real functions, which would ignore the script.
+  path = each("fee", "bank.repo.find", "s.find")
+  expect graded("s = Service()\n{path}.return_value = 7\nassert {path}(1) == 7") == :uncertain
 }
 
 test "a scripted method of a spy is a mock's answer, and its other methods are real" {

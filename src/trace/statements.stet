@@ -96,7 +96,7 @@ fn Tracer.assign(edit self, target: Node, value: Id) {
 }
 
 fn Tracer.set_attribute(edit self, node: Node, owner: Id, name: Str, value: Id) {
-  if known.is_script(name) and @things[owner].shape is not :mock { @may_be_rescripted = true }
+  if known.is_script(name) and not @is_mock(@path_of(owner).0) { @may_be_rescripted = true }
   match @things[owner].shape {
     :mock => @set_on_mock(node, owner, name, value)
     :instance => {

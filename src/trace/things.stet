@@ -18,6 +18,9 @@ data Trace {
 
   // A loop or a table of parameters may give it another value each time.
   varies: Bool = false,
+
+  // It's unknown because it may only be what the test itself put into something real.
+  is_read_back: Bool = false,
 }
 
 fn constant(source: Node) -> Trace { Trace { origin: :constant, source } }
@@ -27,6 +30,8 @@ fn real(source: Node) -> Trace { Trace { origin: :real, source } }
 fn from_library(source: Node) -> Trace { Trace { origin: :real, source, via_library: true } }
 fn varying(source: Node) -> Trace { Trace { origin: :constant, source, varies: true } }
 fn relayed(source: Node) -> Trace { from_library(source).or(scripted(source)) }
+fn read_back(source: Node) -> Trace { Trace { origin: :unknown, source, is_read_back: true } }
+fn repeated(source: Node) -> Trace { read_back(source).or(scripted(source)) }
 
 fn Trace.or(self, other: Trace) -> Trace {
   claim result.is_own() == (@is_own() or other.is_own())
@@ -44,7 +49,7 @@ fn Trace.or(self, other: Trace) -> Trace {
   via_library = @via_library or other.via_library
   last = if other.rank() > @rank() { other } else { self }
   origin = if has_answer and via_library { Origin.unknown } else { last.origin }
-  Trace { origin, source: last.source, has_answer, via_library, varies: @varies or other.varies }
+  Trace { ..last, origin, has_answer, via_library, varies: @varies or other.varies }
 }
 
 // Of two traces, the one with the higher rank names the source.
@@ -129,6 +134,9 @@ data Thing {
   is_choice: Bool = false,        // It's one of the things that it holds.
   is_from_nothing: Bool = false,  // It's made from what seems empty, as `sorted([])` is.
   is_message: Bool = false,       // It's an f-string with some fixed text, so it's never empty.
+  is_spy: Bool = false,           // It's a mock that wraps something real.
+
+  path: Path? = none,  // The attributes that it was read by.
 
   // An earlier thing that the same operation gave. See Recent.
   reading: Id? = none,
@@ -294,7 +302,9 @@ fn Tracer.derive_opaque(
 // Returns a value that's one of these. Nothing runs, and they're left alone until it's used.
 fn Tracer.choose(edit self, node: Node, trace: Trace, choices: [Id]) -> Id {
   may_check = choices.any(id => @things[id].may_check)
-  @add(Thing { shape: :opaque, node, trace, holds: copy choices, may_check, is_choice: true })
+  id = @add(Thing { shape: :opaque, node, trace, holds: copy choices, may_check, is_choice: true })
+  for choice in choices { @share_gifts(choice, id) }
+  id
 }
 
 fn Tracer.is_scalar(self, id: Id) -> Bool { @things[id].shape is :literal(_) | :scalar }

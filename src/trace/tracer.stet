@@ -23,6 +23,7 @@ part decorators
 part fixtures
 part mocks
 part patches
+part paths
 part modules
 
 import /src/discovery { Test }
@@ -142,6 +143,9 @@ pub type Tracer {
 
   // The class of each real object that the test has made, whose patches apply to it.
   made_by: Map<Id, Id> = Map(),
+
+  // The mocks that each real object may have kept, and the other objects that have kept some.
+  given: Map<Path, Set<Id>> = Map(),
 
   findings: List<Finding> = [],
   finding_count: Int = 0,
