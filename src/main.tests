@@ -399,3 +399,42 @@ test "a path that the test scripted, or a scripted method of a spy, repeats the 
     """
   expect_report(source, "--only effective", CommandResult { exit_code: 1, stdout })
 }
+
+test "a method that a plain function has replaced isn't real code" with scenarios {
+  source = """
+    from unittest.mock import patch
+    import bank
+    from bank import Service
+
+    class Fake:
+        def rate(self, currency):
+            return 7
+
+    def test_lambda(monkeypatch):
+        monkeypatch.setattr(Service, "total", lambda self: 7)
+        assert Service().total() == 7
+
+    def test_def():
+        def total(self):
+            return 7
+        with patch.object(Service, "total", total):
+            s = Service()
+            assert s.total() == 7
+
+    def test_other_method(monkeypatch):
+        monkeypatch.setattr(Service, "rate", lambda self: 7)
+        assert Service().total() == 14
+
+    def test_fake():
+        assert Fake().rate(bank.EUR) == 7
+    """
+  stdout = """
+    test_a.py:20: effective: test_other_method
+        22 | assert Service().total() == 14
+             effective: checks a real result, from `Service().total()` on line 22
+
+    4 tests: 1 effective, 1 uncertain, 2 hollow
+
+    """
+  expect_report(source, "--only effective", CommandResult { exit_code: 1, stdout })
+}
