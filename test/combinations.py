@@ -386,6 +386,29 @@ def held_mocks():
             yield file(f"{start}\nassert m.count() == 0")
 
 
+@kind
+def replacements():
+    """A method is replaced by each kind of function in each way, and answers from each of its inputs."""
+    answers = ["0", "n", "own.n", "fee(1)"]
+    functions = ["lambda own, n: ANSWER", "inner", "staticmethod(lambda n, own=None: ANSWER)",
+                 "classmethod(lambda own, n: ANSWER)", "self.member"]
+    ways = ["with patch.object(bank.Account, 'total', {0}): {1}", "with patch('bank.Account.total', new={0}): {1}",
+            "a = bank.Account()\nwith patch.object(bank.Account, 'total', {0}): assert a.total(VALUE) == 0",
+            "bank.Account.total = {0}\n{1}"]
+    for answer, value in product(answers, ["0", "bank.count"]):
+        check = f"assert bank.Account().total({value}) == 0"
+        member = f"def member(self, n, own=None): return {answer}"
+        for function, way in product(functions, ways):
+            body = way.format(function, check).replace("ANSWER", answer).replace("VALUE", value)
+            yield file(f"def inner(own, n): return {answer}\n{body}", members=member)
+        yield file(check, decorator=f"@patch.object(bank.Account, 'total', lambda own, n: {answer})")
+
+    for answer, call in product(["0", "a", "b"], ["x, 0", "0, x", "0, b=x", "b=0, a=x", "*[x, 0]"]):
+        for fake in ["class Fake:\n    {}", "class Base:\n    {}\nclass Fake(Base): pass"]:
+            for method in [f"def rate(self, a, b): return {answer}", f"rate = lambda self, a, b: {answer}"]:
+                yield file(f"x = fee(1)\nassert Fake().rate({call}) == 0", fake.format(method))
+
+
 # Running them
 
 
@@ -425,7 +448,7 @@ def bank_for(run):
     bank.Ledger, bank.Service, bank.connect = Ledger, Service, lambda repos: Service(repos[0])
     bank.total, bank.assert_same = lambda rows: sum(rows), unittest.TestCase().assertEqual
     bank.swap = lambda: setattr(bank, "rate", lambda: bank.fee(1))
-    bank.Account = type("Account", (), {"n": run % 2})
+    bank.Account = type("Account", (), {"n": run % 2, "total": None})
     bank.register, bank.Meta, bank.Plugin = register, Meta, Meta("Plugin", (), {})
     bank.rng, bank.hook, bank.count, bank.RATE = random.Random(run), None, run % 2, run % 3
     bank.perhaps = lambda lazy: bank.fee(1) and (asyncio.run if inspect.iscoroutine(lazy) else list)(lazy)
