@@ -41,6 +41,12 @@ README.md lists the known cases where rules 1 and 4 aren't kept.
   hollow. It's uncertain if real code has run since, or if the path may be a real function's, as in
   `bank.fee.return_value = 7`.
 - A scripted method of `Mock(wraps=Ledger())` is a mock's answer, and its other methods are real.
+- A lambda or a test's own `def` that a patch puts in a method's place is followed like any function in
+  the test, so it's real only if it answers from `self` or something else real. A check on it is
+  uncertain if it was assigned and real code has run since, or if it's a function beside the tests
+  that names nothing.
+- A hand-written fake's answer is real only if real code has had the fake, or if the fake is given a
+  real argument and names it.
 - In a folder, the test files are `test*.py`, `*_test.py` and `*_tests.py`. A file that's named on the
   command line is one whatever it's called. A file that's named twice is graded once.
 - Hidden folders, `site-packages`, `node_modules` and links to folders aren't searched. A link to a file

@@ -58,6 +58,19 @@ fn free_names(function: Node) -> Set<Text> {
   used.difference(own)
 }
 
+// Returns the variables that a function's body names.
+pub fn variables_in(function: Node) -> Set<Text> {
+  var variables = Set<Text>()
+  for statement in function.all(:body) {
+    syntax.walk(statement, node => {
+      if node.kind is :identifier { variables.add(node.text) }
+      true
+    })
+  }
+
+  variables
+}
+
 fn Outline.add_anywhere(edit self, node: Node) {
   match node.kind {
     :identifier | :attribute => @mentions.add(node.text)

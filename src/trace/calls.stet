@@ -88,7 +88,7 @@ fn Tracer.call(edit self, callee: Id, call: Call) -> Id {
           @call_test_case_method(name, Call { ..call, positional: copy call.positional[1..] })
     :function(function) => @call_function(callee, function, call)
     :imported("builtins.super") => @make(:super, call.node)
-    :method(instance, function) => @call(function, call.bound_to(instance))
+    :method(instance, function) => @call_method(instance, function, call)
     :mock => @call_mock(callee, call)
     :member(owner, name) if copy @things[owner].shape is :patcher(patcher) =>
       @call_patcher_method(patcher, name, call.node)
@@ -127,7 +127,7 @@ fn Tracer.call_known(edit self, callee: Id, dotted: Str, meaning: known.Meaning,
       if not given.is_fixed() { @expose_patches(given) }
       @make(:literal(:nothing), node)
     }
-    :decorate if dotted.starts_with("builtins.") => @call_unseen(callee, call)
+    :decorate if dotted.starts_with("builtins.") => @wrap_function(callee, call)
     :decorate => @add(Thing { shape: :mark(@make_mark(dotted, call)), node, trace: unknown(node) })
     :mock => @call_mock_class(callee, call)
     :patch => {
@@ -232,7 +232,7 @@ fn Tracer.call_unseen(edit self, callee: Id, call: Call) -> Id {
 fn Tracer.untraced_result(self, callee: Id, call: Call) -> Trace {
   trace = @trace_of(callee).blurred(call.node)
   if trace.has_answer { return trace }  // It may as well be a mock.
-  for id in call.arguments() {
+  for id in @used_arguments(callee, call) {
     given = @trace_of(id)
     if given.origin is :real { return real(given.source) }
   }

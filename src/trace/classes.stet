@@ -155,7 +155,7 @@ fn Tracer.inherited(edit self, node: Node, instance: Id, scopes: [Id], name: Str
     return @call(id, Call { node, positional: [instance] })
   }
 
-  @add(Thing { shape: :method(instance, id), node, trace: unknown(node), holds: [id] })
+  @bind_function(node, instance, id)
 }
 
 // Follows `super().name`.

@@ -142,8 +142,8 @@ fn Tracer.look_up(edit self, node: Node) -> Id {
 fn Tracer.attribute(edit self, node: Node, owner: Id, name: Str, use: Use) -> Id {
   thing = copy @things[owner]
   if thing.shape is :imported(_) | :opaque | :class(_)
-      and @stand_in_at(owner, name, use) is some(value) {
-    return if @is_property(value) { @call(value, Call { node }) } else { value }
+      and @replaced_attribute(node, owner, name, use) is some(value) {
+    return value
   }
 
   is_patchable = thing.shape is :imported(_) or @made_by.has(owner)

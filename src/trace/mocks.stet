@@ -389,13 +389,6 @@ fn Tracer.has_same_arguments(self, one: Call, other: Call) -> Bool {
     and @are_same(one.arguments(), other.arguments())
 }
 
-// A stand-in that's written by hand isn't followed. It's unknown until real code has it.
-fn Tracer.make_fake(edit self, class: Id, call: Call) -> Id {
-  node = call.node
-  _ = @hand_over(node, [class], real(node))
-  @add(Thing { shape: :container, node, trace: unknown(node), holds: call.arguments() })
-}
-
 // Returns what `with mock as x` gives.
 fn Tracer.enter_mock(edit self, node: Node, mock: Id) -> Id {
   name = if @get(mock, "__aenter__") is none { "__enter__" } else { "__aenter__" }

@@ -81,6 +81,7 @@ fn Tracer.maybe_stand_in(edit self, node: Node, name: Str) -> Id? {
 fn Tracer.start_patch(edit self, patcher: Patcher) -> Id {
   node = patcher.options.node
   value = patcher.replacement else @make_stand_in(patcher.options)
+  @adopt_lambda(@unwrapped(value), node)
   @planted.push(value)
   if patcher.slot is none { @maybe_patched.extend(patcher.names) }
   (owner, name) = patcher.slot else return value
@@ -150,20 +151,18 @@ fn Tracer.set_on_real(edit self, node: Node, owner: Id, name: Str, value: Id) {
 }
 
 fn Tracer.is_stand_in(self, id: Id) -> Bool {
-  @is_mock(id) or (@things[id].shape is :function(function) and function.is_in_test)
+  match @things[@unwrapped(id)].shape {
+    :function(function) => function.is_in_test
+    :method(_, _) => true
+    else => @is_mock(id)
+  }
 }
 
 // Returns the stand-in that the test has put in an attribute of something real, if the attribute
 // can't be a real result.
 fn Tracer.stand_in_at(self, owner: Id, name: Str, use: Use) -> Id? {
-  if @written_at.is_empty() { return none }
   slot = @slot_on(owner, name)
-  value = @get(slot.0, slot.1) else {
-    inherited = try @stand_in_at(try @made_by.get(owner), name, :path)
-    is_run = use is :path or @is_property(inherited)
-    return if @things[inherited].shape is :mock and is_run { inherited } else { none }
-  }
-
+  value = try @get(slot.0, slot.1)
   is_fresh = @is_fresh(slot) == some(true)
   is_called = use is :path and @is_stand_in(value)
 

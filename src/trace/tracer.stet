@@ -24,6 +24,7 @@ part fixtures
 part mocks
 part patches
 part paths
+part replacements
 part modules
 
 import /src/discovery { Test }

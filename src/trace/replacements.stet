@@ -1,0 +1,126 @@
+// Follows the functions and the fakes that a test writes by hand, to take the place of real code.
+part of tracer
+
+// A slot that holds the function in a `staticmethod`, a `classmethod` or a `property`.
+const wrapped_slot = "<wrapped>"
+
+// A slot that holds a fake's class.
+const class_slot = "<class>"
+
+// Follows a call of one of those three.
+fn Tracer.wrap_function(edit self, callee: Id, call: Call) -> Id {
+  wrapper = @call_unseen(callee, call)
+  if call.positional is [id, ..] and @things[id].shape is :function(_) {
+    @set(wrapper, wrapped_slot, id)
+  }
+
+  wrapper
+}
+
+fn Tracer.unwrapped(self, id: Id) -> Id { @get(id, wrapped_slot) else id }
+
+fn Tracer.is_wrapped_by(self, id: Id, name: Str) -> Bool {
+  if @unwrapped(id) == id { @has_decorator(id, name) } else { @things[id].node.last_name() == name }
+}
+
+// A lambda that's written in a patch is part of the test, even where the patch is a decorator.
+fn Tracer.adopt_lambda(edit self, id: Id, patch: Node) {
+  thing = copy @things[id]
+  :function(function) = thing.shape else return
+  if not function.is_in_test and has_node([patch], node => node == thing.node) {
+    @things[id].edit_value(own => own.shape = :function(Function { ..function, is_in_test: true }))
+  }
+}
+
+// Returns what an attribute of something real gives, if a stand-in decides that.
+fn Tracer.replaced_attribute(edit self, node: Node, owner: Id, name: Str, use: Use) -> Id? {
+  if @written_at.is_empty() { return none }
+  (holder, key) = @slot_on(owner, name)
+  if @get(holder, key) is none { return @replaced_member(node, owner, name, use) }
+  value = try @stand_in_at(owner, name, use)
+  if @is_property(value) { return @call(value, Call { node }) }
+  if @is_wrapped_by(value, "classmethod") { return @bind_function(node, owner, @unwrapped(value)) }
+  if @is_wrapped_by(value, "staticmethod") { @unwrapped(value) } else { value }
+}
+
+// The same for an attribute that an object has from its class.
+fn Tracer.replaced_member(edit self, node: Node, object: Id, name: Str, use: Use) -> Id? {
+  class = copy try @made_by.get(object)
+  slot = @slot_on(class, name)
+  value = try @get(slot.0, slot.1)
+  is_read = @is_property(value) or @is_wrapped_by(value, "property")
+  if not @written_at.has(slot) or not (use is :path or is_read) { return none }
+  if @stand_in_at(class, name, :path) is none or not @is_stand_in(value) {
+    may_be_stand_in = @is_stand_in(value) or @is_constant_function(@unwrapped(value))
+    return if may_be_stand_in { @make_opaque(repeated(node)) } else { none }
+  }
+
+  function = @unwrapped(value)
+  if @things[function].shape is not :function(_) or @is_wrapped_by(value, "staticmethod") {
+    return if is_read { @call(function, Call { node }) } else { function }
+  }
+
+  receiver = if @is_wrapped_by(value, "classmethod") { class } else { object }
+  method = @bind_function(node, receiver, function)
+  if is_read { @call(method, Call { node }) } else { method }
+}
+
+fn Tracer.is_constant_function(self, id: Id) -> Bool {
+  @things[id].shape is :function(function) and function.outline.mentions.is_empty()
+}
+
+fn Tracer.bind_function(edit self, node: Node, receiver: Id, function: Id) -> Id {
+  @add(Thing { shape: :method(receiver, function), node, trace: unknown(node), holds: [function] })
+}
+
+fn Tracer.call_method(edit self, receiver: Id, function: Id, call: Call) -> Id {
+  result = @call(function, call.bound_to(receiver))
+  is_replacement = @things[receiver].shape is not :instance
+  if is_replacement and not call.arguments().has(result) {
+    @answer(call.node, result)
+  } else {
+    result
+  }
+}
+
+// A stand-in class isn't followed. Its object is unknown until real code has it.
+fn Tracer.make_fake(edit self, class: Id, call: Call) -> Id {
+  node = call.node
+  _ = @hand_over(node, [class], real(node))
+  holds = @arguments_used_by(class, "__init__", call)
+  fake = @add(Thing { shape: :container, node, trace: unknown(node), holds })
+  @set(fake, class_slot, class)
+  fake
+}
+
+// Returns a call's arguments, without those that a fake's method is seen never to use.
+fn Tracer.used_arguments(self, callee: Id, call: Call) -> List<Id> {
+  (owner, dotted) = @path_of(callee)
+  class = @get(owner, class_slot) else return call.arguments()
+  @arguments_used_by(class, dotted.strip_prefix(".") else "__call__", call)
+}
+
+fn Tracer.arguments_used_by(self, class: Id, name: Str, call: Call) -> List<Id> {
+  method = @find_member(@lineage(class), name) else return call.arguments()
+  if @things[method].shape is not :function(_) { return call.arguments() }
+  definition = @things[method].node
+  variables = outline.variables_in(definition)
+  var positional = call.positional.reversed(), named = copy call.named, used = copy call.spread
+  for at, parameter in definition.all(:parameter) {
+    if at == 0 and not parameter.text.has('*') and not @has_decorator(method, "staticmethod") {
+      continue
+    }
+
+    values = if parameter.text.starts_with("**") {
+      named.values()
+    } else if parameter.text.starts_with("*") {
+      replace(edit positional, [])
+    } else {
+      [positional.pop() else named.swap_remove(parameter.text)].filter_map(id => id)
+    }
+
+    if variables.has(parameter.text.trim_chars("*")) { used.extend(values) }
+  }
+
+  used
+}
