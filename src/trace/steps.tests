@@ -1,0 +1,87 @@
+// Reads back something that the test has just done itself.
+import /src/grading { Grade }
+import ./samples { evidence, grades }
+
+fn as_test(body: Str) -> Text {
+  "import os\ndef test_it(monkeypatch, mocker):\n  {body.replace("\n", "\n  ")}\n"
+}
+
+fn graded(body: Str) -> Grade { grades(as_test(body))[0] }
+
+table Setting | code: Str {
+  setenv      | "monkeypatch.setenv('REGION', 'EU')"
+  by_keyword  | "monkeypatch.setenv(name='REGION', value='EU')"
+  in_a_loop   | "for k in ['REGION', 'ZONE']: monkeypatch.setenv(k, 'EU')"
+  setitem     | "monkeypatch.setitem(os.environ, 'REGION', 'EU')"
+  started     | "p = patch.dict(os.environ, \{'REGION': 'EU'})\npay(1)\np.start()"
+  by_name     | "patch.dict('os.environ', REGION='EU').start()"
+  from_mocker | "mocker.patch.dict(os.environ, values=\{'REGION': 'EU'})"
+}
+
+table Reading | code: Str {
+  item        | "os.environ['REGION'] == 'EU'"
+  get         | "os.environ.get('REGION', '').lower() == 'eu'"
+  getenv      | "os.getenv('REGION') == 'EU'"
+  member      | "'REGION' in os.environ"
+  copied      | "os.environ.copy()['REGION'] == 'EU'"
+  rebuilt     | "dict(os.environ)['REGION'] == 'EU'"
+  in_items    | "('REGION', 'EU') in os.environ.items()"
+}
+
+test "a setting that's read straight back isn't a real result" {
+  between = each("pass", "monkeypatch.setenv('KEY', bank.KEY)", "patch('bank.fee').start()")
+  check = "assert {each(Reading.all).code}"
+  expect graded("pay(1)\n{each(Setting.all).code}\n{between}\n{check}\n{check}") == :uncertain
+  expect evidence(as_test("{Setting.setenv.code}\nassert os.environ['REGION']"))
+    == ["5: may only read back what the test put there, in `os.environ[...]` on line 5"]
+}
+
+test "it is once real code has run" {
+  running = each("pay(1)", "import bank.setup", "s.region = 1", "s.region", "with s: pass")
+  check = "assert {each(Reading.all).code}"
+  expect graded("s = Service()\n{each(Setting.all).code}\n{running}\n{check}") == :effective
+}
+
+test "so is another setting, or one whose patch has ended" {
+  body = each(
+    "monkeypatch.setenv('ZONE', 'EU')",
+    "patch.dict(bank.CONFIG, REGION='EU').start()",
+    "with patch.dict(os.environ, REGION='EU'): pass",
+    "monkeypatch.setenv('REGION', 'EU')\nmonkeypatch.undo()",
+  )
+  expect graded("pay(1)\n{body}\nassert os.environ['REGION'] == 'EU'") == :effective
+  expect graded("{Setting.setenv.code}\nassert os.environ['REGION'] == bank.EU") == :effective
+}
+
+test "the same goes for any dict that's patched" {
+  config = each("bank.CONFIG", "s.config", "own")
+  check = each("{config}['fee'] == 2", "{config} == \{'fee': 2}", "{config}.get('fee')")
+  start = "s, own = Service(), \{}\npay(own)\nwith patch.dict({config}, \{'fee': 2}):"
+  expect graded("{start}\n  assert {check}") == :uncertain
+  expect graded("{start}\n  pay(1)\n  assert {check}") == :effective
+}
+
+test "a decorator puts its values in after the fixtures have run" {
+  source = """
+    import os
+    @pytest.fixture
+    def given(): pay(1)
+    @patch.dict(os.environ, REGION='EU')
+    def test_it(given): assert os.environ['REGION'] == 'EU'
+    """
+  expect grades(source) == [:uncertain]
+}
+
+test "a mock has no calls to check just after it's reset" {
+  reset = each("m.reset_mock()", "m.send.reset_mock()", "m.send(fee(1))\nm.reset_mock()")
+  check = each(
+    "m.send.assert_not_called()",
+    "assert m.send.call_count == 0",
+    "assert not m.send.mock_calls",
+  )
+  start = "m = Mock()\ns = Service(m)\ns.run()"
+  expect graded("{start}\n{reset}\n{check}") == :uncertain
+  expect graded("{start}\n{reset}\ns.run()\n{check}") == :effective
+  expect graded("{start}\nm.log.reset_mock()\n{check}") == :effective
+  expect graded("{start}\nif fee(1): m.reset_mock()\n{check}") == :effective
+}
