@@ -409,6 +409,33 @@ def replacements():
                 yield file(f"x = fee(1)\nassert Fake().rate({call}) == 0", fake.format(method))
 
 
+@kind
+def own_steps():
+    """The test sets or resets something in each way, and reads it in each way, with or without real code between."""
+    tables = [("os.environ", "os.environ"), ("'os.environ'", "os.environ"), ("bank.CONFIG", "bank.CONFIG"),
+              ("'bank.CONFIG'", "bank.CONFIG"), ("s.config", "s.config"), ("own", "own")]
+    entries = ["{'REGION': 'EU'}", "REGION='EU'", "[('REGION', 'EU')]", "{'REGION': 'EU'}, clear=True"]
+    starts = ["with {0}: {1}", "x = {0}\nself.addCleanup(x.stop)\nx.start()\n{1}", "self.enterContext({0})\n{1}",
+              "with contextlib.ExitStack() as x:\n    x.enter_context({0})\n    {1}"]
+    readings = ["{}['REGION'] == 'EU'", "{}.get('REGION') == 'EU'", "'REGION' in {}", "'REGION' in {}.keys()",
+                "dict({}).get('REGION')", "{}.copy()['REGION']"]
+    for (target, table), running in product(tables, [False, True]):
+        step = f"bank.configure({table})" if running else "pass"
+        for entry, start in product(entries, starts):
+            body = start.format(f"patch.dict({target}, {entry})", f"{step}; assert {table}['REGION'] == 'EU'")
+            yield file(f"s, own = bank.Service(None), {{}}\n{body}", "import os")
+        for reading in readings * (target not in ("s.config", "own")):
+            yield file(f"{step}\nassert {reading.format(table)}", "import os",
+                       decorator=f"@patch.dict({target}, REGION='EU')")
+
+    resets = ["m.reset_mock()", "m.send.reset_mock()", "m.log.reset_mock()", "if fee(1): m.reset_mock()",
+              "if fee(1): m.send()\nm.reset_mock()", "for _ in range(2): m.reset_mock()"]
+    checks = ["m.send.assert_not_called()", "assert not m.send.called", "self.assertEqual(m.send.call_count, 0)",
+              "assert m.send.call_args_list == []", "assert m.send.call_args is None"]
+    for reset, step, check in product(resets, ["pass", "pay(m)", "x = bank.RATE"], checks):
+        yield file(f"m = Mock()\nwith contextlib.suppress(Overdrawn): pay(m)\n{reset}\n{step}\n{check}")
+
+
 # Running them
 
 
@@ -431,7 +458,7 @@ def bank_for(run):
 
     class Service(contextlib.AbstractContextManager):
         def __init__(self, repo):
-            self.repo, self.cache = repo, Ledger()
+            self.repo, self.cache, self.config = repo, Ledger(), {}
 
         def attach(self, repo):
             self.repo = repo
@@ -446,6 +473,7 @@ def bank_for(run):
             pass
 
     bank.Ledger, bank.Service, bank.connect = Ledger, Service, lambda repos: Service(repos[0])
+    bank.CONFIG, bank.configure = {}, lambda table: bank.fee(1) and table.pop("REGION")
     bank.total, bank.assert_same = lambda rows: sum(rows), unittest.TestCase().assertEqual
     bank.swap = lambda: setattr(bank, "rate", lambda: bank.fee(1))
     bank.Account = type("Account", (), {"n": run % 2, "total": None})
