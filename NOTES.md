@@ -47,6 +47,9 @@ README.md lists the known cases where rules 1 and 4 aren't kept.
   that names nothing.
 - A hand-written fake's answer is real only if real code has had the fake, or if the fake is given a
   real argument and names it.
+- Until real code has run, a check is uncertain if it reads back a constant that `monkeypatch.setenv`,
+  `monkeypatch.setitem` or `patch.dict` put in, or looks at a mock's calls after `reset_mock()`. Reading
+  a module's variable doesn't count as running it, and nor does another patch.
 - In a folder, the test files are `test*.py`, `*_test.py` and `*_tests.py`. A file that's named on the
   command line is one whatever it's called. A file that's named twice is graded once.
 - Hidden folders, `site-packages`, `node_modules` and links to folders aren't searched. A link to a file

@@ -14,6 +14,7 @@ pub type Meaning =
   | patch  // Returns a patch that has yet to be started.
   | start_patch
   | stop_patches
+  | set_entry  // Puts a value into a dict or the environment.
   | suppress
   | expect_exception
   | expect_warning
@@ -53,11 +54,13 @@ pub fn meaning(dotted: Str) -> Meaning? {
     _ if dotted.strip_prefix("re.") is some(name) and re_flags.words().has(name) => :measure
     "typing.TYPE_CHECKING" => :measure
     "contextlib.suppress" => :suppress
-    "unittest.mock.patch" | "unittest.mock.patch.multiple" | "unittest.mock.patch.object" => :patch
-    "pytest.mocker.patch" | "pytest.mocker.patch.object" | "pytest.monkeypatch.setattr" =>
-      :start_patch
+    "unittest.mock.patch" | "unittest.mock.patch.dict" | "unittest.mock.patch.multiple"
+      | "unittest.mock.patch.object" => :patch
+    "pytest.mocker.patch" | "pytest.mocker.patch.dict" | "pytest.mocker.patch.object"
+      | "pytest.monkeypatch.setattr" => :start_patch
     "unittest.mock.patch.stopall" | "pytest.mocker.stop" | "pytest.mocker.stopall"
       | "pytest.monkeypatch.undo" => :stop_patches
+    "pytest.monkeypatch.setenv" | "pytest.monkeypatch.setitem" => :set_entry
     "pytest.mocker.stub" => :mock
     _ if dotted.strip_prefix("pytest.mocker.") is some(name) => mock_meaning(name)
     "pytest.approx" => :pass_on

@@ -74,6 +74,7 @@ fn Tracer.evaluate_arguments(
 }
 
 fn Tracer.call(edit self, callee: Id, call: Call) -> Id {
+  if @read_entries(callee, call) is some(value) { return value }
   thing = copy @things[callee]
   match thing.shape {
     :imported(dotted) if thing.trace.is_fixed() and known.meaning(dotted) is some(meaning) => {
@@ -96,6 +97,8 @@ fn Tracer.call(edit self, callee: Id, call: Call) -> Id {
     :class(_) if names.is_stand_in(thing.node.text) => @make_fake(callee, call)
     :member(owner, name) if @things[owner].shape is :instance => @call_test_case_method(name, call)
     :member(owner, name) if thing.trace.is_fixed() => @call_member(owner, name, call)
+    _ if call.node.last_name() is "setenv" | "setitem" and @is_monkeypatch_method(callee) =>
+      @set_entry(callee, call)
     else => @call_on_path(callee, call)
   }
 }
@@ -131,11 +134,17 @@ fn Tracer.call_known(edit self, callee: Id, dotted: Str, meaning: known.Meaning,
     :decorate => @add(Thing { shape: :mark(@make_mark(dotted, call)), node, trace: unknown(node) })
     :mock => @call_mock_class(callee, call)
     :patch => {
-      is_multiple = dotted.ends_with(".multiple")
-      patcher = if is_multiple { @make_multiple_patcher(call) } else { @make_patcher(call) }
+      patcher = match names.last_part(dotted) {
+        "multiple" => @make_multiple_patcher(call)
+        "dict" => @make_dict_patcher(callee, call)
+        else => @make_patcher(call)
+      }
+
       @add(Thing { shape: :patcher(patcher), node, trace: unknown(node), holds: arguments })
     }
+    :start_patch if dotted.ends_with(".dict") => @start_patch(@make_dict_patcher(callee, call))
     :start_patch => @start_patch(@make_patcher(call))
+    :set_entry => @set_entry(callee, call)
     :stop_patches => {
       @stop_all_patches()
       @make(:literal(:nothing), node)
@@ -222,6 +231,7 @@ fn Tracer.call_unseen(edit self, callee: Id, call: Call) -> Id {
     @record(node, :unknown, "{quoted(node)} may make a check, {reason}", exceptions.any_error)
   }
 
+  if not @is_own_step(callee, call) { @note_run(trace) }
   result = @unseen_result(callee, call, call.arguments(), trace)
   if names.is_class(name) { @made_by[result] = callee }
   if trace.is_own() { @give_arguments(callee, call, result) }

@@ -153,10 +153,15 @@ fn Tracer.compare(edit self, node: Node, operator: Str, left: Id, right: Id) -> 
     return @add(Thing { shape: :literal(:flag(is_true)), node, trace })
   }
 
+  if @compares_own_entries(operator, left, right) and not trace.is_fixed() {
+    return @make_opaque(read_back(node))
+  }
+
   // Two reads of a property may give different objects, which a test of a cache looks for.
   is_repeat = match operator {
-    "Is" =>
-      @is_same(left, right) or (@things[left].shape is :imported(_) and @is_alike(left, right))
+    "Is" => @is_same(left, right)
+      or @is_read_back(left, right)
+      or (@things[left].shape is :imported(_) and @is_alike(left, right))
     "In" => @members_of(right).any(item => @is_alike(left, item))
     else => is_reflexive and @is_alike(left, right)
   }
@@ -199,6 +204,7 @@ fn Tracer.are_same(self, left: [Id], right: [Id], depth: Int = 4) -> Bool {
 
 fn Tracer.is_alike(self, left: Id, right: Id) -> Bool {
   (@things[left].likeness else left) == (@things[right].likeness else right)
+    or @is_read_back(left, right)
 }
 
 // Returns the answer to a comparison, where that's sure.

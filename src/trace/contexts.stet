@@ -130,7 +130,11 @@ fn Tracer.suppressors_in(self, values: [Id]) -> List<Id> {
 // An ExitStack is a context that isn't followed, and goes on to act as any that it's given. A
 // TestCase can be given one too.
 fn Tracer.add_to_exit_stack(edit self, node: Node, context: Id) {
-  if copy @things[context].shape is :patcher(patcher) { @maybe_patched.extend(patcher.names) }
+  if copy @things[context].shape is :patcher(patcher) {
+    @maybe_patched.extend(patcher.names)
+    @put_entries(patcher)
+  }
+
   clauses = @possible_clauses(node, context)
   for edit guard in @guards {
     if guard.is_unseen { guard.clauses.extend(clauses) }

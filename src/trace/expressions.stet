@@ -95,10 +95,15 @@ fn Tracer.operate(edit self, node: Node, operands: [Id]) -> Id {
 }
 
 fn Tracer.subscript(edit self, node: Node, owner: Id, key: Id) -> Id {
+  @note_use(owner)
   is_slice = node.child(:subscript).kind is :formatted and node.child(:subscript).text.has(':')
   if is_slice {
     is_empty = @starts_past_end(node.child(:subscript), owner)
     return @noting_emptiness(@derive_copy(node, [owner, key], "[:]"), is_empty)
+  }
+
+  if not @own_steps.entries.is_empty() and @own_entry(node, @path_of(owner), key) is some(value) {
+    return value
   }
 
   @item_at(owner, key) else @derive(node, [owner, key], "[]")

@@ -197,6 +197,7 @@ fn Tracer.evaluate_yield(edit self, node: Node) -> Id {
 
   by = real(node)
   @act(by)
+  @note_run(by)
   @recent = Recent {}
   @touch(value, by)
   for id in @slots.values() { @touch(id, by) }
@@ -219,12 +220,14 @@ fn Tracer.run_with_manager(edit self, node: Node, items: [Node], context: Id, id
   }
 
   @act(real(call.node))
+  @note_run(real(call.node))
   first = @things.size
   yielded = @follow_to_yield(id, function, call)
   @open_guard(yielded.clauses)
   @run_entered(node, items, @as_real(call, id, yielded.value, first))
   guard = @close_guard()
   @touch(context, real(call.node))
+  @note_run(real(call.node))
   @recent = Recent {}
   if not yielded.clauses.is_empty() { @carry_on(node, guard, real(call.node)) }
 }

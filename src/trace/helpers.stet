@@ -98,6 +98,7 @@ fn Tracer.follow_call(edit self, callee: Id, function: Function, call: Call) -> 
 fn Tracer.follow_as_real(edit self, callee: Id, function: Function, call: Call) -> Id {
   node = call.node
   @act(real(node))
+  @note_run(real(node))
   was_live = @is_live
   obstacles = @obstacles
   first = @things.size

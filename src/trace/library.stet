@@ -37,6 +37,7 @@ fn Tracer.call_plain(edit self, callee: Id, plain: known.Plain, call: Call) -> I
   if not given.is_fixed() {
     if plain is :advance and @things[first].is_iterator { @use_up(node, first) }
     trace = if given.has_answer { relayed(node) } else { given }
+    if plain is :run | :advance { @note_run(trace) }
     return @unseen_result(callee, call, operands, trace)
   }
 

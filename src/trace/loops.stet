@@ -117,6 +117,7 @@ fn Tracer.noting_emptiness(edit self, id: Id, is_empty: Bool) -> Id {
 
 fn Tracer.next_item(edit self, node: Node, iterable: Id) -> Id {
   @recent = Recent {}  // A generator may do anything.
+  @note_use(iterable)
   item = if @is_flat(iterable) {
     @derive_scalar(node, [iterable])
   } else {

@@ -109,9 +109,13 @@ fn Tracer.user_of(self, mock: Id) -> Trace? {
 
 // The same for what may have called it, or decided whether the test does.
 fn Tracer.caller_of(self, mock: Id) -> Trace? {
-  tally = @get(mock, tally_slot) else return @user_of(mock)
-  trace = @trace_of(tally)
-  if trace.is_fixed() { @user_of(mock) } else { (@user_of(mock) else trace).or(trace) }
+  var by = @user_of(mock)
+  if @get(mock, tally_slot) is some(tally) {
+    trace = @trace_of(tally)
+    if not trace.is_fixed() { by = (by else trace).or(trace) }
+  }
+
+  if by is none { none } else { @own_reset(mock) else by }
 }
 
 // Returns the test's last call of a mock, unless real code has decided whether it was made.
@@ -178,6 +182,7 @@ fn Tracer.mock_attribute(edit self, node: Node, mock: Id, name: Str, use: Use) -
   child = @make_mock(node)
   @set_on_mock(node, mock, name, child)
   if copy @user_of(mock) is some(by) { @touch(child, by) }
+  if @own_reset(mock) is some(reset) { @note_reset(reset.source, child) }
   _ = @written_at.swap_remove((mock, name))
   child
 }
@@ -228,7 +233,7 @@ fn Tracer.history(self, mock: Id, node: Node) -> Trace? {
     }
   }
 
-  if trace.is_fixed() { none } else { trace }
+  if trace.is_fixed() { none } else { @own_reset(mock) else trace }
 }
 
 // Returns the origin of some part of these mocks, when it isn't known which.
@@ -240,6 +245,7 @@ fn Tracer.trace_within(self, mocks: [Id], node: Node) -> Trace {
 fn Tracer.call_mock(edit self, mock: Id, call: Call) -> Id {
   node = call.node
   @recent.readings.clear()
+  _ = @own_steps.reset.swap_remove(mock)
   @hold(node, mock, call.arguments())
   earlier = @get(mock, tally_slot).map(id => @trace_of(id))
   tally = @add(Thing { shape: :scalar, node, trace: earlier else constant(node) })
@@ -319,6 +325,7 @@ fn Tracer.call_mock_method(edit self, mock: Id, name: Str, call: Call) -> Id {
   } else if name == "reset_mock" {
     @own_calls.clear()
     @touch(mock, @steering_at(node))
+    @note_reset(node, mock)
   } else {
     if call.use is :effect {
       @record(node, :no_check, "`{name}` isn't an assertion, so the mock just answers it")

@@ -68,7 +68,9 @@ fn Tracer.run_import(edit self, node: Node) {
 
   // A file's own imports are taken to write nothing that its tests go on to read.
   is_own = not @calls.is_empty() and modules.any(module => standard.reach(module) is none)
-  @act(if is_own { real(node) } else { from_library(node) })
+  by = if is_own { real(node) } else { from_library(node) }
+  @act(by)
+  @note_run(by)
   for alias in node.children {
     (name, given) = syntax.alias_names(alias)
     if name == "*" {

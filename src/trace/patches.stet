@@ -7,6 +7,7 @@ data Patcher {
   names: List<Text> = [],  // The last part of each name that it seems to patch.
   replacement: Id?,        // It's none if the patch makes a mock.
   options: Call,
+  entries: Entries = Map(),  // What it puts into a dict.
 }
 
 // Returns the slot for an attribute of something real. A module's is kept under its full name.
@@ -83,6 +84,7 @@ fn Tracer.start_patch(edit self, patcher: Patcher) -> Id {
   value = patcher.replacement else @make_stand_in(patcher.options)
   @adopt_lambda(@unwrapped(value), node)
   @planted.push(value)
+  @put_entries(patcher)
   if patcher.slot is none { @maybe_patched.extend(patcher.names) }
   (owner, name) = patcher.slot else return value
   if @things[owner].shape is :mock | :instance {
@@ -112,6 +114,7 @@ fn Tracer.plant(edit self, slot: Slot, value: Id) {
 }
 
 fn Tracer.stop_patch(edit self, patcher: Patcher) {
+  @own_steps.entries.retain((entry, _) => not patcher.entries.has(entry))
   slot = patcher.slot else return
   @recent = Recent {}
   _ = @patched.swap_remove(slot)
@@ -125,6 +128,7 @@ fn Tracer.stop_patch(edit self, patcher: Patcher) {
 fn Tracer.stop_all_patches(edit self) {
   for slot in replace(edit @patched, Set()) { @forget_script(slot) }
   @written_at.clear()
+  @own_steps.entries.clear()
 }
 
 fn Tracer.forget_script(edit self, attribute: Slot) {
@@ -135,6 +139,7 @@ fn Tracer.forget_script(edit self, attribute: Slot) {
 fn Tracer.set_on_real(edit self, node: Node, owner: Id, name: Str, value: Id) {
   path = @path_to(owner, name)
   if @script_path(node, path, value) { return }
+  @note_use(owner)
   @change(node, owner, [value])
   @give(@path_of(owner), [value])
   @replace_on_path(path, value)

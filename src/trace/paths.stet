@@ -27,6 +27,7 @@ const script_prefix = "<script> "
 // Follows an attribute of something whose members aren't known.
 fn Tracer.unseen_attribute(edit self, node: Node, owner: Id, name: Str, use: Use) -> Id {
   thing = copy @things[owner]
+  path = @path_to(owner, name)
   is_scripted = known.is_script(name) and @script_at(@path_of(owner)) is not none
   if is_scripted and use is not :path { return @make_opaque(repeated(node)) }
 
@@ -46,10 +47,10 @@ fn Tracer.unseen_attribute(edit self, node: Node, owner: Id, name: Str, use: Use
 
     @read_real(member, ".{name}", [owner])
   } else {
+    if not @has_own_entries(path) { @note_use(owner) }
     @derive(node, [owner], ".{name}")
   }
 
-  path = @path_to(owner, name)
   @things[id].edit_value(member => member.path = path)
   id
 }
@@ -237,5 +238,5 @@ fn Tracer.call_possible_mock(edit self, callee: Id, stand_ins: [Id], call: Call)
     for at, edit guard in @guards { guard.activity = answer.or(before[at] else answer) }
   }
 
-  @make_opaque(answer)
+  @make_read_back(answer, stand_ins.filter_map(id => @get(id, "return_value")).last())
 }

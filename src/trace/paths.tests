@@ -31,6 +31,12 @@ test "so it is when a helper, a fixture or the file has made the object" {
     == [:uncertain]
 }
 
+test "and when the answer is compared with the real value that was scripted" {
+  (value, check) = each(("a", "IT is a"), ("a", "IT.n == a.n"), ("bank.EUR", "IT == bank.EUR"))
+  start = "a = Account()\nrepo.find.return_value = {value}\ns = Service(repo)"
+  expect with_repo("{start}\nassert {check.replace("IT", "s.repo.find(1)")}") == :uncertain
+}
+
 test "what the real object does with the mock is still a real result" {
   check = each(
     "assert s.find(1) == 7",

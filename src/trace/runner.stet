@@ -136,6 +136,11 @@ fn Tracer.run_test(edit self, id: Id, function: Function, class: Id?, decorators
   @add_parameters(edit call, decorators)
   @start_decorating_patches(decorators, edit call)
   @use_fixtures(edit call, decorators)
+  for decorator in decorators {
+    // The fixtures have run by the time that it does this.
+    if decorator.mark is some(:patch(patcher)) { @put_entries(patcher) }
+  }
+
   first = @things.size
   is_set_up = @is_live
   finding_count = @finding_count

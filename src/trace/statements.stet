@@ -88,6 +88,7 @@ fn Tracer.assign(edit self, target: Node, value: Id) {
       @set_attribute(target, @evaluate(target.child(:subject), :path), target.text, value)
     :subscript => {
       parts = @evaluate_all(target.children)
+      @note_use(parts[0])
       @change(target, parts[0], [parts[1], value])
     }
     :starred => @assign(target.child(:subject), value)

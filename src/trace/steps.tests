@@ -13,6 +13,7 @@ table Setting | code: Str {
   by_keyword  | "monkeypatch.setenv(name='REGION', value='EU')"
   in_a_loop   | "for k in ['REGION', 'ZONE']: monkeypatch.setenv(k, 'EU')"
   setitem     | "monkeypatch.setitem(os.environ, 'REGION', 'EU')"
+  own_patcher | "mp = pytest.MonkeyPatch()\nmp.setenv('REGION', 'EU')"
   started     | "p = patch.dict(os.environ, \{'REGION': 'EU'})\npay(1)\np.start()"
   by_name     | "patch.dict('os.environ', REGION='EU').start()"
   from_mocker | "mocker.patch.dict(os.environ, values=\{'REGION': 'EU'})"
@@ -32,12 +33,22 @@ test "a setting that's read straight back isn't a real result" {
   between = each("pass", "monkeypatch.setenv('KEY', bank.KEY)", "patch('bank.fee').start()")
   check = "assert {each(Reading.all).code}"
   expect graded("pay(1)\n{each(Setting.all).code}\n{between}\n{check}\n{check}") == :uncertain
+  expect graded("with monkeypatch.context() as m:\n  m.setenv('REGION', 'EU')\n  {check}")
+    == :uncertain
   expect evidence(as_test("{Setting.setenv.code}\nassert os.environ['REGION']"))
     == ["5: may only read back what the test put there, in `os.environ[...]` on line 5"]
 }
 
 test "it is once real code has run" {
-  running = each("pay(1)", "import bank.setup", "s.region = 1", "s.region", "with s: pass")
+  running = each(
+    "pay(1)",
+    "import bank.setup",
+    "s.region = 1",
+    "s.region",
+    "s[1]",
+    "s[1] = 1",
+    "with s: pass",
+  )
   check = "assert {each(Reading.all).code}"
   expect graded("s = Service()\n{each(Setting.all).code}\n{running}\n{check}") == :effective
 }
@@ -51,6 +62,12 @@ test "so is another setting, or one whose patch has ended" {
   )
   expect graded("pay(1)\n{body}\nassert os.environ['REGION'] == 'EU'") == :effective
   expect graded("{Setting.setenv.code}\nassert os.environ['REGION'] == bank.EU") == :effective
+}
+
+test "a real value that's put in is still real, but not when it's compared with itself" {
+  start = "monkeypatch.setenv('REGION', bank.EU)"
+  expect graded("{start}\nassert os.environ['REGION'] == 'EU'") == :effective
+  expect graded("{start}\nassert os.environ['REGION'] == bank.EU") == :uncertain
 }
 
 test "the same goes for any dict that's patched" {

@@ -138,6 +138,9 @@ data Thing {
 
   path: Path? = none,  // The attributes that it was read by.
 
+  // The real value that the test put where this was read from.
+  original: Id? = none,
+
   // An earlier thing that the same operation gave. See Recent.
   reading: Id? = none,
   likeness: Id? = none,

@@ -25,6 +25,7 @@ part mocks
 part patches
 part paths
 part replacements
+part steps
 part modules
 
 import /src/discovery { Test }
@@ -122,6 +123,7 @@ pub type Tracer {
   // When each attribute of a mock, or each stand-in, was last set.
   written_at: Map<Slot, Write> = Map(),
   own_calls: Map<Id, OwnCall> = Map(),
+  own_steps: OwnSteps = OwnSteps {},
   unawaited: Set<Id> = Set(),  // The mocks whose results the test has kept without awaiting them.
 
   // The test may have changed a mock's script in some way that wasn't followed.
