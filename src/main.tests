@@ -438,3 +438,40 @@ test "a method that a plain function has replaced isn't real code" with scenario
     """
   expect_report(source, "--only effective", CommandResult { exit_code: 1, stdout })
 }
+
+test "a teardown in another file keeps only its own base's tests from being hollow" with scenarios {
+  base = """
+    import unittest
+    from bank import post
+
+    class Posting(unittest.TestCase):
+        def test_post(self):
+            post(1)
+            self.assertTrue(True)
+
+    class Other(unittest.TestCase):
+        def test_other(self):
+            post(2)
+            self.assertTrue(True)
+    """
+  heir = """
+    from test_base import Posting
+    from bank import Ledger
+
+    class Audited(Posting):
+        def tearDown(self):
+            self.assertEqual(Ledger().total(), 0)
+    """
+  stdout = """
+    suite/test_base.py:10: hollow: Other.test_other
+        12 | self.assertTrue(True)
+             hollow: only constants are checked
+
+    2 tests: 0 effective, 1 uncertain, 1 hollow
+
+    """
+  files: List<(Str, [u8])> = [("suite/test_base.py", base), ("suite/test_audited.py", heir)]
+  scenarios.run(main, autostart: false, files: files, () => {
+    expect run_command("--only hollow suite") == CommandResult { exit_code: 1, stdout }
+  })
+}

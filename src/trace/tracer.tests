@@ -1318,6 +1318,26 @@ test "a subclass in another file may have a fixture of its own" {
   expect grades_among(source, [("suite/test_b.py", heir)]) == [:uncertain]
 }
 
+const posting = """
+  class Posting(unittest.TestCase):
+    def test_it(self):
+      pay(1)
+      self.assertTrue(True)
+
+  """
+
+fn heir_with(members: Str) -> Text { "class Audited(Posting):\n{indented(members)}" }
+
+fn with_heir_elsewhere(heir: Str) -> Grade {
+  imports = "import bank, pytest, unittest\nfrom test_bank import Posting\n"
+  grades_among(posting, [("suite/test_b.py", imports + heir)])[0]
+}
+
+test "a subclass in another file may check a real result in its teardown" {
+  expect with_heir_elsewhere(heir_with("def tearDown(self): assert bank.total() == 0"))
+    == :uncertain
+}
+
 test "classes are followed across files, and imports may form a cycle" {
   base = "import unittest, test_bank\nclass Base(unittest.TestCase):\n  def same(self, x): self.assertIs(x, x)"
   source = "from base import Base\nclass A(Base):\n  def test_it(self): self.same(fee(1))"
