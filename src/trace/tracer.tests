@@ -1338,6 +1338,50 @@ test "a subclass in another file may check a real result in its teardown" {
     == :uncertain
 }
 
+test "a teardown gives the same grade in any file as it does beside the test" {
+  step = each(
+    "assert bank.total() == 0",
+    "self.assertEqual(self.account.balance, 0)",
+    "self.m.send.assert_not_called()",
+    "self.assertEqual(self.m.rate(), 5)",
+    "self.audit()",
+    "bank.close()",
+    "assert True",
+    "try: assert bank.total()\n  except Exception: pass",
+  )
+  teardown = each(
+    "def tearDown(self):\n  STEP",
+    "def teardown_method(self):\n  super().teardown_method()\n  STEP",
+    "@pytest.fixture(autouse=True)\ndef around(self):\n  yield\n  STEP",
+    "def tearDown(self):\n  STEP\ndef test_it(self): pass",
+  )
+  members = """
+    def setUp(self):
+      self.account, self.m = bank.Account(), unittest.mock.Mock(**\{'rate.return_value': 5})
+    def audit(self): assert bank.total() == 0
+    {teardown.replace("STEP", step)}
+    """
+  heir = each("", "@unittest.skip('later')\n") + heir_with(members)
+  beside = grades(posting + heir)[0]
+  expect with_heir_elsewhere(heir) == beside
+
+  // The subclass may be a subclass's, in a third file.
+  between = "import test_bank\nclass Middle(test_bank.Posting): pass"
+  last = "import bank, pytest, unittest\nfrom test_b import Middle as Posting\n{heir}"
+  expect grades_among(posting, [("suite/test_b.py", between), ("suite/test_c.py", last)])[0]
+    == beside
+}
+
+test "nothing else that such a subclass does counts" {
+  members =
+    each("pass", "def setUp(self): self.client.open()", "def test_more(self): assert bank.n")
+  expect with_heir_elsewhere(heir_with(members)) == :hollow
+
+  // This only has the same name as the test's class.
+  namesake = "from bank import Posting\n{heir_with("def tearDown(self): assert bank.total()")}"
+  expect with_heir_elsewhere(namesake) == :hollow
+}
+
 test "classes are followed across files, and imports may form a cycle" {
   base = "import unittest, test_bank\nclass Base(unittest.TestCase):\n  def same(self, x): self.assertIs(x, x)"
   source = "from base import Base\nclass A(Base):\n  def test_it(self): self.same(fee(1))"
