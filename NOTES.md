@@ -6,9 +6,6 @@
   But sound tests are often written that way, so for now it's taken to go both ways. Doubting it would
   make about 1 in 1,000 of the tests of CPython, sympy and networkx uncertain, and probably more of a
   suite that leans on `parametrize`.
-- Should a test be hollow if it's only useful together with another test, or in another file that
-  imports its class? For now each is judged by itself, where it's defined. Doubting these would make
-  uncertain any hollow test that uses a module's mock, or whose class another file uses.
 
 README.md lists the known cases where rules 1 and 4 aren't kept.
 
@@ -60,6 +57,8 @@ README.md lists the known cases where rules 1 and 4 aren't kept.
   property. A test in another file is listed only if some other file inherits its class.
 - An inherited test is listed once, where it's defined, with the grade of its best subclass in that file.
   A class that loses its name doesn't count, so the test is uncertain if no subclass is left to run it.
+- A test that would be hollow is uncertain if a subclass in another file may check a real result in a
+  teardown method, or after the `yield` of a fixture. Otherwise each test is judged by itself.
 - Python's common builtins, `Decimal`, `Fraction`, dates, `math`'s constants and `re`'s flags aren't
   real code, and nor are the plain calls that README.md lists. Any other import is, unless it's named
   like a helper module.

@@ -3,7 +3,7 @@ import ./discovery { Test }
 import ./grading { Finding, Grade }
 import ./project { Project }
 import ./syntax { Place }
-import ./trace/tracer { Tracer }
+import ./trace/tracer { Elsewhere, Tracer }
 
 pub type Graded {
   pub readonly name: Text,
@@ -26,7 +26,8 @@ pub fn grade_file(project: Frozen<Project>, file: Size) -> List<Graded> {
 
   if tests.is_empty() { return [] }
   loaded = Tracer.new(project, file)
-  grade_all(tests, found => loaded.examine(found))
+  var elsewhere = Elsewhere()
+  grade_all(tests, found => loaded.examine(found, edit elsewhere))
 }
 
 // A later `import *` takes a test's name, or its class's, unless the module keeps that to itself.

@@ -157,3 +157,8 @@ fn borrowed_bases(module: Node) -> List<Text> {
 pub fn Project.is_extended_elsewhere(self, class: Node) -> Bool {
   @extenders.get(class.text) is some(files) and files.any(file => file != class.place.file)
 }
+
+// Returns those files.
+pub fn Project.files_extending(self, class: Node) -> List<Size> {
+  @extenders.get(class.text)?.keys().filter(file => file != class.place.file) else []
+}

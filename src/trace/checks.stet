@@ -136,6 +136,7 @@ fn Tracer.add_finding(edit self, node: Node, check: Check, explanation: Str) {
   // A check in shared setup can fail the test, but may have nothing to do with what it's for.
   if @is_in_shared_code {
     if finding.grade() is :hollow { return }
+    if @is_tearing_down { @teardown_check = node.place }
     finding.check.basis = :unknown
     finding.explanation = "in shared setup or teardown: {explanation}"
   }

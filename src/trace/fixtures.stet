@@ -158,7 +158,9 @@ fn Tracer.set_up_fixture(edit self, edit request: Request, id: Id) -> Id {
 fn Tracer.follow_to_yield(edit self, id: Id, function: Function, call: Call) -> Yielded {
   outer_pauses = replace(edit @pauses, [])
   was_live = @is_live
+  was_tearing_down = @is_tearing_down
   _ = @follow(id, function, call, true)
+  @is_tearing_down = was_tearing_down
   var pauses = replace(edit @pauses, outer_pauses)
   if pauses.size != 1 {
     if not pauses.is_empty() { @is_live = was_live }
@@ -176,6 +178,7 @@ fn Tracer.follow_to_yield(edit self, id: Id, function: Function, call: Call) -> 
     steering: @steering,
     findings: @findings,
     finding_count: @finding_count,
+    teardown_check: @teardown_check,
     detours: @detours,
   }
 
@@ -195,6 +198,7 @@ fn Tracer.evaluate_yield(edit self, node: Node) -> Id {
   earlier.push(Pause { value, state: self })
   @pauses = earlier
 
+  @is_tearing_down = true
   by = real(node)
   @act(by)
   @note_run(by)

@@ -96,7 +96,8 @@ fn Tracer.run_import(edit self, node: Node) {
 // Returns the file that an import names, if it was read and supports the tests.
 fn Tracer.support_file(self, importer: Size, module: Str) -> Size? {
   file = try @project.resolve(importer, module)
-  if @project.files[file].is_support or names.is_support_module(module) { file } else { none }
+  is_support = file == @file or @project.files[file].is_support or names.is_support_module(module)
+  if is_support { file } else { none }
 }
 
 // Returns something from such a file.

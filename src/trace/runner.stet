@@ -14,7 +14,7 @@ const teardown_methods: List<Text> = [
 ]
 
 // Returns what was found about a test's checks, in the order that they were met.
-pub fn Tracer.examine(self, subject: Test) -> List<Finding> {
+pub fn Tracer.examine(self, subject: Test, edit elsewhere: Elsewhere) -> List<Finding> {
   node = subject.function
   function = @modules.definitions.get(node.place) else {
     if subject.presence is :nested(_) or @detours > max_detours {
@@ -27,7 +27,7 @@ pub fn Tracer.examine(self, subject: Test) -> List<Finding> {
   definition = subject.class else return @examine_in(function, none)
   class =
     @modules.definitions.get(definition.place) else panic("it's defined along with its methods")
-  heirs = @modules.classes.filter(id => id == class or @class_of(id).ancestors.has(class))
+  heirs = @heirs_of(class)
   is_open = heirs.any(id => @project.is_extended_elsewhere(@things[id].node))
   runners = heirs.filter(id => {
     @is_collected(id)
@@ -46,6 +46,14 @@ pub fn Tracer.examine(self, subject: Test) -> List<Finding> {
     if grading.grade(best) is :effective { break }
     findings = @examine_in(function, runner, is_open)
     if Int(grading.grade(findings)) > Int(grading.grade(best)) { best = findings }
+  }
+
+  if is_open
+      and grading.grade(best) is :hollow
+      and @teardown_elsewhere(function, class, edit elsewhere) is some(place) {
+    check = Check { reach: :reachable, catching: :uncaught, basis: :unknown }
+    explanation = "a subclass in another file may check a real result here, in its teardown"
+    best.push(Finding { place, caller: none, check, explanation })
   }
 
   best
@@ -149,6 +157,7 @@ fn Tracer.run_test(edit self, id: Id, function: Function, class: Id?, decorators
   @is_live = true
   @note_unused_functions(first)
   if @finding_count == finding_count { @note_no_checks(node) }
+  @is_tearing_down = true
   if is_set_up { @run_shared(teardown_methods) }
   if @detours > max_detours {
     @doubt(node, "the test has too many calls and loops to follow them all")

@@ -19,6 +19,7 @@ part helpers
 part classes
 part assertions
 part runner
+part heirs
 part decorators
 part fixtures
 part mocks
@@ -116,6 +117,8 @@ pub type Tracer {
 
   instance: Instance? = none,
   is_in_shared_code: Bool = false,  // It's setup or teardown, which isn't this test's alone.
+  is_tearing_down: Bool = false,
+  teardown_check: Place? = none,  // The last check there that may work.
 
   // How many times code has run that the test doesn't decide.
   activity: Int = 0,
@@ -159,10 +162,16 @@ pub type Tracer {
 pub fn Tracer.new(project: Frozen<Project>, file: Size) -> Tracer {
   var tracer = Tracer { project, file, frame: Frame { scope: all_modules } }
   _ = tracer.make(:scope(none), project.files[file].tree.root)
-  tracer.frame.scope = tracer.load(file)
   tracer.replaced_classes = discovery.replaced_classes(project.files[file].tree.root)
-  for source in [file] + project.conftests(file) { tracer.add_fixture_module(source) }
+  tracer.enter(file)
   tracer
+}
+
+// Gets ready to run tests as a runner does that finds them in this file.
+fn Tracer.enter(edit self, file: Size) {
+  @frame.scope = @load(file)
+  @fixture_modules.clear()
+  for source in [file] + @project.conftests(file) { @add_fixture_module(source) }
 }
 
 // Notes that other tests may have changed the things from `first` on, since their order isn't
