@@ -1,0 +1,151 @@
+#!/usr/bin/env python3
+"""Checks that a check is hollow if no item reaches it, and effective if one does (rules 1 and 4).
+
+It writes random tests with loops and tables of constants, and one check on a real result behind
+conditions on their items. Then it runs each one, to see whether the check is reached. Pass seeds to
+try other tests.
+"""
+import itertools
+import sys
+import types
+import unittest
+
+from drawing import for_each_seed, grade
+
+COUNT = 1500
+
+HEADER = "import unittest, pytest, bank\nfrom decimal import Decimal\n"
+
+# The values in each group can be put in order.
+GROUPS = [
+    ["0", "1", "2", "-1", "300", "True", "False", "1.0", "0.5", "-0.5", "Decimal('2.00')", "Decimal('0.1')"],
+    ["''", "'a'", "'ab'", "'A'", "'é'"],
+    ["()", "(1,)", "(1, 2)", "(2,)"],
+]
+OTHERS = ["None", "b''", "b'a'", "[]", "[1]"]
+SEQUENCES = ["[{}]", "[{}]", "({},)", "list(({},))", "reversed([{}])"]
+
+
+def indented(lines):
+    return ["    " + line for line in lines]
+
+
+class Writer:
+    def __init__(self, rng, name):
+        self.rng, self.name, self.numbers, self.top = rng, name, itertools.count(), []
+
+    def table(self):
+        """Returns some new variables with the values that suit each, and the rows for them."""
+        rng = self.rng
+        columns = {f"x{next(self.numbers)}": rng.sample(rng.choice(GROUPS), 3) for _ in range(rng.choice([1, 1, 2]))}
+        if len(columns) == 1 and rng.random() < 0.15:
+            return dict.fromkeys(columns, GROUPS[0]), rng.choice(["range(3)", "range(2, -2, -1)", "range(1, 300, 99)"])
+        cells = [[rng.choice(OTHERS if rng.random() < 0.1 else values) for values in columns.values()]
+                 for _ in range(rng.randint(1, 4))]
+        rows = ", ".join(row[0] if len(row) == 1 else f"({', '.join(row)})" for row in cells)
+        if rng.random() < 0.2 and "[" not in rows:
+            self.top.append(f"{self.name}_{next(iter(columns))} = [{rows}]".replace("test", "ROWS"))
+            return columns, self.top[-1].split()[0]
+        return columns, rng.choice(SEQUENCES).format(rows)
+
+    def condition(self, variables, depth=0):
+        rng = self.rng
+        if depth < 2 and rng.random() < 0.4:
+            form = rng.choice(["({} and {})", "({} or {})", "(not {})"])
+            return form.format(self.condition(variables, depth + 1), self.condition(variables, depth + 1))
+        if depth and rng.random() < 0.1:
+            return "bank.is_open()"
+        name = rng.choice(list(variables))
+        one, other = rng.choices(variables[name], k=2)
+        order = rng.choice(["==", "!=", "<", "<=", ">", ">="])
+        return rng.choice([
+            name, f"{name} {order} {one}", f"{one} {order} {name}", f"{one} <= {name} < {other}",
+            f"{name} == {rng.choice(OTHERS)}", f"{name} {rng.choice(['in', 'not in'])} ({one}, {other})",
+            f"{name} {rng.choice(['is', 'is not'])} {rng.choice(['None', 'True', 'False'])}",
+        ])
+
+    def block(self, variables, jumps, depth):
+        """Returns lines that hold the check."""
+        rng, lines = self.rng, []
+        for _ in range(rng.randrange(3) if variables else 0):
+            lines.append(rng.choice([f"if {self.condition(variables)}: {rng.choice(jumps)}", "bank.pay(1)"]))
+        if variables and (depth == 3 or rng.random() < 0.3):
+            return lines + ["assert bank.fee()"]
+        if not variables or rng.random() < 0.3:
+            columns, rows = self.table()
+            inner = self.block(variables | columns, ["continue"], depth + 1)
+            return lines + [f"for {', '.join(columns)} in {rows}:"] + indented(inner)
+        opening = rng.choice(["if {}:", "if {}: pass\nelse:", "ok = {}\nif ok:"]).format(self.condition(variables))
+        return lines + opening.split("\n") + indented(self.block(variables, jumps, depth + 1))
+
+    def test(self):
+        variables, marks = {}, []
+        for _ in range(self.rng.randrange(3)):
+            columns, rows = self.table()
+            variables |= columns
+            marks.append(f"@pytest.mark.parametrize('{', '.join(columns)}', {rows})")
+        body = self.block(variables, ["return", "raise unittest.SkipTest"], 0)
+        return "\n".join(self.top + marks + [f"def {self.name}({', '.join(variables)}):"] + indented(body)) + "\n"
+
+
+def parametrize(names, rows):
+    """Does as pytest's does, but calls the test for each row itself."""
+    names, rows = names.split(", "), list(rows)
+
+    def decorate(test):
+        def run(**given):
+            for row in rows:
+                try:
+                    test(**given, **dict(zip(names, row if len(names) > 1 else [row])))
+                except unittest.SkipTest:
+                    pass
+        return run
+    return decorate
+
+
+def is_reached(name, source):
+    """Whether any of the bank's answers lead to the check. It's none if that can't be told."""
+    module, reached, pending = {}, [], [[]]
+    sys.modules["pytest"] = types.SimpleNamespace(mark=types.SimpleNamespace(parametrize=parametrize))
+    bank = sys.modules["bank"] = types.SimpleNamespace(pay=id, fee=lambda: not reached.append(True))
+    exec(HEADER + source, module)
+    for _ in range(200):
+        planned, answers = pending.pop(), []
+
+        def is_open():
+            if len(answers) >= len(planned):
+                pending.append(answers + [True])
+            answers.append(len(answers) < len(planned) and planned[len(answers)])
+            return answers[-1]
+
+        bank.is_open = is_open
+        try:
+            module[name]()
+        except unittest.SkipTest:
+            pass
+        except TypeError:  # The test is broken, since it puts values of two kinds in order.
+            return None
+        if not pending:
+            return bool(reached)
+
+
+def check(rng):
+    tests = {}
+    while len(tests) < COUNT:
+        name = f"test_{len(tests)}"
+        source = Writer(rng, name).test()
+        if (reached := is_reached(name, source)) is not None:
+            tests[name] = source, "effective" if reached else "hollow"
+
+    entries = grade({"test_items.py": HEADER + "".join(source for source, _ in tests.values())})
+    assert [entry.name for entry in entries] == list(tests), "each test must have one grade"
+    wrong = [tests[entry.name][0] + entry.text for entry in entries if entry.grade != tests[entry.name][1]]
+    print(*sorted(wrong, key=len)[:8], sep="\n\n", end="")
+    assert not wrong, f"{len(wrong)} of {COUNT} grades are wrong"
+
+    hollow = sum(entry.grade == "hollow" for entry in entries)
+    print(f"{hollow} of {COUNT} tests are hollow, and the rest effective")
+    assert COUNT / 5 < hollow < COUNT * 4 / 5
+
+
+for_each_seed(check, [1, 2])
