@@ -1,13 +1,7 @@
 # Notes
 
 ## Open questions
-- Should a check be uncertain when it's behind a condition on a loop's variable, or on a parameter
-  from a table? Rule 4 is broken if no item meets the condition, as in `for n in [1, 2]: if n > 5: …`.
-  But sound tests are often written that way, so for now it's taken to go both ways. Doubting it would
-  make about 1 in 1,000 of the tests of CPython, sympy and networkx uncertain, and probably more of a
-  suite that leans on `parametrize`.
-
-README.md lists the known cases where rules 1 and 4 aren't kept.
+None. README.md lists the known cases where rules 1 and 4 aren't kept.
 
 ## Rules that must always hold
 1. A test with a reachable, uncaught check on a real result is never called hollow, whichever
@@ -99,6 +93,12 @@ README.md lists the known cases where rules 1 and 4 aren't kept.
 - Few conditions on constants are worked out. A check that depends on any other, such as
   `if 1 + 1 == 3`, is at best uncertain, unless a loop or a table of parameters varies the constants.
   So is a check on a value that's real only on such a way. `__name__` and `TYPE_CHECKING` are constants.
+- Where a loop's or a table's items are constants, or rows of them, a condition is worked out if it
+  tests an item's truth, or compares it with constants by `==`, `!=`, `<`, `<=`, `>`, `>=`, `is`,
+  `is not`, `in` or `not in`, also under `and`, `or` and `not`. A check that no item reaches is
+  unreachable. Any other condition on an item goes both ways.
+- Such a check is uncertain if the items are in a list that another test, or another run of this one,
+  could change. A file's own list can't be changed if the file only ever reads it.
 - A test isn't called hollow if it has an unknown decorator, gives real code a function that holds a
   check, or calls something that sounds like a check, such as `verify_ledger()` or `expect(x).to_be(2)`.
   Nor is it if it relies on a class of its own that a real base, metaclass or decorator may have kept.

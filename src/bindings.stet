@@ -1,6 +1,7 @@
 // Works out which definitions in a module or a class lose their names to later statements.
 //
 // It goes backward through the statements, and along every way that they can be run.
+import ./known
 import ./syntax { Node }
 
 // A statement that takes a name. It isn't sure to if an exception, or a loop that doesn't go as it
@@ -207,6 +208,40 @@ pub fn constants_of(module: Node) -> Frozen<Set<Text>> {
   }
 
   Frozen.of(constants)
+}
+
+// Returns the variables and attributes that a module only gives a list, a set or a dict that's
+// written out, and only ever reads, so that nothing can change that.
+pub fn only_read_in(module: Node) -> Set<Text> {
+  var displays = Set<Text>(), others = Set<Text>()
+  syntax.walk(module, node => {
+    is_display = node.kind is :assignment
+      and node.children is [_, value]
+      and value.kind is :dict | :list | :set
+    for child in node.children {
+      if child.kind is not :identifier | :attribute { continue }
+      if is_display {
+        displays.add(child.text)
+      } else if not only_reads(node, child) {
+        others.add(child.text)
+      }
+    }
+
+    true
+  })
+
+  displays.difference(others)
+}
+
+fn only_reads(node: Node, operand: Node) -> Bool {
+  match node.kind {
+    :comparison => true
+    :attribute => known.only_reads(node.text)
+    :subscript => node.role is not :item | :target
+    :call => operand.role is :argument
+      and (node.last_name() is "len" | "parametrize" or known.is_view(node.last_name()))
+    else => operand.role is :iterable
+  }
 }
 
 fn is_constant(expression: Node, constants: Set<Text>) -> Bool {

@@ -32,6 +32,72 @@ pub fn collection(kind: Kind, take items: List<Value>) -> Value {
   :collection(Collection { kind, items })
 }
 
+pub fn dict(keys: [Value], values: [Value]) -> Value {
+  collection(:dict, List.filled_by(keys.size, at => collection(:tuple, [keys[at], values[at]])))
+}
+
+// Each of a range's items is listed, so a longer one isn't worked out.
+const max_range_size = 10_000
+
+// Returns the result of a builtin, a dict's method or `pytest.param`, which only rearranges items.
+pub fn view(name: Str, operands: [Value]) -> Value {
+  if name == "param" { return collection(:param, copy operands) }
+  items = rearranged(name, operands) else return :unknown
+  is_ordered =
+    name is not "frozenset" | "set" | "sorted" and operands.all(operand => operand.is_ordered())
+  :collection(Collection {
+    kind: if is_ordered { :ordered } else { :unordered },
+    items,
+    is_shared: operands.any(operand => operand.is_shared()),
+  })
+}
+
+fn rearranged(name: Str, operands: [Value]) -> List<Value>? {
+  match (name, operands) {
+    ("range", [:integer(stop)]) => range(0, stop, 1)
+    ("range", [:integer(start), :integer(stop)]) => range(start, stop, 1)
+    ("range", [:integer(start), :integer(stop), :integer(step)]) => range(start, stop, step)
+    ("frozenset" | "keys" | "list" | "set" | "sorted" | "tuple", [source]) => source.items()
+    ("reversed", [source]) => (try source.items()).reversed()
+    ("items", [:collection(source)]) if source.kind is :dict => source.items
+    ("values", [:collection(source)]) if source.kind is :dict =>
+      source.items.map(entry => entry.at(:integer(1)))
+    ("enumerate", [source]) => numbered(source, 0)
+    ("enumerate", [source, :integer(start)]) => numbered(source, start)
+    ("zip", _) => {
+      columns = operands.filter_map(operand => operand.items())
+      if columns.size < operands.size or not operands.all(operand => operand.is_ordered()) {
+        return none
+      }
+
+      size = try columns.map(column => column.size).min()
+      List.filled_by(size, at => collection(:tuple, columns.map(column => column[at])))
+    }
+    else => none
+  }
+}
+
+fn range(start: Int, stop: Int, step: Int) -> List<Value>? {
+  var items = List<Value>(), next = start
+  while if step < 0 { next > stop } else { next < stop } {
+    if items.size == max_range_size { return none }
+    items.push(:integer(next))
+    next = try next.checked_add(step)
+  }
+
+  items
+}
+
+fn numbered(source: Value, start: Int) -> List<Value>? {
+  var rows = List<Value>()
+  for at, item in try source.items() {
+    number: Value = if source.is_ordered() { :integer(try start.checked_add(at)) } else { :other }
+    rows.push(collection(:tuple, [number, item]))
+  }
+
+  rows
+}
+
 // Returns the value of an expression that's known to give something which can't change.
 pub fn written_as(node: Node) -> Value {
   match (node.kind, node.children[..]) {

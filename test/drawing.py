@@ -57,7 +57,8 @@ VALUES = [
     "getattr(self, 'n', V)", "next(iter(xs), V)", "next(it, 0)", "math.floor(V)", "bool(re.match('0', str(V)))",
     "asyncio.run(soon(V))", "json.loads('{}', object_hook=lambda _: V)", "math.floor(fee(1))", "fee(1)",
 ]
-CONDITIONS = ["V", "not V", "V == V", "V == 0", "V != 2", "V <= V", "V < 2", "True", "False", "C or C", "C and C"]
+CONDITIONS = ["V", "not V", "V == V", "V == 0", "V != 2", "V <= V", "V < 2", "True", "False", "C or C", "C and C",
+              "a == 2", "b not in (0, 2)", "a in ys", "xs"]
 ACTIONS = [
     "a = V", "a = V", "b = V", "a = fee(1)", "a += V", "a, b = b, a", "self.n = V", "xs.append(V)", "xs += [V]",
     "ys[0] = V", "ys = ys + [V]", "xs = ys", "ys = list(ys)", "d['k'] = V", "d.update(k=V)", "d['xs'] = xs", "m.n = V",
@@ -82,6 +83,10 @@ COMPOUNDS = [
     ["if C:", "B", "else:", "B"],
     ["for n in range(3):", "L"],
     ["for b in range(V):", "L", "else:", "B"],
+    ["for a in [0, 1, 2]:", "L", "else:", "B"],
+    ["for a, b in [(0, 1), (2, 0)]:", "L"],
+    ["for a, xs in enumerate([[], ys]):", "L"],
+    ["for b in list(ys):", "L"],
     ["try:", "B", "except E:", "B"],
     ["try:", "B", "except E:", "B", "else:", "B"],
     ["try:", "B", "except E:", "    raise"],

@@ -6,6 +6,7 @@ conditions on their items. Then it runs each one, to see whether the check is re
 try other tests.
 """
 import itertools
+import re
 import sys
 import types
 import unittest
@@ -129,22 +130,28 @@ def is_reached(name, source):
             return bool(reached)
 
 
+def shares_a_list(source):
+    """Whether pytest gives one list to several runs of a test, so that one run could change it for the next."""
+    tables = [line.partition("', ")[2] for line in source.split("\n") if line.startswith("@")]
+    return len(tables) > 1 and any(re.search(r".\[1?\]", rows) for rows in tables)
+
+
 def check(rng):
     tests = {}
     while len(tests) < COUNT:
         name = f"test_{len(tests)}"
         source = Writer(rng, name).test()
         if (reached := is_reached(name, source)) is not None:
-            tests[name] = source, "effective" if reached else "hollow"
+            tests[name] = source, ["effective"] if reached else ["hollow"] + ["uncertain"] * shares_a_list(source)
 
     entries = grade({"test_items.py": HEADER + "".join(source for source, _ in tests.values())})
     assert [entry.name for entry in entries] == list(tests), "each test must have one grade"
-    wrong = [tests[entry.name][0] + entry.text for entry in entries if entry.grade != tests[entry.name][1]]
+    wrong = [tests[entry.name][0] + entry.text for entry in entries if entry.grade not in tests[entry.name][1]]
     print(*sorted(wrong, key=len)[:8], sep="\n\n", end="")
     assert not wrong, f"{len(wrong)} of {COUNT} grades are wrong"
 
     hollow = sum(entry.grade == "hollow" for entry in entries)
-    print(f"{hollow} of {COUNT} tests are hollow, and the rest effective")
+    print(f"{hollow} of {COUNT} tests are hollow")
     assert COUNT / 5 < hollow < COUNT * 4 / 5
 
 

@@ -4,17 +4,22 @@ part of tracer
 // How things stand on one way through the code, or none if no run comes that way.
 type Way = State?
 
-data State { slots: Slots, obstacles: List<Text> }
+data State { slots: Slots, obstacles: List<Text>, selection: Selection }
 
 fn Tracer.here(self) -> Way {
-  if @is_live { State { slots: @slots, obstacles: @obstacles } } else { none }
+  if @is_live {
+    State { slots: @slots, obstacles: @obstacles, selection: @selection }
+  } else {
+    none
+  }
 }
 
 fn Tracer.resume(edit self, take way: Way) {
   @is_live = way is not none
-  State { slots, obstacles } = take way else return
+  State { slots, obstacles, selection } = take way else return
   @slots = slots
   @obstacles = obstacles
+  @selection = selection
 }
 
 // Notes that perhaps no run comes this way, whatever real code does. It's still followed, but no
@@ -56,7 +61,7 @@ fn Tracer.meet(edit self, node: Node, take one: Way, take other: Way) -> Way {
 
   for slot, id in others { slots[slot] = @either_in(node, slot, id, slots.get(slot)) }
 
-  State { slots, obstacles }
+  State { slots, obstacles, selection: first.selection.or_else(second.selection) }
 }
 
 // Returns a value from a way that may never be taken. It can't be what makes a choice real.
@@ -173,7 +178,14 @@ fn Tracer.split(edit self, branch: Node, condition: Id, taken: Bool = true) -> W
   var other = @here()
   if @may_always_be(condition, taken) { other = obstructed(other, @perhaps_always(branch, taken)) }
   if @may_always_be(condition, not taken) { @obstruct(@perhaps_always(branch, not taken)) }
-  other
+  verdict = @verdict_of(condition) else return other
+  if not verdict.is_sure { @is_selection_sure = false }
+  if @is_live {
+    @stop_reason = "no item gets past the condition {@locate(branch)}"
+  }
+
+  @resume(@narrowed(@here(), verdict.when(taken)))
+  @narrowed(other, verdict.when(not taken))
 }
 
 // If one way jumped elsewhere, the condition still decides whether what follows is reached.
@@ -183,10 +195,11 @@ fn Tracer.close(edit self, fork: Fork) {
 
 fn Tracer.run_if(edit self, node: Node) {
   condition = @evaluate(node.child(:condition))
-  if @truth(condition) is some(is_true) {
-    if not is_true { @pass_over(node.all(:body), @always(node, false)) }
+  if @decision(condition) is some(is_true) {
+    reason = @always(node, condition, is_true)
+    if not is_true { @pass_over(node.all(:body), reason) }
     @run_block(node.all(if is_true { :body } else { :orelse }))
-    if is_true { @pass_over(node.all(:orelse), @always(node, true)) }
+    if is_true { @pass_over(node.all(:orelse), reason) }
     return
   }
 
@@ -204,8 +217,9 @@ fn Tracer.run_if(edit self, node: Node) {
   @close(fork)
 }
 
-fn Tracer.always(self, branch: Node, is_true: Bool) -> Text {
-  "the condition {@locate(branch)} is always {is_true}"
+fn Tracer.always(self, branch: Node, condition: Id, is_true: Bool) -> Text {
+  if @truth(condition) is not none { return "the condition {@locate(branch)} is always {is_true}" }
+  "the condition {@locate(branch)} is {is_true} for every item that gets there"
 }
 
 fn Tracer.perhaps_always(self, branch: Node, is_true: Bool) -> Text {
@@ -268,7 +282,7 @@ fn Tracer.match_pattern(edit self, pattern: Node, subject: Id) -> List<Id> {
 
 fn Tracer.evaluate_conditional(edit self, node: Node) -> Id {
   condition = @evaluate(node.child(:condition))
-  if @truth(condition) is some(is_true) {
+  if @decision(condition) is some(is_true) {
     return @evaluate(node.child(if is_true { :body } else { :orelse }))
   }
 
@@ -289,9 +303,12 @@ fn Tracer.evaluate_conditional(edit self, node: Node) -> Id {
 fn Tracer.evaluate_bool_op(edit self, node: Node, operands: [Node], use: Use) -> Id {
   deciding = node.text == "Or"  // The truth of an operand that settles the answer.
   first = @evaluate(operands[0])
-  if operands.size == 1 or @truth(first) == some(deciding) { return first }
-  if @truth(first) is not none { return @evaluate_bool_op(node, operands[1..], use) }
+  if operands.size == 1 { return first }
+  if @decision(first) is some(is_true) {
+    return if is_true == deciding { first } else { @evaluate_bool_op(node, operands[1..], use) }
+  }
 
+  first_verdict = @verdict_of(first)
   fork = @fork()
   @steer(first)
   first_may_decide = @may_always_be(first, deciding)
@@ -299,6 +316,7 @@ fn Tracer.evaluate_bool_op(edit self, node: Node, operands: [Node], use: Use) ->
   first_is_real = @trace_of(first).origin is :real
   decided = @split(node, first, not deciding)
   rest = @evaluate_bool_op(node, operands[1..], use)
+  verdict = @joined_verdict(first_verdict, @verdict_of(rest), deciding)
   is_decided = @truth(rest) == some(deciding)
   may_be_decided = first_may_decide or @may_always_be(rest, deciding)
 
@@ -329,7 +347,7 @@ fn Tracer.evaluate_bool_op(edit self, node: Node, operands: [Node], use: Use) ->
   if is_decided { @recent.truths[value] = deciding }
   if may_be_decided { @recent.leanings.add((value, deciding)) }
   if may_be_undecided { @recent.leanings.add((value, not deciding)) }
-  value
+  @with_joined_verdict(value, [first, rest], verdict)
 }
 
 // Reports the checks in statements that never run.

@@ -79,7 +79,8 @@ fn Tracer.call(edit self, callee: Id, call: Call) -> Id {
   match thing.shape {
     :imported(dotted) if thing.trace.is_fixed() and known.meaning(dotted) is some(meaning) => {
       is_empty = @gives_nothing(dotted, call)
-      @noting_emptiness(@call_known(callee, dotted, meaning, call), is_empty)
+      value = @noting_emptiness(@call_known(callee, dotted, meaning, call), is_empty)
+      @noting_view(value, names.last_part(dotted), call.positional, call)
     }
     :imported(dotted)
       if dotted.strip_prefix("unittest.TestCase.") is some(name)
@@ -198,7 +199,8 @@ fn Tracer.call_member(edit self, owner: Id, name: Str, call: Call) -> Id {
 
   is_empty = arguments.is_empty() and @seems_empty(owner)
   if not known.only_reads(name) { @change(call.node, owner, arguments) }
-  @noting_emptiness(@derive(call.node, [owner] + arguments), is_empty)
+  value = @noting_emptiness(@derive(call.node, [owner] + arguments), is_empty)
+  @noting_view(value, name, [owner] + arguments, call)
 }
 
 // Calls code that isn't followed. It may keep its arguments, and change them at any time.

@@ -11,6 +11,9 @@ type Recent {
 
   // Those whose truth a constant may settle, such as `x or a in b`, each with that truth.
   leanings: Set<(Id, Bool)> = Set(),
+
+  // What the items say about such values, for as long as that's sure.
+  verdicts: Map<Id, Verdict> = Map(),
 }
 
 // Returns the result of an operation that only reads, such as `account.balance`.
@@ -45,6 +48,7 @@ fn Tracer.call_result(edit self, take thing: Thing, operation: Str, operands: [I
   @recent.readings.clear()
   @recent.truths.clear()
   @recent.leanings.clear()
+  @recent.verdicts.clear()
   if not @recent.likenesses.has(key) {
     // The method that's called is the same one the next time.
     method = @things[operands[0]].likeness
@@ -87,7 +91,13 @@ fn Tracer.evaluate_comparison(edit self, node: Node) -> Id {
   }
 
   open = links.filter(link => @truth(link) != some(true))
-  if open.size <= 1 { open.first() else links[0] } else { @derive_scalar(node, open) }
+  if open.size <= 1 { return open.first() else links[0] }
+  var verdict = @verdict_of(open[0])
+  for link in open[1..] {
+    verdict = @joined_verdict(verdict, @verdict_of(link), deciding: false)
+  }
+
+  @with_verdict(@derive_scalar(node, open), verdict)
 }
 
 // Notes that the first two of an expression's operands are alike, if it made them in the same way.
@@ -170,7 +180,13 @@ fn Tracer.compare(edit self, node: Node, operator: Str, left: Id, right: Id) -> 
     return @add(Thing { shape: :repeat, node, trace: trace.blurred(node) })
   }
 
-  @derive_scalar(node, [left, right])
+  verdict =
+    @compared_verdict(node, operator, left, right) else return @derive_scalar(node, [left, right])
+
+  // This leaves both sides as they are, even if the item came from something real.
+  @act(trace)
+  shape: Shape = if trace.is_fixed() { :scalar } else { :opaque }
+  @with_verdict(@add(Thing { shape, node, trace }), verdict)
 }
 
 // Returns the items of a list, a tuple or a set, if they're known.
@@ -250,7 +266,8 @@ fn Tracer.negate(edit self, node: Node, value: Id) -> Id {
     return @add(Thing { shape: :literal(:flag(not is_true)), node, trace: @trace_of(value) })
   }
 
-  opposite = @derive_scalar(node, [value])
+  verdict = @verdict_of(value)?.negated()
+  opposite = @with_verdict(@derive_scalar(node, [value]), verdict)
   for is_true in [false, true] {
     if @recent.leanings.has((value, is_true)) { @recent.leanings.add((opposite, not is_true)) }
   }

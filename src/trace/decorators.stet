@@ -6,12 +6,20 @@ type Mark =
   | skip
   | possible_skip  // Constants decide whether it's a skip, in a way that isn't worked out.
   | expected_failure
-  | parametrize(names: List<Text>, values: Trace, may_check: Bool)
+  | parametrize(Parameters)
   | fixture(Fixture)
   | use_fixtures(names: List<Text>)
   | context_manager
   | patch(Patcher)
   | harmless
+
+data Parameters {
+  names: List<Text>,
+  is_single: Bool,  // Each row is the one parameter's value, and not a tuple of it.
+  rows: Id,
+  trace: Trace,
+  may_check: Bool,
+}
 
 data Decorator {
   node: Node,
@@ -107,7 +115,13 @@ fn Tracer.make_parametrize(self, call: Call) -> Mark {
 
   if call.named.has("indirect") { return :harmless }
   joined = @texts_in(@items_of(listed) else [listed]).join(" ").replace(",", " ")
-  :parametrize(joined.words().map(name => copy name), @trace_of(values), @holds_check(values))
+  :parametrize(Parameters {
+    names: joined.words().map(name => copy name),
+    is_single: @things[listed].shape is :literal(:text(text)) and not text.has(','),
+    rows: values,
+    trace: @trace_of(values),
+    may_check: @holds_check(values),
+  })
 }
 
 fn Tracer.has_skip(self, row: Id) -> Bool {

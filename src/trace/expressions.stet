@@ -106,7 +106,10 @@ fn Tracer.subscript(edit self, node: Node, owner: Id, key: Id) -> Id {
     return value
   }
 
-  @item_at(owner, key) else @derive(node, [owner, key], "[]")
+  if @item_at(owner, key) is some(item) { return item }
+  row = @item_of(owner)
+  at = @constant_of(key)
+  @as_part(@derive(node, [owner, key], "[]"), row, whole => whole.at(at))
 }
 
 fn Tracer.starts_past_end(self, slice: Node, owner: Id) -> Bool {

@@ -157,13 +157,17 @@ fn Tracer.set_up_fixture(edit self, edit request: Request, id: Id) -> Id {
 // Follows all of a generator for its checks, and then goes back to how things stood at its `yield`.
 fn Tracer.follow_to_yield(edit self, id: Id, function: Function, call: Call) -> Yielded {
   outer_pauses = replace(edit @pauses, [])
-  was_live = @is_live
+  (was_live, selection) = (@is_live, @selection)
   was_tearing_down = @is_tearing_down
   _ = @follow(id, function, call, true)
   @is_tearing_down = was_tearing_down
   var pauses = replace(edit @pauses, outer_pauses)
   if pauses.size != 1 {
-    if not pauses.is_empty() { @is_live = was_live }
+    if not pauses.is_empty() {
+      @is_live = was_live
+      @selection = selection
+    }
+
     return Yielded { value: @derive(call.node, pauses.map(pause => pause.value)) }
   }
 

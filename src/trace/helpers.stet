@@ -100,11 +100,12 @@ fn Tracer.follow_as_real(edit self, callee: Id, function: Function, call: Call) 
   @act(real(node))
   @note_run(real(node))
   was_live = @is_live
-  obstacles = @obstacles
+  (obstacles, selection) = (@obstacles, @selection)
   first = @things.size
   result = @follow(callee, function, call, false)
   @is_live = was_live  // Real code that raises now may not once it's changed.
   @obstacles = obstacles
+  @selection = selection
   @as_real(call, callee, result, first)
 }
 

@@ -76,13 +76,13 @@ test "the items may come from a range, a string, a dict or a builtin" {
 }
 
 test "a table's rows may be written in each of pytest's ways" {
-  table = each(
+  rows = each(
     "['n'], [(1,), (2,)]",
     "argvalues=[pytest.param(1, id='a'), 2], argnames='n'",
     "('k', 'n'), [pytest.param(9, 1), (9, 2)]",
     "'n', [2, pytest.param(9, marks=pytest.mark.skip)]",
   )
-  source = "@pytest.mark.parametrize({table})\ndef test_it(n):\n  if n > LIMIT: assert fee(n)"
+  source = "@pytest.mark.parametrize({rows})\ndef test_it(n):\n  if n > LIMIT: assert fee(n)"
   expect grades(source.replace("LIMIT", "2")) == [:hollow]
   expect grades(source.replace("LIMIT", "1")) == [:effective]
 }
@@ -115,6 +115,12 @@ test "a file's list is sure if the file only reads it, and otherwise another tes
   source = "KINDS = ['wire']\n{as_test(body)}def later(): {changing}"
   expect grades(source) == [:uncertain]
   expect grades(source.replace("== 'WIRE'", "== 'wire'")) == [:effective]
+}
+
+test "a list in one of several tables may have been changed by an earlier run of the test" {
+  tables = "@pytest.mark.parametrize('xs', [[]])\n@pytest.mark.parametrize('n', [1, 2])"
+  expect grades("{tables}\ndef test_it(xs, n):\n  if xs: assert fee(n)\n  xs.append(n)")
+    == [:uncertain]
 }
 
 test "a table is read once its file has been loaded" {

@@ -12,7 +12,9 @@ fn Tracer.repeat(edit self, node: Node, pass: fn(edit Tracer)) -> Loop {
   var seen = Set<(Slot, Vagueness)>(), is_first = true
   while @is_live {
     top = @here()
+    depth = @tables.size
     pass(edit self)
+    @close_tables(depth)
     @meet_here(node, @frame.innermost_loop.continued.take())
     if not @is_live { break }
     @meet_here(node, top)
@@ -66,7 +68,10 @@ fn Tracer.run_for(edit self, node: Node) {
     tracer.finish_loop(node, finished)
     needs_pass = false
     if is_empty { tracer.obstruct_loop(node) }
-    tracer.assign(node.child(:target), tracer.next_item(node, iterable))
+    tracer.assign(
+      node.child(:target),
+      tracer.next_listed_item(node, iterable, node.child(:iterable)),
+    )
     tracer.run_block(node.all(:body))
   })
 
@@ -137,10 +142,10 @@ fn Tracer.run_while(edit self, node: Node) {
   fork = @fork()
   exits = @repeat(node, tracer => {
     condition = tracer.evaluate(node.child(:condition))
-    truth = tracer.truth(condition)
+    truth = tracer.decision(condition)
     if truth is none { tracer.steer(condition) }
     if truth != some(true) { tracer.finish_loop(node, tracer.split(node, condition)) }
-    if truth == some(false) { tracer.stop(tracer.always(node, false)) }
+    if truth == some(false) { tracer.stop(tracer.always(node, condition, false)) }
     tracer.run_block(node.all(:body))
   })
 
@@ -208,10 +213,15 @@ fn Tracer.run_clauses(edit self, node: Node, first: Id) -> List<Id> {
     iterable = if at == 0 { first } else { @evaluate_items(clause.child(:iterable)) }
     @steer(iterable)
     if at > 0 and @seems_empty(iterable) { @obstruct_loop(clause) }
-    @assign(clause.child(:target), @next_item(clause, iterable))
+    @assign(clause.child(:target), @next_listed_item(clause, iterable, clause.child(:iterable)))
     parts.push(iterable)
     for filter in clause.all(:condition) {
       condition = @evaluate(filter)
+      if @truth(condition) is none and @decision(condition) == some(false) {
+        @obstruct(@always(filter, condition, false))
+        return parts
+      }
+
       @steer(condition)
       _ = @split(filter, condition)
       parts.push(condition)

@@ -44,6 +44,7 @@ fn Tracer.add_fixture_module(edit self, file: Size) {
 }
 
 fn Tracer.settle(edit self, root: Node) {
+  @read_tables()
   @share(@frame.scope)
   syntax.walk(root, node => {
     if node.kind is :global_names {

@@ -155,6 +155,7 @@ fn Tracer.run_test(edit self, id: Id, function: Function, class: Id?, decorators
   @last_real_code = none
   _ = @follow(id, function, call, true)
   @is_live = true
+  @selection = :all
   @note_unused_functions(first)
   if @finding_count == finding_count { @note_no_checks(node) }
   @is_tearing_down = true
@@ -165,16 +166,19 @@ fn Tracer.run_test(edit self, id: Id, function: Function, class: Id?, decorators
 }
 
 fn Tracer.add_parameters(edit self, edit call: Call, decorators: [Decorator]) {
+  is_alone = decorators.count(decorator => decorator.mark is some(:parametrize(_))) == 1
   for decorator in decorators {
-    some(:parametrize(listed, trace, may_check)) = decorator.mark else continue
-    for name in listed {
-      shape: Shape = if trace.is_fixed() { :container } else { :opaque }
-      call.named[name] = @add(Thing {
-        shape,
+    some(:parametrize(parameters)) = decorator.mark else continue
+    rows = @open_parameters(decorator.node, parameters, is_alone)
+    for at, name in parameters.names {
+      parameter = @add(Thing {
+        shape: if parameters.trace.is_fixed() { :container } else { :opaque },
         node: decorator.node,
-        trace: Trace { ..trace, varies: true },
-        may_check,
+        trace: Trace { ..parameters.trace, varies: true },
+        may_check: parameters.may_check,
       })
+
+      call.named[name] = @as_part(parameter, rows, row => row.at(:integer(at)))
     }
   }
 }

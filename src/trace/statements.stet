@@ -113,9 +113,17 @@ fn Tracer.set_attribute(edit self, node: Node, owner: Id, name: Str, value: Id) 
 fn Tracer.unpack(edit self, pattern: Node, value: Id) {
   targets = pattern.children
   items = @items_in_order(value) else []
-  is_exact = items.size == targets.size and not targets.any(target => target.kind is :starred)
+  has_star = targets.any(target => target.kind is :starred)
+  is_exact = items.size == targets.size and not has_star
+  row = if has_star { none } else { @item_of(value) }
   for at, target in targets {
-    @assign(target, if is_exact { items[at] } else { @derive(target, [value]) })
+    part = if is_exact {
+      items[at]
+    } else {
+      @as_part(@derive(target, [value]), row, whole => whole.at(:integer(at)))
+    }
+
+    @assign(target, part)
   }
 }
 
@@ -133,6 +141,8 @@ fn Tracer.change(edit self, node: Node, owner: Id, values: [Id]) {
   }
 
   if not @things[owner].shape.is_mutable() { return }
+  @things[owner].edit_value(thing => thing.is_changed = true)
+  @recent.verdicts.clear()
   @add_parts(node, owner, values)
   @note_change(node, owner)
 

@@ -134,9 +134,15 @@ data Thing {
   is_choice: Bool = false,        // It's one of the things that it holds.
   is_from_nothing: Bool = false,  // It's made from what seems empty, as `sorted([])` is.
   is_message: Bool = false,       // It's an f-string with some fixed text, so it's never empty.
+  is_changed: Bool = false,       // The test has changed it.
   is_spy: Bool = false,           // It's a mock that wraps something real.
 
   path: Path? = none,  // The attributes that it was read by.
+
+  // See items.stet and values.stet.
+  item: Frozen<Item>? = none,
+  verdict: Frozen<Verdict>? = none,
+  view: Frozen<View>? = none,
 
   // The real value that the test put where this was read from.
   original: Id? = none,

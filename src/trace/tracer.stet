@@ -12,6 +12,8 @@ part checks
 part comparisons
 part branches
 part loops
+part items
+part values
 part deferred
 part handlers
 part contexts
@@ -29,6 +31,8 @@ part replacements
 part steps
 part modules
 
+import /src/bindings
+import /src/constants { Value }
 import /src/discovery { Test }
 import /src/exceptions
 import /src/grading { Basis, Catching, Check, Finding }
@@ -37,6 +41,7 @@ import /src/names
 import /src/outline { Outline }
 import /src/project { Project }
 import /src/python
+import /src/selections { Selection }
 import /src/standard
 import /src/syntax { Node, Place }
 
@@ -75,6 +80,8 @@ data Modules {
   failures: Map<Size, Text> = Map(),    // The same for the end of a file.
   classes: List<Id> = [],
   fixtures: List<Id> = [],
+  // What each `parametrize` was given.
+  tables: Frozen<Map<Id, Value>> = Frozen.of(Map<Id, Value>()),
 }
 
 pub type Tracer {
@@ -87,6 +94,7 @@ pub type Tracer {
   modules: Modules = Modules {},
   fixture_modules: List<Id> = [],  // The scopes that pytest searches, with the nearest first.
   replaced_classes: Set<Place> = Set(),
+  only_read: Set<Id> = Set(),  // The file's lists, sets and dicts that nothing can change.
 
   recent: Recent = Recent {},
 
@@ -96,6 +104,12 @@ pub type Tracer {
 
   // Why perhaps none does, with the earliest reason first.
   obstacles: List<Text> = [],
+
+  // The tables of constants that are being gone through, with the innermost last, and their items
+  // that can come this way. That isn't sure once it depends on a list that may have been changed.
+  tables: List<Id> = [],
+  selection: Selection = :all,
+  is_selection_sure: Bool = true,
 
   // The least fixed of the conditions that led here.
   steering: Trace? = none,
@@ -164,6 +178,7 @@ pub fn Tracer.new(project: Frozen<Project>, file: Size) -> Tracer {
   _ = tracer.make(:scope(none), project.files[file].tree.root)
   tracer.replaced_classes = discovery.replaced_classes(project.files[file].tree.root)
   tracer.enter(file)
+  tracer.only_read = tracer.displays_named(bindings.only_read_in(project.files[file].tree.root))
   tracer
 }
 
