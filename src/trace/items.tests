@@ -87,6 +87,21 @@ test "a table's rows may be written in each of pytest's ways" {
   expect grades(source.replace("LIMIT", "1")) == [:effective]
 }
 
+test "no item reaches a check after one that has left the loop" {
+  leaving = each("break", "return", "pytest.skip('later')")
+  body = "for n in ITEMS:\n  if n == 1: {leaving}\n  assert fee(n)"
+  expect graded(body.replace("ITEMS", "[1, 2]")) == :hollow
+  expect graded(body.replace("ITEMS", each("[2, 1]", "\{1, 2}"))) == :effective
+  expect graded(body.replace("ITEMS", "[1, 2]").replace("n == 1", "n == 1 and fee(n)"))
+    == :effective
+}
+
+test "nor does one get to the end of a loop that an item always leaves" {
+  body = "for n in [1, 2]:\n  if n > LIMIT: break\nelse: assert fee(1)"
+  expect graded(body.replace("LIMIT", each("0", "1"))) == :hollow
+  expect graded(body.replace("LIMIT", "2")) == :effective
+}
+
 test "any other condition goes both ways" {
   condition = each("n % 2 == 7", "n == k", "len(k) > 9", "k.startswith('x')", "n > bank.LIMIT")
   expect for_items("n, k", "[(1, 'a'), (2, 'b')]", "if {condition}: assert fee(n)") == :effective
