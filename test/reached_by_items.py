@@ -24,6 +24,7 @@ GROUPS = [
     ["()", "(1,)", "(1, 2)", "(2,)"],
 ]
 OTHERS = ["None", "b''", "b'a'", "[]", "[1]"]
+LEAVING = ["return", "raise unittest.SkipTest"]
 SEQUENCES = ["[{}]", "[{}]", "({},)", "list(({},))", "reversed([{}])"]
 
 
@@ -70,12 +71,17 @@ class Writer:
         rng, lines = self.rng, []
         for _ in range(rng.randrange(3) if variables else 0):
             lines.append(rng.choice([f"if {self.condition(variables)}: {rng.choice(jumps)}", "bank.pay(1)"]))
-        if variables and (depth == 3 or rng.random() < 0.3):
+        if depth >= 3 or (variables and rng.random() < 0.3):
             return lines + ["assert bank.fee()"]
         if not variables or rng.random() < 0.3:
             columns, rows = self.table()
-            inner = self.block(variables | columns, ["continue"], depth + 1)
-            return lines + [f"for {', '.join(columns)} in {rows}:"] + indented(inner)
+            lines.append(f"for {', '.join(columns)} in {rows}:")
+            inside, ways_out = variables | columns, ["continue", "continue", "break"] + LEAVING
+            ending = [f"if {self.condition(inside)}: {rng.choice(ways_out)}"]
+            if rng.random() < 0.25:  # The check comes after the loop.
+                rest = self.block(variables, jumps, depth + 1)
+                return lines + indented(ending) + rng.choice([rest, ["else:"] + indented(rest)])
+            return lines + indented(self.block(inside, ways_out, depth + 1) + ending * rng.randrange(2))
         opening = rng.choice(["if {}:", "if {}: pass\nelse:", "ok = {}\nif ok:"]).format(self.condition(variables))
         return lines + opening.split("\n") + indented(self.block(variables, jumps, depth + 1))
 
@@ -85,7 +91,7 @@ class Writer:
             columns, rows = self.table()
             variables |= columns
             marks.append(f"@pytest.mark.parametrize('{', '.join(columns)}', {rows})")
-        body = self.block(variables, ["return", "raise unittest.SkipTest"], 0)
+        body = self.block(variables, LEAVING, 0)
         return "\n".join(self.top + marks + [f"def {self.name}({', '.join(variables)}):"] + indented(body)) + "\n"
 
 
