@@ -163,6 +163,7 @@ fn Tracer.with_joined_verdict(edit self, id: Id, operands: [Id], verdict: Verdic
 fn Tracer.decision(edit self, condition: Id) -> Bool? {
   if @truth(condition) is some(is_true) { return is_true }
   verdict = try @verdict_of(condition)
+  @verdict_count += 1
   if not verdict.is_sure or not @is_selection_sure { return none }
   [true, false].first_where(is_true => @selection.and_also(verdict.when(not is_true)) is :nothing)
 }

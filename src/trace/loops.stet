@@ -53,10 +53,25 @@ fn Tracer.run_for(edit self, node: Node) {
     return @run_block(node.all(:orelse))
   }
 
+  fork = @fork()
+  may_leave =
+    has_node(node.all(:body), inner => is_way_out(inner) or inner.kind is :raise_statement)
+  exits = if may_leave {
+    @go_through_in_order(node, iterable)
+  } else {
+    @go_through(node, iterable, :all).0
+  }
+
+  @leave_loop(node, exits, fork)
+}
+
+// Follows a `for` loop's passes for these of its items. Returns the ways out, and the items after
+// which it may go on.
+fn Tracer.go_through(edit self, node: Node, iterable: Id, items: Selection) -> (Loop, Selection) {
   // What the test itself has filled is gone through at least once.
   is_empty = @seems_empty(iterable)
-  var needs_pass = @trace_of(iterable).is_fixed() and not is_empty
-  fork = @fork()
+  var needs_pass = @trace_of(iterable).is_fixed() and not is_empty, going_on = Selection.nothing
+  depth = @tables.size
   exits = @repeat(node, tracer => {
     tracer.steer(iterable)
     var finished = tracer.here()
@@ -68,14 +83,44 @@ fn Tracer.run_for(edit self, node: Node) {
     tracer.finish_loop(node, finished)
     needs_pass = false
     if is_empty { tracer.obstruct_loop(node) }
-    tracer.assign(
-      node.child(:target),
-      tracer.next_listed_item(node, iterable, node.child(:iterable)),
-    )
+    item = tracer.next_listed_item(node, iterable, node.child(:iterable))
+    is_listed = tracer.tables.size > depth
+    if is_listed and items is not :all { tracer.resume(tracer.narrowed(tracer.here(), items)) }
+    tracer.assign(node.child(:target), item)
     tracer.run_block(node.all(:body))
+    going_on = if is_listed { going_on.or_else(tracer.items_going_on(depth)) } else { :all }
   })
 
-  @leave_loop(node, exits, fork)
+  (exits, going_on)
+}
+
+// Returns the items that get to the end of this pass of the loop whose table is at `depth`.
+fn Tracer.items_going_on(self, depth: Size) -> Selection {
+  continued = @frame.innermost_loop.continued?.selection else :nothing
+  continued.or_else(if @is_live { @selection } else { :nothing }).for_some(depth + 1)
+}
+
+// The same for a loop that an item may leave, so that those after it get no pass. Which those are
+// is only known once it's been followed, so it may have to be followed again.
+fn Tracer.go_through_in_order(edit self, node: Node, iterable: Id) -> Loop {
+  listing = @constant_of(iterable, [node.child(:iterable)])
+  size = listing.items()?.size else 0
+  if size == 0 { return @go_through(node, iterable, :all).0 }
+
+  depth = @tables.size
+  before = copy self
+  var (exits, going_on) = @go_through(node, iterable, :all)
+  if @verdict_count == before.verdict_count { return exits }
+  if listing.is_shared() { @is_selection_sure = false }
+  reached = going_on.for_every_earlier(depth, size)
+  if listing.is_ordered()
+      and before.selection.and_also(reached) != before.selection
+      and @take_detour() {
+    self = Tracer { ..before, detours: @detours, is_selection_sure: @is_selection_sure }
+    exits = @go_through(node, iterable, reached).0
+  }
+
+  Loop { ..exits, finished: @narrowed(exits.finished, going_on.for_every(depth)) }
 }
 
 fn Tracer.obstruct_loop(edit self, node: Node) {

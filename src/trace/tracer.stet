@@ -110,6 +110,7 @@ pub type Tracer {
   tables: List<Id> = [],
   selection: Selection = :all,
   is_selection_sure: Bool = true,
+  verdict_count: Int = 0,  // How many conditions the items have had a say in.
 
   // The least fixed of the conditions that led here.
   steering: Trace? = none,
