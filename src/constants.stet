@@ -32,7 +32,15 @@ pub fn collection(kind: Kind, take items: List<Value>) -> Value {
   :collection(Collection { kind, items })
 }
 
+// A key that's written twice would shift the items, so such a dict isn't worked out.
 pub fn dict(keys: [Value], values: [Value]) -> Value {
+  names = keys.filter_map(key => if key is :text(text) {
+    some("'{text}")
+  } else {
+    key.number().map(number => "{number}")
+  })
+
+  if Set.of(names).size < names.size { return :unknown }
   collection(:dict, List.filled_by(keys.size, at => collection(:tuple, [keys[at], values[at]])))
 }
 
@@ -105,11 +113,14 @@ pub fn written_as(node: Node) -> Value {
     (:other_literal, _) if node.text.starts_with("b") => :bytes(node.text)
     (:other_literal, _) if node.text.to_float() is some(number) => :float(number)
     (:unary_op, [operand]) if node.text == "USub" => match written_as(operand) {
-      :integer(number) => :integer(-number)
+      :integer(number) if number != Int.min_value() => :integer(-number)
       :float(number) => :float(-number)
       :decimal(number) => :decimal(-number)
       else => :other
     }
+    (:binary_op, [left, right])
+      if (written_as(left), written_as(right)) is (:integer(a), :integer(b)) =>
+        calculated(node.text, a, b).map(number => Value.integer(number)) else :other
     (:call, [_, given]) if node.last_name() == "Decimal" => if given.kind is :text_literal
         | :int_literal {
       decimal(given.text)
@@ -117,6 +128,16 @@ pub fn written_as(node: Node) -> Value {
       :other
     }
     else => :other
+  }
+}
+
+fn calculated(operator: Str, a: Int, b: Int) -> Int? {
+  match operator {
+    "Add" => a.checked_add(b)
+    "Sub" => a.checked_sub(b)
+    "Mult" => a.checked_mul(b)
+    "Pow" if 0 <= b < 64 => a.checked_pow(b)
+    else => none
   }
 }
 

@@ -35,9 +35,15 @@ test "a collection is compared by its items" {
 }
 
 test "a dict gives the last value for a key" {
-  dict = collection(:dict, [tuple([1, 5]), tuple([2, 6]), tuple([1, 7])])
-  expect dict.at(:flag(true)) == :integer(7)
-  expect dict.at(:integer(3)) == :unknown
+  pairs = collection(:dict, [tuple([1, 5]), tuple([2, 6]), tuple([1, 7])])
+  expect pairs.at(:flag(true)) == :integer(7)
+  expect pairs.at(:integer(3)) == :unknown
+  expect dict([:integer(1), :flag(true)], [:integer(5), :integer(7)]) == :unknown
+}
+
+test "arithmetic on whole numbers is worked out, if it fits" {
+  expect written("-(2 ** 10 - 24) * 3 + 1") == :integer(-2999)
+  expect written(each("2 ** 63", "2 ** -1", "1 / 2", "-(-9223372036854775807 - 1)")) == :other
 }
 
 test "other code can change only a value's lists, sets and dicts" {

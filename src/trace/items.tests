@@ -29,6 +29,7 @@ test "a check is hollow if no item meets its condition, and effective if one doe
   )
   (unmet, met) = each(
     ("n > 2", "n >= 2"),
+    ("n > 60 * 60", "n > 2 - 1"),
     ("not n", "not n < 2"),
     ("n is None", "n is not None"),
     ("n in (0, 3)", "n not in [1]"),
@@ -45,8 +46,12 @@ test "the evidence names the condition" {
 }
 
 test "one row has to meet every condition on the way" {
-  (names, start) =
-    each(("kind, n", "pay(kind)"), ("row", "kind, n = row"), ("row", "kind, n = row[0], row[-1]"))
+  (names, start) = each(
+    ("kind, n", "pay(kind)"),
+    ("row", "kind, n = row"),
+    ("row", "kind, n, *rest = row"),
+    ("row", "kind, n = row[0], row[-1]"),
+  )
   rows = each("[('wire', 5), ('card', 500)]", "(['wire', 5], ['card', 500])")
   body = "{start}\nif kind == 'wire':\n  if n > LIMIT: assert fee(n)"
   expect for_items(names, rows, body.replace("LIMIT", "100")) == :hollow
@@ -96,7 +101,12 @@ test "no item reaches a check after one that has left the loop" {
     == :effective
 }
 
-test "nor does one get to the end of a loop that an item always leaves" {
+test "a value that a dict has replaced can't leave the loop" {
+  expect graded("for n in \{'a': 1, 'a': 2}.values():\n  if n == 1: break\n  assert fee(n)")
+    == :effective
+}
+
+test "no run gets to the end of a loop that an item always leaves" {
   body = "for n in [1, 2]:\n  if n > LIMIT: break\nelse: assert fee(1)"
   expect graded(body.replace("LIMIT", each("0", "1"))) == :hollow
   expect graded(body.replace("LIMIT", "2")) == :effective

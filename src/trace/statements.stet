@@ -113,10 +113,10 @@ fn Tracer.set_attribute(edit self, node: Node, owner: Id, name: Str, value: Id) 
 fn Tracer.unpack(edit self, pattern: Node, value: Id) {
   targets = pattern.children
   items = @items_in_order(value) else []
-  has_star = targets.any(target => target.kind is :starred)
-  is_exact = items.size == targets.size and not has_star
-  row = if has_star { none } else { @item_of(value) }
+  is_exact = items.size == targets.size and not targets.any(target => target.kind is :starred)
+  var row = @item_of(value)
   for at, target in targets {
+    if target.kind is :starred { row = none }
     part = if is_exact {
       items[at]
     } else {
