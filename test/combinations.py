@@ -436,6 +436,20 @@ def own_steps():
         yield file(f"m = Mock()\nwith contextlib.suppress(Overdrawn): pay(m)\n{reset}\n{step}\n{check}")
 
 
+@kind
+def differences():
+    """Each kind of expression is compared with itself or another, by a difference, for one value or for many."""
+    sides = ["x", "x.real", "x + 1", "abs(x)", "bank.total([x])", "x.bit_length()"]
+    conditions = ["{} == {}", "abs({} - {}) < 0.5", "0.5 > math.fabs({} - {})", "{} - {} == 0", "not {} - {}",
+                  "round({} - {}, 2) <= 0", "not abs({} - {}) / 2 > 0.1", "-0.5 < {} - {} < 0.5"]
+    checks = ["assert {}", "if not ({}): self.fail()", "assert all({} for x, y in zip(xs, ys))",
+              "self.assertTrue(all([{} for x in xs if y]))", "assert not any(not ({}) for x in xs)"]
+    for side, condition, check in product(sides, conditions, checks):
+        for other in [side, "y"]:
+            body = check.format(condition.format(f"({side})", f"({other})"))
+            yield file(f"xs, ys = [fee(1)], [fee(2)]\nx, y = xs[0], ys[0]\n{body}")
+
+
 # Running them
 
 
