@@ -22,6 +22,8 @@ None. README.md lists the known cases where rules 1 and 4 aren't kept.
   only ever given one constant counts as a constant. Any other branch is taken to go both ways.
 - `assert x == x` and `assert x in [x]` are hollow, even when x is a real result. A check on
   `x != x` is effective, since that's how a test looks for NaN.
+- `assert abs(x - x) < 0.01` and `assert all(a == a for a in xs)` are hollow too. They're uncertain if
+  the tolerance is real, or if real code has run since the difference or the list was made.
 - An f-string with any fixed text is always true, so `assert f"got {x}"` is hollow, as
   `assert (x == 2, "why")` is. Any other weak check on a real result is effective.
 - Expecting an exception that the test or its mock raises, with no real code involved, is hollow.

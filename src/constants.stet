@@ -306,7 +306,7 @@ fn sign(is_less: Bool, is_equal: Bool) -> Int {
 }
 
 // Returns the nearest float.
-fn Value.number(self) -> F64? {
+pub fn Value.number(self) -> F64? {
   match self {
     :flag(is_true) => if is_true { 1.0 } else { 0.0 }
     :integer(number) => F64(number)

@@ -78,6 +78,7 @@ fn Tracer.call(edit self, callee: Id, call: Call) -> Id {
   thing = copy @things[callee]
   match thing.shape {
     :imported(dotted) if thing.trace.is_fixed() and known.meaning(dotted) is some(meaning) => {
+      if @call_with_echo(callee, dotted, meaning, call) is some(value) { return value }
       is_empty = @gives_nothing(dotted, call)
       value = @noting_emptiness(@call_known(callee, dotted, meaning, call), is_empty)
       @noting_view(value, names.last_part(dotted), call.positional, call)

@@ -14,6 +14,8 @@ type Recent {
 
   // What the items say about such values, for as long as that's sure.
   verdicts: Map<Id, Verdict> = Map(),
+
+  echoes: Map<Id, Echo> = Map(),  // Those that are sure, until a call may have changed them.
 }
 
 // Returns the result of an operation that only reads, such as `account.balance`.
@@ -49,6 +51,7 @@ fn Tracer.call_result(edit self, take thing: Thing, operation: Str, operands: [I
   @recent.truths.clear()
   @recent.leanings.clear()
   @recent.verdicts.clear()
+  @recent.echoes.clear()
   if not @recent.likenesses.has(key) {
     // The method that's called is the same one the next time.
     method = @things[operands[0]].likeness
@@ -91,7 +94,10 @@ fn Tracer.evaluate_comparison(edit self, node: Node) -> Id {
   }
 
   open = links.filter(link => @truth(link) != some(true))
-  if open.size <= 1 { return open.first() else links[0] }
+  if open.size <= 1 or open.all(link => @things[link].shape is :repeat) {
+    return open.first() else links[0]
+  }
+
   var verdict = @verdict_of(open[0])
   for link in open[1..] {
     verdict = @joined_verdict(verdict, @verdict_of(link), deciding: false)
@@ -163,6 +169,7 @@ fn Tracer.compare(edit self, node: Node, operator: Str, left: Id, right: Id) -> 
     return @add(Thing { shape: :literal(:flag(is_true)), node, trace })
   }
 
+  if @compare_zero(node, operator, left, right) is some(answer) { return answer }
   if @compares_own_entries(operator, left, right) and not trace.is_fixed() {
     return @make_opaque(read_back(node))
   }
@@ -264,6 +271,10 @@ fn ordering(operator: Str, is_less: Bool, is_equal: Bool) -> Bool? {
 fn Tracer.negate(edit self, node: Node, value: Id) -> Id {
   if @truth(value) is some(is_true) {
     return @add(Thing { shape: :literal(:flag(not is_true)), node, trace: @trace_of(value) })
+  }
+
+  if @is_zero(value) or @things[value].shape is :repeat {
+    return @echoed(node, value, if @recent.echoes.has(value) { true } else { none })
   }
 
   verdict = @verdict_of(value)?.negated()

@@ -29,6 +29,7 @@ fn Tracer.evaluate_generator(edit self, node: Node) -> Id {
     is_iterator: true,
     is_deferred: true,
     is_from_nothing: @seems_empty(items),
+    echo: @things[items].echo,
   })
 }
 

@@ -89,6 +89,10 @@ fn Tracer.operate(edit self, node: Node, operands: [Id]) -> Id {
     return @derive_copy(node, operands, node.text)
   }
 
+  if node.text is "Sub" | "Div" and not @trace_of_all(operands, node).is_fixed() {
+    return @subtract_or_divide(node, operands[0], operands[1])
+  }
+
   if is_arithmetic { return @derive(node, operands, node.text) }
   @recent = Recent {}
   @derive(node, operands)

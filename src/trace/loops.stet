@@ -225,7 +225,7 @@ fn Tracer.run_loop_jump(edit self, node: Node) {
 fn Tracer.evaluate_comprehension(edit self, node: Node) -> Id {
   clauses = node.all(:item)
   first = @evaluate_items(clauses[0].child(:iterable))
-  var parts: List<Id> = [first], is_empty = true
+  var parts: List<Id> = [first], is_empty = true, elements = List<(Id, Bool?)>()
   if @items_of(first) is not some([]) {
     obstacle_count = @obstacles.size
     starts_empty = @seems_empty(first)
@@ -234,7 +234,10 @@ fn Tracer.evaluate_comprehension(edit self, node: Node) -> Id {
     exits = @repeat(node, tracer => {
       tracer.finish_loop(node, tracer.here())
       if starts_empty { tracer.obstruct_loop(node) }
-      parts.extend(tracer.run_clauses(node, first))
+      if tracer.run_clauses(node, first, edit parts) is some(element) {
+        elements.push((element, tracer.truth(element)))
+      }
+
       if tracer.obstacles.size <= obstacle_count { is_empty = false }
     })
 
@@ -248,12 +251,13 @@ fn Tracer.evaluate_comprehension(edit self, node: Node) -> Id {
     @things[value].edit_value(thing => thing.trace = thing.trace.blurred(node))
   }
 
+  @note_elements(value, elements)
   @noting_emptiness(value, is_empty)
 }
 
-// Follows one pass of a comprehension, and returns all that goes into its result.
-fn Tracer.run_clauses(edit self, node: Node, first: Id) -> List<Id> {
-  var parts = List<Id>()
+// Follows one pass of a comprehension, and adds all that goes into its result to `parts`. Returns
+// the item that it gives, which for a dict is its key.
+fn Tracer.run_clauses(edit self, node: Node, first: Id, edit parts: List<Id>) -> Id? {
   for at, clause in node.all(:item) {
     iterable = if at == 0 { first } else { @evaluate_items(clause.child(:iterable)) }
     @steer(iterable)
@@ -264,7 +268,7 @@ fn Tracer.run_clauses(edit self, node: Node, first: Id) -> List<Id> {
       condition = @evaluate(filter)
       if @truth(condition) is none and @decision(condition) == some(false) {
         @obstruct(@always(filter, condition, false))
-        return parts
+        return none
       }
 
       @steer(condition)
@@ -273,7 +277,9 @@ fn Tracer.run_clauses(edit self, node: Node, first: Id) -> List<Id> {
     }
   }
 
-  parts + @evaluate_all(node.all(:key) + node.all(:subject))
+  made = @evaluate_all(node.all(:key) + node.all(:subject))
+  parts.extend(made)
+  made[0]
 }
 
 // Returns the variables that a comprehension has its own copies of, with their values outside it.

@@ -139,7 +139,8 @@ data Thing {
 
   path: Path? = none,  // The attributes that it was read by.
 
-  // See items.stet and values.stet.
+  // See echoes.stet, items.stet and values.stet.
+  echo: Echo? = none,
   item: Frozen<Item>? = none,
   verdict: Frozen<Verdict>? = none,
   view: Frozen<View>? = none,

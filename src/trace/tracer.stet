@@ -10,6 +10,7 @@ part calls
 part library
 part checks
 part comparisons
+part echoes
 part branches
 part loops
 part items
