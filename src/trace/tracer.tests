@@ -1088,6 +1088,13 @@ test "that's uncertain if real code may have changed the function or its answer"
   expect with_helper("def total(self): return self.base", body) == :effective
 }
 
+test "a patch that's started on only some ways may leave the real thing in place" {
+  (target, check) =
+    each(("Account, 'total'", "Account().total()"), ("bank, 'total'", "bank.total(1)"))
+  patching = "monkeypatch.setattr({target}, {each("total", "Mock(return_value=7)")})"
+  expect replaced("if {each("fee(1)", "'a' in 'b'")}: {patching}", check) != :hollow
+}
+
 test "a replacement that answers from self or from a real argument is real" {
   (function, check) = each(
     ("lambda self: self.base + 7", "Account().total()"),
