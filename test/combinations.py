@@ -403,6 +403,13 @@ def replacements():
             yield file(f"def inner(own, n): return {answer}\n{body}", members=member)
         yield file(check, decorator=f"@patch.object(bank.Account, 'total', lambda own, n: {answer})")
 
+    targets = [("bank.Ledger, 'find'", "bank.Ledger().find()"), ("bank, 'total'", "bank.total([fee(1)])")]
+    branches = ["if fee(1): {}", "if 'a' in 'b': {}", "for _ in range(fee(1)): {}", "if True: {}",
+                "with contextlib.suppress(Overdrawn): pay(0); {}"]
+    for (target, call), new, branch in product(targets, ["lambda _: 0", "Mock(return_value=0)"], branches):
+        start = branch.format("x.start()")
+        yield file(f"x = patch.object({target}, {new})\n{start}\nassert {call} == 0\nx.stop()")
+
     for answer, call in product(["0", "a", "b"], ["x, 0", "0, x", "0, b=x", "b=0, a=x", "*[x, 0]"]):
         for fake in ["class Fake:\n    {}", "class Base:\n    {}\nclass Fake(Base): pass"]:
             for method in [f"def rate(self, a, b): return {answer}", f"rate = lambda self, a, b: {answer}"]:
