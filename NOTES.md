@@ -84,7 +84,7 @@ None. README.md lists the known cases where rules 1 and 4 aren't kept.
   or teardown, and one that constants, an empty table, `__test__` or the end of its file may skip.
 - These checks are uncertain: comparing two runs of the same real call or two sides that are written
   alike, the answer of a hand-written fake, a fixture or base class that wasn't read, and a check that
-  always fails. So is one on a name that a patch may have replaced, where its target or its end isn't
+  always fails. So is one on a name that a patch may have replaced, where its start, its target or its end isn't
   known, and one on constants whose tolerance or pattern is real.
 - A check is at best uncertain if its handler may leave before raising it again, or if it's inside a
   context whose `__exit__` was read and may return something true. So is an expectation that comes from

@@ -38,6 +38,7 @@ fn Tracer.replaced_attribute(edit self, node: Node, owner: Id, name: Str, use: U
   (holder, key) = @slot_on(owner, name)
   if @get(holder, key) is none { return @replaced_member(node, owner, name, use) }
   value = try @stand_in_at(owner, name, use)
+  if not @is_set_every_way((holder, key)) { return @make_opaque(repeated(node)) }
   if @is_property(value) { return @call(value, Call { node }) }
   if @is_wrapped_by(value, "classmethod") { return @bind_function(node, owner, @unwrapped(value)) }
   if @is_wrapped_by(value, "staticmethod") { @unwrapped(value) } else { value }
@@ -50,7 +51,8 @@ fn Tracer.replaced_member(edit self, node: Node, object: Id, name: Str, use: Use
   value = try @get(slot.0, slot.1)
   is_read = @is_property(value) or @is_wrapped_by(value, "property")
   if not @written_at.has(slot) or not (use is :path or is_read) { return none }
-  if @stand_in_at(class, name, :path) is none or not @is_stand_in(value) {
+  is_in_place = @stand_in_at(class, name, :path) is not none and @is_set_every_way(slot)
+  if not is_in_place or not @is_stand_in(value) {
     may_be_stand_in = @is_stand_in(value) or @is_constant_function(@unwrapped(value))
     return if may_be_stand_in { @make_opaque(repeated(node)) } else { none }
   }
