@@ -1,5 +1,6 @@
 #!/bin/sh
-# Grades a suite of 5,000 tests, long chains of calls and classes, and files as deep as Python's parser allows.
+# Grades a suite of 5,000 tests, long chains of calls and classes, large tables, many subclasses, and
+# files as deep as Python's parser allows.
 set -eu
 
 python3 - <<'END'
@@ -33,9 +34,27 @@ with open("test_diamonds.py", "w") as out:
     out.write("import unittest, bank\nclass A0(unittest.TestCase):\n    def test_it(self): assert bank.fee(1)\n")
     for n in range(40):
         out.write(f"class B{n}(A{n}): pass\nclass C{n}(A{n}): pass\nclass A{n + 1}(B{n}, C{n}): pass\n")
+
+with open("test_items.py", "w") as out:
+    out.write("from bank import fee\nROWS = [" + ", ".join(f"('k{n}', {n})" for n in range(50000)) + "]\n")
+    out.write("def test_rows():\n for kind, n in ROWS:\n  if n == 7: break\n  if kind == 'k8': assert fee(n)\n")
+    out.write("def test_loops():\n")
+    for depth in range(1, 19):
+        out.write(" " * depth + f"for n{depth} in range(100):\n" + " " * depth + f" if n{depth} == 5: break\n")
+    out.write(" " * 19 + "assert fee(1)\n")
+
+os.mkdir("heirs")
+with open("heirs/test_base.py", "w") as out:
+    out.write("import unittest\nclass Base(unittest.TestCase):\n")
+    out.writelines(f"    def test_{test}(self): assert True\n" for test in range(200))
+for file in range(200):
+    with open(f"heirs/test_{file}.py", "w") as out:
+        out.write("import bank, test_base\nclass A(test_base.Base):\n    def tearDown(self): bank.close()\n")
 END
 
 test "$(timeout 10 "$PROGRAM" test_diamonds.py | tail -n 1)" = '1 test: 1 effective, 0 uncertain, 0 hollow'
 test "$("$PROGRAM" suite | tail -n 1)" = '5,000 tests: 2,500 effective, 0 uncertain, 2,500 hollow'
 test "$("$PROGRAM" test_deep.py | tail -n 1)" = '3 tests: 2 effective, 1 uncertain, 0 hollow'
 test "$("$PROGRAM" test_long.py | tail -n 1)" = '3 tests: 1 effective, 1 uncertain, 1 hollow'
+test "$(timeout 20 "$PROGRAM" test_items.py | tail -n 1)" = '2 tests: 1 effective, 0 uncertain, 1 hollow'
+test "$(timeout 20 "$PROGRAM" heirs | tail -n 1)" = '200 tests: 0 effective, 0 uncertain, 200 hollow'
