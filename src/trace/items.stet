@@ -182,11 +182,24 @@ fn Tracer.narrowed(self, take way: Way, selection: Selection) -> Way {
 
 // Notes the rows of the tables in a file that's just been loaded, which is when pytest reads them.
 fn Tracer.read_tables(edit self) {
+  named = Set.of(@slots.values())
   for id in @frame.scope..@things.size {
     thing = copy @things[id]
     :mark(:parametrize(parameters)) = thing.shape else continue
     if @modules.tables.has(parameters.rows) { continue }
-    listing = @constant_of(parameters.rows, thing.node.all(:argument).map(value_of))
+    var listing = @constant_of(parameters.rows, thing.node.all(:argument).map(value_of))
+
+    // A list in a row may be changed later, if it can be reached by a name too.
+    inner = @parts_of([parameters.rows], enters_mocks: false)[1..]
+    has_name = inner.any(
+      part => named.has(part)
+        and @things[part].shape is :sequence(_)
+        and not @things[part].is_tuple()
+    )
+    if has_name and edit listing is :collection(rows) {
+      rows.items = rows.items.map(row => row.lent(is_changed: false))
+    }
+
     @modules.tables.edit_value(tables => tables[parameters.rows] = listing)
   }
 }

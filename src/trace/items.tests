@@ -148,6 +148,12 @@ test "a list in one of several tables may have been changed by an earlier run of
     == [:uncertain]
 }
 
+test "so may one that has a name of its own" {
+  rows = each("[LOG]", "[pytest.param(LOG)]")
+  source = "LOG = []\n@pytest.mark.parametrize('xs', {rows})\ndef test_it(xs):\n  pay(LOG)"
+  expect grades("{source}\n  if xs: assert fee(1)") == [:uncertain]
+}
+
 test "a table is read once its file has been loaded" {
   source = """
     ROWS = [['wire', 1]]
