@@ -101,6 +101,8 @@ fn Tracer.call(edit self, callee: Id, call: Call) -> Id {
     :member(owner, name) if thing.trace.is_fixed() => @call_member(owner, name, call)
     _ if call.node.last_name() is "setenv" | "setitem" and @is_monkeypatch_method(callee) =>
       @set_entry(callee, call)
+    _ if call.node.last_name() == "setattr" and @is_monkeypatch_method(callee) =>
+      @replace_for_a_while(callee, call)
     else => @call_on_path(callee, call)
   }
 }

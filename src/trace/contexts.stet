@@ -79,7 +79,9 @@ fn Tracer.run_with_unseen(edit self, node: Node, items: [Node], context: Id) {
 
   @open_guard(clauses)
   @guards[@guards.size - 1].is_unseen = true
+  maybe_patched = @maybe_patched
   @run_entered(node, items, value)
+  if is_monkeypatch(source) { @maybe_patched = maybe_patched }
   guard = @close_guard()
   _ = @next_item(source, context)  // Leaving it runs code too.
   if guard.activity is not none or guard.raised is not none {

@@ -32,6 +32,16 @@ fn Tracer.adopt_lambda(edit self, id: Id, patch: Node) {
   }
 }
 
+// Follows the `setattr` of a MonkeyPatch that the test made itself, whose end may not be seen.
+fn Tracer.replace_for_a_while(edit self, callee: Id, call: Call) -> Id {
+  patcher = @make_patcher(call)
+  if patcher.replacement is some(id) and @is_stand_in(id) and not @is_mock(id) {
+    @maybe_patched.extend(patcher.names)
+  }
+
+  @call_unseen(callee, call)
+}
+
 // Returns what an attribute of something real gives, if a stand-in decides that.
 fn Tracer.replaced_attribute(edit self, node: Node, owner: Id, name: Str, use: Use) -> Id? {
   if @written_at.is_empty() { return none }

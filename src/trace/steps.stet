@@ -32,8 +32,11 @@ fn Tracer.is_own_step(self, callee: Id, call: Call) -> Bool {
 
 // Whether it's a method of what `monkeypatch.context()` or `pytest.MonkeyPatch()` gave.
 fn Tracer.is_monkeypatch_method(self, callee: Id) -> Bool {
-  @things[callee].path is some((root, _))
-    and @things[root].trace.source.dotted_name().lower_ascii().contains("monkeypatch")
+  @things[callee].path is some((root, _)) and is_monkeypatch(@things[root].trace.source)
+}
+
+fn is_monkeypatch(source: Node) -> Bool {
+  source.dotted_name().lower_ascii().contains("monkeypatch")
 }
 
 fn Tracer.key_of(self, key: Id) -> Text? {

@@ -1088,6 +1088,13 @@ test "that's uncertain if real code may have changed the function or its answer"
   expect with_helper("def total(self): return self.base", body) == :effective
 }
 
+test "a MonkeyPatch of the test's own leaves the method in doubt, until its block ends" {
+  patching = "with monkeypatch.context() as m:\n  m.setattr(Account, 'total', total)"
+  expect replaced("{patching}\n  x = Account().total()", "x") == :uncertain
+  expect replaced("{patching}\n  x = Account().rate()", "x") == :effective
+  expect replaced(patching, "Account().total()") == :effective
+}
+
 test "a patch that's started on only some ways may leave the real thing in place" {
   (target, check) =
     each(("Account, 'total'", "Account().total()"), ("bank, 'total'", "bank.total(1)"))
