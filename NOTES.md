@@ -5,11 +5,13 @@ None. README.md lists the known cases where rules 1 and 4 aren't kept.
 
 ## Rules that must always hold
 1. A test with a reachable, uncaught check on a real result is never called hollow, whichever
-   standard calls the result went through.
+   standard calls the result went through, and even if only one item of a loop or a table reaches it.
 2. Expecting an exception counts as a check.
 3. Every test gets exactly one grade, including one hidden by a later test of the same name.
 4. A test whose checks are all unreachable, swallowed, self-comparing, constant or repeats of a
-   mock's script is never called effective. That includes repeats through the standard library.
+   mock's script is never called effective. That includes repeats through the standard library, a real
+   object's attribute or a replaced method, a message in place of a condition, and reading back the
+   test's own step.
 5. Every grade comes with evidence that points to a line.
 6. The tests are only read. None is run or changed, and a file that can't be read is reported.
 
@@ -36,10 +38,10 @@ None. README.md lists the known cases where rules 1 and 4 aren't kept.
 - A scripted method of `Mock(wraps=Ledger())` is a mock's answer, and its other methods are real.
 - A lambda or a test's own `def` that a patch puts in a method's place is followed like any function in
   the test, so it's real only if it answers from `self` or something else real. A check on it is
-  uncertain if it was assigned and real code has run since, or if it's a function beside the tests
-  that names nothing.
+  uncertain if it was assigned and real code has run since, if it came by `monkeypatch.context()`, or
+  if it's a function beside the tests that names nothing.
 - A hand-written fake's answer is real only if real code has had the fake, or if the fake is given a
-  real argument and names it.
+  real argument and names that parameter in its body.
 - Until real code has run, a check is uncertain if it reads back a constant that `monkeypatch.setenv`,
   `monkeypatch.setitem` or `patch.dict` put in, or looks at a mock's calls after `reset_mock()`. Reading
   a module's variable doesn't count as running it, and nor does another patch.
@@ -61,8 +63,8 @@ None. README.md lists the known cases where rules 1 and 4 aren't kept.
 - What the rest of the standard library makes from constants, such as `Path("a")` or `os.sep`, is
   real by itself, but uncertain together with a mock's answer. It's real in both cases once real code
   has been given it, or if it may have been read from a file or the like after real code ran.
-- `os.environ`, `sys.argv`, `sys.modules` and `sys.path` are always real, and `subprocess`,
-  `importlib` and the like count as running the project's code.
+- `os.environ`, `sys.argv`, `sys.modules` and `sys.path` are real, apart from what the test has just put
+  in. `subprocess`, `importlib` and the like count as running the project's code.
 - A mock counts as a mock's answer when a standard call is given it. The library may keep it, as it
   does a log handler, so its record of calls is real once real code runs, and uncertain until then.
 - A name that `import *` may take from either the standard library or the project is uncertain when
@@ -84,8 +86,8 @@ None. README.md lists the known cases where rules 1 and 4 aren't kept.
   or teardown, and one that constants, an empty table, `__test__` or the end of its file may skip.
 - These checks are uncertain: comparing two runs of the same real call or two sides that are written
   alike, the answer of a hand-written fake, a fixture or base class that wasn't read, and a check that
-  always fails. So is one on a name that a patch may have replaced, where its start, its target or its end isn't
-  known, and one on constants whose tolerance or pattern is real.
+  always fails. So is one on a name that a patch may have replaced, where its start, its target or its
+  end isn't known, and one on constants whose tolerance or pattern is real.
 - A check is at best uncertain if its handler may leave before raising it again, or if it's inside a
   context whose `__exit__` was read and may return something true. So is an expectation that comes from
   a table or a choice, or that the test's own failure would meet.
@@ -102,6 +104,7 @@ None. README.md lists the known cases where rules 1 and 4 aren't kept.
   item goes both ways.
 - Such a check is uncertain if the items are in a list that another test, or another run of this one,
   could change. A file's own list can't be changed if the file only ever reads it.
+- An item that's a constant stays one, even once real code has been given it.
 - A test isn't called hollow if it has an unknown decorator, gives real code a function that holds a
   check, or calls something that sounds like a check, such as `verify_ledger()` or `expect(x).to_be(2)`.
   Nor is it if it relies on a class of its own that a real base, metaclass or decorator may have kept.
