@@ -1,7 +1,10 @@
 # Notes
 
 ## Open questions
-None. README.md lists the known cases where rules 1 and 4 aren't kept.
+- Should `--sign --test` be able to pick the later of two tests with the same path, name, grade, text and
+  evidence? Today it adds one sign-off, which covers the earlier test, since that's the earliest that fits.
+
+README.md lists the known cases where rules 1 and 4 aren't kept.
 
 ## Rules that must always hold
 1. A test with a reachable, uncaught check on a real result is never called hollow, whichever
@@ -14,6 +17,10 @@ None. README.md lists the known cases where rules 1 and 4 aren't kept.
    test's own step.
 5. Every grade comes with evidence that points to a line.
 6. The tests are only read. None is run or changed, and a file that can't be read is reported.
+7. A hollow test that's new, or has changed since it was signed off, fails every run until it is signed off.
+8. Sign-offs never change a grade or the totals.
+9. No sign-off is lost unless it has lapsed. The file of sign-offs is the only one that's ever changed,
+   and only by `--sign` or `--prune`. A refusal, a failed save or a run that misses tests leaves it whole.
 
 ## Other rules
 - A test that calls real code, but has no check at all, is uncertain.
@@ -110,3 +117,17 @@ None. README.md lists the known cases where rules 1 and 4 aren't kept.
   Nor is it if it relies on a class of its own that a real base, metaclass or decorator may have kept.
 - Helpers are followed 16 deep, without recursion, and for 5,000 calls and loop passes in a test.
   What might be a check beyond that keeps the test from being called hollow.
+- `--test` has to be spelled as this run's heading spells it, so `./a.py:3` doesn't name `a.py:3`.
+- A test's own text is the whole lines from its first decorator to the end of its last statement, with
+  the comments and blank lines among them. Its class's decorators aren't part of it.
+- The lines that the evidence quotes count whole, with their indentation, and in their order.
+- Of two sign-offs that fit the same test, the earlier in the file covers it. Saving keeps their order.
+- Links are resolved before a path is made relative, both the test's and that of the file of sign-offs.
+  A path is saved as a JSON string if it has a control character, or starts with `"` or a byte-order mark.
+- A file is gone if nothing has its name, or a folder does. One that's there but wasn't read isn't gone.
+- A line is malformed unless it's UTF-8, and has five fields that aren't empty, the grade `hollow` or
+  `uncertain`, and a reason that `--sign` would take. A stamp that fits no test is no mistake.
+- The file of sign-offs is a Python file if its name, or that of what it links to, ends in `.py`, `.pyi`
+  or `.pyw` in any case, or if the run takes it for one. A pipe, a device or a broken link is refused too.
+- `--sign` makes the file even if there's nothing to sign, but doesn't make its folder. Runs that save the
+  same file at once take turns.
