@@ -15,6 +15,12 @@ pub type Graded {
   claim @grade == grading.grade(@findings)
   claim any finding in @findings { finding.grade() == @grade }
 
+pub fn grade_project(project: Frozen<Project>) -> List<Graded> {
+  var tests = List<Graded>()
+  for file in 0..project.files.size { tests.append(grade_file(project, file)) }
+  tests
+}
+
 pub fn grade_file(project: Frozen<Project>, file: Size) -> List<Graded> {
   // Elsewhere than in a test file, a test runs only if some other file inherits it.
   tests = discovery.find_tests(project.files[file].tree.root)

@@ -1,10 +1,10 @@
-// hollow [--only GRADE]... PATH...
+// hollow [--only GRADE]... [--test PATH:LINE]... PATH...
 //
 // Grades Python tests as effective, hollow or uncertain, and prints the evidence.
 import cli
 import io
 import system
-import ./audit
+import ./audit { Graded }
 import ./grading { Grade }
 import ./project { Project }
 import ./report
@@ -14,27 +14,45 @@ import ./sources { Sources }
 data Options {
   paths: Paths,
   only: List<Grade>,  // list only the tests with this grade
+  tests: List<Text>,  // list only this test, written as in its heading
 }
 
 type Paths = List<cli.File> where it.size > 0
 
-Options is cli.Cli { paths as "PATH", only as "--only GRADE" }
+Options is cli.Cli {
+  paths as "PATH", only as "--only GRADE", tests as "--test PATH:LINE"
+}
 
-// Prints the report, and returns the grades.
-fn print_report(project: Frozen<Project>, only: [Grade]) -> List<Grade> {
-  var grades = List<Grade>()
+data NoSuchTest { place: Text }
+
+// Returns whether `--only` and `--test` let each test be listed.
+fn select(project: Project, tests: [Graded], options: Options) -> List<Bool> {
+  wanted = Set.of(options.tests)
+  var unmet = copy wanted, is_selected = List<Bool>()
+  for graded in tests {
+    spellings = report.spellings(project, graded.place).filter(place => wanted.has(place))
+    for place in spellings { _ = unmet.swap_remove(place) }
+    is_selected.push(
+      (options.only.is_empty() or options.only.has(graded.grade))
+        and (wanted.is_empty() or not spellings.is_empty())
+    )
+  }
+
+  if options.tests.first_where(place => unmet.has(place)) is some(place) {
+    fail NoSuchTest { place }
+  }
+
+  is_selected
+}
+
+fn print_report(project: Project, tests: [Graded], is_selected: [Bool]) {
   io.with_stdout(add => {
-    for file in 0..project.files.size {
-      for graded in audit.grade_file(project, file) {
-        grades.push(graded.grade)
-        if only.is_empty() or only.has(graded.grade) { add(report.entry(project, graded)) }
-      }
+    for at, graded in tests {
+      if is_selected[at] { add(report.entry(project, graded)) }
     }
 
-    add(report.summary(grades))
+    add(report.summary(tests.map(graded => graded.grade)))
   })
-
-  grades
 }
 
 fn exit_code(grades: [Grade], is_incomplete: Bool) -> u8 {
@@ -58,10 +76,16 @@ fn main() -> u8 {
   for problem in read.problems { complain(problem) }
 
   project = Frozen.of(Project.new(take read.files))
-  grades = print_report(project, options.only) catch e {
+  tests = audit.grade_project(project)
+  is_selected = select(project, tests, options) catch e {
+    complain("--test {e.place} names no test")
+    return 2
+  }
+
+  print_report(project, tests, is_selected) catch e {
     return io.report(2, "hollow: the report is incomplete: {e}")
   }
 
-  if grades.is_empty() { complain("no tests were found") }
-  exit_code(grades, read.is_incomplete)
+  if tests.is_empty() { complain("no tests were found") }
+  exit_code(tests.map(graded => graded.grade), read.is_incomplete)
 }

@@ -67,6 +67,43 @@ test "a folder is searched for test files, and a file is graded once" with scena
   })
 }
 
+test "--test lists only the tests that it names, and leaves the totals and the exit code"
+    with scenarios {
+  totals = "4 tests: 2 effective, 0 uncertain, 2 hollow\n"
+  good = """
+    suite/test_fees.py:9: effective: test_fee
+        10 | assert fee(200) == 4
+             effective: checks a real result, from `fee(...)` on line 10
+
+
+    """
+  both = "--test suite/test_fees.py:6 --test suite/test_fees.py:9"
+  with_tool(() => {
+    expected = CommandResult { exit_code: 1, stdout: good + totals }
+    expect run_command("--test suite/test_fees.py:9 --test suite/test_fees.py:9 suite") == expected
+    expect run_command("{both} --only effective suite") == expected
+    expect run_command("{both} --only uncertain suite")
+      == CommandResult { exit_code: 1, stdout: totals }
+    expect run_command("{both} suite").stdout.count("suite/test_fees.py:") == 2
+  })
+}
+
+test "a --test that names no test is refused" with scenarios {
+  place = each("suite/test_fees.py:7", "suite/test_fees.py", "test_fees.py:6", "suite/bank.py:1")
+  with_tool(() => {
+    expect run_command("--test suite/test_fees.py:6 --test {place} suite")
+      == CommandResult { exit_code: 2, stderr: "hollow: --test {place} names no test\n" }
+  })
+}
+
+test "--test takes an odd name as it is, or as its heading shows it" with scenarios {
+  name = each("test_\t.py", "test_ .py")
+  with_tool(() => {
+    scenarios.write_file("odd/test_\t.py", "def test_it(): pass")
+    expect run_command("--test 'odd/{name}:1' odd").stdout.starts_with("odd/test_ .py:1: hollow")
+  })
+}
+
 test "a file that can't be read is reported, and the others are graded" with scenarios {
   with_tool(() => {
     result = run_command("broken missing.py suite/deep")

@@ -7,11 +7,16 @@ import ./syntax { Place }
 
 // Returns a heading, and then each line of evidence with what it shows.
 pub fn entry(project: Project, graded: Graded) -> Text {
-  // The file's own text mustn't be able to forge a line of the report, or control the terminal.
-  entry_lines(project, graded)
-      .map(line => "{printf.replace_control_chars(line.replace("\t", " "))}\n")
-      .join("")
-    + "\n"
+  entry_lines(project, graded).map(line => "{printable(line)}\n").join("") + "\n"
+}
+
+// A file's own text mustn't be able to forge a line of the report, or control the terminal.
+fn printable(line: Str) -> Text { printf.replace_control_chars(line.replace("\t", " ")) }
+
+// Returns a heading's PATH:LINE as it's printed, and with its file's exact name.
+pub fn spellings(project: Project, place: Place) -> List<Text> {
+  exact = located(project, place)
+  [printable(exact), exact]
 }
 
 fn entry_lines(project: Project, graded: Graded) -> List<Text> {
