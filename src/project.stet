@@ -70,6 +70,8 @@ pub fn Project.new(take files: List<File>) -> Project {
   project
 }
 
+pub fn Project.line_at(self, place: Place) -> Str { @files[place.file].tree.lines[place.line - 1] }
+
 // Returns the file that an import names. It looks beside the importer, then in the folders above,
 // and then anywhere, so long as only one file fits.
 pub fn Project.resolve(self, importer: Size, dotted: Str) -> Size? {

@@ -4,7 +4,7 @@ import io
 import tokenize
 import warnings
 
-from stet import InvalidPython, Kind, Parsed, Role, Row
+from stet import Extent, InvalidPython, Kind, Parsed, Role, Row
 
 # The warnings are about the file's style, such as an unknown escape in a string.
 warnings.simplefilter("ignore")
@@ -91,6 +91,8 @@ ROLES = by_name({
 # Operators are given in a node's text, and annotations have no bearing on a check.
 LEFT_OUT = {"ctx", "op", "ops", "annotation", "returns", "type_ignores", "type_params"}
 
+FUNCTIONS = {ast.FunctionDef, ast.AsyncFunctionDef}
+
 
 class Parameter(ast.AST):
     """One parameter with its default, which ast keeps in separate lists. Its name has any stars."""
@@ -161,8 +163,18 @@ def text(node):
     return getattr(node, "name", None) or ""
 
 
-def flatten(tree):
-    rows, pending = [], [(Role.other, tree, 1)]
+def extent(function, lines):
+    first = function.lineno
+    if function.decorator_list:
+        # ast only has the line of a decorator's expression, and its @ may be above that.
+        first = function.decorator_list[0].lineno
+        while first > 1 and not lines[first - 1].lstrip().startswith("@"):
+            first -= 1
+    return Extent(function.lineno, first, function.end_lineno)
+
+
+def flatten(tree, lines):
+    rows, extents, pending = [], [], [(Role.other, tree, 1)]
     while pending:
         role, node, line = pending.pop()
         line = getattr(node, "lineno", line)
@@ -170,10 +182,12 @@ def flatten(tree):
             kind, name = literal(node.value)
         else:
             kind, name = KINDS.get(type(node).__name__, Kind.other), text(node)
+            if type(node) in FUNCTIONS:
+                extents.append(extent(node, lines))
         below = children(node)
         rows.append(Row(kind, role, name, line, len(below)))
         pending += [(child_role, child, line) for child_role, child in reversed(below)]
-    return rows
+    return rows, extents
 
 
 def source_lines(source):
@@ -193,4 +207,5 @@ def parse(source):
         raise InvalidPython(None, encodable(str(error)))
     except (RecursionError, MemoryError):
         raise InvalidPython(None, "it's nested too deeply for Python's parser")
-    return Parsed(flatten(tree), [encodable(line) for line in lines])
+    rows, extents = flatten(tree, lines)
+    return Parsed(rows, extents, [encodable(line) for line in lines])

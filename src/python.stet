@@ -88,8 +88,11 @@ pub type Role =
 // `text` is the node's name, operator or literal. A node's children follow it, each with its own.
 pub data Row { kind: Kind, role: Role, text: Text, line: Size, child_count: Size }
 
+// The lines of the `def` on `line`, from its first decorator to the end of its last statement.
+pub data Extent { line: Size, first: Size, last: Size }
+
 // Evidence quotes a node's line, so each row has to have one.
-pub data Parsed { rows: List<Row>, lines: List<Text> }
+pub data Parsed { rows: List<Row>, extents: List<Extent>, lines: List<Text> }
   where rows.all(row => 1 <= row.line <= lines.size)
 
 pub data InvalidPython { line: Size?, message: Text }

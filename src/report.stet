@@ -27,9 +27,7 @@ fn entry_lines(project: Project, graded: Graded) -> List<Text> {
   for finding in graded.findings {
     place = finding.place
     label = if place.file == graded.place.file { "{place.line}" } else { located(project, place) }
-    lines.push(
-      "{label.pad_start(6)} | {project.files[place.file].tree.lines[place.line - 1].trim()}"
-    )
+    lines.push("{label.pad_start(6)} | {project.line_at(place).trim()}")
     lines.push("         {finding.grade().name}: {finding.explanation}{by_way_of(finding)}")
   }
 

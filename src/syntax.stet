@@ -1,5 +1,5 @@
 // The syntax tree of a Python file.
-import ./python { Kind, Python, Role, Row }
+import ./python { Extent, Kind, Python, Role, Row }
 
 // A node is shared, so that the analysis can keep one without copying what's below it.
 pub type Node = Frozen<Syntax>
@@ -8,12 +8,21 @@ pub type Node = Frozen<Syntax>
 pub data Place { file: Size, line: Size }
 
 pub data Syntax { kind: Kind, role: Role, text: Text, place: Place, children: List<Node> }
-pub data Tree { root: Node, lines: List<Text> }
+
+// `extents` has each `def` under its line.
+pub data Tree { root: Node, lines: List<Text>, extents: Map<Size, Extent> }
 
 // `file` is the number that the tree's places will have.
 pub fn parse(source: [u8], file: Size) -> Tree {
   var parsed = Python.parse(source)
-  Tree { root: assemble(take parsed.rows, file), lines: take parsed.lines }
+  extents = Map.of(parsed.extents, extent => (extent.line, extent))
+  Tree { root: assemble(take parsed.rows, file), lines: take parsed.lines, extents }
+}
+
+// Returns the lines of the `def` on this line, with its decorators.
+pub fn Tree.definition_at(self, line: Size) -> [Text] {
+  extent = @extents.get(line) else panic("there's a def on this line")
+  @lines[extent.first - 1..extent.last]
 }
 
 // Works backward, so that a node's children are finished before it is.

@@ -37,6 +37,14 @@ test "an encoding can make line endings of its own" {
   expect tree.lines[tree.root.children[1].place.line - 1] == "b = 2"
 }
 
+test "a def's text runs from its first @ to the end of its last statement" {
+  top = each("", "@a\n@b(\n  1)\n", "@(\n  # @\n  a\n  @ b)\n\n", "@ \\\n  a\n")
+  text = top + each("def f(): pass", "async def f(\n):\n  # Why.\n\n  g('''\n@\n'''\n  )  # So.")
+  source = "@z\ndef e(): pass\n{text}" + each("", "\n  # After.\n@z\ndef g(): pass\n")
+  tree = parse(source.replace("\n", each("\n", "\r", "\r\n")), 0)
+  expect tree.definition_at(tree.root.children[1].place.line).join("\n") == text
+}
+
 test "literals that Stet can't hold are kept as text" {
   expect first_statement(`'\ud800'`) == `expression_statement('\ud800')`
   expect first_statement("9223372036854775808") == "expression_statement(0x8000000000000000)"
