@@ -128,6 +128,6 @@ README.md lists the known cases where rules 1 and 4 aren't kept.
 - A line is malformed unless it's UTF-8, and has five fields that aren't empty, the grade `hollow` or
   `uncertain`, and a reason that `--sign` would take. A stamp that fits no test is no mistake.
 - The file of sign-offs is a Python file if its name, or that of what it links to, ends in `.py`, `.pyi`
-  or `.pyw` in any case, or if the run takes it for one. A pipe, a device or a broken link is refused too.
+  or `.pyw` in any case, or if it's also a PATH or was parsed. A pipe, a device or a broken link is refused too.
 - `--sign` makes the file even if there's nothing to sign, but doesn't make its folder. Runs that save the
   same file at once take turns.

@@ -1,4 +1,4 @@
-// hollow [--only GRADE]... [--test PATH:LINE]... PATH...
+// hollow [--only GRADE]... [--test PATH:LINE]... [--signoffs FILE] PATH...
 //
 // Grades Python tests as effective, hollow or uncertain, and prints the evidence.
 import cli
@@ -8,19 +8,25 @@ import ./audit { Graded }
 import ./grading { Grade }
 import ./project { Project }
 import ./report
+import ./signoff_file { Standing }
+import ./signoffs
 import ./sources { Sources }
 
 // Finds Python tests that cannot fail. Each PATH is a file, or a folder to search.
 data Options {
   paths: Paths,
-  only: List<Grade>,  // list only the tests with this grade
-  tests: List<Text>,  // list only this test, written as in its heading
+  only: List<Grade>,    // list only the tests with this grade
+  tests: List<Text>,    // list only this test, written as in its heading
+  signoffs: cli.File?,  // leave out the tests that are signed off in this file
 }
 
 type Paths = List<cli.File> where it.size > 0
 
 Options is cli.Cli {
-  paths as "PATH", only as "--only GRADE", tests as "--test PATH:LINE"
+  paths as "PATH",
+  only as "--only GRADE",
+  tests as "--test PATH:LINE",
+  signoffs as "--signoffs FILE"
 }
 
 data NoSuchTest { place: Text }
@@ -45,29 +51,51 @@ fn select(project: Project, tests: [Graded], options: Options) -> List<Bool> {
   is_selected
 }
 
-fn print_report(project: Project, tests: [Graded], is_selected: [Bool]) {
+fn print_report(project: Project, tests: [Graded], is_selected: [Bool], standing: Standing?) {
+  grades = tests.map(graded => graded.grade)
   io.with_stdout(add => {
     for at, graded in tests {
-      if is_selected[at] { add(report.entry(project, graded)) }
+      is_covered = standing is some(found) and found.is_covered[at]
+      if is_selected[at] and not is_covered { add(report.entry(project, graded)) }
     }
 
-    add(report.summary(tests.map(graded => graded.grade)))
+    if standing is some(found) {
+      for signoff in found.lapsed { add(report.lapse(signoff)) }
+    }
+
+    add(report.summary(grades))
+    if standing is some(found) { add(report.signoff_summary(grades, found)) }
   })
 }
 
-fn exit_code(grades: [Grade], is_incomplete: Bool) -> u8 {
-  // Success means that tests were found, every test file was read, and no test is hollow.
+fn exit_code(grades: [Grade], is_covered: [Bool], is_incomplete: Bool) -> u8 {
+  require is_covered.size == grades.size
+
+  // Success means that tests were found, every test file was read, and no hollow test is open.
   claim (result == 0)
-    == (grades.size > 0 and not is_incomplete and every grade in grades { grade is not :hollow })
+    == (grades.size > 0
+      and not is_incomplete
+      and every at, grade in grades { grade is not :hollow or is_covered[at] })
 
   // A run that missed tests can't pass for one that only found hollow ones.
-  claim (result == 1) == (not is_incomplete and any grade in grades { grade is :hollow })
+  claim (result == 1)
+    == (not is_incomplete and any at, grade in grades { grade is :hollow and not is_covered[at] })
   claim result <= 2
 
-  if is_incomplete or grades.is_empty() { 2 } else if grades.has(:hollow) { 1 } else { 0 }
+  if is_incomplete or grades.is_empty() { return 2 }
+  for at, grade in grades {
+    if grade is :hollow and not is_covered[at] { return 1 }
+  }
+
+  0
 }
 
 fn complain(message: Str) { Log.line("hollow: {system.unquoted_line(message)}") }
+
+fn refuse(message: Str) -> u8 {
+  complain(message)
+  2
+}
 
 fn main() -> u8 {
   options = cli.read<Options>("hollow") catch e { return cli.report(e) }
@@ -78,14 +106,25 @@ fn main() -> u8 {
   project = Frozen.of(Project.new(take read.files))
   tests = audit.grade_project(project)
   is_selected = select(project, tests, options) catch e {
-    complain("--test {e.place} names no test")
-    return 2
+    return refuse("--test {e.place} names no test")
   }
 
-  print_report(project, tests, is_selected) catch e {
+  var standing: Standing? = none
+  if options.signoffs is some(file) {
+    standing = signoff_file.consult(file.path(), options.paths, project, tests) catch e {
+      return refuse(match e {
+        io.Error(error) => "{file}: {error.reason}"
+        signoff_file.IsPython(_) => "{file}: a Python file can't hold sign-offs"
+        signoffs.Malformed(bad) => "{file}:{bad.line}: malformed line: {bad.mistake.message}"
+      })
+    }
+  }
+
+  print_report(project, tests, is_selected, standing) catch e {
     return io.report(2, "hollow: the report is incomplete: {e}")
   }
 
   if tests.is_empty() { complain("no tests were found") }
-  exit_code(tests.map(graded => graded.grade), read.is_incomplete)
+  is_covered = standing?.is_covered else List.filled(tests.size, false)
+  exit_code(tests.map(graded => graded.grade), is_covered, read.is_incomplete)
 }

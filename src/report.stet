@@ -3,6 +3,8 @@ import printf
 import ./audit { Graded }
 import ./grading { Finding, Grade }
 import ./project { Project }
+import ./signoff_file { Standing }
+import ./signoffs { Signoff }
 import ./syntax { Place }
 
 // Returns a heading, and then each line of evidence with what it shows.
@@ -43,7 +45,29 @@ fn by_way_of(finding: Finding) -> Text {
 }
 
 pub fn summary(grades: [Grade]) -> Text {
-  counts = Grade.all.reversed()
-    .map(grade => "{grades.count(given => given == grade).with_commas()} {grade.name}")
+  counts = Grade.all.reversed().map(grade => count_of(grade, grades))
   "{grades.size.with_noun("test", "tests")}: {counts.join(", ")}\n"
+}
+
+pub fn lapse(signoff: Signoff) -> Text {
+  path = signoffs.written_path(signoff.key.path)
+  printable("lapsed: {path}: {signoff.key.name}: {signoff.reason}") + "\n"
+}
+
+pub fn signoff_summary(grades: [Grade], standing: Standing) -> Text {
+  var signed = List<Grade>(), open = List<Grade>()
+  for at, grade in grades {
+    if standing.is_covered[at] { signed.push(grade) } else { open.push(grade) }
+  }
+
+  lapsed = standing.lapsed.size.with_commas()
+  "signed off: {doubtful_counts(signed)}; open: {doubtful_counts(open)}; lapsed: {lapsed}\n"
+}
+
+fn doubtful_counts(grades: [Grade]) -> Text {
+  "{count_of(:uncertain, grades)}, {count_of(:hollow, grades)}"
+}
+
+fn count_of(grade: Grade, grades: [Grade]) -> Text {
+  "{grades.count(given => given == grade).with_commas()} {grade.name}"
 }

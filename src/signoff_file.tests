@@ -1,0 +1,91 @@
+// These tests run the real main on a simulated machine.
+import server/scenarios { CommandResult, read_file, run_command, write_file }
+import ./main
+
+const two_tests =
+  "import bank\ndef test_smoke():\n    bank.post()\ndef test_true():\n    assert True\n"
+
+// The stamp was worked out by sha256sum.
+const true_line =
+  "../tests/test_a.py\ttest_true\thollow\t299cd640d9dea75b2561713b25cbdc06\tbacklog\n"
+
+const totals = "2 tests: 0 effective, 1 uncertain, 1 hollow\n"
+
+fn with_signoffs(signed: Str, scene: fn()) {
+  files: List<(Str, [u8])> = [("tests/test_a.py", two_tests), ("qa/signed.txt", signed)]
+  scenarios.run(main.main, autostart: false, files: files, scene)
+}
+
+fn stale(path: Str) -> Text { "{path}\ttest_old\thollow\t0\twhy\n" }
+
+test "a covered test is counted, but isn't listed and doesn't fail the run" with scenarios {
+  stdout = """
+    tests/test_a.py:2: uncertain: test_smoke
+         3 | bank.post()
+             uncertain: the test has no check of its own, but fails if real code such as `bank.post()` raises
+
+    2 tests: 0 effective, 1 uncertain, 1 hollow
+    signed off: 0 uncertain, 1 hollow; open: 1 uncertain, 0 hollow; lapsed: 0
+
+    """
+  with_signoffs(true_line, () => {
+    expect run_command("--signoffs qa/signed.txt tests") == CommandResult { stdout }
+    expect run_command("--signoffs tests/../qa/signed.txt tests/test_a.py")
+      == CommandResult { stdout }
+  })
+}
+
+test "a test that has changed is open again, and its sign-off has lapsed" with scenarios {
+  with_signoffs(true_line, () => {
+    write_file("tests/test_a.py", two_tests.replace("True", "1"))
+    expect run_command("--signoffs qa/signed.txt --only effective tests") == CommandResult {
+      exit_code: 1,
+      stdout: "lapsed: ../tests/test_a.py: test_true: backlog\n{totals}"
+        + "signed off: 0 uncertain, 0 hollow; open: 1 uncertain, 1 hollow; lapsed: 1\n",
+    }
+
+    expect read_file("qa/signed.txt") == true_line
+  })
+}
+
+test "a sign-off lapses only if its file was parsed, or is gone from a named folder"
+    with scenarios {
+  lapsing = [
+    "../tests/z.py", "../tests/test_a.py", "../tests/helper.py", "../tests/old/a.py",
+    "../tests/helper.py/a.py", "../tests/.hidden",
+  ]
+  left = [
+    "../other/a.py", "../tests2/a.py", "../tests/broken.py", "../tests/.hidden/test_b.py",
+    "../tests/script", "../tests/../a.py",
+  ]
+  with_signoffs(
+    true_line + left.map(path => stale(path)).join("") + lapsing.map(path => stale(path)).join(""),
+    () => {
+      for name in ["helper.py", ".hidden/test_b.py", "script"] { write_file("tests/{name}", "") }
+      write_file("tests/broken.py", "(")
+      result = run_command("--signoffs qa/signed.txt --test tests/test_a.py:4 tests")
+      expect result.exit_code == 0
+      expect result.stdout
+        == lapsing.map(path => "lapsed: {path}: test_old: why\n").join("")
+          + totals
+          + "signed off: 0 uncertain, 1 hollow; open: 1 uncertain, 0 hollow; lapsed: 6\n"
+      expect run_command("--signoffs qa/signed.txt tests/test_a.py").stdout.ends_with("lapsed: 1\n")
+    },
+  )
+}
+
+test "a file that can't hold sign-offs is refused" with scenarios {
+  (file, message) = each(
+    ("qa/missing.txt", ": no such file or folder"),
+    ("qa", ": it's a folder"),
+    ("qa/signed.txt", ":3: malformed line: its grade has to be hollow or uncertain"),
+    ("tests/test_a.py", ": a Python file can't hold sign-offs"),
+    ("qa/empty.PY", ": a Python file can't hold sign-offs"),
+    ("script", ": a Python file can't hold sign-offs"),
+  )
+  with_signoffs("{true_line}\n{true_line.replace("hollow", "fine")}", () => {
+    for empty in ["qa/empty.PY", "script"] { write_file(empty, "") }
+    expect run_command("--signoffs {file} tests ./script")
+      == CommandResult { exit_code: 2, stderr: "hollow: {file}{message}\n" }
+  })
+}
