@@ -1,5 +1,8 @@
 // Decides which tests are covered, and which sign-offs have lapsed.
-import ./signoffs { Key, Signoff }
+import ./signoffs { Key, Reason, Signoff }
+
+// What a run is asked to do. Given a reason, it signs off the open tests that are selected.
+pub data Request { reason: Reason?, is_selected: List<Bool>, prunes: Bool }
 
 // Returns whether each test is covered.
 pub fn covered(tests: [Key], signed: [Signoff]) -> List<Bool> {
@@ -26,6 +29,51 @@ pub fn lapsed(signed: [Signoff], tests: [Key], known: Set<Text>) -> List<Bool> {
 
   is_used = paired(signed.map(signoff => signoff.key), tests)
   List.filled_by(signed.size, at => not is_used[at] and known.has(signed[at].key.path))
+}
+
+// Returns the sign-offs to save.
+pub fn revised(
+  signed: [Signoff],
+  tests: [Key],
+  known: Set<Text>,
+  request: Request,
+) -> List<Signoff> {
+  added = if request.reason is some(reason) {
+    new_signoffs(signed, tests, request.is_selected, reason)
+  } else {
+    []
+  }
+
+  replaced = Set.of(added.map(signoff => (signoff.key.path, signoff.key.name)))
+  is_lapsed = lapsed(signed, tests, known)
+  var saved = List<Signoff>()
+  for at, signoff in signed {
+    is_unwanted = request.prunes or replaced.has((signoff.key.path, signoff.key.name))
+    if not (is_lapsed[at] and is_unwanted) { saved.push(signoff) }
+  }
+
+  saved.append(added)
+  saved.sort_by(signoff => (signoff.key.path[..], signoff.key.name[..]))
+  saved
+}
+
+fn new_signoffs(
+  signed: [Signoff],
+  tests: [Key],
+  is_selected: [Bool],
+  reason: Reason,
+) -> List<Signoff> {
+  require is_selected.size == tests.size
+
+  is_covered = covered(tests, signed)
+  var added = List<Signoff>()
+  for at, key in tests {
+    if is_selected[at] and not is_covered[at] and key.grade is not :effective {
+      added.push(Signoff { key, reason })
+    }
+  }
+
+  added
 }
 
 // Its file is known, and earlier sign-offs have covered all the tests that it fits.
