@@ -1,15 +1,17 @@
-// hollow [--only GRADE]... [--test PATH:LINE]... [--signoffs FILE] PATH...
+// hollow [--only GRADE]... [--test PATH:LINE]... [--signoffs FILE [--sign REASON] [--prune]]
+// PATH...
 //
 // Grades Python tests as effective, hollow or uncertain, and prints the evidence.
 import cli
 import io
 import system
 import ./audit { Graded }
+import ./coverage { Request }
 import ./grading { Grade }
 import ./project { Project }
 import ./report
 import ./signoff_file { Standing }
-import ./signoffs
+import ./signoffs { Reason }
 import ./sources { Sources }
 
 // Finds Python tests that cannot fail. Each PATH is a file, or a folder to search.
@@ -18,7 +20,9 @@ data Options {
   only: List<Grade>,    // list only the tests with this grade
   tests: List<Text>,    // list only this test, written as in its heading
   signoffs: cli.File?,  // leave out the tests that are signed off in this file
-}
+  sign: Reason?,        // sign off the hollow and uncertain tests that would be listed
+  prune: Bool,          // drop the sign-offs that have lapsed
+} where signoffs is not none or (sign is none and not prune), "--sign and --prune need --signoffs"
 
 type Paths = List<cli.File> where it.size > 0
 
@@ -26,7 +30,8 @@ Options is cli.Cli {
   paths as "PATH",
   only as "--only GRADE",
   tests as "--test PATH:LINE",
-  signoffs as "--signoffs FILE"
+  signoffs as "--signoffs FILE",
+  sign as "--sign REASON"
 }
 
 data NoSuchTest { place: Text }
@@ -111,9 +116,17 @@ fn main() -> u8 {
 
   var standing: Standing? = none
   if options.signoffs is some(file) {
-    standing = signoff_file.consult(file.path(), options.paths, project, tests) catch e {
+    request = Request { reason: options.sign, is_selected, prunes: options.prune }
+    standing = signoff_file.consult(
+      file.path(),
+      options.paths,
+      project,
+      tests,
+      request,
+      read.is_incomplete,
+    ) catch e {
       return refuse(match e {
-        io.Error(error) => "{file}: {error.reason}"
+        io.Error(error) => error.unquoted()
         signoff_file.IsPython(_) => "{file}: a Python file can't hold sign-offs"
         signoffs.Malformed(bad) => "{file}:{bad.line}: malformed line: {bad.mistake.message}"
       })

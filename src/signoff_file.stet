@@ -1,8 +1,9 @@
-// Holds the file of sign-offs up against the tests of a run.
+// Holds the file of sign-offs up against the tests of a run, and saves it.
 import cli
 import io
+import unix { FileInfo }
 import ./audit { Graded }
-import ./coverage
+import ./coverage { Request }
 import ./project { Project }
 import ./relative
 import ./signoffs { Key, Signoff }
@@ -13,12 +14,42 @@ pub data Standing { is_covered: List<Bool>, lapsed: List<Signoff> }
 
 pub data IsPython {}
 
-// `named` has the files and folders that the project was read from.
-pub fn consult(file: Path, named: [cli.File], project: Project, tests: [Graded]) -> Standing {
-  folder = locate(file, named, project)
+// `named` has the files and folders that the project was read from. If the file is saved, the
+// result is about what it holds then.
+pub fn consult(
+  file: Path,
+  named: [cli.File],
+  project: Project,
+  tests: [Graded],
+  request: Request,
+  is_incomplete: Bool,
+) -> Standing {
+  may_create = request.reason is not none
+  folder = locate(file, named, project, may_create)
   keys = keys_of(tests, project, folder)
-  signed = signoffs.parse(io.read(file))
-  standing(signed, keys, known_paths(signed, folder, named, project))
+  if is_incomplete or tests.is_empty() or (request.reason is none and not request.prunes) {
+    signed = signoffs.parse(io.read(file) catch io.Error { reason: :missing, .. } {
+      missing(file, may_create)
+    })
+
+    return standing(signed, keys, known_paths(signed, folder, named, project))
+  }
+
+  // Other runs wait for an update, so none of them loses a sign-off that this one adds.
+  var saved = List<Signoff>(), known = Set<Text>()
+  io.update(file, contents => {
+    signed = signoffs.parse(contents else missing(file, may_create))
+    known = known_paths(signed, folder, named, project)
+    saved = coverage.revised(signed, keys, known, request)
+    signoffs.format(saved).into_bytes()
+  })
+
+  standing(saved, keys, known)
+}
+
+// Returns what a missing file is taken to hold.
+fn missing(file: Path, may_create: Bool) -> List<u8> {
+  if may_create { [] } else { fail io.error(file, :missing) }
 }
 
 fn standing(signed: [Signoff], keys: [Key], known: Set<Text>) -> Standing {
@@ -31,8 +62,9 @@ fn standing(signed: [Signoff], keys: [Key], known: Set<Text>) -> Standing {
 }
 
 // Returns the real path of the file's folder, and fails if the file can't be one of sign-offs.
-fn locate(file: Path, named: [cli.File], project: Project) -> Text {
+fn locate(file: Path, named: [cli.File], project: Project, may_create: Bool) -> Text {
   if has_python_name(file.display()) { fail IsPython {} }
+  if may_create and io.stat_no_follow(file) is none { return real_folder_of(file) }
   stat = io.stat(file) else fail io.error(file, :missing)
   if stat.kind is not :file {
     fail io.error(file, if stat.kind is :folder { :is_folder } else { :not_file })
@@ -40,9 +72,20 @@ fn locate(file: Path, named: [cli.File], project: Project) -> Text {
 
   real_path = io.real_path(file)
   is_source = project.files.any(source => source.path == real_path)
-    or named.any(source => io.is_same_file(file, source.path()) catch _ { false })
+    or named.any(source => real_path_if_any(source.path()) == real_path)
   if is_source or has_python_name(real_path) { fail IsPython {} }
   relative.resolve(real_path, "..")
+}
+
+// The limits name the file and not its folder, so `io.real_path` would be denied that.
+fn real_folder_of(file: Path) -> Text {
+  match FileInfo.open_parent(file, :read) {
+    :ok(folder) => match FileInfo.real_path_of(folder) {
+      :ok(path) => path
+      :failed(reason) => fail io.error(file, reason)
+    }
+    :failed(reason) => fail io.error(file, reason)
+  }
 }
 
 fn has_python_name(path: Str) -> Bool {
@@ -69,8 +112,8 @@ fn known_paths(signed: [Signoff], folder: Str, named: [cli.File], project: Proje
   }
 
   for top in named {
-    // A PATH that can't be found has been reported, and says nothing of the files below it.
-    prefix = (io.real_path(top.path()) catch _ { continue }).trim_suffix("/") + "/"
+    real_path = real_path_if_any(top.path()) else continue
+    prefix = real_path.trim_suffix("/") + "/"
     for written, path in unread {
       below = path.strip_prefix(prefix) else continue
       if top.path().inside(below) is some(inside) and is_known(inside, parsed) {
@@ -82,10 +125,25 @@ fn known_paths(signed: [Signoff], folder: Str, named: [cli.File], project: Proje
   known
 }
 
-// Whether a file is gone, or has become a link to one that was parsed. If that can't be found out,
-// its sign-offs must be left alone.
+// Whether a file is gone, or has become a link to one that was parsed.
 fn is_known(path: Path, parsed: Set<Text>) -> Bool {
-  stat = io.stat_no_follow(path) catch e { return e.reason is :not_folder }
-  if stat?.kind is none | some(:folder) { return true }
-  parsed.has(io.real_path(path) catch _ { return false })
+  stat = io.stat_no_follow(path) catch e {
+    pass_over(e)
+    return e.reason is :not_folder
+  }
+
+  stat?.kind is none | some(:folder) or (real_path_if_any(path) is some(real) and parsed.has(real))
+}
+
+fn real_path_if_any(path: Path) -> Text? {
+  io.real_path(path) catch e {
+    pass_over(e)
+    none
+  }
+}
+
+// A path that leads nowhere, or is out of reach, says nothing of its sign-offs. But a failing disk
+// has to stop the run, or `--prune` would seem to have done its work.
+fn pass_over(error: io.Error) {
+  if error.reason is not :missing | :not_folder | :denied | :invalid { fail error }
 }

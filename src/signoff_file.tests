@@ -89,3 +89,90 @@ test "a file that can't hold sign-offs is refused" with scenarios {
       == CommandResult { exit_code: 2, stderr: "hollow: {file}{message}\n" }
   })
 }
+
+const sign = "--signoffs qa/signed.txt --sign backlog --only hollow"
+
+test "signing makes the file, and reports on it as it was saved" with scenarios {
+  with_signoffs("", () => {
+    stdout = totals + "signed off: 0 uncertain, 1 hollow; open: 1 uncertain, 0 hollow; lapsed: 0\n"
+    expect run_command("--signoffs qa/new.txt --sign backlog --only hollow tests")
+      == CommandResult { stdout }
+    expect read_file("qa/new.txt") == true_line
+    expect run_command("--signoffs none.txt --sign backlog --only effective tests").exit_code == 1
+    expect read_file("none.txt") == ""
+  })
+}
+
+test "pruning drops only what has lapsed, and saves the rest in order" with scenarios {
+  edited = true_line.replace("backlog", "edited")
+  with_signoffs(
+    (edited + stale("../tests/z.py") + "\n" + stale("../other/a.py")).replace("\n", "\r\n"),
+    () => {
+      expect run_command("--signoffs qa/signed.txt --prune tests").stdout.ends_with("lapsed: 0\n")
+      expect read_file("qa/signed.txt") == stale("../other/a.py") + edited
+    },
+  )
+}
+
+test "a run that misses tests, or finds none, signs and drops nothing" with scenarios {
+  paths = each("tests missing.py", "tests broken.py", "empty")
+  signed = stale("../tests/z.py") + "\n" + stale("../empty/a.py")
+  with_signoffs(signed, () => {
+    write_file("broken.py", "(")
+    write_file("empty/notes.txt", "")
+    result = run_command("{sign} --prune {paths}")
+    expect result.exit_code == 2 and result.stdout.ends_with("lapsed: 1\n")
+    expect read_file("qa/signed.txt") == signed
+    result_for_new = run_command("--signoffs qa/new.txt --sign backlog {paths}")
+    expect result_for_new.exit_code == 2 and result_for_new.stdout.ends_with("lapsed: 0\n")
+    expect read_file("qa/new.txt") is none
+  })
+}
+
+test "a refusal prints no report and changes nothing" with scenarios {
+  (options, message) = each(
+    ("--sign backlog", "need --signoffs"),
+    ("--prune", "need --signoffs"),
+    ("--signoffs qa/signed.txt --sign ''", "blank"),
+    ("--signoffs qa/signed.txt --sign ' '", "blank"),
+    ("--signoffs qa/signed.txt --sign 'a\tb'", "control character"),
+    ("{sign} --prune --test tests/test_a.py:5", "names no test"),
+    ("--signoffs qa/new.txt --prune", "no such file"),
+    ("--signoffs qa/new.py --sign backlog", "Python file"),
+    ("--signoffs qa/new/signed.txt --sign backlog", "no such file"),
+    ("--signoffs qa/notes.txt --sign backlog", "qa/notes.txt:1: malformed line"),
+  )
+  with_signoffs(stale("../tests/z.py"), () => {
+    write_file("qa/notes.txt", "Notes.")
+    result = run_command("{options} tests")
+    expect result.exit_code == 2 and result.stdout == "" and result.stderr.contains(message)
+    expect read_file("qa/signed.txt") == stale("../tests/z.py")
+      and read_file("qa/notes.txt") == "Notes."
+    expect ["new.txt", "new.py", "new/signed.txt"].all(name => read_file("qa/{name}") is none)
+  })
+}
+
+test "a save that fails is refused, and leaves the old file whole" with scenarios {
+  with_signoffs(stale("../tests/z.py"), () => {
+    scenarios.set_disk_fault(:full)
+    result = run_command("{sign} --prune tests")
+    expect result.exit_code == 2 and result.stdout == "" and result.stderr.contains("qa/signed.txt")
+    expect read_file("qa/signed.txt") == stale("../tests/z.py")
+  })
+}
+
+test "a save is whole whenever the run is cut short" with scenarios {
+  with_signoffs(stale("../other/a.py") + stale("../tests/z.py"), () => {
+    scenarios.check_all_or_nothing("{sign} --prune tests")
+  })
+}
+
+test "two reviewers who sign at once keep both sign-offs" with scenarios {
+  file = each("qa/signed.txt", "qa/new.txt")
+  with_signoffs(stale("../other/a.py"), () => {
+    scenarios.check_concurrent(
+      "--signoffs {file} --sign one --only hollow tests",
+      "--signoffs {file} --sign two --only uncertain tests",
+    )
+  })
+}
