@@ -176,3 +176,101 @@ test "two reviewers who sign at once keep both sign-offs" with scenarios {
     )
   })
 }
+
+const fees = """
+  from bank import fee, post
+
+  def check(got):
+      assert got == got
+
+  def test_real():
+      assert fee(1) == 2
+
+  def test_same():
+      check(fee(1))
+
+  def test_smoke():
+      post(1)
+
+  def test_true():
+      assert True
+
+  """
+
+const new_test = "\ndef test_new():\n    assert 1 == 1\n"
+
+fn expect_run(options: Str, exit_code: Int, lines: [Str]) {
+  expect run_command("--signoffs qa/signed.txt {options}")
+    == CommandResult { exit_code, stdout: lines.join("\n") + "\n" }
+}
+
+test "a suite is signed off, edited, signed again and pruned" with scenarios {
+  files: List<(Str, [u8])> = [
+    ("tests/test_fees.py", fees),
+    ("qa/README.txt", "Sign-offs are kept here.\n"),
+  ]
+  scenarios.run(main.main, autostart: false, files: files, () => {
+    expect_run("--sign backlog --only hollow tests", 0, [
+      "4 tests: 1 effective, 1 uncertain, 2 hollow",
+      "signed off: 0 uncertain, 2 hollow; open: 1 uncertain, 0 hollow; lapsed: 0",
+    ])
+
+    longer = "# Fees.\n\n{fees}{new_test}"
+    write_file("tests/test_fees.py", longer.replace("\n", "\r\n"))
+    expect_run("--only hollow ./tests", 1, [
+      "./tests/test_fees.py:20: hollow: test_new",
+      "    21 | assert 1 == 1",
+      "         hollow: only constants are checked",
+      "",
+      "5 tests: 1 effective, 1 uncertain, 3 hollow",
+      "signed off: 0 uncertain, 2 hollow; open: 1 uncertain, 1 hollow; lapsed: 0",
+    ])
+    expect_run("--sign 'a smoke test, QA-7' --test tests/test_fees.py:14 tests", 1, [
+      "5 tests: 1 effective, 1 uncertain, 3 hollow",
+      "signed off: 1 uncertain, 2 hollow; open: 0 uncertain, 1 hollow; lapsed: 0",
+    ])
+
+    edited = longer.replace("got == got", "got is got").replace("True", "fee(0) == 0")
+    write_file("tests/test_fees.py", edited)
+    expect_run("--only uncertain tests", 1, [
+      "lapsed: ../tests/test_fees.py: test_same: backlog",
+      "lapsed: ../tests/test_fees.py: test_true: backlog",
+      "5 tests: 2 effective, 1 uncertain, 2 hollow",
+      "signed off: 1 uncertain, 0 hollow; open: 0 uncertain, 2 hollow; lapsed: 2",
+    ])
+    expect_run("--sign 'read again' --only hollow tests", 0, [
+      "lapsed: ../tests/test_fees.py: test_true: backlog",
+      "5 tests: 2 effective, 1 uncertain, 2 hollow",
+      "signed off: 1 uncertain, 2 hollow; open: 0 uncertain, 0 hollow; lapsed: 1",
+    ])
+
+    write_file("tests/test_fees.py", "def test_real(:\n")
+    write_file(
+      "tests/test_rates.py",
+      "from bank import rate\n\ndef test_rate():\n    assert rate() == 2\n",
+    )
+    broken = run_command("--signoffs qa/signed.txt --prune --only hollow tests")
+    expect broken.exit_code == 2 and broken.stderr.contains("test_fees.py")
+    expect broken.stdout
+      == "1 test: 1 effective, 0 uncertain, 0 hollow\n"
+        + "signed off: 0 uncertain, 0 hollow; open: 0 uncertain, 0 hollow; lapsed: 0\n"
+
+    write_file("tests/test_fees.py", edited + new_test)
+    expect_run("--prune --only uncertain tests", 1, [
+      "7 tests: 3 effective, 1 uncertain, 3 hollow",
+      "signed off: 1 uncertain, 2 hollow; open: 0 uncertain, 1 hollow; lapsed: 0",
+    ])
+  })
+}
+
+test "an empty Python file isn't taken for the file of sign-offs" with scenarios {
+  files: List<(Str, [u8])> = [("tests/test_fees.py", fees), ("tests/__init__.py", "")]
+  scenarios.run(main.main, autostart: false, files: files, () => {
+    expect run_command("--signoffs tests/__init__.py --sign backlog tests") == CommandResult {
+      exit_code: 2,
+      stderr: "hollow: tests/__init__.py: a Python file can't hold sign-offs\n",
+    }
+
+    expect read_file("tests/__init__.py") == ""
+  })
+}
