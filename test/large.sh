@@ -1,6 +1,6 @@
 #!/bin/sh
 # Grades a suite of 5,000 tests, long chains of calls and classes, large tables, many subclasses, and
-# files as deep as Python's parser allows.
+# files as deep as Python's parser allows. Signs off 20,000 tests, of which 5,000 are alike.
 set -eu
 
 python3 - <<'END'
@@ -50,6 +50,14 @@ with open("heirs/test_base.py", "w") as out:
 for file in range(200):
     with open(f"heirs/test_{file}.py", "w") as out:
         out.write("import bank, test_base\nclass A(test_base.Base):\n    def tearDown(self): bank.close()\n")
+
+os.mkdir("backlog")
+for file in range(150):
+    with open(f"backlog/test_{file}.py", "w") as out:
+        out.writelines(f"def test_{test}(): pass\n" for test in range(100))
+for file in range(10):
+    with open(f"backlog/test_alike_{file}.py", "w") as out:
+        out.write("def test_it(): pass\n" * 500)
 END
 
 test "$(timeout 10 "$PROGRAM" test_diamonds.py | tail -n 1)" = '1 test: 1 effective, 0 uncertain, 0 hollow'
@@ -58,3 +66,9 @@ test "$("$PROGRAM" test_deep.py | tail -n 1)" = '3 tests: 2 effective, 1 uncerta
 test "$("$PROGRAM" test_long.py | tail -n 1)" = '3 tests: 1 effective, 1 uncertain, 1 hollow'
 test "$(timeout 20 "$PROGRAM" test_items.py | tail -n 1)" = '2 tests: 1 effective, 0 uncertain, 1 hollow'
 test "$(timeout 20 "$PROGRAM" heirs | tail -n 1)" = '200 tests: 0 effective, 0 uncertain, 200 hollow'
+
+signed() { timeout 40 "$PROGRAM" --signoffs signed.txt "$@" backlog | tail -n 1; }
+test "$(signed --sign backlog)" = 'signed off: 0 uncertain, 20,000 hollow; open: 0 uncertain, 0 hollow; lapsed: 0'
+rm backlog/test_[0-9]*.py
+test "$(signed)" = 'signed off: 0 uncertain, 5,000 hollow; open: 0 uncertain, 0 hollow; lapsed: 15,000'
+test "$(signed --prune)" = 'signed off: 0 uncertain, 5,000 hollow; open: 0 uncertain, 0 hollow; lapsed: 0'

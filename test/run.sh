@@ -38,5 +38,38 @@ expect_text out '2 tests: 0 effective, 0 uncertain, 2 hollow'
 expect_exit 2 "$PROGRAM" missing
 expect_text err 'no such file or folder'
 
+# Sign-offs hold through links, for odd names, and in another checkout.
+mkdir -p work/qa work/tests
+echo 'def test_it(): pass' | tee work/tests/test_a.py > "$(printf 'work/tests/test_\t\n\377.py')"
+ln -s work/qa linked_qa
+ln -s work/tests linked_tests
+expect_exit 0 "$PROGRAM" --signoffs linked_qa/signed.txt --sign backlog linked_tests
+expect_text work/qa/signed.txt ../tests/test_a.py
+cp -R work checkout
+ln -s checkout/qa/signed.txt linked.txt
+expect_exit 0 "$PROGRAM" --signoffs linked.txt --prune checkout/tests
+expect_text out 'signed off: 0 uncertain, 2 hollow; open: 0 uncertain, 0 hollow; lapsed: 0'
+test -L linked.txt
+diff -r work checkout
+
+# A file that has become a link is read under another path.
+mv work/tests/test_a.py work/tests/moved.py
+ln -s moved.py work/tests/test_a.py
+expect_exit 1 "$PROGRAM" --signoffs work/qa/signed.txt work/tests
+expect_text out 'lapsed: ../tests/test_a.py: test_it: backlog'
+
+# Nothing is saved by way of a link to a Python file, or to what isn't a file.
+touch empty.py
+ln -s empty.py to_python
+ln -s unmade.py to_nothing
+mkfifo pipe
+for file in to_python to_nothing pipe /dev/null; do
+  expect_exit 2 timeout 20 "$PROGRAM" --signoffs "$file" --sign backlog suite
+  expect_text err "$file"
+  test ! -s out
+done
+test ! -s empty.py
+test ! -e unmade.py
+
 expect_exit 0 "$PROGRAM" --help
 expect_text out usage
