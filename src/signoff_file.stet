@@ -113,6 +113,7 @@ fn known_paths(signed: [Signoff], folder: Str, named: [cli.File], project: Proje
 
   for top in named {
     real_path = real_path_if_any(top.path()) else continue
+    if io.stat(top.path())?.kind != some(:folder) { continue }
     prefix = real_path.trim_suffix("/") + "/"
     for written, path in unread {
       below = path.strip_prefix(prefix) else continue

@@ -70,6 +70,8 @@ test "a sign-off lapses only if its file was parsed, or is gone from a named fol
           + totals
           + "signed off: 0 uncertain, 1 hollow; open: 1 uncertain, 0 hollow; lapsed: 6\n"
       expect run_command("--signoffs qa/signed.txt tests/test_a.py").stdout.ends_with("lapsed: 1\n")
+      expect run_command("--signoffs qa/signed.txt tests/test_a.py tests/helper.py").stdout
+        .ends_with("lapsed: 2\n")
     },
   )
 }
