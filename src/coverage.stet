@@ -38,6 +38,24 @@ pub fn revised(
   known: Set<Text>,
   request: Request,
 ) -> List<Signoff> {
+  require request.is_selected.size == tests.size
+
+  // No sign-off is lost unless it has lapsed.
+  claim every at, signoff in signed { has_lapsed(signed, at, tests, known) or result.has(signoff) }
+
+  // Nor is one of two lines that are alike, if each has a test.
+  claim every line: Signoff {
+    result.count(other => other == line) >= range_list(0, signed.size)
+      .count(at => signed[at] == line and not has_lapsed(signed, at, tests, known))
+  }
+
+  // Nothing is signed off unless it was asked for.
+  claim every signoff in result {
+    signed.has(signoff)
+      or (request.reason == some(signoff.reason)
+        and may_sign(signoff.key, tests, request.is_selected))
+  }
+
   added = if request.reason is some(reason) {
     new_signoffs(signed, tests, request.is_selected, reason)
   } else {
@@ -48,6 +66,12 @@ pub fn revised(
   is_lapsed = lapsed(signed, tests, known)
   var saved = List<Signoff>()
   for at, signoff in signed {
+    invariant every kept in saved { signed.has(kept) }
+    invariant every line: Signoff {
+      saved.count(other => other == line) >= range_list(0, at)
+        .count(done => signed[done] == line and not has_lapsed(signed, done, tests, known))
+    }
+
     is_unwanted = request.prunes or replaced.has((signoff.key.path, signoff.key.name))
     if not (is_lapsed[at] and is_unwanted) { saved.push(signoff) }
   }
@@ -64,6 +88,9 @@ fn new_signoffs(
   reason: Reason,
 ) -> List<Signoff> {
   require is_selected.size == tests.size
+  claim every signoff in result {
+    signoff.reason == reason and may_sign(signoff.key, tests, is_selected)
+  }
 
   is_covered = covered(tests, signed)
   var added = List<Signoff>()
@@ -82,6 +109,12 @@ spec fn has_lapsed(signed: [Signoff], at: Int, tests: [Key], known: Set<Text>) -
 
   key = signed[at].key
   known.has(key.path) and copies(keys_of(signed)[..at], key) >= copies(tests, key)
+}
+
+spec fn may_sign(key: Key, tests: [Key], is_selected: [Bool]) -> Bool {
+  require is_selected.size == tests.size
+
+  key.grade is not :effective and any at, other in tests { other == key and is_selected[at] }
 }
 
 spec fn keys_of(signed: [Signoff]) -> [Key] { signed.map(signoff => signoff.key) }

@@ -34,6 +34,9 @@ Options is cli.Cli {
   sign as "--sign REASON"
 }
 
+// Nothing changes a file but the update of the sign-offs.
+claim never uses files except [files.read, signoff_file.consult]
+
 data NoSuchTest { place: Text }
 
 // Returns whether `--only` and `--test` let each test be listed.

@@ -24,6 +24,16 @@ pub fn consult(
   request: Request,
   is_incomplete: Bool,
 ) -> Standing {
+  // It saves only if it's asked to, and never after a run that missed tests or found none.
+  claim before io.update(path, _, _, _) {
+    path == file
+      and not is_incomplete
+      and tests.size > 0
+      and (request.reason is not none or request.prunes)
+  }
+
+  claim never uses files except [files.read, io.update, real_folder_of]
+
   may_create = request.reason is not none
   folder = locate(file, named, project, may_create)
   keys = keys_of(tests, project, folder)
