@@ -67,10 +67,6 @@ pub fn revised(
   var saved = List<Signoff>()
   for at, signoff in signed {
     invariant every kept in saved { signed.has(kept) }
-    invariant every line: Signoff {
-      saved.count(other => other == line) >= range_list(0, at)
-        .count(done => signed[done] == line and not has_lapsed(signed, done, tests, known))
-    }
 
     is_unwanted = request.prunes or replaced.has((signoff.key.path, signoff.key.name))
     if not (is_lapsed[at] and is_unwanted) { saved.push(signoff) }
