@@ -124,7 +124,8 @@ README.md lists the known cases where rules 1 and 4 aren't kept.
 - Of two sign-offs that fit the same test, the earlier in the file covers it. Saving keeps their order.
 - Links are resolved before a path is made relative, both the test's and that of the file of sign-offs.
   A path is saved as a JSON string if it has a control character, or starts with `"` or a byte-order mark.
-- A file is gone if nothing has its name, or a folder does. One that's there but wasn't read isn't gone.
+- A file is gone if nothing has its name, or a folder does. One that's there but wasn't read isn't gone,
+  and nor is one whose folder can't be searched. If the disk fails while that's found out, the run is refused.
 - A line is malformed unless it's UTF-8, and has five fields that aren't empty, the grade `hollow` or
   `uncertain`, and a reason that `--sign` would take. A stamp that fits no test is no mistake.
 - The file of sign-offs is a Python file if its name, or that of what it links to, ends in `.py`, `.pyi`
