@@ -1,8 +1,7 @@
 # Notes
 
 ## Open questions
-- Should `--sign --test` be able to pick the later of two tests with the same path, name, grade, text and
-  evidence? Today it adds one sign-off, which covers the earlier test, since that's the earliest that fits.
+None.
 
 README.md lists the known cases where rules 1 and 4 aren't kept.
 
@@ -10,17 +9,21 @@ README.md lists the known cases where rules 1 and 4 aren't kept.
 1. A test with a reachable, uncaught check on a real result is never called hollow, whichever
    standard calls the result went through, and even if only one item of a loop or a table reaches it.
 2. Expecting an exception counts as a check.
-3. Every test gets exactly one grade, including one hidden by a later test of the same name.
+3. Every test that isn't excluded gets exactly one grade, including one hidden by a later test of the
+   same name.
 4. A test whose checks are all unreachable, swallowed, self-comparing, constant or repeats of a
    mock's script is never called effective. That includes repeats through the standard library, a real
    object's attribute or a replaced method, a message in place of a condition, and reading back the
    test's own step.
 5. Every grade comes with evidence that points to a line.
 6. The tests are only read. None is run or changed, and a file that can't be read is reported.
-7. A hollow test that's new, or has changed since it was signed off, fails every run until it is signed off.
+7. A hollow test that's new, or has changed since it was signed off, fails every run that doesn't exclude
+   it, until it is signed off.
 8. Sign-offs never change a grade or the totals.
 9. No sign-off is lost unless it has lapsed. The file of sign-offs is the only one that's ever changed,
    and only by `--sign` or `--prune`. A refusal, a failed save or a run that misses tests leaves it whole.
+10. An excluded test is never listed, counted or signed off, and the sign-offs of excluded files never lapse.
+11. `--exclude` never changes another test's grade. Without it, nothing is excluded.
 
 ## Other rules
 - A test that calls real code, but has no check at all, is uncertain.
@@ -121,6 +124,7 @@ README.md lists the known cases where rules 1 and 4 aren't kept.
 - A test's own text is the whole lines from its first decorator to the end of its last statement, with
   the comments and blank lines among them. Its class's decorators aren't part of it.
 - The lines that the evidence quotes count whole, with their indentation, and in their order.
+- Of two tests that are exactly alike, the earlier is covered first, whichever `--test` names.
 - Of two sign-offs that fit the same test, the earlier in the file covers it. Saving keeps their order.
 - Links are resolved before a path is made relative, both the test's and that of the file of sign-offs.
   A path is saved as a JSON string if it has a control character, or starts with `"` or a byte-order mark.
@@ -132,3 +136,11 @@ README.md lists the known cases where rules 1 and 4 aren't kept.
   or `.pyw` in any case, or if it's also a PATH or was parsed. A pipe, a device or a broken link is refused too.
 - `--sign` makes the file even if there's nothing to sign, but doesn't make its folder. Runs that save the
   same file at once take turns.
+- Excluded files are still read for helpers, fixtures and base classes. One that can't be read or parsed
+  is still reported, as is an excluded folder that can't be searched, or a named file that's missing there.
+- `--exclude` goes by where a file really is, once the links to folders on the way to it are resolved. A
+  name that's itself a link is excluded if either it or what it leads to is.
+- A link in an excluded folder doesn't exclude the file that it leads to. If the run also finds that file by
+  a name that isn't excluded, its tests are listed under that name.
+- A broken link exists, so it can be excluded. If the disk fails while it's found out what's excluded, the
+  run is refused.
