@@ -1,10 +1,10 @@
 // Holds the file of sign-offs up against the tests of a run, and saves it.
 import cli
 import io
-import unix { FileInfo }
 import ./audit { Graded }
 import ./coverage { Request }
 import ./project { Project }
+import ./real_paths { pass_over }
 import ./relative
 import ./signoffs { Key, Signoff }
 import ./stamps
@@ -32,7 +32,7 @@ pub fn consult(
       and (request.reason is not none or request.prunes)
   }
 
-  claim never uses files except [files.read, io.update, real_folder_of]
+  claim never uses files except [files.read, io.update, real_paths.folder_of]
 
   may_create = request.reason is not none
   folder = locate(file, named, project, may_create)
@@ -74,7 +74,7 @@ fn standing(signed: [Signoff], keys: [Key], known: Set<Text>) -> Standing {
 // Returns the real path of the file's folder, and fails if the file can't be one of sign-offs.
 fn locate(file: Path, named: [cli.File], project: Project, may_create: Bool) -> Text {
   if has_python_name(file.display()) { fail IsPython {} }
-  if may_create and io.stat_no_follow(file) is none { return real_folder_of(file) }
+  if may_create and io.stat_no_follow(file) is none { return real_paths.folder_of(file) }
   stat = io.stat(file) else fail io.error(file, :missing)
   if stat.kind is not :file {
     fail io.error(file, if stat.kind is :folder { :is_folder } else { :not_file })
@@ -82,20 +82,9 @@ fn locate(file: Path, named: [cli.File], project: Project, may_create: Bool) -> 
 
   real_path = io.real_path(file)
   is_source = project.files.any(source => source.path == real_path)
-    or named.any(source => real_path_if_any(source.path()) == real_path)
+    or named.any(source => real_paths.if_any(source.path()) == real_path)
   if is_source or has_python_name(real_path) { fail IsPython {} }
   relative.resolve(real_path, "..")
-}
-
-// The limits name the file and not its folder, so `io.real_path` would be denied that.
-fn real_folder_of(file: Path) -> Text {
-  match FileInfo.open_parent(file, :read) {
-    :ok(folder) => match FileInfo.real_path_of(folder) {
-      :ok(path) => path
-      :failed(reason) => fail io.error(file, reason)
-    }
-    :failed(reason) => fail io.error(file, reason)
-  }
 }
 
 fn has_python_name(path: Str) -> Bool {
@@ -122,7 +111,7 @@ fn known_paths(signed: [Signoff], folder: Str, named: [cli.File], project: Proje
   }
 
   for top in named {
-    real_path = real_path_if_any(top.path()) else continue
+    real_path = real_paths.if_any(top.path()) else continue
     if io.stat(top.path())?.kind != some(:folder) { continue }
     prefix = real_path.trim_suffix("/") + "/"
     for written, path in unread {
@@ -143,18 +132,5 @@ fn is_known(path: Path, parsed: Set<Text>) -> Bool {
     return e.reason is :not_folder
   }
 
-  stat?.kind is none | some(:folder) or (real_path_if_any(path) is some(real) and parsed.has(real))
-}
-
-fn real_path_if_any(path: Path) -> Text? {
-  io.real_path(path) catch e {
-    pass_over(e)
-    none
-  }
-}
-
-// A path that leads nowhere, or is out of reach, says nothing of its sign-offs. But a failing disk
-// has to stop the run, or `--prune` would seem to have done its work.
-fn pass_over(error: io.Error) {
-  if error.reason is not :missing | :not_folder | :denied | :invalid { fail error }
+  stat?.kind is none | some(:folder) or (real_paths.if_any(path) is some(real) and parsed.has(real))
 }
