@@ -24,6 +24,7 @@ pub fn grade_project(project: Frozen<Project>) -> List<Graded> {
 pub fn grade_file(project: Frozen<Project>, file: Size) -> List<Graded> {
   // Elsewhere than in a test file, a test runs only if some other file inherits it.
   tests = discovery.find_tests(project.files[file].tree.root)
+    .filter(found => not project.files[found.function.place.file].is_excluded)
     .filter(found => {
       project.files[file].is_test_file
         or (found.class is some(class) and project.is_extended_elsewhere(class))

@@ -1,5 +1,5 @@
-// hollow [--only GRADE]... [--test PATH:LINE]... [--signoffs FILE [--sign REASON] [--prune]]
-// PATH...
+// hollow [--exclude PATH]... [--only GRADE]... [--test PATH:LINE]...
+// [--signoffs FILE [--sign REASON] [--prune]] PATH...
 //
 // Grades Python tests as effective, hollow or uncertain, and prints the evidence.
 import cli
@@ -7,6 +7,7 @@ import io
 import system
 import ./audit { Graded }
 import ./coverage { Request }
+import ./exclusions { Exclusions }
 import ./grading { Grade }
 import ./project { Project }
 import ./report
@@ -17,17 +18,19 @@ import ./sources { Sources }
 // Finds Python tests that cannot fail. Each PATH is a file, or a folder to search.
 data Options {
   paths: Paths,
-  only: List<Grade>,    // list only the tests with this grade
-  tests: List<Text>,    // list only this test, written as in its heading
-  signoffs: cli.File?,  // leave out the tests that are signed off in this file
-  sign: Reason?,        // sign off the hollow and uncertain tests that would be listed
-  prune: Bool,          // drop the sign-offs that have lapsed
+  excluded: List<cli.File>,  // leave out the tests in this file or folder
+  only: List<Grade>,         // list only the tests with this grade
+  tests: List<Text>,         // list only this test, written as in its heading
+  signoffs: cli.File?,       // leave out the tests that are signed off in this file
+  sign: Reason?,             // sign off the hollow and uncertain tests that would be listed
+  prune: Bool,               // drop the sign-offs that have lapsed
 } where signoffs is not none or (sign is none and not prune), "--sign and --prune need --signoffs"
 
 type Paths = List<cli.File> where it.size > 0
 
 Options is cli.Cli {
   paths as "PATH",
+  excluded as "--exclude PATH",
   only as "--only GRADE",
   tests as "--test PATH:LINE",
   signoffs as "--signoffs FILE",
@@ -107,8 +110,15 @@ fn refuse(message: Str) -> u8 {
 
 fn main() -> u8 {
   options = cli.read<Options>("hollow") catch e { return cli.report(e) }
+  exclusions = Exclusions.new(options.excluded) catch e {
+    return refuse("--exclude {e.unquoted()}")
+  }
+
   var read = Sources.new()
-  for path in options.paths { read.add(path.path(), "{path}") }
+  for path in options.paths {
+    read.add(path.path(), "{path}", exclusions) catch e { return refuse(e.unquoted()) }
+  }
+
   for problem in read.problems { complain(problem) }
 
   project = Frozen.of(Project.new(take read.files))
@@ -123,6 +133,7 @@ fn main() -> u8 {
     standing = signoff_file.consult(
       file.path(),
       options.paths,
+      exclusions,
       project,
       tests,
       request,

@@ -8,8 +8,9 @@ pub data File {
   path: Text,  // Its real path, which imports are resolved against.
   tree: Tree,
   is_test_file: Bool,
-  is_support: Bool,          // It holds tests, or is there for their sake.
-  star_imports: List<Node>,  // Those at its top level.
+  is_support: Bool,           // It holds tests, or is there for their sake.
+  star_imports: List<Node>,   // Those at its top level.
+  is_excluded: Bool = false,  // Its tests are left out, but other tests may use what it defines.
 }
 
 pub fn File.new(name: Str, path: Str, take tree: Tree, is_test_file: Bool) -> File {

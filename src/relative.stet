@@ -17,6 +17,11 @@ pub fn resolve(folder: Str, path: Str) -> Text {
   "/" + names.join("/")
 }
 
+pub fn is_at_or_below(path: Str, folder: Str) -> Bool {
+  path.strip_prefix(folder) is some(rest)
+    and (rest.is_empty() or rest.starts_with("/") or folder == "/")
+}
+
 fn names_in(path: Str) -> List<Str> { path.split('/').filter(name => name is not "" | ".") }
 
 expect from("/work/qa", "/work/tests/a.py") == "../tests/a.py"
@@ -25,6 +30,9 @@ expect from("/work", "/work/tests/a.py") == "tests/a.py"
 expect from("/", "/a.py") == "a.py"
 expect resolve("/work/qa", ".././tests//a.py") == "/work/tests/a.py"
 expect resolve("/work", "/a.py") == "/a.py"
+expect ["/a/old", "/a/old/b/c.py"].all(path => is_at_or_below(path, "/a/old"))
+expect not ["/a", "/a/older", "/a/old.py", "/b/a/old"].any(path => is_at_or_below(path, "/a/old"))
+expect is_at_or_below("/a.py", "/")
 
 test "a relative path leads back to its file" {
   folder = each("/", "/a", "/a/b", "/b/a", "/a/b/c")

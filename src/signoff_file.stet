@@ -3,6 +3,7 @@ import cli
 import io
 import ./audit { Graded }
 import ./coverage { Request }
+import ./exclusions { Exclusions }
 import ./project { Project }
 import ./real_paths { pass_over }
 import ./relative
@@ -19,6 +20,7 @@ pub data IsPython {}
 pub fn consult(
   file: Path,
   named: [cli.File],
+  exclusions: Exclusions,
   project: Project,
   tests: [Graded],
   request: Request,
@@ -42,14 +44,14 @@ pub fn consult(
       missing(file, may_create)
     })
 
-    return standing(signed, keys, known_paths(signed, folder, named, project))
+    return standing(signed, keys, known_paths(signed, folder, named, exclusions, project))
   }
 
   // Other runs wait for an update, so none of them loses a sign-off that this one adds.
   var saved = List<Signoff>(), known = Set<Text>()
   io.update(file, contents => {
     signed = signoffs.parse(contents else missing(file, may_create))
-    known = known_paths(signed, folder, named, project)
+    known = known_paths(signed, folder, named, exclusions, project)
     saved = coverage.revised(signed, keys, known, request)
     signoffs.format(saved).into_bytes()
   })
@@ -102,11 +104,19 @@ fn keys_of(tests: [Graded], project: Project, folder: Str) -> List<Key> {
 }
 
 // Returns the sign-offs' paths whose files were parsed, or are gone from a folder that was named.
-fn known_paths(signed: [Signoff], folder: Str, named: [cli.File], project: Project) -> Set<Text> {
+// It leaves out those that are excluded.
+fn known_paths(
+  signed: [Signoff],
+  folder: Str,
+  named: [cli.File],
+  exclusions: Exclusions,
+  project: Project,
+) -> Set<Text> {
   parsed = Set.of(project.files.map(source => source.path))
   var known = Set<Text>(), unread = Map<Text, Text>()
   for signoff in signed {
     path = relative.resolve(folder, signoff.key.path)
+    if exclusions.has(path) { continue }
     if parsed.has(path) { known.add(signoff.key.path) } else { unread[signoff.key.path] = path }
   }
 
