@@ -1,4 +1,5 @@
 // These tests run the real main on a simulated machine.
+import file_details
 import server/scenarios { CommandResult, read_file, run_command, write_file }
 import ./main
 
@@ -173,5 +174,52 @@ test "excluded helpers, base classes and subclasses still count toward other tes
       exit_code: 1,
       stdout: "{entries}\n\n4 tests: 2 effective, 1 uncertain, 1 hollow\n",
     }
+  })
+}
+
+test "an excluded file or folder that can't be read doesn't make the exit code 2" with scenarios {
+  (denied, named) = each(
+    ("tests/old/test_rates.py", ""),
+    ("tests/old/deep", ""),
+    ("tests/old/deep", "tests/old/deep"),
+    ("", "tests/old/test_gone.py"),
+    ("", "tests/old/gone/test_gone.py"),
+  )
+  with_suite(() => {
+    write_file("tests/old/deep/test_tax.py", tax)
+    scenarios.main_host().edit_disk(disk => {
+      if not denied.is_empty() { disk.denied = [denied] }
+    })
+
+    result = run_command("--exclude tests/old --only hollow tests {named}")
+    expect result.exit_code == 0
+      and result.stdout == only_fees
+      and result.stderr.contains("tests/old")
+    expect run_command("--exclude tests/test_fees.py tests {named}").exit_code == 2
+  })
+}
+
+test "an excluded folder that nobody may enter doesn't make the exit code 2" with scenarios {
+  named = each("", "tests/old", "tests/old/test_rates.py")
+  with_suite(() => {
+    scenarios.main_host().edit_disk(disk => {
+      with Fs, Disk, FileInfo, FileControl = edit disk {
+        file_details.chmod("tests/old", 0) catch e { panic("{e}") }
+      }
+    })
+
+    result = run_command("--exclude tests/old --only hollow tests {named}")
+    expect result.exit_code == 0 and result.stdout == only_fees and result.stderr.contains("denied")
+  })
+}
+
+test "a failing disk never lets an excluded test be signed off, or its sign-off be dropped"
+    with scenarios {
+  with_suite(() => {
+    write_file("tests/test_tax.py", tax)
+    write_file("signed.txt", vendored)
+    scenarios.check_all_or_nothing(
+      "--exclude tests/old --signoffs signed.txt --sign backlog --prune tests"
+    )
   })
 }

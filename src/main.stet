@@ -10,6 +10,7 @@ import ./coverage { Request }
 import ./exclusions { Exclusions }
 import ./grading { Grade }
 import ./project { Project }
+import ./real_paths
 import ./report
 import ./signoff_file { Standing }
 import ./signoffs { Reason }
@@ -37,8 +38,8 @@ Options is cli.Cli {
   sign as "--sign REASON"
 }
 
-// Nothing changes a file but the update of the sign-offs.
-claim never uses files except [files.read, signoff_file.consult]
+// Nothing changes a file but the update of the sign-offs. `folder_of` only opens a folder to read.
+claim never uses files except [files.read, real_paths.folder_of, signoff_file.consult]
 
 data NoSuchTest { place: Text }
 

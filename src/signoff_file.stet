@@ -39,19 +39,20 @@ pub fn consult(
   may_create = request.reason is not none
   folder = locate(file, named, project, may_create)
   keys = keys_of(tests, project, folder)
+  included = named.filter(top => not exclusions.takes_in(top.path()))
   if is_incomplete or tests.is_empty() or (request.reason is none and not request.prunes) {
     signed = signoffs.parse(io.read(file) catch io.Error { reason: :missing, .. } {
       missing(file, may_create)
     })
 
-    return standing(signed, keys, known_paths(signed, folder, named, exclusions, project))
+    return standing(signed, keys, known_paths(signed, folder, included, exclusions, project))
   }
 
   // Other runs wait for an update, so none of them loses a sign-off that this one adds.
   var saved = List<Signoff>(), known = Set<Text>()
   io.update(file, contents => {
     signed = signoffs.parse(contents else missing(file, may_create))
-    known = known_paths(signed, folder, named, exclusions, project)
+    known = known_paths(signed, folder, included, exclusions, project)
     saved = coverage.revised(signed, keys, known, request)
     signoffs.format(saved).into_bytes()
   })
@@ -112,7 +113,12 @@ fn known_paths(
   exclusions: Exclusions,
   project: Project,
 ) -> Set<Text> {
-  parsed = Set.of(project.files.map(source => source.path))
+  parsed = Set.of(project.files.filter_map(source => if source.is_excluded {
+    none
+  } else {
+    some(source.path)
+  }))
+
   var known = Set<Text>(), unread = Map<Text, Text>()
   for signoff in signed {
     path = relative.resolve(folder, signoff.key.path)
@@ -126,7 +132,9 @@ fn known_paths(
     prefix = real_path.trim_suffix("/") + "/"
     for written, path in unread {
       below = path.strip_prefix(prefix) else continue
-      if top.path().inside(below) is some(inside) and is_known(inside, parsed) {
+      if top.path().inside(below) is some(inside)
+          and is_known(inside, parsed)
+          and not exclusions.has_folder_of(top.path(), below) {
         known.add(written)
       }
     }

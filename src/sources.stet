@@ -81,6 +81,12 @@ fn Sources.read(edit self, path: Path, name: Str, is_test_file: Bool, is_exclude
       @files[at].is_support = true
     }
 
+    // A link among the excluded files mustn't hide a file that's found outside them.
+    if @files[at].is_excluded and not is_excluded {
+      @files[at].is_excluded = false
+      @files[at].name = name
+    }
+
     return
   }
 
