@@ -1,6 +1,7 @@
 #!/bin/sh
 # Grades a suite of 5,000 tests, long chains of calls and classes, large tables, many subclasses, and
-# files as deep as Python's parser allows. Signs off 20,000 tests, of which 5,000 are alike.
+# files as deep as Python's parser allows. Signs off 20,000 tests, of which 5,000 are alike,
+# and excludes most of them.
 set -eu
 
 python3 - <<'END'
@@ -69,6 +70,8 @@ test "$(timeout 20 "$PROGRAM" heirs | tail -n 1)" = '200 tests: 0 effective, 0 u
 
 signed() { timeout 40 "$PROGRAM" --signoffs signed.txt "$@" backlog | tail -n 1; }
 test "$(signed --sign backlog)" = 'signed off: 0 uncertain, 20,000 hollow; open: 0 uncertain, 0 hollow; lapsed: 0'
+test "$(signed --prune $(printf ' --exclude %s' backlog/test_[0-9]*.py))" = 'signed off: 0 uncertain, 5,000 hollow; open: 0 uncertain, 0 hollow; lapsed: 0'
 rm backlog/test_[0-9]*.py
+test "$(signed --prune --exclude backlog 2> err)" = 'signed off: 0 uncertain, 0 hollow; open: 0 uncertain, 0 hollow; lapsed: 0'
 test "$(signed)" = 'signed off: 0 uncertain, 5,000 hollow; open: 0 uncertain, 0 hollow; lapsed: 15,000'
 test "$(signed --prune)" = 'signed off: 0 uncertain, 5,000 hollow; open: 0 uncertain, 0 hollow; lapsed: 0'

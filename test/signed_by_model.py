@@ -1,5 +1,5 @@
 #!/usr/bin/env python3
-"""Edits, signs and prunes random suites, and compares each run with a plain model of the rules.
+"""Edits, excludes, signs and prunes random suites, and compares each run with a plain model of the rules.
 
 The model has no stamps. It remembers the text that was signed, and takes the grades and the evidence
 from a run without options. Any arguments are seeds.
@@ -85,9 +85,24 @@ def check_run(rng, top, suite, signoffs, reason):
     paths = [spell(path) for path in named]
     plain_code, plain = run(folder, *paths)
     tests = list(tests_in(plain, top, folder))
+    totals = plain.split("\n\n")[-1]
+    is_failed = plain_code == 2
+
+    excluded = rng.sample(["qa", "tests", "tests/deep", "tests2", *suite], rng.choice([0, 0, 1, 2]))
+    is_within = lambda path, names: any(top / name in [path, *path.parents] for name in names)
+    from_written = lambda written: Path(os.path.normpath(top / "qa" / written))
+    if excluded:
+        tests = [test for test in tests if not is_within(from_written(test.path), excluded)]
+        effective = sum(test.grade == "effective" for test in tests)
+        totals = f"{len(tests)} test{'s' * (len(tests) != 1)}: {effective} effective, {counts(tests)}\n"
+        unread = [top / path for path, parts in suite.items() if BROKEN in parts and is_within(top / path, named)]
+        unread += [top / name for name in named if not (top / name).exists()]
+        is_failed = not tests or any(not is_within(path, excluded) for path in unread)
 
     def is_known(written):
-        path = Path(os.path.normpath(top / "qa" / written))
+        path = from_written(written)
+        if is_within(path, excluded):
+            return False
         parts = suite.get(str(path.relative_to(top)))
         is_below = any(top / name in path.parents for name in named)
         return is_below if parts is None else BROKEN not in parts and (is_below or path == top / named[0])
@@ -97,7 +112,7 @@ def check_run(rng, top, suite, signoffs, reason):
     signs, prunes = rng.random() < 0.5, rng.random() < 0.15
     listed = lambda left: [t for t in left if (not only or t.grade in only) and (not places or t.place in places)]
     left, lapsed = standing(signoffs, tests, is_known)
-    saves = (signs or prunes) and plain_code != 2
+    saves = (signs or prunes) and not is_failed
     if saves:
         added = [Signoff(*test[2:], reason) for test in listed(left) if signs and test.grade != "effective"]
         dropped = [at for at in lapsed if prunes or any(new[:2] == signoffs[at][:2] for new in added)]
@@ -107,12 +122,13 @@ def check_run(rng, top, suite, signoffs, reason):
 
     report = "".join(test.entry for test in listed(left))
     report += "".join("lapsed: {0}: {1}: {4}\n".format(*signoffs[at]) for at in lapsed)
-    report += plain.split("\n\n")[-1]
+    report += totals
     report += f"signed off: {counts([t for t in tests if t not in left])}; open: {counts(left)}; lapsed: {len(lapsed)}\n"
-    code = 2 if plain_code == 2 else int(any(test.grade == "hollow" for test in left))
+    code = 2 if is_failed else int(any(test.grade == "hollow" for test in left))
 
     options = ["--signoffs", spell("qa/signed.txt")] + ["--sign", reason] * signs + ["--prune"] * prunes
     options += [f"--only={grade}" for grade in only] + [f"--test={place}" for place in places]
+    options += [f"--exclude={spell(path)}" for path in excluded]
     files = lambda: {path: path.read_bytes() for path in top.rglob("*") if path.is_file() and not (saves and path.name == "signed.txt")}
     before = files()
     got = run(folder, *options, *paths)
@@ -131,7 +147,7 @@ for seed in sys.argv[1:] or ["1", "2"]:
         for folder in ["qa", "tests/deep", "tests2"]:
             (top / folder).mkdir(parents=True)
         (top / "qa/signed.txt").touch()
-        for step in range(60):
+        for step in range(120):
             for _ in range(rng.randrange(4) if step else 12):
                 edit(rng, top, suite)
 
