@@ -16,12 +16,17 @@ pub type Graded {
   claim any finding in @findings { finding.grade() == @grade }
 
 pub fn grade_project(project: Frozen<Project>) -> List<Graded> {
+  // All that's listed, counted or signed off comes from here.
+  claim every graded in result { is_included(project, graded.place) }
+
   var tests = List<Graded>()
   for file in 0..project.files.size { tests.append(grade_file(project, file)) }
   tests
 }
 
 pub fn grade_file(project: Frozen<Project>, file: Size) -> List<Graded> {
+  claim every graded in result { is_included(project, graded.place) }
+
   // Elsewhere than in a test file, a test runs only if some other file inherits it.
   tests = discovery.find_tests(project.files[file].tree.root)
     .filter(found => not project.files[found.function.place.file].is_excluded)
@@ -37,8 +42,14 @@ pub fn grade_file(project: Frozen<Project>, file: Size) -> List<Graded> {
   grade_all(tests, found => loaded.examine(found, edit elsewhere))
 }
 
+spec fn is_included(project: Project, heading: Place) -> Bool {
+  heading.file < project.files.size and not project.files[heading.file].is_excluded
+}
+
 // A later `import *` takes a test's name, or its class's, unless the module keeps that to itself.
 fn allowing_for_imports(project: Project, take found: Test) -> Test {
+  claim result.function.place == old found.function.place
+
   if found.presence is not :present { return found }
   by = project.later_star_import(found.function.place, found.name.cut('.').0) else return found
   Test { ..found, presence: :rebound(by) }

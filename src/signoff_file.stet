@@ -113,24 +113,36 @@ fn known_paths(
   exclusions: Exclusions,
   project: Project,
 ) -> Set<Text> {
-  parsed = Set.of(project.files.filter_map(source => if source.is_excluded {
-    none
-  } else {
-    some(source.path)
-  }))
+  // Only a sign-off whose path is returned can lapse, or be dropped.
+  claim if succeeds {
+    every written in result { is_included(written, folder, exclusions) }
+  }
 
-  var known = Set<Text>(), unread = Map<Text, Text>()
+  var parsed = Set<Text>(), known = Set<Text>(), unread = Map<Text, Text>()
+  for source in project.files {
+    if not source.is_excluded { parsed.add(source.path) }
+  }
+
   for signoff in signed {
+    invariant every kept in known { is_included(kept, folder, exclusions) }
+    invariant every written: Text {
+      if unread.has(written) { is_included(written, folder, exclusions) }
+    }
+
     path = relative.resolve(folder, signoff.key.path)
     if exclusions.has(path) { continue }
     if parsed.has(path) { known.add(signoff.key.path) } else { unread[signoff.key.path] = path }
   }
 
   for top in named {
+    invariant every kept in known { is_included(kept, folder, exclusions) }
+
     real_path = real_paths.if_any(top.path()) else continue
     if io.stat(top.path())?.kind != some(:folder) { continue }
     prefix = real_path.trim_suffix("/") + "/"
     for written, path in unread {
+      invariant every kept in known { is_included(kept, folder, exclusions) }
+
       below = path.strip_prefix(prefix) else continue
       if top.path().inside(below) is some(inside)
           and is_known(inside, parsed)
@@ -141,6 +153,10 @@ fn known_paths(
   }
 
   known
+}
+
+spec fn is_included(written: Str, folder: Str, exclusions: Exclusions) -> Bool {
+  not exclusions.has(relative.resolve(folder, written))
 }
 
 // Whether a file is gone, or has become a link to one that was parsed.

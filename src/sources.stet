@@ -54,6 +54,7 @@ fn Sources.add_file(edit self, path: Path, name: Str, is_test_file: Bool, is_exc
   claim Sources.read returned _
     or (@problems.any(problem => problem.starts_with(name))
       and (@is_incomplete or not is_test_file or is_excluded))
+  claim if is_excluded { @is_incomplete == old @is_incomplete }
 
   @read(path, name, is_test_file, is_excluded) catch e {
     message = match e {
