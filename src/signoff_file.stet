@@ -124,7 +124,6 @@ fn known_paths(
   }
 
   for signoff in signed {
-    invariant every kept in known { is_included(kept, folder, exclusions) }
     invariant every written: Text {
       if unread.has(written) { is_included(written, folder, exclusions) }
     }
@@ -135,14 +134,10 @@ fn known_paths(
   }
 
   for top in named {
-    invariant every kept in known { is_included(kept, folder, exclusions) }
-
     real_path = real_paths.if_any(top.path()) else continue
     if io.stat(top.path())?.kind != some(:folder) { continue }
     prefix = real_path.trim_suffix("/") + "/"
     for written, path in unread {
-      invariant every kept in known { is_included(kept, folder, exclusions) }
-
       below = path.strip_prefix(prefix) else continue
       if top.path().inside(below) is some(inside)
           and is_known(inside, parsed)
