@@ -657,3 +657,78 @@ test "a self-comparison or a message is hollow, and other weak checks aren't" wi
     """
   expect_report(source, "--only effective", CommandResult { exit_code: 1, stdout })
 }
+
+test "a test is listed however far back it's inherited from, and however its class is named"
+    with scenarios {
+  base_py = """
+    from typing import Generic, TypeVar
+    import bank
+
+    T = TypeVar("T")
+
+    class Root:
+        def test_open(self):
+            assert True
+
+    class Common(Root):
+        def test_fee(self):
+            assert bank.fee(100) == 1
+
+    class Contract(Common):
+        pass
+
+    class Typed(Generic[T]):
+        def test_typed(self):
+            assert True
+
+    class Old:
+        def test_renamed(self):
+            assert True
+
+    class Unused:
+        def test_unused(self):
+            assert True
+    """
+  kit_py = "from base import Old as New"
+  live_py = """
+    import unittest
+    from base import Contract, Typed
+    from kit import New
+
+    class TestLive(Contract, unittest.TestCase):
+        pass
+
+    class TestAgain(Contract, unittest.TestCase):
+        pass
+
+    class TestTyped(Typed[int], unittest.TestCase):
+        pass
+
+    class TestRenamed(New, unittest.TestCase):
+        pass
+    """
+  stdout = """
+    tests/base.py:7: hollow: Root.test_open
+         8 | assert True
+             hollow: only constants are checked
+
+    tests/base.py:18: hollow: Typed.test_typed
+        19 | assert True
+             hollow: only constants are checked
+
+    tests/base.py:22: hollow: Old.test_renamed
+        23 | assert True
+             hollow: only constants are checked
+
+    4 tests: 1 effective, 0 uncertain, 3 hollow
+
+    """
+  files: List<(Str, [u8])> = [
+    ("tests/base.py", base_py),
+    ("tests/kit.py", kit_py),
+    ("tests/test_live.py", live_py),
+  ]
+  scenarios.run(main, autostart: false, files: files, () => {
+    expect run_command("--only hollow tests") == CommandResult { exit_code: 1, stdout }
+  })
+}
