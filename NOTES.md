@@ -62,7 +62,11 @@ README.md lists the known cases where rules 1 and 4 aren't kept.
 - A folder's other Python files are read for helpers, fixtures and base classes. One that can't be
   parsed is reported, but doesn't change the exit code.
 - A test is a `def` in a module or a class whose name starts with `test`, unless it's a fixture or a
-  property. A test in another file is listed only if some other file inherits its class.
+  property. A test in another file is listed if some other file names its class as a base, or if a test
+  file's class that a runner may collect inherits that class, at any depth and under any name. It's
+  listed even if a subclass overrides it.
+- A runner may collect a `TestCase`, a class whose name starts with `Test`, one with `__test__`, and one
+  with a base that the tests name, and that's neither read nor standard.
 - An inherited test is listed once, where it's defined, with the grade of its best subclass in that file.
   A class that loses its name doesn't count, so the test is uncertain if no subclass is left to run it.
 - A test that would be hollow is uncertain if a subclass in another file may check a real result in a

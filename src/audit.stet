@@ -27,13 +27,9 @@ pub fn grade_project(project: Frozen<Project>) -> List<Graded> {
 pub fn grade_file(project: Frozen<Project>, file: Size) -> List<Graded> {
   claim every graded in result { is_included(project, graded.place) }
 
-  // Elsewhere than in a test file, a test runs only if some other file inherits it.
   tests = discovery.find_tests(project.files[file].tree.root)
     .filter(found => not project.files[found.function.place.file].is_excluded)
-    .filter(found => {
-      project.files[file].is_test_file
-        or (found.class is some(class) and project.is_extended_elsewhere(class))
-    })
+    .filter(found => is_listed(project, found))
     .map(found => allowing_for_imports(project, found))
 
   if tests.is_empty() { return [] }
@@ -44,6 +40,13 @@ pub fn grade_file(project: Frozen<Project>, file: Size) -> List<Graded> {
 
 spec fn is_included(project: Project, heading: Place) -> Bool {
   heading.file < project.files.size and not project.files[heading.file].is_excluded
+}
+
+// Elsewhere than in a test file, a test runs only if some other file inherits it.
+fn is_listed(project: Project, found: Test) -> Bool {
+  if project.files[found.function.place.file].is_test_file { return true }
+  class = found.class else return false
+  project.collection.classes.has(class.place) or project.is_extended_elsewhere(class)
 }
 
 // A later `import *` takes a test's name, or its class's, unless the module keeps that to itself.

@@ -1,4 +1,5 @@
 // The files that were read.
+import ./collection { Collection }
 import ./names
 import ./outline
 import ./syntax { Node, Place, Tree }
@@ -44,6 +45,7 @@ fn is_framework(module: Str) -> Bool {
 
 pub type Project {
   pub readonly files: List<File>,
+  pub readonly collection: Collection = Collection {},
 
   // Each file under its path without `.py`, and each package under its folder's.
   modules: Map<Text, Size>,
@@ -68,6 +70,7 @@ pub fn Project.new(take files: List<File>) -> Project {
   }
 
   project.files = files
+  project.collection = Collection.new(project)
   project
 }
 
@@ -156,12 +159,15 @@ fn borrowed_bases(module: Node) -> List<Text> {
   bases
 }
 
-// Whether a class of this name has a subclass in another file.
+// Whether a class, or another of its name, has a subclass in another file.
 pub fn Project.is_extended_elsewhere(self, class: Node) -> Bool {
-  @extenders.get(class.text) is some(files) and files.any(file => file != class.place.file)
+  @collection.heir_files.has(class.place)
+    or (@extenders.get(class.text) is some(files) and files.any(file => file != class.place.file))
 }
 
 // Returns those files.
 pub fn Project.files_extending(self, class: Node) -> List<Size> {
-  @extenders.get(class.text)?.keys().filter(file => file != class.place.file) else []
+  var files = @extenders.get(class.text) else Set()
+  if @collection.heir_files.get(class.place) is some(more) { files.add_all(more) }
+  files.keys().filter(file => file != class.place.file)
 }

@@ -99,6 +99,7 @@ fn Tracer.operate(edit self, node: Node, operands: [Id]) -> Id {
 }
 
 fn Tracer.subscript(edit self, node: Node, owner: Id, key: Id) -> Id {
+  if node.role is :base and @things[owner].shape is :class(_) { return owner }  // It's generic.
   @note_use(owner)
   is_slice = node.child(:subscript).kind is :formatted and node.child(:subscript).text.has(':')
   if is_slice {

@@ -13,7 +13,8 @@ const imports = "import contextlib, unittest, pytest, bank; from unittest import
 fn audited(sources: [(Str, Str)]) -> List<Graded> {
   var files = List<File>()
   for at, (name, source) in sources {
-    files.push(File.new(name, "/work/{name}", syntax.parse(source, at), at == 0))
+    is_test_file = at == 0 or name.contains("/test_")
+    files.push(File.new(name, "/work/{name}", syntax.parse(source, at), is_test_file))
   }
 
   audit.grade_file(Frozen.of(Project.new(files)), 0)

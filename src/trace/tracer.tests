@@ -1628,3 +1628,20 @@ test "the project's own names don't mean what a framework's do" {
   expect method("try: self.assertTrue(fee(1))\nexcept AssertionError: pass", own) != :hollow
   expect method("try: self.assertTrue(fee(1))\nexcept Overdrawn: pass", own) == :hollow
 }
+
+test "a base that's written with its type's parameters is followed" {
+  base = "class Base(unittest.TestCase):\n  def same(self, x): self.assertIs(x, x)\n"
+  expect grades("{base}class A(Base[int]):\n  def test_it(self): self.same(fee(1))") == [:hollow]
+}
+
+test "a subclass in another file counts, however it names its base" {
+  heir = each(
+    "from test_bank import Posting\nclass Audited(Posting[int]):",
+    "from kit import Renamed\nclass Audited(Renamed):",
+  )
+  others: List<(Str, Str)> = [
+    ("suite/kit.py", "import unittest\nfrom test_bank import Posting as Renamed"),
+    ("suite/test_b.py", "import bank\n{heir}\n  def tearDown(self): assert bank.total()"),
+  ]
+  expect grades_among(posting, others) == [:uncertain]
+}

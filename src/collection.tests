@@ -1,0 +1,63 @@
+// Lists the tests in a few files, of which those named test_*.py are test files.
+import ./audit
+import ./project { File }
+
+fn listed(sources: [(Str, Str)]) -> List<Text> {
+  var files = List<File>()
+  for at, (name, source) in sources {
+    files.push(File.new(name, "/work/{name}", syntax.parse(source, at), name.starts_with("test_")))
+  }
+
+  audit.grade_project(Frozen.of(Project.new(files))).map(found => "{found.name} {found.grade}")
+}
+
+const contract = """
+  class Common:
+    def test_open(self): assert True
+  class Contract(Common): pass
+
+  """
+
+test "a grandparent's test is listed if any runner may collect the subclass" {
+  heir = each(
+    "class TestLive(Contract): pass",
+    "class Live(Contract, unittest.IsolatedAsyncioTestCase): pass",
+    "class Live(Contract, bank.Case): pass",
+    "class Live(Contract): __test__ = True",
+    "class TestLive(Contract if bank.OLD else object): pass",
+    "def make():\n  class TestLive(Contract): pass",
+    "class Outer:\n  class TestLive(Contract): pass",
+  )
+  source = "import bank, unittest\nfrom base import Contract\n{heir}"
+  expect listed([("base.py", contract), ("test_a.py", source)]) == ["Common.test_open hollow"]
+}
+
+test "it isn't for a subclass that no runner collects, or for a namesake's" {
+  (file, heir) = each(
+    ("test_a.py", "from base import Contract\nclass Stub(Contract, dict): pass"),
+    ("test_a.py", "from bank import Contract\nclass TestLive(Contract): pass"),
+    ("test_a.py", "from base import *\nclass Contract: pass\nclass TestLive(Contract): pass"),
+    ("live.py", "from base import Contract\nclass TestLive(Contract): pass"),
+  )
+  expect listed([("base.py", contract), (file, heir)]).is_empty()
+}
+
+test "a base may be inside another class" {
+  base = "{contract}class Bases:\n  class Inner(Contract): pass"
+  expect listed([("base.py", base), ("test_a.py", "import base\nclass TestA(base.Bases.Inner): 1")])
+    == ["Common.test_open hollow"]
+}
+
+test "an inherited test that a later class hides gets a grade too" {
+  base = "class Common:\n  def test_fee(self): assert fee(1)\n{contract}"
+  expect listed([("base.py", base), ("test_a.py", "import base\nclass TestA(base.Contract): pass")])
+    == ["Common.test_fee hollow", "Common.test_open hollow"]
+}
+
+test "imports and bases may go round in a circle" {
+  base = "from kit import *\nfrom kit import X\nclass Other(X, TestA): pass\n{contract}"
+  kit = "from base import *\nfrom base import X\nfrom test_a import *"
+  heir = "from kit import Contract, Other\nclass TestA(Contract, Other): pass"
+  expect listed([("base.py", base), ("kit.py", kit), ("test_a.py", heir)])
+    == ["Common.test_open hollow"]
+}
