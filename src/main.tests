@@ -732,3 +732,106 @@ test "a test is listed however far back it's inherited from, and however its cla
     expect run_command("--only hollow tests") == CommandResult { exit_code: 1, stdout }
   })
 }
+
+test "a TestCase is listed from __init__.py or where it's imported from, and so is a lone runTest"
+    with scenarios {
+  init_py = """
+    import unittest
+
+    class Smoke(unittest.TestCase):
+        def test_package(self):
+            assert True
+
+    class Probe:
+        def test_connection(self):
+            return True
+    """
+  named_py = """
+    import unittest
+
+    class Named(unittest.TestCase):
+        def test_named(self):
+            assert True
+
+    class NotTaken(unittest.TestCase):
+        def test_not_taken(self):
+            assert True
+    """
+  shared_py = """
+    import unittest
+    import bank
+
+    class Shared(unittest.TestCase):
+        def test_star(self):
+            assert True
+
+        def test_fee(self):
+            assert bank.fee(100) == 1
+
+    class Database:
+        def test_connection(self):
+            return True
+    """
+  a_py = """
+    import unittest
+    import bank
+    from tests.shared import *
+    from tests.named import Named
+
+    class Single(unittest.TestCase):
+        def runTest(self):
+            assert True
+    """
+  b_py = """
+    import unittest
+    import bank
+    from tests.shared import Shared
+
+    class Both(unittest.TestCase):
+        def runTest(self):
+            assert True
+
+        def test_both(self):
+            assert bank.fee(100) == 1
+    """
+  stdout = """
+    tests/__init__.py:4: hollow: Smoke.test_package
+         5 | assert True
+             hollow: only constants are checked
+
+    tests/named.py:4: hollow: Named.test_named
+         5 | assert True
+             hollow: only constants are checked
+
+    tests/shared.py:5: hollow: Shared.test_star
+         6 | assert True
+             hollow: only constants are checked
+
+    tests/test_a.py:7: hollow: Single.runTest
+         8 | assert True
+             hollow: only constants are checked
+
+    6 tests: 2 effective, 0 uncertain, 4 hollow
+
+    """
+  files: List<(Str, [u8])> = [
+    ("tests/__init__.py", init_py),
+    ("tests/named.py", named_py),
+    ("tests/shared.py", shared_py),
+    ("tests/test_a.py", a_py),
+    ("tests/test_b.py", b_py),
+  ]
+  scenarios.run(main, autostart: false, files: files, () => {
+    expect run_command("--only hollow tests") == CommandResult { exit_code: 1, stdout }
+
+    excluding = "--exclude tests/named.py --exclude tests/test_a.py"
+    signing = "--signoffs signed.txt --sign backlog --test tests/__init__.py:4"
+    totals = """
+      4 tests: 2 effective, 0 uncertain, 2 hollow
+      signed off: 0 uncertain, 1 hollow; open: 0 uncertain, 1 hollow; lapsed: 0
+
+      """
+    expect run_command("{excluding} {signing} tests")
+      == CommandResult { exit_code: 1, stdout: totals }
+  })
+}
