@@ -21,7 +21,7 @@ from drawing import for_each_seed
 COUNT = 400
 
 HEADER = ["import typing, unittest, bank", "T = typing.TypeVar('T')"]
-MODULES = ["one", "two", "three", "test_a", "test_b"]
+MODULES = ["one", "two", "three", "__init__", "test_a", "test_b"]
 CHECKS = {"assert True": "hollow", "assert bank.fee(1)": "effective"}
 
 # Each gives some lines, and what class K of module M in package P is called after them. N is a new name.
@@ -48,7 +48,9 @@ class Writer:
 
     def base(self, module, lines):
         source, name = self.rng.choice(self.offered)
-        if source != module:
+        if source == "__init__" != module:
+            lines.append(f"from {self.package} import {name}")
+        elif source != module:
             words = {"P": self.package, "M": source, "K": name, "N": f"N{next(self.numbers)}"}
             steps, name = self.rng.choice(ROUTES)
             *steps, name = [re.sub(r"\b[PMKN]\b", lambda word: words[word[0]], text) for text in [*steps, name]]
@@ -64,12 +66,15 @@ class Writer:
             if rng.random() < 0.2:
                 continue  # The module only passes them on.
             number = next(self.numbers)
-            bases += ["unittest.TestCase"] * (module.startswith("test"))
+            bases += ["unittest.TestCase"] * (module.startswith("test") or rng.random() < 0.3)
             lines.append(f"class K{number}({', '.join(bases)}):")
             lines.append("    def __class_getitem__(cls, item): return cls")
-            if rng.random() < 0.7:
-                lines.append(f"    def test_{number}(self): {rng.choice(list(CHECKS))}")
+            for method in rng.choice([[], ["runTest"], [f"test_{number}"], [f"test_{number}", "runTest"]]):
+                lines.append(f"    def {method}(self): {rng.choice(list(CHECKS))}")
             self.offered.append((module, f"K{number}"))
+        if rng.random() < 0.2:
+            names = [name for source, name in self.offered if source == module]
+            lines.append(f"__all__ = {rng.sample(names, len(names) // 2)}")
         return "\n".join(lines) + "\n"
 
 
@@ -84,24 +89,24 @@ def cases_in(suite):
 
 def write_package(rng, package):
     """Returns where the tests are that unittest runs, and the others that NOTES.md lets be listed."""
+    names = [f"{package}.{module}".removesuffix(".__init__") for module in MODULES]
     while True:
         writer = Writer(rng, package)
         shutil.rmtree(package, ignore_errors=True)
         os.mkdir(package)
-        open(f"{package}/__init__.py", "w").close()
         for module in MODULES:
             with open(f"{package}/{module}.py", "w") as file:
                 file.write(writer.module(module))
 
         importlib.invalidate_caches()
         try:
-            modules = [importlib.import_module(f"{package}.{module}") for module in MODULES]
+            modules = [importlib.import_module(name) for name in names]
             cases = list(cases_in(unittest.TestLoader().discover(package, top_level_dir=".")))
             break
-        except TypeError:  # Python refuses some orders of bases.
-            pass
+        except (AttributeError, ImportError, NameError, TypeError):
+            pass  # `__all__` may leave a base out, and Python refuses some orders of them.
         finally:
-            for name in [package] + [f"{package}.{module}" for module in MODULES]:
+            for name in names:
                 sys.modules.pop(name, None)
 
     classes = {value for module in modules for value in vars(module).values() if isinstance(value, type)}
