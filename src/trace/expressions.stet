@@ -99,7 +99,11 @@ fn Tracer.operate(edit self, node: Node, operands: [Id]) -> Id {
 }
 
 fn Tracer.subscript(edit self, node: Node, owner: Id, key: Id) -> Id {
-  if node.role is :base and @things[owner].shape is :class(_) { return owner }  // It's generic.
+  // A generic base stands for its class. Inside a test, it may be what's being tested.
+  if node.role is :base and @things[owner].shape is :class(_) and not @frame.is_in_test {
+    return owner
+  }
+
   @note_use(owner)
   is_slice = node.child(:subscript).kind is :formatted and node.child(:subscript).text.has(':')
   if is_slice {

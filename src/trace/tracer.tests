@@ -1632,6 +1632,9 @@ test "the project's own names don't mean what a framework's do" {
 test "a base that's written with its type's parameters is followed" {
   base = "class Base(unittest.TestCase):\n  def same(self, x): self.assertIs(x, x)\n"
   expect grades("{base}class A(Base[int]):\n  def test_it(self): self.same(fee(1))") == [:hollow]
+  expect graded(
+    "class A(bank.Final): pass\nwith pytest.raises(TypeError):\n  class B(A[int]): pass"
+  ) == :effective
 }
 
 test "a subclass in another file counts, however it names its base" {
