@@ -10,7 +10,7 @@ README.md lists the known cases where rules 1 and 4 aren't kept.
    standard calls the result went through, and even if only one item of a loop or a table reaches it.
 2. Expecting an exception counts as a check.
 3. Every test that isn't excluded gets exactly one grade, including one hidden by a later test of the
-   same name.
+   same name, and one that unittest runs from outside the test files.
 4. A test whose checks are all unreachable, swallowed, self-comparing, constant or repeats of a
    mock's script is never called effective. That includes repeats through the standard library, a real
    object's attribute or a replaced method, a message in place of a condition, and reading back the
@@ -65,6 +65,10 @@ README.md lists the known cases where rules 1 and 4 aren't kept.
   property. A test in another file is listed if some other file names its class as a base, or if a test
   file's class that a runner may collect inherits that class, at any depth and under any name. It's
   listed even if a subclass overrides it.
+- So are the tests, own or inherited, of a `TestCase` that an `__init__.py` defines at its top level, or that
+  an `__init__.py` or a test file has imported and still has a name for. `import *` goes by `__all__`.
+  There, a base that wasn't read is a `TestCase` only if its name ends with that.
+- `runTest` is a test if such a class, or a test file's `TestCase`, has it and no `def` of any other test.
 - A runner may collect a `TestCase`, a class whose name starts with `Test`, one with `__test__`, and one
   with a base that the tests name, and that's neither read nor standard.
 - An inherited test is listed once, where it's defined, with the grade of its best subclass in that file.

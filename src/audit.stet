@@ -42,11 +42,17 @@ spec fn is_included(project: Project, heading: Place) -> Bool {
   heading.file < project.files.size and not project.files[heading.file].is_excluded
 }
 
-// Elsewhere than in a test file, a test runs only if some other file inherits it.
+// Elsewhere than in a test file, a test runs only if its class is collected or inherited.
 fn is_listed(project: Project, found: Test) -> Bool {
-  if project.files[found.function.place.file].is_test_file { return true }
-  class = found.class else return false
-  project.collection.classes.has(class.place) or project.is_extended_elsewhere(class)
+  is_in_test_file = project.files[found.function.place.file].is_test_file
+  class = found.class else return is_in_test_file
+  if found.function.text == discovery.default_test {
+    return project.collection.default_owners.has(class.place)
+  }
+
+  is_in_test_file
+    or project.collection.classes.has(class.place)
+    or project.is_extended_elsewhere(class)
 }
 
 // A later `import *` takes a test's name, or its class's, unless the module keeps that to itself.

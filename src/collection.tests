@@ -61,3 +61,56 @@ test "imports and bases may go round in a circle" {
   expect listed([("base.py", base), ("kit.py", kit), ("test_a.py", heir)])
     == ["Common.test_open hollow"]
 }
+
+const smoke = """
+  from django.test import SimpleTestCase
+  class Smoke(SimpleTestCase):
+    def test_up(self): assert True
+  class TestPlain:
+    def test_plain(self): assert True
+  class Client(bank.Session):
+    def test_connection(self): assert True
+  def test_function(): assert True
+
+  """
+
+test "only a TestCase is listed from an __init__.py, or for being imported" {
+  expect listed([("tests/__init__.py", smoke)]) == ["Smoke.test_up hollow"]
+  importing = each("from shared import *", "from shared import Client, Smoke as S, TestPlain")
+  expect listed([("shared.py", smoke), (each("test_a.py", "tests/__init__.py"), importing)])
+    == ["Smoke.test_up hollow"]
+}
+
+test "it isn't if the importer is left with no name for it" {
+  (exports, importing) = each(
+    ("", "import shared"),
+    ("", "def load():\n  from shared import Smoke"),
+    ("", "from shared import *\ndel Smoke"),
+    ("__all__ = ['Client']", "from shared import *"),
+  )
+  expect listed([("shared.py", smoke + exports), ("test_a.py", importing)]).is_empty()
+  expect listed([("shared.py", smoke), ("kit.py", "from shared import *")]).is_empty()
+}
+
+test "runTest is listed only where unittest has no other test to run" {
+  base = """
+    import bank, unittest
+    class Base:
+      def get(self): return 1
+      def runTest(self): assert self.get()
+
+    """
+  lone = "class A(Base, unittest.TestCase): pass\n"
+  busy = """
+    class B(Base, unittest.TestCase):
+      def get(self): return bank.fee(1)
+      def test_b(self): assert bank.fee(1)
+
+    """
+  expect listed([("test_a.py", base + "class TestA(Base): pass")]).is_empty()
+  expect listed([("test_a.py", base + busy)]) == ["B.test_b effective"]
+  expect listed([("test_a.py", base + lone + busy)])
+    == ["Base.runTest hollow", "B.test_b effective"]
+  expect listed([("test_a.py", base + busy + "class C(B): test_b = None")])
+    == ["Base.runTest effective", "B.test_b effective"]
+}

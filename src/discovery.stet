@@ -16,7 +16,10 @@ pub data Test { name: Text, function: Node, class: Node?, presence: Presence }
 // A module, a class, or a function that may define classes.
 data Scope { node: Node, prefix: Text, presence: Presence, constants: Frozen<Set<Text>> }
 
-// Returns the tests in the order of their lines.
+// unittest runs this method of a TestCase that has no other test.
+pub const default_test = "runTest"
+
+// Returns the tests in the order of their lines, with every method of that name among them.
 pub fn find_tests(module: Node) -> List<Test> {
   var tests = List<Test>()
   constants = bindings.constants_of(module)
@@ -33,15 +36,21 @@ fn search(edit tests: List<Test>, scope: Scope, after: Later) {
     if node.kind is :class_def {
       inside = Scope { ..scope, node, prefix: "{name}.", presence: presence_in(scope, definition) }
       search(edit tests, inside, definition.members)
-    } else if not is_test(node) {
+      continue
+    }
+
+    class = if scope.node.kind is :class_def { some(scope.node) } else { none }
+    is_default = class is not none and node.text == default_test
+    if is_default or (is_test(node) and not scope.node.is_function()) {
+      tests.push(Test { name, function: node, class, presence: presence_in(scope, definition) })
+    }
+
+    if not is_test(node) {
       search(
         edit tests,
         Scope { ..scope, node, prefix: "{name}.", presence: :nested(node) },
         Later(),
       )
-    } else if not scope.node.is_function() {
-      class = if scope.node.kind is :class_def { some(scope.node) } else { none }
-      tests.push(Test { name, function: node, class, presence: presence_in(scope, definition) })
     }
   }
 }
@@ -80,7 +89,7 @@ fn presence_in(scope: Scope, definition: Definition) -> Presence {
   }
 }
 
-fn is_test(function: Node) -> Bool {
+pub fn is_test(function: Node) -> Bool {
   function.text.starts_with("test")
     and not function.all(:decorator)
       .any(decorator => decorator.last_name() is "fixture" | "property" | "setter")

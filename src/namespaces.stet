@@ -25,8 +25,8 @@ type Source = definition | module(Text) | member(module: Text, name: Text) | val
 pub type Namespaces {
   bindings: List<Binding> = [],  // Each file's are in the order that they're written.
   files: List<Id> = [],
-  by_name: Map<(Id, Text), List<Id>> = Map(),  // Each `import *` is under "*".
-  exports: Map<Id, Set<Text>> = Map(),         // Each file's `__all__`, if it's written out.
+  scopes: Map<Id, Map<Text, List<Id>>> = Map(),  // By name, with each `import *` under "*".
+  exports: Map<Id, Set<Text>> = Map(),           // Each file's `__all__`, if it's written out.
   meanings: Map<Id, List<Meaning>> = Map(),
 }
 
@@ -45,7 +45,7 @@ pub fn Namespaces.new(project: Project) -> Namespaces {
 
 fn Namespaces.add(edit self, take binding: Binding) -> Id {
   if binding.outer is some(scope) {
-    @by_name.get_or_insert((scope, binding.name), []).push(@bindings.size)
+    @scopes.get_or_insert(scope, Map()).get_or_insert(binding.name, []).push(@bindings.size)
   }
 
   @bindings.push(binding)
@@ -121,7 +121,7 @@ pub fn Namespaces.with_earlier(self, class: Id) -> List<Id> {
 }
 
 fn Namespaces.named(self, scope: Id, name: Str) -> List<Id> {
-  @by_name.get((scope, copy name)) else []
+  @scopes.get(scope)?.get(name) else []
 }
 
 pub fn Namespaces.bases_of(edit self, project: Project, class: Id) -> List<Meaning> {
@@ -150,12 +150,12 @@ fn Namespaces.evaluate(edit self, project: Project, node: Node, user: Id) -> Lis
 
 fn Namespaces.member(edit self, project: Project, owner: Meaning, name: Str) -> List<Meaning> {
   match owner {
-    :class(class) => @meanings_of(project, @in_scope(project, class, name, @bindings.size))
+    :class(class) => @member_of(project, class, name)
     :other(importer, module) => {
       dotted = if module.ends_with(".") { module + name } else { "{module}.{name}" }
       var found = List<Meaning>()
       if project.resolve(importer, module) is some(file) {
-        found = @meanings_of(project, @in_scope(project, @files[file], name, @bindings.size))
+        found = @member_of(project, @files[file], name)
       }
 
       if found.is_empty() or project.resolve(importer, dotted) is not none {
@@ -236,4 +236,36 @@ fn Namespaces.is_exported(self, file: Id, name: Str) -> Bool {
 // Whether a class's own body gives it this member.
 pub fn Namespaces.has_member(self, class: Id, name: Str) -> Bool {
   not @named(class, name).is_empty()
+}
+
+// Returns the last statement that binds each name in a class's own body.
+pub fn Namespaces.members_of(self, class: Id) -> List<(Text, Node)> {
+  @scopes.get(class)?.map((name, ids) => (copy name, @node(ids[ids.size - 1]))) else []
+}
+
+// Returns each class that a file may have under some name, at some time, along with that name.
+pub fn Namespaces.classes_met_by(edit self, project: Project, file: Size) -> List<(Text, Id)> {
+  var found = List<(Text, Id)>(), pending: List<Id> = [@files[file]], seen = Set.of(pending)
+  while pending.pop() is some(scope) {
+    for name, ids in copy @scopes.get(scope) else Map() {
+      for meaning in @meanings_of(project, ids) {
+        if meaning is :class(class) { found.push((name, class)) }
+      }
+    }
+
+    for source in @starred(project, scope, scope, @bindings.size) {
+      if seen.add(source) { pending.push(source) }
+    }
+  }
+
+  found
+}
+
+// Whether a name may stand for a class, once a file has been loaded.
+pub fn Namespaces.keeps(edit self, project: Project, file: Size, name: Str, class: Id) -> Bool {
+  @member_of(project, @files[file], name).has(:class(class))
+}
+
+fn Namespaces.member_of(edit self, project: Project, scope: Id, name: Str) -> List<Meaning> {
+  @meanings_of(project, @in_scope(project, scope, name, @bindings.size))
 }

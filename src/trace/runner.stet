@@ -30,8 +30,7 @@ pub fn Tracer.examine(self, subject: Test, edit elsewhere: Elsewhere) -> List<Fi
   heirs = @heirs_of(class)
   is_open = heirs.any(id => @project.is_extended_elsewhere(@things[id].node))
   runners = heirs.filter(id => {
-    @is_collected(id)
-      and @inherits_unchanged(id, class, node.text)
+    @runs_test(id, class, node.text)
       and (subject.presence is not :present or @is_sure_to_remain(@things[id].node))
   })
 
@@ -57,6 +56,14 @@ pub fn Tracer.examine(self, subject: Test, edit elsewhere: Elsewhere) -> List<Fi
   }
 
   best
+}
+
+// Whether a runner runs this test of `class` as part of `heir`.
+fn Tracer.runs_test(self, heir: Id, class: Id, name: Str) -> Bool {
+  @is_collected(heir)
+    and @inherits_unchanged(heir, class, name)
+    and (name != discovery.default_test
+      or @project.collection.default_runners.has(@things[heir].node.place))
 }
 
 // A base that wasn't read is taken to be a TestCase.
