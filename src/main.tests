@@ -835,3 +835,144 @@ test "a TestCase is listed from __init__.py or where it's imported from, and so 
       == CommandResult { exit_code: 1, stdout: totals }
   })
 }
+
+test "setup is followed in pytest's order" with scenarios {
+  conftest_py = """
+    import pytest
+
+    @pytest.fixture(autouse=True)
+    def send(mocker):
+        return mocker.patch("bank.send", return_value=True)
+    """
+  file_py = """
+    import unittest
+    from unittest.mock import Mock, patch
+    import pytest
+    import bank
+
+    @pytest.fixture(autouse=True)
+    def paid():
+        bank.pay(5)
+
+    def test_sent(send):
+        send.assert_called_once()
+    """
+  method_py = """
+    import unittest
+    from unittest.mock import Mock, patch
+    import pytest
+    import bank
+
+    class TestPay:
+        def setup_method(self):
+            bank.pay(5)
+
+        def test_sent(self, send):
+            send.assert_called_once()
+    """
+  names_py = """
+    import unittest
+    from unittest.mock import Mock, patch
+    import pytest
+    import bank
+
+    class TestBase:
+        @pytest.fixture(autouse=True)
+        def base(self):
+            self.ledger = Mock(**\{"count.return_value": 3})
+
+    class TestLive(TestBase):
+        @pytest.fixture(autouse=True)
+        def live(self):
+            self.ledger = bank.Ledger()
+
+        def test_count(self):
+            assert self.ledger.count() == 3
+    """
+  scope_py = """
+    import unittest
+    from unittest.mock import Mock, patch
+    import pytest
+    import bank
+
+    @pytest.fixture(scope="module")
+    def fee():
+        return bank.fee(100)
+
+    @pytest.fixture
+    def offline(mocker):
+        mocker.patch("bank.fee", return_value=1)
+
+    def test_fee(offline, fee):
+        assert fee == 1
+    """
+  setup_py = """
+    import unittest
+    from unittest.mock import Mock, patch
+    import pytest
+    import bank
+
+    class TestPay(unittest.TestCase):
+        @pytest.fixture(autouse=True)
+        def watch(self, mocker):
+            self.log = mocker.patch("bank.log")
+
+        def setUp(self):
+            bank.pay(5)
+
+        def test_logged(self):
+            self.log.assert_called_once()
+    """
+  stdout = "5 tests: 5 effective, 0 uncertain, 0 hollow\n"
+  files: List<(Str, [u8])> = [
+    ("tests/conftest.py", conftest_py),
+    ("tests/test_file.py", file_py),
+    ("tests/test_method.py", method_py),
+    ("tests/test_names.py", names_py),
+    ("tests/test_scope.py", scope_py),
+    ("tests/test_setup.py", setup_py),
+  ]
+  scenarios.run(main, autostart: false, files: files, () => {
+    expect run_command("--only hollow tests") == CommandResult { exit_code: 0, stdout }
+  })
+}
+
+test "a fixture is real only if it's set up before the patch" with scenarios {
+  conftest_py = """
+    import pytest
+
+    @pytest.fixture(autouse=True)
+    def offline(mocker):
+        mocker.patch("bank.fee", return_value=1)
+    """
+  fee_py = """
+    import pytest
+    import bank
+
+    @pytest.fixture(autouse=True)
+    def fee():
+        return bank.fee(100)
+
+    @pytest.fixture(scope="session")
+    def early():
+        return bank.fee(100)
+
+    def test_patched_first(fee):
+        assert fee == 1
+
+    def test_asked_first(early):
+        assert early == 1
+    """
+  stdout = """
+    tests/test_fee.py:15: effective: test_asked_first
+        16 | assert early == 1
+             effective: checks a real result, from `bank.fee(...)` on line 10
+
+    2 tests: 1 effective, 0 uncertain, 1 hollow
+
+    """
+  files: List<(Str, [u8])> = [("tests/conftest.py", conftest_py), ("tests/test_fee.py", fee_py)]
+  scenarios.run(main, autostart: false, files: files, () => {
+    expect run_command("--only effective tests") == CommandResult { exit_code: 1, stdout }
+  })
+}
