@@ -75,6 +75,12 @@ README.md lists the known cases where rules 1 and 4 aren't kept.
   A class that loses its name doesn't count, so the test is uncertain if no subclass is left to run it.
 - A test that would be hollow is uncertain if a subclass in another file may check a real result in a
   teardown method, or after the `yield` of a fixture. Otherwise each test is judged by itself.
+- Setup follows pytest's order, with wider scopes first. Within a scope come the autouse fixtures of each
+  `conftest.py`, outermost first, then `setup_module` or `setup_function`, the file's, `setUpClass` or
+  `setup_method`, the class's, those in `usefixtures`, and the test's parameters. A fixture follows those that
+  it asks for. `setUp` comes last, and then the patches that decorate the test are started.
+- Autouse fixtures go by the name of their `def`, and one that comes by `import *` is the importing file's.
+  A scope that isn't written out is taken to be the widest, and a fixture that wasn't read has the narrowest.
 - Python's common builtins, `Decimal`, `Fraction`, dates, `math`'s constants and `re`'s flags aren't
   real code, and nor are the plain calls that README.md lists. Any other import is, unless it's named
   like a helper module.

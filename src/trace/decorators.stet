@@ -152,13 +152,13 @@ fn Tracer.decorated(edit self, id: Id) -> Id {
 
 // Returns the decorators of a test, its classes and its module, including each `pytestmark`.
 fn Tracer.decorators_of(self, function: Function, class: Id?) -> List<Decorator> {
-  var decorators = function.decorators, scopes: List<Id> = [@frame.scope]
+  var decorators = function.decorators, scopes = List<Id>()
   if class is some(id) {
     for owner in [id] + @class_of(id).ancestors { decorators.extend(@class_of(owner).decorators) }
     scopes.extend(@lineage(id))
   }
 
-  for scope in scopes {
+  for scope in scopes + [@frame.scope] {
     marks = @get(scope, "pytestmark") else continue
     for id in [marks] + @things[marks].holds {
       node = @things[id].node

@@ -1,7 +1,10 @@
 // Follows pytest's fixtures and contextlib's managers, which both pause at a `yield`.
 part of tracer
 
-data Fixture { name: Text?, is_automatic: Bool, is_shared: Bool }
+// pytest's scopes, in the order that it sets them up.
+type Lifetime = session | package | module | class | function
+
+data Fixture { name: Text?, is_automatic: Bool, lifetime: Lifetime }
 
 // A generator's first `yield`, and how everything stood there.
 data Pause { value: Id, state: Tracer }
@@ -15,9 +18,14 @@ fn Tracer.make_fixture(self, call: Call) -> Fixture {
   Fixture {
     name: text.first(),
     is_automatic: call.named.get("autouse") is some(id) and @truth(id) != some(false),
-    is_shared: call.named.get("scope") is some(id)
-      and @things[id].shape is not :literal(:text("function")),
+    lifetime: call.named.get("scope").map(id => @lifetime_named(id)) else :function,
   }
+}
+
+// A scope that isn't written out may be the widest.
+fn Tracer.lifetime_named(self, scope: Id) -> Lifetime {
+  :literal(:text(name)) = @things[scope].shape else return :session
+  Lifetime.from_name(name) else :session
 }
 
 fn Function.fixture(self) -> Fixture? {
@@ -28,20 +36,34 @@ fn Function.fixture(self) -> Fixture? {
   none
 }
 
-// Returns the scopes that pytest looks in for the test's fixtures, with the nearest first.
-fn Tracer.fixture_scopes(self) -> List<Id> { (@instance?.lineage else []) + @fixture_modules }
+// Returns the scopes that pytest looks in for the test's fixtures, with the nearest first. The
+// class and its bases are one level, and so is each file with those that it imports `*` from.
+fn Tracer.fixture_levels(self) -> List<List<Id>> { [@instance?.lineage else []] + @fixture_modules }
 
-// Returns the fixtures that the test can use, each with its name. The nearest come first.
-fn Tracer.visible_fixtures(self) -> List<(Text, Id)> {
-  var visible = List<(Text, Id)>()
-  for scope in @fixture_scopes() {
-    for id in reverse @modules.fixtures {
-      thing = @things[id]
-      :function(function) = thing.shape else panic("a fixture is a function")
-      is_here =
-        (function.class else function.scope) == scope or @get(scope, thing.node.text) == some(id)
-      if is_here {
-        visible.push((function.fixture()?.name else thing.node.text, id))
+const class_level = 0
+const file_level = 1
+
+// A fixture that the test can use.
+data Offer { name: Text, function: Id, fixture: Fixture, level: Size }
+
+// The nearest come first.
+fn Tracer.visible_fixtures(self) -> List<Offer> {
+  var visible = List<Offer>()
+  for level, scopes in @fixture_levels() {
+    for scope in scopes {
+      for id in reverse @modules.fixtures {
+        thing = @things[id]
+        :function(function) = thing.shape else panic("a fixture is a function")
+        is_here =
+          (function.class else function.scope) == scope or @get(scope, thing.node.text) == some(id)
+        if is_here and function.fixture() is some(fixture) {
+          visible.push(Offer {
+            name: fixture.name else thing.node.text,
+            function: id,
+            fixture,
+            level,
+          })
+        }
       }
     }
   }
@@ -51,46 +73,49 @@ fn Tracer.visible_fixtures(self) -> List<(Text, Id)> {
 
 // The fixtures of one test.
 type Request {
-  visible: List<(Text, Id)>,
+  visible: List<Offer>,
   values: Map<Text, Id>,  // Those that have been set up, and the parameters from a table.
   started: Set<Id> = Set(),
 }
 
-// Sets up the test's fixtures, and adds those that it asks for to its call.
-fn Tracer.use_fixtures(edit self, edit call: Call, decorators: [Decorator]) {
-  var request = Request { visible: @visible_fixtures(), values: call.named }
-  @is_in_shared_code = true
-  for (name, id) in copy request.visible {
-    is_automatic =
-      @things[id].shape is :function(function) and function.fixture()?.is_automatic == some(true)
-    if is_automatic { _ = @fixture_value(edit request, name, call.node) }
-  }
-
-  for decorator in decorators {
-    some(:use_fixtures(listed)) = decorator.mark else continue
-    for name in listed { _ = @fixture_value(edit request, name, decorator.node) }
-  }
-
-  call.named.clear()
-  @fill_parameters(edit request, edit call)
-  @is_in_shared_code = false
+// A fixture that asks for its own name gets the one that it overrides.
+fn Request.offer_for(self, name: Str) -> Offer? {
+  @visible.first_where(offer => offer.name == name and not @started.has(offer.function))
 }
 
-fn Tracer.fill_parameters(edit self, edit request: Request, edit call: Call) {
-  for at, parameter in call.node.all(:parameter) {
-    is_wanted = parameter.find(:subject) is none and not parameter.text.starts_with("*")
-    if at >= call.positional.size and is_wanted {
-      call.named[parameter.text] = @fixture_value(edit request, parameter.text, parameter)
-    }
+// Returns the parameters that pytest fills, given what a function's call has so far.
+fn wanted_parameters(call: Call, decorators: [Decorator]) -> List<Node> {
+  mock_count = decorators.count(
+    decorator => decorator.mark is some(:patch(patcher)) and patcher.replacement is none
+  )
+  parameters = call.node.all(:parameter)
+  parameters[min(call.positional.size + mock_count, parameters.size)..].filter(
+    parameter => parameter.find(:subject) is none and not parameter.text.starts_with("*")
+  )
+}
+
+fn Tracer.fill_parameters(
+  edit self,
+  edit request: Request,
+  edit call: Call,
+  decorators: [Decorator],
+) {
+  for parameter in wanted_parameters(call, decorators) {
+    call.named[parameter.text] = @fixture_value(edit request, parameter.text, parameter)
   }
+}
+
+// Returns a fixture's function, and the start of its call.
+fn Tracer.fixture_call(self, id: Id) -> (Function, Call) {
+  :function(function) = @things[id].shape else panic("a fixture is a function")
+  var call = Call { node: @things[id].node }
+  if function.class is not none and @instance is some(own) { call.positional.push(own.id) }
+  (function, call)
 }
 
 fn Tracer.fixture_value(edit self, edit request: Request, name: Str, parameter: Node) -> Id {
   if request.values.get(name) is some(value) { return value }
-
-  // A fixture that asks for its own name gets the one that it overrides.
-  found =
-    request.visible.first_where(((given, id)) => given == name and not request.started.has(id))?.1
+  found = request.offer_for(name)?.function
   if edit @instance is some(own) { own.is_relied_on = true }
   value = if found is some(id) and not @may_be_overridden(id, name) {
     @set_up_fixture(edit request, id)
@@ -104,7 +129,7 @@ fn Tracer.fixture_value(edit self, edit request: Request, name: Str, parameter: 
 
 // Whether something nearer has a fixture's name, and may be a fixture whose source wasn't read.
 fn Tracer.may_be_overridden(self, fixture: Id, name: Str) -> Bool {
-  nearest = @find_member(@fixture_scopes(), name) else return false
+  nearest = @find_member(@fixture_levels().flat_map(scopes => scopes), name) else return false
   thing = @things[nearest]
   @things[fixture].node.text == name and match thing.shape {
     :imported(dotted) => dotted.cut_last('.') is (module, some(_))
@@ -134,11 +159,9 @@ fn Tracer.unseen_fixture(edit self, name: Str, parameter: Node) -> Id {
 fn Tracer.set_up_fixture(edit self, edit request: Request, id: Id) -> Id {
   request.started.add(id)
   thing = copy @things[id]
-  :function(function) = thing.shape else panic("a fixture is a function")
-  var call = Call { node: thing.node }
-  if function.class is not none and @instance is some(own) { call.positional.push(own.id) }
+  var (function, call) = @fixture_call(id)
+  @fill_parameters(edit request, edit call, function.decorators)
   @start_decorating_patches(function.decorators, edit call)
-  @fill_parameters(edit request, edit call)
 
   first = @things.size
   value = if function.outline.is_generator {
@@ -148,7 +171,7 @@ fn Tracer.set_up_fixture(edit self, edit request: Request, id: Id) -> Id {
   }
 
   @stop_decorating_patches(function.decorators)
-  if function.fixture()?.is_shared == some(true) { @share(first) }
+  if function.fixture()?.lifetime != some(:function) { @share(first) }
   if not is_wrapped(function.decorators) { return value }
   @touch(value, unknown(thing.node))
   @make_opaque(unknown(thing.node))

@@ -33,13 +33,13 @@ fn Tracer.load(edit self, file: Size) -> Id {
 }
 
 // Loads a file for its fixtures, and any that it takes more of them from by `import *`.
-fn Tracer.add_fixture_module(edit self, file: Size) {
+fn Tracer.add_fixture_module(edit self, edit scopes: List<Id>, file: Size) {
   scope = @load(file)
-  if @fixture_modules.has(scope) { return }
-  @fixture_modules.push(scope)
+  if scopes.has(scope) { return }
+  scopes.push(scope)
   starred = copy @modules.stars.get(file) else []
   for module in reverse starred {
-    if @support_file(file, module) is some(source) { @add_fixture_module(source) }
+    if @support_file(file, module) is some(source) { @add_fixture_module(edit scopes, source) }
   }
 }
 

@@ -2,12 +2,6 @@
 // teardown.
 part of tracer
 
-// A name that ends in `_function`, `_module` or `Module` is looked for in the module.
-const setup_methods: List<Text> = [
-  "setUpModule", "setup_module", "setUpClass", "setup_class", "__init__", "setUp", "asyncSetUp",
-  "setup_method", "setup_function", "setup",
-]
-
 const teardown_methods: List<Text> = [
   "teardown", "teardown_function", "teardown_method", "asyncTearDown", "tearDown", "teardown_class",
   "tearDownClass", "teardown_module", "tearDownModule",
@@ -147,14 +141,9 @@ fn Tracer.run_test(edit self, id: Id, function: Function, class: Id?, decorators
     if not @has_decorator(id, "staticmethod") { call.positional.push(instance) }
   }
 
-  @run_shared(setup_methods)
   @add_parameters(edit call, decorators)
+  @set_up(edit call, decorators)
   @start_decorating_patches(decorators, edit call)
-  @use_fixtures(edit call, decorators)
-  for decorator in decorators {
-    // The fixtures have run by the time that it does this.
-    if decorator.mark is some(:patch(patcher)) { @put_entries(patcher) }
-  }
 
   first = @things.size
   is_set_up = @is_live
@@ -166,7 +155,7 @@ fn Tracer.run_test(edit self, id: Id, function: Function, class: Id?, decorators
   @note_unused_functions(first)
   if @finding_count == finding_count { @note_no_checks(node) }
   @is_tearing_down = true
-  if is_set_up { @run_shared(teardown_methods) }
+  if is_set_up { @tear_down() }
   if @detours > max_detours {
     @doubt(node, "the test has too many calls and loops to follow them all")
   }
@@ -190,32 +179,33 @@ fn Tracer.add_parameters(edit self, edit call: Call, decorators: [Decorator]) {
   }
 }
 
-// Runs whichever of these methods the test's class or module has.
-fn Tracer.run_shared(edit self, methods: [Text]) {
+fn Tracer.tear_down(edit self) {
   @is_in_shared_code = true
-  for name in methods {
-    is_for_module = name.lower_ascii().ends_with("module")
-    if not is_for_module and (@instance is none) != name.ends_with("_function") { continue }
-    owner = if is_for_module { none } else { copy @instance }
-    id = @find_member(owner?.lineage else [@frame.scope], name) else continue
-    if owner is not none and edit @instance is some(own) { own.is_relied_on = true }
-    thing = copy @things[id]
-    :function(function) = thing.shape else {
-      _ = @call(id, Call { node: thing.node })
-      continue
-    }
+  for name in teardown_methods { @run_shared(name) }
+  @is_in_shared_code = false
+}
 
-    first = @things.size
-    var call = Call { node: thing.node, use: :effect }
-    if owner is some(own) { call.positional.push(own.id) }
-    @start_decorating_patches(function.decorators, edit call)
-    if @is_live { _ = @follow(id, function, call, true) }
-    @stop_decorating_patches(function.decorators)
-
-    if name is "setUpModule" | "setup_module" | "setUpClass" | "setup_class" { @share(first) }
+// Runs a method for setup or teardown, if the test's class has it. A name that ends in `_function`,
+// `_module` or `Module` is looked for in the module.
+fn Tracer.run_shared(edit self, name: Str) {
+  is_for_module = name.lower_ascii().ends_with("module")
+  if not is_for_module and (@instance is none) != name.ends_with("_function") { return }
+  owner = if is_for_module { none } else { copy @instance }
+  id = @find_member(owner?.lineage else [@frame.scope], name) else return
+  if owner is not none and edit @instance is some(own) { own.is_relied_on = true }
+  thing = copy @things[id]
+  :function(function) = thing.shape else {
+    _ = @call(id, Call { node: thing.node })
+    return
   }
 
-  @is_in_shared_code = false
+  first = @things.size
+  var call = Call { node: thing.node, use: :effect }
+  if owner is some(own) { call.positional.push(own.id) }
+  @start_decorating_patches(function.decorators, edit call)
+  if @is_live { _ = @follow(id, function, call, true) }
+  @stop_decorating_patches(function.decorators)
+  if setup_lifetime(name) is some(:module | :class) { @share(first) }
 }
 
 fn Tracer.note_no_checks(edit self, function: Node) {

@@ -24,6 +24,7 @@ part assertions
 part runner
 part heirs
 part decorators
+part setup
 part fixtures
 part mocks
 part patches
@@ -93,7 +94,7 @@ pub type Tracer {
   slots: Slots = Map(),
 
   modules: Modules = Modules {},
-  fixture_modules: List<Id> = [],  // The scopes that pytest searches, with the nearest first.
+  fixture_modules: List<List<Id>> = [],  // See fixture_levels.
   replaced_classes: Set<Place> = Set(),
   only_read: Set<Id> = Set(),  // The file's lists, sets and dicts that nothing can change.
 
@@ -188,7 +189,11 @@ pub fn Tracer.new(project: Frozen<Project>, file: Size) -> Tracer {
 fn Tracer.enter(edit self, file: Size) {
   @frame.scope = @load(file)
   @fixture_modules.clear()
-  for source in [file] + @project.conftests(file) { @add_fixture_module(source) }
+  for source in [file] + @project.conftests(file) {
+    var scopes = List<Id>()
+    @add_fixture_module(edit scopes, source)
+    @fixture_modules.push(scopes)
+  }
 }
 
 // Notes that other tests may have changed the things from `first` on, since their order isn't
