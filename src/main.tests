@@ -976,3 +976,113 @@ test "a fixture is real only if it's set up before the patch" with scenarios {
     expect run_command("--only effective tests") == CommandResult { exit_code: 1, stdout }
   })
 }
+
+test "a skip or a patch that's only there under a condition leaves a test effective"
+    with scenarios {
+  always_py = """
+    import sys
+    import pytest
+    import bank
+
+    pytestmark = pytest.mark.skip("later")
+
+    def test_fee():
+        assert bank.fee(100) == 1
+    """
+  append_py = """
+    import sys
+    import pytest
+    import bank
+
+    pytestmark = []
+    if bank.OLD:
+        pytestmark.append(pytest.mark.skip("too old"))
+
+    def test_fee():
+        assert bank.fee(100) == 1
+    """
+  choice_py = """
+    import sys
+    import pytest
+    import bank
+
+    pytestmark = pytest.mark.skip("too old") if bank.OLD else []
+
+    def test_fee():
+        assert bank.fee(100) == 1
+    """
+  class_py = """
+    import sys
+    import pytest
+    import bank
+
+    class TestFee:
+        if bank.OLD:
+            pytestmark = pytest.mark.skip("too old")
+
+        def test_fee(self):
+            assert bank.fee(100) == 1
+    """
+  import_py = """
+    import sys
+    import pytest
+    import bank
+
+    try:
+        import numpy
+    except ImportError:
+        pytestmark = pytest.mark.skip("needs numpy")
+
+    def test_fee():
+        assert bank.fee(100) == 1
+    """
+  offline_py = """
+    import sys
+    import pytest
+    import bank
+
+    @pytest.fixture(autouse=bank.OFFLINE)
+    def offline(mocker):
+        mocker.patch("bank.fee", return_value=1)
+
+    def test_fee():
+        assert bank.fee(100) == 1
+    """
+  platform_py = """
+    import sys
+    import pytest
+    import bank
+
+    if sys.platform == "win32":
+        pytestmark = pytest.mark.skip("not on Windows")
+
+    def test_fee():
+        assert bank.fee(100) == 1
+    """
+  setup_py = """
+    import unittest
+    import bank
+
+    class TestFee(unittest.TestCase):
+        if bank.OLD:
+            def setUp(self):
+                self.skipTest("too old")
+
+        def test_fee(self):
+            assert bank.fee(100) == 1
+    """
+  stdout = "8 tests: 7 effective, 0 uncertain, 1 hollow\n"
+  files: List<(Str, [u8])> = [
+    ("tests/test_always.py", always_py),
+    ("tests/test_append.py", append_py),
+    ("tests/test_choice.py", choice_py),
+    ("tests/test_class.py", class_py),
+    ("tests/test_import.py", import_py),
+    ("tests/test_offline.py", offline_py),
+    ("tests/test_platform.py", platform_py),
+    ("tests/test_setup.py", setup_py),
+  ]
+  scenarios.run(main, autostart: false, files: files, () => {
+    expect run_command("--only uncertain tests") == CommandResult { exit_code: 1, stdout }
+  })
+}
