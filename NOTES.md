@@ -75,6 +75,12 @@ README.md lists the known cases where rules 1 and 4 aren't kept.
   A class that loses its name doesn't count, so the test is uncertain if no subclass is left to run it.
 - A test that would be hollow is uncertain if a subclass in another file may check a real result in a
   teardown method, or after the `yield` of a fixture. Otherwise each test is judged by itself.
+- A mark, a fixture, a setup or a teardown that's only there on some ways through its file counts on those
+  alone, and the test gets the grade of its best way. Only the ways that define the test count. It's at best
+  uncertain if it works only on a way that constants may rule out. Separate conditions are taken to go both
+  ways, even if they're opposites.
+- Up to 128 such ways are followed for a test. One that has more, and is effective on none of those, is uncertain.
+- `pytestmark` may be built up by `append`, `extend`, `insert`, `+` and `+=`. `pop` and `remove` are taken to empty it.
 - Setup follows pytest's order, with wider scopes first. Within a scope come the autouse fixtures of each
   `conftest.py`, outermost first, then `setup_module` or `setup_function`, the file's, `setUpClass` or
   `setup_method`, the class's, those in `usefixtures`, and the test's parameters. A fixture follows those that

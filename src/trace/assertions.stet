@@ -36,8 +36,7 @@ const operand_names = """
 fn is_test_case_method(name: Str) -> Bool {
   name.starts_with("assert")
     or form_of(name) is not none
-    or setup_lifetime(name) is not none
-    or teardown_methods.has(name)
+    or is_shared_method(name)
     or name is "fail" | "skipTest" | "subTest" | "addCleanup" | "addClassCleanup"
       | "addAsyncCleanup"
 }

@@ -4,11 +4,11 @@ part of tracer
 // How things stand on one way through the code, or none if no run comes that way.
 type Way = State?
 
-data State { slots: Slots, obstacles: List<Text>, selection: Selection }
+data State { slots: Slots, versions: Slots, obstacles: List<Text>, selection: Selection }
 
 fn Tracer.here(self) -> Way {
   if @is_live {
-    State { slots: @slots, obstacles: @obstacles, selection: @selection }
+    State { slots: @slots, versions: @versions, obstacles: @obstacles, selection: @selection }
   } else {
     none
   }
@@ -16,8 +16,9 @@ fn Tracer.here(self) -> Way {
 
 fn Tracer.resume(edit self, take way: Way) {
   @is_live = way is not none
-  State { slots, obstacles, selection } = take way else return
+  State { slots, versions, obstacles, selection } = take way else return
   @slots = slots
+  @versions = versions
   @obstacles = obstacles
   @selection = selection
 }
@@ -52,6 +53,7 @@ fn Tracer.meet(edit self, node: Node, take one: Way, take other: Way) -> Way {
   first = take one else panic("tested above")
   second = take other else panic("tested above")
   obstacles = shared_obstacles(first.obstacles, second.obstacles)
+  first_new = @things.size
   var slots = take first.slots, others = take second.slots
   if first.obstacles.size > obstacles.size { @discount_all(node, edit slots, others) }
   if second.obstacles.size > obstacles.size { @discount_all(node, edit others, slots) }
@@ -61,7 +63,14 @@ fn Tracer.meet(edit self, node: Node, take one: Way, take other: Way) -> Way {
 
   for slot, id in others { slots[slot] = @either_in(node, slot, id, slots.get(slot)) }
 
-  State { slots, obstacles, selection: first.selection.or_else(second.selection) }
+  versions = if @is_loading {
+    own = own_obstacles(first.obstacles, second.obstacles)
+    @meet_versions(node, [take first.versions, take second.versions], own, slots, first_new)
+  } else {
+    Slots()
+  }
+
+  State { slots, versions, obstacles, selection: first.selection.or_else(second.selection) }
 }
 
 // Returns a value from a way that may never be taken. It can't be what makes a choice real.
@@ -84,7 +93,17 @@ fn Tracer.either_way(edit self, node: Node, one: (Id, List<Text>), other: (Id, L
   shared_count = shared_obstacles(one.1, other.1).size
   first = if one.1.size > shared_count { @discounted(node, one.0, other.0) } else { one.0 }
   second = if other.1.size > shared_count { @discounted(node, other.0, one.0) } else { other.0 }
-  @either(node, first, second)
+  first_new = @things.size
+  value = @either(node, first, second)
+  if @is_loading and value >= first_new {
+    @set_variants(value, Variants {
+      junction: value,
+      values: [other.0, one.0],
+      obstacles: own_obstacles(other.1, one.1),
+    })
+  }
+
+  value
 }
 
 fn Tracer.meet_here(edit self, node: Node, take other: Way) { @resume(@meet(node, @here(), other)) }

@@ -26,6 +26,7 @@ fn Tracer.evaluate_call(edit self, node: Node, use: Use, is_awaited: Bool = fals
   callee = @evaluate(node.child(:callee), :path)
   awaited = if @runs_coroutine(node, callee) { awaited_argument(node) } else { none }
   call = @evaluate_arguments(node, use, awaited, @takes_items(callee))
+  if @is_loading { @note_list_call(callee, call) }
   result = @call(callee, Call { ..call, is_awaited })
 
   // A plain function may have returned the coroutine that's awaited.

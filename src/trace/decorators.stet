@@ -23,6 +23,7 @@ data Parameters {
 
 data Decorator {
   node: Node,
+  value: Id,
   mark: Mark?,                // It's none if the decorator may do anything.
   may_swallow: Bool = false,  // Its source would stop a failed assertion, or never call the test.
 }
@@ -40,7 +41,7 @@ fn Tracer.evaluate_decorators(edit self, definition: Node) -> List<Decorator> {
 
     may_swallow = (@things[maker].shape is :function(function) and function.outline.has_catch_all)
       or @drops_argument(value, maker)
-    decorators.push(Decorator { node, mark: @as_mark(node, value), may_swallow })
+    decorators.push(Decorator { node, value, mark: @as_mark(node, value), may_swallow })
   }
 
   decorators
@@ -124,8 +125,20 @@ fn Tracer.make_parametrize(self, call: Call) -> Mark {
   })
 }
 
+// Whether a row has a skip in it, on every way that's sure to be taken.
 fn Tracer.has_skip(self, row: Id) -> Bool {
-  @parts_of([row], enters_mocks: false).any(id => @as_mark(@things[id].node, id) is some(:skip))
+  var seen = Set<Id>()
+  @finds_skip(row, edit seen)
+}
+
+fn Tracer.finds_skip(self, id: Id, edit seen: Set<Id>) -> Bool {
+  thing = @things[id]
+  if @as_mark(thing.node, id) is some(:skip) { return true }
+  if thing.shape is :mock or not seen.add(id) { return false }
+  if @version_of(id, contents_slot) is some(contents) { return @finds_skip(contents, edit seen) }
+  variants = thing.variants else return thing.holds.any(held => @finds_skip(held, edit seen))
+  skips = variants.values.map(value => value is some(inner) and @finds_skip(inner, edit seen))
+  skips.has(true) and [0, 1].all(side => skips[side] or variants.obstacles[side] is not none)
 }
 
 fn Tracer.texts_in(self, values: [Id]) -> List<Text> {
@@ -150,23 +163,52 @@ fn Tracer.decorated(edit self, id: Id) -> Id {
   @add(Thing { shape: :opaque, node: thing.node, trace, may_check })
 }
 
-// Returns the decorators of a test, its classes and its module, including each `pytestmark`.
-fn Tracer.decorators_of(self, function: Function, class: Id?) -> List<Decorator> {
-  var decorators = function.decorators, scopes = List<Id>()
+// Returns the decorators of a test, its classes and its module, including each `pytestmark`, as
+// they are on this run's course.
+fn Tracer.decorators_of(edit self, function: Function, class: Id?) -> List<Decorator> {
+  var written = function.decorators, scopes = List<Id>()
   if class is some(id) {
-    for owner in [id] + @class_of(id).ancestors { decorators.extend(@class_of(owner).decorators) }
+    for owner in [id] + @class_of(id).ancestors { written.extend(@class_of(owner).decorators) }
     scopes.extend(@lineage(id))
   }
 
+  var decorators = List<Decorator>()
+  for decorator in written {
+    mark = @as_mark(decorator.node, @on_course(decorator.value) else decorator.value)
+    @add_decorator(edit decorators, Decorator { ..decorator, mark })
+  }
+
+  var seen = Set<Id>()
   for scope in scopes + [@frame.scope] {
-    marks = @get(scope, "pytestmark") else continue
-    for id in [marks] + @things[marks].holds {
-      node = @things[id].node
-      if @as_mark(node, id) is some(mark) { decorators.push(Decorator { node, mark }) }
-    }
+    var marks = List<Decorator>()
+    @add_marks(edit marks, @version_of(scope, "pytestmark"), edit seen)
+    decorators.extend(marks.reversed())
   }
 
   decorators
+}
+
+fn Tracer.add_decorator(edit self, edit decorators: List<Decorator>, take decorator: Decorator) {
+  if decorator.mark is some(:skip) { @course.is_skipped = true }
+  decorators.push(decorator)
+}
+
+// Adds a mark, or those in a list. It goes backward, so that a skip that was appended is met before
+// the conditions on all that came earlier, which then don't matter.
+fn Tracer.add_marks(edit self, edit decorators: List<Decorator>, version: Id?, edit seen: Set<Id>) {
+  value = version else return
+  if not seen.add(value) { return }
+  thing = copy @things[value]
+  if @version_of(value, contents_slot) is some(contents) {
+    @add_marks(edit decorators, contents, edit seen)
+  } else if thing.variants is some(variants) {
+    @add_marks(edit decorators, @turn_at(variants), edit seen)
+  } else if @as_mark(thing.node, value) is some(mark) {
+    @add_decorator(edit decorators, Decorator { node: thing.node, value, mark })
+  } else if thing.node.kind is :list | :tuple {
+    parts = if thing.shape is :sequence(items) { items } else { thing.holds }
+    for part in reverse parts { @add_marks(edit decorators, part, edit seen) }
+  }
 }
 
 // Returns a test's findings as they stand with this decorator on it.

@@ -86,14 +86,17 @@ fn Tracer.operate(edit self, node: Node, operands: [Id]) -> Id {
   // Streams and pipelines give the other operators effects.
   is_arithmetic = node.text is "Add" | "Sub" | "Mult" | "Div" | "FloorDiv" | "Mod" | "Pow" | "USub"
   if is_arithmetic and operands.any(id => @things[id].shape is :sequence(_)) {
-    return @derive_copy(node, operands, node.text)
+    return @noting_sum(node, @derive_copy(node, operands, node.text), operands)
   }
 
   if node.text is "Sub" | "Div" and not @trace_of_all(operands, node).is_fixed() {
     return @subtract_or_divide(node, operands[0], operands[1])
   }
 
-  if is_arithmetic { return @derive(node, operands, node.text) }
+  if is_arithmetic {
+    return @noting_sum(node, @derive(node, operands, node.text), operands)
+  }
+
   @recent = Recent {}
   @derive(node, operands)
 }

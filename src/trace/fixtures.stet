@@ -4,7 +4,7 @@ part of tracer
 // pytest's scopes, in the order that it sets them up.
 type Lifetime = session | package | module | class | function
 
-data Fixture { name: Text?, is_automatic: Bool, lifetime: Lifetime }
+data Fixture { name: Text?, autouse: Id?, lifetime: Lifetime }
 
 // A generator's first `yield`, and how everything stood there.
 data Pause { value: Id, state: Tracer }
@@ -17,7 +17,7 @@ fn Tracer.make_fixture(self, call: Call) -> Fixture {
     @texts_in(call.named.filter_map((name, id) => if name == "name" { some(id) } else { none }))
   Fixture {
     name: text.first(),
-    is_automatic: call.named.get("autouse") is some(id) and @truth(id) != some(false),
+    autouse: call.named.get("autouse"),
     lifetime: call.named.get("scope").map(id => @lifetime_named(id)) else :function,
   }
 }
@@ -36,31 +36,38 @@ fn Function.fixture(self) -> Fixture? {
   none
 }
 
-// Returns the scopes that pytest looks in for the test's fixtures, with the nearest first. The
-// class and its bases are one level, and so is each file with those that it imports `*` from.
-fn Tracer.fixture_levels(self) -> List<List<Id>> { [@instance?.lineage else []] + @fixture_modules }
+// A scope that pytest looks in for fixtures, and the versions of the imports of `*` that lead to
+// it.
+data Holder { scope: Id, imports: List<Id> = [] }
+
+// Returns the test's, with the nearest first. The class and its bases are one level, and so is each
+// file with those that it imports `*` from.
+fn Tracer.fixture_levels(self) -> List<List<Holder>> {
+  [(@instance?.lineage else []).map(scope => Holder { scope })] + @fixture_modules
+}
 
 const class_level = 0
 const file_level = 1
 
-// A fixture that the test can use.
-data Offer { name: Text, function: Id, fixture: Fixture, level: Size }
+// A fixture that the test can use, on some course.
+data Offer { name: Text, function: Id, fixture: Fixture, holder: Holder, level: Size }
 
 // The nearest come first.
 fn Tracer.visible_fixtures(self) -> List<Offer> {
   var visible = List<Offer>()
-  for level, scopes in @fixture_levels() {
-    for scope in scopes {
+  for level, holders in @fixture_levels() {
+    for holder in holders {
       for id in reverse @modules.fixtures {
-        thing = @things[id]
-        :function(function) = thing.shape else panic("a fixture is a function")
-        is_here =
-          (function.class else function.scope) == scope or @get(scope, thing.node.text) == some(id)
+        written = @things[id].node.text
+        :function(function) = @things[id].shape else panic("a fixture is a function")
+        is_here = (function.class else function.scope) == holder.scope
+          or (@version_of(holder.scope, written) is some(version) and @variants_of(version).has(id))
         if is_here and function.fixture() is some(fixture) {
           visible.push(Offer {
-            name: fixture.name else thing.node.text,
+            name: fixture.name else written,
             function: id,
             fixture,
+            holder,
             level,
           })
         }
@@ -71,6 +78,16 @@ fn Tracer.visible_fixtures(self) -> List<Offer> {
   visible
 }
 
+// Whether a fixture is there on this run's course. What has taken its name may be a wrapper for it.
+fn Tracer.is_on_course(edit self, offer: Offer) -> Bool {
+  for version in offer.holder.imports {
+    if @on_course(version) is none { return false }
+  }
+
+  value = @member_on_course([offer.holder.scope], copy @things[offer.function].node.text)
+  value is some(id) and (id == offer.function or @things[id].shape is :opaque)
+}
+
 // The fixtures of one test.
 type Request {
   visible: List<Offer>,
@@ -79,8 +96,14 @@ type Request {
 }
 
 // A fixture that asks for its own name gets the one that it overrides.
-fn Request.offer_for(self, name: Str) -> Offer? {
-  @visible.first_where(offer => offer.name == name and not @started.has(offer.function))
+fn Tracer.offer_for(edit self, request: Request, name: Str) -> Offer? {
+  for offer in request.visible {
+    if offer.name == name and not request.started.has(offer.function) and @is_on_course(offer) {
+      return offer
+    }
+  }
+
+  none
 }
 
 // Returns the parameters that pytest fills, given what a function's call has so far.
@@ -115,7 +138,7 @@ fn Tracer.fixture_call(self, id: Id) -> (Function, Call) {
 
 fn Tracer.fixture_value(edit self, edit request: Request, name: Str, parameter: Node) -> Id {
   if request.values.get(name) is some(value) { return value }
-  found = request.offer_for(name)?.function
+  found = @offer_for(request, name)?.function
   if edit @instance is some(own) { own.is_relied_on = true }
   value = if found is some(id) and not @may_be_overridden(id, name) {
     @set_up_fixture(edit request, id)
@@ -128,8 +151,9 @@ fn Tracer.fixture_value(edit self, edit request: Request, name: Str, parameter: 
 }
 
 // Whether something nearer has a fixture's name, and may be a fixture whose source wasn't read.
-fn Tracer.may_be_overridden(self, fixture: Id, name: Str) -> Bool {
-  nearest = @find_member(@fixture_levels().flat_map(scopes => scopes), name) else return false
+fn Tracer.may_be_overridden(edit self, fixture: Id, name: Str) -> Bool {
+  scopes = @fixture_levels().flat_map(holders => holders.map(holder => holder.scope))
+  nearest = @member_on_course(scopes, name) else return false
   thing = @things[nearest]
   @things[fixture].node.text == name and match thing.shape {
     :imported(dotted) => dotted.cut_last('.') is (module, some(_))
@@ -207,6 +231,7 @@ fn Tracer.follow_to_yield(edit self, id: Id, function: Function, call: Call) -> 
     finding_count: @finding_count,
     teardown_check: @teardown_check,
     detours: @detours,
+    course: @course,
   }
 
   Yielded { value, clauses: inner_guards.reversed().flat_map(guard => guard.clauses) }

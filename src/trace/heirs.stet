@@ -35,12 +35,6 @@ fn Tracer.moved_to(self, file: Size) -> Tracer {
 }
 
 fn Tracer.teardown_check_in(self, id: Id, class: Id, heir: Id) -> Place? {
-  :function(function) = @things[id].shape else panic("a def makes a function")
-  decorators = @decorators_of(function, heir)
-  is_run = @runs_test(heir, class, @things[id].node.text)
-    and not decorators.any(decorator => decorator.mark is some(:skip))
-  if not is_run { return none }
-  var run = copy self
-  run.run_test(id, function, heir, decorators)
-  run.teardown_check
+  if not @runs_test(heir, class, @things[id].node.text) { return none }
+  @examine_in(id, heir).teardown_check
 }

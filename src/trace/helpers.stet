@@ -203,6 +203,7 @@ fn Tracer.give_back(edit self, node: Node, value: Id) {
 // Drops the variables of a call that has ended.
 fn Tracer.forget(edit self, scope: Id) {
   @slots.retain((slot, _) => slot.0 != scope)
+  @versions.retain((slot, _) => slot.0 != scope)
   for edit guard in @guards { guard.writes.retain(((slot, _)) => slot.0 != scope) }
 }
 

@@ -13,6 +13,7 @@ fn Tracer.load(edit self, file: Size) -> Id {
     project: copy @project,
     file: @file,
     frame: Frame { scope },
+    is_loading: true,
     things: replace(edit @things, []),
     modules: replace(edit @modules, Modules {}),
     volatile: replace(edit @volatile, Map()),
@@ -33,13 +34,15 @@ fn Tracer.load(edit self, file: Size) -> Id {
 }
 
 // Loads a file for its fixtures, and any that it takes more of them from by `import *`.
-fn Tracer.add_fixture_module(edit self, edit scopes: List<Id>, file: Size) {
+fn Tracer.add_fixture_module(edit self, edit holders: List<Holder>, file: Size, imports: [Id]) {
   scope = @load(file)
-  if scopes.has(scope) { return }
-  scopes.push(scope)
+  if holders.any(holder => holder.scope == scope) { return }
+  holders.push(Holder { scope, imports: copy imports })
   starred = copy @modules.stars.get(file) else []
   for module in reverse starred {
-    if @support_file(file, module) is some(source) { @add_fixture_module(edit scopes, source) }
+    source = @support_file(file, module) else continue
+    own = [star_prefix + module].filter_map(name => @version_of(scope, name))
+    @add_fixture_module(edit holders, source, imports + own)
   }
 }
 
@@ -57,6 +60,11 @@ fn Tracer.settle(edit self, root: Node) {
   loaded = replace(edit @slots, Slots())
   @modules.slots.edit_value(settled => {
     for slot, id in loaded { settled[slot] = id }
+  })
+
+  versions = replace(edit @versions, Slots())
+  @modules.versions.edit_value(settled => {
+    for slot, id in versions { settled[slot] = id }
   })
 }
 
@@ -76,6 +84,7 @@ fn Tracer.run_import(edit self, node: Node) {
     (name, given) = syntax.alias_names(alias)
     if name == "*" {
       @modules.stars.get_or_insert(node.place.file, []).push(node.text)
+      @note_version(@frame.scope, star_prefix + node.text, @frame.scope)
     } else if node.kind is :import_from {
       // Real code may have assigned to anything else that was patched in.
       value = if @patched_at("{node.text}.{name}") is some(id) and @is_stand_in(id) {

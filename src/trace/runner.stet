@@ -7,6 +7,10 @@ const teardown_methods: List<Text> = [
   "tearDownClass", "teardown_module", "tearDownModule",
 ]
 
+fn is_shared_method(name: Str) -> Bool {
+  setup_lifetime(name) is not none or teardown_methods.has(name)
+}
+
 // Returns what was found about a test's checks, in the order that they were met.
 pub fn Tracer.examine(self, subject: Test, edit elsewhere: Elsewhere) -> List<Finding> {
   node = subject.function
@@ -18,7 +22,7 @@ pub fn Tracer.examine(self, subject: Test, edit elsewhere: Elsewhere) -> List<Fi
     return grading.held_back([], :unreachable, node.place, "this definition is never reached")
   }
 
-  definition = subject.class else return @examine_in(function, none)
+  definition = subject.class else return @examine_in(function, none).findings
   class =
     @modules.definitions.get(definition.place) else panic("it's defined along with its methods")
   heirs = @heirs_of(class)
@@ -30,14 +34,19 @@ pub fn Tracer.examine(self, subject: Test, edit elsewhere: Elsewhere) -> List<Fi
 
   if runners.is_empty() and not is_open {
     reason = "nothing here shows that a test runner would collect this class"
-    return grading.held_back(@examine_in(function, class), :unsure, definition.place, reason)
+    return grading.held_back(
+      @examine_in(function, class).findings,
+      :unsure,
+      definition.place,
+      reason,
+    )
   }
 
   // A test that several classes inherit is as good as it is in the best of them.
-  var best = @examine_in(function, runners.first() else class, is_open)
+  var best = @examine_in(function, runners.first() else class, is_open).findings
   for runner in runners.last_items(max(runners.size - 1, 0)) {
     if grading.grade(best) is :effective { break }
-    findings = @examine_in(function, runner, is_open)
+    findings = @examine_in(function, runner, is_open).findings
     if Int(grading.grade(findings)) > Int(grading.grade(best)) { best = findings }
   }
 
@@ -79,11 +88,17 @@ fn Tracer.inherits_unchanged(self, heir: Id, class: Id, name: Str) -> Bool {
 }
 
 // `is_open` says that the class has subclasses in other files.
-fn Tracer.examine_in(self, function: Id, class: Id?, is_open: Bool = false) -> List<Finding> {
+fn Tracer.examine_in(self, function: Id, class: Id?, is_open: Bool = false) -> Outcome {
+  classes = if class is some(id) { [id] + @class_of(id).ancestors } else { [] }
+  var count = 0
+  @best_outcome(function, class, is_open, @course_to([function] + classes), edit count)
+}
+
+fn Tracer.outcome_on(self, function: Id, class: Id?, is_open: Bool, course: Course) -> Outcome {
   thing = copy @things[function]
   :function(details) = thing.shape else panic("a def makes a function")
-  decorators = @decorators_of(details, class)
-  var run = copy self
+  var run = Tracer { ..self, course }
+  decorators = run.decorators_of(details, class)
   run.run_test(function, details, class, decorators)
   if is_open
       and run.instance?.is_relied_on == some(true)
@@ -101,7 +116,8 @@ fn Tracer.examine_in(self, function: Id, class: Id?, is_open: Bool = false) -> L
     findings = allowing_for(decorator, findings)
   }
 
-  findings
+  teardown_check = if run.course.is_skipped { none } else { run.teardown_check }
+  Outcome { findings, course: run.course, teardown_check }
 }
 
 fn Tracer.why_it_may_not_start(self, id: Id, function: Function, class: Id?) -> Text? {
@@ -191,7 +207,7 @@ fn Tracer.run_shared(edit self, name: Str) {
   is_for_module = name.lower_ascii().ends_with("module")
   if not is_for_module and (@instance is none) != name.ends_with("_function") { return }
   owner = if is_for_module { none } else { copy @instance }
-  id = @find_member(owner?.lineage else [@frame.scope], name) else return
+  id = @member_on_course(owner?.lineage else [@frame.scope], name) else return
   if owner is not none and edit @instance is some(own) { own.is_relied_on = true }
   thing = copy @things[id]
   :function(function) = thing.shape else {

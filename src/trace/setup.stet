@@ -30,7 +30,7 @@ fn Tracer.set_up(edit self, edit call: Call, decorators: [Decorator]) {
 
 // Returns the steps in order. A fixture that one of them asks for may yet be brought forward.
 fn Tracer.setup_steps(
-  self,
+  edit self,
   request: Request,
   call: Call,
   decorators: [Decorator],
@@ -52,7 +52,8 @@ fn Tracer.setup_steps(
   steps.extend(asked_for_by(call, decorators))
   @add_indirect_steps(request, edit steps)
   steps.extend(methods("setUp asyncSetUp"))
-  steps.sorted_by(step => Int(request.lifetime_of(step)))
+  lifetimes = steps.map(step => @lifetime_of(request, step))
+  List.filled_by(steps.size, at => at).sorted_by(at => Int(lifetimes[at])).map(at => steps[at])
 }
 
 fn methods(listed: Str) -> List<SetupStep> { listed.words().map(name => SetupStep.method(name)) }
@@ -61,28 +62,37 @@ fn asked_for_by(call: Call, decorators: [Decorator]) -> List<SetupStep> {
   wanted_parameters(call, decorators).map(parameter => SetupStep.fixture(parameter.text, parameter))
 }
 
-fn Tracer.automatic_steps(self, request: Request, level: Size, asker: Node) -> List<SetupStep> {
+fn Tracer.automatic_steps(
+  edit self,
+  request: Request,
+  level: Size,
+  asker: Node,
+) -> List<SetupStep> {
   request.visible
-    .filter(offer => offer.level == level and offer.fixture.is_automatic)
+    .filter(offer => offer.level == level and @is_automatic(offer))
     .sorted_by(offer => copy @things[offer.function].node.text)
     .map(offer => SetupStep.fixture(offer.name, asker))
 }
 
+fn Tracer.is_automatic(edit self, offer: Offer) -> Bool {
+  offer.fixture.autouse is some(flag) and @is_on_course(offer) and @is_true_on_course(flag)
+}
+
 // Adds the fixtures that these ask for in turn, since one with a wider scope goes before them all.
-fn Tracer.add_indirect_steps(self, request: Request, edit steps: List<SetupStep>) {
+fn Tracer.add_indirect_steps(edit self, request: Request, edit steps: List<SetupStep>) {
   var seen = Set.of(request.values.keys()), at = 0
   while copy steps.get(at) is some(step) {
     at += 1
-    if step is :fixture(name, _) and seen.add(name) and request.offer_for(name) is some(offer) {
+    if step is :fixture(name, _) and seen.add(name) and @offer_for(request, name) is some(offer) {
       (function, call) = @fixture_call(offer.function)
       steps.extend(asked_for_by(call, function.decorators))
     }
   }
 }
 
-fn Request.lifetime_of(self, step: SetupStep) -> Lifetime {
+fn Tracer.lifetime_of(edit self, request: Request, step: SetupStep) -> Lifetime {
   match step {
     :method(name) => setup_lifetime(name) else panic("it's a method for setup")
-    :fixture(name, _) => @offer_for(name)?.fixture.lifetime else :function
+    :fixture(name, _) => @offer_for(request, name)?.fixture.lifetime else :function
   }
 }

@@ -78,7 +78,8 @@ fn Tracer.run_aug_assignment(edit self, node: Node) {
   operands = @evaluate_all([target, node.child(:subject)])
   @change(node, operands[0], operands[1..])  // A list is extended in place.
   is_scalar = operands.all(operand => @is_scalar(operand))
-  @assign(target, if is_scalar { @derive_scalar(node, operands) } else { @derive(node, operands) })
+  if is_scalar { return @assign(target, @derive_scalar(node, operands)) }
+  @assign(target, @noting_sum(node, @derive(node, operands), operands))
 }
 
 fn Tracer.assign(edit self, target: Node, value: Id) {
@@ -170,6 +171,7 @@ fn Tracer.define(edit self, node: Node, id: Id) {
   if @calls.is_empty() {
     @modules.definitions.edit_value(definitions => definitions[node.place] = id)
     if @obstacles.last() is some(reason) { @modules.obstacles[node.place] = reason }
+    @note_version(id, defined_slot, id)
     if node.kind is :class_def { @modules.classes.push(id) }
     if @things[id].shape is :function(function) and function.fixture() is not none {
       @modules.fixtures.push(id)

@@ -145,6 +145,8 @@ data Thing {
   verdict: Frozen<Verdict>? = none,
   view: Frozen<View>? = none,
 
+  variants: Frozen<Variants>? = none,  // What it is on each way that its file may be loaded.
+
   // The real value that the test put where this was read from.
   original: Id? = none,
 

@@ -26,6 +26,7 @@ part heirs
 part decorators
 part setup
 part fixtures
+part variants
 part mocks
 part patches
 part paths
@@ -33,6 +34,7 @@ part replacements
 part steps
 part modules
 
+import arrays
 import /src/bindings
 import /src/constants { Value }
 import /src/discovery { Test }
@@ -75,6 +77,7 @@ data Modules {
 
   // These are kept apart from a test's own slots, so that the tests can share them.
   slots: Frozen<Slots> = Frozen.of(Slots()),
+  versions: Frozen<Slots> = Frozen.of(Slots()),
 
   // What each `def` and `class` made, outside functions.
   definitions: Frozen<Map<Place, Id>> = Frozen.of(Map<Place, Id>()),
@@ -93,8 +96,13 @@ pub type Tracer {
   things: List<Frozen<Thing>> = [],
   slots: Slots = Map(),
 
+  // See variants.stet. Versions are only made while a file is being loaded.
+  is_loading: Bool = false,
+  versions: Slots = Map(),
+  course: Course = Course {},
+
   modules: Modules = Modules {},
-  fixture_modules: List<List<Id>> = [],  // See fixture_levels.
+  fixture_modules: List<List<Holder>> = [],  // See fixture_levels.
   replaced_classes: Set<Place> = Set(),
   only_read: Set<Id> = Set(),  // The file's lists, sets and dicts that nothing can change.
 
@@ -190,9 +198,9 @@ fn Tracer.enter(edit self, file: Size) {
   @frame.scope = @load(file)
   @fixture_modules.clear()
   for source in [file] + @project.conftests(file) {
-    var scopes = List<Id>()
-    @add_fixture_module(edit scopes, source)
-    @fixture_modules.push(scopes)
+    var holders = List<Holder>()
+    @add_fixture_module(edit holders, source, [])
+    @fixture_modules.push(holders)
   }
 }
 
@@ -230,6 +238,7 @@ fn Tracer.set(edit self, owner: Id, name: Str, value: Id) {
   slot: Slot = (owner, name)
   for edit guard in @guards { guard.writes.add((slot, value)) }
   @slots[slot] = value
+  @note_version(owner, name, value)
 }
 
 fn Tracer.bind(edit self, name: Str, value: Id) {
