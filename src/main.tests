@@ -1086,3 +1086,107 @@ test "a skip or a patch that's only there under a condition leaves a test effect
     expect run_command("--only uncertain tests") == CommandResult { exit_code: 1, stdout }
   })
 }
+
+test "a real item doesn't make the rest of a script real" with scenarios {
+  source = """
+    from unittest.mock import Mock
+    import bank
+    from bank import Account, Service, Status
+
+    def test_constant_part():
+        gw = Mock()
+        gw.get.return_value = \{"status": Status.OK, "fee": 1}
+        assert gw.get().get("fee") == 1
+
+    def test_length():
+        gw = Mock()
+        gw.all.return_value = [Account(1), Account(2)]
+        assert len(gw.all()) == 2
+
+    def test_written_again():
+        gw = Mock()
+        gw.get.return_value = \{"status": Status.OK, "fee": 1}
+        assert gw.get() == \{"status": Status.OK, "fee": 1}
+
+    def test_not_none():
+        gw = Mock()
+        gw.find.return_value = Account(5)
+        assert gw.find(1) is not None
+
+    def test_may_have_grown():
+        gw = Mock()
+        gw.all.return_value = [Account(1), Account(2)]
+        Service(gw).open(3)
+        assert len(gw.all()) == 3
+
+    def test_inside():
+        gw = Mock()
+        gw.find.return_value = Account(5)
+        assert gw.find(1).id == 5
+
+    def test_real_part():
+        gw = Mock()
+        gw.get.return_value = \{"kind": "wire", "fee": bank.fee(100)}
+        assert gw.get().get("fee") == 1
+
+    def test_through_the_service():
+        gw = Mock()
+        gw.all.return_value = [Account(1), Account(2)]
+        assert len(Service(gw).active()) == 2
+    """
+  stdout = """
+    test_a.py:31: effective: test_inside
+        34 | assert gw.find(1).id == 5
+             effective: checks a real result, from `Account(...)` on line 33
+
+    test_a.py:36: effective: test_real_part
+        39 | assert gw.get().get("fee") == 1
+             effective: checks a real result, from `bank.fee(...)` on line 38
+
+    test_a.py:41: effective: test_through_the_service
+        44 | assert len(Service(gw).active()) == 2
+             effective: checks a real result, from `Service(...).active()` on line 44
+
+    8 tests: 3 effective, 3 uncertain, 2 hollow
+
+    """
+  expect_report(source, "--only effective", CommandResult { exit_code: 1, stdout })
+}
+
+test "a real column doesn't make the rest of a table real" with scenarios {
+  source = """
+    from unittest.mock import Mock
+    import pytest
+    import bank
+    from bank import Account, Status
+
+    @pytest.mark.parametrize("status, want", [(Status.OK, 1), (Status.LATE, 1)])
+    def test_constant_column(status, want):
+        assert want == 1
+
+    @pytest.mark.parametrize("status, fee, want", [[Status.OK, 1, 1], [Status.LATE, 2, 2]])
+    def test_scripted_column(status, fee, want):
+        gw = Mock()
+        gw.fee.return_value = fee
+        assert gw.fee() == want
+
+    def test_loop():
+        for account, fee, want in [(Account(1), 1, 1), (Account(2), 2, 2)]:
+            gw = Mock()
+            gw.fee.return_value = fee
+            assert gw.fee() == want
+
+    @pytest.mark.parametrize("got, want", [(1, 1), (bank.fee(200), 2)])
+    def test_one_real_row(got, want):
+        assert got == want
+    """
+  stdout = """
+    test_a.py:23: effective: test_one_real_row
+        24 | assert got == want
+             effective: checks a real result, from `bank.fee(...)` on line 22
+
+    4 tests: 1 effective, 0 uncertain, 3 hollow
+
+    """
+  expect_report(source, "--only effective", CommandResult { exit_code: 1, stdout })
+}
