@@ -13,7 +13,7 @@ folder=$(mktemp -d)
 trap 'rm -r "$folder"' EXIT
 cd "$folder"
 for script in against_python never_effective kept_by_python found_by_unittest reached_by_items \
-    run_on_some_way signed_by_model; do
+    read_by_parts run_on_some_way signed_by_model; do
   echo "$script"
   "$top/test/$script.py" $(seq "$first" "$last")
 done
