@@ -39,6 +39,16 @@ README.md lists the known cases where rules 1 and 4 aren't kept.
 - An f-string with any fixed text is always true, so `assert f"got {x}"` is hollow, as
   `assert (x == 2, "why")` is. Any other weak check on a real result is effective.
 - Expecting an exception that the test or its mock raises, with no real code involved, is hollow.
+- Each part of a list, a tuple, a dict or a `SimpleNamespace` that's written out is as real as it is itself,
+  in a script or anywhere else. So is each column of a table or a loop's rows. Their length is a constant, unless
+  real keys, other than a dict's members of enums, may turn out to be equal.
+- That holds through up to six copies, sums, `enumerate`s, `zip`s, `reversed`s and views of a dict.
+- The length and the constants are uncertain if another test could have changed them, or if they're in a
+  mock's answer that has a real item, and real code has had the mock or the answer. Any other list that real
+  code was given is a real result.
+- A mock's list of side effects that has a real item gives its items in turn, while it's sure how far it's got.
+- Comparing a mock's answer with its script written again is uncertain. So is comparing it with `None`, if
+  the script calls a class or names an enum's member.
 - When a real object was given a mock, and a method that's scripted on that mock is called on one of
   the object's attributes, a check on the answer is uncertain. The object's own methods stay real.
 - An object is given a mock by the call that returns it, by a call of its method, or by an assignment.

@@ -1,6 +1,6 @@
 #!/bin/sh
-# Grades a suite of 5,000 tests, long chains of calls and classes, large tables, many subclasses, and
-# files as deep as Python's parser allows. Signs off 20,000 tests, of which 5,000 are alike,
+# Grades a suite of 5,000 tests, long chains of calls and classes, large tables, many subclasses and conditions,
+# and files as deep as Python's parser allows. Signs off 20,000 tests, of which 5,000 are alike,
 # and excludes most of them.
 set -eu
 
@@ -44,6 +44,31 @@ with open("test_items.py", "w") as out:
         out.write(" " * depth + f"for n{depth} in range(100):\n" + " " * depth + f" if n{depth} == 5: break\n")
     out.write(" " * 19 + "assert fee(1)\n")
 
+with open("test_parts.py", "w") as out:
+    out.write("import pytest, bank\nROWS = (" + ", ".join(f"(bank.A{n}, {n})" for n in range(50000)) + ")\n")
+    out.write("def test_rows():\n for _, (kind, n) in enumerate(ROWS): assert n >= 0\n")
+    out.write("@pytest.mark.parametrize('kind, n', ROWS)\ndef test_table(kind, n): assert n >= 0\n")
+    for name, step in [("sums", "x = x + x"), ("copies", "x = list(x)"), ("loops", "for x in [x, [x]]: pass")]:
+        out.write(f"def test_{name}():\n x = [bank.fee(1), 1]\n" + f" {step}\n" * 300 + " assert x[0]\n")
+
+with open("test_ways.py", "w") as out:
+    out.write("import pytest, bank\npytestmark = []\n")
+    out.writelines(f"if bank.old({n}): pytestmark.append(pytest.mark.skip)\n" for n in range(30))
+    out.writelines(f"@pytest.fixture(autouse=bank.on({n}))\ndef f{n}(): pass\n" for n in range(30))
+    out.writelines(f"def test_{n}(): assert bank.fee(1)\n" for n in range(2000))
+    out.writelines(f"def test_other_{n}(): assert True\n" for n in range(100))
+
+os.mkdir("chain")
+for file in range(1000):
+    with open(f"chain/kit_{file}.py", "w") as out:
+        out.write(f"from kit_{file + 1} import K{file + 1} as K{file}\n")
+with open("chain/kit_1000.py", "w") as out:
+    out.write("class A0:\n    def test_it(self): assert True\n")
+    out.writelines(f"class A{n + 1}(A{n}): pass\n" for n in range(500))
+    out.write("K1000 = A500\n")
+with open("chain/test_it.py", "w") as out:
+    out.write("from kit_0 import K0\nclass TestIt(K0): pass\n")
+
 os.mkdir("heirs")
 with open("heirs/test_base.py", "w") as out:
     out.write("import unittest\nclass Base(unittest.TestCase):\n")
@@ -66,6 +91,9 @@ test "$("$PROGRAM" suite | tail -n 1)" = '5,000 tests: 2,500 effective, 0 uncert
 test "$("$PROGRAM" test_deep.py | tail -n 1)" = '3 tests: 2 effective, 1 uncertain, 0 hollow'
 test "$("$PROGRAM" test_long.py | tail -n 1)" = '3 tests: 1 effective, 1 uncertain, 1 hollow'
 test "$(timeout 20 "$PROGRAM" test_items.py | tail -n 1)" = '2 tests: 1 effective, 0 uncertain, 1 hollow'
+test "$(timeout 20 "$PROGRAM" test_parts.py | tail -n 1)" = '5 tests: 3 effective, 0 uncertain, 2 hollow'
+test "$(timeout 30 "$PROGRAM" test_ways.py | tail -n 1)" = '2,100 tests: 2,000 effective, 100 uncertain, 0 hollow'
+test "$(timeout 20 "$PROGRAM" chain | tail -n 1)" = '1 test: 0 effective, 0 uncertain, 1 hollow'
 test "$(timeout 20 "$PROGRAM" heirs | tail -n 1)" = '200 tests: 0 effective, 0 uncertain, 200 hollow'
 
 signed() { timeout 40 "$PROGRAM" --signoffs signed.txt "$@" backlog | tail -n 1; }

@@ -33,14 +33,14 @@ STEPS = {
         (["for _, N in enumerate(X):"], "N"), (["for N, _ in zip(X, [fee(1), 0, 0]):"], "N"),
     ],
     "dict": [
-        ([], "X['K']"), ([], "X.get('K')"), ([], "X.get('K', fee(1))"), ([], "dict(X)['K']"),
+        ([], "X['K']"), ([], "X.get('K')"), ([], "X.get('K', 0)"), ([], "dict(X)['K']"),
         ([], "X.copy().get('K')"), (["for N in X.values():"], "N"), (["for _, N in X.items():"], "N"),
     ],
     "namespace": [([], "X.K")],
 }
 ENDS = {
     "leaf": ["X != 2"],
-    "list": ["len(X) <= SIZE", "all(n != 2 for n in X)", "X != []"],
+    "list": ["len(X) <= SIZE", "X != []"],
     "dict": ["len(X) <= SIZE", "'k' in X", "X.get('other') is None", "sorted(X)[0] < 'z'", "'other' not in X.keys()"],
     "namespace": [],
 }
@@ -62,7 +62,7 @@ def written(rng, shape):
         return rng.choice(["[{}]", "({},)"]).format(", ".join(parts))
     named = ", ".join(f"{key}={part}" for key, part in zip(KEYS, parts))
     if kind == "namespace":
-        return f"types.SimpleNamespace({named})"
+        return f"types.SimpleNamespace({named}, status=bank.count)"
     return rng.choice([f"dict({named})", "{" + ", ".join(f"'{key}': {part}" for key, part in zip(KEYS, parts)) + "}"])
 
 
@@ -77,7 +77,8 @@ def write_test(rng, name):
             body.append(f"{indent}with contextlib.suppress(Overdrawn): pay({rng.choice([value, 'm'])})")
             is_lent = True
         if ENDS[kind] and (kind == "leaf" or rng.random() < 0.25):
-            condition = rng.choice(ENDS[kind]).replace("SIZE", str(size)).replace("X", value)
+            ends = ENDS[kind] + ["all(n != 2 for n in X)"] * (kind == "list" and inner[0] == "leaf")
+            condition = rng.choice(ends).replace("SIZE", str(size)).replace("X", value)
             return as_method(name, body + [f"{indent}assert {condition}"]), is_lent
 
         at, new = rng.randrange(size), f"n{next(numbers)}_"

@@ -75,7 +75,10 @@ fn Tracer.evaluate_arguments(
 }
 
 fn Tracer.call(edit self, callee: Id, call: Call) -> Id {
-  if @read_entries(callee, call) is some(value) { return value }
+  if (@read_entries(callee, call) else @call_on_layout(callee, call)) is some(value) {
+    return value
+  }
+
   thing = copy @things[callee]
   match thing.shape {
     :imported(dotted) if thing.trace.is_fixed() and known.meaning(dotted) is some(meaning) => {

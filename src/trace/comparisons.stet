@@ -187,8 +187,12 @@ fn Tracer.compare(edit self, node: Node, operator: Str, left: Id, right: Id) -> 
     return @add(Thing { shape: :repeat, node, trace: trace.blurred(node) })
   }
 
-  verdict =
-    @compared_verdict(node, operator, left, right) else return @derive_scalar(node, [left, right])
+  verdict = @compared_verdict(node, operator, left, right)
+  if @compare_layouts(node, operator, left, right) is some(answer) {
+    return @with_verdict(answer, verdict)
+  }
+
+  if verdict is none { return @derive_scalar(node, [left, right]) }
 
   // This leaves both sides as they are, even if the item came from something real.
   @act(trace)

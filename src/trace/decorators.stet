@@ -174,8 +174,9 @@ fn Tracer.decorators_of(edit self, function: Function, class: Id?) -> List<Decor
 
   var decorators = List<Decorator>()
   for decorator in written {
-    mark = @as_mark(decorator.node, @on_course(decorator.value) else decorator.value)
-    @add_decorator(edit decorators, Decorator { ..decorator, mark })
+    value = @on_course(decorator.value) else decorator.value
+    mark = @as_mark(decorator.node, value)
+    @add_decorator(edit decorators, Decorator { ..decorator, value, mark })
   }
 
   var seen = Set<Id>()

@@ -70,6 +70,11 @@ fn Tracer.evaluate_formatted(edit self, node: Node) -> Id {
   id
 }
 
+// Returns a node for a display that isn't written as one.
+fn as_display(node: Node, kind: python.Kind) -> Node {
+  Frozen.of(syntax.Syntax { ..node.value, kind })
+}
+
 fn Tracer.make_sequence(edit self, node: Node, items: [Id]) -> Id {
   @add(Thing { shape: :sequence(copy items), node, trace: constant(node), holds: copy items })
 }
@@ -81,6 +86,10 @@ fn Tracer.operate(edit self, node: Node, operands: [Id]) -> Id {
 
   if operands.all(operand => @is_scalar(operand)) {
     return @derive_scalar(node, operands, node.text)
+  }
+
+  if node.text == "Add" and @make_view(node, node.text, operands) is some(sum) {
+    return @noting_sum(node, sum, operands)
   }
 
   // Streams and pipelines give the other operators effects.
@@ -121,7 +130,8 @@ fn Tracer.subscript(edit self, node: Node, owner: Id, key: Id) -> Id {
   if @item_at(owner, key) is some(item) { return item }
   row = @item_of(owner)
   at = @constant_of(key)
-  @as_part(@derive(node, [owner, key], "[]"), row, whole => whole.at(at))
+  part = @part_under(node, owner, at) else @derive(node, [owner, key], "[]")
+  @as_part(part, row, whole => whole.at(at))
 }
 
 fn Tracer.starts_past_end(self, slice: Node, owner: Id) -> Bool {
@@ -184,7 +194,7 @@ fn Tracer.attribute(edit self, node: Node, owner: Id, name: Str, use: Use) -> Id
     :class(_) => @class_attribute(node, owner, name)
     :literal(_) | :scalar | :sequence(_) => @make_member(node, owner, name)
     :container if @trace_of(owner).is_fixed() => @container_attribute(node, owner, name)
-    else => @unseen_attribute(node, owner, name, use)
+    else => @layout_attribute(node, owner, name) else @unseen_attribute(node, owner, name, use)
   }
 }
 

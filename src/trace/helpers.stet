@@ -229,7 +229,7 @@ fn Tracer.bind_parameters(edit self, definition: Node, function: Function, call:
 // Returns the value of `*args` or `**kwargs`.
 fn Tracer.gather(edit self, parameter: Node, kind: python.Kind, items: [Id], call: Call) -> Id {
   if not call.spread.is_empty() { return @derive(parameter, items + call.spread) }
-  @make_sequence(Frozen.of(syntax.Syntax { ..parameter.value, kind }), items)
+  @make_sequence(as_display(parameter, kind), items)
 }
 
 fn Tracer.missing_argument(edit self, parameter: Node, default_value: Id?, call: Call) -> Id {

@@ -186,6 +186,11 @@ fn Tracer.read_tables(edit self) {
   for id in @frame.scope..@things.size {
     thing = copy @things[id]
     :mark(:parametrize(parameters)) = thing.shape else continue
+    if not @modules.columns.has(id)
+        and @columns_of(thing.node, parameters, named) is some(columns) {
+      @modules.columns.edit_value(by_mark => by_mark[id] = columns)
+    }
+
     if @modules.tables.has(parameters.rows) { continue }
     var listing = @constant_of(parameters.rows, thing.node.all(:argument).map(value_of))
 
@@ -202,6 +207,41 @@ fn Tracer.read_tables(edit self) {
 
     @modules.tables.edit_value(tables => tables[parameters.rows] = listing)
   }
+}
+
+// One parameter of a table that isn't fixed all through. `own` has the parts of it that nothing
+// else has had, or has a name for.
+data Column { value: Id, own: List<Id> }
+
+fn Tracer.columns_of(
+  edit self,
+  node: Node,
+  parameters: Parameters,
+  named: Set<Id>,
+) -> List<Column>? {
+  [layout] = try @mixed_layouts(parameters.rows) else return none
+  var columns = List<Column>()
+  for at in 0..parameters.names.size {
+    var cells = List<Id>(), by = layout.trace.or(varying(node))
+    for row in layout.members() {
+      if copy @things[row].view is some(view) and view.name == "param" {
+        cells.push(try view.operands.get(at))
+      } else if not parameters.is_single and @only_layout(row) is some(inner) and inner.is_exact {
+        cells.push(try inner.members().get(at))
+        by = by.or(inner.trace)
+      } else {
+        cells.push(row)
+      }
+    }
+
+    value = @one_of(node, parameters.rows, cells, by)
+    parts = @parts_of([value], enters_mocks: true)
+    others = Set.of(@parts_of(parts.filter(id => named.has(id)), enters_mocks: true))
+    own = parts.filter(id => @things[id].touched is none and not others.has(id))
+    columns.push(Column { value, own: own.filter(id => @things[id].shape.is_mutable()) })
+  }
+
+  columns
 }
 
 // Opens a test's table, if its rows are known, and returns them. pytest gives the same objects to

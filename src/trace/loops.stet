@@ -70,10 +70,11 @@ fn Tracer.run_for(edit self, node: Node) {
 fn Tracer.go_through(edit self, node: Node, iterable: Id, items: Selection) -> (Loop, Selection) {
   // What the test itself has filled is gone through at least once.
   is_empty = @seems_empty(iterable)
-  var needs_pass = @trace_of(iterable).is_fixed() and not is_empty, going_on = Selection.nothing
+  var needs_pass = @trace_of(@extent_of(node, iterable)).is_fixed() and not is_empty
+  var going_on = Selection.nothing
   depth = @tables.size
   exits = @repeat(node, tracer => {
-    tracer.steer(iterable)
+    tracer.steer(tracer.extent_of(node, iterable))
     var finished = tracer.here()
     if needs_pass {
       finished =
@@ -167,6 +168,7 @@ fn Tracer.noting_emptiness(edit self, id: Id, is_empty: Bool) -> Id {
 
 fn Tracer.next_item(edit self, node: Node, iterable: Id) -> Id {
   @recent = Recent {}  // A generator may do anything.
+  if @any_member(node, iterable) is some(member) { return member }
   @note_use(iterable)
   item = if @is_flat(iterable) {
     @derive_scalar(node, [iterable])
@@ -225,7 +227,7 @@ fn Tracer.run_loop_jump(edit self, node: Node) {
 fn Tracer.evaluate_comprehension(edit self, node: Node) -> Id {
   clauses = node.all(:item)
   first = @evaluate_items(clauses[0].child(:iterable))
-  var parts: List<Id> = [first], is_empty = true, elements = List<(Id, Bool?)>()
+  var parts: List<Id> = [@extent_of(node, first)], is_empty = true, elements = List<(Id, Bool?)>()
   if @items_of(first) is not some([]) {
     obstacle_count = @obstacles.size
     starts_empty = @seems_empty(first)
@@ -260,10 +262,11 @@ fn Tracer.evaluate_comprehension(edit self, node: Node) -> Id {
 fn Tracer.run_clauses(edit self, node: Node, first: Id, edit parts: List<Id>) -> Id? {
   for at, clause in node.all(:item) {
     iterable = if at == 0 { first } else { @evaluate_items(clause.child(:iterable)) }
-    @steer(iterable)
+    extent = @extent_of(clause, iterable)
+    @steer(extent)
     if at > 0 and @seems_empty(iterable) { @obstruct_loop(clause) }
     @assign(clause.child(:target), @next_listed_item(clause, iterable, clause.child(:iterable)))
-    parts.push(iterable)
+    parts.push(extent)
     for filter in clause.all(:condition) {
       condition = @evaluate(filter)
       if @truth(condition) is none and @decision(condition) == some(false) {

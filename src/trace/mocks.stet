@@ -76,6 +76,9 @@ const spec_options: List<Text> = ["name", "spec", "spec_set", "autospec", "creat
 // A slot that a mock has if the test alone doesn't decide what it looks like.
 const spec_slot = "<spec>"
 
+// A slot that says how many of its side effects a mock has given.
+const position_slot = "<position>"
+
 // A slot that a PropertyMock has, which is called when it's read from an instance.
 const property_slot = "<property>"
 
@@ -138,6 +141,10 @@ fn Tracer.set_on_mock(edit self, node: Node, mock: Id, name: Str, value: Id) {
   @add_parts(node, mock, [value])
   if @user_of(mock) is not none { @planted.push(value) }
   @set(mock, name, value)
+  if name == "side_effect" {
+    @set(mock, position_slot, @make(:literal(:integer(0)), node))
+  }
+
   @note_write(node, (mock, name))
 }
 
@@ -199,10 +206,23 @@ fn Tracer.is_made_on_demand(self, slot: Slot, value: Id) -> Bool {
 
 // Notes that the test has got a value from a mock, along with any items in it.
 fn Tracer.mark_answer(edit self, value: Id, source: Node) {
-  if @things[value].trace.has_answer { return }
+  thing = copy @things[value]
+  if thing.trace.has_answer or thing.is_handed_back { return }
   mark = Trace { ..constant(source), has_answer: true }
-  @things[value].edit_value(thing => thing.trace = thing.trace.or(mark))
-  :sequence(items) = copy @things[value].shape else return
+  @things[value].edit_value(answer => {
+    answer.trace = answer.trace.or(mark)
+    answer.is_handed_back = true
+  })
+
+  is_laid_out = thing.options is not none or (thing.is_choice and thing.view is not none)
+  items = if thing.shape is :sequence(written) {
+    written
+  } else if is_laid_out {
+    thing.holds
+  } else {
+    []
+  }
+
   for id in items { @mark_answer(id, source) }
 }
 
@@ -258,7 +278,7 @@ fn Tracer.call_mock(edit self, mock: Id, call: Call) -> Id {
     return @make_opaque(scripted(node).blurred(node))
   }
 
-  if @side_effect(mock) is some(effect) { return @run_side_effect(effect, call) }
+  if @side_effect(mock) is some(effect) { return @run_side_effect(mock, effect, call) }
   @mock_attribute(node, mock, "return_value", :value)
 }
 
@@ -267,7 +287,7 @@ fn Tracer.side_effect(self, mock: Id) -> Id? {
   if @things[effect].shape is :literal(:nothing) { none } else { effect }
 }
 
-fn Tracer.run_side_effect(edit self, effect: Id, call: Call) -> Id {
+fn Tracer.run_side_effect(edit self, mock: Id, effect: Id, call: Call) -> Id {
   node = call.node
   source = scripted(@things[effect].node)
   class = @exception_class(effect)
@@ -283,7 +303,9 @@ fn Tracer.run_side_effect(edit self, effect: Id, call: Call) -> Id {
     // How far it has got depends on how the code got here.
     steering = @steering_at(node)
     if not steering.is_fixed() { @touch(effect, steering) }
-    return @next_item(node, @answer(node, effect))
+    item = @next_side_effect(node, mock, effect) else return @next_item(node, @answer(node, effect))
+    is_raised = @is_exception_class(@exception_class(item))
+    return if is_raised { @run_side_effect(mock, item, call) } else { item }
   }
 
   // Mocks that are each other's side effects would go round for ever.
@@ -295,6 +317,14 @@ fn Tracer.run_side_effect(edit self, effect: Id, call: Call) -> Id {
   }
 
   result
+}
+
+// Returns the item that a mock has got to in a list of side effects, if that's sure, and matters.
+fn Tracer.next_side_effect(edit self, node: Node, mock: Id, effects: Id) -> Id? {
+  :literal(:integer(at)) = copy @things[try @get(mock, position_slot)].shape else return none
+  @set(mock, position_slot, @make(:literal(:integer(at + 1)), node))
+  if @things[effects].touched is not none or @user_of(mock) is not none { return none }
+  @part_under(node, effects, :integer(at))
 }
 
 fn Tracer.is_exception_class(self, class: Str) -> Bool {

@@ -183,16 +183,29 @@ fn Tracer.add_parameters(edit self, edit call: Call, decorators: [Decorator]) {
     some(:parametrize(parameters)) = decorator.mark else continue
     rows = @open_parameters(decorator.node, parameters, is_alone)
     for at, name in parameters.names {
-      parameter = @add(Thing {
-        shape: if parameters.trace.is_fixed() { :container } else { :opaque },
-        node: decorator.node,
-        trace: Trace { ..parameters.trace, varies: true },
-        may_check: parameters.may_check,
-      })
+      parameter = if copy @modules.columns.get(decorator.value) is some(columns) {
+        @take_column(columns[at], is_alone)
+      } else {
+        @add(Thing {
+          shape: if parameters.trace.is_fixed() { :container } else { :opaque },
+          node: decorator.node,
+          trace: Trace { ..parameters.trace, varies: true },
+          may_check: parameters.may_check,
+        })
+      }
 
       call.named[name] = @as_part(parameter, rows, row => row.at(:integer(at)))
     }
   }
+}
+
+// What only this table has is as it was written, unless other tables give it to several runs.
+fn Tracer.take_column(edit self, column: Column, is_alone: Bool) -> Id {
+  if is_alone {
+    for id in column.own { @things[id].edit_value(thing => thing.touched = none) }
+  }
+
+  column.value
 }
 
 fn Tracer.tear_down(edit self) {

@@ -115,13 +115,20 @@ fn Tracer.unpack(edit self, pattern: Node, value: Id) {
   targets = pattern.children
   items = @items_in_order(value) else []
   is_exact = items.size == targets.size and not targets.any(target => target.kind is :starred)
-  var row = @item_of(value)
+  var row = @item_of(value), offset = 0
   for at, target in targets {
-    if target.kind is :starred { row = none }
+    if target.kind is :starred {
+      row = none
+      offset = targets.size  // The rest are counted from the end.
+    }
+
     part = if is_exact {
       items[at]
+    } else if target.kind is :starred and @mixed_layouts(value) is not none {
+      @choose(target, @trace_of(value), [value])
     } else {
-      @as_part(@derive(target, [value]), row, whole => whole.at(:integer(at)))
+      found = @part_under(target, value, :integer(at - offset)) else @derive(target, [value])
+      @as_part(found, row, whole => whole.at(:integer(at)))
     }
 
     @assign(target, part)

@@ -136,14 +136,16 @@ data Thing {
   is_message: Bool = false,       // It's an f-string with some fixed text, so it's never empty.
   is_changed: Bool = false,       // The test has changed it.
   is_spy: Bool = false,           // It's a mock that wraps something real.
+  is_handed_back: Bool = false,   // The test has got it from a mock, even if it's real.
 
   path: Path? = none,  // The attributes that it was read by.
 
-  // See echoes.stet, items.stet and values.stet.
+  // See echoes.stet, items.stet, layouts.stet and values.stet.
   echo: Echo? = none,
   item: Frozen<Item>? = none,
   verdict: Frozen<Verdict>? = none,
   view: Frozen<View>? = none,
+  options: Frozen<Options>? = none,
 
   variants: Frozen<Variants>? = none,  // What it is on each way that its file may be loaded.
 

@@ -15,6 +15,7 @@ part branches
 part loops
 part items
 part values
+part layouts
 part deferred
 part handlers
 part contexts
@@ -87,6 +88,7 @@ data Modules {
   fixtures: List<Id> = [],
   // What each `parametrize` was given.
   tables: Frozen<Map<Id, Value>> = Frozen.of(Map<Id, Value>()),
+  columns: Frozen<Map<Id, List<Column>>> = Frozen.of(Map<Id, List<Column>>()),  // By mark.
 }
 
 pub type Tracer {

@@ -2,7 +2,7 @@
 part of tracer
 
 // A call that only rearranges the items that it's given, such as `enumerate(xs)` or `d.items()`.
-data View { name: Text, operands: List<Id> }
+data View { name: Text, operands: List<Id>, depth: Int = 0 }
 
 // Notes that a call's result is such a view, if it is, and returns it.
 fn Tracer.noting_view(edit self, id: Id, name: Str, operands: [Id], call: Call) -> Id {

@@ -112,7 +112,7 @@ fn Tracer.note_contents(edit self, node: Node, list: Id, parts: [Id]) {
     copies.push(@version_of(id, contents_slot) else @add(@things[id].value))
   }
 
-  whole = @make_sequence(Frozen.of(syntax.Syntax { ..node.value, kind: :list }), copies)
+  whole = @make_sequence(as_display(node, :list), copies)
   @note_version(list, contents_slot, whole)
 }
 
