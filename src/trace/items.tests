@@ -40,6 +40,12 @@ test "a check is hollow if no item meets its condition, and effective if one doe
   expect for_items("n", "[1, 2]", body.replace("IT", met)) == :effective
 }
 
+test "a check that every item makes true is hollow, whatever real code adds to it" {
+  expect for_items("n", "[1, 2]", "assert (fee(n) == 0 or n > 0) or [0]") == :hollow
+  expect for_items("n", "[1, 2]", "assert fee(n) == 0 or n > 0") == :hollow
+  expect for_items("n", "[1, 2]", "assert fee(n) == 0 or n > 1") == :effective
+}
+
 test "the evidence names the condition" {
   expect evidence(as_test("for n in [1, 2]:\n  if n > 5:\n    assert fee(n)"))
     == ["5: never reached, because the condition on line 4 is false for every item that gets there"]
