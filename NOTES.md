@@ -140,8 +140,8 @@ README.md lists the known cases where rules 1 and 4 aren't kept.
 - Where a loop's or a table's items are constants, or rows of them, a condition is worked out if it
   tests an item's truth, or compares it with constants by `==`, `!=`, `<`, `<=`, `>`, `>=`, `is`,
   `is not`, `in` or `not in`, also under `and`, `or` and `not`. A check that no item reaches is
-  unreachable, and no item comes after one that's sure to leave the loop. Any other condition on an
-  item goes both ways.
+  unreachable, one that every item makes true is hollow, and no item comes after one that's sure to leave
+  the loop. Any other condition on an item goes both ways.
 - Such a check is uncertain if the items are in a list that another test, or another run of this one,
   could change. A file's own list can't be changed if the file only ever reads it.
 - An item that's a constant stays one, even once real code has been given it.

@@ -8,9 +8,16 @@ fn Tracer.check_that(
   condition: Id,
   failure: Str = exceptions.assertion_error,
 ) {
-  truth = @truth(condition)
+  var truth = @truth(condition)
   if truth == some(false) { return @check_not_reached(node, failure) }
-  if truth is none { @act(@trace_of(condition)) }
+  if truth is none {
+    trace = @trace_of(condition)
+
+    // The items that get here may settle it, whatever real code says.
+    if not trace.is_fixed() and @decision(condition) == some(true) { truth = true }
+    @act(trace)
+  }
+
   (basis, explanation) = @judge(node, condition, truth)
   @record(node, basis, explanation, failure)
 }
