@@ -35,7 +35,6 @@ part replacements
 part steps
 part modules
 
-import arrays
 import /src/bindings
 import /src/constants { Value }
 import /src/discovery { Test }

@@ -37,7 +37,8 @@ fn Tracer.meet_versions(
   for slot, id in ways[1] { versions[slot] = id }
   junction = @make(:scalar, node)
   for slot, edit version in versions {
-    var values = arrays.map(ways, way => way.get(slot) else @modules.versions.get(slot))
+    earlier = @modules.versions.get(slot)
+    var values: [Id?; 2] = [ways[0].get(slot) else earlier, ways[1].get(slot) else earlier]
     if values[0] == values[1] { continue }
     for edit value in values {
       // A list that one way has left alone has what it was made with.
@@ -162,16 +163,13 @@ fn Tracer.member_on_course(edit self, scopes: [Id], name: Str) -> Id? {
 fn Tracer.is_true_on_course(edit self, value: Id) -> Bool {
   id = @on_course(value) else return false
   if @truth(id) is some(is_true) { return is_true }
-  obstacles = arrays.map([true, false], is_true => {
-    if @may_always_be(id, is_true) {
-      some(@perhaps_always(@things[id].node, is_true))
-    } else {
-      none
-    }
-  })
-
+  obstacles = [@why_always(id, true), @why_always(id, false)]
   @turn_at(Variants { junction: @things[id].likeness else id, values: [none, id], obstacles })
     is not none
+}
+
+fn Tracer.why_always(self, value: Id, is_true: Bool) -> Text? {
+  if @may_always_be(value, is_true) { @perhaps_always(@things[value].node, is_true) } else { none }
 }
 
 // Returns the turns that lead to these definitions.
