@@ -3,7 +3,7 @@
 ## Open questions
 None.
 
-README.md lists the known cases where rules 1 and 4 aren't kept.
+README.md lists the known cases where rules 1, 3 and 4 aren't kept.
 
 ## Rules that must always hold
 1. A test with a reachable, uncaught check on a real result is never called hollow, whichever
@@ -89,8 +89,9 @@ README.md lists the known cases where rules 1 and 4 aren't kept.
   alone, and the test gets the grade of its best way. Only the ways that define the test count. It's at best
   uncertain if it works only on a way that constants may rule out. Separate conditions are taken to go both
   ways, even if they're opposites.
-- Up to 128 such ways are followed for a test. One that has more, and is effective on none of those, is uncertain.
-- `pytestmark` may be built up by `append`, `extend`, `insert`, `+` and `+=`. `pop` and `remove` are taken to empty it.
+- Up to 128 such ways are followed. A test that has more, and is effective on none of those, is uncertain.
+- `pytestmark` may be built up by `append`, `extend`, `insert`, `+` and `+=`. `pop` and `remove` are taken
+  to empty it.
 - Setup follows pytest's order, with wider scopes first. Within a scope come the autouse fixtures of each
   `conftest.py`, outermost first, then `setup_module` or `setup_function`, the file's, `setUpClass` or
   `setup_method`, the class's, those in `usefixtures`, and the test's parameters. A fixture follows those that

@@ -1,5 +1,8 @@
 # Reviews
 
+Each review describes the program at its commit. Bugs 1, 4, 5, 7, 9, 10 and 11 have since been fixed, and the tests
+that unittest runs are listed. The owner settled the rest as the program stands, and README.md gives them as limits.
+
 ## 2027-01-09, at 8d367c3
 
 I tried about 330 hand-written tests, the suites of CPython, trio, networkx and four other packages, and
