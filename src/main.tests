@@ -116,6 +116,44 @@ test "a file that can't be read is reported, and the others are graded" with sce
   })
 }
 
+test "a test file that isn't Python is reported by its line, and the run ends with 2"
+    with scenarios {
+  test_old_py = """
+    def test_old():
+        print 'fees'
+    """
+  test_pay_py = """
+    from bank import pay
+
+    def test_smoke():
+        pay(5)
+
+    def test_empty():
+        pass
+    """
+  stdout = """
+    tests/test_pay.py:3: uncertain: test_smoke
+         4 | pay(5)
+             uncertain: the test has no check of its own, but fails if real code such as `pay(...)` raises
+
+    tests/test_pay.py:6: hollow: test_empty
+         6 | def test_empty():
+             hollow: the test has no check, and no error from real code can fail it
+
+    2 tests: 0 effective, 1 uncertain, 1 hollow
+
+    """
+  files: List<(Str, [u8])> = [
+    ("tests/test_old.py", test_old_py),
+    ("tests/test_pay.py", test_pay_py),
+  ]
+  scenarios.run(main, autostart: false, files: files, () => {
+    result = run_command("tests")
+    expect result.exit_code == 2 and result.stdout == stdout
+    expect result.stderr.contains("tests/test_old.py:2")
+  })
+}
+
 test "finding no tests isn't a success" with scenarios {
   with_tool(() => {
     expect run_command("empty.py") == CommandResult {
