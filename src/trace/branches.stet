@@ -108,25 +108,6 @@ fn Tracer.either_way(edit self, node: Node, one: (Id, List<Text>), other: (Id, L
 
 fn Tracer.meet_here(edit self, node: Node, take other: Way) { @resume(@meet(node, @here(), other)) }
 
-// Returns what a slot holds once two ways have met. One of them may not have set it.
-fn Tracer.either_in(edit self, node: Node, slot: Slot, one: Id, other: Id?) -> Id {
-  second = other else @modules.slots.get(slot)
-  if slot.1 == change_slot and second != some(one) {
-    @touch(slot.0, @trace_of_all([one, second else one], node))
-    return one
-  }
-
-  is_marker = slot.1 == tally_slot or slot.1.starts_with(stamp_prefix)
-  if second is none and is_marker { return @either(node, one, @make(:scalar, node)) }
-
-  // On the way without a side effect, a mock gives its return value.
-  if second is none and slot.1 == "side_effect" {
-    return @choose(node, @trace_of(one).or(@steering_at(node)).or(unknown(node)), [one])
-  }
-
-  if second is none and @is_made_on_demand(slot, one) { one } else { @either(node, one, second) }
-}
-
 // Returns a value that stands for both. Which it is depends on whatever steered the code.
 fn Tracer.either(edit self, node: Node, one: Id, other: Id?) -> Id {
   steering = @steering_at(node)

@@ -114,7 +114,7 @@ fn Tracer.call(edit self, callee: Id, call: Call) -> Id {
 fn Tracer.call_known(edit self, callee: Id, dotted: Str, meaning: known.Meaning, call: Call) -> Id {
   node = call.node
   arguments = call.arguments()
-  specs = arguments.filter_map(id => @get(id, spec_slot))
+  specs = arguments.filter_map(id => @get(id, Hidden.spec.slot))
   match meaning {
     :measure => @derive_scalar(node, [callee] + arguments + specs, "call")
     :convert

@@ -135,7 +135,10 @@ fn Tracer.finds_skip(self, id: Id, edit seen: Set<Id>) -> Bool {
   thing = @things[id]
   if @as_mark(thing.node, id) is some(:skip) { return true }
   if thing.shape is :mock or not seen.add(id) { return false }
-  if @version_of(id, contents_slot) is some(contents) { return @finds_skip(contents, edit seen) }
+  if @version_of(id, Hidden.contents.slot) is some(contents) {
+    return @finds_skip(contents, edit seen)
+  }
+
   variants = thing.variants else return thing.holds.any(held => @finds_skip(held, edit seen))
   skips = variants.values.map(value => value is some(inner) and @finds_skip(inner, edit seen))
   skips.has(true) and [0, 1].all(side => skips[side] or variants.obstacles[side] is not none)
@@ -200,7 +203,7 @@ fn Tracer.add_marks(edit self, edit decorators: List<Decorator>, version: Id?, e
   value = version else return
   if not seen.add(value) { return }
   thing = copy @things[value]
-  if @version_of(value, contents_slot) is some(contents) {
+  if @version_of(value, Hidden.contents.slot) is some(contents) {
     @add_marks(edit decorators, contents, edit seen)
   } else if thing.variants is some(variants) {
     @add_marks(edit decorators, @turn_at(variants), edit seen)

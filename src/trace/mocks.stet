@@ -12,19 +12,13 @@ data OwnCall {
   is_sure: Bool,  // Nothing but the test decided that it was made.
 }
 
-// A slot of a mock that gets a new value at each call. Like any other, it becomes real where a way
-// that real code chose meets another, and not before.
-const tally_slot = "<calls>"
-
 // `stamp` is in a slot of its own, which keeps it only on ways that are sure to have made the
 // write.
 data Write { activity: Int, stamp: Id }
 
-const stamp_prefix = "<set> "
-
 fn Tracer.note_write(edit self, node: Node, slot: Slot) {
   stamp = @make(:scalar, node)
-  @set(slot.0, stamp_prefix + slot.1, stamp)
+  @set(slot.0, Hidden.stamp.slot_for(slot.1), stamp)
   @written_at[slot] = Write { activity: @activity, stamp }
 }
 
@@ -36,7 +30,8 @@ fn Tracer.is_fresh(self, slot: Slot) -> Bool? {
 }
 
 fn Tracer.is_set_every_way(self, slot: Slot) -> Bool {
-  @written_at.get(slot) is some(write) and @get(slot.0, stamp_prefix + slot.1) == some(write.stamp)
+  @written_at.get(slot) is some(write)
+    and @get(slot.0, Hidden.stamp.slot_for(slot.1)) == some(write.stamp)
 }
 
 fn Tracer.make_mock(edit self, node: Node) -> Id {
@@ -55,7 +50,7 @@ fn Tracer.call_mock_class(edit self, callee: Id, call: Call) -> Id {
   mock = @make_mock(call.node)
   @configure(mock, call)
   if @things[callee].shape is :imported(dotted) and dotted.ends_with(".PropertyMock") {
-    @set(mock, property_slot, @make(:scalar, call.node))
+    @set(mock, Hidden.property.slot, @make(:scalar, call.node))
   }
 
   // What's given by position, or by one of these names, isn't followed to where it ends up.
@@ -64,7 +59,7 @@ fn Tracer.call_mock_class(edit self, callee: Id, call: Call) -> Id {
   if not loose.all(id => @is_scalar(id)) { @script_unseen(mock, call.node, loose) }
   spec = call.positional.first_items(1) + spec_options.filter_map(name => call.named.get(name))
   if not @trace_of_all(spec, call.node).is_fixed() {
-    @set(mock, spec_slot, @make_opaque(unknown(call.node)))
+    @set(mock, Hidden.spec.slot, @make_opaque(unknown(call.node)))
   }
 
   mock
@@ -73,16 +68,7 @@ fn Tracer.call_mock_class(edit self, callee: Id, call: Call) -> Id {
 // These say what a mock looks like, and not what it answers.
 const spec_options: List<Text> = ["name", "spec", "spec_set", "autospec", "create", "instance"]
 
-// A slot that a mock has if the test alone doesn't decide what it looks like.
-const spec_slot = "<spec>"
-
-// A slot that says how many of its side effects a mock has given.
-const position_slot = "<position>"
-
-// A slot that a PropertyMock has, which is called when it's read from an instance.
-const property_slot = "<property>"
-
-fn Tracer.is_property(self, id: Id) -> Bool { @get(id, property_slot) is not none }
+fn Tracer.is_property(self, id: Id) -> Bool { @get(id, Hidden.property.slot) is not none }
 
 // Notes that these values have gone into a mock's script, in some way that isn't followed.
 fn Tracer.script_unseen(edit self, mock: Id, node: Node, values: [Id]) {
@@ -113,7 +99,7 @@ fn Tracer.user_of(self, mock: Id) -> Trace? {
 // The same for what may have called it, or decided whether the test does.
 fn Tracer.caller_of(self, mock: Id) -> Trace? {
   var by = @user_of(mock)
-  if @get(mock, tally_slot) is some(tally) {
+  if @get(mock, Hidden.calls.slot) is some(tally) {
     trace = @trace_of(tally)
     if not trace.is_fixed() { by = (by else trace).or(trace) }
   }
@@ -124,7 +110,7 @@ fn Tracer.caller_of(self, mock: Id) -> Trace? {
 // Returns the test's last call of a mock, unless real code has decided whether it was made.
 fn Tracer.own_call(self, mock: Id) -> OwnCall? {
   own = try @own_calls.get(mock)
-  tally = try @get(mock, tally_slot)
+  tally = try @get(mock, Hidden.calls.slot)
   if tally == own.tally or (own.is_sure and @trace_of(tally).is_fixed()) { own } else { none }
 }
 
@@ -142,7 +128,7 @@ fn Tracer.set_on_mock(edit self, node: Node, mock: Id, name: Str, value: Id) {
   if @user_of(mock) is not none { @planted.push(value) }
   @set(mock, name, value)
   if name == "side_effect" {
-    @set(mock, position_slot, @make(:literal(:integer(0)), node))
+    @set(mock, Hidden.position.slot, @make(:literal(:integer(0)), node))
   }
 
   @note_write(node, (mock, name))
@@ -267,9 +253,9 @@ fn Tracer.call_mock(edit self, mock: Id, call: Call) -> Id {
   @recent.readings.clear()
   _ = @own_steps.reset.swap_remove(mock)
   @hold(node, mock, call.arguments())
-  earlier = @get(mock, tally_slot).map(id => @trace_of(id))
+  earlier = @get(mock, Hidden.calls.slot).map(id => @trace_of(id))
   tally = @add(Thing { shape: :scalar, node, trace: earlier else constant(node) })
-  @set(mock, tally_slot, tally)
+  @set(mock, Hidden.calls.slot, tally)
   if not call.is_awaited and call.use is not :effect { @unawaited.add(mock) }
   is_sure = @steering_at(node).is_fixed()
   @own_calls[mock] = OwnCall { call, activity: @activity, tally, is_sure }
@@ -321,8 +307,8 @@ fn Tracer.run_side_effect(edit self, mock: Id, effect: Id, call: Call) -> Id {
 
 // Returns the item that a mock has got to in a list of side effects, if that's sure, and matters.
 fn Tracer.next_side_effect(edit self, node: Node, mock: Id, effects: Id) -> Id? {
-  :literal(:integer(at)) = copy @things[try @get(mock, position_slot)].shape else return none
-  @set(mock, position_slot, @make(:literal(:integer(at + 1)), node))
+  :literal(:integer(at)) = copy @things[try @get(mock, Hidden.position.slot)].shape else return none
+  @set(mock, Hidden.position.slot, @make(:literal(:integer(at + 1)), node))
   if @things[effects].touched is not none or @user_of(mock) is not none { return none }
   @part_under(node, effects, :integer(at))
 }
@@ -390,12 +376,12 @@ fn Tracer.check_calls(edit self, mock: Id, name: Str, call: Call) {
   }
 
   is_sure_to_pass = if name.contains("_not_") {
-    @get(mock, tally_slot) is none
+    @get(mock, Hidden.calls.slot) is none
   } else {
     is_repeated and not name.contains("_once")
   }
 
-  is_made_every_way = own?.tally == @get(mock, tally_slot)
+  is_made_every_way = own?.tally == @get(mock, Hidden.calls.slot)
   if not trace.is_fixed() and is_latest and (name.contains("_once") or not is_made_every_way) {
     @record(
       node,

@@ -41,7 +41,7 @@ fn Tracer.add_fixture_module(edit self, edit holders: List<Holder>, file: Size, 
   starred = copy @modules.stars.get(file) else []
   for module in reverse starred {
     source = @support_file(file, module) else continue
-    own = [star_prefix + module].filter_map(name => @version_of(scope, name))
+    own = [Hidden.star.slot_for(module)].filter_map(name => @version_of(scope, name))
     @add_fixture_module(edit holders, source, imports + own)
   }
 }
@@ -84,7 +84,7 @@ fn Tracer.run_import(edit self, node: Node) {
     (name, given) = syntax.alias_names(alias)
     if name == "*" {
       @modules.stars.get_or_insert(node.place.file, []).push(node.text)
-      @note_version(@frame.scope, star_prefix + node.text, @frame.scope)
+      @note_version(@frame.scope, Hidden.star.slot_for(node.text), @frame.scope)
     } else if node.kind is :import_from {
       // Real code may have assigned to anything else that was patched in.
       value = if @patched_at("{node.text}.{name}") is some(id) and @is_stand_in(id) {

@@ -20,9 +20,7 @@ fn Tracer.path_to(self, owner: Id, name: Str) -> Path {
 }
 
 // Returns the slot for the stand-in that the test takes to be at the end of a path.
-fn script_slot(path: Path) -> Slot { (path.0, script_prefix + path.1) }
-
-const script_prefix = "<script> "
+fn script_slot(path: Path) -> Slot { (path.0, Hidden.script.slot_for(path.1)) }
 
 // Follows an attribute of something whose members aren't known.
 fn Tracer.unseen_attribute(edit self, node: Node, owner: Id, name: Str, use: Use) -> Id {

@@ -1,23 +1,17 @@
 // Follows the functions and the fakes that a test writes by hand, to take the place of real code.
 part of tracer
 
-// A slot that holds the function in a `staticmethod`, a `classmethod` or a `property`.
-const wrapped_slot = "<wrapped>"
-
-// A slot that holds a fake's class.
-const class_slot = "<class>"
-
 // Follows a call of one of those three.
 fn Tracer.wrap_function(edit self, callee: Id, call: Call) -> Id {
   wrapper = @call_unseen(callee, call)
   if call.positional is [id, ..] and @things[id].shape is :function(_) {
-    @set(wrapper, wrapped_slot, id)
+    @set(wrapper, Hidden.wrapped.slot, id)
   }
 
   wrapper
 }
 
-fn Tracer.unwrapped(self, id: Id) -> Id { @get(id, wrapped_slot) else id }
+fn Tracer.unwrapped(self, id: Id) -> Id { @get(id, Hidden.wrapped.slot) else id }
 
 fn Tracer.is_wrapped_by(self, id: Id, name: Str) -> Bool {
   if @unwrapped(id) == id { @has_decorator(id, name) } else { @things[id].node.last_name() == name }
@@ -101,14 +95,14 @@ fn Tracer.make_fake(edit self, class: Id, call: Call) -> Id {
   _ = @hand_over(node, [class], real(node))
   holds = @arguments_used_by(class, "__init__", call)
   fake = @add(Thing { shape: :container, node, trace: unknown(node), holds })
-  @set(fake, class_slot, class)
+  @set(fake, Hidden.fake_class.slot, class)
   fake
 }
 
 // Returns a call's arguments, without those that a fake's method is seen never to use.
 fn Tracer.used_arguments(self, callee: Id, call: Call) -> List<Id> {
   (owner, dotted) = @path_of(callee)
-  class = @get(owner, class_slot) else return call.arguments()
+  class = @get(owner, Hidden.fake_class.slot) else return call.arguments()
   @arguments_used_by(class, dotted.strip_prefix(".") else "__call__", call)
 }
 

@@ -161,24 +161,21 @@ fn Tracer.change(edit self, node: Node, owner: Id, values: [Id]) {
   }
 }
 
-// A slot of an object that says who decided to change it on this way through the code.
-const change_slot = "<changed>"
-
 // Real code that decides on a change has a say in the object only once this way meets one without
 // the change. Until then it's the same on every run that gets here. See either_in.
 fn Tracer.note_change(edit self, node: Node, owner: Id) {
   steering = @steering_at(node)
   if steering.is_fixed() { return @touch(owner, steering) }
   @touch(owner, varying(node))
-  earlier = @get(owner, change_slot).map(id => @trace_of(id))
-  @set(owner, change_slot, @make_opaque(steering.or(earlier else steering)))
+  earlier = @get(owner, Hidden.changed.slot).map(id => @trace_of(id))
+  @set(owner, Hidden.changed.slot, @make_opaque(steering.or(earlier else steering)))
 }
 
 fn Tracer.define(edit self, node: Node, id: Id) {
   if @calls.is_empty() {
     @modules.definitions.edit_value(definitions => definitions[node.place] = id)
     if @obstacles.last() is some(reason) { @modules.obstacles[node.place] = reason }
-    @note_version(id, defined_slot, id)
+    @note_version(id, Hidden.defined.slot, id)
     if node.kind is :class_def { @modules.classes.push(id) }
     if @things[id].shape is :function(function) and function.fixture() is not none {
       @modules.fixtures.push(id)

@@ -147,20 +147,17 @@ fn Tracer.compares_own_entries(self, operator: Str, left: Id, right: Id) -> Bool
   operator == "Eq" and [left, right].any(id => @has_own_entries(@path_of(id)))
 }
 
-// A slot of a mock that's set on the ways that have reset it.
-const reset_slot = stamp_prefix + "<reset>"
-
 fn Tracer.note_reset(edit self, node: Node, mock: Id) {
   for id in @parts_of([mock], enters_mocks: true) {
     if @things[id].shape is not :mock { continue }
     @own_steps.reset.add(id)
-    @set(id, reset_slot, @make(:scalar, node))
+    @set(id, Hidden.reset.slot, @make(:scalar, node))
   }
 }
 
 // Returns the reset that has just cleared a mock's calls, unless real code decided on it.
 fn Tracer.own_reset(self, mock: Id) -> Trace? {
   if not @own_steps.reset.has(mock) { return none }
-  reset = try @get(mock, reset_slot)
+  reset = try @get(mock, Hidden.reset.slot)
   if @trace_of(reset).is_fixed() { read_back(@things[reset].node) } else { none }
 }

@@ -4,6 +4,7 @@
 // becomes an unknown value or a doubt, so a gap here makes a test uncertain and not hollow. Start
 // with things.stet, for the values, and runner.stet, which takes a test from setup to teardown.
 part things
+part slots
 part statements
 part expressions
 part calls
@@ -48,10 +49,6 @@ import /src/python
 import /src/selections { Selection }
 import /src/standard
 import /src/syntax { Node, Place }
-
-// A variable of a scope, or an attribute of an object.
-type Slot = (Id, Text)
-type Slots = Map<Slot, Id>
 
 // The function or module whose code is being followed.
 data Frame {
@@ -228,36 +225,4 @@ fn Tracer.share(edit self, first: Id) {
       @slots[slot] = @make_opaque(@things[id].trace.blurred(@things[id].node))
     }
   }
-}
-
-fn Tracer.get(self, owner: Id, name: Str) -> Id? {
-  slot: Slot = (owner, name)
-  @slots.get(slot) else @modules.slots.get(slot)
-}
-
-fn Tracer.set(edit self, owner: Id, name: Str, value: Id) {
-  slot: Slot = (owner, name)
-  for edit guard in @guards { guard.writes.add((slot, value)) }
-  @slots[slot] = value
-  @note_version(owner, name, value)
-}
-
-fn Tracer.bind(edit self, name: Str, value: Id) {
-  scope = @frame.outer_names.get(name) else @frame.scope
-  if @watched.get((scope, name)) is some(by) {
-    _ = @hand_over(@things[value].node, [value], copy by)
-  }
-
-  @set(scope, name, value)
-}
-
-// Returns the nearest scope that has a variable.
-fn Tracer.scope_of(self, name: Str, innermost: Id) -> Id? {
-  var scope = innermost
-  while @get(scope, name) is none {
-    :scope(some(outer)) = @things[scope].shape else return none
-    scope = outer
-  }
-
-  scope
 }

@@ -42,7 +42,7 @@ fn Tracer.meet_versions(
     if values[0] == values[1] { continue }
     for edit value in values {
       // A list that one way has left alone has what it was made with.
-      if value is none and slot.1 == contents_slot { value = @add(@things[slot.0].value) }
+      if value is none and slot.1 == Hidden.contents.slot { value = @add(@things[slot.0].value) }
     }
 
     // If the slot's new value has them too, they go wherever that's assigned.
@@ -68,12 +68,6 @@ fn own_obstacles(one: [Text], other: [Text]) -> [Text?; 2] {
   shared_count = shared_obstacles(one, other).size
   [one[shared_count..].last(), other[shared_count..].last()]
 }
-
-// These slots only have versions. One is there on the ways that made a definition, and one has
-// what's in a list by now. The others are there on the ways that import `*` from some module.
-const defined_slot = "<defined>"
-const contents_slot = "<contents>"
-const star_prefix = "<star> "
 
 fn Tracer.note_version(edit self, owner: Id, name: Str, value: Id) {
   slot: Slot = (owner, name)
@@ -110,11 +104,11 @@ fn Tracer.noting_sum(edit self, node: Node, sum: Id, operands: [Id]) -> Id {
 fn Tracer.note_contents(edit self, node: Node, list: Id, parts: [Id]) {
   var copies = List<Id>()
   for id in parts {
-    copies.push(@version_of(id, contents_slot) else @add(@things[id].value))
+    copies.push(@version_of(id, Hidden.contents.slot) else @add(@things[id].value))
   }
 
   whole = @make_sequence(as_display(node, :list), copies)
-  @note_version(list, contents_slot, whole)
+  @note_version(list, Hidden.contents.slot, whole)
 }
 
 // Returns everything that a version is on any way.
@@ -176,7 +170,7 @@ fn Tracer.why_always(self, value: Id, is_true: Bool) -> Text? {
 fn Tracer.course_to(self, definitions: [Id]) -> Course {
   var course = Course {}
   for definition in definitions {
-    var version = @version_of(definition, defined_slot)
+    var version = @version_of(definition, Hidden.defined.slot)
     while version is some(id) and @things[id].variants is some(variants) {
       side: Size = if variants.values[0] is none { 1 } else { 0 }
       junction = variants.junction
