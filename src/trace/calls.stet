@@ -30,7 +30,7 @@ fn Tracer.evaluate_call(edit self, node: Node, use: Use, is_awaited: Bool = fals
   result = @call(callee, Call { ..call, is_awaited })
 
   // A plain function may have returned the coroutine that's awaited.
-  if is_awaited and @things[result].is_deferred { @next_item(node, result) } else { result }
+  if is_awaited and @things[result].is_deferred() { @next_item(node, result) } else { result }
 }
 
 // `awaited` is the first argument's value, if it's a coroutine that the call will run.

@@ -20,33 +20,37 @@ type Recent {
 
 // Returns the result of an operation that only reads, such as `account.balance`.
 fn Tracer.read_real(edit self, take thing: Thing, operation: Str, operands: [Id]) -> Id {
-  likeness = @key(operation, operands, operand => operand.likeness)
-  thing.likeness = @recent.likenesses.get_or_insert(likeness, @things.size)
+  likeness = @key(operation, operands, operand => operand.identity.likeness)
+  thing.identity.likeness = @recent.likenesses.get_or_insert(likeness, @things.size)
   @as_reading(@add(thing), operation, operands)
 }
 
 // Notes that a new thing is equal to any that the same operation has just given, and returns it.
 fn Tracer.as_reading(edit self, id: Id, operation: Str, operands: [Id]) -> Id {
-  key = @key(operation, operands, operand => operand.reading)
+  key = @key(operation, operands, operand => operand.identity.reading)
   first = @recent.readings.get_or_insert(key, id)
-  @things[id].edit_value(thing => thing.reading = first)
+  @things[id].edit_value(thing => thing.identity.reading = first)
   id
 }
 
 // Returns a new list. It's only like another that's made in the same way, since either may be
 // changed.
 fn Tracer.derive_copy(edit self, node: Node, operands: [Id], operation: Str) -> Id {
-  key = @key(operation, operands, operand => operand.likeness else operand.reading)
+  key = @key(
+    operation,
+    operands,
+    operand => operand.identity.likeness else operand.identity.reading,
+  )
   id = @derive(node, operands)
   first = @recent.likenesses.get_or_insert(key, id)
-  @things[id].edit_value(thing => thing.likeness = first)
+  @things[id].edit_value(thing => thing.identity.likeness = first)
   id
 }
 
 // Returns the result of a call, which is like that of the last one if it's the same call. The first
 // operand is what's called.
 fn Tracer.call_result(edit self, take thing: Thing, operation: Str, operands: [Id]) -> Id {
-  key = @key(operation, operands, operand => operand.likeness)
+  key = @key(operation, operands, operand => operand.identity.likeness)
   @recent.readings.clear()
   @recent.truths.clear()
   @recent.leanings.clear()
@@ -54,11 +58,11 @@ fn Tracer.call_result(edit self, take thing: Thing, operation: Str, operands: [I
   @recent.echoes.clear()
   if not @recent.likenesses.has(key) {
     // The method that's called is the same one the next time.
-    method = @things[operands[0]].likeness
+    method = @things[operands[0]].identity.likeness
     @recent.likenesses.retain((_, first) => some(first) == method)
   }
 
-  thing.likeness = @recent.likenesses.get_or_insert(key, @things.size)
+  thing.identity.likeness = @recent.likenesses.get_or_insert(key, @things.size)
   @add(thing)
 }
 
@@ -122,8 +126,8 @@ fn Tracer.note_twins(edit self, node: Node, operands: [Id]) {
 }
 
 fn Tracer.make_alike(edit self, first: Id, second: Id) {
-  likeness = @things[first].likeness else first
-  @things[second].edit_value(thing => thing.likeness = likeness)
+  likeness = @things[first].identity.likeness else first
+  @things[second].edit_value(thing => thing.identity.likeness = likeness)
 }
 
 fn value_of(argument: Node) -> Node {
@@ -208,7 +212,10 @@ fn Tracer.members_of(self, id: Id) -> List<Id> {
 // Whether two values are one object, one reading of it, or built alike from such values.
 // Lists that share parts could take for ever to compare, so it only looks `depth` levels down.
 fn Tracer.is_same(self, left: Id, right: Id, depth: Int = 4) -> Bool {
-  if (@things[left].reading else left) == (@things[right].reading else right) { return true }
+  if (@things[left].identity.reading else left) == (@things[right].identity.reading else right) {
+    return true
+  }
+
   if @things[left].shape is :literal(one) and @things[right].shape is :literal(other) {
     return one == other
   }
@@ -230,7 +237,7 @@ fn Tracer.are_same(self, left: [Id], right: [Id], depth: Int = 4) -> Bool {
 }
 
 fn Tracer.is_alike(self, left: Id, right: Id) -> Bool {
-  (@things[left].likeness else left) == (@things[right].likeness else right)
+  (@things[left].identity.likeness else left) == (@things[right].identity.likeness else right)
     or @is_read_back(left, right)
 }
 

@@ -139,7 +139,7 @@ fn Tracer.finds_skip(self, id: Id, edit seen: Set<Id>) -> Bool {
     return @finds_skip(contents, edit seen)
   }
 
-  variants = thing.variants else return thing.holds.any(held => @finds_skip(held, edit seen))
+  variants = thing.detail.variants else return thing.holds.any(held => @finds_skip(held, edit seen))
   skips = variants.values.map(value => value is some(inner) and @finds_skip(inner, edit seen))
   skips.has(true) and [0, 1].all(side => skips[side] or variants.obstacles[side] is not none)
 }
@@ -205,7 +205,7 @@ fn Tracer.add_marks(edit self, edit decorators: List<Decorator>, version: Id?, e
   thing = copy @things[value]
   if @version_of(value, Hidden.contents.slot) is some(contents) {
     @add_marks(edit decorators, contents, edit seen)
-  } else if thing.variants is some(variants) {
+  } else if thing.detail.variants is some(variants) {
     @add_marks(edit decorators, @turn_at(variants), edit seen)
   } else if @as_mark(thing.node, value) is some(mark) {
     @add_decorator(edit decorators, Decorator { node: thing.node, value, mark })

@@ -26,10 +26,9 @@ fn Tracer.evaluate_generator(edit self, node: Node) -> Id {
     node,
     trace: unknown(node),
     holds: [items],
-    is_iterator: true,
-    is_deferred: true,
+    nature: :generator,
     is_from_nothing: @seems_empty(items),
-    echo: @things[items].echo,
+    identity: Identity { echo: @things[items].identity.echo },
   })
 }
 

@@ -10,11 +10,11 @@ type Echo =
 // `is_sure` says that it's the same value on both sides, and that nothing can have changed the
 // result.
 fn Tracer.note_echo(edit self, id: Id, echo: Echo, is_sure: Bool) {
-  @things[id].edit_value(thing => thing.echo = echo)
+  @things[id].edit_value(thing => thing.identity.echo = echo)
   if is_sure { @recent.echoes[id] = echo }
 }
 
-fn Tracer.is_zero(self, id: Id) -> Bool { @things[id].echo is some(:zero) }
+fn Tracer.is_zero(self, id: Id) -> Bool { @things[id].identity.echo is some(:zero) }
 
 // Follows `-` or `/`, on operands that aren't both fixed.
 fn Tracer.subtract_or_divide(edit self, node: Node, left: Id, right: Id) -> Id {
@@ -54,7 +54,7 @@ fn Tracer.call_with_echo(
 ) -> Id? {
   first = try call.positional.first()
   is_sure = @recent.echoes.has(first)
-  match (dotted, try (@recent.echoes.get(first) else @things[first].echo)) {
+  match (dotted, try (@recent.echoes.get(first) else @things[first].identity.echo)) {
     ("builtins.abs" | "builtins.float" | "builtins.round" | "math.fabs", :zero) => {
       id = @call_known(callee, dotted, meaning, call)
       @note_echo(id, :zero, is_sure)
@@ -94,7 +94,7 @@ fn Tracer.compare_zero(edit self, node: Node, operator: Str, left: Id, right: Id
 fn Tracer.echoed(edit self, node: Node, echo: Id, answer: Bool?) -> Id {
   shape: Shape = match answer {
     none => :repeat
-    some(true) if @things[echo].echo is not none => :self_comparison
+    some(true) if @things[echo].identity.echo is not none => :self_comparison
     some(is_true) => :literal(:flag(is_true))
   }
 

@@ -66,7 +66,7 @@ fn Tracer.evaluate_formatted(edit self, node: Node) -> Id {
   id = @derive_scalar(node, @evaluate_all(node.children), "'{node.text}'")
   has_fixed_text = node.text.is_empty()
     and node.children.any(part => part.kind is not :formatted and not part.text.is_empty())
-  if has_fixed_text { @things[id].edit_value(thing => thing.is_message = true) }
+  if has_fixed_text { @things[id].edit_value(thing => thing.nature = :message) }
   id
 }
 

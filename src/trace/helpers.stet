@@ -68,7 +68,7 @@ fn Tracer.call_function(edit self, callee: Id, function: Function, call: Call) -
   for id in [callee] + call.arguments() { @touch(id, unknown(call.node)) }
   result = @follow_deferred(call.node, tracer => tracer.follow_call(callee, function, call))
   trace = unknown(call.node).or(@trace_of(result))
-  @add(Thing { shape: :opaque, node: trace.source, trace, holds: [callee], is_deferred: true })
+  @add(Thing { shape: :opaque, node: trace.source, trace, holds: [callee], nature: :coroutine })
 }
 
 fn Tracer.follow_call(edit self, callee: Id, function: Function, call: Call) -> Id {

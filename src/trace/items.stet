@@ -68,7 +68,7 @@ fn Tracer.as_item(edit self, id: Id, take item: Item) -> Id {
   is_scalar = @trace_of(id).is_fixed() and not item.values.any(value => value.may_change())
   kept = Frozen.of(item)
   @things[id].edit_value(thing => {
-    thing.item = kept
+    thing.detail.item = kept
     if is_scalar {
       thing.shape = :scalar
       thing.holds = []
@@ -80,7 +80,7 @@ fn Tracer.as_item(edit self, id: Id, take item: Item) -> Id {
 
 // Returns what a thing is for each item, if its table is still at the same one.
 fn Tracer.item_of(self, id: Id) -> Frozen<Item>? {
-  item = try @things[id].item
+  item = try @things[id].detail.item
   if not @tables.has(item.token) { return none }
   if @is_scalar(id) { return item }
   touches = @parts_of([id], enters_mocks: false).filter_map(part => @things[part].touched)
@@ -112,14 +112,14 @@ fn Tracer.verdict_of(self, id: Id) -> Verdict? {
   if @tables.is_empty() { return none }
   if @item_of(id) is some(item) { return @verdict_on(item, value => value.truth()) }
   if @things[id].touched is not none { return none }
-  verdict = try (@recent.verdicts.get(id) else @things[id].verdict?.value)
+  verdict = try (@recent.verdicts.get(id) else @things[id].detail.verdict?.value)
   if @tables.has(verdict.token) { verdict } else { none }
 }
 
 // The same for a comparison of an item with a constant.
 fn Tracer.compared_verdict(self, node: Node, operator: Str, left: Id, right: Id) -> Verdict? {
   if @tables.is_empty() { return none }
-  is_left = @things[left].item is not none
+  is_left = @things[left].detail.item is not none
   item = try @item_of(if is_left { left } else { right })
   other = @constant_of(if is_left { right } else { left }, node.children)
   if other is :unknown | :other { return none }
@@ -146,7 +146,7 @@ fn Tracer.joined_verdict(self, first: Verdict?, rest: Verdict?, deciding: Bool) 
 // Gives a verdict to a new thing whose truth can't change, and returns it.
 fn Tracer.with_verdict(edit self, id: Id, verdict: Verdict?) -> Id {
   kept = Frozen.of(verdict else return id)
-  @things[id].edit_value(thing => thing.verdict = kept)
+  @things[id].edit_value(thing => thing.detail.verdict = kept)
   id
 }
 
@@ -154,8 +154,9 @@ fn Tracer.with_verdict(edit self, id: Id, verdict: Verdict?) -> Id {
 fn Tracer.with_joined_verdict(edit self, id: Id, operands: [Id], verdict: Verdict?) -> Id {
   now = verdict else return id
   @recent.verdicts[id] = now
-  is_lasting =
-    operands.all(operand => @is_scalar(operand) or @things[operand].verdict?.is_sure == some(true))
+  is_lasting = operands.all(
+    operand => @is_scalar(operand) or @things[operand].detail.verdict?.is_sure == some(true)
+  )
   @with_verdict(id, Verdict { ..now, is_sure: now.is_sure and is_lasting })
 }
 
@@ -224,7 +225,7 @@ fn Tracer.columns_of(
   for at in 0..parameters.names.size {
     var cells = List<Id>(), by = layout.trace.or(varying(node))
     for row in layout.members() {
-      if copy @things[row].view is some(view) and view.name == "param" {
+      if copy @things[row].detail.view is some(view) and view.name == "param" {
         cells.push(try view.operands.get(at))
       } else if not parameters.is_single and @only_layout(row) is some(inner) and inner.is_exact {
         cells.push(try inner.members().get(at))

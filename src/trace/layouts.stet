@@ -29,13 +29,17 @@ const max_layout_depth = 6
 
 // Returns the depth of a view of these things, or of a choice among them.
 fn Tracer.depth_above(self, ids: [Id]) -> Int {
-  1 + (ids.map(id => @things[id].options?.depth else @things[id].view?.depth else 0).max() else 0)
+  1
+    + (ids
+        .map(id => @things[id].detail.options?.depth else @things[id].detail.view?.depth else 0)
+        .max()
+      else 0)
 }
 
 // Returns each layout that a value may have, if they're known and it isn't fixed all through.
 fn Tracer.mixed_layouts(edit self, id: Id) -> List<Layout>? {
   thing = @things[id]
-  if thing.shape is not :sequence(_) and not thing.is_choice { return none }
+  if thing.shape is not :sequence(_) and thing.nature is not :proxy { return none }
   is_mixed = if thing.touched is none { not @trace_of(id).is_fixed() } else { @has_real_part(id) }
   if is_mixed { @layouts_of(id) } else { none }
 }
@@ -47,7 +51,7 @@ fn Tracer.has_real_part(self, id: Id) -> Bool {
 
 fn Tracer.layouts_of(edit self, id: Id) -> List<Layout>? {
   thing = copy @things[id]
-  if thing.options is some(options) {
+  if thing.detail.options is some(options) {
     var layouts = List<Layout>()
     for option in options.ids {
       for layout in try @layouts_of(option) {
@@ -59,8 +63,8 @@ fn Tracer.layouts_of(edit self, id: Id) -> List<Layout>? {
   }
 
   trace = try @layout_trace(id)
-  if thing.is_choice or thing.view?.name is some("dict" | "SimpleNamespace") {
-    layouts = try @viewed_layouts(thing.node, try thing.view)
+  if thing.nature is :proxy or thing.detail.view?.name is some("dict" | "SimpleNamespace") {
+    layouts = try @viewed_layouts(thing.node, try thing.detail.view)
     return layouts.map(layout => Layout { ..layout, trace: layout.trace.or(trace) })
   }
 
@@ -88,7 +92,7 @@ fn Tracer.only_layout(edit self, id: Id) -> Layout? {
 // What real code has had is a real result all through, unless it's a mock's answer.
 fn Tracer.layout_trace(self, id: Id) -> Trace? {
   thing = @things[id]
-  own = if thing.is_choice { constant(thing.node) } else { thing.trace }
+  own = if thing.nature is :proxy { constant(thing.node) } else { thing.trace }
   by = thing.touched else return own
   if thing.is_tuple() { return own }
   is_in_doubt = by.origin is :unknown or (thing.is_handed_back and @has_real_part(id))
@@ -144,7 +148,7 @@ fn Tracer.zipped(edit self, node: Node, operands: [Id]) -> Layout? {
   var cells = List<Id>(), trace = varying(node)
   for id in operands {
     extent = @trace_of(@extent_of(node, id))
-    if extent.origin is :real or @seems_empty(id) or @things[id].is_iterator { return none }
+    if extent.origin is :real or @seems_empty(id) or @things[id].is_iterator() { return none }
     cells.push(@any_member(node, id) else try @fixed_item(node, id))
     trace = trace.or(extent)
   }
@@ -202,14 +206,15 @@ fn Tracer.one_of(edit self, node: Node, whole: Id, parts: [Id], by: Trace) -> Id
   has_function = @parts_of(parts, enters_mocks: false).any(id => @things[id].shape is :function(_))
   if has_function and trace.origin is not :real { trace = trace.or(@trace_of(whole)) }
   options = Options { ids: Set.of(parts).keys(), trace: by, depth: @depth_above(parts) }
+  kept = if options.depth <= max_layout_depth { some(Frozen.of(options)) } else { none }
   @add(Thing {
     shape: :opaque,
     node,
     trace,
     holds: copy parts,
     may_check: parts.any(id => @things[id].may_check),
-    is_choice: true,
-    options: if options.depth <= max_layout_depth { some(Frozen.of(options)) } else { none },
+    nature: :proxy,
+    detail: Detail { options: kept },
   })
 }
 
@@ -316,7 +321,7 @@ fn Tracer.make_entries(edit self, name: Str, call: Call) -> Id? {
   trace = @trace_of_all(call.arguments(), node)
   if not trace.is_fixed() { return @make_view(node, name, [entries]) }
   view = Frozen.of(View { name, operands: [entries] })
-  @add(Thing { shape: :container, node, trace, holds: [entries], view })
+  @add(Thing { shape: :container, node, trace, holds: [entries], detail: Detail { view } })
 }
 
 // Returns the result of a call that rearranges items, which leaves its operands alone until it's
@@ -336,7 +341,7 @@ fn Tracer.make_view(edit self, node: Node, name: Str, operands: [Id]) -> Id? {
   // A dict's keys go on changing with it, which only matters if they may be kept.
   trace = @trace_of_all(parts.reversed(), node).or(trace)
   if trace.is_fixed() and (name != "keys" or node.role is not :subject) {
-    return @add(Thing { shape: :container, node, trace, holds: parts, view })
+    return @add(Thing { shape: :container, node, trace, holds: parts, detail: Detail { view } })
   }
 
   @add(Thing {
@@ -345,8 +350,8 @@ fn Tracer.make_view(edit self, node: Node, name: Str, operands: [Id]) -> Id? {
     trace: if trace.is_fixed() { @trace_of_all(operands, node) } else { trace },
     holds: copy operands,
     may_check: operands.any(id => @things[id].may_check),
-    is_choice: true,
-    view,
+    nature: :proxy,
+    detail: Detail { view },
   })
 }
 
@@ -403,19 +408,19 @@ fn Tracer.compare_layouts(edit self, node: Node, operator: Str, left: Id, right:
 // Returns the script of an answer that real code may have changed, and any other value as it is.
 fn Tracer.script_behind(self, id: Id) -> Id {
   thing = @things[id]
-  script = thing.reading else return id
+  script = thing.identity.reading else return id
   if thing.trace.has_answer and @things[script].shape is :sequence(_) { script } else { id }
 }
 
 // Whether a mock gave it, from a script that plainly makes an object or names an enum's member.
 fn Tracer.is_scripted_object(self, id: Id) -> Bool {
   thing = @things[id]
-  if thing.options is some(options) {
+  if thing.detail.options is some(options) {
     return options.ids.all(option => @is_scripted_object(option))
   }
 
-  is_made =
-    thing.node.kind is :call and (thing.view is not none or names.is_class(thing.node.last_name()))
+  is_made = thing.node.kind is :call
+    and (thing.detail.view is not none or names.is_class(thing.node.last_name()))
   thing.is_handed_back and not thing.trace.is_fixed() and (is_made or @is_enum_member(id))
 }
 

@@ -35,7 +35,7 @@ fn Tracer.call_plain(edit self, callee: Id, plain: known.Plain, call: Call) -> I
 
   given = @trace_of_all(operands, node).or(@trace_if_called(called, node)).or(given)
   if not given.is_fixed() {
-    if plain is :advance and @things[first].is_iterator { @use_up(node, first) }
+    if plain is :advance and @things[first].is_iterator() { @use_up(node, first) }
     trace = if given.has_answer { relayed(node) } else { given }
     if plain is :run | :advance { @note_run(trace) }
     return @unseen_result(callee, call, operands, trace)
@@ -71,9 +71,9 @@ fn Tracer.plain_result(edit self, node: Node, plain: known.Plain, operands: [Id]
       holds = if plain is :parse { [inner] } else { [inner] + shared }
       @add(Thing { shape: :container, node, trace, holds })
     }
-    :iterate => @add(Thing { shape: :container, node, trace, holds: operands, is_iterator: true })
+    :iterate => @add(Thing { shape: :container, node, trace, holds: operands, nature: :iterator })
     :advance => {
-      sources = if first.is_iterator { first.holds + operands[1..] } else { copy operands }
+      sources = if first.is_iterator() { first.holds + operands[1..] } else { copy operands }
       is_scalar = sources.all(id => @is_flat(id)) and operands[1..].all(id => @is_scalar(id))
       @use_up(node, operands[0])
       if is_scalar { return @add(Thing { shape: :scalar, node, trace }) }

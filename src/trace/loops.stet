@@ -31,12 +31,12 @@ fn Tracer.repeat(edit self, node: Node, pass: fn(edit Tracer)) -> Loop {
 }
 
 // How well a slot's value is known. There are only a few of these, so a loop's passes soon end.
-data Vagueness { value: Standing, steering: Standing, is_new: Bool, is_touched: Bool }
+data Vagueness { value: Provenance, steering: Provenance, is_new: Bool, is_touched: Bool }
 
 fn Tracer.vagueness(self, node: Node, id: Id, first_new: Id) -> Vagueness {
   Vagueness {
-    value: @trace_of(id).standing(),
-    steering: @steering_at(node).standing(),
+    value: @trace_of(id).provenance(),
+    steering: @steering_at(node).provenance(),
     is_new: id >= first_new,
     is_touched: @things[id].touched is not none,
   }

@@ -42,7 +42,7 @@ fn Tracer.make_mock(edit self, node: Node) -> Id {
 fn Tracer.call_mock_class(edit self, callee: Id, call: Call) -> Id {
   if call.named.get("wraps") is some(id) and @trace_if_called([id], call.node).origin is :real {
     spy = @call_unseen(callee, call)
-    @things[spy].edit_value(thing => thing.is_spy = true)
+    @things[spy].edit_value(thing => thing.nature = :spy)
     @configure_path((spy, ""), call)
     return spy
   }
@@ -200,7 +200,8 @@ fn Tracer.mark_answer(edit self, value: Id, source: Node) {
     answer.is_handed_back = true
   })
 
-  is_laid_out = thing.options is not none or (thing.is_choice and thing.view is not none)
+  is_laid_out =
+    thing.detail.options is not none or (thing.nature is :proxy and thing.detail.view is not none)
   items = if thing.shape is :sequence(written) {
     written
   } else if is_laid_out {
@@ -218,7 +219,12 @@ fn Tracer.answer(edit self, node: Node, value: Id) -> Id {
   is_shared_data =
     thing.shape is :sequence(_) | :container and thing.touched is some(by) and not by.is_fixed()
   if not is_shared_data { return value }
-  @add(Thing { shape: :opaque, node, trace: scripted(node).blurred(node), reading: value })
+  @add(Thing {
+    shape: :opaque,
+    node,
+    trace: scripted(node).blurred(node),
+    identity: Identity { reading: value },
+  })
 }
 
 fn Tracer.make_record(edit self, node: Node, mock: Id, name: Str, by: Trace?) -> Id {

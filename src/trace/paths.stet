@@ -11,7 +11,11 @@ type Path = Slot
 
 fn Tracer.path_of(self, id: Id) -> Path {
   thing = @things[id]
-  if thing.shape is :imported(dotted) { (all_modules, dotted) } else { thing.path else (id, "") }
+  if thing.shape is :imported(dotted) {
+    (all_modules, dotted)
+  } else {
+    thing.identity.path else (id, "")
+  }
 }
 
 fn Tracer.path_to(self, owner: Id, name: Str) -> Path {
@@ -34,7 +38,7 @@ fn Tracer.unseen_attribute(edit self, node: Node, owner: Id, name: Str, use: Use
   id = if is_on_the_way
       and thing.shape is :opaque
       and thing.trace.is_own()
-      and not thing.is_choice {
+      and thing.nature is not :proxy {
     member = Thing {
       shape: :opaque,
       node,
@@ -49,7 +53,7 @@ fn Tracer.unseen_attribute(edit self, node: Node, owner: Id, name: Str, use: Use
     @derive(node, [owner], ".{name}")
   }
 
-  @things[id].edit_value(member => member.path = path)
+  @things[id].edit_value(member => member.identity.path = path)
   id
 }
 
@@ -62,7 +66,7 @@ fn Tracer.give(edit self, owner: Path, values: [Id]) {
   }
 }
 
-fn Tracer.is_mock(self, id: Id) -> Bool { @things[id].shape is :mock or @things[id].is_spy }
+fn Tracer.is_mock(self, id: Id) -> Bool { @things[id].shape is :mock or @things[id].nature is :spy }
 
 // Notes that a new thing has whatever mocks an earlier one has.
 fn Tracer.share_gifts(edit self, earlier: Id, id: Id) {
@@ -102,13 +106,13 @@ fn Tracer.mocks_behind(self, path: Path) -> List<Path> {
 
 // Returns the method at a path from a mock, if it's scripted.
 fn Tracer.scripted_method(self, path: Path) -> Id? {
-  if @things[path.0].is_spy { return @script_at(path) }
+  if @things[path.0].nature is :spy { return @script_at(path) }
   var method = path.0
   for step in path.1[1..].split('.') { method = try @get(method, step) }
   is_scripted = if @things[method].shape is :mock {
     @get(method, "return_value") is not none or @side_effect(method) is not none
   } else {
-    @is_stand_in(method) or @things[method].is_choice
+    @is_stand_in(method) or @things[method].nature is :proxy
   }
 
   if is_scripted { method } else { none }
@@ -126,7 +130,11 @@ fn Tracer.script_at(self, path: Path) -> Id? {
 // Whether a path is still sure to lead to that. Real code is trusted not to script a spy again.
 fn Tracer.is_script_current(self, path: Path) -> Bool {
   slot = script_slot(path)
-  if @things[path.0].is_spy { @is_set_every_way(slot) } else { @is_fresh(slot) == some(true) }
+  if @things[path.0].nature is :spy {
+    @is_set_every_way(slot)
+  } else {
+    @is_fresh(slot) == some(true)
+  }
 }
 
 // Follows an assignment such as `s.repo.find.return_value = 7`. Returns whether it's sure to do
@@ -134,7 +142,7 @@ fn Tracer.is_script_current(self, path: Path) -> Bool {
 fn Tracer.script_path(edit self, node: Node, path: Path, value: Id) -> Bool {
   steps = path.1.split('.').list()
   at = steps.find_where(known.is_script) else return false
-  is_spy = @things[path.0].is_spy
+  is_spy = @things[path.0].nature is :spy
   if at < 2 and not is_spy { return false }
 
   var owner = @mock_for(node, (path.0, steps[..at].join(".")))
@@ -163,7 +171,7 @@ fn Tracer.mock_for(edit self, node: Node, path: Path) -> Id {
 fn Tracer.plant_script(edit self, path: Path, stand_in: Id) {
   @plant(script_slot(path), stand_in)
   for inner in @mocks_behind(path) {
-    if not @things[inner.0].is_spy { continue }
+    if @things[inner.0].nature is not :spy { continue }
     @set(inner.0, script_slot(inner).1, stand_in)
     @doubt_scripts(inner)
   }
@@ -173,7 +181,9 @@ fn Tracer.plant_script(edit self, path: Path, stand_in: Id) {
 fn Tracer.replace_on_path(edit self, path: Path, value: Id) {
   @doubt_scripts(path)
   is_deep = path.0 != all_modules and path.1.count(".") > 1
-  if @is_stand_in(value) and (is_deep or @things[path.0].is_spy) { @plant_script(path, value) }
+  if @is_stand_in(value) and (is_deep or @things[path.0].nature is :spy) {
+    @plant_script(path, value)
+  }
 }
 
 // Notes that the scripts at a path, and beyond it, may be gone.

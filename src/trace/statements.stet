@@ -143,7 +143,7 @@ fn Tracer.change(edit self, node: Node, owner: Id, values: [Id]) {
     @recent = Recent {}
     @act(trace)
     _ = @hand_over(node, values, trace)
-    if trace.via_library or @things[owner].is_choice {
+    if trace.via_library or @things[owner].nature is :proxy {
       @touch(owner, trace.or(@trace_of_all(values, node)))
     }
   }

@@ -32,7 +32,7 @@ fn Tracer.is_own_step(self, callee: Id, call: Call) -> Bool {
 
 // Whether it's a method of what `monkeypatch.context()` or `pytest.MonkeyPatch()` gave.
 fn Tracer.is_monkeypatch_method(self, callee: Id) -> Bool {
-  @things[callee].path is some((root, _)) and is_monkeypatch(@things[root].trace.source)
+  @things[callee].identity.path is some((root, _)) and is_monkeypatch(@things[root].trace.source)
 }
 
 fn is_monkeypatch(source: Node) -> Bool {
@@ -109,14 +109,20 @@ fn Tracer.may_be_own_entry(self, dict: Path, key: Id) -> Bool {
 // `put` is what the test put where this was read from, if that's known.
 fn Tracer.make_read_back(edit self, trace: Trace, put: Id?) -> Id {
   original = if put is some(id) and @trace_of(id).origin is :real { put } else { none }
-  likeness = original.map(id => @things[id].likeness else id)
-  @add(Thing { shape: :opaque, node: trace.source, trace, original, likeness })
+  likeness = original.map(id => @things[id].identity.likeness else id)
+  @add(Thing {
+    shape: :opaque,
+    node: trace.source,
+    trace,
+    identity: Identity { original, likeness },
+  })
 }
 
 // Whether one value was read from where the test put the other, or one that's written the same.
 fn Tracer.is_read_back(self, one: Id, other: Id) -> Bool {
   [(one, other), (other, one)].any(((read, given)) => {
-    @things[read].original is some(id) and is_written_alike(@things[id].node, @things[given].node)
+    @things[read].identity.original is some(id)
+      and is_written_alike(@things[id].node, @things[given].node)
   })
 }
 
@@ -133,7 +139,12 @@ fn Tracer.read_entries(edit self, callee: Id, call: Call) -> Id? {
 
   if not @has_own_entries(dict) { return none }
   if method is "copy" | "items" | "keys" | "values" {
-    return @add(Thing { shape: :opaque, node: call.node, trace: real(call.node), path: dict })
+    return @add(Thing {
+      shape: :opaque,
+      node: call.node,
+      trace: real(call.node),
+      identity: Identity { path: dict },
+    })
   }
 
   if method is not "get" | "pop" | "setdefault" { return none }

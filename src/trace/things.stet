@@ -63,10 +63,17 @@ fn Trace.blurred(self, source: Node) -> Trace {
   Trace { ..unknown(source), has_answer: @has_answer }
 }
 
-// All that a trace says, apart from its source.
-type Standing = (Origin, Bool, Bool, Bool)
+// All that a trace says, apart from its source and whether it's read back.
+data Provenance { origin: Origin, has_answer: Bool, via_library: Bool, varies: Bool }
 
-fn Trace.standing(self) -> Standing { (@origin, @has_answer, @via_library, @varies) }
+fn Trace.provenance(self) -> Provenance {
+  Provenance {
+    origin: @origin,
+    has_answer: @has_answer,
+    via_library: @via_library,
+    varies: @varies,
+  }
+}
 
 // Whether it's real by more than the standard library.
 fn Trace.is_own(self) -> Bool { @origin is :real and not @via_library }
@@ -117,45 +124,59 @@ fn Shape.is_mutable(self) -> Bool {
     | :patcher(_)
 }
 
-data Thing {
-  shape: Shape,
-  node: Node,  // The expression or the definition that made it.
-  trace: Trace,
-  holds: List<Id> = [],
+// How a thing behaves, where its shape doesn't say.
+type Nature =
+  | plain
+  | iterator   // Any operation on it may use it up.
+  | generator  // An iterator whose code has yet to run.
+  | coroutine  // Its code has yet to run too.
+  | proxy      // What's done to it is done to what it holds. It's one of those, or a view of them.
+  | message    // An f-string with some fixed text, so it's never empty.
+  | spy        // A mock that wraps something real.
 
-  // What may have changed it since it was made.
-  touched: Trace? = none,
-
-  // Calling it may make a check that the tracer can't see. It's worked out when it's touched.
-  may_check: Bool = false,
-
-  is_iterator: Bool = false,      // Any operation on it may use it up.
-  is_deferred: Bool = false,      // It's a generator or a coroutine, and not what that gives.
-  is_choice: Bool = false,        // It's one of the things that it holds.
-  is_from_nothing: Bool = false,  // It's made from what seems empty, as `sorted([])` is.
-  is_message: Bool = false,       // It's an f-string with some fixed text, so it's never empty.
-  is_changed: Bool = false,       // The test has changed it.
-  is_spy: Bool = false,           // It's a mock that wraps something real.
-  is_handed_back: Bool = false,   // The test has got it from a mock, even if it's real.
-
-  path: Path? = none,  // The attributes that it was read by.
-
-  // See echoes.stet, items.stet, layouts.stet and values.stet.
-  echo: Echo? = none,
-  item: Frozen<Item>? = none,
-  verdict: Frozen<Verdict>? = none,
-  view: Frozen<View>? = none,
-  options: Frozen<Options>? = none,
-
-  variants: Frozen<Variants>? = none,  // What it is on each way that its file may be loaded.
-
-  // The real value that the test put where this was read from.
-  original: Id? = none,
+// What a thing may be the same as, apart from itself.
+data Identity {
+  path: Path? = none,    // The attributes that it was read by.
+  original: Id? = none,  // The real value that the test put where this was read from.
+  echo: Echo? = none,    // What's left in it of comparing a value with itself.
 
   // An earlier thing that the same operation gave. See Recent.
   reading: Id? = none,
   likeness: Id? = none,
 }
+
+// What a thing is in each case, where it stands for several values or is made from others' parts.
+data Detail {
+  item: Frozen<Item>? = none,          // Its value for each item of a loop or a table.
+  verdict: Frozen<Verdict>? = none,    // Its truth for each of them.
+  view: Frozen<View>? = none,          // The call that rearranged other things' items into it.
+  options: Frozen<Options>? = none,    // The parts of a written-out value that it's one of.
+  variants: Frozen<Variants>? = none,  // What it is on each way that its file may be loaded.
+}
+
+data Thing {
+  shape: Shape,
+  nature: Nature = :plain,
+  node: Node,  // The expression or the definition that made it.
+  trace: Trace,
+  holds: List<Id> = [],
+  is_from_nothing: Bool = false,  // It's made from what seems empty, as `sorted([])` is.
+  identity: Identity = Identity {},
+  detail: Detail = Detail {},
+
+  // The rest say what has happened to it since it was made.
+  touched: Trace? = none,        // What may have changed it.
+  is_changed: Bool = false,      // The test has changed it.
+  is_handed_back: Bool = false,  // The test has got it from a mock, even if it's real.
+
+  // Calling it may make a check that the tracer can't see. It's worked out when it's touched.
+  may_check: Bool = false,
+}
+
+fn Thing.is_iterator(self) -> Bool { @nature is :iterator | :generator }
+
+// Whether it's a generator or a coroutine, and not what that gives.
+fn Thing.is_deferred(self) -> Bool { @nature is :generator | :coroutine }
 
 // Such an object is as real as whatever is put into it. Touching it touches what it was made from.
 fn Thing.is_from_library(self) -> Bool { @shape is :opaque and @trace.via_library }
@@ -214,7 +235,7 @@ fn Tracer.parts_of(self, ids: [Id], enters_mocks: Bool) -> List<Id> {
 fn Tracer.touch(edit self, id: Id, user: Trace) {
   thing = copy @things[id]
   is_released = thing.shape is :function(_) | :class(_) and not user.is_fixed()
-  has_parts = thing.is_choice or thing.is_from_library()
+  has_parts = thing.nature is :proxy or thing.is_from_library()
   if not thing.shape.is_mutable() and not is_released and not has_parts { return }
 
   // A touch outlasts its way, which may be one that's never taken.
@@ -225,7 +246,7 @@ fn Tracer.touch(edit self, id: Id, user: Trace) {
   }
 
   by = (thing.touched else sure).or(sure)
-  if thing.touched?.standing() == some(by.standing()) { return }
+  if thing.touched?.provenance() == some(by.provenance()) { return }
   @things[id].edit_value(changed => changed.touched = by)
   for held in thing.holds { @touch(held, by) }
 
@@ -282,7 +303,7 @@ fn Tracer.derive_scalar(edit self, node: Node, operands: [Id], operation: Str? =
 fn Tracer.use_operands(edit self, node: Node, operands: [Id]) -> Trace {
   trace = @trace_of_all(operands, node)
   for id in operands {
-    if @things[id].is_iterator { @use_up(node, id) }
+    if @things[id].is_iterator() { @use_up(node, id) }
   }
 
   trace
@@ -316,7 +337,7 @@ fn Tracer.derive_opaque(
 // Returns a value that's one of these. Nothing runs, and they're left alone until it's used.
 fn Tracer.choose(edit self, node: Node, trace: Trace, choices: [Id]) -> Id {
   may_check = choices.any(id => @things[id].may_check)
-  id = @add(Thing { shape: :opaque, node, trace, holds: copy choices, may_check, is_choice: true })
+  id = @add(Thing { shape: :opaque, node, trace, holds: copy choices, may_check, nature: :proxy })
   for choice in choices { @share_gifts(choice, id) }
   id
 }
@@ -351,7 +372,7 @@ fn Tracer.entries_of(self, id: Id) -> Map<Text, Id>? {
 // Returns what `bool(value)` is sure to be.
 fn Tracer.truth(self, id: Id) -> Bool? {
   match @things[id].shape {
-    _ if @things[id].is_deferred or @things[id].is_message => true
+    _ if @things[id].is_deferred() or @things[id].nature is :message => true
     :self_comparison => true
     :mock if @user_of(id) is none => true
     :literal(:nothing) => false

@@ -9,7 +9,7 @@ fn Tracer.noting_view(edit self, id: Id, name: Str, operands: [Id], call: Call) 
   if known.is_view(name) and call.spread.is_empty() {
     start = ["start"].filter_map(option => call.named.get(option))
     view = Frozen.of(View { name, operands: operands + start })
-    @things[id].edit_value(thing => thing.view = view)
+    @things[id].edit_value(thing => thing.detail.view = view)
   }
 
   id
@@ -24,10 +24,10 @@ fn Tracer.constant_of(self, id: Id, written: [Node] = [], depth: Int = 5) -> Val
     :literal(:flag(is_true)) => :flag(is_true)
     :literal(:integer(number)) => :integer(number)
     :literal(:text(text)) => :text(text)
-    :literal(:other(_)) | :scalar if thing.view is none => constants.written_as(thing.node)
+    :literal(:other(_)) | :scalar if thing.detail.view is none => constants.written_as(thing.node)
     _ if depth == 0 => :unknown
     :sequence(items) => @as_it_stands(id, @display_of(thing.node, items, depth))
-    _ if thing.view is some(view) => {
+    _ if thing.detail.view is some(view) => {
       value = @view_of(id, view, depth)
       if written.has(thing.node) or view.name is "param" | "range" { return value }
       is_copy =

@@ -60,7 +60,7 @@ fn Tracer.meet_versions(
 
 fn Tracer.set_variants(edit self, id: Id, take variants: Variants) {
   kept = Frozen.of(variants)
-  @things[id].edit_value(thing => thing.variants = kept)
+  @things[id].edit_value(thing => thing.detail.variants = kept)
 }
 
 // Returns the obstacle that each of two ways has met since they parted.
@@ -115,18 +115,18 @@ fn Tracer.note_contents(edit self, node: Node, list: Id, parts: [Id]) {
 fn Tracer.variants_of(self, version: Id) -> List<Id> {
   var pending: List<Id> = [version], seen = Set<Id>()
   while pending.pop() is some(id) {
-    if seen.add(id) and @things[id].variants is some(variants) {
+    if seen.add(id) and @things[id].detail.variants is some(variants) {
       pending.extend(variants.values.filter_map(value => value))
     }
   }
 
-  seen.keys().filter(id => @things[id].variants is none)
+  seen.keys().filter(id => @things[id].detail.variants is none)
 }
 
 // Returns what a version is on this run's course.
 fn Tracer.on_course(edit self, version: Id?) -> Id? {
   var id = try version
-  while copy @things[id].variants is some(variants) { id = try @turn_at(variants) }
+  while copy @things[id].detail.variants is some(variants) { id = try @turn_at(variants) }
   id
 }
 
@@ -158,8 +158,11 @@ fn Tracer.is_true_on_course(edit self, value: Id) -> Bool {
   id = @on_course(value) else return false
   if @truth(id) is some(is_true) { return is_true }
   obstacles = [@why_always(id, true), @why_always(id, false)]
-  @turn_at(Variants { junction: @things[id].likeness else id, values: [none, id], obstacles })
-    is not none
+  @turn_at(Variants {
+    junction: @things[id].identity.likeness else id,
+    values: [none, id],
+    obstacles,
+  }) is not none
 }
 
 fn Tracer.why_always(self, value: Id, is_true: Bool) -> Text? {
@@ -171,7 +174,7 @@ fn Tracer.course_to(self, definitions: [Id]) -> Course {
   var course = Course {}
   for definition in definitions {
     var version = @version_of(definition, Hidden.defined.slot)
-    while version is some(id) and @things[id].variants is some(variants) {
+    while version is some(id) and @things[id].detail.variants is some(variants) {
       side: Size = if variants.values[0] is none { 1 } else { 0 }
       junction = variants.junction
       _ = course.turns.get_or_insert(junction, Turn { junction, side, obstacle: none })
