@@ -147,7 +147,7 @@ fn Tracer.is_same_definition(self, one: Id, other: Id) -> Bool {
 
 // What has decided that the code gets this far, by a condition or by not raising.
 fn Tracer.steering_at(self, node: Node) -> Trace {
-  var steering = @steering else constant(node)
+  var steering = @stack.steering else constant(node)
   for guard in @guards {
     activity = guard.activity else continue
     if not guard.clauses.is_empty() { steering = steering.or(activity) }
@@ -163,12 +163,12 @@ data Fork { steering: Trace?, jump_count: Int }
 fn Frame.jump_count(self) -> Int { @return_count + @innermost_loop.jump_count }
 
 fn Tracer.fork(self) -> Fork {
-  Fork { steering: @steering, jump_count: @frame.jump_count() }
+  Fork { steering: @stack.steering, jump_count: @stack.frame.jump_count() }
 }
 
 fn Tracer.steer(edit self, value: Id) {
   trace = @trace_of(value)
-  @steering = trace.or(@steering else trace)
+  @stack.steering = trace.or(@stack.steering else trace)
   @act(trace)
 }
 
@@ -190,7 +190,7 @@ fn Tracer.split(edit self, branch: Node, condition: Id, taken: Bool = true) -> W
 
 // If one way jumped elsewhere, the condition still decides whether what follows is reached.
 fn Tracer.close(edit self, fork: Fork) {
-  if @frame.jump_count() == fork.jump_count { @steering = fork.steering }
+  if @stack.frame.jump_count() == fork.jump_count { @stack.steering = fork.steering }
 }
 
 fn Tracer.run_if(edit self, node: Node) {
@@ -271,7 +271,7 @@ fn Tracer.match_pattern(edit self, pattern: Node, subject: Id) -> List<Id> {
   if pattern.kind is :capture and not pattern.text.is_empty() {
     @bind(
       pattern.text,
-      @either(pattern, @derive(pattern, [subject]), @get(@frame.scope, pattern.text)),
+      @either(pattern, @derive(pattern, [subject]), @get(@stack.frame.scope, pattern.text)),
     )
   }
 
@@ -375,8 +375,8 @@ fn Tracer.calls_checker(self, statement: Node) -> Bool {
   call = statement.child(:subject)
   if call.kind is not :call { return false }
   name = call.last_name()
-  helper = @scope_of(name, @frame.scope).map(scope => @get(scope, name)) else none
-  (@frame.is_in_test and names.sounds_like_check(name))
+  helper = @scope_of(name, @stack.frame.scope).map(scope => @get(scope, name)) else none
+  (@stack.frame.is_in_test and names.sounds_like_check(name))
     or (helper is some(id)
       and @things[id].shape is :function(function)
       and function.outline.has_check)

@@ -92,8 +92,8 @@ fn Tracer.record(
   failure: Str = exceptions.assertion_error,
 ) {
   // A check makes its test effective only if it's on an open way, uncaught and on something real.
-  claim if grading.grade(@findings) is :effective
-      and grading.grade(old @findings) is not :effective {
+  claim if grading.grade(@evidence.findings) is :effective
+      and grading.grade(old @evidence.findings) is not :effective {
     @is_live
       and @obstacles.is_empty()
       and (old @fate_of(failure)).0 is :uncaught
@@ -106,14 +106,14 @@ fn Tracer.record(
       and (old @fate_of(failure)).0 is :uncaught
       and basis is :real_result | :expected_exception
       and not @is_in_shared_code {
-    grading.grade(@findings) is :effective
+    grading.grade(@evidence.findings) is :effective
   }
 
   // The harm would be to lose a check that may work, wherever it is.
   claim if @is_live
       and (old @fate_of(failure)).0 is not :swallowed
       and basis is :real_result | :expected_exception | :unknown {
-    grading.grade(@findings) is not :hollow
+    grading.grade(@evidence.findings) is not :hollow
   }
 
   if not @is_live { return }
@@ -136,19 +136,19 @@ fn Tracer.record(
 
 fn Tracer.add_finding(edit self, node: Node, check: Check, explanation: Str) {
   // The first call is that of the test itself.
-  caller = if @is_in_shared_code { none } else { @calls.get(1)?.site }
+  caller = if @is_in_shared_code { none } else { @stack.calls.get(1)?.site }
   var finding = Finding { place: node.place, caller, check, explanation }
-  @finding_count += 1
+  @evidence.count += 1
 
   // A check in shared setup can fail the test, but may have nothing to do with what it's for.
   if @is_in_shared_code {
     if finding.grade() is :hollow { return }
-    if @is_tearing_down { @teardown_check = node.place }
+    if @is_tearing_down { @evidence.teardown_check = node.place }
     finding.check.basis = :unknown
     finding.explanation = "in shared setup or teardown: {explanation}"
   }
 
-  grading.add(edit @findings, finding)
+  grading.add(edit @evidence.findings, finding)
 }
 
 // Records that there may be a working check, which may run at any time and so can't be caught here.

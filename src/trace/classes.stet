@@ -22,13 +22,13 @@ fn Tracer.define_class(edit self, node: Node) {
 
   for base in bases { class.inherit(base, @things[base].shape) }
   options = @evaluate_arguments(node, :value).arguments()
-  class.is_given_away = @frame.is_in_test
+  class.is_given_away = @stack.frame.is_in_test
     and (is_wrapped(class.decorators) or (bases + options).any(id => @may_take_heirs(id)))
 
-  body = Frame { scope: class.scope, is_class: true, is_in_test: @frame.is_in_test }
-  outer = replace(edit @frame, body)
+  body = Frame { scope: class.scope, is_class: true, is_in_test: @stack.frame.is_in_test }
+  outer = replace(edit @stack.frame, body)
   @run_block(node.all(:body))
-  @frame = outer
+  @stack.frame = outer
 
   members = @slots.filter_map((slot, id) => if slot.0 == class.scope { some(id) } else { none })
   id = @add(Thing { shape: :class(class), node, trace: real(node), holds: members + bases })
@@ -59,10 +59,10 @@ fn Class.inherit(edit self, base: Id, shape: Shape) {
 
 // Returns the scope that a function defined here can see, which is never a class's.
 fn Tracer.closure_scope(self) -> Id {
-  if @frame.is_class and @things[@frame.scope].shape is :scope(some(outer)) {
+  if @stack.frame.is_class and @things[@stack.frame.scope].shape is :scope(some(outer)) {
     outer
   } else {
-    @frame.scope
+    @stack.frame.scope
   }
 }
 
@@ -166,7 +166,7 @@ fn Tracer.inherited(edit self, node: Node, instance: Id, scopes: [Id], name: Str
 // Follows `super().name`.
 fn Tracer.super_attribute(edit self, node: Node, name: Str) -> Id {
   own = copy @instance else return @make_opaque(unknown(node))
-  at = own.lineage.find_where(scope => some(scope) == @frame.class)
+  at = own.lineage.find_where(scope => some(scope) == @stack.frame.class)
     else return @make_opaque(unknown(node))
   @inherited(node, own.id, own.lineage[at + 1..], name)
 }

@@ -38,12 +38,12 @@ fn Tracer.run_with(edit self, node: Node, items: [Node]) {
     :subtest => {
       @open_guard([])
       @guards[@guards.size - 1].reports_failures = true
-      finding_count = @finding_count
+      finding_count = @evidence.count
       @run_entered(node, items, context)
       guard = @close_guard()
       if guard.raised is not none {
         @carry_on(node, guard, constant(node))
-      } else if @finding_count != finding_count {
+      } else if @evidence.count != finding_count {
         failed = @interrupted(node, guard, constant(node))
         @meet_here(node, obstructed(failed, "the subtest {@locate(node)} would have to fail first"))
       }
@@ -148,7 +148,7 @@ fn Tracer.carry_on(edit self, node: Node, guard: Guard, cause: Trace) {
   // If the block may have jumped elsewhere, an exception can be what leads on from it.
   fork = Fork { ..@fork(), jump_count: guard.jump_count }
   has_ended = not @is_live
-  @steering = @steering_at(node).or(cause)
+  @stack.steering = @steering_at(node).or(cause)
   var way = @interrupted(node, guard, cause)
   if guard.activity is none and guard.raised is none {
     way = obstructed(way, "nothing seems to raise in the block {@locate(node)}")

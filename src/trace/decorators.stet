@@ -183,7 +183,7 @@ fn Tracer.decorators_of(edit self, function: Function, class: Id?) -> List<Decor
   }
 
   var seen = Set<Id>()
-  for scope in scopes + [@frame.scope] {
+  for scope in scopes + [@stack.frame.scope] {
     var marks = List<Decorator>()
     @add_marks(edit marks, @version_of(scope, "pytestmark"), edit seen)
     decorators.extend(marks.reversed())

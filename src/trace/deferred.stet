@@ -4,15 +4,15 @@ part of tracer
 // Follows such code where it's made, as a way that may be taken.
 fn Tracer.follow_deferred(edit self, node: Node, body: fn(edit Tracer) -> Id) -> Id {
   not_run = @here()
-  finding_count = @finding_count
-  steering = replace(edit @steering, unknown(node).or(@steering_at(node)))
+  finding_count = @evidence.count
+  steering = replace(edit @stack.steering, unknown(node).or(@steering_at(node)))
   @obstruct("what's made {@locate(node)} isn't run there")
   value = body(edit self)
   @meet_here(node, not_run)
-  @steering = steering
+  @stack.steering = steering
 
   // By the time that it runs, the variables and the handlers around it may be different.
-  if @finding_count != finding_count {
+  if @evidence.count != finding_count {
     @doubt(node, "this holds a check, which is only made if it's run later")
   }
 

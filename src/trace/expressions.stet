@@ -112,7 +112,7 @@ fn Tracer.operate(edit self, node: Node, operands: [Id]) -> Id {
 
 fn Tracer.subscript(edit self, node: Node, owner: Id, key: Id) -> Id {
   // A generic base stands for its class. Inside a test, it may be what's being tested.
-  if node.role is :base and @things[owner].shape is :class(_) and not @frame.is_in_test {
+  if node.role is :base and @things[owner].shape is :class(_) and not @stack.frame.is_in_test {
     return owner
   }
 
@@ -154,7 +154,7 @@ fn Tracer.item_at(self, owner: Id, key: Id) -> Id? {
 }
 
 fn Tracer.look_up(edit self, node: Node) -> Id {
-  scope = @scope_of(node.text, @frame.scope) else return @look_up_unassigned(node)
+  scope = @scope_of(node.text, @stack.frame.scope) else return @look_up_unassigned(node)
   value = @get(scope, node.text) else panic("the scope has the variable")
   if copy @things[value].shape is :imported(dotted) {
     for name in [node.text[..], names.last_part(dotted)] {
@@ -162,7 +162,7 @@ fn Tracer.look_up(edit self, node: Node) -> Id {
     }
   }
 
-  by = copy @volatile.get((scope, node.text)) else return value
+  by = copy @escapes.volatile.get((scope, node.text)) else return value
   @as_reading(@derive_opaque(node, by.or(@trace_of(value)), [value], none), node.text, [
     scope,
     value,

@@ -203,12 +203,12 @@ fn Tracer.set_up_fixture(edit self, edit request: Request, id: Id) -> Id {
 
 // Follows all of a generator for its checks, and then goes back to how things stood at its `yield`.
 fn Tracer.follow_to_yield(edit self, id: Id, function: Function, call: Call) -> Yielded {
-  outer_pauses = replace(edit @pauses, [])
+  outer_pauses = replace(edit @stack.pauses, [])
   (was_live, selection) = (@is_live, @selection)
   was_tearing_down = @is_tearing_down
   _ = @follow(id, function, call, true)
   @is_tearing_down = was_tearing_down
-  var pauses = replace(edit @pauses, outer_pauses)
+  var pauses = replace(edit @stack.pauses, outer_pauses)
   if pauses.size != 1 {
     if not pauses.is_empty() {
       @is_live = was_live
@@ -221,19 +221,7 @@ fn Tracer.follow_to_yield(edit self, id: Id, function: Function, call: Call) -> 
   Pause { value, state } = pauses.pop() else panic("there's one")
   var paused = state
   inner_guards = paused.guards.split_off(@guards.size)
-  self = Tracer {
-    ..paused,
-    frame: @frame,
-    calls: @calls,
-    pauses: @pauses,
-    steering: @steering,
-    findings: @findings,
-    finding_count: @finding_count,
-    teardown_check: @teardown_check,
-    detours: @detours,
-    course: @course,
-  }
-
+  @go_back_to_yield(paused)
   Yielded { value, clauses: inner_guards.reversed().flat_map(guard => guard.clauses) }
 }
 
@@ -246,9 +234,9 @@ fn Tracer.evaluate_yield(edit self, node: Node) -> Id {
   }
 
   if not @is_live { return value }
-  var earlier = replace(edit @pauses, [])
+  var earlier = replace(edit @stack.pauses, [])
   earlier.push(Pause { value, state: self })
-  @pauses = earlier
+  @stack.pauses = earlier
 
   @is_tearing_down = true
   by = real(node)

@@ -43,7 +43,7 @@ data Raised {
 }
 
 fn Tracer.open_guard(edit self, take clauses: List<Clause>) {
-  @guards.push(Guard { clauses, entry: @here(), jump_count: @frame.jump_count() })
+  @guards.push(Guard { clauses, entry: @here(), jump_count: @stack.frame.jump_count() })
 }
 
 fn Tracer.close_guard(edit self) -> Guard { @guards.pop() else panic("a guard was opened") }
@@ -51,12 +51,12 @@ fn Tracer.close_guard(edit self) -> Guard { @guards.pop() else panic("a guard wa
 // Returns the way out of a block that was interrupted at any point. `cause` did the interrupting.
 fn Tracer.interrupted(edit self, node: Node, guard: Guard, cause: Trace) -> Way {
   var state = try guard.entry
-  steering = replace(edit @steering, @steering_at(node).or(cause))
+  steering = replace(edit @stack.steering, @steering_at(node).or(cause))
   for (slot, id) in guard.writes {
     state.slots[slot] = @either_in(node, slot, id, state.slots.get(slot))
   }
 
-  @steering = steering
+  @stack.steering = steering
   state
 }
 
@@ -114,13 +114,13 @@ fn Tracer.run_try(edit self, node: Node) {
     @obstruct("what's raised {@locate(failure)} takes the place of any failure")
   }
 
-  jump_count = @frame.jump_count()
+  jump_count = @stack.frame.jump_count()
   @open_guard([])
   @guards[@guards.size - 1].has_finally = true
   @run_handled(node)
   guard = @close_guard()
   if @is_live
-      and @frame.jump_count() == jump_count
+      and @stack.frame.jump_count() == jump_count
       and guard.activity is none
       and guard.raised is none {
     return @run_block(node.all(:finalbody))
@@ -131,7 +131,7 @@ fn Tracer.run_try(edit self, node: Node) {
   reason = @stop_reason
   @resume(@interrupted(node, guard, guard.activity else constant(node)))
   @run_block(node.all(:finalbody))
-  if @frame.jump_count() != jump_count { @add_to_jumps(node) }
+  if @stack.frame.jump_count() != jump_count { @add_to_jumps(node) }
   @resume(ended)
   @stop_reason = reason
   if @is_live and @take_detour() { @run_block(node.all(:finalbody)) }
@@ -139,12 +139,12 @@ fn Tracer.run_try(edit self, node: Node) {
 
 // Lets the jumps that are under way see what a `finally` block has done.
 fn Tracer.add_to_jumps(edit self, node: Node) {
-  var ways = @frame.innermost_loop
+  var ways = @stack.frame.innermost_loop
   if ways.broke is not none { ways.broke = @meet(node, ways.broke, @here()) }
   if ways.continued is not none { ways.continued = @meet(node, ways.continued, @here()) }
-  @frame.innermost_loop = ways
-  if @frame.returned is not none {
-    @frame.returned = @meet(node, @frame.returned.take(), @here())
+  @stack.frame.innermost_loop = ways
+  if @stack.frame.returned is not none {
+    @stack.frame.returned = @meet(node, @stack.frame.returned.take(), @here())
   }
 }
 
@@ -158,7 +158,7 @@ fn Tracer.run_handled(edit self, node: Node) {
   @run_block(node.all(:body))
   guard = @close_guard()
   cause = guard.activity else constant(node)
-  @steering = @steering_at(node).or(cause)
+  @stack.steering = @steering_at(node).or(cause)
   @run_block(node.all(:orelse))
   for at, handler in handlers {
     ended = @here()
@@ -198,9 +198,9 @@ fn Tracer.run_handler(edit self, handler: Node, cause: Trace) {
     }))
   }
 
-  outer = replace(edit @frame.handler, handler)
+  outer = replace(edit @stack.frame.handler, handler)
   @run_block(handler.all(:body))
-  @frame.handler = outer
+  @stack.frame.handler = outer
 }
 
 // A `finally` block that jumps or skips throws away the exception that was on its way.
@@ -302,7 +302,7 @@ fn Tracer.exception_class(self, id: Id) -> Text {
 
 fn Tracer.run_raise(edit self, node: Node) {
   subject = node.find(:subject)
-  is_passing_on = @frame.handler is some(handler) and passes_on(node, handler)
+  is_passing_on = @stack.frame.handler is some(handler) and passes_on(node, handler)
   if subject is some(exception) and not is_passing_on {
     // Making an exception doesn't count as running real code.
     is_new = exception.kind is :call and names.is_class(exception.last_name())
@@ -313,7 +313,7 @@ fn Tracer.run_raise(edit self, node: Node) {
     if class == "SkipTest" { return @skip(node) }
 
     // Raising and catching is how a test may get about, unless what it raises is a failure.
-    is_check = @frame.raises_to_check and @fate_of(class).0 is not :swallowed
+    is_check = @stack.frame.raises_to_check and @fate_of(class).0 is not :swallowed
     if is_check or class == exceptions.assertion_error { @check_not_reached(node, class) }
 
     return @raise(node, Raised {

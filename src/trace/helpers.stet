@@ -25,11 +25,11 @@ fn Tracer.make_function(edit self, node: Node) -> Id {
 
   function = Function {
     scope: @closure_scope(),
-    class: if @frame.is_class { some(@frame.scope) } else { @frame.class },
+    class: if @stack.frame.is_class { some(@stack.frame.scope) } else { @stack.frame.class },
     decorators: @evaluate_decorators(node),
     outline: Frozen.of(Outline.new(node)),
     defaults,
-    is_in_test: @frame.is_in_test,
+    is_in_test: @stack.frame.is_in_test,
   }
 
   @add(Thing { shape: :function(function), node, trace: unknown(node) })
@@ -42,10 +42,10 @@ fn Tracer.take_detour(edit self) -> Bool {
 }
 
 fn Tracer.can_follow(edit self, function: Id) -> Bool {
-  is_recursive = @calls.any(
+  is_recursive = @stack.calls.any(
     active => active.function == function or @is_same_definition(active.function, function)
   )
-  not is_recursive and @calls.size < max_call_depth and @take_detour()
+  not is_recursive and @stack.calls.size < max_call_depth and @take_detour()
 }
 
 fn Tracer.call_function(edit self, callee: Id, function: Function, call: Call) -> Id {
@@ -78,7 +78,7 @@ fn Tracer.follow_call(edit self, callee: Id, function: Function, call: Call) -> 
 
   // Nobody wants a helper's result if all that it does is to check.
   only_checks = call.use is :effect and function.outline.only_checks(definition.text)
-  finding_count = @finding_count
+  finding_count = @evidence.count
   is_given_self = call.arguments().any(id => @things[id].shape is :instance)
   result = if function.is_in_test or only_checks or is_given_self {
     @follow(callee, function, patched_call, true)
@@ -88,7 +88,7 @@ fn Tracer.follow_call(edit self, callee: Id, function: Function, call: Call) -> 
 
   @stop_decorating_patches(function.decorators)
 
-  if only_checks and @finding_count == finding_count {
+  if only_checks and @evidence.count == finding_count {
     @record(call.node, :no_check, "{quoted(definition)} {@locate(definition)} makes no check")
   }
 
@@ -157,7 +157,7 @@ fn Tracer.follow(edit self, callee: Id, function: Function, call: Call, is_in_te
   definition = copy @things[callee].node
   scope = @make(:scope(function.scope), definition)
   raises_to_check = is_in_test or function.outline.raises_to_check(definition.text)
-  outer = replace(edit @frame, Frame {
+  outer = replace(edit @stack.frame, Frame {
     scope,
     class: function.class,
     use: call.use,
@@ -165,8 +165,8 @@ fn Tracer.follow(edit self, callee: Id, function: Function, call: Call, is_in_te
     raises_to_check,
   })
 
-  steering = @steering
-  @calls.push(Active { function: callee, site: call.node.place })
+  steering = @stack.steering
+  @stack.calls.push(Active { function: callee, site: call.node.place })
   @followed.add(definition.place)
 
   @bind_parameters(definition, function, call)
@@ -179,9 +179,9 @@ fn Tracer.follow(edit self, callee: Id, function: Function, call: Call, is_in_te
     }
   }
 
-  _ = @calls.pop()
-  @steering = steering
-  var inner = replace(edit @frame, outer)
+  _ = @stack.calls.pop()
+  @stack.steering = steering
+  var inner = replace(edit @stack.frame, outer)
   @resume(inner.returned.take())
   if not function.outline.has_closures { @forget(scope) }
   inner.result else @make(:scalar, call.node)
@@ -189,14 +189,14 @@ fn Tracer.follow(edit self, callee: Id, function: Function, call: Call, is_in_te
 
 fn Tracer.give_back(edit self, node: Node, value: Id) {
   if not @is_live { return }
-  @frame.result = if copy @frame.result is some(earlier) {
-    @either_way(node, (value, @obstacles), (earlier, @frame.returned?.obstacles else []))
+  @stack.frame.result = if copy @stack.frame.result is some(earlier) {
+    @either_way(node, (value, @obstacles), (earlier, @stack.frame.returned?.obstacles else []))
   } else {
     value
   }
 
-  @frame.returned = @meet(node, @frame.returned.take(), @here())
-  @frame.return_count += 1
+  @stack.frame.returned = @meet(node, @stack.frame.returned.take(), @here())
+  @stack.frame.return_count += 1
   @stop("of the return {@locate(node)}")
 }
 
@@ -258,7 +258,7 @@ fn Tracer.release_function(edit self, function: Function, by: Trace) -> Bool {
     scope = @scope_of(name, function.scope)
     slot: Slot = (scope else function.scope, name)
     if function.is_in_test { @watched[slot] = by }
-    if function.outline.outer_names.has(name) { @volatile[slot] = by }
+    if function.outline.outer_names.has(name) { @escapes.volatile[slot] = by }
     id = @get(slot.0, name) else continue
     if @things[id].shape is :instance {
       uses_self = true

@@ -37,9 +37,9 @@ fn Tracer.close_tables(edit self, depth: Size) {
   if @tables.size <= depth { return }
   @tables.truncate(depth)
   @selection = @selection.for_some(depth)
-  leave_tables(edit @frame.returned, depth)
-  leave_tables(edit @frame.innermost_loop.broke, depth)
-  leave_tables(edit @frame.innermost_loop.continued, depth)
+  leave_tables(edit @stack.frame.returned, depth)
+  leave_tables(edit @stack.frame.innermost_loop.broke, depth)
+  leave_tables(edit @stack.frame.innermost_loop.continued, depth)
 }
 
 fn leave_tables(edit way: Way, depth: Size) {
@@ -184,7 +184,7 @@ fn Tracer.narrowed(self, take way: Way, selection: Selection) -> Way {
 // Notes the rows of the tables in a file that's just been loaded, which is when pytest reads them.
 fn Tracer.read_tables(edit self) {
   named = Set.of(@slots.values())
-  for id in @frame.scope..@things.size {
+  for id in @stack.frame.scope..@things.size {
     thing = copy @things[id]
     :mark(:parametrize(parameters)) = thing.shape else continue
     if not @modules.columns.has(id)

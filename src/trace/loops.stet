@@ -6,16 +6,16 @@ data Loop { finished: Way = none, broke: Way = none, continued: Way = none, jump
 
 // Follows a loop's body again and again, until another pass could show nothing new.
 fn Tracer.repeat(edit self, node: Node, pass: fn(edit Tracer)) -> Loop {
-  outer = replace(edit @frame.innermost_loop, Loop {})
+  outer = replace(edit @stack.frame.innermost_loop, Loop {})
   first_new = @things.size
-  @steering = (@steering else varying(node)).or(varying(node))
+  @stack.steering = (@stack.steering else varying(node)).or(varying(node))
   var seen = Set<(Slot, Vagueness)>(), is_first = true
   while @is_live {
     top = @here()
     depth = @tables.size
     pass(edit self)
     @close_tables(depth)
-    @meet_here(node, @frame.innermost_loop.continued.take())
+    @meet_here(node, @stack.frame.innermost_loop.continued.take())
     if not @is_live { break }
     @meet_here(node, top)
     known_before = seen.size
@@ -27,7 +27,7 @@ fn Tracer.repeat(edit self, node: Node, pass: fn(edit Tracer)) -> Loop {
     is_first = false
   }
 
-  replace(edit @frame.innermost_loop, outer)
+  replace(edit @stack.frame.innermost_loop, outer)
 }
 
 // How well a slot's value is known. There are only a few of these, so a loop's passes soon end.
@@ -43,7 +43,8 @@ fn Tracer.vagueness(self, node: Node, id: Id, first_new: Id) -> Vagueness {
 }
 
 fn Tracer.finish_loop(edit self, node: Node, take way: Way) {
-  @frame.innermost_loop.finished = @meet(node, @frame.innermost_loop.finished.take(), way)
+  @stack.frame.innermost_loop.finished =
+    @meet(node, @stack.frame.innermost_loop.finished.take(), way)
 }
 
 fn Tracer.run_for(edit self, node: Node) {
@@ -97,7 +98,7 @@ fn Tracer.go_through(edit self, node: Node, iterable: Id, items: Selection) -> (
 
 // Returns the items that get to the end of this pass of the loop whose table is at `depth`.
 fn Tracer.items_going_on(self, depth: Size) -> Selection {
-  continued = @frame.innermost_loop.continued?.selection else :nothing
+  continued = @stack.frame.innermost_loop.continued?.selection else :nothing
   continued.or_else(if @is_live { @selection } else { :nothing }).for_some(depth + 1)
 }
 
@@ -117,7 +118,7 @@ fn Tracer.go_through_in_order(edit self, node: Node, iterable: Id) -> Loop {
   if listing.is_ordered()
       and before.selection.and_also(reached) != before.selection
       and @take_detour() {
-    self = Tracer { ..before, detours: @detours, is_selection_sure: @is_selection_sure }
+    @go_back_to_loop(before)
     exits = @go_through(node, iterable, reached).0
   }
 
@@ -211,7 +212,7 @@ fn Tracer.leave_loop(edit self, node: Node, exits: Loop, fork: Fork) {
 }
 
 fn Tracer.run_loop_jump(edit self, node: Node) {
-  var ways = replace(edit @frame.innermost_loop, Loop {})
+  var ways = replace(edit @stack.frame.innermost_loop, Loop {})
   ways.jump_count += 1
   if node.kind is :break_statement {
     ways.broke = @meet(node, ways.broke.take(), @here())
@@ -221,7 +222,7 @@ fn Tracer.run_loop_jump(edit self, node: Node) {
     @stop("of the continue {@locate(node)}")
   }
 
-  @frame.innermost_loop = ways
+  @stack.frame.innermost_loop = ways
 }
 
 fn Tracer.evaluate_comprehension(edit self, node: Node) -> Id {
@@ -245,7 +246,7 @@ fn Tracer.evaluate_comprehension(edit self, node: Node) -> Id {
 
     @resume(exits.finished)
     @close(fork)
-    for (name, before) in shadowed { @restore((@frame.scope, name), before) }
+    for (name, before) in shadowed { @restore((@stack.frame.scope, name), before) }
   }
 
   value = @derive(node, parts)
@@ -291,7 +292,7 @@ fn Tracer.variables_assigned_by(self, clauses: [Node]) -> List<(Text, Id?)> {
   for clause in clauses {
     syntax.walk(clause.child(:target), node => {
       if node.kind is :identifier {
-        variables.push((node.text, @slots.get((@frame.scope, node.text))))
+        variables.push((node.text, @slots.get((@stack.frame.scope, node.text))))
       }
 
       true

@@ -7,29 +7,12 @@ fn Tracer.load(edit self, file: Size) -> Id {
   root = copy @project.files[file].tree.root
   scope = @make(:scope(none), root)
   @modules.scopes[file] = scope
-
-  // Nothing that's under way in the importer has a bearing on it.
-  var loader = Tracer {
-    project: copy @project,
-    file: @file,
-    frame: Frame { scope },
-    is_loading: true,
-    things: replace(edit @things, []),
-    modules: replace(edit @modules, Modules {}),
-    volatile: replace(edit @volatile, Map()),
-    given: replace(edit @given, Map()),
-  }
-
+  var loader = @start_loading(scope)
   loader.run_block(root.children)
   failure = if loader.is_live { loader.obstacles.last() } else { some(loader.stop_reason) }
   if copy failure is some(reason) { loader.modules.failures[file] = reason }
   loader.settle(root)
-  @things = take loader.things
-  @modules = take loader.modules
-  @volatile = take loader.volatile
-  @given = take loader.given
-  @lent.extend(loader.lent)
-  if loader.detours > max_detours { @detours = loader.detours }
+  @end_loading(loader)
   scope
 }
 
@@ -48,10 +31,12 @@ fn Tracer.add_fixture_module(edit self, edit holders: List<Holder>, file: Size, 
 
 fn Tracer.settle(edit self, root: Node) {
   @read_tables()
-  @share(@frame.scope)
+  @share(@stack.frame.scope)
   syntax.walk(root, node => {
     if node.kind is :global_names {
-      for name in node.text.words() { @volatile[(@frame.scope, name)] = unknown(node) }
+      for name in node.text.words() {
+        @escapes.volatile[(@stack.frame.scope, name)] = unknown(node)
+      }
     }
 
     true
@@ -76,7 +61,7 @@ fn Tracer.run_import(edit self, node: Node) {
   }
 
   // A file's own imports are taken to write nothing that its tests go on to read.
-  is_own = not @calls.is_empty() and modules.any(module => standard.reach(module) is none)
+  is_own = not @stack.calls.is_empty() and modules.any(module => standard.reach(module) is none)
   by = if is_own { real(node) } else { from_library(node) }
   @act(by)
   @note_run(by)
@@ -84,7 +69,7 @@ fn Tracer.run_import(edit self, node: Node) {
     (name, given) = syntax.alias_names(alias)
     if name == "*" {
       @modules.stars.get_or_insert(node.place.file, []).push(node.text)
-      @note_version(@frame.scope, Hidden.star.slot_for(node.text), @frame.scope)
+      @note_version(@stack.frame.scope, Hidden.star.slot_for(node.text), @stack.frame.scope)
     } else if node.kind is :import_from {
       // Real code may have assigned to anything else that was patched in.
       value = if @patched_at("{node.text}.{name}") is some(id) and @is_stand_in(id) {

@@ -60,8 +60,8 @@ fn Tracer.unseen_attribute(edit self, node: Node, owner: Id, name: Str, use: Use
 // Notes that a real object may keep these values, if any is a mock or has been given one.
 fn Tracer.give(edit self, owner: Path, values: [Id]) {
   for id in @parts_of(values, enters_mocks: false) {
-    if @is_mock(id) or (not @given.is_empty() and @given.has(@path_of(id))) {
-      @given.get_or_insert(owner, Set()).add(id)
+    if @is_mock(id) or (not @escapes.given.is_empty() and @escapes.given.has(@path_of(id))) {
+      @escapes.given.get_or_insert(owner, Set()).add(id)
     }
   }
 }
@@ -70,7 +70,7 @@ fn Tracer.is_mock(self, id: Id) -> Bool { @things[id].shape is :mock or @things[
 
 // Notes that a new thing has whatever mocks an earlier one has.
 fn Tracer.share_gifts(edit self, earlier: Id, id: Id) {
-  if not @given.is_empty() and copy @given.get(@path_of(earlier)) is some(gifts) {
+  if not @escapes.given.is_empty() and copy @escapes.given.get(@path_of(earlier)) is some(gifts) {
     @give((id, ""), gifts.keys())
   }
 }
@@ -88,13 +88,13 @@ fn Tracer.give_arguments(edit self, callee: Id, call: Call, result: Id) {
 // Returns the mocks that were given to objects along a path, each with the rest of the path from an
 // attribute that may hold it.
 fn Tracer.mocks_behind(self, path: Path) -> List<Path> {
-  if @given.is_empty() { return [] }
+  if @escapes.given.is_empty() { return [] }
   steps = path.1.split('.').list()
   var found = List<Path>(), holders = Set<Path>()
   for at in 2..steps.size {
     holders.add((path.0, steps[..at - 1].join(".")))
     for holder in holders.keys() {
-      for gift in @given.get(holder)?.keys() else [] {
+      for gift in @escapes.given.get(holder)?.keys() else [] {
         holders.add(@path_of(gift))
         if @is_mock(gift) { found.push((gift, ".{steps[at..].join(".")}")) }
       }
@@ -150,7 +150,7 @@ fn Tracer.script_path(edit self, node: Node, path: Path, value: Id) -> Bool {
   @set_attribute(node, owner, steps[steps.size - 1], value)
 
   // A real function takes such an attribute too, and ignores it. An object's method doesn't.
-  is_spy or (path.0 != all_modules and (at > 2 or @given.has((path.0, ""))))
+  is_spy or (path.0 != all_modules and (at > 2 or @escapes.given.has((path.0, ""))))
 }
 
 // Returns a mock that takes the script for a path.

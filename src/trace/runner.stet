@@ -102,11 +102,11 @@ fn Tracer.outcome_on(self, function: Id, class: Id?, is_open: Bool, course: Cour
   run.run_test(function, details, class, decorators)
   if is_open
       and run.instance?.is_relied_on == some(true)
-      and grading.grade(run.findings) is :hollow {
+      and grading.grade(run.evidence.findings) is :hollow {
     run.doubt(@things[function].node, "a subclass in another file may replace what this test uses")
   }
 
-  var findings = take run.findings
+  var findings = take run.evidence.findings
   if @why_it_may_not_start(function, details, class) is some(reason) {
     findings = grading.held_back(findings, :unsure, thing.node.place, reason)
   }
@@ -116,7 +116,7 @@ fn Tracer.outcome_on(self, function: Id, class: Id?, is_open: Bool, course: Cour
     findings = allowing_for(decorator, findings)
   }
 
-  teardown_check = if run.course.is_skipped { none } else { run.teardown_check }
+  teardown_check = if run.course.is_skipped { none } else { run.evidence.teardown_check }
   Outcome { findings, course: run.course, teardown_check }
 }
 
@@ -130,7 +130,7 @@ fn Tracer.why_it_may_not_start(self, id: Id, function: Function, class: Id?) -> 
     return "its file may never be loaded to the end, because {reason}"
   }
 
-  flags = [id, @frame.scope].filter_map(owner => @get(owner, "__test__"))
+  flags = [id, @stack.frame.scope].filter_map(owner => @get(owner, "__test__"))
   if flags.any(flag => @truth(flag) == some(false)) {
     return "`__test__` is false, so pytest leaves the test out"
   }
@@ -163,13 +163,13 @@ fn Tracer.run_test(edit self, id: Id, function: Function, class: Id?, decorators
 
   first = @things.size
   is_set_up = @is_live
-  finding_count = @finding_count
+  finding_count = @evidence.count
   @last_real_code = none
   _ = @follow(id, function, call, true)
   @is_live = true
   @selection = :all
   @note_unused_functions(first)
-  if @finding_count == finding_count { @note_no_checks(node) }
+  if @evidence.count == finding_count { @note_no_checks(node) }
   @is_tearing_down = true
   if is_set_up { @tear_down() }
   if @detours > max_detours {
@@ -220,7 +220,7 @@ fn Tracer.run_shared(edit self, name: Str) {
   is_for_module = name.lower_ascii().ends_with("module")
   if not is_for_module and (@instance is none) != name.ends_with("_function") { return }
   owner = if is_for_module { none } else { copy @instance }
-  id = @member_on_course(owner?.lineage else [@frame.scope], name) else return
+  id = @member_on_course(owner?.lineage else [@stack.frame.scope], name) else return
   if owner is not none and edit @instance is some(own) { own.is_relied_on = true }
   thing = copy @things[id]
   :function(function) = thing.shape else {

@@ -65,7 +65,7 @@ fn Tracer.set(edit self, owner: Id, name: Str, value: Id) {
 }
 
 fn Tracer.bind(edit self, name: Str, value: Id) {
-  scope = @frame.outer_names.get(name) else @frame.scope
+  scope = @stack.frame.outer_names.get(name) else @stack.frame.scope
   if @watched.get((scope, name)) is some(by) {
     _ = @hand_over(@things[value].node, [value], copy by)
   }

@@ -53,7 +53,7 @@ fn Tracer.run_expression(edit self, node: Node) {
 
 fn Tracer.run_return(edit self, node: Node) {
   value = if node.find(:subject) is some(subject) {
-    @evaluate(subject, @frame.use)
+    @evaluate(subject, @stack.frame.use)
   } else {
     @make(:literal(:nothing), node)
   }
@@ -62,13 +62,13 @@ fn Tracer.run_return(edit self, node: Node) {
 }
 
 fn Tracer.declare_outer(edit self, node: Node) {
-  var module = @frame.scope
+  var module = @stack.frame.scope
   while @things[module].shape is :scope(some(outer)) { module = outer }
   for name in node.text.words() {
-    @frame.outer_names[name] = if node.kind is :global_names {
+    @stack.frame.outer_names[name] = if node.kind is :global_names {
       module
     } else {
-      @scope_of(name, @frame.scope) else @frame.scope
+      @scope_of(name, @stack.frame.scope) else @stack.frame.scope
     }
   }
 }
@@ -172,7 +172,7 @@ fn Tracer.note_change(edit self, node: Node, owner: Id) {
 }
 
 fn Tracer.define(edit self, node: Node, id: Id) {
-  if @calls.is_empty() {
+  if @stack.calls.is_empty() {
     @modules.definitions.edit_value(definitions => definitions[node.place] = id)
     if @obstacles.last() is some(reason) { @modules.obstacles[node.place] = reason }
     @note_version(id, Hidden.defined.slot, id)
