@@ -4,28 +4,18 @@ part of tracer
 // How things stand on one way through the code, or none if no run comes that way.
 type Way = State?
 
-data State { slots: Slots, versions: Slots, obstacles: List<Text>, selection: Selection }
-
 fn Tracer.here(self) -> Way {
-  if @is_live {
-    State { slots: @slots, versions: @versions, obstacles: @obstacles, selection: @selection }
-  } else {
-    none
-  }
+  if @is_live { @state } else { none }
 }
 
 fn Tracer.resume(edit self, take way: Way) {
   @is_live = way is not none
-  State { slots, versions, obstacles, selection } = take way else return
-  @slots = slots
-  @versions = versions
-  @obstacles = obstacles
-  @selection = selection
+  @state = take way else return
 }
 
 // Notes that perhaps no run comes this way, whatever real code does. It's still followed, but no
 // check on it is effective. `reason` finishes the sentence "may never be reached, because …".
-fn Tracer.obstruct(edit self, reason: Str) { @obstacles.push(reason) }
+fn Tracer.obstruct(edit self, reason: Str) { @state.obstacles.push(reason) }
 
 fn obstructed(take way: Way, reason: Str) -> Way {
   var state = try take way
@@ -63,7 +53,7 @@ fn Tracer.meet(edit self, node: Node, take one: Way, take other: Way) -> Way {
 
   for slot, id in others { slots[slot] = @either_in(node, slot, id, slots.get(slot)) }
 
-  versions = if @is_loading {
+  versions = if @progress.is_loading {
     own = own_obstacles(first.obstacles, second.obstacles)
     @meet_versions(node, [take first.versions, take second.versions], own, slots, first_new)
   } else {
@@ -95,7 +85,7 @@ fn Tracer.either_way(edit self, node: Node, one: (Id, List<Text>), other: (Id, L
   second = if other.1.size > shared_count { @discounted(node, other.0, one.0) } else { other.0 }
   first_new = @things.size
   value = @either(node, first, second)
-  if @is_loading and value >= first_new {
+  if @progress.is_loading and value >= first_new {
     @set_variants(value, Variants {
       junction: value,
       values: [other.0, one.0],
@@ -148,7 +138,7 @@ fn Tracer.is_same_definition(self, one: Id, other: Id) -> Bool {
 // What has decided that the code gets this far, by a condition or by not raising.
 fn Tracer.steering_at(self, node: Node) -> Trace {
   var steering = @stack.steering else constant(node)
-  for guard in @guards {
+  for guard in @blocks.guards {
     activity = guard.activity else continue
     if not guard.clauses.is_empty() { steering = steering.or(activity) }
     if guard.is_unseen { steering = steering.or(unknown(activity.source)) }
@@ -206,14 +196,15 @@ fn Tracer.run_if(edit self, node: Node) {
   fork = @fork()
   @steer(condition)
   is_real = @trace_of(condition).origin is :real
-  outer = replace(edit @unreal_branch_at, if is_real { none } else { some(@activity) })
+  outer =
+    replace(edit @blocks.unreal_branch_at, if is_real { none } else { some(@real_code.activity) })
   otherwise = @split(node, condition)
   @run_block(node.all(:body))
   after_body = @here()
   @resume(otherwise)
   @run_block(node.all(:orelse))
   @meet_here(node, after_body)
-  @unreal_branch_at = outer
+  @blocks.unreal_branch_at = outer
   @close(fork)
 }
 
@@ -289,10 +280,10 @@ fn Tracer.evaluate_conditional(edit self, node: Node) -> Id {
   fork = @fork()
   @steer(condition)
   otherwise = @split(node, condition)
-  one = (@evaluate(node.child(:body)), @obstacles)
+  one = (@evaluate(node.child(:body)), @state.obstacles)
   after_one = @here()
   @resume(otherwise)
-  other = (@evaluate(node.child(:orelse)), @obstacles)
+  other = (@evaluate(node.child(:orelse)), @state.obstacles)
   @meet_here(node, after_one)
   value = @either_way(node, one, other)
   @close(fork)

@@ -26,7 +26,7 @@ fn Tracer.evaluate_call(edit self, node: Node, use: Use, is_awaited: Bool = fals
   callee = @evaluate(node.child(:callee), :path)
   awaited = if @runs_coroutine(node, callee) { awaited_argument(node) } else { none }
   call = @evaluate_arguments(node, use, awaited, @takes_items(callee))
-  if @is_loading { @note_list_call(callee, call) }
+  if @progress.is_loading { @note_list_call(callee, call) }
   result = @call(callee, Call { ..call, is_awaited })
 
   // A plain function may have returned the coroutine that's awaited.
@@ -193,7 +193,7 @@ fn Tracer.call_setattr(edit self, callee: Id, call: Call) -> Id {
     return @make(:literal(:nothing), call.node)
   }
 
-  @may_be_rescripted = true
+  @stand_ins.may_be_rescripted = true
   @call_unseen(callee, call)
 }
 
@@ -242,7 +242,7 @@ fn Tracer.call_unseen(edit self, callee: Id, call: Call) -> Id {
 
   if not @is_own_step(callee, call) { @note_run(trace) }
   result = @unseen_result(callee, call, call.arguments(), trace)
-  if names.is_class(name) { @made_by[result] = callee }
+  if names.is_class(name) { @stand_ins.made_by[result] = callee }
   if trace.is_own() { @give_arguments(callee, call, result) }
   result
 }

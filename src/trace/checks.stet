@@ -68,7 +68,7 @@ fn Tracer.check_not_reached(edit self, node: Node, failure: Str) {
   steering = @steering_at(node)
 
   // Real code that only leads to `if x: fail()` has no more say than it has in `assert not x`.
-  is_real = steering.origin is :real and @unreal_branch_at != some(@activity)
+  is_real = steering.origin is :real and @blocks.unreal_branch_at != some(@real_code.activity)
   cause = match steering.origin {
     :real if is_real => "depends on {@describe(steering)}"
     :real => "depends on a condition that couldn't be traced to real code"
@@ -79,7 +79,7 @@ fn Tracer.check_not_reached(edit self, node: Node, failure: Str) {
   basis = if is_real { Basis.real_result } else { :unknown }
   @record(node, basis, "fails if it's reached, which {cause}", failure)
   obstacle = "the check {@locate(node)} always fails"
-  for edit guard in @guards { guard.own_failure = OwnFailure { class: failure, obstacle } }
+  for edit guard in @blocks.guards { guard.own_failure = OwnFailure { class: failure, obstacle } }
   @obstruct(obstacle)
 }
 
@@ -95,17 +95,17 @@ fn Tracer.record(
   claim if grading.grade(@evidence.findings) is :effective
       and grading.grade(old @evidence.findings) is not :effective {
     @is_live
-      and @obstacles.is_empty()
+      and @state.obstacles.is_empty()
       and (old @fate_of(failure)).0 is :uncaught
       and basis is :real_result | :expected_exception
   }
 
   // Such a check does make it effective, unless it's in shared setup.
   claim if @is_live
-      and @obstacles.is_empty()
+      and @state.obstacles.is_empty()
       and (old @fate_of(failure)).0 is :uncaught
       and basis is :real_result | :expected_exception
-      and not @is_in_shared_code {
+      and not @progress.is_in_shared_code {
     grading.grade(@evidence.findings) is :effective
   }
 
@@ -124,8 +124,8 @@ fn Tracer.record(
     else => ""
   }
 
-  reach = if @obstacles.is_empty() { grading.Reach.reachable } else { :unsure }
-  doubt = match @obstacles.last() {
+  reach = if @state.obstacles.is_empty() { grading.Reach.reachable } else { :unsure }
+  doubt = match @state.obstacles.last() {
     some(reason) if grading.grade_of(:reachable, catching, basis) is :effective =>
       ", but may never be reached, because {reason}"
     else => ""
@@ -136,14 +136,14 @@ fn Tracer.record(
 
 fn Tracer.add_finding(edit self, node: Node, check: Check, explanation: Str) {
   // The first call is that of the test itself.
-  caller = if @is_in_shared_code { none } else { @stack.calls.get(1)?.site }
+  caller = if @progress.is_in_shared_code { none } else { @stack.calls.get(1)?.site }
   var finding = Finding { place: node.place, caller, check, explanation }
   @evidence.count += 1
 
   // A check in shared setup can fail the test, but may have nothing to do with what it's for.
-  if @is_in_shared_code {
+  if @progress.is_in_shared_code {
     if finding.grade() is :hollow { return }
-    if @is_tearing_down { @evidence.teardown_check = node.place }
+    if @progress.is_tearing_down { @evidence.teardown_check = node.place }
     finding.check.basis = :unknown
     finding.explanation = "in shared setup or teardown: {explanation}"
   }

@@ -30,7 +30,8 @@ fn Tracer.define_class(edit self, node: Node) {
   @run_block(node.all(:body))
   @stack.frame = outer
 
-  members = @slots.filter_map((slot, id) => if slot.0 == class.scope { some(id) } else { none })
+  members =
+    @state.slots.filter_map((slot, id) => if slot.0 == class.scope { some(id) } else { none })
   id = @add(Thing { shape: :class(class), node, trace: real(node), holds: members + bases })
   if @class_of(id).is_given_away { _ = @hand_over(node, [id], unknown(node)) }
   @define(node, id)

@@ -33,11 +33,11 @@ fn Tracer.run_with(edit self, node: Node, items: [Node]) {
       @stop_patch(patcher)
 
       // If real code hasn't found it by now, it won't.
-      if @planted.find(stand_in) is some(at) { _ = @planted.remove(at) }
+      if @stand_ins.planted.find(stand_in) is some(at) { _ = @stand_ins.planted.remove(at) }
     }
     :subtest => {
       @open_guard([])
-      @guards[@guards.size - 1].reports_failures = true
+      @blocks.guards[@blocks.guards.size - 1].reports_failures = true
       finding_count = @evidence.count
       @run_entered(node, items, context)
       guard = @close_guard()
@@ -78,10 +78,10 @@ fn Tracer.run_with_unseen(edit self, node: Node, items: [Node], context: Id) {
   }
 
   @open_guard(clauses)
-  @guards[@guards.size - 1].is_unseen = true
-  maybe_patched = @maybe_patched
+  @blocks.guards[@blocks.guards.size - 1].is_unseen = true
+  maybe_patched = @stand_ins.maybe_patched
   @run_entered(node, items, value)
-  if is_monkeypatch(source) { @maybe_patched = maybe_patched }
+  if is_monkeypatch(source) { @stand_ins.maybe_patched = maybe_patched }
   guard = @close_guard()
   _ = @next_item(source, context)  // Leaving it runs code too.
   if guard.activity is not none or guard.raised is not none {
@@ -98,7 +98,7 @@ fn Tracer.exit_may_swallow(self, context: Id) -> Bool {
         and @truth(answer) != some(false)
     }
 
-    @made_by.get(context) is some(class)
+    @stand_ins.made_by.get(context) is some(class)
       and @things[class].shape is :class(_)
       and @find_member(@lineage(class), name) is some(exit)
       and has_node(@things[exit].node.all(:body), may_return_true)
@@ -133,12 +133,12 @@ fn Tracer.suppressors_in(self, values: [Id]) -> List<Id> {
 // TestCase can be given one too.
 fn Tracer.add_to_exit_stack(edit self, node: Node, context: Id) {
   if copy @things[context].shape is :patcher(patcher) {
-    @maybe_patched.extend(patcher.names)
+    @stand_ins.maybe_patched.extend(patcher.names)
     @put_entries(patcher)
   }
 
   clauses = @possible_clauses(node, context)
-  for edit guard in @guards {
+  for edit guard in @blocks.guards {
     if guard.is_unseen { guard.clauses.extend(clauses) }
   }
 }
@@ -215,7 +215,7 @@ fn Tracer.close_expectation(edit self, node: Node, expectation: Expectation) -> 
   fails_by_itself = @is_live
     and guard.own_failure is some(failure)
     and expectation.is_met_by(failure.class)
-    and @obstacles.has(failure.obstacle)
+    and @state.obstacles.has(failure.obstacle)
   @carry_on(node, guard, cause)
 
   if fails_by_itself {

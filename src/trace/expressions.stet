@@ -123,7 +123,8 @@ fn Tracer.subscript(edit self, node: Node, owner: Id, key: Id) -> Id {
     return @noting_emptiness(@derive_copy(node, [owner, key], "[:]"), is_empty)
   }
 
-  if not @own_steps.entries.is_empty() and @own_entry(node, @path_of(owner), key) is some(value) {
+  if not @real_code.own_steps.entries.is_empty()
+      and @own_entry(node, @path_of(owner), key) is some(value) {
     return value
   }
 
@@ -176,7 +177,7 @@ fn Tracer.attribute(edit self, node: Node, owner: Id, name: Str, use: Use) -> Id
     return value
   }
 
-  is_patchable = thing.shape is :imported(_) or @made_by.has(owner)
+  is_patchable = thing.shape is :imported(_) or @stand_ins.made_by.has(owner)
   if is_patchable and @maybe_stand_in(node, name) is some(value) { return value }
 
   match thing.shape {

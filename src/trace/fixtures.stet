@@ -43,7 +43,7 @@ data Holder { scope: Id, imports: List<Id> = [] }
 // Returns the test's, with the nearest first. The class and its bases are one level, and so is each
 // file with those that it imports `*` from.
 fn Tracer.fixture_levels(self) -> List<List<Holder>> {
-  [(@instance?.lineage else []).map(scope => Holder { scope })] + @fixture_modules
+  [(@instance?.lineage else []).map(scope => Holder { scope })] + @test_file.fixture_modules
 }
 
 const class_level = 0
@@ -174,7 +174,7 @@ fn Tracer.unseen_fixture(edit self, name: Str, parameter: Node) -> Id {
     @doubt(parameter, "the fixture `{name}` may make a check, going by its name")
   }
 
-  @has_run_own_code = true
+  @real_code.has_run_own_code = true
   if known.is_real_fixture(name) { return @make_opaque(real(parameter)) }
   @act(unknown(parameter))
   @make_opaque(unknown(parameter))
@@ -204,15 +204,15 @@ fn Tracer.set_up_fixture(edit self, edit request: Request, id: Id) -> Id {
 // Follows all of a generator for its checks, and then goes back to how things stood at its `yield`.
 fn Tracer.follow_to_yield(edit self, id: Id, function: Function, call: Call) -> Yielded {
   outer_pauses = replace(edit @stack.pauses, [])
-  (was_live, selection) = (@is_live, @selection)
-  was_tearing_down = @is_tearing_down
+  (was_live, selection) = (@is_live, @state.selection)
+  was_tearing_down = @progress.is_tearing_down
   _ = @follow(id, function, call, true)
-  @is_tearing_down = was_tearing_down
+  @progress.is_tearing_down = was_tearing_down
   var pauses = replace(edit @stack.pauses, outer_pauses)
   if pauses.size != 1 {
     if not pauses.is_empty() {
       @is_live = was_live
-      @selection = selection
+      @state.selection = selection
     }
 
     return Yielded { value: @derive(call.node, pauses.map(pause => pause.value)) }
@@ -220,7 +220,7 @@ fn Tracer.follow_to_yield(edit self, id: Id, function: Function, call: Call) -> 
 
   Pause { value, state } = pauses.pop() else panic("there's one")
   var paused = state
-  inner_guards = paused.guards.split_off(@guards.size)
+  inner_guards = paused.blocks.guards.split_off(@blocks.guards.size)
   @go_back_to_yield(paused)
   Yielded { value, clauses: inner_guards.reversed().flat_map(guard => guard.clauses) }
 }
@@ -238,13 +238,13 @@ fn Tracer.evaluate_yield(edit self, node: Node) -> Id {
   earlier.push(Pause { value, state: self })
   @stack.pauses = earlier
 
-  @is_tearing_down = true
+  @progress.is_tearing_down = true
   by = real(node)
   @act(by)
   @note_run(by)
   @recent = Recent {}
   @touch(value, by)
-  for id in @slots.values() { @touch(id, by) }
+  for id in @state.slots.values() { @touch(id, by) }
   @make_opaque(by)
 }
 

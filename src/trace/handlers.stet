@@ -43,10 +43,10 @@ data Raised {
 }
 
 fn Tracer.open_guard(edit self, take clauses: List<Clause>) {
-  @guards.push(Guard { clauses, entry: @here(), jump_count: @stack.frame.jump_count() })
+  @blocks.guards.push(Guard { clauses, entry: @here(), jump_count: @stack.frame.jump_count() })
 }
 
-fn Tracer.close_guard(edit self) -> Guard { @guards.pop() else panic("a guard was opened") }
+fn Tracer.close_guard(edit self) -> Guard { @blocks.guards.pop() else panic("a guard was opened") }
 
 // Returns the way out of a block that was interrupted at any point. `cause` did the interrupting.
 fn Tracer.interrupted(edit self, node: Node, guard: Guard, cause: Trace) -> Way {
@@ -63,18 +63,18 @@ fn Tracer.interrupted(edit self, node: Node, guard: Guard, cause: Trace) -> Way 
 // Notes that code has run which the test doesn't decide, and which may raise.
 fn Tracer.act(edit self, by: Trace) {
   if by.is_fixed() { return }
-  @activity += 1
+  @real_code.activity += 1
   if not by.via_library and not by.has_answer { @note_own_code(by) }
   @expose_patches(by)
-  if @is_live and @fate_of(exceptions.any_error).0 is not :swallowed { @last_real_code = by.source }
+  if @is_live and @fate_of(exceptions.any_error).0 is not :swallowed { @real_code.last = by.source }
 
-  for edit guard in @guards { guard.activity = by.or(guard.activity else by) }
+  for edit guard in @blocks.guards { guard.activity = by.or(guard.activity else by) }
 }
 
 // Returns what becomes of an exception that's raised here, and the clause that's responsible.
 fn Tracer.fate_of(self, class: Str) -> (Catching, Node?) {
   var fate: (Catching, Node?) = (:uncaught, none), raised = class
-  for guard in reverse @guards {
+  for guard in reverse @blocks.guards {
     if guard.reports_failures { break }
     for clause in guard.clauses {
       matches = clause.handled.map(handled => exceptions.catches(handled, raised))
@@ -100,9 +100,9 @@ fn Tracer.fate_of(self, class: Str) -> (Catching, Node?) {
 // Whether code that runs on a failure's way out may raise something else in its place, which a
 // block further out may then stop.
 fn Tracer.may_lose_failure(self) -> Bool {
-  outermost =
-    @guards.find_where(guard => guard.is_unseen or not guard.clauses.is_empty()) else return false
-  @guards[outermost + 1..].any(guard => {
+  outermost = @blocks.guards.find_where(guard => guard.is_unseen or not guard.clauses.is_empty())
+    else return false
+  @blocks.guards[outermost + 1..].any(guard => {
     guard.has_finally
       or guard.clauses.any(clause => clause.is_sure_to_catch(exceptions.assertion_error))
   })
@@ -116,7 +116,7 @@ fn Tracer.run_try(edit self, node: Node) {
 
   jump_count = @stack.frame.jump_count()
   @open_guard([])
-  @guards[@guards.size - 1].has_finally = true
+  @blocks.guards[@blocks.guards.size - 1].has_finally = true
   @run_handled(node)
   guard = @close_guard()
   if @is_live
@@ -328,7 +328,7 @@ fn Tracer.run_raise(edit self, node: Node) {
 }
 
 fn Tracer.raise(edit self, node: Node, raised: Raised) {
-  for edit guard in @guards {
+  for edit guard in @blocks.guards {
     guard.raised = Raised {
       ..raised,
       contents: raised.contents.or(guard.raised?.contents else raised.contents),

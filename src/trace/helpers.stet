@@ -100,12 +100,12 @@ fn Tracer.follow_as_real(edit self, callee: Id, function: Function, call: Call) 
   @act(real(node))
   @note_run(real(node))
   was_live = @is_live
-  (obstacles, selection) = (@obstacles, @selection)
+  (obstacles, selection) = (@state.obstacles, @state.selection)
   first = @things.size
   result = @follow(callee, function, call, false)
   @is_live = was_live  // Real code that raises now may not once it's changed.
-  @obstacles = obstacles
-  @selection = selection
+  @state.obstacles = obstacles
+  @state.selection = selection
   @as_real(call, callee, result, first)
 }
 
@@ -167,7 +167,7 @@ fn Tracer.follow(edit self, callee: Id, function: Function, call: Call, is_in_te
 
   steering = @stack.steering
   @stack.calls.push(Active { function: callee, site: call.node.place })
-  @followed.add(definition.place)
+  @progress.followed.add(definition.place)
 
   @bind_parameters(definition, function, call)
   if definition.kind is :lambda {
@@ -190,7 +190,11 @@ fn Tracer.follow(edit self, callee: Id, function: Function, call: Call, is_in_te
 fn Tracer.give_back(edit self, node: Node, value: Id) {
   if not @is_live { return }
   @stack.frame.result = if copy @stack.frame.result is some(earlier) {
-    @either_way(node, (value, @obstacles), (earlier, @stack.frame.returned?.obstacles else []))
+    @either_way(
+      node,
+      (value, @state.obstacles),
+      (earlier, @stack.frame.returned?.obstacles else []),
+    )
   } else {
     value
   }
@@ -202,9 +206,9 @@ fn Tracer.give_back(edit self, node: Node, value: Id) {
 
 // Drops the variables of a call that has ended.
 fn Tracer.forget(edit self, scope: Id) {
-  @slots.retain((slot, _) => slot.0 != scope)
-  @versions.retain((slot, _) => slot.0 != scope)
-  for edit guard in @guards { guard.writes.retain(((slot, _)) => slot.0 != scope) }
+  @state.slots.retain((slot, _) => slot.0 != scope)
+  @state.versions.retain((slot, _) => slot.0 != scope)
+  for edit guard in @blocks.guards { guard.writes.retain(((slot, _)) => slot.0 != scope) }
 }
 
 fn Tracer.bind_parameters(edit self, definition: Node, function: Function, call: Call) {
@@ -250,14 +254,14 @@ fn Tracer.release_function(edit self, function: Function, by: Trace) -> Bool {
   if function.outline.mentions.any(
     name => known.is_script(name) or name is "setattr" | "configure_mock"
   ) {
-    @may_be_rescripted = true
+    @stand_ins.may_be_rescripted = true
   }
 
   var uses_self = @is_test_method(function)
   for name in function.outline.free_names {
     scope = @scope_of(name, function.scope)
     slot: Slot = (scope else function.scope, name)
-    if function.is_in_test { @watched[slot] = by }
+    if function.is_in_test { @real_code.watched[slot] = by }
     if function.outline.outer_names.has(name) { @escapes.volatile[slot] = by }
     id = @get(slot.0, name) else continue
     if @things[id].shape is :instance {
@@ -292,7 +296,9 @@ fn Tracer.note_unused_functions(edit self, first: Id) {
   for id in first..@things.size {
     thing = copy @things[id]
     :function(function) = thing.shape else continue
-    if function.is_in_test and thing.touched is none and not @followed.has(thing.node.place) {
+    if function.is_in_test
+        and thing.touched is none
+        and not @progress.followed.has(thing.node.place) {
       @pass_over([thing.node], "{quoted(thing.node)} is never called")
     }
   }

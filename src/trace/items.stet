@@ -5,7 +5,7 @@
 // the items that can come that way, and ends if there are none.
 part of tracer
 
-// A value that depends on which item a table is at. `token` is one of Tracer.tables.
+// A value that depends on which item a table is at. `token` is one of Blocks.tables.
 data Item { token: Id, values: List<Value>, is_sure: Bool }
 
 // The items for which a condition may be true, and may be false. It holds while `token` is open.
@@ -28,15 +28,15 @@ fn Verdict.and_then(self, other: Verdict) -> Verdict {
 
 fn Tracer.open_table(edit self, node: Node) -> Id {
   token = @make(:scalar, node)
-  @tables.push(token)
+  @blocks.tables.push(token)
   token
 }
 
 // Ends a loop's pass. What's left of its items says nothing about the next pass's.
 fn Tracer.close_tables(edit self, depth: Size) {
-  if @tables.size <= depth { return }
-  @tables.truncate(depth)
-  @selection = @selection.for_some(depth)
+  if @blocks.tables.size <= depth { return }
+  @blocks.tables.truncate(depth)
+  @state.selection = @state.selection.for_some(depth)
   leave_tables(edit @stack.frame.returned, depth)
   leave_tables(edit @stack.frame.innermost_loop.broke, depth)
   leave_tables(edit @stack.frame.innermost_loop.continued, depth)
@@ -81,7 +81,7 @@ fn Tracer.as_item(edit self, id: Id, take item: Item) -> Id {
 // Returns what a thing is for each item, if its table is still at the same one.
 fn Tracer.item_of(self, id: Id) -> Frozen<Item>? {
   item = try @things[id].detail.item
-  if not @tables.has(item.token) { return none }
+  if not @blocks.tables.has(item.token) { return none }
   if @is_scalar(id) { return item }
   touches = @parts_of([id], enters_mocks: false).filter_map(part => @things[part].touched)
   if touches.is_empty() and @things[id].shape is not :opaque { return item }
@@ -97,7 +97,7 @@ fn Tracer.as_part(edit self, id: Id, row: Frozen<Item>?, part: fn(Value) -> Valu
 }
 
 fn Tracer.verdict_on(self, item: Item, answer: fn(Value) -> Bool?) -> Verdict {
-  depth = @tables.find(item.token) else panic("item_of saw that it's open")
+  depth = @blocks.tables.find(item.token) else panic("item_of saw that it's open")
   answers = item.values.map(answer)
   Verdict {
     token: item.token,
@@ -109,16 +109,16 @@ fn Tracer.verdict_on(self, item: Item, answer: fn(Value) -> Bool?) -> Verdict {
 
 // Returns what the items say about a value's truth, if they say anything.
 fn Tracer.verdict_of(self, id: Id) -> Verdict? {
-  if @tables.is_empty() { return none }
+  if @blocks.tables.is_empty() { return none }
   if @item_of(id) is some(item) { return @verdict_on(item, value => value.truth()) }
   if @things[id].touched is not none { return none }
   verdict = try (@recent.verdicts.get(id) else @things[id].detail.verdict?.value)
-  if @tables.has(verdict.token) { verdict } else { none }
+  if @blocks.tables.has(verdict.token) { verdict } else { none }
 }
 
 // The same for a comparison of an item with a constant.
 fn Tracer.compared_verdict(self, node: Node, operator: Str, left: Id, right: Id) -> Verdict? {
-  if @tables.is_empty() { return none }
+  if @blocks.tables.is_empty() { return none }
   is_left = @things[left].detail.item is not none
   item = try @item_of(if is_left { left } else { right })
   other = @constant_of(if is_left { right } else { left }, node.children)
@@ -137,7 +137,13 @@ fn Tracer.compared_verdict(self, node: Node, operator: Str, left: Id, right: Id)
 // The same for `first and rest`, or for `or` if `deciding` is true.
 fn Tracer.joined_verdict(self, first: Verdict?, rest: Verdict?, deciding: Bool) -> Verdict? {
   if first is none and rest is none { return none }
-  either_way = Verdict { token: try @tables.last(), if_true: :all, if_false: :all, is_sure: true }
+  either_way = Verdict {
+    token: try @blocks.tables.last(),
+    if_true: :all,
+    if_false: :all,
+    is_sure: true,
+  }
+
   one = Verdict { ..(first else either_way), token: either_way.token }
   other = rest else either_way
   if deciding { one.negated().and_then(other.negated()).negated() } else { one.and_then(other) }
@@ -164,9 +170,11 @@ fn Tracer.with_joined_verdict(edit self, id: Id, operands: [Id], verdict: Verdic
 fn Tracer.decision(edit self, condition: Id) -> Bool? {
   if @truth(condition) is some(is_true) { return is_true }
   verdict = try @verdict_of(condition)
-  @verdict_count += 1
+  @blocks.verdict_count += 1
   if not verdict.is_sure or not @is_selection_sure { return none }
-  [true, false].first_where(is_true => @selection.and_also(verdict.when(not is_true)) is :nothing)
+  [true, false].first_where(
+    is_true => @state.selection.and_also(verdict.when(not is_true)) is :nothing
+  )
 }
 
 // Returns a way with only these items left on it.
@@ -183,7 +191,7 @@ fn Tracer.narrowed(self, take way: Way, selection: Selection) -> Way {
 
 // Notes the rows of the tables in a file that's just been loaded, which is when pytest reads them.
 fn Tracer.read_tables(edit self) {
-  named = Set.of(@slots.values())
+  named = Set.of(@state.slots.values())
   for id in @stack.frame.scope..@things.size {
     thing = copy @things[id]
     :mark(:parametrize(parameters)) = thing.shape else continue

@@ -111,19 +111,19 @@ fn Tracer.library_trace(edit self, callee: Id, call: Call) -> Trace? {
     else => if not owner.via_library { return none }
   }
 
-  if reach is :runs { @has_run_own_code = true }
+  if reach is :runs { @real_code.has_run_own_code = true }
   given = @trace_if_called(call.arguments(), node)
   if given.is_own() { return real(node) }
   if given.has_answer or owner.has_answer {
-    if reach is :reads { @may_have_saved_answer = true }
+    if reach is :reads { @real_code.may_have_saved_answer = true }
     return relayed(node)
   }
 
   may_read = reach is :runs
     or given.origin is :unknown
     or (reach is :reads and not names.is_class(node.last_name()))
-  if may_read and @has_run_own_code { return real(node) }
-  if may_read and @may_have_saved_answer { relayed(node) } else { from_library(node) }
+  if may_read and @real_code.has_run_own_code { return real(node) }
+  if may_read and @real_code.may_have_saved_answer { relayed(node) } else { from_library(node) }
 }
 
 // The library may keep what it's given, as it does a log handler, where real code will find it.
@@ -132,7 +132,7 @@ fn Tracer.lend(edit self, values: [Id]) {
     if @is_answer(id) { continue }
     items = @items_of(id) else []
     lent = if items.any(item => @is_answer(item)) { items } else { [id] }
-    @lent.extend(lent.filter(part => not @is_answer(part)))
+    @real_code.lent.extend(lent.filter(part => not @is_answer(part)))
   }
 }
 
@@ -142,9 +142,14 @@ fn Tracer.is_answer(self, id: Id) -> Bool {
 
 // Notes that code has run which may be the project's own.
 fn Tracer.note_own_code(edit self, by: Trace) {
-  @has_run_own_code = true
+  @real_code.has_run_own_code = true
   if not by.is_own() { return }
-  lent = if @obstacles.is_empty() { replace(edit @lent, []) } else { copy @lent }
+  lent = if @state.obstacles.is_empty() {
+    replace(edit @real_code.lent, [])
+  } else {
+    copy @real_code.lent
+  }
+
   for id in lent { @touch(id, by) }
 }
 

@@ -12,14 +12,14 @@ fn Tracer.repeat(edit self, node: Node, pass: fn(edit Tracer)) -> Loop {
   var seen = Set<(Slot, Vagueness)>(), is_first = true
   while @is_live {
     top = @here()
-    depth = @tables.size
+    depth = @blocks.tables.size
     pass(edit self)
     @close_tables(depth)
     @meet_here(node, @stack.frame.innermost_loop.continued.take())
     if not @is_live { break }
     @meet_here(node, top)
     known_before = seen.size
-    for slot, id in @slots {
+    for slot, id in @state.slots {
       if slot.0 < first_new { seen.add((slot, @vagueness(node, id, first_new))) }
     }
 
@@ -73,7 +73,7 @@ fn Tracer.go_through(edit self, node: Node, iterable: Id, items: Selection) -> (
   is_empty = @seems_empty(iterable)
   var needs_pass = @trace_of(@extent_of(node, iterable)).is_fixed() and not is_empty
   var going_on = Selection.nothing
-  depth = @tables.size
+  depth = @blocks.tables.size
   exits = @repeat(node, tracer => {
     tracer.steer(tracer.extent_of(node, iterable))
     var finished = tracer.here()
@@ -86,7 +86,7 @@ fn Tracer.go_through(edit self, node: Node, iterable: Id, items: Selection) -> (
     needs_pass = false
     if is_empty { tracer.obstruct_loop(node) }
     item = tracer.next_listed_item(node, iterable, node.child(:iterable))
-    is_listed = tracer.tables.size > depth
+    is_listed = tracer.blocks.tables.size > depth
     if is_listed and items is not :all { tracer.resume(tracer.narrowed(tracer.here(), items)) }
     tracer.assign(node.child(:target), item)
     tracer.run_block(node.all(:body))
@@ -99,7 +99,7 @@ fn Tracer.go_through(edit self, node: Node, iterable: Id, items: Selection) -> (
 // Returns the items that get to the end of this pass of the loop whose table is at `depth`.
 fn Tracer.items_going_on(self, depth: Size) -> Selection {
   continued = @stack.frame.innermost_loop.continued?.selection else :nothing
-  continued.or_else(if @is_live { @selection } else { :nothing }).for_some(depth + 1)
+  continued.or_else(if @is_live { @state.selection } else { :nothing }).for_some(depth + 1)
 }
 
 // The same for a loop that an item may leave, so that those after it get no pass. Which those are
@@ -109,14 +109,14 @@ fn Tracer.go_through_in_order(edit self, node: Node, iterable: Id) -> Loop {
   size = listing.items()?.size else 0
   if size == 0 { return @go_through(node, iterable, :all).0 }
 
-  depth = @tables.size
+  depth = @blocks.tables.size
   before = copy self
   var (exits, going_on) = @go_through(node, iterable, :all)
-  if @verdict_count == before.verdict_count { return exits }
+  if @blocks.verdict_count == before.blocks.verdict_count { return exits }
   if listing.is_shared() { @is_selection_sure = false }
   reached = going_on.for_every_earlier(depth, size)
   if listing.is_ordered()
-      and before.selection.and_also(reached) != before.selection
+      and before.state.selection.and_also(reached) != before.state.selection
       and @take_detour() {
     @go_back_to_loop(before)
     exits = @go_through(node, iterable, reached).0
@@ -230,7 +230,7 @@ fn Tracer.evaluate_comprehension(edit self, node: Node) -> Id {
   first = @evaluate_items(clauses[0].child(:iterable))
   var parts: List<Id> = [@extent_of(node, first)], is_empty = true, elements = List<(Id, Bool?)>()
   if @items_of(first) is not some([]) {
-    obstacle_count = @obstacles.size
+    obstacle_count = @state.obstacles.size
     starts_empty = @seems_empty(first)
     shadowed = @variables_assigned_by(clauses)
     fork = @fork()
@@ -241,7 +241,7 @@ fn Tracer.evaluate_comprehension(edit self, node: Node) -> Id {
         elements.push((element, tracer.truth(element)))
       }
 
-      if tracer.obstacles.size <= obstacle_count { is_empty = false }
+      if tracer.state.obstacles.size <= obstacle_count { is_empty = false }
     })
 
     @resume(exits.finished)
@@ -292,7 +292,7 @@ fn Tracer.variables_assigned_by(self, clauses: [Node]) -> List<(Text, Id?)> {
   for clause in clauses {
     syntax.walk(clause.child(:target), node => {
       if node.kind is :identifier {
-        variables.push((node.text, @slots.get((@stack.frame.scope, node.text))))
+        variables.push((node.text, @state.slots.get((@stack.frame.scope, node.text))))
       }
 
       true
@@ -303,5 +303,5 @@ fn Tracer.variables_assigned_by(self, clauses: [Node]) -> List<(Text, Id?)> {
 }
 
 fn Tracer.restore(edit self, slot: Slot, value: Id?) {
-  if value is some(id) { @slots[slot] = id } else { _ = @slots.swap_remove(slot) }
+  if value is some(id) { @state.slots[slot] = id } else { _ = @state.slots.swap_remove(slot) }
 }

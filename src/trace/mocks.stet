@@ -7,7 +7,7 @@ part of tracer
 // A call that the test itself made.
 data OwnCall {
   call: Call,
-  activity: Int,  // Tracer.activity at the time.
+  activity: Int,  // RealCode.activity at the time.
   tally: Id,
   is_sure: Bool,  // Nothing but the test decided that it was made.
 }
@@ -19,18 +19,18 @@ data Write { activity: Int, stamp: Id }
 fn Tracer.note_write(edit self, node: Node, slot: Slot) {
   stamp = @make(:scalar, node)
   @set(slot.0, Hidden.stamp.slot_for(slot.1), stamp)
-  @written_at[slot] = Write { activity: @activity, stamp }
+  @stand_ins.written_at[slot] = Write { activity: @real_code.activity, stamp }
 }
 
 // Whether the test has set a slot since real code last ran. It's none if only some ways have.
 fn Tracer.is_fresh(self, slot: Slot) -> Bool? {
-  write = @written_at.get(slot) else return false
-  if write.activity != @activity { return false }
+  write = @stand_ins.written_at.get(slot) else return false
+  if write.activity != @real_code.activity { return false }
   if @is_set_every_way(slot) { true } else { none }
 }
 
 fn Tracer.is_set_every_way(self, slot: Slot) -> Bool {
-  @written_at.get(slot) is some(write)
+  @stand_ins.written_at.get(slot) is some(write)
     and @get(slot.0, Hidden.stamp.slot_for(slot.1)) == some(write.stamp)
 }
 
@@ -109,7 +109,7 @@ fn Tracer.caller_of(self, mock: Id) -> Trace? {
 
 // Returns the test's last call of a mock, unless real code has decided whether it was made.
 fn Tracer.own_call(self, mock: Id) -> OwnCall? {
-  own = try @own_calls.get(mock)
+  own = try @stand_ins.own_calls.get(mock)
   tally = try @get(mock, Hidden.calls.slot)
   if tally == own.tally or (own.is_sure and @trace_of(tally).is_fixed()) { own } else { none }
 }
@@ -125,7 +125,7 @@ fn Tracer.set_on_mock(edit self, node: Node, mock: Id, name: Str, value: Id) {
 
   // Real code that has the mock already can't get at the new value until it next runs.
   @add_parts(node, mock, [value])
-  if @user_of(mock) is not none { @planted.push(value) }
+  if @user_of(mock) is not none { @stand_ins.planted.push(value) }
   @set(mock, name, value)
   if name == "side_effect" {
     @set(mock, Hidden.position.slot, @make(:literal(:integer(0)), node))
@@ -151,8 +151,8 @@ fn Tracer.mock_attribute(edit self, node: Node, mock: Id, name: Str, use: Use) -
 
   stored = @get(mock, name)
   is_child = stored is none or (stored is some(id) and @things[id].shape is :mock | :function(_))
-  is_scripted_child =
-    stored is some(id) and ["return_value", "side_effect"].any(part => @written_at.has((id, part)))
+  is_scripted_child = stored is some(id)
+    and ["return_value", "side_effect"].any(part => @stand_ins.written_at.has((id, part)))
   is_script = known.is_script(name) or (is_child and (use is :path or is_scripted_child))
   is_fresh = @is_fresh((mock, name))
   if @user_of(mock) is some(by) and not is_script and is_fresh != some(true) {
@@ -176,18 +176,20 @@ fn Tracer.mock_attribute(edit self, node: Node, mock: Id, name: Str, use: Use) -
   @set_on_mock(node, mock, name, child)
   if copy @user_of(mock) is some(by) { @touch(child, by) }
   if @own_reset(mock) is some(reset) { @note_reset(reset.source, child) }
-  _ = @written_at.swap_remove((mock, name))
+  _ = @stand_ins.written_at.swap_remove((mock, name))
   child
 }
 
 // Whether the only awaits that a mock can have had are of the test's own calls, at some later time.
 fn Tracer.may_be_awaited_later(self, mock: Id) -> Bool {
-  @unawaited.has(mock) and @user_of(mock) is none
+  @stand_ins.unawaited.has(mock) and @user_of(mock) is none
 }
 
 // Whether it's a child that a mock made by itself, and so would make on any other way too.
 fn Tracer.is_made_on_demand(self, slot: Slot, value: Id) -> Bool {
-  @things[slot.0].shape is :mock and @things[value].shape is :mock and not @written_at.has(slot)
+  @things[slot.0].shape is :mock
+    and @things[value].shape is :mock
+    and not @stand_ins.written_at.has(slot)
 }
 
 // Notes that the test has got a value from a mock, along with any items in it.
@@ -257,16 +259,16 @@ fn Tracer.trace_within(self, mocks: [Id], node: Node) -> Trace {
 fn Tracer.call_mock(edit self, mock: Id, call: Call) -> Id {
   node = call.node
   @recent.readings.clear()
-  _ = @own_steps.reset.swap_remove(mock)
+  _ = @real_code.own_steps.reset.swap_remove(mock)
   @hold(node, mock, call.arguments())
   earlier = @get(mock, Hidden.calls.slot).map(id => @trace_of(id))
   tally = @add(Thing { shape: :scalar, node, trace: earlier else constant(node) })
   @set(mock, Hidden.calls.slot, tally)
-  if not call.is_awaited and call.use is not :effect { @unawaited.add(mock) }
+  if not call.is_awaited and call.use is not :effect { @stand_ins.unawaited.add(mock) }
   is_sure = @steering_at(node).is_fixed()
-  @own_calls[mock] = OwnCall { call, activity: @activity, tally, is_sure }
+  @stand_ins.own_calls[mock] = OwnCall { call, activity: @real_code.activity, tally, is_sure }
 
-  if @may_be_rescripted and @user_of(mock) is not none {
+  if @stand_ins.may_be_rescripted and @user_of(mock) is not none {
     return @make_opaque(scripted(node).blurred(node))
   }
 
@@ -320,8 +322,9 @@ fn Tracer.next_side_effect(edit self, node: Node, mock: Id, effects: Id) -> Id? 
 }
 
 fn Tracer.is_exception_class(self, class: Str) -> Bool {
-  is_handled =
-    @guards.any(guard => guard.clauses.any(clause => clause.handled.any(name => name == class)))
+  is_handled = @blocks.guards.any(
+    guard => guard.clauses.any(clause => clause.handled.any(name => name == class))
+  )
   class != exceptions.untraced
     and (is_handled
       or known.is_builtin_exception(class)
@@ -345,7 +348,7 @@ fn Tracer.call_mock_method(edit self, mock: Id, name: Str, call: Call) -> Id {
   } else if name.starts_with("assert_") {
     @check_calls(mock, name, call)
   } else if name == "reset_mock" {
-    @own_calls.clear()
+    @stand_ins.own_calls.clear()
     @touch(mock, @steering_at(node))
     @note_reset(node, mock)
   } else {
@@ -373,7 +376,8 @@ fn Tracer.check_calls(edit self, mock: Id, name: Str, call: Call) {
   own = @own_call(mock)
   has_arguments = name.ends_with("_with") or name.contains("_any_") or name.contains("_has_")
   is_repeated = own is some(last) and (not has_arguments or @has_same_arguments(last.call, call))
-  is_latest = is_repeated and own?.activity == some(@activity) and not name.contains("_not_")
+  is_latest =
+    is_repeated and own?.activity == some(@real_code.activity) and not name.contains("_not_")
   by = if has_arguments and not is_repeated { @history(mock, node) } else { @caller_of(mock) }
   trace = if is_repeated {
     by else constant(node)

@@ -9,7 +9,7 @@ fn Tracer.load(edit self, file: Size) -> Id {
   @modules.scopes[file] = scope
   var loader = @start_loading(scope)
   loader.run_block(root.children)
-  failure = if loader.is_live { loader.obstacles.last() } else { some(loader.stop_reason) }
+  failure = if loader.is_live { loader.state.obstacles.last() } else { some(loader.stop_reason) }
   if copy failure is some(reason) { loader.modules.failures[file] = reason }
   loader.settle(root)
   @end_loading(loader)
@@ -42,12 +42,12 @@ fn Tracer.settle(edit self, root: Node) {
     true
   })
 
-  loaded = replace(edit @slots, Slots())
+  loaded = replace(edit @state.slots, Slots())
   @modules.slots.edit_value(settled => {
     for slot, id in loaded { settled[slot] = id }
   })
 
-  versions = replace(edit @versions, Slots())
+  versions = replace(edit @state.versions, Slots())
   @modules.versions.edit_value(settled => {
     for slot, id in versions { settled[slot] = id }
   })

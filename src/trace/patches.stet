@@ -75,7 +75,7 @@ fn Tracer.make_multiple_patcher(edit self, call: Call) -> Patcher {
 
 // Returns what's read from a name that a patch may have replaced, in a place that wasn't traced.
 fn Tracer.maybe_stand_in(edit self, node: Node, name: Str) -> Id? {
-  if @maybe_patched.has(name) { @make_opaque(scripted(node).blurred(node)) } else { none }
+  if @stand_ins.maybe_patched.has(name) { @make_opaque(scripted(node).blurred(node)) } else { none }
 }
 
 // Puts a patch in place, and returns its stand-in.
@@ -83,16 +83,16 @@ fn Tracer.start_patch(edit self, patcher: Patcher) -> Id {
   node = patcher.options.node
   value = patcher.replacement else @make_stand_in(patcher.options)
   @adopt_lambda(@unwrapped(value), node)
-  @planted.push(value)
+  @stand_ins.planted.push(value)
   @put_entries(patcher)
-  if patcher.slot is none { @maybe_patched.extend(patcher.names) }
+  if patcher.slot is none { @stand_ins.maybe_patched.extend(patcher.names) }
   (owner, name) = patcher.slot else return value
   if @things[owner].shape is :mock | :instance {
     @set_attribute(node, owner, name, value)
   } else {
     if owner != all_modules { @change(node, owner, []) }
     @plant((owner, name), value)
-    @patched.add((owner, name))
+    @stand_ins.patched.add((owner, name))
     if owner != all_modules { @replace_on_path(@path_to(owner, name), value) }
   }
 
@@ -114,11 +114,11 @@ fn Tracer.plant(edit self, slot: Slot, value: Id) {
 }
 
 fn Tracer.stop_patch(edit self, patcher: Patcher) {
-  @own_steps.entries.retain((entry, _) => not patcher.entries.has(entry))
+  @real_code.own_steps.entries.retain((entry, _) => not patcher.entries.has(entry))
   slot = patcher.slot else return
   @recent = Recent {}
-  _ = @patched.swap_remove(slot)
-  _ = @written_at.swap_remove(slot)
+  _ = @stand_ins.patched.swap_remove(slot)
+  _ = @stand_ins.written_at.swap_remove(slot)
   @forget_script(slot)
   if @things[slot.0].shape is :mock | :instance {
     @set(slot.0, slot.1, @make_opaque(unknown(patcher.options.node)))
@@ -126,13 +126,13 @@ fn Tracer.stop_patch(edit self, patcher: Patcher) {
 }
 
 fn Tracer.stop_all_patches(edit self) {
-  for slot in replace(edit @patched, Set()) { @forget_script(slot) }
-  @written_at.clear()
-  @own_steps.entries.clear()
+  for slot in replace(edit @stand_ins.patched, Set()) { @forget_script(slot) }
+  @stand_ins.written_at.clear()
+  @real_code.own_steps.entries.clear()
 }
 
 fn Tracer.forget_script(edit self, attribute: Slot) {
-  _ = @slots.swap_remove(script_slot(@path_to(attribute.0, attribute.1)))
+  _ = @state.slots.swap_remove(script_slot(@path_to(attribute.0, attribute.1)))
 }
 
 // Follows an assignment to an attribute of something real. A stand-in is remembered.
@@ -151,8 +151,12 @@ fn Tracer.set_on_real(edit self, node: Node, owner: Id, name: Str, value: Id) {
   }
 
   slot = @slot_on(owner, name)
-  _ = @patched.swap_remove(slot)
-  if @is_stand_in(value) { @plant(slot, value) } else { _ = @written_at.swap_remove(slot) }
+  _ = @stand_ins.patched.swap_remove(slot)
+  if @is_stand_in(value) {
+    @plant(slot, value)
+  } else {
+    _ = @stand_ins.written_at.swap_remove(slot)
+  }
 }
 
 fn Tracer.is_stand_in(self, id: Id) -> Bool {
@@ -172,22 +176,27 @@ fn Tracer.stand_in_at(self, owner: Id, name: Str, use: Use) -> Id? {
   is_called = use is :path and @is_stand_in(value)
 
   // An assignment may run a setter, and real code may assign again. It won't undo a patch.
-  is_sure = if @patched.has(slot) { is_fresh or is_called } else { is_fresh and is_called }
+  is_sure = if @stand_ins.patched.has(slot) {
+    is_fresh or is_called
+  } else {
+    is_fresh and is_called
+  }
+
   if is_sure { value } else { none }
 }
 
 // Returns the stand-in that a patch has put under this full name.
 fn Tracer.patched_at(self, dotted: Str) -> Id? {
-  if @patched.has((all_modules, copy dotted)) { @get(all_modules, dotted) } else { none }
+  if @stand_ins.patched.has((all_modules, copy dotted)) { @get(all_modules, dotted) } else { none }
 }
 
 // Real code is about to run, and can find whatever has been patched in.
 fn Tracer.expose_patches(edit self, by: Trace) {
-  if @planted.is_empty() { return }
-  planted = if by.origin is :real and @obstacles.is_empty() {
-    replace(edit @planted, [])
+  if @stand_ins.planted.is_empty() { return }
+  planted = if by.origin is :real and @state.obstacles.is_empty() {
+    replace(edit @stand_ins.planted, [])
   } else {
-    copy @planted
+    copy @stand_ins.planted
   }
 
   _ = @hand_over(by.source, planted, by)

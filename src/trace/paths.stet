@@ -162,7 +162,7 @@ fn Tracer.mock_for(edit self, node: Node, path: Path) -> Id {
     @script_unseen(mock, node, [id])
   }
 
-  @planted.push(mock)
+  @stand_ins.planted.push(mock)
   @plant_script(path, mock)
   mock
 }
@@ -189,7 +189,9 @@ fn Tracer.replace_on_path(edit self, path: Path, value: Id) {
 // Notes that the scripts at a path, and beyond it, may be gone.
 fn Tracer.doubt_scripts(edit self, path: Path) {
   (root, name) = script_slot(path)
-  @written_at.retain((slot, _) => slot.0 != root or not "{slot.1}.".starts_with("{name}."))
+  @stand_ins.written_at.retain(
+    (slot, _) => slot.0 != root or not "{slot.1}.".starts_with("{name}.")
+  )
 }
 
 // Follows options such as `**{"find.return_value": 7}`.
@@ -224,7 +226,7 @@ fn Tracer.call_on_path(edit self, callee: Id, call: Call) -> Id {
   result = @call_unseen(callee, call)
   match path.1.cut_last('.') {
     (owner, some("configure_mock")) => {
-      @may_be_rescripted = true
+      @stand_ins.may_be_rescripted = true
       @configure_path((path.0, owner), call)
     }
     (owner, some("reset_mock")) if not call.arguments().is_empty() =>
@@ -238,12 +240,12 @@ fn Tracer.call_on_path(edit self, callee: Id, call: Call) -> Id {
 // Calls what's either one of these stand-ins, or real code such as a wrapper around one.
 fn Tracer.call_possible_mock(edit self, callee: Id, stand_ins: [Id], call: Call) -> Id {
   answer = repeated(call.node)
-  before = @guards.map(guard => guard.activity)
+  before = @blocks.guards.map(guard => guard.activity)
   _ = @call_unseen(callee, call)
 
   // What it raises may be scripted too.
   if stand_ins.any(id => @things[id].shape is not :mock or @side_effect(id) is not none) {
-    for at, edit guard in @guards { guard.activity = answer.or(before[at] else answer) }
+    for at, edit guard in @blocks.guards { guard.activity = answer.or(before[at] else answer) }
   }
 
   @make_read_back(answer, stand_ins.filter_map(id => @get(id, "return_value")).last())

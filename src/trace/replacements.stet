@@ -30,7 +30,7 @@ fn Tracer.adopt_lambda(edit self, id: Id, patch: Node) {
 fn Tracer.replace_for_a_while(edit self, callee: Id, call: Call) -> Id {
   patcher = @make_patcher(call)
   if patcher.replacement is some(id) and @is_stand_in(id) and not @is_mock(id) {
-    @maybe_patched.extend(patcher.names)
+    @stand_ins.maybe_patched.extend(patcher.names)
   }
 
   @call_unseen(callee, call)
@@ -38,7 +38,7 @@ fn Tracer.replace_for_a_while(edit self, callee: Id, call: Call) -> Id {
 
 // Returns what an attribute of something real gives, if a stand-in decides that.
 fn Tracer.replaced_attribute(edit self, node: Node, owner: Id, name: Str, use: Use) -> Id? {
-  if @written_at.is_empty() { return none }
+  if @stand_ins.written_at.is_empty() { return none }
   (holder, key) = @slot_on(owner, name)
   if @get(holder, key) is none { return @replaced_member(node, owner, name, use) }
   value = try @stand_in_at(owner, name, use)
@@ -50,11 +50,11 @@ fn Tracer.replaced_attribute(edit self, node: Node, owner: Id, name: Str, use: U
 
 // The same for an attribute that an object has from its class.
 fn Tracer.replaced_member(edit self, node: Node, object: Id, name: Str, use: Use) -> Id? {
-  class = copy try @made_by.get(object)
+  class = copy try @stand_ins.made_by.get(object)
   slot = @slot_on(class, name)
   value = try @get(slot.0, slot.1)
   is_read = @is_property(value) or @is_wrapped_by(value, "property")
-  if not @written_at.has(slot) or not (use is :path or is_read) { return none }
+  if not @stand_ins.written_at.has(slot) or not (use is :path or is_read) { return none }
   is_in_place = @stand_in_at(class, name, :path) is not none and @is_set_every_way(slot)
   if not is_in_place or not @is_stand_in(value) {
     may_be_stand_in = @is_stand_in(value) or @is_constant_function(@unwrapped(value))

@@ -78,7 +78,7 @@ fn Tracer.is_collected(self, class: Id) -> Bool {
 }
 
 fn Tracer.is_sure_to_remain(self, class: Node) -> Bool {
-  not @replaced_classes.has(class.place) and not @modules.obstacles.has(class.place)
+  not @test_file.replaced_classes.has(class.place) and not @modules.obstacles.has(class.place)
 }
 
 fn Tracer.inherits_unchanged(self, heir: Id, class: Id, name: Str) -> Bool {
@@ -164,13 +164,13 @@ fn Tracer.run_test(edit self, id: Id, function: Function, class: Id?, decorators
   first = @things.size
   is_set_up = @is_live
   finding_count = @evidence.count
-  @last_real_code = none
+  @real_code.last = none
   _ = @follow(id, function, call, true)
   @is_live = true
-  @selection = :all
+  @state.selection = :all
   @note_unused_functions(first)
   if @evidence.count == finding_count { @note_no_checks(node) }
-  @is_tearing_down = true
+  @progress.is_tearing_down = true
   if is_set_up { @tear_down() }
   if @detours > max_detours {
     @doubt(node, "the test has too many calls and loops to follow them all")
@@ -209,9 +209,9 @@ fn Tracer.take_column(edit self, column: Column, is_alone: Bool) -> Id {
 }
 
 fn Tracer.tear_down(edit self) {
-  @is_in_shared_code = true
+  @progress.is_in_shared_code = true
   for name in teardown_methods { @run_shared(name) }
-  @is_in_shared_code = false
+  @progress.is_in_shared_code = false
 }
 
 // Runs a method for setup or teardown, if the test's class has it. A name that ends in `_function`,
@@ -241,7 +241,7 @@ fn Tracer.note_no_checks(edit self, function: Node) {
   first = function.child(:body)
   if first.kind is :expression_statement and first.child(:subject).text.contains(">>>") {
     @doubt(first, "the test has no check of its own, but its docstring may be run by doctest")
-  } else if copy @last_real_code is some(call) {
+  } else if copy @real_code.last is some(call) {
     @doubt(
       call,
       "the test has no check of its own, but fails if real code such as {quoted(call)} raises",

@@ -16,7 +16,7 @@ type SetupStep = method(name: Text) | fixture(name: Text, asker: Node)
 // Adds the fixtures that the test asks for to its call, which has the parameters from its tables.
 fn Tracer.set_up(edit self, edit call: Call, decorators: [Decorator]) {
   var request = Request { visible: @visible_fixtures(), values: replace(edit call.named, Map()) }
-  @is_in_shared_code = true
+  @progress.is_in_shared_code = true
   for step in @setup_steps(request, call, decorators) {
     match step {
       :method(name) => @run_shared(name)
@@ -25,7 +25,7 @@ fn Tracer.set_up(edit self, edit call: Call, decorators: [Decorator]) {
   }
 
   @fill_parameters(edit request, edit call, decorators)
-  @is_in_shared_code = false
+  @progress.is_in_shared_code = false
 }
 
 // Returns the steps in order. A fixture that one of them asks for may yet be brought forward.

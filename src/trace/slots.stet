@@ -54,19 +54,19 @@ fn merge_of(name: Str) -> Merge {
 
 fn Tracer.get(self, owner: Id, name: Str) -> Id? {
   slot: Slot = (owner, name)
-  @slots.get(slot) else @modules.slots.get(slot)
+  @state.slots.get(slot) else @modules.slots.get(slot)
 }
 
 fn Tracer.set(edit self, owner: Id, name: Str, value: Id) {
   slot: Slot = (owner, name)
-  for edit guard in @guards { guard.writes.add((slot, value)) }
-  @slots[slot] = value
+  for edit guard in @blocks.guards { guard.writes.add((slot, value)) }
+  @state.slots[slot] = value
   @note_version(owner, name, value)
 }
 
 fn Tracer.bind(edit self, name: Str, value: Id) {
   scope = @stack.frame.outer_names.get(name) else @stack.frame.scope
-  if @watched.get((scope, name)) is some(by) {
+  if @real_code.watched.get((scope, name)) is some(by) {
     _ = @hand_over(@things[value].node, [value], copy by)
   }
 

@@ -2,8 +2,9 @@
 //
 // It leaves off in three places: to load another file, to go back to a `yield`, and to go back to
 // the start of a loop. By default a field is part of how things stand in the Python that's being
-// followed. So another file starts without it, and going back undoes it. Only the fields above that
-// line in Tracer are treated otherwise, each as a whole, by the functions at the end of this file.
+// followed. So another file starts without it, and going back undoes it. The first few fields of
+// Tracer say why they're treated otherwise. The functions at the end of this file carry each as a
+// whole.
 part of tracer
 
 pub type Tracer {
@@ -31,77 +32,16 @@ pub type Tracer {
   is_selection_sure: Bool = true,
 
   // The rest have the default.
-  slots: Slots = Map(),
-
-  // See variants.stet. Versions are only made while a file is being loaded.
-  is_loading: Bool = false,
-  versions: Slots = Map(),
-
-  fixture_modules: List<List<Holder>> = [],  // See fixture_levels.
-  replaced_classes: Set<Place> = Set(),
-  only_read: Set<Id> = Set(),  // The file's lists, sets and dicts that nothing can change.
-
+  is_live: Bool = true,    // Whether any run gets to the code that's being followed.
+  stop_reason: Text = "",  // If none does, why.
+  state: State = State {},
+  blocks: Blocks = Blocks {},
   recent: Recent = Recent {},
-
-  // Whether any run gets to the code that's being followed, and if not, why.
-  is_live: Bool = true,
-  stop_reason: Text = "",
-
-  // Why perhaps none does, with the earliest reason first.
-  obstacles: List<Text> = [],
-
-  // The tables of constants that are being gone through, with the innermost last, and their items
-  // that can come this way.
-  tables: List<Id> = [],
-  selection: Selection = :all,
-  verdict_count: Int = 0,  // How many conditions the items have had a say in.
-
-  // If the innermost `if` has a condition that isn't real, what `activity` was as it was entered.
-  unreal_branch_at: Int? = none,
-
-  // The blocks around this point that may be interrupted, with the innermost last.
-  guards: List<Guard> = [],
-
-  followed: Set<Place> = Set(),
-
-  // The variables that code which isn't followed may read.
-  watched: Map<Slot, Trace> = Map(),
-
+  test_file: TestFile = TestFile {},
   instance: Instance? = none,
-  is_in_shared_code: Bool = false,  // It's setup or teardown, which isn't this test's alone.
-  is_tearing_down: Bool = false,
-
-  // How many times code has run that the test doesn't decide.
-  activity: Int = 0,
-
-  // When each attribute of a mock, or each stand-in, was last set.
-  written_at: Map<Slot, Write> = Map(),
-  own_calls: Map<Id, OwnCall> = Map(),
-  own_steps: OwnSteps = OwnSteps {},
-  unawaited: Set<Id> = Set(),  // The mocks whose results the test has kept without awaiting them.
-
-  // The test may have changed a mock's script in some way that wasn't followed.
-  may_be_rescripted: Bool = false,
-
-  // The attributes that are patched now, and the stand-ins that real code hasn't yet had a chance
-  // to find.
-  patched: Set<Slot> = Set(),
-  planted: List<Id> = [],
-
-  // The names that a patch has had, if it isn't known where it is or when it ends.
-  maybe_patched: Set<Text> = Set(),
-
-  // Who may have written what the standard library reads, such as a file.
-  has_run_own_code: Bool = false,
-  may_have_saved_answer: Bool = false,
-
-  // What the library has been given since the project's own code last ran.
-  lent: List<Id> = [],
-
-  // The class of each real object that the test has made, whose patches apply to it.
-  made_by: Map<Id, Id> = Map(),
-
-  last_real_code: Node? = none,  // The last whose errors would fail the test.
+  progress: Progress = Progress {},
+  stand_ins: StandIns = StandIns {},
+  real_code: RealCode = RealCode {},
 }
 
 // What loading the modules has made.
@@ -164,6 +104,73 @@ data Evidence {
   teardown_check: Place? = none,  // The last check in a teardown that may work.
 }
 
+// What differs from one way through the code to another. branches.stet parts and joins the ways.
+data State {
+  slots: Slots = Map(),
+  versions: Slots = Map(),  // These are only made while a file is being loaded. See variants.stet.
+  obstacles: List<Text> = [],  // Why perhaps no run comes this way, with the earliest reason first.
+  selection: Selection = :all,  // The items of Blocks.tables that can come this way.
+}
+
+// The blocks around the code that's being followed. Each list has the innermost last.
+data Blocks {
+  guards: List<Guard> = [],  // Those that may be interrupted.
+  tables: List<Id> = [],     // The loops and tables of constants that are being gone through.
+  verdict_count: Int = 0,    // How many conditions their items have had a say in.
+
+  // If the innermost `if` has a condition that isn't real, RealCode.activity as it was entered.
+  unreal_branch_at: Int? = none,
+}
+
+// What's worked out once for all of a file's tests.
+data TestFile {
+  fixture_modules: List<List<Holder>> = [],  // See fixture_levels.
+  replaced_classes: Set<Place> = Set(),
+  only_read: Set<Id> = Set(),  // Its lists, sets and dicts that nothing can change.
+}
+
+// How far the tracer has got with a test.
+data Progress {
+  is_loading: Bool = false,
+  is_in_shared_code: Bool = false,  // It's setup or teardown, which isn't this test's alone.
+  is_tearing_down: Bool = false,
+  followed: Set<Place> = Set(),  // The functions that have been called.
+}
+
+// What the test has done with mocks and patches.
+data StandIns {
+  // When each attribute of a mock, or each stand-in, was last set.
+  written_at: Map<Slot, Write> = Map(),
+  own_calls: Map<Id, OwnCall> = Map(),
+  unawaited: Set<Id> = Set(),  // The mocks whose results the test has kept without awaiting them.
+
+  // The test may have changed a mock's script in some way that wasn't followed.
+  may_be_rescripted: Bool = false,
+
+  patched: Set<Slot> = Set(),  // The attributes that are patched now.
+  planted: List<Id> = [],      // The stand-ins that real code hasn't yet had a chance to find.
+
+  // The names that a patch has had, if it isn't known where it is or when it ends.
+  maybe_patched: Set<Text> = Set(),
+
+  // The class of each real object that the test has made, whose patches apply to it.
+  made_by: Map<Id, Id> = Map(),
+}
+
+// What has run that the test doesn't decide, and what that can see.
+data RealCode {
+  activity: Int = 0,   // How many times any has run.
+  last: Node? = none,  // The last whose errors would fail the test.
+
+  // Who may have written what the standard library reads, such as a file.
+  has_run_own_code: Bool = false,
+  may_have_saved_answer: Bool = false,
+
+  lent: List<Id> = [],  // What the library has been given since the project's own code last ran.
+  watched: Map<Slot, Trace> = Map(),  // The variables that code which isn't followed may read.
+  own_steps: OwnSteps = OwnSteps {},
+}
+
 // Returns a tracer for the top level of another file, which has the shared fields until
 // end_loading. Nothing else that's under way in the importer has a bearing on it.
 fn Tracer.start_loading(edit self, scope: Id) -> Tracer {
@@ -174,7 +181,7 @@ fn Tracer.start_loading(edit self, scope: Id) -> Tracer {
     modules: replace(edit @modules, Modules {}),
     escapes: replace(edit @escapes, Escapes {}),
     stack: Stack { frame: Frame { scope } },
-    is_loading: true,
+    progress: Progress { is_loading: true },
   }
 }
 
@@ -185,7 +192,7 @@ fn Tracer.end_loading(edit self, take loader: Tracer) {
 
   // The importer's next real code may find what the file gave the library. And if the file was too
   // much to follow, so is the test.
-  @lent.extend(loader.lent)
+  @real_code.lent.extend(loader.real_code.lent)
   if loader.detours > max_detours { @detours = loader.detours }
 }
 

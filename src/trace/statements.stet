@@ -98,7 +98,10 @@ fn Tracer.assign(edit self, target: Node, value: Id) {
 }
 
 fn Tracer.set_attribute(edit self, node: Node, owner: Id, name: Str, value: Id) {
-  if known.is_script(name) and not @is_mock(@path_of(owner).0) { @may_be_rescripted = true }
+  if known.is_script(name) and not @is_mock(@path_of(owner).0) {
+    @stand_ins.may_be_rescripted = true
+  }
+
   match @things[owner].shape {
     :mock => @set_on_mock(node, owner, name, value)
     :instance => {
@@ -174,7 +177,7 @@ fn Tracer.note_change(edit self, node: Node, owner: Id) {
 fn Tracer.define(edit self, node: Node, id: Id) {
   if @stack.calls.is_empty() {
     @modules.definitions.edit_value(definitions => definitions[node.place] = id)
-    if @obstacles.last() is some(reason) { @modules.obstacles[node.place] = reason }
+    if @state.obstacles.last() is some(reason) { @modules.obstacles[node.place] = reason }
     @note_version(id, Hidden.defined.slot, id)
     if node.kind is :class_def { @modules.classes.push(id) }
     if @things[id].shape is :function(function) and function.fixture() is not none {

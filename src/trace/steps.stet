@@ -11,7 +11,7 @@ data OwnSteps { entries: Entries = Map(), reset: Set<Id> = Set() }
 type Entries = Map<(Path, Text?), Id?>
 
 fn Tracer.note_run(edit self, by: Trace) {
-  if by.is_own() { @own_steps = OwnSteps {} }
+  if by.is_own() { @real_code.own_steps = OwnSteps {} }
 }
 
 // Using a real object's attributes or items may run its code.
@@ -51,7 +51,7 @@ fn Tracer.set_entry(edit self, callee: Id, call: Call) -> Id {
   dict = if is_env { some(environment) } else { call.argument(0, "dic").map(id => @path_of(id)) }
   at = if is_env { 0 } else { 1 }
   if dict is some(path) and call.argument(at, "name") is some(key) {
-    @own_steps.entries[(path, @key_of(key))] = call.argument(at + 1, "value")
+    @real_code.own_steps.entries[(path, @key_of(key))] = call.argument(at + 1, "value")
   }
 
   @call_unseen(callee, call)
@@ -84,24 +84,24 @@ fn Tracer.make_dict_patcher(edit self, callee: Id, call: Call) -> Patcher {
 }
 
 fn Tracer.put_entries(edit self, patcher: Patcher) {
-  for entry, value in patcher.entries { @own_steps.entries[entry] = value }
+  for entry, value in patcher.entries { @real_code.own_steps.entries[entry] = value }
 }
 
 fn Tracer.has_own_entries(self, dict: Path) -> Bool {
-  @own_steps.entries.any((entry, _) => entry.0 == dict)
+  @real_code.own_steps.entries.any((entry, _) => entry.0 == dict)
 }
 
 // Returns what's under a key, if the test may have just put it there.
 fn Tracer.own_entry(edit self, node: Node, dict: Path, key: Id) -> Id? {
   if not @may_be_own_entry(dict, key) { return none }
-  value = @own_steps.entries.get((dict, @key_of(key))) else none
+  value = @real_code.own_steps.entries.get((dict, @key_of(key))) else none
   is_real = value is some(id) and @trace_of(id).is_own()
   @make_read_back(if is_real { real(node) } else { read_back(node) }, value)
 }
 
 fn Tracer.may_be_own_entry(self, dict: Path, key: Id) -> Bool {
   wanted = @key_of(key)
-  @own_steps.entries.any(
+  @real_code.own_steps.entries.any(
     (entry, _) => entry.0 == dict and (wanted is none or entry.1 is none or entry.1 == wanted)
   )
 }
@@ -128,7 +128,7 @@ fn Tracer.is_read_back(self, one: Id, other: Id) -> Bool {
 
 // Follows a call that only reads a dict, if the test has just put something into it.
 fn Tracer.read_entries(edit self, callee: Id, call: Call) -> Id? {
-  if @own_steps.entries.is_empty() { return none }
+  if @real_code.own_steps.entries.is_empty() { return none }
   (root, dotted) = @path_of(callee)
   (dict, method): (Path, Text) = match (@things[callee].shape, call.positional[..]) {
     (:imported("os.getenv"), _) => (environment, "get")
@@ -153,7 +153,7 @@ fn Tracer.read_entries(edit self, callee: Id, call: Call) -> Id? {
 
 // Whether a comparison looks into a dict for what the test has just put there.
 fn Tracer.compares_own_entries(self, operator: Str, left: Id, right: Id) -> Bool {
-  if @own_steps.entries.is_empty() { return false }
+  if @real_code.own_steps.entries.is_empty() { return false }
   if operator is "In" | "NotIn" { return @may_be_own_entry(@path_of(right), left) }
   operator == "Eq" and [left, right].any(id => @has_own_entries(@path_of(id)))
 }
@@ -161,14 +161,14 @@ fn Tracer.compares_own_entries(self, operator: Str, left: Id, right: Id) -> Bool
 fn Tracer.note_reset(edit self, node: Node, mock: Id) {
   for id in @parts_of([mock], enters_mocks: true) {
     if @things[id].shape is not :mock { continue }
-    @own_steps.reset.add(id)
+    @real_code.own_steps.reset.add(id)
     @set(id, Hidden.reset.slot, @make(:scalar, node))
   }
 }
 
 // Returns the reset that has just cleared a mock's calls, unless real code decided on it.
 fn Tracer.own_reset(self, mock: Id) -> Trace? {
-  if not @own_steps.reset.has(mock) { return none }
+  if not @real_code.own_steps.reset.has(mock) { return none }
   reset = try @get(mock, Hidden.reset.slot)
   if @trace_of(reset).is_fixed() { read_back(@things[reset].node) } else { none }
 }

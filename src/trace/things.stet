@@ -239,7 +239,7 @@ fn Tracer.touch(edit self, id: Id, user: Trace) {
   if not thing.shape.is_mutable() and not is_released and not has_parts { return }
 
   // A touch outlasts its way, which may be one that's never taken.
-  sure = if user.origin is :real and not @obstacles.is_empty() {
+  sure = if user.origin is :real and not @state.obstacles.is_empty() {
     user.blurred(user.source)
   } else {
     user
@@ -264,7 +264,7 @@ fn Tracer.touch(edit self, id: Id, user: Trace) {
 // What goes into an object outlasts its way too.
 fn Tracer.add_parts(edit self, node: Node, owner: Id, values: [Id]) {
   for value in values {
-    part = if @obstacles.is_empty() { value } else { @discounted(node, value) }
+    part = if @state.obstacles.is_empty() { value } else { @discounted(node, value) }
     @things[owner].edit_value(thing => thing.holds.push(part))
   }
 }

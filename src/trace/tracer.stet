@@ -55,20 +55,21 @@ import /src/syntax { Node, Place }
 pub fn Tracer.new(project: Frozen<Project>, file: Size) -> Tracer {
   var tracer = Tracer { project, file, stack: Stack { frame: Frame { scope: all_modules } } }
   _ = tracer.make(:scope(none), project.files[file].tree.root)
-  tracer.replaced_classes = discovery.replaced_classes(project.files[file].tree.root)
+  tracer.test_file.replaced_classes = discovery.replaced_classes(project.files[file].tree.root)
   tracer.enter(file)
-  tracer.only_read = tracer.displays_named(bindings.only_read_in(project.files[file].tree.root))
+  tracer.test_file.only_read =
+    tracer.displays_named(bindings.only_read_in(project.files[file].tree.root))
   tracer
 }
 
 // Gets ready to run tests as a runner does that finds them in this file.
 fn Tracer.enter(edit self, file: Size) {
   @stack.frame.scope = @load(file)
-  @fixture_modules.clear()
+  @test_file.fixture_modules.clear()
   for source in [file] + @project.conftests(file) {
     var holders = List<Holder>()
     @add_fixture_module(edit holders, source, [])
-    @fixture_modules.push(holders)
+    @test_file.fixture_modules.push(holders)
   }
 }
 
@@ -80,7 +81,7 @@ fn Tracer.share(edit self, first: Id) {
     if thing.shape.is_mutable() { @touch(id, unknown(thing.node)) }
   }
 
-  @activity += 1
+  @real_code.activity += 1
 
   // What these lead to has to be worked out again, now that more is defined.
   for id in first..@things.size {
@@ -90,9 +91,9 @@ fn Tracer.share(edit self, first: Id) {
   }
 
   own = @instance?.id else return
-  for slot, id in copy @slots {
+  for slot, id in copy @state.slots {
     if slot.0 == own and id >= first and @is_scalar(id) {
-      @slots[slot] = @make_opaque(@things[id].trace.blurred(@things[id].node))
+      @state.slots[slot] = @make_opaque(@things[id].trace.blurred(@things[id].node))
     }
   }
 }

@@ -42,7 +42,7 @@ fn Tracer.constant_of(self, id: Id, written: [Node] = [], depth: Int = 5) -> Val
 fn Tracer.as_it_stands(self, id: Id, take value: Value) -> Value {
   thing = @things[id]
   by = thing.touched else return value
-  if thing.is_tuple() or @only_read.has(id) { return value }
+  if thing.is_tuple() or @test_file.only_read.has(id) { return value }
   :collection(given) = value else return value
   if thing.is_changed or by.origin is not :unknown { return :unknown }
   :collection(constants.Collection { ..given, is_shared: true })

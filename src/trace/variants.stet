@@ -71,12 +71,15 @@ fn own_obstacles(one: [Text], other: [Text]) -> [Text?; 2] {
 
 fn Tracer.note_version(edit self, owner: Id, name: Str, value: Id) {
   slot: Slot = (owner, name)
-  if @is_loading { @versions[slot] = value }
+  if @progress.is_loading { @state.versions[slot] = value }
 }
 
 fn Tracer.version_of(self, owner: Id, name: Str) -> Id? {
   slot: Slot = (owner, name)
-  @versions.get(slot) else @slots.get(slot) else @modules.versions.get(slot) else @get(owner, name)
+  @state.versions.get(slot)
+    else @state.slots.get(slot)
+    else @modules.versions.get(slot)
+    else @get(owner, name)
 }
 
 // Follows a call that may change a list of marks.
@@ -96,7 +99,7 @@ fn Tracer.note_list_call(edit self, callee: Id, call: Call) {
 
 // The same for the result of an operator, which it returns.
 fn Tracer.noting_sum(edit self, node: Node, sum: Id, operands: [Id]) -> Id {
-  if @is_loading and node.text == "Add" { @note_contents(node, sum, operands) }
+  if @progress.is_loading and node.text == "Add" { @note_contents(node, sum, operands) }
   sum
 }
 
