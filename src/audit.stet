@@ -2,6 +2,7 @@
 import ./discovery { Test }
 import ./grading { Finding, Grade }
 import ./project { Project }
+import ./roster { Roster }
 import ./syntax { Place }
 import ./trace/tracer { Elsewhere, Tracer }
 
@@ -19,40 +20,28 @@ pub fn grade_project(project: Frozen<Project>) -> List<Graded> {
   // All that's listed, counted or signed off comes from here.
   claim every graded in result { is_included(project, graded.place) }
 
+  roster = Frozen.of(Roster.new(project))
   var tests = List<Graded>()
-  for file in 0..project.files.size { tests.append(grade_file(project, file)) }
+  for file in 0..project.files.size { tests.append(grade_file(project, roster, file)) }
   tests
 }
 
-pub fn grade_file(project: Frozen<Project>, file: Size) -> List<Graded> {
+pub fn grade_file(project: Frozen<Project>, roster: Frozen<Roster>, file: Size) -> List<Graded> {
   claim every graded in result { is_included(project, graded.place) }
 
   tests = discovery.find_tests(project.files[file].tree.root)
     .filter(found => not project.files[found.function.place.file].is_excluded)
-    .filter(found => is_listed(project, found))
+    .filter(found => roster.lists(found, project.files[file].is_test_file))
     .map(found => allowing_for_imports(project, found))
 
   if tests.is_empty() { return [] }
-  loaded = Tracer.new(project, file)
+  loaded = Tracer.new(project, roster, file)
   var elsewhere = Elsewhere()
   grade_all(tests, found => loaded.examine(found, edit elsewhere))
 }
 
 spec fn is_included(project: Project, heading: Place) -> Bool {
   heading.file < project.files.size and not project.files[heading.file].is_excluded
-}
-
-// Elsewhere than in a test file, a test runs only if its class is collected or inherited.
-fn is_listed(project: Project, found: Test) -> Bool {
-  is_in_test_file = project.files[found.function.place.file].is_test_file
-  class = found.class else return is_in_test_file
-  if found.function.text == discovery.default_test {
-    return project.collection.default_owners.has(class.place)
-  }
-
-  is_in_test_file
-    or project.collection.classes.has(class.place)
-    or project.is_extended_elsewhere(class)
 }
 
 // A later `import *` takes a test's name, or its class's, unless the module keeps that to itself.

@@ -1,5 +1,4 @@
-// The files that were read.
-import ./collection { Collection }
+// The files that were read, and which of them an import names.
 import ./names
 import ./outline
 import ./syntax { Node, Place, Tree }
@@ -45,33 +44,24 @@ fn is_framework(module: Str) -> Bool {
 
 pub type Project {
   pub readonly files: List<File>,
-  pub readonly collection: Collection = Collection {},
 
   // Each file under its path without `.py`, and each package under its folder's.
   modules: Map<Text, Size>,
 
   // Those keys, grouped by their last names.
   namesakes: Map<Text, List<Text>>,
-
-  // For each class name, the files that use it as a base and have no such class of their own.
-  extenders: Map<Text, Set<Size>>,
 }
 
 // Each file's places must have its position in the list.
 pub fn Project.new(take files: List<File>) -> Project {
-  var project = Project { files: [], modules: Map(), namesakes: Map(), extenders: Map() }
+  var modules = Map<Text, Size>(), namesakes = Map<Text, List<Text>>()
   for at, file in files {
     key = file.path.trim_suffix(".py").trim_suffix("/__init__")
-    project.modules[key] = at
-    project.namesakes.get_or_insert(key.cut_last('/').1 else key, []).push(key)
-    for name in borrowed_bases(file.tree.root) {
-      project.extenders.get_or_insert(name, Set()).add(at)
-    }
+    modules[key] = at
+    namesakes.get_or_insert(key.cut_last('/').1 else key, []).push(key)
   }
 
-  project.files = files
-  project.collection = Collection.new(project)
-  project
+  Project { files, modules, namesakes }
 }
 
 pub fn Project.line_at(self, place: Place) -> Str { @files[place.file].tree.lines[place.line - 1] }
@@ -134,40 +124,4 @@ pub fn Project.later_star_import(self, place: Place, name: Str) -> Node? {
         other => (other.is_function() or other.kind is :class_def) and other.text == name
       )
   })
-}
-
-fn borrowed_bases(module: Node) -> List<Text> {
-  var bases = List<Text>(), defined = Set<Text>(), originals = Map<Text, Text>()
-  syntax.walk(module, node => {
-    if node.kind is :alias {
-      (name, given) = syntax.alias_names(node)
-      originals[given] = name
-    } else if node.kind is :class_def {
-      for base in node.all(:base) {
-        name = base.last_name()
-        if base.kind is :attribute or not defined.has(name) {
-          bases.push(originals.get(name) else name)
-        }
-      }
-
-      defined.add(node.text)
-    }
-
-    true
-  })
-
-  bases
-}
-
-// Whether a class, or another of its name, has a subclass in another file.
-pub fn Project.is_extended_elsewhere(self, class: Node) -> Bool {
-  @collection.heir_files.has(class.place)
-    or (@extenders.get(class.text) is some(files) and files.any(file => file != class.place.file))
-}
-
-// Returns those files.
-pub fn Project.files_extending(self, class: Node) -> List<Size> {
-  var files = @extenders.get(class.text) else Set()
-  if @collection.heir_files.get(class.place) is some(more) { files.add_all(more) }
-  files.keys().filter(file => file != class.place.file)
 }

@@ -13,7 +13,7 @@ fn Tracer.heirs_of(self, class: Id) -> List<Id> {
 fn Tracer.teardown_elsewhere(self, function: Id, class: Id, edit elsewhere: Elsewhere) -> Place? {
   var bases = @heirs_of(class).map(id => @things[id].node), seen = Set<Size>()
   while bases.pop() is some(base) {
-    for file in @project.files_extending(base) {
+    for file in @roster.files_extending(base) {
       if not seen.add(file) { continue }
       if not elsewhere.has(file) { elsewhere[file] = @moved_to(file) }
       there = elsewhere.get(file) else panic("it was just added")

@@ -26,7 +26,7 @@ pub fn Tracer.examine(self, subject: Test, edit elsewhere: Elsewhere) -> List<Fi
   class =
     @modules.definitions.get(definition.place) else panic("it's defined along with its methods")
   heirs = @heirs_of(class)
-  is_open = heirs.any(id => @project.is_extended_elsewhere(@things[id].node))
+  is_open = heirs.any(id => @roster.is_extended_elsewhere(@things[id].node))
   runners = heirs.filter(id => {
     @runs_test(id, class, node.text)
       and (subject.presence is not :present or @is_sure_to_remain(@things[id].node))
@@ -65,16 +65,20 @@ pub fn Tracer.examine(self, subject: Test, edit elsewhere: Elsewhere) -> List<Fi
 fn Tracer.runs_test(self, heir: Id, class: Id, name: Str) -> Bool {
   @is_collected(heir)
     and @inherits_unchanged(heir, class, name)
-    and (name != discovery.default_test
-      or @project.collection.default_runners.has(@things[heir].node.place))
+    and (name != discovery.default_test or @roster.runs_default_test(@things[heir].node))
 }
 
-// A base that wasn't read is taken to be a TestCase.
+// The tracer doesn't follow a base that's real code, even where the roster has read it. So it takes
+// any base that it didn't follow for a TestCase.
 fn Tracer.is_collected(self, class: Id) -> Bool {
   lineage = @lineage(class)
-  if @find_member(lineage, "__test__") is some(flag) { return @truth(flag) != some(false) }
-  not @class_of(class).other_bases.is_empty()
-    or (@things[class].node.text.starts_with("Test") and @find_member(lineage, "__init__") is none)
+  signs = Signs {
+    has_test_name: has_test_name(@things[class].node),
+    may_be_test_case: not @class_of(class).other_bases.is_empty(),
+    test_flag: @find_member(lineage, "__test__").map(flag => @truth(flag) != some(false)),
+  }
+
+  signs.is_collected(has_init: @find_member(lineage, "__init__") is not none)
 }
 
 fn Tracer.is_sure_to_remain(self, class: Node) -> Bool {

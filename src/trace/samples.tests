@@ -2,6 +2,7 @@
 import /src/audit { Graded }
 import /src/grading { Grade }
 import /src/project { File, Project }
+import /src/roster { Roster }
 import /src/syntax
 
 // These go on one line above each sample, so a sample's own first line is line 2.
@@ -17,7 +18,8 @@ fn audited(sources: [(Str, Str)]) -> List<Graded> {
     files.push(File.new(name, "/work/{name}", syntax.parse(source, at), is_test_file))
   }
 
-  audit.grade_file(Frozen.of(Project.new(files)), 0)
+  project = Frozen.of(Project.new(files))
+  audit.grade_file(project, Frozen.of(Roster.new(project)), 0)
 }
 
 // Returns the grade of each test in a file.

@@ -10,6 +10,7 @@ part of tracer
 pub type Tracer {
   // These never change.
   project: Frozen<Project>,
+  roster: Frozen<Roster>,
   file: Size,
 
   // The objects, and what's known of them, are shared with each file that's loaded.
@@ -176,6 +177,7 @@ data RealCode {
 fn Tracer.start_loading(edit self, scope: Id) -> Tracer {
   Tracer {
     project: copy @project,
+    roster: copy @roster,
     file: @file,
     things: replace(edit @things, []),
     modules: replace(edit @modules, Modules {}),

@@ -47,13 +47,20 @@ import /src/names
 import /src/outline { Outline }
 import /src/project { Project }
 import /src/python
+import /src/roster { Roster, Signs, has_test_name }
 import /src/selections { Selection }
 import /src/standard
 import /src/syntax { Node, Place }
 
 // Follows the top level of a file, ready for its tests.
-pub fn Tracer.new(project: Frozen<Project>, file: Size) -> Tracer {
-  var tracer = Tracer { project, file, stack: Stack { frame: Frame { scope: all_modules } } }
+pub fn Tracer.new(project: Frozen<Project>, roster: Frozen<Roster>, file: Size) -> Tracer {
+  var tracer = Tracer {
+    project,
+    roster,
+    file,
+    stack: Stack { frame: Frame { scope: all_modules } },
+  }
+
   _ = tracer.make(:scope(none), project.files[file].tree.root)
   tracer.test_file.replaced_classes = discovery.replaced_classes(project.files[file].tree.root)
   tracer.enter(file)
