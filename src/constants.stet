@@ -3,7 +3,7 @@ import ./syntax { Node }
 
 pub type Value =
   | unknown
-  | other  // It can't change, but isn't worked out.
+  | other(spelling: Text?)  // It can't change, but isn't worked out. A literal has its spelling.
   | nothing
   | flag(Bool)
   | integer(Int)
@@ -99,35 +99,51 @@ fn range(start: Int, stop: Int, step: Int) -> List<Value>? {
 fn numbered(source: Value, start: Int) -> List<Value>? {
   var rows = List<Value>()
   for at, item in try source.items() {
-    number: Value = if source.is_ordered() { :integer(try start.checked_add(at)) } else { :other }
+    number: Value = if source.is_ordered() {
+      :integer(try start.checked_add(at))
+    } else {
+      :other(none)
+    }
+
     rows.push(collection(:tuple, [number, item]))
   }
 
   rows
 }
 
+// Returns the value of a node whose kind is one of the literals.
+pub fn literal(node: Node) -> Value {
+  match node.kind {
+    :none_literal => :nothing
+    :bool_literal => :flag(node.text == "True")
+    :int_literal => :integer(node.text.to_int() else panic("python.py wrote it"))
+    :text_literal => :text(node.text)
+    _ if node.text.starts_with("b") => :bytes(node.text)
+    _ if node.text.to_float() is some(number) => :float(number)
+    else => :other(node.text)
+  }
+}
+
 // Returns the value of an expression that's known to give something which can't change.
 pub fn written_as(node: Node) -> Value {
   match (node.kind, node.children[..]) {
-    (:int_literal, _) if node.text.to_int() is some(number) => :integer(number)
-    (:other_literal, _) if node.text.starts_with("b") => :bytes(node.text)
-    (:other_literal, _) if node.text.to_float() is some(number) => :float(number)
+    (:int_literal | :other_literal, _) => literal(node)
     (:unary_op, [operand]) if node.text == "USub" => match written_as(operand) {
       :integer(number) if number != Int.min_value() => :integer(-number)
       :float(number) => :float(-number)
       :decimal(number) => :decimal(-number)
-      else => :other
+      else => :other(none)
     }
     (:binary_op, [left, right])
       if (written_as(left), written_as(right)) is (:integer(a), :integer(b)) =>
-        calculated(node.text, a, b).map(number => Value.integer(number)) else :other
+        calculated(node.text, a, b).map(number => Value.integer(number)) else :other(none)
     (:call, [_, given]) if node.last_name() == "Decimal" => if given.kind is :text_literal
         | :int_literal {
       decimal(given.text)
     } else {
-      :other
+      :other(none)
     }
-    else => :other
+    else => :other(none)
   }
 }
 
@@ -144,9 +160,9 @@ fn calculated(operator: Str, a: Int, b: Int) -> Int? {
 // No two numbers of up to 15 digits have the same nearest float.
 fn decimal(digits: Str) -> Value {
   is_plain = digits.size <= 15 and digits.bytes.all(byte => byte is '0'..='9' | '.' | '-')
-  number = digits.to_float() else return :other
+  number = digits.to_float() else return :other(none)
   if not is_plain {
-    :other
+    :other(none)
   } else if number == number.floor() {
     :float(number)
   } else {
@@ -156,7 +172,7 @@ fn decimal(digits: Str) -> Value {
 
 pub fn Value.truth(self) -> Bool? {
   match self {
-    :unknown | :other => none
+    :unknown | :other(_) => none
     :nothing => false
     :flag(is_true) => is_true
     :integer(number) => number != 0
@@ -244,7 +260,7 @@ pub fn compare(operator: Str, left: Value, right: Value) -> Bool? {
 
 fn equals(left: Value, right: Value) -> Bool? {
   match (left, right) {
-    (:unknown | :other, _) | (_, :unknown | :other) => none
+    (:unknown | :other(_), _) | (_, :unknown | :other(_)) => none
     (:collection(one), :collection(other)) => has_same_items(one, other)
     _ if left.number() is not none and right.number() is not none => (try order(left, right)) == 0
     else => left == right

@@ -17,7 +17,7 @@ test "there's no answer where rounding may hide a difference" {
   expect compare("Eq", written("Decimal('0.1')"), written("0.1")) is none
   expect compare("Eq", :integer(9_007_199_254_740_993), written("9007199254740992.0")) is none
   other = each("Decimal('NaN')", "Decimal('1.0000000000000000001')", "1j", "0x10000000000000000")
-  expect written(other) == :other
+  expect written(other) is :other(_)
 }
 
 test "nor is there one where Python raises, or may give either" {
@@ -43,7 +43,7 @@ test "a dict gives the last value for a key" {
 
 test "arithmetic on whole numbers is worked out, if it fits" {
   expect written("-(2 ** 10 - 24) * 3 + 1") == :integer(-2999)
-  expect written(each("2 ** 63", "2 ** -1", "1 / 2", "-(-9223372036854775807 - 1)")) == :other
+  expect written(each("2 ** 63", "2 ** -1", "1 / 2", "-(-9223372036854775807 - 1)")) == :other(none)
 }
 
 test "other code can change only a value's lists, sets and dicts" {

@@ -70,7 +70,7 @@ fn Tracer.key(self, operation: Str, operands: [Id], first_like: fn(Thing) -> Id?
   var key = copy operation
   for id in operands {
     match @things[id].shape {
-      :literal(literal) => key.add(" {literal.key()}")
+      :literal(literal) => key.add(" {literal_key(literal)}")
       :imported(dotted) if operation.starts_with("call") => key.add(" {dotted}")
       else => key.add(" #{first_like(@things[id]) else id}")
     }
@@ -79,13 +79,16 @@ fn Tracer.key(self, operation: Str, operands: [Id], first_like: fn(Thing) -> Id?
   key
 }
 
-fn Literal.key(self) -> Text {
-  match self {
+// Two literals have the same key only if they're of one type, and equal.
+fn literal_key(literal: Value) -> Text {
+  match literal {
     :nothing => "None"
     :flag(is_true) => "{is_true}"
     :integer(number) => "{number}"
+    :float(number) => "f{number.bits()}"
     :text(text) => "{text.size}'{text}"
-    :other(text) => text
+    :bytes(spelling) | :other(some(spelling)) => spelling
+    :unknown | :other(none) | :decimal(_) | :collection(_) => panic("no literal has this value")
   }
 }
 
@@ -255,26 +258,22 @@ fn Tracer.outcome(self, operator: Str, left: Id, right: Id) -> Bool? {
   if operator is "In" | "NotIn" and @items_of(right) is some([]) { return operator == "NotIn" }
   :literal(one) = @things[left].shape else return none
   :literal(other) = @things[right].shape else return none
-  match (one, other) {
-    (:integer(a), :integer(b)) => ordering(operator, a < b, a == b)
-    (:text(a), :text(b)) => ordering(operator, a < b, a == b)
-    (:nothing, _) | (_, :nothing) | (:flag(_), :flag(_)) => match operator {
-      "Eq" | "Is" => one == other
-      "NotEq" | "IsNot" => one != other
-      else => none
-    }
-    else => none
-  }
+  compare_literals(operator, one, other)
 }
 
-fn ordering(operator: Str, is_less: Bool, is_equal: Bool) -> Bool? {
-  match operator {
-    "Eq" => is_equal
-    "NotEq" => not is_equal
-    "Lt" => is_less
-    "LtE" => is_less or is_equal
-    "Gt" => not (is_less or is_equal)
-    "GtE" => not is_less
+// Only these few comparisons of literals are worked out, though constants.compare knows many more.
+// Any other, such as `1.5 > 2`, leaves a check behind it uncertain. That wouldn't do for the items
+// of a loop, since a condition on an item goes both ways unless it's worked out.
+fn compare_literals(operator: Str, one: Value, other: Value) -> Bool? {
+  match (one, other, operator) {
+    (:integer(_), :integer(_), "Eq" | "NotEq" | "Lt" | "LtE" | "Gt" | "GtE")
+      | (:text(_), :text(_), "Eq" | "NotEq" | "Lt" | "LtE" | "Gt" | "GtE")
+      | (:flag(_), :flag(_), "Eq" | "NotEq" | "Is" | "IsNot") =>
+        constants.compare(operator, one, other)
+
+    // No other literal is None, even one whose value isn't worked out.
+    (:nothing, _, "Eq" | "Is") | (_, :nothing, "Eq" | "Is") => one == other
+    (:nothing, _, "NotEq" | "IsNot") | (_, :nothing, "NotEq" | "IsNot") => one != other
     else => none
   }
 }

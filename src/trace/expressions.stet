@@ -11,12 +11,8 @@ type Use =
 
 fn Tracer.evaluate(edit self, node: Node, use: Use = :value) -> Id {
   match node.kind {
-    :none_literal => @make(:literal(:nothing), node)
-    :bool_literal => @make(:literal(:flag(node.text == "True")), node)
-    :int_literal =>
-      @make(:literal(:integer(node.text.to_int() else panic("python.py wrote it"))), node)
-    :text_literal => @make(:literal(:text(node.text)), node)
-    :other_literal => @make(:literal(:other(node.text)), node)
+    :none_literal | :bool_literal | :int_literal | :text_literal | :other_literal =>
+      @make(:literal(constants.literal(node)), node)
     :list | :tuple | :set | :dict => @evaluate_display(node)
     :identifier => @look_up(node)
     :attribute => @attribute(node, @evaluate(node.child(:subject), :path), node.text, use)

@@ -122,7 +122,7 @@ fn Tracer.compared_verdict(self, node: Node, operator: Str, left: Id, right: Id)
   is_left = @things[left].detail.item is not none
   item = try @item_of(if is_left { left } else { right })
   other = @constant_of(if is_left { right } else { left }, node.children)
-  if other is :unknown | :other { return none }
+  if other is :unknown | :other(_) { return none }
   verdict = @verdict_on(item, value => {
     if is_left {
       constants.compare(operator, value, other)

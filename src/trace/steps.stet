@@ -40,7 +40,7 @@ fn is_monkeypatch(source: Node) -> Bool {
 }
 
 fn Tracer.key_of(self, key: Id) -> Text? {
-  if @things[key].shape is :literal(literal) { literal.key() } else { none }
+  if @things[key].shape is :literal(literal) { literal_key(literal) } else { none }
 }
 
 const environment: Path = (all_modules, "os.environ")
@@ -76,7 +76,7 @@ fn Tracer.make_dict_patcher(edit self, callee: Id, call: Call) -> Patcher {
 
   var entries = Entries()
   for name, value in values {
-    entries[(@path_of(dict), some(Literal.text(name).key()))] = value
+    entries[(@path_of(dict), some(literal_key(:text(name))))] = value
   }
 
   if is_any_key { entries[(@path_of(dict), none)] = none }

@@ -87,10 +87,8 @@ fn Trace.is_fixed(self) -> Bool { Int(@origin) < Int(Origin.unknown) }
 // Whether it's also the same each time.
 fn Trace.is_settled(self) -> Bool { @is_fixed() and not @varies }
 
-type Literal = nothing | flag(Bool) | integer(Int) | text(Text) | other(Text)
-
 type Shape =
-  | literal(Literal)
+  | literal(Value)      // One that constants.literal may give.
   | scalar              // Some value that can't change, such as a sum.
   | sequence(List<Id>)  // A display as it was written. A dict has its keys and then its values.
   | container           // Some value that's built from fixed ones, and may be changed.
@@ -369,16 +367,13 @@ fn Tracer.entries_of(self, id: Id) -> Map<Text, Id>? {
   entries
 }
 
-// Returns what `bool(value)` is sure to be.
+// Returns what `bool(value)` is sure to be. Like compare_literals, it leaves some literals out.
 fn Tracer.truth(self, id: Id) -> Bool? {
   match @things[id].shape {
     _ if @things[id].is_deferred() or @things[id].nature is :message => true
     :self_comparison => true
     :mock if @user_of(id) is none => true
-    :literal(:nothing) => false
-    :literal(:flag(is_true)) => is_true
-    :literal(:integer(number)) => number != 0
-    :literal(:text(text)) => not text.is_empty()
+    :literal(value) if value is :nothing | :flag(_) | :integer(_) | :text(_) => value.truth()
     :sequence(_) => not (try @items_of(id)).is_empty()
     :opaque => @recent.truths.get(id)
     else => none

@@ -20,11 +20,8 @@ fn Tracer.noting_view(edit self, id: Id, name: Str, operands: [Id], call: Call) 
 fn Tracer.constant_of(self, id: Id, written: [Node] = [], depth: Int = 5) -> Value {
   thing = @things[id]
   match thing.shape {
-    :literal(:nothing) => :nothing
-    :literal(:flag(is_true)) => :flag(is_true)
-    :literal(:integer(number)) => :integer(number)
-    :literal(:text(text)) => :text(text)
-    :literal(:other(_)) | :scalar if thing.detail.view is none => constants.written_as(thing.node)
+    :literal(value) => value
+    :scalar if thing.detail.view is none => constants.written_as(thing.node)
     _ if depth == 0 => :unknown
     :sequence(items) => @as_it_stands(id, @display_of(thing.node, items, depth))
     _ if thing.detail.view is some(view) => {
