@@ -44,6 +44,18 @@ fn assemble(take rows: List<Row>, file: Size) -> Node {
   finished.pop() else panic("the first row is the module")
 }
 
+// Returns a node for a value that has no expression of its own, but comes about at `origin`. The
+// evidence points there, without naming the value after what's written there.
+pub fn implied_by(origin: Node) -> Node {
+  Frozen.of(Syntax {
+    kind: :other,
+    role: :subject,
+    text: "",
+    place: origin.place,
+    children: [origin],
+  })
+}
+
 pub fn Syntax.find(self, role: Role) -> Node? { @children.first_where(child => child.role == role) }
 
 // Returns a child that Python's grammar requires.

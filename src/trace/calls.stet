@@ -120,7 +120,8 @@ fn Tracer.call_known(edit self, callee: Id, dotted: Str, meaning: known.Meaning,
     :convert
       if node.last_name() == "range"
         and arguments.size == 1
-        and @truth(arguments[0]) == some(false) => @make_sequence(node, [])
+        and @truth(arguments[0]) == some(false) =>
+          @make_display(node, Display { kind: :empty_range })
     :convert => @derive_scalar(node, [callee] + arguments + specs)
     :build => @derive(node, [callee] + arguments)
     :plain(_) if dotted == "math.isclose" and @is_given_twins(call) =>

@@ -207,11 +207,6 @@ fn Tracer.compare(edit self, node: Node, operator: Str, left: Id, right: Id) -> 
   @with_verdict(@add(Thing { shape, node, trace }), verdict)
 }
 
-// Returns the items of a list, a tuple or a set, if they're known.
-fn Tracer.members_of(self, id: Id) -> List<Id> {
-  if @things[id].node.kind is :dict { [] } else { @items_of(id) else [] }
-}
-
 // Whether two values are one object, one reading of it, or built alike from such values.
 // Lists that share parts could take for ever to compare, so it only looks `depth` levels down.
 fn Tracer.is_same(self, left: Id, right: Id, depth: Int = 4) -> Bool {
@@ -223,11 +218,12 @@ fn Tracer.is_same(self, left: Id, right: Id, depth: Int = 4) -> Bool {
     return one == other
   }
 
-  some(left_items) = @items_of(left) else return false
-  some(right_items) = @items_of(right) else return false
+  one = @intact_display(left) else return false
+  other = @intact_display(right) else return false
   depth > 0
-    and @things[left].node.kind == @things[right].node.kind
-    and @are_same(left_items, right_items, depth - 1)
+    and one.kind == other.kind
+    and @are_same(one.items, other.items, depth - 1)
+    and @are_same(one.values, other.values, depth - 1)
 }
 
 fn Tracer.are_same(self, left: [Id], right: [Id], depth: Int = 4) -> Bool {
@@ -249,7 +245,7 @@ fn Tracer.outcome(self, operator: Str, left: Id, right: Id) -> Bool? {
   is_anything = [left, right].any(id => @things[id].shape is :imported("unittest.mock.ANY"))
   if operator == "Eq" and (is_anything or @is_same(left, right)) { return true }
   if operator == "IsNot" and left == right { return false }
-  is_object = @things[left].shape is :sequence(_)
+  is_object = @things[left].shape is :display(_)
     or (@things[left].shape is :imported(_) and @things[left].trace.is_fixed())
   if operator is "Is" | "IsNot" and is_object and @things[right].shape is :literal(:nothing) {
     return operator == "IsNot"

@@ -209,9 +209,17 @@ fn Tracer.add_marks(edit self, edit decorators: List<Decorator>, version: Id?, e
     @add_marks(edit decorators, @turn_at(variants), edit seen)
   } else if @as_mark(thing.node, value) is some(mark) {
     @add_decorator(edit decorators, Decorator { node: thing.node, value, mark })
-  } else if thing.node.kind is :list | :tuple {
-    parts = if thing.shape is :sequence(items) { items } else { thing.holds }
-    for part in reverse parts { @add_marks(edit decorators, part, edit seen) }
+  } else {
+    for part in reverse listed_in(thing) { @add_marks(edit decorators, part, edit seen) }
+  }
+}
+
+// Returns what went into a list or a tuple, even one such as `[*marks, skip]`.
+fn listed_in(thing: Thing) -> List<Id> {
+  match thing.shape {
+    :display(display) if display.kind is :list | :tuple => display.items
+    _ if thing.node.kind is :list | :tuple => thing.holds
+    else => []
   }
 }
 

@@ -13,7 +13,10 @@ fn Tracer.evaluate(edit self, node: Node, use: Use = :value) -> Id {
   match node.kind {
     :none_literal | :bool_literal | :int_literal | :text_literal | :other_literal =>
       @make(:literal(constants.literal(node)), node)
-    :list | :tuple | :set | :dict => @evaluate_display(node)
+    :tuple => @evaluate_display(node, :tuple)
+    :list => @evaluate_display(node, :list)
+    :set => @evaluate_display(node, :set)
+    :dict => @evaluate_display(node, :dict)
     :identifier => @look_up(node)
     :attribute => @attribute(node, @evaluate(node.child(:subject), :path), node.text, use)
     :subscript =>
@@ -49,13 +52,6 @@ fn Tracer.evaluate_all(edit self, nodes: [Node]) -> List<Id> {
   values
 }
 
-fn Tracer.evaluate_display(edit self, node: Node) -> Id {
-  items = @evaluate_all(node.children)
-  has_spread = node.children.any(item => item.kind is :starred)
-    or (node.kind is :dict and node.all(:key).size * 2 != items.size)
-  if has_spread { @derive(node, items) } else { @make_sequence(node, items) }
-}
-
 // Follows an f-string, one of its fields, or a slice.
 fn Tracer.evaluate_formatted(edit self, node: Node) -> Id {
   if node.text.is_empty() and node.children.is_empty() { return @make(:literal(:text("")), node) }
@@ -64,15 +60,6 @@ fn Tracer.evaluate_formatted(edit self, node: Node) -> Id {
     and node.children.any(part => part.kind is not :formatted and not part.text.is_empty())
   if has_fixed_text { @things[id].edit_value(thing => thing.nature = :message) }
   id
-}
-
-// Returns a node for a display that isn't written as one.
-fn as_display(node: Node, kind: python.Kind) -> Node {
-  Frozen.of(syntax.Syntax { ..node.value, kind })
-}
-
-fn Tracer.make_sequence(edit self, node: Node, items: [Id]) -> Id {
-  @add(Thing { shape: :sequence(copy items), node, trace: constant(node), holds: copy items })
 }
 
 fn Tracer.operate(edit self, node: Node, operands: [Id]) -> Id {
@@ -90,7 +77,7 @@ fn Tracer.operate(edit self, node: Node, operands: [Id]) -> Id {
 
   // Streams and pipelines give the other operators effects.
   is_arithmetic = node.text is "Add" | "Sub" | "Mult" | "Div" | "FloorDiv" | "Mod" | "Pow" | "USub"
-  if is_arithmetic and operands.any(id => @things[id].shape is :sequence(_)) {
+  if is_arithmetic and operands.any(id => @things[id].shape is :display(_)) {
     return @noting_sum(node, @derive_copy(node, operands, node.text), operands)
   }
 
@@ -189,7 +176,7 @@ fn Tracer.attribute(edit self, node: Node, owner: Id, name: Str, use: Use) -> Id
     :instance => @instance_attribute(node, owner, name)
     :super => @super_attribute(node, name)
     :class(_) => @class_attribute(node, owner, name)
-    :literal(_) | :scalar | :sequence(_) => @make_member(node, owner, name)
+    :literal(_) | :scalar | :display(_) => @make_member(node, owner, name)
     :container if @trace_of(owner).is_fixed() => @container_attribute(node, owner, name)
     else => @layout_attribute(node, owner, name) else @unseen_attribute(node, owner, name, use)
   }

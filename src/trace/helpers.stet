@@ -126,8 +126,7 @@ fn Tracer.as_real(edit self, call: Call, callee: Id, result: Id, first: Id) -> I
 
   // Real code doesn't make mocks, so this is a helper that does.
   if @is_mock(result) and result >= first { return result }
-  if thing.shape is :sequence(items)
-      and thing.node.kind is :tuple
+  if thing.shape is :display(Display { kind: :tuple, items, .. })
       and items.any(id => @is_mock(id)) {
     var parts = List<Id>()
     for id in items {
@@ -137,7 +136,7 @@ fn Tracer.as_real(edit self, call: Call, callee: Id, result: Id, first: Id) -> I
       parts.push(part)
     }
 
-    return @make_sequence(thing.node, parts)
+    return @make_display(thing.node, Display { kind: :tuple, items: parts })
   }
 
   @touch(result, real(node))
@@ -216,11 +215,10 @@ fn Tracer.bind_parameters(edit self, definition: Node, function: Function, call:
   for parameter in definition.all(:parameter) {
     name = parameter.text.trim_chars("*")
     value = if parameter.text.starts_with("**") {
-      var keys = List<Id>()
-      for key in named.keys() { keys.push(@make(:literal(:text(key)), parameter)) }
-      @gather(parameter, :dict, keys + named.values(), call)
+      @gather(parameter, @keyword_display(parameter, named), call)
     } else if parameter.text.starts_with("*") {
-      @gather(parameter, :tuple, replace(edit positional, []).reversed(), call)
+      items = replace(edit positional, []).reversed()
+      @gather(parameter, Display { kind: :tuple, items }, call)
     } else {
       given = positional.pop() else named.swap_remove(name)
       given else @missing_argument(parameter, function.defaults.get(name), call)
@@ -231,9 +229,9 @@ fn Tracer.bind_parameters(edit self, definition: Node, function: Function, call:
 }
 
 // Returns the value of `*args` or `**kwargs`.
-fn Tracer.gather(edit self, parameter: Node, kind: python.Kind, items: [Id], call: Call) -> Id {
-  if not call.spread.is_empty() { return @derive(parameter, items + call.spread) }
-  @make_sequence(as_display(parameter, kind), items)
+fn Tracer.gather(edit self, parameter: Node, take display: Display, call: Call) -> Id {
+  if not call.spread.is_empty() { return @derive(parameter, display.parts() + call.spread) }
+  @make_implied(parameter, display)
 }
 
 fn Tracer.missing_argument(edit self, parameter: Node, default_value: Id?, call: Call) -> Id {

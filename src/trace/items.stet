@@ -53,7 +53,7 @@ fn Tracer.next_listed_item(edit self, node: Node, iterable: Id, source: Node) ->
   if values.is_empty() { return @next_item(node, iterable) }
 
   // What's done to an item isn't done to its list.
-  rows = if @things[iterable].shape is :sequence(_) {
+  rows = if @things[iterable].shape is :display(_) {
     @add(@things[iterable].value)
   } else {
     iterable
@@ -207,7 +207,7 @@ fn Tracer.read_tables(edit self) {
     inner = @parts_of([parameters.rows], enters_mocks: false)[1..]
     has_name = inner.any(
       part => named.has(part)
-        and @things[part].shape is :sequence(_)
+        and @things[part].shape is :display(_)
         and not @things[part].is_tuple()
     )
     if has_name and edit listing is :collection(rows) {

@@ -39,7 +39,7 @@ fn Tracer.depth_above(self, ids: [Id]) -> Int {
 // Returns each layout that a value may have, if they're known and it isn't fixed all through.
 fn Tracer.mixed_layouts(edit self, id: Id) -> List<Layout>? {
   thing = @things[id]
-  if thing.shape is not :sequence(_) and thing.nature is not :proxy { return none }
+  if thing.shape is not :display(_) and thing.nature is not :proxy { return none }
   is_mixed = if thing.touched is none { not @trace_of(id).is_fixed() } else { @has_real_part(id) }
   if is_mixed { @layouts_of(id) } else { none }
 }
@@ -68,17 +68,11 @@ fn Tracer.layouts_of(edit self, id: Id) -> List<Layout>? {
     return layouts.map(layout => Layout { ..layout, trace: layout.trace.or(trace) })
   }
 
-  :sequence(items) = thing.shape else return none
-  half = items.size / 2
-  layout = match thing.node.kind {
-    :dict => Layout {
-      arrangement: :dict,
-      keys: copy items[..half],
-      items: copy items[half..],
-      trace,
-    }
+  :display(Display { kind, items, values }) = thing.shape else return none
+  layout = match kind {
+    :dict => Layout { arrangement: :dict, keys: items, items: values, trace }
     :set => Layout { arrangement: :set, keys: items, trace }
-    else => Layout { arrangement: :row, items, trace }
+    :tuple | :list | :empty_range => Layout { arrangement: :row, items, trace }
   }
 
   [layout]
@@ -153,7 +147,7 @@ fn Tracer.zipped(edit self, node: Node, operands: [Id]) -> Layout? {
     trace = trace.or(extent)
   }
 
-  row = @make_sequence(as_display(node, :tuple), cells)
+  row = @make_implied(node, Display { kind: :tuple, items: cells })
   Layout { arrangement: :row, items: [row], trace, is_exact: false }
 }
 
@@ -164,8 +158,11 @@ fn Tracer.fixed_item(edit self, node: Node, iterable: Id) -> Id? {
 // Makes a tuple for each position that all of the columns have.
 fn Tracer.rows_of(edit self, node: Node, columns: [List<Id>]) -> List<Id> {
   size = columns.map(column => column.size).min() else 0
-  tuple = as_display(node, :tuple)
-  List.filled_by(size, at => @make_sequence(tuple, columns.map(column => column[at])))
+  implied = syntax.implied_by(node)
+  List.filled_by(size, at => @make_display(implied, Display {
+    kind: :tuple,
+    items: columns.map(column => column[at]),
+  }))
 }
 
 // Real keys may turn out to be equal, so they have a say in how many there are. A dict's are taken
@@ -316,8 +313,7 @@ fn Tracer.call_on_layout(edit self, callee: Id, call: Call) -> Id? {
 fn Tracer.make_entries(edit self, name: Str, call: Call) -> Id? {
   if call.named.is_empty() { return none }
   node = call.node
-  keys = call.named.keys().map(key => @make(:literal(:text(key)), node))
-  entries = @make_sequence(as_display(node, :dict), keys + call.named.values())
+  entries = @make_implied(node, @keyword_display(node, call.named))
   trace = @trace_of_all(call.arguments(), node)
   if not trace.is_fixed() { return @make_view(node, name, [entries]) }
   view = Frozen.of(View { name, operands: [entries] })
@@ -409,7 +405,7 @@ fn Tracer.compare_layouts(edit self, node: Node, operator: Str, left: Id, right:
 fn Tracer.script_behind(self, id: Id) -> Id {
   thing = @things[id]
   script = thing.identity.reading else return id
-  if thing.trace.has_answer and @things[script].shape is :sequence(_) { script } else { id }
+  if thing.trace.has_answer and @things[script].shape is :display(_) { script } else { id }
 }
 
 // Whether a mock gave it, from a script that plainly makes an object or names an enum's member.

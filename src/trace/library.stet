@@ -60,7 +60,7 @@ fn Tracer.plain_result(edit self, node: Node, plain: known.Plain, operands: [Id]
   match plain {
     :compute => @derive_scalar(node, operands)
     :shallow_copy | :deep_copy if @is_scalar(operands[0]) => @derive_scalar(node, operands)
-    :shallow_copy if first.shape is :sequence(_) | :container =>
+    :shallow_copy if first.shape is :display(_) | :container =>
       @add(Thing { shape: :container, node, trace, holds: first.holds })
 
     // What's built has new lists and dicts, and shares anything else.

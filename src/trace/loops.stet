@@ -134,7 +134,7 @@ fn Tracer.seems_empty(self, id: Id) -> Bool {
   thing = @things[id]
   match thing.shape {
     :literal(:text(text)) => text.is_empty()
-    :sequence(_) => thing.holds.is_empty() and thing.touched?.origin != some(:real)
+    :display(_) => thing.holds.is_empty() and thing.touched?.origin != some(:real)
     :mock => @user_of(id) is none  // A MagicMock has no items unless it's told to.
     else => thing.is_from_nothing and thing.touched is none
   }

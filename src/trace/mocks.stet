@@ -204,8 +204,8 @@ fn Tracer.mark_answer(edit self, value: Id, source: Node) {
 
   is_laid_out =
     thing.detail.options is not none or (thing.nature is :proxy and thing.detail.view is not none)
-  items = if thing.shape is :sequence(written) {
-    written
+  items = if thing.shape is :display(display) {
+    display.parts()
   } else if is_laid_out {
     thing.holds
   } else {
@@ -219,7 +219,7 @@ fn Tracer.mark_answer(edit self, value: Id, source: Node) {
 fn Tracer.answer(edit self, node: Node, value: Id) -> Id {
   thing = copy @things[value]
   is_shared_data =
-    thing.shape is :sequence(_) | :container and thing.touched is some(by) and not by.is_fixed()
+    thing.shape is :display(_) | :container and thing.touched is some(by) and not by.is_fixed()
   if not is_shared_data { return value }
   @add(Thing {
     shape: :opaque,
@@ -291,7 +291,7 @@ fn Tracer.run_side_effect(edit self, mock: Id, effect: Id, call: Call) -> Id {
     return @make(:scalar, node)
   }
 
-  if @things[effect].shape is :sequence(_) | :container {
+  if @things[effect].shape is :display(_) | :container {
     @mark_answer(effect, source.source)
 
     // How far it has got depends on how the code got here.

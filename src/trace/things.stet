@@ -88,12 +88,12 @@ fn Trace.is_fixed(self) -> Bool { Int(@origin) < Int(Origin.unknown) }
 fn Trace.is_settled(self) -> Bool { @is_fixed() and not @varies }
 
 type Shape =
-  | literal(Value)      // One that constants.literal may give.
-  | scalar              // Some value that can't change, such as a sum.
-  | sequence(List<Id>)  // A display as it was written. A dict has its keys and then its values.
-  | container           // Some value that's built from fixed ones, and may be changed.
-  | opaque              // A real or unknown object.
-  | imported(Text)      // A builtin, a module or something in one, by its full name.
+  | literal(Value)    // One that constants.literal may give.
+  | scalar            // Some value that can't change, such as a sum.
+  | display(Display)  // A tuple, a list, a set or a dict, as it was written.
+  | container         // Some value that's built from fixed ones, and may be changed.
+  | opaque            // A real or unknown object.
+  | imported(Text)    // A builtin, a module or something in one, by its full name.
   | function(Function)
   | self_comparison                // The true result of comparing a value with itself.
   | repeat                         // The result of comparing two runs of the same real code.
@@ -112,7 +112,7 @@ type Shape =
   | scope(outer: Id?)
 
 fn Shape.is_mutable(self) -> Bool {
-  self is :sequence(_)
+  self is :display(_)
     | :container
     | :member(_, _)
     | :instance
@@ -178,9 +178,6 @@ fn Thing.is_deferred(self) -> Bool { @nature is :generator | :coroutine }
 
 // Such an object is as real as whatever is put into it. Touching it touches what it was made from.
 fn Thing.is_from_library(self) -> Bool { @shape is :opaque and @trace.via_library }
-
-// Only what it holds can change.
-fn Thing.is_tuple(self) -> Bool { @shape is :sequence(_) and @node.kind is :tuple }
 
 fn Tracer.add(edit self, take thing: Thing) -> Id {
   @things.push(Frozen.of(thing))
@@ -342,31 +339,6 @@ fn Tracer.choose(edit self, node: Node, trace: Trace, choices: [Id]) -> Id {
 
 fn Tracer.is_scalar(self, id: Id) -> Bool { @things[id].shape is :literal(_) | :scalar }
 
-// Returns a sequence's items, if nothing can have changed them.
-fn Tracer.items_of(self, id: Id) -> List<Id>? {
-  thing = @things[id]
-  :sequence(items) = thing.shape else return none
-  if thing.touched is none or thing.is_tuple() { items } else { none }
-}
-
-// The same for a list or a tuple.
-fn Tracer.items_in_order(self, id: Id) -> List<Id>? {
-  if @things[id].node.kind is :dict | :set { none } else { @items_of(id) }
-}
-
-// The same for a dict whose keys are strings.
-fn Tracer.entries_of(self, id: Id) -> Map<Text, Id>? {
-  if @things[id].node.kind is not :dict { return none }
-  items = try @items_of(id)
-  var entries = Map<Text, Id>()
-  for at, key in items[..items.size / 2] {
-    :literal(:text(name)) = @things[key].shape else return none
-    entries[name] = items[items.size / 2 + at]
-  }
-
-  entries
-}
-
 // Returns what `bool(value)` is sure to be. Like compare_literals, it leaves some literals out.
 fn Tracer.truth(self, id: Id) -> Bool? {
   match @things[id].shape {
@@ -374,7 +346,7 @@ fn Tracer.truth(self, id: Id) -> Bool? {
     :self_comparison => true
     :mock if @user_of(id) is none => true
     :literal(value) if value is :nothing | :flag(_) | :integer(_) | :text(_) => value.truth()
-    :sequence(_) => not (try @items_of(id)).is_empty()
+    :display(_) => not (try @intact_display(id)).items.is_empty()
     :opaque => @recent.truths.get(id)
     else => none
   }

@@ -16,6 +16,7 @@ part echoes
 part branches
 part loops
 part items
+part displays
 part values
 part layouts
 part deferred
@@ -46,7 +47,6 @@ import /src/known
 import /src/names
 import /src/outline { Outline }
 import /src/project { Project }
-import /src/python
 import /src/roster { Roster, Signs, has_test_name }
 import /src/selections { Selection }
 import /src/standard

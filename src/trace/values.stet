@@ -23,7 +23,7 @@ fn Tracer.constant_of(self, id: Id, written: [Node] = [], depth: Int = 5) -> Val
     :literal(value) => value
     :scalar if thing.detail.view is none => constants.written_as(thing.node)
     _ if depth == 0 => :unknown
-    :sequence(items) => @as_it_stands(id, @display_of(thing.node, items, depth))
+    :display(display) => @as_it_stands(id, @display_value(display, depth))
     _ if thing.detail.view is some(view) => {
       value = @view_of(id, view, depth)
       if written.has(thing.node) or view.name is "param" | "range" { return value }
@@ -45,13 +45,13 @@ fn Tracer.as_it_stands(self, id: Id, take value: Value) -> Value {
   :collection(constants.Collection { ..given, is_shared: true })
 }
 
-fn Tracer.display_of(self, node: Node, ids: [Id], depth: Int) -> Value {
-  items = ids.map(id => @constant_of(id, [], depth - 1))
-  match node.kind {
+fn Tracer.display_value(self, display: Display, depth: Int) -> Value {
+  items = display.items.map(id => @constant_of(id, [], depth - 1))
+  match display.kind {
     :tuple => constants.collection(:tuple, items)
+    :list | :empty_range => constants.collection(:list, items)
     :set => constants.collection(:set, items)
-    :dict => constants.dict(items[..items.size / 2], items[items.size / 2..])
-    else => constants.collection(:list, items)
+    :dict => constants.dict(items, display.values.map(id => @constant_of(id, [], depth - 1)))
   }
 }
 

@@ -110,7 +110,7 @@ fn Tracer.note_contents(edit self, node: Node, list: Id, parts: [Id]) {
     copies.push(@version_of(id, Hidden.contents.slot) else @add(@things[id].value))
   }
 
-  whole = @make_sequence(as_display(node, :list), copies)
+  whole = @make_implied(node, Display { kind: :list, items: copies })
   @note_version(list, Hidden.contents.slot, whole)
 }
 
