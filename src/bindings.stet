@@ -3,6 +3,7 @@
 // It goes backward through the statements, and along every way that they can be run.
 import ./known
 import ./syntax { Node }
+import ./views
 
 // A statement that takes a name. It isn't sure to if an exception, or a loop that doesn't go as it
 // seems to, can get round it.
@@ -239,7 +240,7 @@ fn only_reads(node: Node, operand: Node) -> Bool {
     :attribute => known.only_reads(node.text)
     :subscript => node.role is not :item | :target
     :call => operand.role is :argument
-      and (node.last_name() is "len" | "parametrize" or known.is_view(node.last_name()))
+      and (node.last_name() is "len" | "parametrize" or views.is_view(node.last_name()))
     else => operand.role is :iterable
   }
 }

@@ -1,5 +1,6 @@
 // Python's constants, and what a condition on one comes to. An answer is none if it isn't sure.
 import ./syntax { Node }
+import ./views
 
 pub type Value =
   | unknown
@@ -65,24 +66,33 @@ fn rearranged(name: Str, operands: [Value]) -> List<Value>? {
     ("range", [:integer(stop)]) => range(0, stop, 1)
     ("range", [:integer(start), :integer(stop)]) => range(start, stop, 1)
     ("range", [:integer(start), :integer(stop), :integer(step)]) => range(start, stop, step)
-    ("frozenset" | "keys" | "list" | "set" | "sorted" | "tuple", [source]) => source.items()
-    ("reversed", [source]) => (try source.items()).reversed()
-    ("items", [:collection(source)]) if source.kind is :dict => source.items
-    ("values", [:collection(source)]) if source.kind is :dict =>
-      source.items.map(entry => entry.at(:integer(1)))
-    ("enumerate", [source]) => numbered(source, 0)
-    ("enumerate", [source, :integer(start)]) => numbered(source, start)
-    ("zip", _) => {
+    ("zip", [_, ..]) => {
       columns = operands.filter_map(operand => operand.items())
       if columns.size < operands.size or not operands.all(operand => operand.is_ordered()) {
         return none
       }
 
-      size = try columns.map(column => column.size).min()
-      List.filled_by(size, at => collection(:tuple, columns.map(column => column[at])))
+      views.zipped(columns, cells => collection(:tuple, cells))
     }
+    ("enumerate", [source, :integer(start)]) => viewed(name, source, start)
+    (_, [source]) => viewed(name, source, 0)
     else => none
   }
+}
+
+// `start` is where `enumerate` counts from.
+fn viewed(name: Str, source: Value, start: Int) -> List<Value>? {
+  columns = try views.columns(
+    name,
+    try source.items(),
+    () => source.values(),
+    size => if source.is_ordered() {
+      counted(start, size)
+    } else {
+      List.filled(size, Value.other(none))
+    },
+  )
+  views.items(columns, cells => collection(:tuple, cells))
 }
 
 fn range(start: Int, stop: Int, step: Int) -> List<Value>? {
@@ -96,19 +106,10 @@ fn range(start: Int, stop: Int, step: Int) -> List<Value>? {
   items
 }
 
-fn numbered(source: Value, start: Int) -> List<Value>? {
-  var rows = List<Value>()
-  for at, item in try source.items() {
-    number: Value = if source.is_ordered() {
-      :integer(try start.checked_add(at))
-    } else {
-      :other(none)
-    }
-
-    rows.push(collection(:tuple, [number, item]))
-  }
-
-  rows
+fn counted(start: Int, size: Size) -> List<Value>? {
+  var numbers = List<Value>()
+  for at in 0..size { numbers.push(:integer(try start.checked_add(at))) }
+  numbers
 }
 
 // Returns the value of a node whose kind is one of the literals.
@@ -192,6 +193,12 @@ pub fn Value.items(self) -> List<Value>? {
     :collection(given) if given.kind is not :param => given.items
     else => none
   }
+}
+
+// Returns a dict's values.
+fn Value.values(self) -> List<Value>? {
+  :collection(Collection { kind: :dict, items, .. }) = self else return none
+  items.map(entry => entry.at(:integer(1)))
 }
 
 // Whether the loop is sure to give them in that order.

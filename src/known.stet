@@ -164,12 +164,6 @@ pub fn takes_items(builtin: Str) -> Bool {
     | "set" | "sorted" | "sum" | "tuple"
 }
 
-// Whether a builtin or a dict's method only rearranges items. `param` is pytest's.
-pub fn is_view(name: Str) -> Bool {
-  name is "enumerate" | "frozenset" | "items" | "keys" | "list" | "param" | "range" | "reversed"
-    | "set" | "sorted" | "tuple" | "values" | "zip"
-}
-
 // Whether a method of a list, a dict or a set leaves it as it is.
 pub fn only_reads(method: Str) -> Bool {
   method is "copy" | "count" | "get" | "index" | "items" | "keys" | "values"

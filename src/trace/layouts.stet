@@ -100,30 +100,34 @@ fn Tracer.viewed_layouts(edit self, node: Node, view: View) -> List<Layout>? {
   if view.name == "Add" { return [try @joined(first, view.operands[1])] }
   var layouts = List<Layout>()
   for source in try @layouts_of(first) {
-    if source.arrangement is :namespace { return none }
-    is_dict = source.arrangement is :dict
-    trace = @size_trace(node, source)
-    row = Layout { ..source, arrangement: :row, keys: [], items: source.members(), trace }
-    layouts.push(match view.name {
-      "copy" => source
-      "dict" if is_dict => source
-      "SimpleNamespace" => Layout { ..source, arrangement: :namespace }
-      "keys" if is_dict => Layout { ..source, arrangement: :set, items: [] }
-      "values" if is_dict => Layout { ..row, items: source.items }
-      "items" if is_dict => Layout { ..row, items: @rows_of(node, [source.keys, source.items]) }
-      _ if source.arrangement is :set and view.name != "list" => return none
-      "list" | "tuple" => row
-      "reversed" => Layout { ..row, items: row.items.reversed() }
-      "enumerate" => {
-        number = Thing { shape: :scalar, node, trace: varying(node) }
-        numbers = List.filled(row.items.size, @add(number))
-        Layout { ..row, items: @rows_of(node, [numbers, row.items]) }
-      }
-      else => return none
+    layouts.push(match (view.name[..], source.arrangement) {
+      (_, :namespace) => return none
+      ("copy", _) | ("dict", :dict) => source
+      ("SimpleNamespace", _) => Layout { ..source, arrangement: :namespace }
+      ("keys", :dict) => Layout { ..source, arrangement: :set, items: [] }
+
+      // Unlike constants, real items decide for themselves which are equal, and how they're sorted.
+      ("frozenset" | "keys" | "set" | "sorted", _) => return none
+      (name, :set) if name != "list" => return none
+      (name, _) => try @viewed_row(node, name, source)
     })
   }
 
   layouts
+}
+
+// One number stands for all that `enumerate` gives, since a layout doesn't work out constants.
+fn Tracer.viewed_row(edit self, node: Node, name: Str, source: Layout) -> Layout? {
+  trace = @size_trace(node, source)
+  columns = try views.columns(
+    name,
+    copy source.members(),
+    () => if source.arrangement is :dict { some(source.items) } else { none },
+    size => List.filled(size, @add(Thing { shape: :scalar, node, trace: varying(node) })),
+  )
+  row = syntax.implied_by(node)
+  items = views.items(columns, cells => @make_display(row, Display { kind: :tuple, items: cells }))
+  Layout { arrangement: :row, items, trace, is_exact: source.is_exact }
 }
 
 fn Tracer.joined(edit self, one: Id, other: Id) -> Layout? {
@@ -137,7 +141,8 @@ fn Tracer.joined(edit self, one: Id, other: Id) -> Layout? {
   }
 }
 
-// One row stands for all of them, since what's zipped may be any fixed value.
+// Unlike views.zipped, this makes one row that stands for all of them, since what's zipped may be
+// any fixed value, whose items aren't known.
 fn Tracer.zipped(edit self, node: Node, operands: [Id]) -> Layout? {
   var cells = List<Id>(), trace = varying(node)
   for id in operands {
@@ -153,16 +158,6 @@ fn Tracer.zipped(edit self, node: Node, operands: [Id]) -> Layout? {
 
 fn Tracer.fixed_item(edit self, node: Node, iterable: Id) -> Id? {
   if @trace_of(iterable).is_fixed() { @next_item(node, iterable) } else { none }
-}
-
-// Makes a tuple for each position that all of the columns have.
-fn Tracer.rows_of(edit self, node: Node, columns: [List<Id>]) -> List<Id> {
-  size = columns.map(column => column.size).min() else 0
-  implied = syntax.implied_by(node)
-  List.filled_by(size, at => @make_display(implied, Display {
-    kind: :tuple,
-    items: columns.map(column => column[at]),
-  }))
 }
 
 // Real keys may turn out to be equal, so they have a say in how many there are. A dict's are taken

@@ -51,6 +51,7 @@ import /src/roster { Roster, Signs, has_test_name }
 import /src/selections { Selection }
 import /src/standard
 import /src/syntax { Node, Place }
+import /src/views
 
 // Follows the top level of a file, ready for its tests.
 pub fn Tracer.new(project: Frozen<Project>, roster: Frozen<Roster>, file: Size) -> Tracer {

@@ -6,7 +6,7 @@ data View { name: Text, operands: List<Id>, depth: Int = 0 }
 
 // Notes that a call's result is such a view, if it is, and returns it.
 fn Tracer.noting_view(edit self, id: Id, name: Str, operands: [Id], call: Call) -> Id {
-  if known.is_view(name) and call.spread.is_empty() {
+  if views.is_view(name) and call.spread.is_empty() {
     start = ["start"].filter_map(option => call.named.get(option))
     view = Frozen.of(View { name, operands: operands + start })
     @things[id].edit_value(thing => thing.detail.view = view)
