@@ -97,7 +97,7 @@ fn Tracer.layout_trace(self, id: Id) -> Trace? {
 fn Tracer.viewed_layouts(edit self, node: Node, view: View) -> List<Layout>? {
   first = try view.operands.first()
   if view.name == "zip" { return [try @zipped(node, view.operands)] }
-  if view.name == "Add" { return [try @joined(first, view.operands[1])] }
+  if view.name == "Add" { return [try @joined(first, try view.operands.get(1))] }
   var layouts = List<Layout>()
   for source in try @layouts_of(first) {
     layouts.push(match (view.name[..], source.arrangement) {

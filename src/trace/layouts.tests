@@ -137,3 +137,8 @@ test "a check behind a condition on a constant part is still reached" {
   condition = each("d.get('fee')", "len(d) == 2", "'fee' in d", "d != \{}", "'fee' in list(d)")
   expect graded("d = {reply}\nif {condition}: assert fee(1)") == :effective
 }
+
+test "a method that's called Add isn't taken for a sum" {
+  expect graded("xs = [fee(1)]\nassert xs.Add()") == :effective
+  expect graded("xs = [fee(1)]\nassert xs.other()") == :effective
+}
