@@ -74,19 +74,20 @@ fn Tracer.evaluate_arguments(
   call
 }
 
+// The first of these that has an answer gives it. What the test has just put into a dict comes
+// before what the dict was written with. Both come before the callee's shape, which would take a
+// value as a whole, so that one real part made all of it real.
 fn Tracer.call(edit self, callee: Id, call: Call) -> Id {
-  if (@read_entries(callee, call) else @call_on_layout(callee, call)) is some(value) {
-    return value
-  }
+  @read_entries(callee, call) else @call_on_layout(callee, call) else @call_by_shape(callee, call)
+}
 
+// A member goes by its owner's shape before its own trace, since a mock's is fixed too.
+fn Tracer.call_by_shape(edit self, callee: Id, call: Call) -> Id {
   thing = copy @things[callee]
   match thing.shape {
-    :imported(dotted) if thing.trace.is_fixed() and known.meaning(dotted) is some(meaning) => {
-      if @call_with_echo(callee, dotted, meaning, call) is some(value) { return value }
-      is_empty = @gives_nothing(dotted, call)
-      value = @noting_emptiness(@call_known(callee, dotted, meaning, call), is_empty)
-      @noting_view(value, names.last_part(dotted), call.positional, call)
-    }
+    :imported(dotted) if thing.trace.is_fixed() and known.meaning(dotted) is some(meaning) =>
+      @call_with_echo(callee, dotted, meaning, call)
+        else @call_noting_items(callee, dotted, meaning, call)
     :imported(dotted)
       if dotted.strip_prefix("unittest.TestCase.") is some(name)
         and is_test_case_method(name)
@@ -109,6 +110,19 @@ fn Tracer.call(edit self, callee: Id, call: Call) -> Id {
       @replace_for_a_while(callee, call)
     else => @call_on_path(callee, call)
   }
+}
+
+// Whether the operands are empty is asked first, since the call may touch them.
+fn Tracer.call_noting_items(
+  edit self,
+  callee: Id,
+  dotted: Str,
+  meaning: known.Meaning,
+  call: Call,
+) -> Id {
+  is_empty = @gives_nothing(dotted, call)
+  value = @noting_emptiness(@call_known(callee, dotted, meaning, call), is_empty)
+  @noting_view(value, names.last_part(dotted), call.positional, call)
 }
 
 fn Tracer.call_known(edit self, callee: Id, dotted: Str, meaning: known.Meaning, call: Call) -> Id {

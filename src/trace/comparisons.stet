@@ -156,44 +156,73 @@ fn Tracer.is_given_twins(self, call: Call) -> Bool {
     and (@is_same(left, right) or @is_alike(left, right))
 }
 
-// `operator` is ast's name for it. Any other name stands for a comparison that's never worked out.
+// A comparison of two values. `operator` is ast's name for it, and any other name stands for one
+// that's never worked out. `trace` is that of both sides.
+data Comparison { node: Node, operator: Str, left: Id, right: Id, trace: Trace }
+
+// Several of these may fit, and the first that does gives the answer. So they go from the surest
+// that the comparison can't fail to the least sure:
+// - A value that's compared with itself has a sure outcome too, but the evidence should say why.
+// - A difference of zero may be sure, where reading back or repeating only leaves a doubt.
+// - Where both of those fit, the evidence names the test's own step.
+// - Going by parts comes last, since it calls whatever is left a real result.
 fn Tracer.compare(edit self, node: Node, operator: Str, left: Id, right: Id) -> Id {
-  trace = @trace_of_all([left, right], node)
-  is_reflexive = operator is "Eq" | "LtE" | "GtE"
+  comparison = Comparison { node, operator, left, right, trace: @trace_of_all([left, right], node) }
+  @compare_with_itself(comparison)
+    else @compare_surely(comparison)
+    else @compare_zero(node, operator, left, right)
+    else @compare_read_back(comparison)
+    else @compare_repeats(comparison)
+    else @compare_by_parts(comparison)
+}
+
+fn is_reflexive(operator: Str) -> Bool { operator is "Eq" | "LtE" | "GtE" }
+
+fn Tracer.compare_with_itself(edit self, comparison: Comparison) -> Id? {
+  Comparison { node, operator, left, right, trace } = comparison
   is_itself = match operator {
     "Is" => left == right
     "In" => (@items_in_order(right) else []).any(item => @is_same(left, item))
-    else => is_reflexive and @is_same(left, right)
+    else => is_reflexive(operator) and @is_same(left, right)
   }
 
-  if is_itself and (left == right or not trace.is_fixed()) {
-    // Nothing that's made from the answer is real.
-    answer = if trace.is_fixed() { trace } else { trace.blurred(node) }
-    return @add(Thing { shape: :self_comparison, node, trace: answer })
-  }
+  if not is_itself or (left != right and trace.is_fixed()) { return none }
 
-  if @outcome(operator, left, right) is some(is_true) {
-    return @add(Thing { shape: :literal(:flag(is_true)), node, trace })
-  }
+  // Nothing that's made from the answer is real.
+  answer = if trace.is_fixed() { trace } else { trace.blurred(node) }
+  @add(Thing { shape: :self_comparison, node, trace: answer })
+}
 
-  if @compare_zero(node, operator, left, right) is some(answer) { return answer }
-  if @compares_own_entries(operator, left, right) and not trace.is_fixed() {
-    return @make_opaque(read_back(node))
-  }
+fn Tracer.compare_surely(edit self, comparison: Comparison) -> Id? {
+  Comparison { node, operator, left, right, trace } = comparison
+  is_true = try @outcome(operator, left, right)
+  @add(Thing { shape: :literal(:flag(is_true)), node, trace })
+}
 
-  // Two reads of a property may give different objects, which a test of a cache looks for.
+fn Tracer.compare_read_back(edit self, comparison: Comparison) -> Id? {
+  Comparison { node, operator, left, right, trace } = comparison
+  if trace.is_fixed() or not @compares_own_entries(operator, left, right) { return none }
+  @make_opaque(read_back(node))
+}
+
+// Two reads of a property may give different objects, which a test of a cache looks for.
+fn Tracer.compare_repeats(edit self, comparison: Comparison) -> Id? {
+  Comparison { node, operator, left, right, trace } = comparison
   is_repeat = match operator {
     "Is" => @is_same(left, right)
       or @is_read_back(left, right)
       or (@things[left].shape is :imported(_) and @is_alike(left, right))
     "In" => @members_of(right).any(item => @is_alike(left, item))
-    else => is_reflexive and @is_alike(left, right)
+    else => is_reflexive(operator) and @is_alike(left, right)
   }
 
-  if is_repeat and not trace.is_fixed() {
-    return @add(Thing { shape: :repeat, node, trace: trace.blurred(node) })
-  }
+  if not is_repeat or trace.is_fixed() { return none }
+  @add(Thing { shape: :repeat, node, trace: trace.blurred(node) })
+}
 
+// The items' verdict is asked for first, since comparing may touch an item and so lose its values.
+fn Tracer.compare_by_parts(edit self, comparison: Comparison) -> Id {
+  Comparison { node, operator, left, right, trace } = comparison
   verdict = @compared_verdict(node, operator, left, right)
   if @compare_layouts(node, operator, left, right) is some(answer) {
     return @with_verdict(answer, verdict)

@@ -62,6 +62,7 @@ fn Tracer.evaluate_formatted(edit self, node: Node) -> Id {
   id
 }
 
+// Scalars go first, since their result can't change, whatever the operator.
 fn Tracer.operate(edit self, node: Node, operands: [Id]) -> Id {
   if node.text == "USub" and @things[operands[0]].shape is :literal(:integer(number)) {
     return @add(Thing { shape: :literal(:integer(-number)), node, trace: @trace_of(operands[0]) })
@@ -71,26 +72,28 @@ fn Tracer.operate(edit self, node: Node, operands: [Id]) -> Id {
     return @derive_scalar(node, operands, node.text)
   }
 
-  if node.text == "Add" and @make_view(node, node.text, operands) is some(sum) {
-    return @noting_sum(node, sum, operands)
+  if node.text is "Add" | "Sub" | "Mult" | "Div" | "FloorDiv" | "Mod" | "Pow" | "USub" {
+    return @noting_sum(node, @calculate(node, operands), operands)
   }
 
   // Streams and pipelines give the other operators effects.
-  is_arithmetic = node.text is "Add" | "Sub" | "Mult" | "Div" | "FloorDiv" | "Mod" | "Pow" | "USub"
-  if is_arithmetic and operands.any(id => @things[id].shape is :display(_)) {
-    return @noting_sum(node, @derive_copy(node, operands, node.text), operands)
-  }
-
-  if node.text is "Sub" | "Div" and not @trace_of_all(operands, node).is_fixed() {
-    return @subtract_or_divide(node, operands[0], operands[1])
-  }
-
-  if is_arithmetic {
-    return @noting_sum(node, @derive(node, operands, node.text), operands)
-  }
-
   @recent = Recent {}
   @derive(node, operands)
+}
+
+// A sum of displays with a real part keeps its parts apart, so that's tried before it's taken as a
+// whole. What's made from any other display is a new collection, so it's neither a difference of
+// zero nor the same as another that's made alike.
+fn Tracer.calculate(edit self, node: Node, operands: [Id]) -> Id {
+  if node.text == "Add" and @make_view(node, node.text, operands) is some(sum) {
+    sum
+  } else if operands.any(id => @things[id].shape is :display(_)) {
+    @derive_copy(node, operands, node.text)
+  } else if node.text is "Sub" | "Div" and not @trace_of_all(operands, node).is_fixed() {
+    @subtract_or_divide(node, operands[0], operands[1])
+  } else {
+    @derive(node, operands, node.text)
+  }
 }
 
 fn Tracer.subscript(edit self, node: Node, owner: Id, key: Id) -> Id {
