@@ -1,7 +1,7 @@
 // The files and folders that `--exclude` leaves out of a run.
 import cli
 import io
-import ./real_paths { pass_over }
+import ./real_paths { fail_on_disk_fault }
 import ./relative
 
 pub type Exclusions {
@@ -24,7 +24,7 @@ pub fn Exclusions.new(named: [cli.File]) -> Exclusions {
 
 fn is_folder(path: Path) -> Bool {
   (io.stat(path)?.kind == some(:folder)) catch e {
-    pass_over(e)
+    fail_on_disk_fault(e)
     false
   }
 }
@@ -38,7 +38,7 @@ pub fn Exclusions.has(self, place: Str) -> Bool {
 pub fn Exclusions.takes_in(self, path: Path) -> Bool {
   if @places.is_empty() { return false }
   places = real_paths.places_of(path) catch e {
-    pass_over(e)
+    fail_on_disk_fault(e)
     return @encloses(path)
   }
 
@@ -64,7 +64,7 @@ pub fn Exclusions.has_folder_of(self, top: Path, below: Str) -> Bool {
 // Whether a path leads into one of the folders, even if nothing is there.
 fn Exclusions.encloses(self, path: Path) -> Bool {
   @folders.any(folder => io.is_within(path, folder)) catch e {
-    pass_over(e)
+    fail_on_disk_fault(e)
     false
   }
 }

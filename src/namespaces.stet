@@ -7,7 +7,7 @@ import ./syntax { Node }
 // A position in Namespaces.bindings. It also stands for the class or the function that's bound.
 pub type Id = Size
 
-pub type Meaning =
+pub type Referent =
   | class(Id)
   | other(importer: Size, dotted: Text)  // A module, or anything else but a class that was read.
 
@@ -27,7 +27,7 @@ pub type Namespaces {
   files: List<Id> = [],
   scopes: Map<Id, Map<Text, List<Id>>> = Map(),  // By name, with each `import *` under "*".
   exports: Map<Id, Set<Text>> = Map(),           // Each file's `__all__`, if it's written out.
-  meanings: Map<Id, List<Meaning>> = Map(),
+  referents: Map<Id, List<Referent>> = Map(),
 }
 
 pub fn Namespaces.new(project: Project) -> Namespaces {
@@ -124,17 +124,17 @@ fn Namespaces.named(self, scope: Id, name: Str) -> List<Id> {
   @scopes.get(scope)?.get(name) else []
 }
 
-pub fn Namespaces.bases_of(edit self, project: Project, class: Id) -> List<Meaning> {
-  var bases = List<Meaning>()
+pub fn Namespaces.bases_of(edit self, project: Project, class: Id) -> List<Referent> {
+  var bases = List<Referent>()
   for base in @node(class).all(:base) { bases.extend(@evaluate(project, base, class)) }
   bases
 }
 
 // Returns what an expression may stand for, where it's part of the statement that makes `user`.
-fn Namespaces.evaluate(edit self, project: Project, node: Node, user: Id) -> List<Meaning> {
-  var found = List<Meaning>()
+fn Namespaces.evaluate(edit self, project: Project, node: Node, user: Id) -> List<Referent> {
+  var found = List<Referent>()
   match node.kind {
-    :identifier => found = @meanings_of(project, @visible_from(project, user, node.text))
+    :identifier => found = @referents_of(project, @visible_from(project, user, node.text))
     :subscript => found = @evaluate(project, node.child(:subject), user)
     :attribute => for owner in @evaluate(project, node.child(:subject), user) {
       found.extend(@member(project, owner, node.text))
@@ -148,12 +148,12 @@ fn Namespaces.evaluate(edit self, project: Project, node: Node, user: Id) -> Lis
   if found.is_empty() { [:other(node.place.file, node.last_name())] } else { found }
 }
 
-fn Namespaces.member(edit self, project: Project, owner: Meaning, name: Str) -> List<Meaning> {
+fn Namespaces.member(edit self, project: Project, owner: Referent, name: Str) -> List<Referent> {
   match owner {
     :class(class) => @member_of(project, class, name)
     :other(importer, module) => {
       dotted = if module.ends_with(".") { module + name } else { "{module}.{name}" }
-      var found = List<Meaning>()
+      var found = List<Referent>()
       if project.resolve(importer, module) is some(file) {
         found = @member_of(project, @files[file], name)
       }
@@ -167,22 +167,22 @@ fn Namespaces.member(edit self, project: Project, owner: Meaning, name: Str) -> 
   }
 }
 
-fn Namespaces.meanings_of(edit self, project: Project, ids: [Id]) -> List<Meaning> {
-  var found = Set<Meaning>()
+fn Namespaces.referents_of(edit self, project: Project, ids: [Id]) -> List<Referent> {
+  var found = Set<Referent>()
   for id in ids {
-    if not @meanings.has(id) {
-      @meanings[id] = []  // This is what it has if imports go round in a circle.
-      meanings = @work_out(project, id)
-      @meanings[id] = meanings
+    if not @referents.has(id) {
+      @referents[id] = []  // This is what it has if imports go round in a circle.
+      referents = @work_out(project, id)
+      @referents[id] = referents
     }
 
-    found.extend(@meanings[id])
+    found.extend(@referents[id])
   }
 
   found.keys()
 }
 
-fn Namespaces.work_out(edit self, project: Project, id: Id) -> List<Meaning> {
+fn Namespaces.work_out(edit self, project: Project, id: Id) -> List<Referent> {
   binding = copy @bindings[id]
   file = binding.node.place.file
   match binding.source {
@@ -248,8 +248,8 @@ pub fn Namespaces.classes_met_by(edit self, project: Project, file: Size) -> Lis
   var found = List<(Text, Id)>(), pending: List<Id> = [@files[file]], seen = Set.of(pending)
   while pending.pop() is some(scope) {
     for name, ids in copy @scopes.get(scope) else Map() {
-      for meaning in @meanings_of(project, ids) {
-        if meaning is :class(class) { found.push((name, class)) }
+      for referent in @referents_of(project, ids) {
+        if referent is :class(class) { found.push((name, class)) }
       }
     }
 
@@ -266,6 +266,6 @@ pub fn Namespaces.keeps(edit self, project: Project, file: Size, name: Str, clas
   @member_of(project, @files[file], name).has(:class(class))
 }
 
-fn Namespaces.member_of(edit self, project: Project, scope: Id, name: Str) -> List<Meaning> {
-  @meanings_of(project, @in_scope(project, scope, name, @bindings.size))
+fn Namespaces.member_of(edit self, project: Project, scope: Id, name: Str) -> List<Referent> {
+  @referents_of(project, @in_scope(project, scope, name, @bindings.size))
 }

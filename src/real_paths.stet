@@ -7,7 +7,7 @@ import ./relative
 
 pub fn if_any(path: Path) -> Text? {
   io.real_path(path) catch e {
-    pass_over(e)
+    fail_on_disk_fault(e)
     none
   }
 }
@@ -16,7 +16,7 @@ pub fn if_any(path: Path) -> Text? {
 // link. A link that's broken or can't be followed is taken to lead where it says.
 pub fn places_of(path: Path) -> List<Text> {
   stat = io.stat_no_follow(path) catch e {
-    pass_over(e)
+    fail_on_disk_fault(e)
     none
   }
 
@@ -46,6 +46,6 @@ pub fn folder_of(file: Path) -> Text {
 // A path that leads nowhere, or is out of reach, says nothing of sign-offs or exclusions. But a
 // failing disk has to stop the run, or `--prune` would seem to have done its work, and `--sign`
 // could sign off an excluded test.
-pub fn pass_over(error: io.Error) {
+pub fn fail_on_disk_fault(error: io.Error) {
   if error.reason is not :missing | :not_folder | :denied | :invalid { fail error }
 }

@@ -2,7 +2,7 @@
 // where their subclasses are. It goes by how the files are written, before any test is traced.
 import ./discovery { Test }
 import ./names
-import ./namespaces { Id, Meaning, Namespaces }
+import ./namespaces { Id, Referent, Namespaces }
 import ./project { Project }
 import ./standard
 import ./syntax { Node, Place }
@@ -53,7 +53,7 @@ data Family {
   may_be_test_case: Bool = false,
 }
 
-type Survey { namespaces: Namespaces, bases: Map<Id, List<Meaning>> = Map() }
+type Survey { namespaces: Namespaces, bases: Map<Id, List<Referent>> = Map() }
 
 pub fn Roster.new(project: Project) -> Roster {
   var roster = Roster {}, survey = Survey { namespaces: Namespaces.new(project) }
@@ -214,5 +214,5 @@ fn Survey.add_ancestors(
 fn is_test_case(dotted: Str) -> Bool { names.last_part(dotted).ends_with("TestCase") }
 
 fn is_standard(dotted: Str) -> Bool {
-  standard.reach(dotted) is not none or standard.reach("builtins.{dotted}") is not none
+  standard.access(dotted) is not none or standard.access("builtins.{dotted}") is not none
 }

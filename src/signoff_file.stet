@@ -5,7 +5,7 @@ import ./audit { Graded }
 import ./coverage { Request }
 import ./exclusions { Exclusions }
 import ./project { Project }
-import ./real_paths { pass_over }
+import ./real_paths { fail_on_disk_fault }
 import ./relative
 import ./signoffs { Key, Signoff }
 import ./stamps
@@ -157,7 +157,7 @@ spec fn is_included(written: Str, folder: Str, exclusions: Exclusions) -> Bool {
 // Whether a file is gone, or has become a link to one that was parsed.
 fn is_known(path: Path, parsed: Set<Text>) -> Bool {
   stat = io.stat_no_follow(path) catch e {
-    pass_over(e)
+    fail_on_disk_fault(e)
     return e.reason is :not_folder
   }
 

@@ -1,12 +1,12 @@
 // Which names belong to Python's standard library, and how far a call of one can reach.
 
-pub type Reach =
+pub type Access =
   | computes  // Its result comes from its arguments.
   | reads     // It may read something that the project's code wrote, such as a file.
   | runs      // It may run the project's code.
 
 // Returns none for a name that isn't the library's, or that holds what other code puts there.
-pub fn reach(dotted: Str) -> Reach? {
+pub fn access(dotted: Str) -> Access? {
   match dotted {
     "os.environ" | "sys.argv" | "sys.modules" | "sys.path" => none
     "os.popen" | "os.system" => :runs
@@ -16,16 +16,16 @@ pub fn reach(dotted: Str) -> Reach? {
   }
 }
 
-expect reach("base64.b64decode") == some(:computes) and reach("os.environ.get") == some(:reads)
-expect reach("builtins.bytes.fromhex") == some(:computes) and reach("builtins.np") is none
-expect reach("bank.json") is none and reach(".json") is none
+expect access("base64.b64decode") == some(:computes) and access("os.environ.get") == some(:reads)
+expect access("builtins.bytes.fromhex") == some(:computes) and access("builtins.np") is none
+expect access("bank.json") is none and access(".json") is none
 
-fn listed(computing: Str, reading: Str, running: Str) -> Map<Text, Reach> {
-  var reaches = Map<Text, Reach>()
-  for name in computing.words() { reaches[name] = :computes }
-  for name in reading.words() { reaches[name] = :reads }
-  for name in running.words() { reaches[name] = :runs }
-  reaches
+fn listed(computing: Str, reading: Str, running: Str) -> Map<Text, Access> {
+  var accesses = Map<Text, Access>()
+  for name in computing.words() { accesses[name] = :computes }
+  for name in reading.words() { accesses[name] = :reads }
+  for name in running.words() { accesses[name] = :runs }
+  accesses
 }
 
 const builtins = listed(computing_builtins, "input open print setattr", "")

@@ -187,9 +187,9 @@ fn Tracer.run_if(edit self, node: Node) {
   condition = @evaluate(node.child(:condition))
   if @decision(condition) is some(is_true) {
     reason = @always(node, condition, is_true)
-    if not is_true { @pass_over(node.all(:body), reason) }
+    if not is_true { @report_unreached(node.all(:body), reason) }
     @run_block(node.all(if is_true { :body } else { :orelse }))
-    if is_true { @pass_over(node.all(:orelse), reason) }
+    if is_true { @report_unreached(node.all(:orelse), reason) }
     return
   }
 
@@ -342,7 +342,7 @@ fn Tracer.evaluate_bool_op(edit self, node: Node, operands: [Node], use: Use) ->
 }
 
 // Reports the checks in statements that never run.
-fn Tracer.pass_over(edit self, block: [Node], reason: Str) {
+fn Tracer.report_unreached(edit self, block: [Node], reason: Str) {
   var checks = List<Node>()
   for statement in block {
     syntax.walk(statement, node => {

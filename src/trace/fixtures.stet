@@ -89,16 +89,16 @@ fn Tracer.is_on_course(edit self, offer: Offer) -> Bool {
 }
 
 // The fixtures of one test.
-type Request {
+type TestFixtures {
   visible: List<Offer>,
   values: Map<Text, Id>,  // Those that have been set up, and the parameters from a table.
   started: Set<Id> = Set(),
 }
 
 // A fixture that asks for its own name gets the one that it overrides.
-fn Tracer.offer_for(edit self, request: Request, name: Str) -> Offer? {
-  for offer in request.visible {
-    if offer.name == name and not request.started.has(offer.function) and @is_on_course(offer) {
+fn Tracer.offer_for(edit self, fixtures: TestFixtures, name: Str) -> Offer? {
+  for offer in fixtures.visible {
+    if offer.name == name and not fixtures.started.has(offer.function) and @is_on_course(offer) {
       return offer
     }
   }
@@ -119,12 +119,12 @@ fn wanted_parameters(call: Call, decorators: [Decorator]) -> List<Node> {
 
 fn Tracer.fill_parameters(
   edit self,
-  edit request: Request,
+  edit fixtures: TestFixtures,
   edit call: Call,
   decorators: [Decorator],
 ) {
   for parameter in wanted_parameters(call, decorators) {
-    call.named[parameter.text] = @fixture_value(edit request, parameter.text, parameter)
+    call.named[parameter.text] = @fixture_value(edit fixtures, parameter.text, parameter)
   }
 }
 
@@ -136,17 +136,17 @@ fn Tracer.fixture_call(self, id: Id) -> (Function, Call) {
   (function, call)
 }
 
-fn Tracer.fixture_value(edit self, edit request: Request, name: Str, parameter: Node) -> Id {
-  if request.values.get(name) is some(value) { return value }
-  found = @offer_for(request, name)?.function
+fn Tracer.fixture_value(edit self, edit fixtures: TestFixtures, name: Str, parameter: Node) -> Id {
+  if fixtures.values.get(name) is some(value) { return value }
+  found = @offer_for(fixtures, name)?.function
   if edit @instance is some(own) { own.is_relied_on = true }
   value = if found is some(id) and not @may_be_overridden(id, name) {
-    @set_up_fixture(edit request, id)
+    @set_up_fixture(edit fixtures, id)
   } else {
     @unseen_fixture(name, parameter)
   }
 
-  request.values[name] = value
+  fixtures.values[name] = value
   value
 }
 
@@ -157,7 +157,7 @@ fn Tracer.may_be_overridden(edit self, fixture: Id, name: Str) -> Bool {
   thing = @things[nearest]
   @things[fixture].node.text == name and match thing.shape {
     :imported(dotted) => dotted.cut_last('.') is (module, some(_))
-      and standard.reach(dotted) is none
+      and standard.access(dotted) is none
       and @project.resolve(thing.node.place.file, module) is none
     :opaque | :mark(_) => true
     else => false
@@ -180,11 +180,11 @@ fn Tracer.unseen_fixture(edit self, name: Str, parameter: Node) -> Id {
   @make_opaque(unknown(parameter))
 }
 
-fn Tracer.set_up_fixture(edit self, edit request: Request, id: Id) -> Id {
-  request.started.add(id)
+fn Tracer.set_up_fixture(edit self, edit fixtures: TestFixtures, id: Id) -> Id {
+  fixtures.started.add(id)
   thing = copy @things[id]
   var (function, call) = @fixture_call(id)
-  @fill_parameters(edit request, edit call, function.decorators)
+  @fill_parameters(edit fixtures, edit call, function.decorators)
   @start_decorating_patches(function.decorators, edit call)
 
   first = @things.size

@@ -52,7 +52,7 @@ fn Tracer.call_function(edit self, callee: Id, function: Function, call: Call) -
   definition = copy @things[callee].node
   is_deferred = definition.kind is :async_function_def and not call.is_awaited
   if is_deferred and call.use is :effect {
-    @pass_over([definition], "the call {@locate(call.node)} is never awaited")
+    @report_unreached([definition], "the call {@locate(call.node)} is never awaited")
     return @make(:scalar, call.node)
   }
 
@@ -297,7 +297,7 @@ fn Tracer.note_unused_functions(edit self, first: Id) {
     if function.is_in_test
         and thing.touched is none
         and not @progress.followed.has(thing.node.place) {
-      @pass_over([thing.node], "{quoted(thing.node)} is never called")
+      @report_unreached([thing.node], "{quoted(thing.node)} is never called")
     }
   }
 }

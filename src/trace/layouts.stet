@@ -21,9 +21,9 @@ fn Layout.members(self) -> [Id] {
 }
 
 // The things that a value is one of, and who decides which.
-data Options { ids: List<Id>, trace: Trace, depth: Int }
+data Choices { ids: List<Id>, trace: Trace, depth: Int }
 
-// A layout is worked out through views and options, each of which may double it. Past this many, a
+// A layout is worked out through views and choices, each of which may double it. Past this many, a
 // value is only followed as a whole.
 const max_layout_depth = 6
 
@@ -31,7 +31,7 @@ const max_layout_depth = 6
 fn Tracer.depth_above(self, ids: [Id]) -> Int {
   1
     + (ids
-        .map(id => @things[id].detail.options?.depth else @things[id].detail.view?.depth else 0)
+        .map(id => @things[id].detail.choices?.depth else @things[id].detail.view?.depth else 0)
         .max()
       else 0)
 }
@@ -51,11 +51,11 @@ fn Tracer.has_real_part(self, id: Id) -> Bool {
 
 fn Tracer.layouts_of(edit self, id: Id) -> List<Layout>? {
   thing = copy @things[id]
-  if thing.detail.options is some(options) {
+  if thing.detail.choices is some(choices) {
     var layouts = List<Layout>()
-    for option in options.ids {
-      for layout in try @layouts_of(option) {
-        layouts.push(Layout { ..layout, trace: layout.trace.or(options.trace) })
+    for choice in choices.ids {
+      for layout in try @layouts_of(choice) {
+        layouts.push(Layout { ..layout, trace: layout.trace.or(choices.trace) })
       }
     }
 
@@ -197,8 +197,8 @@ fn Tracer.one_of(edit self, node: Node, whole: Id, parts: [Id], by: Trace) -> Id
   // A function among real values is taken to be one too, since it can't be followed from here.
   has_function = @parts_of(parts, enters_mocks: false).any(id => @things[id].shape is :function(_))
   if has_function and trace.origin is not :real { trace = trace.or(@trace_of(whole)) }
-  options = Options { ids: Set.of(parts).keys(), trace: by, depth: @depth_above(parts) }
-  kept = if options.depth <= max_layout_depth { some(Frozen.of(options)) } else { none }
+  choices = Choices { ids: Set.of(parts).keys(), trace: by, depth: @depth_above(parts) }
+  kept = if choices.depth <= max_layout_depth { some(Frozen.of(choices)) } else { none }
   @add(Thing {
     shape: :opaque,
     node,
@@ -206,7 +206,7 @@ fn Tracer.one_of(edit self, node: Node, whole: Id, parts: [Id], by: Trace) -> Id
     holds: copy parts,
     may_check: parts.any(id => @things[id].may_check),
     nature: :proxy,
-    detail: Detail { options: kept },
+    detail: Detail { choices: kept },
   })
 }
 
@@ -406,8 +406,8 @@ fn Tracer.script_behind(self, id: Id) -> Id {
 // Whether a mock gave it, from a script that plainly makes an object or names an enum's member.
 fn Tracer.is_scripted_object(self, id: Id) -> Bool {
   thing = @things[id]
-  if thing.detail.options is some(options) {
-    return options.ids.all(option => @is_scripted_object(option))
+  if thing.detail.choices is some(choices) {
+    return choices.ids.all(choice => @is_scripted_object(choice))
   }
 
   is_made = thing.node.kind is :call

@@ -99,29 +99,29 @@ fn awaited_argument(call: Node) -> Node? {
 fn Tracer.library_trace(edit self, callee: Id, call: Call) -> Trace? {
   node = call.node
   owner = @trace_of(callee)
-  var reach = standard.Reach.reads
+  var access = standard.Access.reads
   match copy @things[callee].shape {
-    :imported(dotted) if owner.is_fixed() => reach = try standard.reach(dotted)
-    :imported(dotted) if owner.via_library => reach = standard.reach(dotted) else {
+    :imported(dotted) if owner.is_fixed() => access = try standard.access(dotted)
+    :imported(dotted) if owner.via_library => access = standard.access(dotted) else {
       // It came by `import *`, and may as well be the project's. It's that if it takes a mock.
       if call.arguments().any(id => @things[id].shape is :mock) { return none }
-      standard.Reach.runs
+      standard.Access.runs
     }
     :function(_) => return none
     else => if not owner.via_library { return none }
   }
 
-  if reach is :runs { @real_code.has_run_own_code = true }
+  if access is :runs { @real_code.has_run_own_code = true }
   given = @trace_if_called(call.arguments(), node)
   if given.is_own() { return real(node) }
   if given.has_answer or owner.has_answer {
-    if reach is :reads { @real_code.may_have_saved_answer = true }
+    if access is :reads { @real_code.may_have_saved_answer = true }
     return relayed(node)
   }
 
-  may_read = reach is :runs
+  may_read = access is :runs
     or given.origin is :unknown
-    or (reach is :reads and not names.is_class(node.last_name()))
+    or (access is :reads and not names.is_class(node.last_name()))
   if may_read and @real_code.has_run_own_code { return real(node) }
   if may_read and @real_code.may_have_saved_answer { relayed(node) } else { from_library(node) }
 }

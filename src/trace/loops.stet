@@ -50,7 +50,7 @@ fn Tracer.finish_loop(edit self, node: Node, take way: Way) {
 fn Tracer.run_for(edit self, node: Node) {
   iterable = @evaluate_items(node.child(:iterable))
   if @items_of(iterable) is some([]) {
-    @pass_over(node.all(:body), "the loop {@locate(node)} has nothing to go through")
+    @report_unreached(node.all(:body), "the loop {@locate(node)} has nothing to go through")
     return @run_block(node.all(:orelse))
   }
 

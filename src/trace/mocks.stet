@@ -203,7 +203,7 @@ fn Tracer.mark_answer(edit self, value: Id, source: Node) {
   })
 
   is_laid_out =
-    thing.detail.options is not none or (thing.nature is :proxy and thing.detail.view is not none)
+    thing.detail.choices is not none or (thing.nature is :proxy and thing.detail.view is not none)
   items = if thing.shape is :display(display) {
     display.parts()
   } else if is_laid_out {

@@ -61,7 +61,7 @@ fn Tracer.run_import(edit self, node: Node) {
   }
 
   // A file's own imports are taken to write nothing that its tests go on to read.
-  is_own = not @stack.calls.is_empty() and modules.any(module => standard.reach(module) is none)
+  is_own = not @stack.calls.is_empty() and modules.any(module => standard.access(module) is none)
   by = if is_own { real(node) } else { from_library(node) }
   @act(by)
   @note_run(by)
@@ -133,7 +133,7 @@ fn Tracer.imported(self, node: Node, name: Str) -> Thing {
     real(node)
   } else if meaning is not none {
     constant(node)
-  } else if standard.reach(dotted) is not none {
+  } else if standard.access(dotted) is not none {
     from_library(node)
   } else {
     real(node)
@@ -153,9 +153,9 @@ fn Tracer.look_up_unassigned(edit self, node: Node) -> Id {
   if @patched_at("builtins.{name}") is some(value) { return value }
 
   modules = copy @modules.stars.get(node.place.file) else []
-  own = modules.find_last_where(module => standard.reach(module) is none)
+  own = modules.find_last_where(module => standard.access(module) is none)
   is_builtin =
-    standard.reach("builtins.{name}") is not none or known.meaning("builtins.{name}") is not none
+    standard.access("builtins.{name}") is not none or known.meaning("builtins.{name}") is not none
   var may_be_standard = is_builtin
   for at, module in reverse modules {
     if @loaded_member(node, module, name) is some(value) { return value }
@@ -163,7 +163,7 @@ fn Tracer.look_up_unassigned(edit self, node: Node) -> Id {
       may_be_replaced = (meaning is :plain(_) or module == "re") and (own else at) > at
       if not may_be_replaced { return @add(@imported(node, "{module}.{name}")) }
       may_be_standard = true
-    } else if standard.reach(module) is not none and not known.has_all_names_of(module) {
+    } else if standard.access(module) is not none and not known.has_all_names_of(module) {
       may_be_standard = true
     }
   }

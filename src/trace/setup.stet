@@ -15,44 +15,48 @@ type SetupStep = method(name: Text) | fixture(name: Text, asker: Node)
 
 // Adds the fixtures that the test asks for to its call, which has the parameters from its tables.
 fn Tracer.set_up(edit self, edit call: Call, decorators: [Decorator]) {
-  var request = Request { visible: @visible_fixtures(), values: replace(edit call.named, Map()) }
+  var fixtures = TestFixtures {
+    visible: @visible_fixtures(),
+    values: replace(edit call.named, Map()),
+  }
+
   @progress.is_in_shared_code = true
-  for step in @setup_steps(request, call, decorators) {
+  for step in @setup_steps(fixtures, call, decorators) {
     match step {
       :method(name) => @run_shared(name)
-      :fixture(name, asker) => _ = @fixture_value(edit request, name, asker)
+      :fixture(name, asker) => _ = @fixture_value(edit fixtures, name, asker)
     }
   }
 
-  @fill_parameters(edit request, edit call, decorators)
+  @fill_parameters(edit fixtures, edit call, decorators)
   @progress.is_in_shared_code = false
 }
 
 // Returns the steps in order. A fixture that one of them asks for may yet be brought forward.
 fn Tracer.setup_steps(
   edit self,
-  request: Request,
+  fixtures: TestFixtures,
   call: Call,
   decorators: [Decorator],
 ) -> List<SetupStep> {
   var steps = methods("__init__")
   for level in reverse file_level + 1..@fixture_levels().size {
-    steps.extend(@automatic_steps(request, level, call.node))
+    steps.extend(@automatic_steps(fixtures, level, call.node))
   }
 
   steps.extend(methods("setUpModule setup_module setup_function"))
-  steps.extend(@automatic_steps(request, file_level, call.node))
+  steps.extend(@automatic_steps(fixtures, file_level, call.node))
   steps.extend(methods("setUpClass setup_class setup_method setup"))
-  steps.extend(@automatic_steps(request, class_level, call.node))
+  steps.extend(@automatic_steps(fixtures, class_level, call.node))
   for decorator in decorators {
     some(:use_fixtures(listed)) = decorator.mark else continue
     for name in listed { steps.push(:fixture(name, decorator.node)) }
   }
 
   steps.extend(asked_for_by(call, decorators))
-  @add_indirect_steps(request, edit steps)
+  @add_indirect_steps(fixtures, edit steps)
   steps.extend(methods("setUp asyncSetUp"))
-  lifetimes = steps.map(step => @lifetime_of(request, step))
+  lifetimes = steps.map(step => @lifetime_of(fixtures, step))
   List.filled_by(steps.size, at => at).sorted_by(at => Int(lifetimes[at])).map(at => steps[at])
 }
 
@@ -64,11 +68,11 @@ fn asked_for_by(call: Call, decorators: [Decorator]) -> List<SetupStep> {
 
 fn Tracer.automatic_steps(
   edit self,
-  request: Request,
+  fixtures: TestFixtures,
   level: Size,
   asker: Node,
 ) -> List<SetupStep> {
-  request.visible
+  fixtures.visible
     .filter(offer => offer.level == level and @is_automatic(offer))
     .sorted_by(offer => copy @things[offer.function].node.text)
     .map(offer => SetupStep.fixture(offer.name, asker))
@@ -79,20 +83,20 @@ fn Tracer.is_automatic(edit self, offer: Offer) -> Bool {
 }
 
 // Adds the fixtures that these ask for in turn, since one with a wider scope goes before them all.
-fn Tracer.add_indirect_steps(edit self, request: Request, edit steps: List<SetupStep>) {
-  var seen = Set.of(request.values.keys()), at = 0
+fn Tracer.add_indirect_steps(edit self, fixtures: TestFixtures, edit steps: List<SetupStep>) {
+  var seen = Set.of(fixtures.values.keys()), at = 0
   while copy steps.get(at) is some(step) {
     at += 1
-    if step is :fixture(name, _) and seen.add(name) and @offer_for(request, name) is some(offer) {
+    if step is :fixture(name, _) and seen.add(name) and @offer_for(fixtures, name) is some(offer) {
       (function, call) = @fixture_call(offer.function)
       steps.extend(asked_for_by(call, function.decorators))
     }
   }
 }
 
-fn Tracer.lifetime_of(edit self, request: Request, step: SetupStep) -> Lifetime {
+fn Tracer.lifetime_of(edit self, fixtures: TestFixtures, step: SetupStep) -> Lifetime {
   match step {
     :method(name) => setup_lifetime(name) else panic("it's a method for setup")
-    :fixture(name, _) => @offer_for(request, name)?.fixture.lifetime else :function
+    :fixture(name, _) => @offer_for(fixtures, name)?.fixture.lifetime else :function
   }
 }

@@ -3,7 +3,7 @@ part of tracer
 
 fn Tracer.run_block(edit self, block: [Node]) {
   for at, statement in block {
-    if not @is_live { return @pass_over(block[at..], @stop_reason) }
+    if not @is_live { return @report_unreached(block[at..], @stop_reason) }
     @run(statement)
   }
 }
@@ -40,7 +40,7 @@ fn Tracer.run(edit self, node: Node) {
 fn Tracer.run_expression(edit self, node: Node) {
   if node.kind is :generator {
     _ = @evaluate(node.child(:item).child(:iterable))
-    return @pass_over([node], "the generator {@locate(node)} is thrown away")
+    return @report_unreached([node], "the generator {@locate(node)} is thrown away")
   }
 
   _ = @evaluate(node, :effect)

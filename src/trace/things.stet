@@ -148,7 +148,7 @@ data Detail {
   item: Frozen<Item>? = none,          // Its value for each item of a loop or a table.
   verdict: Frozen<Verdict>? = none,    // Its truth for each of them.
   view: Frozen<View>? = none,          // The call that rearranged other things' items into it.
-  options: Frozen<Options>? = none,    // The parts of a written-out value that it's one of.
+  choices: Frozen<Choices>? = none,    // The parts of a written-out value that it's one of.
   variants: Frozen<Variants>? = none,  // What it is on each way that its file may be loaded.
 }
 

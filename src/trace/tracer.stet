@@ -35,7 +35,7 @@ part mocks
 part patches
 part paths
 part replacements
-part steps
+part read_backs
 part modules
 
 import /src/bindings
