@@ -36,7 +36,7 @@ const operand_names = """
 fn is_test_case_method(name: Str) -> Bool {
   name.starts_with("assert")
     or form_of(name) is not none
-    or is_shared_method(name)
+    or is_hook(name)
     or name is "fail" | "skipTest" | "subTest" | "addCleanup" | "addClassCleanup"
       | "addAsyncCleanup"
 }

@@ -121,11 +121,7 @@ fn Tracer.instance_attribute(edit self, node: Node, instance: Id, name: Str) -> 
 
 // Looks for a member in these classes, and then in unittest.TestCase.
 fn Tracer.inherited(edit self, node: Node, instance: Id, scopes: [Id], name: Str) -> Id {
-  member = if is_shared_method(name) {
-    @member_on_course(scopes, name)
-  } else {
-    @find_member(scopes, name)
-  }
+  member = if is_hook(name) { @member_on_course(scopes, name) } else { @find_member(scopes, name) }
 
   if member is none and name == "failureException" {
     return @add(@imported(node, "builtins.AssertionError"))

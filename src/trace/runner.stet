@@ -1,15 +1,6 @@
-// Takes a test through the steps that unittest or pytest would: its setup, its body and its
-// teardown.
+// Takes a test through the steps that unittest or pytest would, in each class that runs it.
+// setup.stet has those before and after its body.
 part of tracer
-
-const teardown_methods: List<Text> = [
-  "teardown", "teardown_function", "teardown_method", "asyncTearDown", "tearDown", "teardown_class",
-  "tearDownClass", "teardown_module", "tearDownModule",
-]
-
-fn is_shared_method(name: Str) -> Bool {
-  setup_lifetime(name) is not none or teardown_methods.has(name)
-}
 
 // Returns what was found about a test's checks, in the order that they were met.
 pub fn Tracer.examine(self, subject: Test, edit elsewhere: Elsewhere) -> List<Finding> {
@@ -210,35 +201,6 @@ fn Tracer.take_column(edit self, column: Column, is_alone: Bool) -> Id {
   }
 
   column.value
-}
-
-fn Tracer.tear_down(edit self) {
-  @progress.is_in_shared_code = true
-  for name in teardown_methods { @run_shared(name) }
-  @progress.is_in_shared_code = false
-}
-
-// Runs a method for setup or teardown, if the test's class has it. A name that ends in `_function`,
-// `_module` or `Module` is looked for in the module.
-fn Tracer.run_shared(edit self, name: Str) {
-  is_for_module = name.lower_ascii().ends_with("module")
-  if not is_for_module and (@instance is none) != name.ends_with("_function") { return }
-  owner = if is_for_module { none } else { copy @instance }
-  id = @member_on_course(owner?.lineage else [@stack.frame.scope], name) else return
-  if owner is not none and edit @instance is some(own) { own.is_relied_on = true }
-  thing = copy @things[id]
-  :function(function) = thing.shape else {
-    _ = @call(id, Call { node: thing.node })
-    return
-  }
-
-  first = @things.size
-  var call = Call { node: thing.node, use: :effect }
-  if owner is some(own) { call.positional.push(own.id) }
-  @start_decorating_patches(function.decorators, edit call)
-  if @is_live { _ = @follow(id, function, call, true) }
-  @stop_decorating_patches(function.decorators)
-  if setup_lifetime(name) is some(:module | :class) { @share(first) }
 }
 
 fn Tracer.note_no_checks(edit self, function: Node) {

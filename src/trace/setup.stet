@@ -1,17 +1,44 @@
-// Follows a test's setup in the order that pytest would.
+// Follows a test's setup and teardown, in the order that pytest would.
 part of tracer
 
-// The methods and functions that unittest and pytest call by name.
-table setup_lifetime(method: Str) -> Lifetime? {
-  "setUpModule" or "setup_module" => :module
-  "setUpClass" or "setup_class"   => :class
-  "__init__" or "setup_function" or "setup_method" or "setup" => :function
-  "setUp" or "asyncSetUp"         => :function
-  else                            => none
+// When a hook is called. The autouse fixtures of each level come between the first four.
+type Stage = first | with_file | with_class | last | teardown
+
+// Where a hook is looked for, and which tests it's for.
+type Home =
+  | module    // It's in the file, for all of them.
+  | function  // It's in the file, for those that aren't in a class.
+  | class
+
+// The methods and functions that unittest and pytest call by name, in order within each stage.
+table Hook          | method: Str         | stage: Stage | home: Home | lifetime: Lifetime {
+  init              | "__init__"          | :first       | :class     | :function
+  set_up_module     | "setUpModule"       | :with_file   | :module    | :module
+  setup_module      | "setup_module"      | :with_file   | :module    | :module
+  setup_function    | "setup_function"    | :with_file   | :function  | :function
+  set_up_class      | "setUpClass"        | :with_class  | :class     | :class
+  setup_class       | "setup_class"       | :with_class  | :class     | :class
+  setup_method      | "setup_method"      | :with_class  | :class     | :function
+  setup             | "setup"             | :with_class  | :class     | :function
+  set_up            | "setUp"             | :last        | :class     | :function
+  async_set_up      | "asyncSetUp"        | :last        | :class     | :function
+  teardown          | "teardown"          | :teardown    | :class     | :function
+  teardown_function | "teardown_function" | :teardown    | :function  | :function
+  teardown_method   | "teardown_method"   | :teardown    | :class     | :function
+  async_tear_down   | "asyncTearDown"     | :teardown    | :class     | :function
+  tear_down         | "tearDown"          | :teardown    | :class     | :function
+  teardown_class    | "teardown_class"    | :teardown    | :class     | :class
+  tear_down_class   | "tearDownClass"     | :teardown    | :class     | :class
+  teardown_module   | "teardown_module"   | :teardown    | :module    | :module
+  tear_down_module  | "tearDownModule"    | :teardown    | :module    | :module
 }
 
+const hook_methods: Set<Text> = Set.of(Hook.all.map(hook => copy hook.method))
+
+fn is_hook(method: Str) -> Bool { hook_methods.has(method) }
+
 // `asker` is what wants the fixture.
-type SetupStep = method(name: Text) | fixture(name: Text, asker: Node)
+type SetupStep = hook(Hook) | fixture(name: Text, asker: Node)
 
 // Adds the fixtures that the test asks for to its call, which has the parameters from its tables.
 fn Tracer.set_up(edit self, edit call: Call, decorators: [Decorator]) {
@@ -23,7 +50,7 @@ fn Tracer.set_up(edit self, edit call: Call, decorators: [Decorator]) {
   @progress.is_in_shared_code = true
   for step in @setup_steps(fixtures, call, decorators) {
     match step {
-      :method(name) => @run_shared(name)
+      :hook(hook) => @run_hook(hook)
       :fixture(name, asker) => _ = @fixture_value(edit fixtures, name, asker)
     }
   }
@@ -39,14 +66,14 @@ fn Tracer.setup_steps(
   call: Call,
   decorators: [Decorator],
 ) -> List<SetupStep> {
-  var steps = methods("__init__")
+  var steps = hooks_at(:first)
   for level in reverse file_level + 1..@fixture_levels().size {
     steps.extend(@automatic_steps(fixtures, level, call.node))
   }
 
-  steps.extend(methods("setUpModule setup_module setup_function"))
+  steps.extend(hooks_at(:with_file))
   steps.extend(@automatic_steps(fixtures, file_level, call.node))
-  steps.extend(methods("setUpClass setup_class setup_method setup"))
+  steps.extend(hooks_at(:with_class))
   steps.extend(@automatic_steps(fixtures, class_level, call.node))
   for decorator in decorators {
     some(:use_fixtures(listed)) = decorator.mark else continue
@@ -55,12 +82,14 @@ fn Tracer.setup_steps(
 
   steps.extend(asked_for_by(call, decorators))
   @add_indirect_steps(fixtures, edit steps)
-  steps.extend(methods("setUp asyncSetUp"))
+  steps.extend(hooks_at(:last))
   lifetimes = steps.map(step => @lifetime_of(fixtures, step))
   List.filled_by(steps.size, at => at).sorted_by(at => Int(lifetimes[at])).map(at => steps[at])
 }
 
-fn methods(listed: Str) -> List<SetupStep> { listed.words().map(name => SetupStep.method(name)) }
+fn hooks_at(stage: Stage) -> List<SetupStep> {
+  Hook.all.filter(hook => hook.stage == stage).map(hook => SetupStep.hook(hook))
+}
 
 fn asked_for_by(call: Call, decorators: [Decorator]) -> List<SetupStep> {
   wanted_parameters(call, decorators).map(parameter => SetupStep.fixture(parameter.text, parameter))
@@ -96,7 +125,41 @@ fn Tracer.add_indirect_steps(edit self, fixtures: TestFixtures, edit steps: List
 
 fn Tracer.lifetime_of(edit self, fixtures: TestFixtures, step: SetupStep) -> Lifetime {
   match step {
-    :method(name) => setup_lifetime(name) else panic("it's a method for setup")
+    :hook(hook) => hook.lifetime
     :fixture(name, _) => @offer_for(fixtures, name)?.fixture.lifetime else :function
   }
+}
+
+fn Tracer.tear_down(edit self) {
+  @progress.is_in_shared_code = true
+  for hook in Hook.all {
+    if hook.stage is :teardown { @run_hook(hook) }
+  }
+
+  @progress.is_in_shared_code = false
+}
+
+// Runs a hook, if the test has it.
+fn Tracer.run_hook(edit self, hook: Hook) {
+  owner: Instance? = match hook.home {
+    :module => none
+    :function => if @instance is none { none } else { return }
+    :class => copy @instance else return
+  }
+
+  id = @member_on_course(owner?.lineage else [@stack.frame.scope], hook.method) else return
+  if owner is not none and edit @instance is some(own) { own.is_relied_on = true }
+  thing = copy @things[id]
+  :function(function) = thing.shape else {
+    _ = @call(id, Call { node: thing.node })
+    return
+  }
+
+  first = @things.size
+  var call = Call { node: thing.node, use: :effect }
+  if owner is some(own) { call.positional.push(own.id) }
+  @start_decorating_patches(function.decorators, edit call)
+  if @is_live { _ = @follow(id, function, call, true) }
+  @stop_decorating_patches(function.decorators)
+  if hook.stage is not :teardown and hook.lifetime is not :function { @share(first) }
 }
