@@ -57,6 +57,34 @@ fn Tracer.run_entered(edit self, node: Node, items: [Node], value: Id) {
   @run_with(node, items[1..])
 }
 
+// A call of a function that's decorated with `contextmanager`.
+fn Tracer.make_manager(edit self, callee: Id, call: Call) -> Id {
+  holds = [callee] + call.arguments()
+  @add(Thing { shape: :manager(callee, call), node: call.node, trace: unknown(call.node), holds })
+}
+
+// The manager may be the code under test, so what it gives and is given counts as real.
+fn Tracer.run_with_manager(edit self, node: Node, items: [Node], context: Id, id: Id, call: Call) {
+  thing = copy @things[id]
+  :function(function) = thing.shape else panic("a manager is a function")
+  if not @can_follow(id) {
+    _ = @hand_over(call.node, [context], real(call.node))
+    return @run_with_unseen(node, items, context)
+  }
+
+  @act(real(call.node))
+  @note_run(real(call.node))
+  first = @things.size
+  yielded = @follow_to_yield(id, function, call)
+  @open_guard(yielded.clauses)
+  @run_entered(node, items, @as_real(call, id, yielded.value, first))
+  guard = @close_guard()
+  @touch(context, real(call.node))
+  @note_run(real(call.node))
+  @recent = Recent {}
+  if not yielded.clauses.is_empty() { @carry_on(node, guard, real(call.node)) }
+}
+
 // Unless there's a sign that it won't, such a context is trusted to let a failed assertion out. It
 // may stop other exceptions.
 fn Tracer.run_with_unseen(edit self, node: Node, items: [Node], context: Id) {

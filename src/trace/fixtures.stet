@@ -1,16 +1,10 @@
-// Follows pytest's fixtures and contextlib's managers, which both pause at a `yield`.
+// Finds pytest's fixtures, and sets up those that a test asks for.
 part of tracer
 
 // pytest's scopes, in the order that it sets them up.
 type Lifetime = session | package | module | class | function
 
 data Fixture { name: Text?, autouse: Id?, lifetime: Lifetime }
-
-// A generator's first `yield`, and how everything stood there.
-data Pause { value: Id, state: Tracer }
-
-// What a generator gave to the code that runs during its pause.
-data Yielded { value: Id, clauses: List<Clause> = [] }
 
 fn Tracer.make_fixture(self, call: Call) -> Fixture {
   text =
@@ -199,79 +193,4 @@ fn Tracer.set_up_fixture(edit self, edit fixtures: TestFixtures, id: Id) -> Id {
   if not is_wrapped(function.decorators) { return value }
   @touch(value, unknown(thing.node))
   @make_opaque(unknown(thing.node))
-}
-
-// Follows all of a generator for its checks, and then goes back to how things stood at its `yield`.
-fn Tracer.follow_to_yield(edit self, id: Id, function: Function, call: Call) -> Yielded {
-  outer_pauses = replace(edit @stack.pauses, [])
-  (was_live, selection) = (@is_live, @state.selection)
-  was_tearing_down = @progress.is_tearing_down
-  _ = @follow(id, function, call, true)
-  @progress.is_tearing_down = was_tearing_down
-  var pauses = replace(edit @stack.pauses, outer_pauses)
-  if pauses.size != 1 {
-    if not pauses.is_empty() {
-      @is_live = was_live
-      @state.selection = selection
-    }
-
-    return Yielded { value: @derive(call.node, pauses.map(pause => pause.value)) }
-  }
-
-  Pause { value, state } = pauses.pop() else panic("there's one")
-  var paused = state
-  inner_guards = paused.blocks.guards.split_off(@blocks.guards.size)
-  @go_back_to_yield(paused)
-  Yielded { value, clauses: inner_guards.reversed().flat_map(guard => guard.clauses) }
-}
-
-// Real code runs during the pause, and may get at anything that the generator has.
-fn Tracer.evaluate_yield(edit self, node: Node) -> Id {
-  value = if node.find(:subject) is some(subject) {
-    @evaluate(subject)
-  } else {
-    @make(:literal(:nothing), node)
-  }
-
-  if not @is_live { return value }
-  var earlier = replace(edit @stack.pauses, [])
-  earlier.push(Pause { value, state: self })
-  @stack.pauses = earlier
-
-  @progress.is_tearing_down = true
-  by = real(node)
-  @act(by)
-  @note_run(by)
-  @recent = Recent {}
-  @touch(value, by)
-  for id in @state.slots.values() { @touch(id, by) }
-  @make_opaque(by)
-}
-
-// A call of a function that's decorated with `contextmanager`.
-fn Tracer.make_manager(edit self, callee: Id, call: Call) -> Id {
-  holds = [callee] + call.arguments()
-  @add(Thing { shape: :manager(callee, call), node: call.node, trace: unknown(call.node), holds })
-}
-
-// The manager may be the code under test, so what it gives and is given counts as real.
-fn Tracer.run_with_manager(edit self, node: Node, items: [Node], context: Id, id: Id, call: Call) {
-  thing = copy @things[id]
-  :function(function) = thing.shape else panic("a manager is a function")
-  if not @can_follow(id) {
-    _ = @hand_over(call.node, [context], real(call.node))
-    return @run_with_unseen(node, items, context)
-  }
-
-  @act(real(call.node))
-  @note_run(real(call.node))
-  first = @things.size
-  yielded = @follow_to_yield(id, function, call)
-  @open_guard(yielded.clauses)
-  @run_entered(node, items, @as_real(call, id, yielded.value, first))
-  guard = @close_guard()
-  @touch(context, real(call.node))
-  @note_run(real(call.node))
-  @recent = Recent {}
-  if not yielded.clauses.is_empty() { @carry_on(node, guard, real(call.node)) }
 }

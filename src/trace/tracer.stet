@@ -30,6 +30,7 @@ part heirs
 part decorators
 part setup
 part fixtures
+part pauses
 part variants
 part mocks
 part patches
