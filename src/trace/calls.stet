@@ -22,6 +22,21 @@ fn Call.bound_to(self, instance: Id) -> Call {
   Call { ..self, positional: [instance] + @positional }
 }
 
+// What a call has for one parameter.
+type Passed = single(Id?) | rest(List<Id>) | keywords(Map<Text, Id>)
+
+// Matches the arguments to these parameters, as Python does. It leaves out those that are spread.
+fn Call.passed_to(self, parameters: [Node]) -> List<Passed> {
+  var positional = @positional.reversed(), named = copy @named
+  parameters.map(parameter => if parameter.text.starts_with("**") {
+    Passed.keywords(named)
+  } else if parameter.text.starts_with("*") {
+    Passed.rest(replace(edit positional, []).reversed())
+  } else {
+    Passed.single(positional.pop() else named.swap_remove(parameter.text))
+  })
+}
+
 fn Tracer.evaluate_call(edit self, node: Node, use: Use, is_awaited: Bool = false) -> Id {
   callee = @evaluate(node.child(:callee), :path)
   awaited = if @runs_coroutine(node, callee) { awaited_argument(node) } else { none }

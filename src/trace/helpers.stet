@@ -211,17 +211,14 @@ fn Tracer.forget(edit self, scope: Id) {
 }
 
 fn Tracer.bind_parameters(edit self, definition: Node, function: Function, call: Call) {
-  var positional = call.positional.reversed(), named = copy call.named
-  for parameter in definition.all(:parameter) {
+  parameters = definition.all(:parameter)
+  for at, passed in call.passed_to(parameters) {
+    parameter = parameters[at]
     name = parameter.text.trim_chars("*")
-    value = if parameter.text.starts_with("**") {
-      @gather(parameter, @keyword_display(parameter, named), call)
-    } else if parameter.text.starts_with("*") {
-      items = replace(edit positional, []).reversed()
-      @gather(parameter, Display { kind: :tuple, items }, call)
-    } else {
-      given = positional.pop() else named.swap_remove(name)
-      given else @missing_argument(parameter, function.defaults.get(name), call)
+    value = match passed {
+      :single(given) => given else @missing_argument(parameter, function.defaults.get(name), call)
+      :rest(items) => @gather(parameter, Display { kind: :tuple, items }, call)
+      :keywords(named) => @gather(parameter, @keyword_display(parameter, named), call)
     }
 
     @bind(name, value)

@@ -111,21 +111,18 @@ fn Tracer.arguments_used_by(self, class: Id, name: Str, call: Call) -> List<Id> 
   if @things[method].shape is not :function(_) { return call.arguments() }
   definition = @things[method].node
   variables = outline.variables_in(definition)
-  var positional = call.positional.reversed(), named = copy call.named, used = copy call.spread
-  for at, parameter in definition.all(:parameter) {
-    if at == 0 and not parameter.text.has('*') and not @has_decorator(method, "staticmethod") {
-      continue
+  var parameters = definition.all(:parameter), used = copy call.spread
+  takes_self = parameters.first() is some(first)
+    and not first.text.has('*')
+    and not @has_decorator(method, "staticmethod")
+  if takes_self { _ = parameters.remove(0) }
+  for at, passed in call.passed_to(parameters) {
+    if not variables.has(parameters[at].text.trim_chars("*")) { continue }
+    match passed {
+      :single(given) => if given is some(id) { used.push(id) }
+      :rest(items) => used.extend(items.reversed())  // So the evidence names the last real one.
+      :keywords(named) => used.extend(named.values())
     }
-
-    values = if parameter.text.starts_with("**") {
-      named.values()
-    } else if parameter.text.starts_with("*") {
-      replace(edit positional, [])
-    } else {
-      [positional.pop() else named.swap_remove(parameter.text)].filter_map(id => id)
-    }
-
-    if variables.has(parameter.text.trim_chars("*")) { used.extend(values) }
   }
 
   used
