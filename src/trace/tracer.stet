@@ -3,41 +3,51 @@
 // The tracer works like an interpreter whose values say where they came from. What it can't follow
 // becomes an unknown value or a doubt, so a gap here makes a test uncertain and not hollow. Start
 // with things.stet, for the values, and runner.stet, which takes a test from setup to teardown.
-part state
-part things
-part slots
-part statements
-part expressions
-part calls
-part library
-part checks
-part comparisons
-part echoes
-part branches
-part loops
-part items
-part displays
-part values
-part layouts
-part deferred
-part handlers
-part contexts
-part helpers
-part classes
-part assertions
-part runner
-part heirs
-part decorators
-part setup
-part fixtures
-part pauses
-part variants
-part mocks
-part patches
-part paths
-part replacements
-part read_backs
-part modules
+
+// What the tracer keeps.
+part state   // all that it knows, and what outlasts a load, a yield or a loop
+part things  // values, and the traces that say where they came from
+part slots   // variables, attributes and hidden slots
+
+// From a test's definition to its findings.
+part runner      // which classes run a test, and its body
+part decorators  // decorators and marks
+part setup       // the order of setup and teardown
+part fixtures    // which fixture a name asks for
+part variants    // marks and setup that are only there on some ways through a file
+part heirs       // teardowns in other files
+part checks      // each check's finding, and the words of its evidence
+part assertions  // unittest's assertions
+
+// Python's own constructs.
+part modules      // imports
+part statements   // assignments, and which part follows any other statement
+part expressions  // names, attributes and operators, and which part follows the rest
+part comparisons  // comparisons, and values that are the same or alike
+part echoes       // self-comparisons by a difference, or by `all`
+part branches     // `if`, `match`, `and` and `or`, and how two ways meet
+part loops        // loops and comprehensions
+part handlers     // `try` and `raise`
+part contexts     // `with` blocks and expected exceptions
+part calls        // calls, and which part follows each kind
+part helpers      // functions whose source was read
+part library      // the standard library
+part classes      // classes, and the test's `self`
+part deferred     // generator expressions and coroutines
+part pauses       // the `yield` of a fixture or a `contextmanager`
+
+// Values that are written out.
+part displays  // tuples, lists, sets and dicts
+part values    // a thing as one of Python's constants
+part items     // conditions on the constants that a loop or a table goes through
+part layouts   // the parts of a value that has something real in it
+
+// What a test puts in the place of real code.
+part mocks         // their scripts and their calls
+part patches       // how a stand-in is put in place, and for how long
+part paths         // mocks that are reached through something real
+part replacements  // functions and fakes that are written by hand
+part read_backs    // settings and resets that the test reads straight back
 
 import /src/bindings
 import /src/constants { Value }
