@@ -26,7 +26,7 @@ pub fn grade_project(project: Frozen<Project>) -> List<Graded> {
   tests
 }
 
-pub fn grade_file(project: Frozen<Project>, roster: Frozen<Roster>, file: Size) -> List<Graded> {
+fn grade_file(project: Frozen<Project>, roster: Frozen<Roster>, file: Size) -> List<Graded> {
   claim every graded in result { is_included(project, graded.place) }
 
   tests = discovery.find_tests(project.files[file].tree.root)

@@ -1,14 +1,8 @@
 // Lists the tests in a few files, of which those named test_*.py are test files.
-import ./audit
-import ./project { File }
+import ./samples { audited }
 
 fn listed(sources: [(Str, Str)]) -> List<Text> {
-  var files = List<File>()
-  for at, (name, source) in sources {
-    files.push(File.new(name, "/work/{name}", syntax.parse(source, at), name.starts_with("test_")))
-  }
-
-  audit.grade_project(Frozen.of(Project.new(files))).map(found => "{found.name} {found.grade}")
+  audited(sources).map(found => "{found.name} {found.grade}")
 }
 
 const contract = """

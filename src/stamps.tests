@@ -1,6 +1,5 @@
 import ./audit
-import ./project { File }
-import ./syntax
+import ./samples { project_of }
 
 const helpers = """
   def same(x):
@@ -26,11 +25,8 @@ const suite = """
 // Returns the stamp of the first test, once a text in either file has been replaced.
 fn stamp_with(before: Str, after: Str) -> Text {
   expect suite.contains(before) or helpers.contains(before)
-  files: List<File> = [
-    File.new("test_a.py", "/test_a.py", syntax.parse(suite.replace(before, after), 0), true),
-    File.new("helpers.py", "/helpers.py", syntax.parse(helpers.replace(before, after), 1), false),
-  ]
-  read = Frozen.of(Project.new(files))
+  (tests, helping) = (suite.replace(before, after), helpers.replace(before, after))
+  read = project_of([("test_a.py", tests), ("helpers.py", helping)])
   stamp(read, audit.grade_project(read)[0])
 }
 

@@ -1,6 +1,6 @@
 // Puts two steps of setup in each pair of places, and sees which is followed first.
 import /src/grading { Grade }
-import ./samples { grades, grades_among }
+import /src/samples { grades, grades_among }
 
 type Width = session | package | module | class | function
 

@@ -1,18 +1,5 @@
 // Puts a check behind conditions on the items of a loop or a table.
-import /src/grading { Grade }
-import ./samples { as_test, evidence, graded, grades }
-
-fn indented(lines: Str) -> Text { "  {lines.replace("\n", "\n  ")}\n" }
-
-// Returns the grade that a body gets for these items, both in a loop and in a table.
-fn for_items(names: Str, items: Str, body: Str, top: Str = "") -> Grade {
-  in_loop = "def test_loop():\n{indented("for {names} in {items}:\n{indented(body)}")}"
-  in_table =
-    "@pytest.mark.parametrize('{names}', {items})\ndef test_table({names}):\n{indented(body)}"
-  found = grades("{top}\n{in_loop}{in_table}")
-  expect found[0] == found[1]
-  found[0]
-}
+import /src/samples { as_test, evidence, for_items, graded, grades }
 
 test "a check is hollow if no item meets its condition, and effective if one does" {
   body = each(

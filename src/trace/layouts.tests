@@ -1,6 +1,6 @@
 // Checks the parts of scripts and tables that have something real in them.
 import /src/grading { Grade }
-import ./samples { graded, grades }
+import /src/samples { for_items, graded, grades }
 
 const reply = "\{'status': bank.Status.OK, 'fee': 1}"
 const accounts = "[Account(1), Account(2)]"
@@ -84,13 +84,6 @@ test "real keys, and real code that's given a list, have a say in its length" {
   expect graded("d = {reply}\nkeys = d.keys()\npay(d)\nassert len(keys) == 3") == :effective
 }
 
-// Returns the grades that a body gets for these rows, in a loop and in a table.
-fn for_rows(names: Str, rows: Str, body: Str, top: Str = "") -> List<Grade> {
-  in_loop = "def test_loop():\n  for {names} in {rows}: {body}\n"
-  in_table = "@pytest.mark.parametrize('{names}', {rows})\ndef test_table({names}): {body}\n"
-  grades("{top}\n{in_loop}{in_table}")
-}
-
 test "each column is as real as its own cells" {
   rows = each(
     "[(bank.OK, CELL), (bank.LATE, 1)]",
@@ -100,25 +93,22 @@ test "each column is as real as its own cells" {
     "\{bank.Status.OK: CELL, bank.Status.LATE: 1}.items()",
   )
   body = "pay(given); assert want == 1"
-  expect for_rows("given, want", rows.replace("CELL", each("1", "[1]")), body) == [:hollow, :hollow]
-  expect for_rows("given, want", rows.replace("CELL", "fee(1)"), body) == [:effective, :effective]
-  expect for_rows("given, want", rows.replace("CELL", "1"), "assert given.id == want")
-    == [:effective, :effective]
+  expect for_items("given, want", rows.replace("CELL", each("1", "[1]")), body) == :hollow
+  expect for_items("given, want", rows.replace("CELL", "fee(1)"), body) == :effective
+  expect for_items("given, want", rows.replace("CELL", "1"), "assert given.id == want")
+    == :effective
 }
 
 test "so is each part of a row that's taken whole" {
-  expect for_rows("row", "[{reply}]", "assert row['fee'] == 1") == [:hollow, :hollow]
-  expect for_rows("row", "[{reply}]", "assert row['status'] == 1") == [:effective, :effective]
-  expect for_rows("row", "[{reply}]", "pay(row); assert row['fee'] == 1")
-    == [:effective, :effective]
+  expect for_items("row", "[{reply}]", "assert row['fee'] == 1") == :hollow
+  expect for_items("row", "[{reply}]", "assert row['status'] == 1") == :effective
+  expect for_items("row", "[{reply}]", "pay(row); assert row['fee'] == 1") == :effective
 }
 
 test "a list in a column is real once real code may have had it, by any name" {
-  expect for_rows("k, log", "[(bank.OK, [])]", "pay(log); assert log") == [:effective, :effective]
-  expect for_rows("k, log", "[(bank.OK, LOG)]", "pay(LOG); assert log", "LOG = []")
-    == [:effective, :effective]
-  expect for_rows("k, log", "[(bank.OK, LOG)]", "assert log", "LOG = []")
-    == [:uncertain, :uncertain]
+  expect for_items("k, log", "[(bank.OK, [])]", "pay(log); assert log") == :effective
+  expect for_items("k, log", "[(bank.OK, LOG)]", "pay(LOG); assert log", "LOG = []") == :effective
+  expect for_items("k, log", "[(bank.OK, LOG)]", "assert log", "LOG = []") == :uncertain
 }
 
 test "a table's columns are told apart however its rows are given" {

@@ -1,13 +1,13 @@
 // Puts values through Python's standard library, and grades a check on what comes out.
 import /src/grading { Grade }
-import ./samples { as_test, grades }
+import /src/samples { as_test, evidence, graded, grades, grades_among }
 
 const imports = "import asyncio, copy, json, math, re; import json as js; from math import *; "
   + "from asyncio import run as wait; from copy import deepcopy; from re import fullmatch; "
   + "import base64, collections, datetime, functools, hashlib, io, os.path; from pathlib import Path; "
   + "from base64 import b64decode as decode\n"
 
-fn graded(body: Str) -> Grade { grades(imports + as_test(body))[0] }
+fn with_library(body: Str) -> Grade { graded(body, top: imports) }
 
 // Each puts `x` through a call that adds nothing real.
 table PlainStep | code: Str {
@@ -85,7 +85,7 @@ table RealResult | code: Str {
 }
 
 fn graded_after(start: Str, steps: [Str]) -> Grade {
-  graded("{start}\n{steps.join("\n")}\nassert x == 'a'")
+  with_library("{start}\n{steps.join("\n")}\nassert x == 'a'")
 }
 
 test "plain calls leave a value as real as it was" (first: PlainStep, rest: List<PlainStep>) {
@@ -108,7 +108,7 @@ test "any other call makes a mock's answer uncertain, and leaves a real result r
   for result in RealResult.all { expect graded_after(result.code, steps) == :effective }
 }
 
-fn with_client(body: Str) -> Grade { graded("m = mock.AsyncMock(return_value=5)\n{body}") }
+fn with_client(body: Str) -> Grade { with_library("m = mock.AsyncMock(return_value=5)\n{body}") }
 
 test "running a coroutine counts as awaiting it" {
   expect with_client("later = m()\nassert wait(later) == 5") == :hollow
@@ -118,7 +118,8 @@ test "running a coroutine counts as awaiting it" {
   expect with_client("wait(pay(m))\nm.assert_awaited()") == :effective
   expect with_client("assert wait(m(), loop_factory=bank.loop) == 5") == :effective
   expect with_client("m.side_effect = KeyError\nwith pytest.raises(KeyError): wait(m())") == :hollow
-  expect graded("async def go(): await pay(1)\npytest.raises(Overdrawn, wait, go())") == :effective
+  expect with_library("async def go(): await pay(1)\npytest.raises(Overdrawn, wait, go())")
+    == :effective
 }
 
 test "only an event loop's run_until_complete is plain" {
@@ -133,55 +134,59 @@ test "only an event loop's run_until_complete is plain" {
 test "a function that a plain call may call is as real as what it uses" {
   hooked = "assert json.loads(Mock(return_value='\{}')(), object_hook=HOOK)"
   hook = each("fee", "lambda d: Account(d)", "Mock(side_effect=fee)")
-  expect graded(hooked.replace("HOOK", hook)) == :effective
+  expect with_library(hooked.replace("HOOK", hook)) == :effective
   expect grades("{imports}def hook(d): return 1\n{as_test(hooked.replace("HOOK", "hook"))}")
     == [:effective]
-  expect graded(hooked.replace("HOOK", "lambda d: d")) == :uncertain
-  expect graded("assert next(iter(lambda: fee(1), 0))") == :effective
-  expect graded("assert next(iter(Mock(return_value=1), 0))") == :hollow
+  expect with_library(hooked.replace("HOOK", "lambda d: d")) == :uncertain
+  expect with_library("assert next(iter(lambda: fee(1), 0))") == :effective
+  expect with_library("assert next(iter(Mock(return_value=1), 0))") == :hollow
 }
 
 test "real code can change what a plain call returns, but not what it copied" {
-  expect graded("rows = json.loads('[[1]]')\nfor row in rows: pay(row)\nassert rows") == :effective
-  expect graded("rows = [[1]]\npay(copy.copy(rows))\nassert rows == [[1]]") == :effective
-  expect graded("rows = [[1]]\npay(next(iter(rows)))\nassert rows == [[1]]") == :effective
-  expect graded("rows = [[1]]\npay(deepcopy(rows))\nassert rows == [[1]]") == :hollow
-  expect graded("rows = [1]\nsame = copy.copy(rows)\npay(rows)\nassert same == [1]") == :hollow
-  expect graded("n = next(iter([1]))\npay(n)\nassert n == 1") == :hollow
+  expect with_library("rows = json.loads('[[1]]')\nfor row in rows: pay(row)\nassert rows")
+    == :effective
+  expect with_library("rows = [[1]]\npay(copy.copy(rows))\nassert rows == [[1]]") == :effective
+  expect with_library("rows = [[1]]\npay(next(iter(rows)))\nassert rows == [[1]]") == :effective
+  expect with_library("rows = [[1]]\npay(deepcopy(rows))\nassert rows == [[1]]") == :hollow
+  expect with_library("rows = [1]\nsame = copy.copy(rows)\npay(rows)\nassert same == [1]")
+    == :hollow
+  expect with_library("n = next(iter([1]))\npay(n)\nassert n == 1") == :hollow
 }
 
 test "real code can decide how far an iterator has got" {
   moving = each("if fee(1): next(it)", "if fee(1): list(it)", "for n in it:\n  if fee(n): break")
-  expect graded("it = iter([1, 2, 3])\n{moving}\nassert next(it) == 2") == :effective
-  expect graded("it = (n for n in [1, 2])\nif fee(1): next(it)\nassert next(it) == 2") == :effective
+  expect with_library("it = iter([1, 2, 3])\n{moving}\nassert next(it) == 2") == :effective
+  expect with_library("it = (n for n in [1, 2])\nif fee(1): next(it)\nassert next(it) == 2")
+    == :effective
 }
 
 test "an item isn't real just because real code decided to take it" {
-  expect graded("if fee(1): assert next(iter([[1]])) == [1]") == :uncertain
+  expect with_library("if fee(1): assert next(iter([[1]])) == [1]") == :uncertain
 }
 
 test "a copy or a second reading of a real result isn't the result itself" {
   check = each("copy.copy(x) == x", "deepcopy(x) == x", "json.loads(json.dumps(x)) == x")
-  expect graded("x = fee(1)\nassert {check}") == :effective
-  expect graded("x = fee(1)\nassert next(x) == next(x)") == :uncertain
+  expect with_library("x = fee(1)\nassert {check}") == :effective
+  expect with_library("x = fee(1)\nassert next(x) == next(x)") == :uncertain
 }
 
 test "getattr reads a mock as a dot does" {
-  expect graded("assert getattr(Mock(**\{'a.return_value': 1}), 'a', None)() == 1") == :hollow
-  expect graded("m = Mock()\npay(m)\ngetattr(m, 'send').assert_called()") == :effective
-  expect graded("assert getattr(Mock(spec=[]), 'a', fee(1)) == 1") == :effective
-  expect graded("for name in ['a']: assert getattr(Mock(a=fee(1)), name) == 1") == :uncertain
-  expect graded("assert next(iter([Mock(a=1)])).a == 1") == :hollow
-  expect graded("assert next(iter([Mock(a=fee(1))])).a == 1") == :effective
+  expect with_library("assert getattr(Mock(**\{'a.return_value': 1}), 'a', None)() == 1") == :hollow
+  expect with_library("m = Mock()\npay(m)\ngetattr(m, 'send').assert_called()") == :effective
+  expect with_library("assert getattr(Mock(spec=[]), 'a', fee(1)) == 1") == :effective
+  expect with_library("for name in ['a']: assert getattr(Mock(a=fee(1)), name) == 1") == :uncertain
+  expect with_library("assert next(iter([Mock(a=1)])).a == 1") == :hollow
+  expect with_library("assert next(iter([Mock(a=fee(1))])).a == 1") == :effective
 }
 
-fn with_answer(body: Str) -> Grade { graded("m = Mock(return_value='a')\n{body}") }
+fn with_answer(body: Str) -> Grade { with_library("m = Mock(return_value='a')\n{body}") }
 
 test "any other call counts as real code when it's given no mock's answer" {
-  expect graded("assert decode('YQ==') == b'a'") == :effective
-  expect graded("from helpers import reply\nassert decode(reply) == b'a'") == :effective
+  expect with_library("assert decode('YQ==') == b'a'") == :effective
+  expect with_library("from helpers import reply\nassert decode(reply) == b'a'") == :effective
   expect with_answer("from helpers import service\nassert decode(service(m))") == :effective
-  expect graded("out = 'a'\npay(Mock(return_value=out))\nassert os.path.exists(out)") == :effective
+  expect with_library("out = 'a'\npay(Mock(return_value=out))\nassert os.path.exists(out)")
+    == :effective
   expect with_answer("import importlib\nassert importlib.import_module('bank').fee(m())")
     == :effective
 }
@@ -206,9 +211,10 @@ test "a value from the library alone doesn't make a mock's answer real" {
   expect with_answer("pay(m)\nassert decode(m()) == decode('a')") == :uncertain
   expect with_answer("assert open(os.path.join(os.path.dirname(__file__), m()))") == :uncertain
   expect with_answer("d = collections.defaultdict(list)\nd[1].append(m())\nassert d") == :uncertain
-  expect graded("x = Mock(rows=[1]).rows\ncollections.deque([x])\npay(1)\nassert x") == :uncertain
+  expect with_library("x = Mock(rows=[1]).rows\ncollections.deque([x])\npay(1)\nassert x")
+    == :uncertain
   expect with_answer("with pytest.raises(ValueError): decode(m())") == :uncertain
-  expect graded("assert Mock(return_value=Path('a'))().name == 'a'") == :uncertain
+  expect with_library("assert Mock(return_value=Path('a'))().name == 'a'") == :uncertain
 }
 
 test "real code can get at what the library was given" {
@@ -236,9 +242,9 @@ test "a helper or a shared mock doesn't hide that a value is a mock's answer" {
 
 test "the evidence names the mock's script, or the call that it went through" {
   start = "import base64, json\nm = Mock(return_value=\{'text': '1'})\n"
-  expect samples.evidence(as_test("{start}assert json.loads(m()['text'])"))
+  expect evidence(as_test("{start}assert json.loads(m()['text'])"))
     == ["5: only repeats a mock's answer, which was set up on line 4"]
-  expect samples.evidence(as_test("{start}assert base64.b64decode(m()['text'])")) == [
+  expect evidence(as_test("{start}assert base64.b64decode(m()['text'])")) == [
     "5: may only repeat a mock's answer through the standard library, in `base64.b64decode(...)` on line 5",
   ]
 }
@@ -269,11 +275,10 @@ test "the project's own module is real code, even with a standard name" {
     each("assert copy.copy(1) == 1", "assert statistics.mean(Mock(return_value=[1])()) == 1")
   )
   own: List<(Str, Str)> = [("copy.py", ""), ("suite/statistics.py", "")]
-  expect samples.grades_among(source, own) == [:effective]
+  expect grades_among(source, own) == [:effective]
 }
 
 test "a module inside a package doesn't take a standard name" {
   package: List<(Str, Str)> = [("suite/__init__.py", ""), ("suite/copy.py", "")]
-  expect samples.grades_among("import copy\n" + as_test("assert copy.copy(1) == 1"), package)
-    == [:hollow]
+  expect grades_among("import copy\n" + as_test("assert copy.copy(1) == 1"), package) == [:hollow]
 }

@@ -1,6 +1,6 @@
 // Reaches a mock through the attributes of something real.
 import /src/grading { Grade }
-import ./samples { as_test, evidence, graded, grades }
+import /src/samples { as_test, evidence, graded, grades }
 
 fn with_repo(body: Str) -> Grade { graded("repo = Mock()\nrepo.find.return_value = 7\n{body}") }
 

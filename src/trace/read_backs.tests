@@ -1,12 +1,10 @@
 // Reads back something that the test has just done itself.
 import /src/grading { Grade }
-import ./samples { evidence, grades }
+import /src/samples { as_test, evidence, graded, grades }
 
-fn as_test(body: Str) -> Text {
-  "import os\ndef test_it(monkeypatch, mocker):\n  {body.replace("\n", "\n  ")}\n"
+fn with_patchers(body: Str) -> Grade {
+  graded(body, top: "import os\n", parameters: "monkeypatch, mocker")
 }
-
-fn graded(body: Str) -> Grade { grades(as_test(body))[0] }
 
 table Setting | code: Str {
   setenv      | "monkeypatch.setenv('REGION', 'EU')"
@@ -32,10 +30,12 @@ table Reading | code: Str {
 test "a setting that's read straight back isn't a real result" {
   between = each("pass", "monkeypatch.setenv('KEY', bank.KEY)", "patch('bank.fee').start()")
   check = "assert {each(Reading.all).code}"
-  expect graded("pay(1)\n{each(Setting.all).code}\n{between}\n{check}\n{check}") == :uncertain
-  expect graded("with monkeypatch.context() as m:\n  m.setenv('REGION', 'EU')\n  {check}")
+  expect with_patchers("pay(1)\n{each(Setting.all).code}\n{between}\n{check}\n{check}")
     == :uncertain
-  expect evidence(as_test("{Setting.setenv.code}\nassert os.environ['REGION']"))
+  expect with_patchers("with monkeypatch.context() as m:\n  m.setenv('REGION', 'EU')\n  {check}")
+    == :uncertain
+  read_back = "{Setting.setenv.code}\nassert os.environ['REGION']"
+  expect evidence("import os\n" + as_test(read_back, "monkeypatch, mocker"))
     == ["5: may only read back what the test put there, in `os.environ[...]` on line 5"]
 }
 
@@ -50,7 +50,7 @@ test "it is once real code has run" {
     "with s: pass",
   )
   check = "assert {each(Reading.all).code}"
-  expect graded("s = Service()\n{each(Setting.all).code}\n{running}\n{check}") == :effective
+  expect with_patchers("s = Service()\n{each(Setting.all).code}\n{running}\n{check}") == :effective
 }
 
 test "so is another setting, or one whose patch has ended" {
@@ -60,22 +60,23 @@ test "so is another setting, or one whose patch has ended" {
     "with patch.dict(os.environ, REGION='EU'): pass",
     "monkeypatch.setenv('REGION', 'EU')\nmonkeypatch.undo()",
   )
-  expect graded("pay(1)\n{body}\nassert os.environ['REGION'] == 'EU'") == :effective
-  expect graded("{Setting.setenv.code}\nassert os.environ['REGION'] == bank.EU") == :effective
+  expect with_patchers("pay(1)\n{body}\nassert os.environ['REGION'] == 'EU'") == :effective
+  expect with_patchers("{Setting.setenv.code}\nassert os.environ['REGION'] == bank.EU")
+    == :effective
 }
 
 test "a real value that's put in is still real, but not when it's compared with itself" {
   start = "monkeypatch.setenv('REGION', bank.EU)"
-  expect graded("{start}\nassert os.environ['REGION'] == 'EU'") == :effective
-  expect graded("{start}\nassert os.environ['REGION'] == bank.EU") == :uncertain
+  expect with_patchers("{start}\nassert os.environ['REGION'] == 'EU'") == :effective
+  expect with_patchers("{start}\nassert os.environ['REGION'] == bank.EU") == :uncertain
 }
 
 test "the same goes for any dict that's patched" {
   config = each("bank.CONFIG", "s.config", "own")
   check = each("{config}['fee'] == 2", "{config} == \{'fee': 2}", "{config}.get('fee')")
   start = "s, own = Service(), \{}\npay(own)\nwith patch.dict({config}, \{'fee': 2}):"
-  expect graded("{start}\n  assert {check}") == :uncertain
-  expect graded("{start}\n  pay(1)\n  assert {check}") == :effective
+  expect with_patchers("{start}\n  assert {check}") == :uncertain
+  expect with_patchers("{start}\n  pay(1)\n  assert {check}") == :effective
 }
 
 test "a decorator puts its values in after the fixtures have run" {
@@ -97,8 +98,8 @@ test "a mock has no calls to check just after it's reset" {
     "assert not m.send.mock_calls",
   )
   start = "m = Mock()\ns = Service(m)\ns.run()"
-  expect graded("{start}\n{reset}\n{check}") == :uncertain
-  expect graded("{start}\n{reset}\ns.run()\n{check}") == :effective
-  expect graded("{start}\nm.log.reset_mock()\n{check}") == :effective
-  expect graded("{start}\nif fee(1): m.reset_mock()\n{check}") == :effective
+  expect with_patchers("{start}\n{reset}\n{check}") == :uncertain
+  expect with_patchers("{start}\n{reset}\ns.run()\n{check}") == :effective
+  expect with_patchers("{start}\nm.log.reset_mock()\n{check}") == :effective
+  expect with_patchers("{start}\nif fee(1): m.reset_mock()\n{check}") == :effective
 }

@@ -1,5 +1,5 @@
 import /src/grading { Grade }
-import ./samples { as_test, evidence, graded, grades, grades_among }
+import /src/samples { as_test, evidence, graded, grades, grades_among, indented }
 
 test "a check on a real result is effective" {
   expect graded("assert fee(100) == 2") == :effective
@@ -685,8 +685,6 @@ test "recursion and runaway helpers are given up on, and never called hollow" {
 
   expect with_helper(chain, "h0()") == :uncertain
 }
-
-fn indented(lines: Str) -> Text { "  {lines.replace("\n", "\n  ")}\n" }
 
 // Grades a method of a TestCase that has these other members.
 fn method(body: Str, members: Str = "pass") -> Grade {

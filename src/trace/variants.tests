@@ -1,6 +1,6 @@
 // Puts marks, fixtures and setup under conditions.
 import /src/grading { Grade }
-import ./samples { evidence, grades, grades_among }
+import /src/samples { evidence, grades, grades_among }
 
 const working = "def test_it(): assert bank.fee(1)\n"
 const skip = "pytestmark = pytest.mark.skip"
