@@ -60,3 +60,30 @@ pub fn for_items(names: Str, items: Str, body: Str, top: Str = "") -> Grade {
   expect found[0] == found[1]
   found[0]
 }
+
+// Grades a test that has this definition beside it.
+pub fn with_helper(helper: Str, body: Str) -> Grade { grades("{as_test(body)}{helper}\n")[0] }
+
+// Grades a method of a TestCase that has these other members.
+pub fn method(body: Str, members: Str = "pass") -> Grade {
+  members_and_test = "def test_it(self):\n{indented(body)}{members}"
+  grades("class Fees(unittest.TestCase):\n{indented(members_and_test)}")[0]
+}
+
+// Grades a test that has these lines above it.
+pub fn decorated(decorator: Str, body: Str = "assert fee(1)") -> Grade {
+  grades("{decorator}\n{as_test(body)}")[0]
+}
+
+// Grades a test that asks for `given`. `fixture` goes on from `@pytest.fixture`.
+pub fn with_fixture(fixture: Str, body: Str) -> Grade {
+  grades("@pytest.fixture{fixture}\ndef test_it(given):\n{indented(body)}")[0]
+}
+
+// Grades a test that has this import above it, with other files around it.
+pub fn importing(line: Str, body: Str, others: [(Str, Str)] = []) -> Grade {
+  grades_among("{line}\n{as_test(body)}", others)[0]
+}
+
+// Grades a test that starts with a scripted mock, `m`.
+pub fn with_mock(body: Str) -> Grade { graded("m = Mock()\nm.rate.return_value = 5\n{body}") }

@@ -1,217 +1,7 @@
 import /src/grading { Grade }
-import /src/samples { as_test, evidence, graded, grades, grades_among, indented }
-
-test "a check on a real result is effective" {
-  expect graded("assert fee(100) == 2") == :effective
-  expect graded("due = fee(100)\ntotal = [due + 1]\nassert total == [3]") == :effective
-  expect graded("assert bank.RATE == 5") == :effective
-  expect graded("np.testing.assert_allclose(fee(1), 2)") == :effective
-  expect evidence(as_test("a = Account(5)\nassert a.balance == 5"))
-    == ["4: checks a real result, from `Account(...)` on line 3"]
-}
-
-test "a check on constants is hollow" {
-  expect graded("pay(5)\nassert True") == :hollow
-  expect graded("due = fee(100)\ndue = 2\nassert due + 1 == 3") == :hollow
-  expect graded("assert (fee(100) == 2, 'a tuple is always true')") == :hollow
-  expect grades("RATE = 5\n" + as_test("assert RATE == 5")) == [:hollow]
-}
-
-test "a list that real code was given is a real result" {
-  expect graded("log = []\npay(log)\nassert log == []") == :effective
-  expect graded("log = []\nalias = log\npay([alias])\nassert log") == :effective
-  expect graded("log = []\nassert log == []\npay(log)") == :hollow
-}
-
-test "what can't be traced is uncertain" {
-  expect grades("def test_it(account):\n  assert account.balance == 5") == [:uncertain]
-  expect grades("LOG = []\n" + as_test("assert LOG == []")) == [:uncertain]
-  expect graded("bank.verify_ledger()\nassert True") == :uncertain
-  expect graded("assert False") == :uncertain
-}
-
-test "a test with no check is hollow, unless real code can fail it" {
-  expect graded("pass") == :hollow
-  expect graded("pay(5)") == :uncertain
-  expect graded(each("bank.RATE", "import bank.old", "'>>> fee(1)'")) == :uncertain
-}
-
-test "comparing a value with itself is hollow" {
-  expect graded("due = fee(1)\nexpected = due\nassert due == expected") == :hollow
-  expect graded("a = Account()\nassert a.owner.name == a.owner.name") == :hollow
-  expect graded("a = Account()\nassert a.rows[0] + 1 <= a.rows[0] + 1") == :hollow
-  expect graded("x, y = fee(1), 2\nassert [x, y] == [x, 2]") == :hollow
-  expect graded("x = fee(1)\nbox = \{'due': x}\nassert box['due'] is x") == :hollow
-  expect graded("assert fee(1) == ANY") == :hollow
-}
-
-test "so is comparing two readings with nothing between them" {
-  reading = each("m.n", "m.send.call_count", "self.n", "n", "f'\{x:>5}'", "x[-1]", "x + 2 * 3")
-  check = each("assert IT == IT", "assert IT in (0, IT)", "self.assertEqual(second=IT, first=IT)")
-  start = "m, x, n, self.n = Mock(), fee(1), 0, 0\ndef later():\n  nonlocal n\n  n = self.n = 1"
-  expect method("{start}\npay(m, later)\n{check.replace("IT", reading)}") == :hollow
-  expect graded("x = fee(1)\nassert [0, x][-1] == x") == :hollow
-}
-
-test "two copies that are made alike are uncertain, since one may have been changed" {
-  made = each("xs[1:]", "xs + ys")
-  start = "xs, ys = {each("fee(1)", "[1, 2]")}, [1]\nx, y = {made}, {made}"
-  expect graded("{start}\npay(x)\nassert x == y") == :uncertain
-  expect graded("x = fee(1)\nassert x[1:] {each("== x[1:]", "in [x[1:]]")}") == :uncertain
-}
-
-test "readings that only look alike aren't the same" {
-  check = each(
-    "x[1:] == x[:1]",
-    "f'\{x!r}' == f'\{x!s}'",
-    "x in \{0: x}",
-    "[x, 0][-1] == x",
-    "m.call_count + 1 == [m(), m.call_count + 1][1]",
-    "m.call_count == [m.reset_mock(), m.call_count][1]",
-    "m.n == [pay(1), m.n][1]",
-  )
-  expect graded("m, x = Mock(), fee(1)\npay(m)\nassert {check}") == :effective
-  expect graded("m = Mock()\npay(m)\nn = m.call_count\npay(m)\nassert m.call_count == n")
-    == :effective
-}
-
-test "two readings aren't the same once real code has run between them" {
-  expect graded("a = Account()\nbefore = a.balance\na.pay(0)\nassert a.balance == before")
-    == :effective
-  expect graded("before = bank.count\npay(1)\nassert bank.count == before") == :effective
-  expect graded("a = Account()\nassert a.x == [a.pay(), a.x][1]") == :effective
-  expect graded("a = Account()\nx = a.x\na.y = 1\nassert a.x == x") == :effective
-  expect graded("a = Account()\nb = a\nb += 1\nassert a is b") == :effective
-  expect graded("x = fee(1)\nassert x != x") == :effective
-  expect graded("x = fee(1)\nassert 0 < x == x") == :effective
-  expect graded("assert bank.shared() is bank.shared()") == :effective
-}
-
-test "running the same real code twice is uncertain" {
-  expect graded("expected = fee(100)\nassert fee(100) == expected") == :uncertain
-  expect graded("a = Account()\nfirst = a.token\nassert a.token == first") == :uncertain
-  expect graded("a = Account()\nassert a.cached is a.cached") == :uncertain
-  expect graded("assert fee(100) == fee(101)") == :effective
-}
-
-test "it is for a method, a builtin or a call that's given a list too" {
-  side = each("x.total()", "x.owner().name()", "sorted(x)", "repr(x)", "fee([1])")
-  expect graded("x = Account()\nassert {side} == {side}") == :uncertain
-  expect graded("x = Account()\na = x.total()\nb = x.total()\nassert a == b") == :uncertain
-  expect graded("x = Account()\na = x.total()\nx.pay()\nassert a == x.total()") == :effective
-}
-
-test "a value that's compared with itself isn't made effective by what's around it" {
-  check = each(
-    "np.testing.assert_array_equal(x, x)",
-    "import math\nassert math.isclose(x, x)",
-    "assert bool(x == x)",
-    "assert x in \{x}",
-    "if x is not x: pytest.fail()",
-    "assert Mock(return_value=bank.OK)() is bank.OK",
-  )
-  expect graded("x = fee(1)\n{check}") != :effective
-
-  // Real code's hash decides whether a set finds it.
-  expect graded("x = fee(1)\nassert x in \{x}") == :uncertain
-}
-
-test "comparing the difference of a value and itself with a constant is hollow" {
-  check = each(
-    "assert abs(IT - IT) < 0.01",
-    "assert 1 / 100 >= math.fabs(IT - IT)",
-    "assert IT - IT == pytest.approx(0)",
-    "assert not IT - IT",
-    "d = abs(IT - IT) / IT\nassert -1 < d < 1",
-    "if abs(IT - IT) > 0.01: self.fail()",
-    "self.assertAlmostEqual(round(IT - IT, 2), 0)",
-    "for n in fee(2): self.assertLess(abs(IT - IT), 0.01)",
-  )
-  expect method("import math\nx = fee(1)\n{check.replace("IT", each("x", "x.total"))}") == :hollow
-}
-
-test "it's uncertain if the two are only alike, or real code may have a say in the rest" {
-  check = each(
-    "assert abs(fee(2) - fee(2)) < 0.01",
-    "assert abs(x - x) < 0.01 * x",
-    "d = x - x\npay(d)\nassert d == 0",
-    "assert x - x == []",
-    "oks = [a == a for a in x]\npay(oks)\nassert all(oks)",
-    "oks = (a == a for a in x)\nassert all(oks)",
-    "assert all(fee(a) == fee(a) for a in x)",
-  )
-  expect graded("x = fee(1)\n{check}") == :uncertain
-}
-
-test "all of some self-comparisons is hollow" {
-  check = each(
-    "assert all(a == a for a, b in zip(x, [1, 2]))",
-    "assert all([a.n <= a.n and b is b for a in x for b in a if b])",
-    "self.assertTrue(all(abs(a - a) < 0.01 for a in x))",
-    "assert not any(abs(a - a) > 0.01 for a in x)",
-    "assert all(f'got \{a}' for a in x)",
-  )
-  expect method("x = fee(1)\n{check}") == :hollow
-}
-
-test "a check that only looks like one of those is effective" {
-  check = each(
-    "assert abs(x - 2) < 0.01",
-    "assert x - x != 0",
-    "assert (x - x).currency == 'EUR'",
-    "assert x - x == bank.ZERO",
-    "assert fee(2) - fee(2) == -1",
-    "assert not any(a != a for a in x)",
-    "assert any(a == a for a in x)",
-    "assert all(a == a and a for a in x)",
-    "assert all(\{a: a == a for a in x})",
-    "flags = [False for a in x]\npay(flags)\nassert not any(flags)",
-  )
-  expect graded("x = fee(1)\n{check}") == :effective
-}
-
-test "a real result is followed into a container and out again" {
-  expect graded("box = \{}\nbox['due'] = fee(1)\nassert box == \{}") == :effective
-  expect graded("xs = []\nalias = xs\nxs += [fee(1)]\nassert alias") == :effective
-  expect graded("rows = [[1]]\nrows[-1][0] = fee(1)\nassert rows == [[1]]") == :effective
-  expect graded("xs = [1]\nxs[0] = 2\nassert xs == [2]") == :hollow
-}
-
-test "a comparison without assert is hollow" { expect graded("fee(1) == 2") == :hollow }
-
-test "Python's own functions don't make a constant real" {
-  expect graded("assert len([1, 2]) == 2") == :hollow
-  expect graded("assert 'a'.upper() == 'A'") == :hollow
-  expect graded("assert Decimal('1.0') + 1 == pytest.approx(2)") == :hollow
-  expect graded("xs = list(range(3))\nxs.append(3)\nprint(xs)\nassert sorted(xs) == xs") == :hollow
-  expect graded("rows = fee(1)\nassert len(rows) == len(rows)") == :hollow
-}
-
-test "nor do they after an import * from the standard library" {
-  module = each("math", "unittest.mock", "decimal", "itertools")
-  call = each(
-    "abs(-2)",
-    "all([1])",
-    "any([1])",
-    "format(2)",
-    "max(1, 2)",
-    "min(2, 3)",
-    "round(2.1)",
-    "sum([2])",
-  )
-  expect importing("from {module} import *", "assert {call} == 2") == :hollow
-}
-
-test "they pass a real result on" {
-  expect graded("assert len(fee(1)) == 2") == :effective
-  expect graded("assert ', '.join([fee(1)]) == 'a'") == :effective
-  expect graded("xs = []\nxs.append(fee(1))\nassert xs == [2]") == :effective
-  expect graded("xs = list(range(3))\npay(*[xs])\nassert xs == [0, 1, 2]") == :effective
-  expect graded("log = []\npay(on_done=log.append)\nassert not log") == :effective
-  expect graded("d = \{}\nd.setdefault('a', []).append(fee(1))\nassert d == \{}") == :effective
-  expect graded("rows = fee(1)\nassert list(rows) == list(rows)") == :uncertain
-  expect graded("assert sorted([2, 1], key=fee) == [1, 2]") == :effective
-  expect graded("x = 1\nexec('assert fee(x)')") == :uncertain
+import /src/samples {
+  as_test, decorated, evidence, graded, grades, grades_among, importing, indented, method,
+  with_fixture, with_helper, with_mock,
 }
 
 test "a check that's never reached is hollow" {
@@ -264,25 +54,6 @@ test "a condition that a constant settles is hollow" {
   expect graded("assert fee(1) and True") == :effective
   expect graded("assert (fee(1) or 3) == 3") == :effective
   expect graded("xs = fee(1) or [3]\npay(xs)\nassert xs") == :effective
-}
-
-test "a message in place of a condition is always true" {
-  message =
-    each("f'got \{fee(1)}'", "f'\{fee(1)!r:>5} '", "f'\{fee(1)}' 'short'", "f'\{bank.RATE=}'")
-  check =
-    each("assert IT", "self.assertTrue(IT)", "x = IT\npay(1)\nassert x", "assert fee(2) or IT")
-  expect method(check.replace("IT", message)) == :hollow
-}
-
-test "an f-string that may be empty, or that's compared, is a real result" {
-  check = each(
-    "f'\{fee(1)}'",
-    "f'\{fee(1):.0s}\{fee(2)}' ''",
-    "f'got \{fee(1)}' == 'got 2'",
-    "f'got \{fee(1)}' and fee(2)",
-    "len(fee(1)) >= 0",
-  )
-  expect graded("assert {check}") == :effective
 }
 
 test "a real operand that constants may settle doesn't make the rest of a condition real" {
@@ -388,8 +159,6 @@ test "what it gives when it's run isn't, even if a plain function handed it on" 
     each("assert asyncio.run(make())", "async def go(): assert await make()\nasyncio.run(go())")
   expect graded("{start}\n{check}") == :effective
 }
-
-fn guarded(check: Str, handler: Str) -> Grade { graded("try:\n  {check}\n{handler}") }
 
 test "a check whose failure is swallowed is hollow" {
   handler = each(
@@ -552,12 +321,6 @@ test "it is if it's reached either way, or the constants change from one time to
   expect grades(source) == [:effective]
 }
 
-test "the evidence says what may stand in a check's way" {
-  expect evidence(as_test("try: pass\nexcept KeyError: assert fee(1)")) == [
-    "4: checks a real result, from `fee(...)` on line 4, but may never be reached, because nothing seems to raise what's handled on line 4",
-  ]
-}
-
 test "expecting an exception counts as a check" {
   expect graded("with pytest.raises(Overdrawn):\n  pay(-1)") == :effective
   expect graded("with pytest.raises(Exception):\n  pay(-1)\nassert True") == :effective
@@ -622,8 +385,6 @@ test "nothing after a skip is reached" {
   expect graded("if bank.OFFLINE:\n  pytest.skip()\nassert fee(1)") == :effective
 }
 
-fn with_helper(helper: Str, body: Str) -> Grade { grades("{as_test(body)}{helper}\n")[0] }
-
 test "a helper's checks are judged with the values that the test gives it" {
   same = "def same(a, b=2, *more, **options):\n  assert a == b"
   expect with_helper(same, "same(fee(1))") == :effective
@@ -684,12 +445,6 @@ test "recursion and runaway helpers are given up on, and never called hollow" {
   }
 
   expect with_helper(chain, "h0()") == :uncertain
-}
-
-// Grades a method of a TestCase that has these other members.
-fn method(body: Str, members: Str = "pass") -> Grade {
-  members_and_test = "def test_it(self):\n{indented(body)}{members}"
-  grades("class Fees(unittest.TestCase):\n{indented(members_and_test)}")[0]
 }
 
 test "unittest's assertions are judged as assert is" {
@@ -801,10 +556,6 @@ test "real code has a class of the test's as soon as it helps to make it" {
   expect graded("class A(metaclass=bank.Meta):\n  def f(): return 1\nassert A.f() == 1") != :hollow
 }
 
-fn decorated(decorator: Str, body: Str = "assert fee(1)") -> Grade {
-  grades("{decorator}\n{as_test(body)}")[0]
-}
-
 test "a test that's always skipped is hollow" {
   expect decorated(
     each("@pytest.mark.skip", "@unittest.skip('later')", "@unittest.skipUnless(0, '')")
@@ -866,10 +617,6 @@ test "a parameter is as real as its table" {
   expect grades(source.replace("TWO", "fee(2)").replace("A", "a")) == [:effective]
 }
 
-fn with_fixture(fixture: Str, body: Str) -> Grade {
-  grades("@pytest.fixture{fixture}\ndef test_it(given):\n{indented(body)}")[0]
-}
-
 test "a fixture's value is traced" {
   expect with_fixture("\ndef given(): return Account()", "assert given.balance == 0") == :effective
   expect with_fixture("\ndef given(): return 5", "assert given == 5") == :hollow
@@ -927,8 +674,6 @@ test "a context manager's handlers and checks are followed" {
   expect with_helper(quiet + "return\n  assert False", "bank.enter(manager())\nassert True")
     == :uncertain
 }
-
-fn with_mock(body: Str) -> Grade { graded("m = Mock()\nm.rate.return_value = 5\n{body}") }
 
 test "repeating a mock's script is hollow" {
   expect with_mock("assert m.rate() == 5") == :hollow
@@ -1211,10 +956,6 @@ test "decorators pass their mocks from the innermost out" {
 const helpers =
   "def same(a, b): assert a == b\ndef make():\n  import mock\n  return mock.Mock(return_value=5)"
 
-fn importing(line: Str, body: Str, others: [(Str, Str)] = []) -> Grade {
-  grades_among("{line}\n{as_test(body)}", others)[0]
-}
-
 test "a helper in another file is followed" {
   line = each(
     "from helpers import same, make",
@@ -1255,29 +996,6 @@ test "a helper in a file that wasn't read leaves a test uncertain" {
     "same(fee(1), 2)\nassert True",
   ) == :uncertain
   expect importing("from tests.things import make", "assert make()() == 5") == :uncertain
-}
-
-test "so does a check in the style of another library" {
-  (line, check) = each(
-    ("import pytest_check as check", "check.equal(fee(1), 2)"),
-    ("from expects import expect, equal", "expect(fee(1)).to(equal(2))"),
-    ("from nose.tools import eq_", "eq_(fee(1), 2)"),
-    ("import sure", "fee(1).should.equal(2)"),
-  )
-  expect importing(line, "{check}\nassert True") == :uncertain
-}
-
-test "a word for a check counts wherever it stands in a call" {
-  word = each("assume", "check", "expect", "must", "should", "verify", "assert_that")
-  call = each(
-    "WORD(x)",
-    "WORD.equal(x, 2)",
-    "WORD(x).to.equal(2)",
-    "x.WORD.be(2)",
-    "bank.WORD(x).is_true()",
-  )
-  expect graded("x = fee(1)\n{call.replace("WORD", word)}\nassert True") != :hollow
-  expect graded("x = fee(1)\n{call.replace("WORD", "ledger")}\nassert True") == :hollow
 }
 
 test "other modules are real code, even beside the tests" {
@@ -1468,7 +1186,6 @@ test "dead code in a real function isn't taken for the test's check" {
     == :uncertain
 }
 
-// These came from test/against_python.py.
 test "a test goes on after a subtest has failed" {
   expect method("with self.subTest():\n  assert 'a' in 'b'\n  return\nassert fee(1)") == :uncertain
 }
@@ -1502,15 +1219,6 @@ test "a mock can be scripted or reset in roundabout ways" {
     == :uncertain
 }
 
-// These came from test/never_effective.py.
-test "a value isn't made real by a function that a loop defines again, or by sharing a tuple" {
-  expect graded("for n in fee(1):\n  x = [1]\n  def go(): assert x == [1]\n  go()") == :hollow
-  expect graded("x = (1, 2)\npay(x)\nassert sum(x) == 3") == :hollow
-  expect graded("x = (1, [])\npay(x)\nassert x == (1, [])") == :effective
-  expect graded("x = []\nm = Mock(return_value=x)\npay(x)\nassert m() == x") == :hollow
-  expect graded("f = (lambda: 1) if fee(1) else (lambda: 2)\nassert f() == 1") == :effective
-}
-
 test "a function that real code is given can't get at a variable that it only shares a name with" {
   hook = each(
     "def hook(xs): xs.append(1)",
@@ -1526,15 +1234,6 @@ test "a function that real code is given can't get at a variable that it only sh
   expect graded("xs = [1]\ndef hook():\n  {using}\npay(hook)\nassert xs == [1]") == :effective
 }
 
-test "a value that real code may have chosen is left alone until the choice is used" {
-  start = "xs = [1]\n" + each("y = xs if fee(1) else []", "y = fee(1) or xs", "if fee(1): y = xs")
-  expect graded("{start}\nassert xs == [1]") == :hollow
-  using = each("pay(y)", "pay([y])", "y.append(2)", "y[0] = 2", "y += [2]", "del y[0]")
-  expect graded("{start}\n{using}\nassert xs == [1]") == :effective
-  checker = "def go(): assert fee(1)\nf = go if fee(2) else print"
-  expect graded("{checker}\n{each("f()", "pay(f)")}\nassert True") == :uncertain
-}
-
 test "a fixed check isn't hollow if real code decides whether its failure counts" {
   expect graded("with bank.quiet():\n  pay(1)\n  assert 'a' in 'b'") == :uncertain
   expect guarded("assert 'a' in 'b'", "finally:\n  if fee(1): return") == :uncertain
@@ -1543,12 +1242,6 @@ test "a fixed check isn't hollow if real code decides whether its failure counts
   outer = each("with bank.quiet():", "with contextlib.suppress(Overdrawn):")
   way_out = each("finally: pay(1)", "except AssertionError: pay(1); raise")
   expect graded("{outer}\n  try: assert 'a' in 'b'\n  {way_out}") == :uncertain
-}
-
-test "values that refer to themselves or share their parts are no trouble" {
-  expect with_mock("m.side_effect = m\nassert m()") == :uncertain
-  expect graded("x = y = 1\n" + "x = (x, x); y = (y, y)\n".repeat(60) + "assert x == y") == :hollow
-  expect graded("xs = []\nxs.append(xs)\npay(xs)\nassert xs") == :effective
 }
 
 test "a script is still a script when real code had the mock beforehand" {
@@ -1574,11 +1267,6 @@ test "a script is followed through a with block, a patched class and a patched b
   ) == :hollow
 }
 
-test "the evidence names the real code that ran last, which is usually the point of the test" {
-  expect evidence(as_test("with pytest.raises(Overdrawn):\n  pay(Account())"))
-    == ["3: expects an exception from real code, such as `pay(...)` on line 4"]
-}
-
 test "a mock that comes out of a list still has the real result that it was given" {
   expect graded("for row in [Mock(total=fee(1))]:\n  assert row.total == 5") == :effective
 }
@@ -1597,34 +1285,6 @@ test "a real result in a mock is never hollow, by whatever way the test comes to
   given = giving.replace("IT", each("m", "x"))
   expect with_mock("{finding}\n{given}\n{check.replace("IT", each("m", "x"))}\nassert True")
     != :hollow
-}
-
-test "a real result that's given as an option isn't lost" {
-  body = each(
-    "assert Mock(None, fee)(1) == 2",
-    "assert mock.mock_open(read_data=fee(1))().read() == 'a'",
-    "assert hasattr(Mock(spec=Account), 'deposit')",
-    "m = Mock()\nm.attach_mock(Mock(return_value=fee(1)), 'rate')\nassert m.rate() == 2",
-    "with patch('bank.main', new_callable=Account) as a: assert a.balance == 0",
-    "x = fee(1)\nwith patch('sys.stdout') as out: print(x)\nout.write.assert_any_call('2')",
-    "assert 2 == pytest.approx(2.1, abs=fee(1))",
-    "with pytest.raises(ValueError, match=bank.MESSAGE): raise ValueError('a')",
-    "x = fee(1)\nwith pytest.raises(ValueError, match='2'): raise ValueError(x)",
-  )
-  expect graded(body) != :hollow
-  expect method("self.assertAlmostEqual(1.0, 1.1, delta=fee(1))") != :hollow
-}
-
-test "the project's own names don't mean what a framework's do" {
-  expect graded("assert bank.payroll.raises(2024) == [3]") == :effective
-  expect importing("from bank.payroll import raises", "assert raises(2024) == [3]") == :effective
-  expect graded("with bank.raises(Overdrawn): pay(1)\nassert True") == :uncertain
-  expect graded("try: assert fee(1)\nexcept bank.AssertionError: pass") == :uncertain
-  expect graded("try: assert fee(1)\nexcept bank.ERRORS: pass") == :uncertain
-
-  own = "failureException = Overdrawn"
-  expect method("try: self.assertTrue(fee(1))\nexcept AssertionError: pass", own) != :hollow
-  expect method("try: self.assertTrue(fee(1))\nexcept Overdrawn: pass", own) == :hollow
 }
 
 test "a base that's written with its type's parameters is followed" {
@@ -1646,3 +1306,6 @@ test "a subclass in another file counts, however it names its base" {
   ]
   expect grades_among(posting, others) == [:uncertain]
 }
+
+// Grades a test that has a check in a `try`, with these handlers.
+fn guarded(check: Str, handler: Str) -> Grade { graded("try:\n  {check}\n{handler}") }
