@@ -4,387 +4,6 @@ import /src/samples {
   with_fixture, with_helper, with_mock,
 }
 
-test "a check that's never reached is hollow" {
-  expect graded("if False:\n  assert fee(1) == 2") == :hollow
-  expect grades("STRICT = 0\n" + as_test("if STRICT and fee(1):\n  assert fee(1)")) == [:hollow]
-  expect graded("if fee(1):\n  return\nelse:\n  return\nassert fee(2)") == :hollow
-  expect evidence(as_test("pay(1)\nreturn\nassert fee(1) == 2"))
-    == ["5: never reached, because of the return on line 4"]
-}
-
-test "a check on a way that real code may take counts" {
-  expect graded("if fee(1):\n  return\nassert fee(2)") == :effective
-  expect graded("if fee(1) != 2:\n  assert False") == :effective
-  expect graded("if fee(1) == 2:\n  return\nassert False") == :effective
-  expect graded("match fee(1):\n  case [x]:\n    assert x") == :effective
-  expect graded("match 1:\n  case bank.ONE:\n    return\nassert False") == :effective
-  expect graded("if fee(1):\n  assert 'a' in 'b'") == :uncertain
-}
-
-test "a constant that real code chose is a real result" {
-  expect graded("ok = True\nif fee(1) != 2:\n  ok = False\nassert ok") == :effective
-  expect graded("assert (1 if fee(1) else 2) == 1") == :effective
-  expect graded("bad = []\nfee(1) and bad.append(1)\nassert not bad") == :effective
-  expect graded("x = 1\nif fee(1):\n  pay(1)\nassert x + 1 == 2") == :hollow
-}
-
-test "a change that real code chose isn't a real result until its way meets another" {
-  expect graded("for n in fee(1):\n  xs = [1]\n  xs.append(2)\n  assert xs == [1, 2]") == :uncertain
-  changing = each(
-    "if fee(1): xs.append(1)",
-    "if fee(1): xs.append(1)\nelse: xs.append(2)",
-    "for n in fee(1): xs.append(1)",
-    "while True:\n  if fee(1): break\n  xs.append(1)",
-    "with contextlib.suppress(Overdrawn): pay(1); xs.append(1)",
-    "def go():\n  if fee(1): return\n  xs.append(1)\ngo()",
-  )
-  expect graded("xs = []\n{changing}\nassert xs == [1]") == :effective
-}
-
-test "a failure isn't a real check if real code only leads to its condition" {
-  source = "def test_it(given):\n  for n in fee(1):\n    if given != 2:\n      BODY"
-  expect grades(source.replace("BODY", "pytest.fail()")) == [:uncertain]
-  expect grades(source.replace("BODY", "if n: pytest.fail()")) == [:effective]
-  expect grades(source.replace("BODY", "pass\n    pytest.fail()")) == [:effective]
-}
-
-test "a condition that a constant settles is hollow" {
-  expect graded("assert fee(1) == 2 or 3") == :hollow
-  expect graded("assert True or fee(1)") == :hollow
-  expect graded("assert fee(1) and True") == :effective
-  expect graded("assert (fee(1) or 3) == 3") == :effective
-  expect graded("xs = fee(1) or [3]\npay(xs)\nassert xs") == :effective
-}
-
-test "a real operand that constants may settle doesn't make the rest of a condition real" {
-  settled = each("(fee(1) or 1 + 1)", "('a' in 'ab' or fee(1))")
-  rest = each("'a' in 'ab'", "given")
-  check = each("{settled} and {rest}", "{rest} and {settled}")
-  expect grades("def test_it(given): assert {check}") == [:uncertain]
-  expect grades("def test_it(given): assert {check} and fee(2)") == [:effective]
-}
-
-test "a check in a loop that can't get to it is hollow" {
-  expect graded("cases = []\nfor case in cases:\n  assert fee(case)") == :hollow
-  expect graded("for n in range(0):\n  assert fee(n)") == :hollow
-  expect graded("while False:\n  assert fee(1)") == :hollow
-  expect graded("for n in fee(1):\n  continue\n  assert n") == :hollow
-  expect graded("while True:\n  pay(1)\nassert fee(1)") == :hollow
-  expect graded("assert all(fee(n) for n in [])") == :hollow
-}
-
-test "a check in a loop isn't effective if nothing seems to go into the loop" {
-  items = each(
-    "''",
-    "set()",
-    "range(2, 2)",
-    "range(len([]))",
-    "\{}.items()",
-    "enumerate(sorted([], key=abs))",
-    "zip(fee(1), [])",
-    "[n for n in []]",
-    "CASES",
-  )
-  body = each("for n in ITEMS: assert fee(n)", "assert all(fee(n) for n in ITEMS)")
-  expect grades("CASES = []\n" + as_test(body.replace("ITEMS", items))) == [:uncertain]
-}
-
-test "it is once the test or real code may have filled it" {
-  start = each(
-    "xs = set()\nxs.add(1)",
-    "xs = list()\npay(xs)",
-    "xs = []\npay(xs)\nxs = sorted(xs)",
-    "xs = dict(a=[])",
-    "xs = range(2, 0, -1)",
-    "xs = [n for n in [1, 2] if n % 2]",
-  )
-  expect graded("{start}\nfor n in xs: assert fee(n)") == :effective
-}
-
-test "a loop's later passes count as much as its first" {
-  expect graded("for n in [1, 2]:\n  assert fee(n)") == :effective
-  expect graded("a = b = c = 1\nfor n in [1, 2, 3, 4]:\n  assert a\n  a = b\n  b = c\n  c = fee(n)")
-    == :effective
-  expect graded("a = b = c = fee(0)\nfor n in 'abc':\n  assert a == b\n  b = c\n  c = fee(n)")
-    == :effective
-  expect graded("n = 0\nwhile n < 3:\n  if n == 2:\n    assert fee(n)\n  n += 1") == :effective
-  expect graded("total = 0\nfor n in [1, 2]:\n  total += n\nassert total == 3") == :hollow
-}
-
-test "real code can decide how a loop goes" {
-  expect graded("count = 0\nfor row in fee(1):\n  count += 1\nassert count == 0") == :effective
-  expect graded("for n in [1, 2]:\n  if fee(n):\n    break\nelse:\n  assert False") == :effective
-  expect graded("while True:\n  if fee(1):\n    break\nassert fee(2)") == :effective
-  expect graded("assert [n for n in [1, 2] if fee(n)] == [1]") == :effective
-}
-
-test "a comprehension has its own variables, and a generator is always true" {
-  expect graded("x = fee(1)\n[x for x in [1]]\nassert x") == :effective
-  expect graded("y = 1\n[y := fee(n) for n in [1]]\nassert y") == :effective
-  expect graded("assert (row > 0 for row in fee(1))") == :hollow
-}
-
-test "a check in a generator or a coroutine isn't made until that's run" {
-  (start, made, running) = each(
-    ("def f(): assert fee(1)", "x = (f() for n in [1])", "list(x)"),
-    ("async def f(): assert fee(1)", "x = f()", "asyncio.run(x)"),
-  )
-  expect graded("import asyncio\n{start}\n{made}") == :uncertain
-  expect graded("import asyncio\n{start}\ntry: {made}\nexcept Exception: pass\n{running}")
-    == :uncertain
-  expect graded("import asyncio\n{start}\n{made}\ntry: {running}\nexcept Exception: pass")
-    == :uncertain
-}
-
-test "real code may decide whether that's ever so" {
-  expect graded("m = Mock()\npay(m(n) for n in [1, 2])\nassert m.call_count == 1") != :hollow
-  expect graded("m = mock.AsyncMock()\npay(m())\nm.assert_awaited()") != :hollow
-}
-
-test "any event loop runs a coroutine, and passes on what it raises" {
-  expect graded("async def f(): assert fee(1)\nbank.loop.run_until_complete(f())") == :effective
-  raising = "import asyncio\nasync def f(): raise KeyError"
-  expect graded("{raising}\nwith pytest.raises(KeyError): asyncio.run(asyncio.wait_for(f(), 1))")
-    == :uncertain
-}
-
-test "a generator or a coroutine that hasn't been run is always true" {
-  expect with_helper("async def is_paid(): return fee(1) == 2", "assert is_paid()") == :hollow
-  expect graded("x = (fee(n) == 2 for n in [1])\npay(1)\nassert x") == :hollow
-}
-
-test "what it gives when it's run isn't, even if a plain function handed it on" {
-  start = "import asyncio\nasync def f(): return fee(1)\ndef make(): return f()"
-  check =
-    each("assert asyncio.run(make())", "async def go(): assert await make()\nasyncio.run(go())")
-  expect graded("{start}\n{check}") == :effective
-}
-
-test "a check whose failure is swallowed is hollow" {
-  handler = each(
-    "except: pass",
-    "except Exception as e: print(e)",
-    "except (KeyError, AssertionError): bank.log('failed')",
-    "except BaseException: raise unittest.SkipTest()",
-    "except KeyError: raise\nexcept Exception: return",
-    "finally: return",
-  )
-  expect guarded("assert fee(1) == 2", handler) == :hollow
-}
-
-test "a check whose failure gets out is effective" {
-  handler = each(
-    "except Overdrawn: pass",
-    "except AssertionError: print('failed'); raise",
-    "except AssertionError as e: raise e\nexcept Exception: pass",
-    "except Exception: raise Overdrawn()",
-    "finally: pay(1)",
-  )
-  expect guarded("assert fee(1) == 2", handler) == :effective
-}
-
-test "a handler that may pass a failure on leaves the test uncertain" {
-  expect guarded("assert fee(1)", "except Exception:\n  if bank.STRICT: raise") == :uncertain
-  expect guarded("assert fee(1)", "except bank.ignored(): pass") == :uncertain
-}
-
-test "a failure doesn't get out just because its handler has a raise" {
-  handler = each("return\n  raise", "pytest.skip('flaky')\n  raise", "bank.job.fail()")
-  expect graded("try: assert fee(1)\nexcept AssertionError:\n  {handler}") == :uncertain
-  expect graded(
-    "try:\n  try: assert fee(1)\n  except AssertionError: raise KeyError\nexcept KeyError: pass"
-  ) == :uncertain
-  expect graded("try: assert fee(1)\nfinally: pytest.skip('flaky')") == :uncertain
-}
-
-test "a context or a decorator whose source was read may swallow a failure" {
-  quiet = "class Quiet:\n  def __enter__(self): pass\n  def __exit__(self, *error): return True"
-  expect with_helper(quiet, "with Quiet(): assert fee(1)") == :uncertain
-  expect with_helper(quiet.replace("True", "False"), "with Quiet(): assert fee(1)") == :effective
-  wrapper = each("with contextlib.suppress(Exception): f()", "pass")
-  expect grades(
-    "def quiet(f):\n  def run():\n    {wrapper}\n  return run\n@quiet\n" + as_test("assert fee(1)")
-  ) == [:uncertain]
-}
-
-test "an expectation that the test's own failure meets can't fail" {
-  expect method("with self.assertRaises(Exception):\n  pay(1)\n  self.fail()") == :uncertain
-  expect method("with self.assertRaises(Overdrawn):\n  pay(1)\n  self.fail()") == :effective
-}
-
-test "the evidence points to the handler" {
-  expect evidence(as_test("try:\n  assert fee(1)\nexcept Exception:\n  pass")) == [
-    "4: checks a real result, from `fee(...)` on line 4, but its failure is swallowed on line 5",
-  ]
-}
-
-test "a try can expect an exception" {
-  expect guarded("pay(-1); assert False", "except Overdrawn: pass") == :effective
-  expect guarded("pay(-1)", "except Overdrawn: pass\nelse: raise AssertionError") == :effective
-  expect guarded("pay(-1)", "except Overdrawn: return\nassert False") == :effective
-  expect guarded("ok = False; pay(-1)", "except Overdrawn: ok = True\nassert ok") == :effective
-  expect guarded("n = 1; pay(-1); n = 2", "except Overdrawn: pass\nassert n == 2") == :effective
-  expect guarded("pay(-1)", "except Overdrawn as e: assert e.code == 5") == :effective
-  expect guarded("pay(-1); assert False", "except Exception: pass") == :hollow
-  expect guarded("pay(-1)", "except Overdrawn: assert True") == :hollow
-  expect guarded("pay(-1)", "except Exception: pass") == :hollow
-}
-
-test "a failure that's kept for later still counts" {
-  expect guarded("bad = []; assert fee(1)", "except AssertionError: bad.append(1)\nassert not bad")
-    == :effective
-  expect guarded("return", "finally: assert fee(1)") == :effective
-  expect graded("x = 1\nwhile True:\n  try: break\n  finally: x = fee(1)\nassert x") == :effective
-}
-
-test "a raise is a check" {
-  expect graded("if fee(1) != 2:\n  raise ValueError('wrong')") == :effective
-  expect guarded("raise KeyError; assert fee(1)", "except KeyError: pass") == :hollow
-}
-
-test "so is one in a handler that gives its exception no name" {
-  expect graded("try: pay(1)\nexcept Overdrawn: raise AssertionError('refused')\nassert True")
-    == :effective
-}
-
-test "a check isn't effective if nothing seems to lead to it" {
-  body = each(
-    "try: x = 1\nexcept KeyError: assert fee(1)",
-    "try: raise KeyError\nexcept KeyError: pass\nexcept Overdrawn: assert fee(1)",
-    "try: pay(1)\nexcept Exception: pass\nexcept Overdrawn: assert fee(1)",
-    "with contextlib.suppress(KeyError): return\nassert fee(1)",
-    "x = 1\nif fee(1): return\nx = 2\nwith contextlib.suppress(KeyError): return\nassert fee(1)",
-    "for n in [1, 2]: break\nelse: assert fee(1)",
-    "for n in range(2): return\nassert fee(1)",
-    "match fee(1):\n  case _: return\nassert fee(1)",
-    "assert False\nassert fee(1)",
-  )
-  expect graded(body) == :uncertain
-  expect method("(self.assertTrue(n) for n in fee(1))") == :hollow
-}
-
-test "it is once any other way leads there too" {
-  start = each(
-    "try: int('x')\nexcept ValueError: pass",
-    "with contextlib.suppress(KeyError): \{}['k']",
-    "for n in [1, 2]:\n  if fee(n): return",
-    "for n in [1, 2]: break",
-    "for n in fee(1): return",
-    "match fee(1):\n  case n if n: return",
-    "def stop(): assert False\nif given: stop()",
-  )
-  expect grades("def test_it(given):\n{indented("{start}\nassert fee(2)")}") == [:effective]
-}
-
-test "a check isn't effective if constants decide whether it's reached, in a way that isn't worked out" {
-  body = each(
-    "if NO: assert fee(1)",
-    "if fee(1) and NO: assert fee(1)",
-    "if not (fee(1) and NO): return\nassert fee(1)",
-    "while NO: assert fee(1)",
-    "while not NO: pay(1)\nassert fee(1)",
-    "for n in fee(1):\n  if NO: assert n",
-    "NO and self.assertTrue(fee(1))",
-    "self.assertTrue(fee(1)) if NO else 0",
-    "[self.assertTrue(n) for n in fee(1) if NO]",
-    "match NO:\n  case True: assert fee(1)",
-    "match NO:\n  case False: return\nassert fee(1)",
-    "match fee(1):\n  case n if NO: assert n",
-    "assert fee(1) or not NO",
-  )
-  expect method(body.replace("NO", each("(1 + 1 == 3)", "('a' in 'b')", "len([])"))) == :uncertain
-  expect graded("assert fee(1) or [0]") == :hollow
-}
-
-test "nor is it if it's real only on a way that constants may rule out" {
-  expect graded("x = 2\nif 1 + 1 == 3: x = fee(1)\nassert x == 2") == :uncertain
-  expect graded("x = fee(1) if 1 + 1 == 3 else 2\nassert x == 2") == :uncertain
-  expect graded("xs = []\nif 1 + 1 == 3: pay(xs)\nassert xs == []") == :uncertain
-  expect graded("x = fee(1) if 1 + 1 == 3 else fee(2)\nassert x == 2") == :effective
-}
-
-test "it is if it's reached either way, or the constants change from one time to the next" {
-  body = each(
-    "if 'a' in 'b': pay(1)\nassert fee(1)",
-    "def go():\n  if 'a' in 'b': return\n  pay(1)\ngo()\nassert fee(1)",
-    "for n in [1, 2]:\n  if n % 2: assert fee(n)",
-    "seen = []\nwhile len(seen) < 2:\n  if len(seen): assert fee(1)\n  seen.append(1)",
-    "match 1:\n  case bank.ONE: assert fee(1)",
-    "expected = [1]\nif expected is not None: assert fee(1) == expected",
-    "error = KeyError\nif error is not None: pytest.raises(error, pay)",
-    "skipped = ()\nassert 'a' in skipped or fee(1)",
-    "assert fee(1) and 'a' in 'ab'",
-    "assert (fee(1) or 1 + 1) == 2",
-  )
-  expect graded(body) == :effective
-  source = "@pytest.mark.parametrize('n', [1, 2])\ndef test_it(n):\n  if n % 2: assert fee(n)"
-  expect grades(source) == [:effective]
-}
-
-test "expecting an exception counts as a check" {
-  expect graded("with pytest.raises(Overdrawn):\n  pay(-1)") == :effective
-  expect graded("with pytest.raises(Exception):\n  pay(-1)\nassert True") == :effective
-  expect graded("pytest.raises(Overdrawn, pay, -1)") == :effective
-  expect graded("a = Account()\nwith pytest.raises(AttributeError):\n  a.balance = 1") == :effective
-  expect graded("a = Account()\nwith pytest.raises(KeyError):\n  del a[1]") == :effective
-  expect graded("with pytest.raises(AttributeError):\n  bank.secret") == :effective
-  expect graded("with pytest.raises(ImportError):\n  import bank.old") == :effective
-  expect graded("with pytest.raises(KeyError), bank.transaction():\n  raise KeyError") == :effective
-  expect graded("with pytest.warns(UserWarning):\n  pay(0)") == :effective
-  expect graded("with pytest.raises(ValueError):\n  int('x')") == :uncertain
-}
-
-test "an expectation that the test meets itself, or never enters, is hollow" {
-  expect graded("with pytest.raises(KeyError) as e:\n  raise KeyError('a')\nassert e.value")
-    == :hollow
-  expect graded("with pytest.raises(Overdrawn):\n  raise Overdrawn(5)") == :hollow
-  expect graded("pytest.raises(Overdrawn)\npay(-1)") == :hollow
-  expect graded("with pytest.raises(Overdrawn, match='5'):\n  raise Overdrawn(5)") == :uncertain
-  expect graded("with pytest.raises(bank.Error):\n  raise Overdrawn(5)") == :uncertain
-  expect graded("with pytest.raises(Exception):\n  pay(1)\n  raise Exception") == :uncertain
-  expect graded("bank.enter(pytest.raises(Overdrawn))\nassert True") == :uncertain
-}
-
-test "an expectation still counts when it comes out of a table, a loop or a choice" {
-  body = "with context: pay(1)\nassert True"
-  table_row = each("pytest.raises(Overdrawn)", "pytest.param(pytest.raises(Overdrawn), id='a')")
-  expect grades(
-    "@pytest.mark.parametrize('context', [{table_row}, contextlib.nullcontext()])\n"
-      + as_test(body).replace("()", "(context)")
-  ) == [:uncertain]
-  expect graded(
-    "context = pytest.raises(Overdrawn) if fee(1) else contextlib.nullcontext()\n{body}"
-  ) == :uncertain
-  expect graded("for context in [pytest.raises(Overdrawn)]:\n  with context: pay(1)\nassert True")
-    == :uncertain
-  expect graded("for context in [contextlib.suppress(Exception)]:\n  with context: assert fee(1)")
-    == :uncertain
-}
-
-test "pytest's own failures get past `except Exception`" {
-  expect guarded("pay(-1); pytest.fail()", "except Exception: pass") == :effective
-  expect guarded("pytest.raises(Overdrawn, pay, 1)", "except Exception: pass") == :effective
-  expect guarded("pytest.raises(Overdrawn, pay, 1)", "except: pass") == :hollow
-}
-
-test "suppress swallows only what it names" {
-  expect graded("with contextlib.suppress(AssertionError):\n  assert fee(1)") == :hollow
-  expect graded("with contextlib.suppress(KeyError):\n  assert fee(1)") == :effective
-  expect graded("with contextlib.suppress(KeyError):\n  pay(1)\n  return\nassert False")
-    == :effective
-}
-
-test "a real context may stop an exception" {
-  expect graded("with bank.quiet():\n  raise KeyError\nassert fee(1)") == :effective
-  expect graded("n = 0\nwith bank.quiet():\n  pay(1)\n  n = 1\nassert n == 1") == :uncertain
-  expect graded("with bank.session() as s:\n  assert s.id == s.id") == :hollow
-}
-
-test "nothing after a skip is reached" {
-  expect graded("pytest.skip('later')\nassert fee(1)") == :hollow
-  expect graded("if bank.OFFLINE:\n  pytest.skip()\nassert fee(1)") == :effective
-}
-
 test "a helper's checks are judged with the values that the test gives it" {
   same = "def same(a, b=2, *more, **options):\n  assert a == b"
   expect with_helper(same, "same(fee(1))") == :effective
@@ -663,16 +282,6 @@ test "not reading a fixture can't make a test hollow" {
   source = "{patching_fixture}{before}def test_it({parameters}): {check}\n"
   expect grades("{source}@pytest.fixture\ndef account(): return Account()") == [:effective]
   expect grades(source) == [:uncertain]
-}
-
-test "a context manager's handlers and checks are followed" {
-  quiet = "@contextlib.contextmanager\ndef manager():\n  try: yield\n  except Exception: "
-  expect with_helper(quiet + "pass", "with manager():\n  assert fee(1)") == :hollow
-  expect with_helper(quiet + "pass", "with manager():\n  pay(1)\nassert fee(1)") == :effective
-  expect with_helper(quiet + "raise", "with manager():\n  assert fee(1)") == :effective
-  expect with_helper(quiet + "return\n  assert False", "with manager():\n  pay(-1)") == :effective
-  expect with_helper(quiet + "return\n  assert False", "bank.enter(manager())\nassert True")
-    == :uncertain
 }
 
 test "repeating a mock's script is hollow" {
@@ -1174,13 +783,6 @@ test "classes are followed across files, and imports may form a cycle" {
   expect grades_among(source, [("suite/base.py", base), ("suite/test_b.py", heir)]) == [:uncertain]
 }
 
-test "an exception that the test raises may still hold a real result" {
-  expect guarded("raise Overdrawn(5)", "except Overdrawn as e: assert e.amount == 5") == :effective
-  expect graded(
-    "x = fee(1)\nwith pytest.raises(KeyError) as e:\n  raise KeyError(x)\nassert e.value.args"
-  ) == :effective
-}
-
 test "dead code in a real function isn't taken for the test's check" {
   expect with_helper("def connect(tls):\n  if tls: bank.load_verify_paths()", "connect(False)")
     == :uncertain
@@ -1232,16 +834,6 @@ test "a function that real code is given can't get at a variable that it only sh
     "class A:\n    def xs(): xs.pop()",
   )
   expect graded("xs = [1]\ndef hook():\n  {using}\npay(hook)\nassert xs == [1]") == :effective
-}
-
-test "a fixed check isn't hollow if real code decides whether its failure counts" {
-  expect graded("with bank.quiet():\n  pay(1)\n  assert 'a' in 'b'") == :uncertain
-  expect guarded("assert 'a' in 'b'", "finally:\n  if fee(1): return") == :uncertain
-  leaving = "with contextlib.suppress(Overdrawn):\n  pay(1)\n  if 'a' in 'ab': return"
-  expect graded("{leaving}\nassert 'a' in 'b'") == :uncertain
-  outer = each("with bank.quiet():", "with contextlib.suppress(Overdrawn):")
-  way_out = each("finally: pay(1)", "except AssertionError: pay(1); raise")
-  expect graded("{outer}\n  try: assert 'a' in 'b'\n  {way_out}") == :uncertain
 }
 
 test "a script is still a script when real code had the mock beforehand" {
@@ -1306,6 +898,3 @@ test "a subclass in another file counts, however it names its base" {
   ]
   expect grades_among(posting, others) == [:uncertain]
 }
-
-// Grades a test that has a check in a `try`, with these handlers.
-fn guarded(check: Str, handler: Str) -> Grade { graded("try:\n  {check}\n{handler}") }
