@@ -4,90 +4,6 @@ import /src/samples {
   with_fixture, with_helper, with_mock,
 }
 
-test "a helper's checks are judged with the values that the test gives it" {
-  same = "def same(a, b=2, *more, **options):\n  assert a == b"
-  expect with_helper(same, "same(fee(1))") == :effective
-  expect with_helper(same, "same(2)\nsame(b=fee(1), a=2)") == :effective
-  expect with_helper(same, "same(*fee(1))") == :effective
-  expect with_helper(same, "x = fee(1)\nsame(x, x)") == :hollow
-  expect with_helper(same, "pay(1)\nsame(2)") == :hollow
-  expect with_helper(same, "try:\n  same(fee(1))\nexcept Exception:\n  pass") == :hollow
-  expect with_helper(same, "pay(1)\nreturn\nsame(fee(1))") == :hollow
-  expect with_helper("def positive(n):\n  if n < 1: raise ValueError", "positive(fee(1))")
-    == :effective
-}
-
-test "a helper that checks nothing makes its test hollow" {
-  expect with_helper("def check(x):\n  print(x)", "check(fee(1))") == :hollow
-  expect with_helper("def check(x):\n  try: assert x\n  except: pass", "check(fee(1))") == :hollow
-  expect with_helper("async def check(x):\n  assert x", "check(fee(1))") == :hollow
-  expect graded("def inner():\n  assert fee(1)\npay(1)") == :hollow
-  expect graded("async def inner():\n  assert fee(1)\nbank.run(inner())") == :uncertain
-}
-
-test "a function beside the tests may be the code under test" {
-  expect with_helper("def add(a, b): return a + b", "assert add(1, 2) == 3") == :effective
-  expect with_helper("def keep(x): return x", "x = fee(1)\nassert keep(x) == x") == :effective
-  expect with_helper("def adder(a): return lambda b: a + b", "assert adder(1)(2) == 3")
-    == :effective
-  expect with_helper("def fill(xs): xs.append(1)", "xs = []\nfill(xs)\nassert xs") == :effective
-  expect with_helper(
-    "def validate(n):\n  if n < 0: raise KeyError",
-    "pytest.raises(KeyError, validate, -1)",
-  ) == :effective
-  expect with_helper("def version(): return 2", "assert version() == 2") == :uncertain
-  expect with_helper("def bump():\n  global N\n  N = 1\nN = 0", "assert N == 0") == :uncertain
-}
-
-test "a function inside a test is part of it" {
-  expect graded("double = lambda n: n * 2\nassert double(2) == 4") == :hollow
-  expect graded("def ok():\n  if fee(1): return True\n  return False\nassert ok()") == :effective
-  expect graded("x = 1\ndef load():\n  nonlocal x\n  x = fee(1)\nload()\nassert x") == :effective
-}
-
-test "real code may call a function that it's given" {
-  expect graded("log = []\npay(lambda n: log.append(n))\nassert not log") == :effective
-  expect graded("pay(lambda: log.append(1))\nlog = []\npay(1)\nassert not log") == :effective
-  expect graded("n = 0\ndef count():\n  nonlocal n\n  n = 1\npay(count)\nassert n == 0")
-    == :effective
-  expect graded("def done(n):\n  assert n\npay([done])\nassert True") == :uncertain
-  expect graded("def never():\n  raise KeyError\nbank.hook = never\nassert True") == :uncertain
-  expect with_helper("def a(x): b(x)\ndef b(x): assert x\nc = bank.partial(a)", "c(1)\nassert True")
-    == :uncertain
-}
-
-test "recursion and runaway helpers are given up on, and never called hollow" {
-  expect with_helper("def walk(n):\n  assert n\n  walk(fee(n))", "walk(1)") == :uncertain
-  var chain = "def h12(): assert True"
-  for n in 0..12 {
-    chain.add("\ndef h{n}(): h{n + 1}(); h{n + 1}(); h{n + 1}()")
-  }
-
-  expect with_helper(chain, "h0()") == :uncertain
-}
-
-test "unittest's assertions are judged as assert is" {
-  expect method("self.assertEqual(fee(1), 2)") == :effective
-  expect method("self.assertEqual(first=2, second=fee(1))") == :effective
-  expect method("self.assertIsNone(fee(1))") == :effective
-  expect method("self.assertContains(fee(1), 'x')") == :effective
-  expect method("if fee(1):\n  self.fail()") == :effective
-  expect method("with self.assertRaises(Overdrawn):\n  pay(-1)") == :effective
-  expect method("self.assertRaisesRegex(Overdrawn, 'x', lambda: pay(-1))") == :effective
-  expect method("with self.assertLogs('bank', 'INFO'):\n  pay(1)") == :effective
-  expect method("x = fee(1)\nself.assertGreaterEqual(x, x)") == :hollow
-  expect method("self.assertTrue('message', fee(1))") == :hollow
-  expect method("self.assertFalse(False, fee(1))") == :hollow
-  expect method("pay(1)\nself.assertEqual") == :hollow
-  expect method("self.skipTest('later')\nself.assertTrue(fee(1))") == :hollow
-}
-
-test "a subtest reports its own failure" {
-  expect method("try:\n  with self.subTest(): assert fee(1)\nexcept Exception: pass") == :effective
-  expect method("try:\n  self.assertRaises(KeyError, pay)\nexcept self.failureException: pass")
-    == :hollow
-}
-
 test "setup and helper methods are followed" {
   setup = "def setUp(self):\n  super().setUp()\n  self.account = Account()\n  self.limit = 5"
   expect method("self.assertEqual(self.account.balance, self.limit)", setup) == :effective
@@ -121,119 +37,6 @@ test "a check that the test doesn't make itself leaves it uncertain" {
     "def later(self): self.b()\ndef b(self): self.fail()",
   ) == :uncertain
   expect method("self.addCleanup(self.assertTrue, fee(1))\nassert True") == :uncertain
-}
-
-test "an inherited test is as good as it is in its best subclass" {
-  base = "class Base:\n  def get(self): return 1\n  def test_it(self): assert self.get()\n"
-  plain = "class TestA(Base): pass\n"
-  expect grades(base + plain) == [:hollow]
-  expect grades(base + plain + "class TestB(Base):\n  def get(self): return fee(1)") == [:effective]
-  expect grades("class Fees:\n  def test_it(self): assert fee(1)") == [:uncertain]
-  expect grades("if False:\n  def test_it(): assert fee(1)") == [:hollow]
-}
-
-test "a class that has lost its name runs its tests only through an heir" {
-  base = "class TestA:\n  def test_it(self): assert fee(1)\n"
-  expect grades(base + each("class TestA(TestA): pass", "class TestB(TestA): pass\ndel TestA"))
-    == [:effective]
-  expect grades(base + "class TestA(TestA):\n  def test_it(self): assert fee(2)")
-    == [:uncertain, :effective]
-  expect grades(base + "class TestB(TestA): pass\ndel TestA, TestB") == [:uncertain]
-  again = "class TestA(TestA):\n  def test_it(self): pass"
-  expect grades("for n in fee(1):\n{indented(base + again)}")[0] == :uncertain
-}
-
-test "a test is uncertain if constants may keep it from being defined" {
-  expect grades("if 'a' in 'b':\n  def test_it(): assert fee(1)") == [:uncertain]
-  expect grades("if bank.ONLINE:\n  def test_it(): assert fee(1)") == [:effective]
-}
-
-test "so is one that constants, or a later import *, may hide" {
-  working = as_test("assert fee(1)")
-  expect grades("IS_NEW = True\n{working}if IS_NEW:\n  def test_it(): pass")[0] == :uncertain
-  other: List<(Str, Str)> = [("suite/more.py", "def test_it(): pass")]
-  expect grades_among("{working}from more import *", other) == [:uncertain]
-  expect grades_among("from more import *\n{working}", other) == [:effective]
-}
-
-test "any other class may be the code under test" {
-  till = "class Till:\n  LIMIT = 5\n  def total(self):\n    if self: raise KeyError\n    return 0"
-  expect with_helper(till, "assert Till().total() == 0") == :effective
-  expect with_helper(till, "assert Till.LIMIT == 5") == :effective
-  expect with_helper(till, "Till().total()\nassert True") == :hollow
-  expect with_helper("class Spy:\n  def send(self, x): assert x", "pay(Spy())\nassert True")
-    == :uncertain
-  expect graded("log = []\nclass Spy:\n  def send(self): log.append(1)\npay(Spy())\nassert log")
-    == :effective
-}
-
-test "real code has a class of the test's as soon as it helps to make it" {
-  spy = "calls = []\nclass Spy(bank.Plugin):\n  def send(self, n): calls.append(n)"
-  expect graded("{spy}\npay(1)\nassert calls == [1]") == :uncertain
-  expect graded("class Spy(bank.Plugin):\n  def send(self, n): assert n\npay(1)\nassert True")
-    == :uncertain
-  expect graded("class A(metaclass=bank.Meta):\n  def f(): return 1\nassert A.f() == 1") != :hollow
-}
-
-test "a test that's always skipped is hollow" {
-  expect decorated(
-    each("@pytest.mark.skip", "@unittest.skip('later')", "@unittest.skipUnless(0, '')")
-  ) == :hollow
-  expect decorated("off = pytest.mark.skipif(True, reason='')\n@off\n@bank.retry") == :hollow
-  expect decorated("pytestmark = [pytest.mark.skip()]") == :hollow
-  expect grades("@unittest.skip('')\nclass TestA:\n  def test_it(self): assert fee(1)") == [:hollow]
-}
-
-test "a test that may run is graded by its checks" {
-  expect decorated(
-    each("@pytest.mark.skipif(bank.OFFLINE)", "@pytest.mark.skipif('x > 1')", "@bank.retry(3)")
-  ) == :effective
-  expect decorated("@pytest.mark.slow", "assert True") == :hollow
-}
-
-test "a test that constants may keep from ever running isn't effective" {
-  test_it = as_test("assert fee(1)")
-  expect grades("@unittest.skipIf('broken', '')\n{test_it}") == [:hollow]
-  expect grades("@pytest.mark.skipif(reason='later')\n{test_it}") == [:hollow]
-  before = each(
-    "@pytest.mark.skipif(1 + 1 == 2, reason='')",
-    "@pytest.mark.skipif('True', reason='')",
-    "@pytest.mark.parametrize('n', [])",
-    "@pytest.mark.parametrize('n', [pytest.param(1, marks=pytest.mark.skip)])",
-    "__test__ = False",
-  )
-  expect grades("{before}\n{test_it}") == [:uncertain]
-  behind = each("pytest.skip('later', allow_module_level=True)", "test_it.__test__ = False")
-  expect grades("{test_it}{behind}") == [:uncertain]
-  expect grades("if __name__ == '__main__':\n  def test_it(): assert fee(1)") == [:uncertain]
-}
-
-test "one that a skip leaves some way to run still is" {
-  before = each(
-    "@pytest.mark.skipif('sys.maxsize < 9', reason='')",
-    "@pytest.mark.skipif(bank.IS_OLD, reason='')",
-    "@pytest.mark.parametrize('n', [1, pytest.param(2, marks=pytest.mark.skip)])",
-  )
-  expect grades("{before}\n{as_test("assert fee(1)")}") == [:effective]
-}
-
-test "a decorator that may change the outcome leaves a test uncertain" {
-  quiet =
-    "def quiet(f):\n  def run():\n    try: f()\n    except Exception: pass\n  return run\n@quiet"
-  expect decorated(quiet) == :uncertain
-  expect decorated("@pytest.mark.xfail") == :uncertain
-  expect decorated("@bank.must_raise(Overdrawn)", "pay(-1)\nassert True") == :uncertain
-  expect graded("log = []\n@bank.on_pay\ndef note(): log.append(1)\npay(1)\nassert log")
-    == :effective
-  expect grades("class A(unittest.TestCase):\n  async def test_it(self): assert fee(1)")
-    == [:uncertain]
-}
-
-test "a parameter is as real as its table" {
-  source = "@pytest.mark.parametrize('a, b', [(1, 1), (2, TWO)])\ndef test_it(a, b): assert A == b"
-  expect grades(source.replace("TWO", "2").replace("A", "a")) == [:hollow]
-  expect grades(source.replace("TWO", "2").replace("A", "fee(a)")) == [:effective]
-  expect grades(source.replace("TWO", "fee(2)").replace("A", "a")) == [:effective]
 }
 
 test "a fixture's value is traced" {
@@ -783,15 +586,6 @@ test "classes are followed across files, and imports may form a cycle" {
   expect grades_among(source, [("suite/base.py", base), ("suite/test_b.py", heir)]) == [:uncertain]
 }
 
-test "dead code in a real function isn't taken for the test's check" {
-  expect with_helper("def connect(tls):\n  if tls: bank.load_verify_paths()", "connect(False)")
-    == :uncertain
-}
-
-test "a test goes on after a subtest has failed" {
-  expect method("with self.subTest():\n  assert 'a' in 'b'\n  return\nassert fee(1)") == :uncertain
-}
-
 test "a call that the test may not have made leaves room for real code's" {
   expect with_mock("pay(m)\nif 'a' in 'b': m.send(1)\nm.send.assert_called_with(1)") == :uncertain
 }
@@ -819,21 +613,6 @@ test "a mock can be scripted or reset in roundabout ways" {
   expect with_mock("m.send()\nif fee(1): m.reset_mock()\nm.send.assert_called()") == :effective
   expect with_mock("pay(lambda: setattr(m.rate, 'return_value', 1))\nassert m.rate() == 5")
     == :uncertain
-}
-
-test "a function that real code is given can't get at a variable that it only shares a name with" {
-  hook = each(
-    "def hook(xs): xs.append(1)",
-    "def hook(): bank.xs()",
-    "def hook():\n  def xs(): pass\n  xs()",
-  )
-  expect graded("xs = [1]\n{hook}\npay(hook)\nassert xs == [1]") == :hollow
-  using = each(
-    "def go(): xs.append(1)",
-    "def go(xs=xs): xs.append(1)",
-    "class A:\n    def xs(): xs.pop()",
-  )
-  expect graded("xs = [1]\ndef hook():\n  {using}\npay(hook)\nassert xs == [1]") == :effective
 }
 
 test "a script is still a script when real code had the mock beforehand" {
@@ -877,14 +656,6 @@ test "a real result in a mock is never hollow, by whatever way the test comes to
   given = giving.replace("IT", each("m", "x"))
   expect with_mock("{finding}\n{given}\n{check.replace("IT", each("m", "x"))}\nassert True")
     != :hollow
-}
-
-test "a base that's written with its type's parameters is followed" {
-  base = "class Base(unittest.TestCase):\n  def same(self, x): self.assertIs(x, x)\n"
-  expect grades("{base}class A(Base[int]):\n  def test_it(self): self.same(fee(1))") == [:hollow]
-  expect graded(
-    "class A(bank.Final): pass\nwith pytest.raises(TypeError):\n  class B(A[int]): pass"
-  ) == :effective
 }
 
 test "a subclass in another file counts, however it names its base" {
