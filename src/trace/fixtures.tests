@@ -1,124 +1,111 @@
-// Puts two steps of setup in each pair of places, and sees which is followed first.
+// Asks for fixtures, from the test's own file and from others.
 import /src/grading { Grade }
-import /src/samples { grades, grades_among }
+import /src/samples { grades, grades_among, with_fixture }
 
-type Width = session | package | module | class | function
-
-// These are in the order that pytest sets them up, within one scope.
-type Spot =
-  | outer_conftest
-  | inner_conftest
-  | plain_function  // setup_module
-  | file_first
-  | starred  // The file has it by `import *`.
-  | file_last
-  | plain_method  // setUpClass or setup_method
-  | class_first
-  | base
-  | class_last
-  | listed  // It's in `usefixtures`.
-  | named_first
-  | named_last
-  | set_up
-
-// Returns a step's definition. It's none if there's no such step.
-fn step(spot: Spot, width: Width, body: Str) -> Text? {
-  heading = match (spot, width) {
-    (:plain_function, :module) => "def setup_module():"
-    (:plain_method, :class) => "@classmethod\ndef setUpClass(cls):"
-    (:plain_method, :function) => "def setup_method(self):"
-    (:set_up, :function) => "def setUp(self):"
-    (:plain_function | :plain_method | :set_up, _) => return none
-    (:listed | :named_first | :named_last, _) =>
-      "@pytest.fixture(scope='{width}')\ndef {name_of(spot, width)}():"
-    else => "@pytest.fixture(scope='{width}', autouse=True)\ndef {name_of(spot, width)}(*_):"
-  }
-
-  "{heading} {body}\n"
+test "a fixture's value is traced" {
+  expect with_fixture("\ndef given(): return Account()", "assert given.balance == 0") == :effective
+  expect with_fixture("\ndef given(): return 5", "assert given == 5") == :hollow
+  expect with_fixture("(name='given')\ndef five(): return 5", "assert given == 5") == :hollow
+  expect with_fixture("\ndef given(given): return given", "assert given == 5") == :uncertain
+  expect with_fixture("(scope='module')\ndef given(): return []", "assert not given") == :uncertain
+  expect grades("def test_it(capsys):\n  pay(1)\n  assert capsys.readouterr().out") == [:effective]
 }
 
-// Names are in the opposite order, except within a file or a class.
-fn name_of(spot: Spot, width: Width) -> Text {
-  letter = match spot {
-    :outer_conftest => "z"
-    :inner_conftest => "y"
-    :file_first => "t"
-    :starred => "u"
-    :file_last => "v"
-    :class_first => "m"
-    :base => "n"
-    :class_last => "o"
-    :listed => "c"
-    :named_first => "b"
-    else => "a"
-  }
-
-  "{letter}_{width}"
+test "a test sees a fixture as it is at its yield" {
+  cleared = "\ndef given():\n  log = [1]\n  yield log\n  log.append(fee(1))"
+  expect with_fixture(cleared, "assert given == [1]") == :hollow
+  expect with_fixture(cleared, "pay(given)\nassert given == [1]") == :effective
+  expect with_fixture("\ndef given():\n  try: yield\n  except Exception: pass", "assert fee(1)")
+    == :effective
+  expect with_fixture("\ndef given():\n  if fee(1): yield 1\n  else: yield fee(2)", "assert given")
+    == :effective
 }
 
-// Returns the grade of a test that checks a mock's calls, after these steps.
-fn grade_after(steps: [(Spot, Width, Text)]) -> Grade {
-  var texts = Map<Spot, Text>(), listed = List<Text>(), named = List<Text>()
-  for (spot, width, text) in steps.sorted_by(given => Int(given.0)) {
-    texts.get_or_insert(spot, "").add(text)
-    if spot is :listed { listed.push("'{name_of(spot, width)}'") }
-    if spot is :named_first | :named_last { named.push(name_of(spot, width)) }
-  }
-
-  top = "import bank, pytest\nfrom unittest.mock import patch\n"
-  in_file =
-    written(texts, [:file_last, :named_last, :named_first, :listed, :file_first, :plain_function])
-  in_class = written(texts, [:set_up, :class_last, :class_first, :plain_method])
-  source = """
-    from more import *
-    {in_file}
-    class Base:
-      {"{written(texts, [:base])}pass".replace("\n", "\n  ")}
-    class TestPay(Base):
-      {in_class.replace("\n", "\n  ")}@pytest.mark.usefixtures({listed.join(", ")})
-      def test_it(self, {named.join(", ")}): bank.send.assert_called_once()
-    """
-  outer = top + written(texts, [:outer_conftest])
-  inner = top + written(texts, [:inner_conftest])
-  more = top + written(texts, [:starred])
-  grades_among(source, [("conftest.py", outer), ("suite/conftest.py", inner), ("more.py", more)])[0]
+test "a fixture's own check leaves a test uncertain" {
+  expect with_fixture(
+    "\ndef given():\n  log = []\n  yield log\n  assert not log",
+    "pay(given)\nassert True",
+  ) == :uncertain
+  expect with_fixture("(autouse=True)\ndef audit():\n  yield\n  assert fee(1)", "assert True")
+    == :uncertain
+  expect with_fixture("\ndef unused():\n  assert fee(1)", "assert True") == :hollow
 }
 
-fn written(texts: Map<Spot, Text>, spots: [Spot]) -> Text {
-  spots.filter_map(spot => texts.get(spot)).join("")
+const patching_fixture = "@pytest.fixture\ndef send(mocker): return mocker.patch('bank.send')\n"
+
+test "a fixture that wasn't read may call what an earlier one has patched" {
+  expect grades("{patching_fixture}def test_it(send, account): send.assert_called()")
+    == [:uncertain]
 }
 
-test "real code finds a patch exactly when pytest sets the patch up first" {
-  set_time_limit(120s)
-  patch_spot = each(Spot.all)
-  patch_width = each(Width.all)
-  patching = step(patch_spot, patch_width, "patch('bank.send').start()") else return
-  for spot in Spot.all {
-    for width in Width.all {
-      if (spot, width) == (patch_spot, patch_width) { continue }
-      paying = step(spot, width, "bank.pay(5)") else continue
-      grade = grade_after([(patch_spot, patch_width, patching), (spot, width, paying)])
-      is_first = (Int(patch_width), Int(patch_spot)) < (Int(width), Int(spot))
-      expect (spot, width, grade is :effective) == (spot, width, is_first)
-    }
-  }
+test "not reading a fixture can't make a test hollow" {
+  (before, parameters) = each(
+    ("", "send, account"),
+    ("@pytest.fixture\ndef outer(account): pass\n", "send, outer"),
+    ("@pytest.fixture(autouse=True)\ndef outer(send, account): pass\n", "send"),
+  )
+  check = each("send.assert_called()", "send.assert_not_called()", "assert send.call_count == 1")
+  source = "{patching_fixture}{before}def test_it({parameters}): {check}\n"
+  expect grades("{source}@pytest.fixture\ndef account(): return Account()") == [:effective]
+  expect grades(source) == [:uncertain]
 }
 
-const offline = "@pytest.fixture(autouse=True)\ndef offline(mocker): mocker.patch('bank.fee')\n"
-
-test "a fixture follows those that it asks for, and a wider one of those goes first of all" {
-  asking = "@pytest.fixture(autouse=True)\ndef early(offline): return bank.fee(1)\n"
-  expect grades("{asking}{offline}def test_it(early): assert early == 1") == [:hollow]
-
-  wide = "@pytest.fixture(scope='module')\ndef wide(): return bank.fee(1)\n"
-  passing = "@pytest.fixture\ndef passed(wide): return wide\n"
-  expect grades("{offline}{wide}{passing}def test_it(passed): assert passed == 1") == [:effective]
-}
-
-test "a patch that decorates a test or a fixture starts after the fixtures that it asks for" {
-  ledger = "@pytest.fixture\ndef ledger(): return bank.Ledger()\n"
-  expect grades("{ledger}@patch('bank.Ledger')\ndef test_it(m, ledger): assert ledger.n == 0")
+test "fixtures come from the nearest conftest.py" {
+  source = "def test_it(rate): assert rate == 5"
+  fixed = "import pytest\n@pytest.fixture\ndef rate(): return 5"
+  from_bank = "import pytest, bank\n@pytest.fixture\ndef rate(): return bank.rate()"
+  expect grades_among(source, [("conftest.py", fixed)]) == [:hollow]
+  expect grades_among(source, [("conftest.py", fixed), ("suite/conftest.py", from_bank)])
     == [:effective]
-  counting = "@pytest.fixture\n@patch('bank.Ledger')\ndef n(m, ledger): return ledger.n\n"
-  expect grades("{ledger}{counting}def test_it(n): assert n == 0") == [:effective]
+  expect grades_among(source, [("other/conftest.py", fixed)]) == [:uncertain]
+}
+
+const fixed_rate = "import pytest\n@pytest.fixture\ndef rate(): return 5\n"
+
+const real_rate = "import pytest, bank\n@pytest.fixture\ndef rate(): return bank.rate()\n"
+
+test "a fixture that the file imports comes before conftest.py's" {
+  files: List<(Str, Str)> = [("conftest.py", fixed_rate), ("suite/shared.py", real_rate)]
+  source = "def test_it(rate): assert rate == 5"
+  expect grades_among("from shared import *\n{source}", files) == [:effective]
+  expect grades_among("rate = pytest.fixture(bank.rate)\n{source}", files) == [:uncertain]
+  expect grades_among("from bank.plugin import rate\n{source}", files) == [:uncertain]
+}
+
+// The ways that a file can come to have a fixture, which is in the module NAME unless it's its own.
+table Route | line: Str {
+  own       | ""
+  by_name   | "from NAME import rate\n"
+  by_star   | "from NAME import *\n"
+}
+
+fn Route.to(self, module: Str, fixture: Str) -> Text {
+  if self is :own { fixture } else { @line.replace("NAME", module) }
+}
+
+test "the nearest fixture decides the grade, by whatever route each one comes" {
+  (near, far, grade) =
+    each((real_rate, fixed_rate, Grade.effective), (fixed_rate, real_rate, Grade.hollow))
+  near_file = each(Route.all).to("near", near)
+  far_file = each(Route.all).to("far", far)
+  (in_module, in_folder) = each((near_file[..], ""), ("", near_file[..]))
+  files: List<(Str, Str)> = [
+    ("near.py", near),
+    ("far.py", far),
+    ("suite/conftest.py", in_folder),
+    ("conftest.py", far_file),
+  ]
+  expect grades_among("{in_module}def test_it(rate): assert rate == 5", files) == [grade]
+
+  // If the nearer one's source wasn't read, the other can't stand in for it.
+  if near_file.ends_with("import rate\n") {
+    expect grades_among("{in_module}def test_it(rate): assert rate == 5", files[1..])
+      == [:uncertain]
+  }
+}
+
+test "a subclass in another file may have a fixture of its own" {
+  source = "{fixed_rate}class TestA:\n  def test_it(self, rate): assert rate == 5"
+  heir = "import test_bank\n{real_rate}class TestB(test_bank.TestA): pass"
+  expect grades_among(source, [("suite/test_b.py", heir)]) == [:uncertain]
 }

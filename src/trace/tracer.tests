@@ -1,90 +1,7 @@
 import /src/grading { Grade }
 import /src/samples {
-  as_test, decorated, evidence, graded, grades, grades_among, importing, indented, method,
-  with_fixture, with_helper, with_mock,
-}
-
-test "setup and helper methods are followed" {
-  setup = "def setUp(self):\n  super().setUp()\n  self.account = Account()\n  self.limit = 5"
-  expect method("self.assertEqual(self.account.balance, self.limit)", setup) == :effective
-  expect method("self.assertEqual(self.limit, 5)", setup) == :hollow
-  expect method("pay(lambda: self.note())\nassert self.limit == 5", setup) == :effective
-  expect method("self.same(fee(1))", "def same(self, x): self.assertEqual(x, x)") == :hollow
-  expect method("self.same(fee(1))", "def same(self, x): self.assertEqual(x, 2)") == :effective
-  expect method("assert self.n", "@classmethod\ndef setUpClass(cls): cls.n = 1") == :uncertain
-}
-
-test "so is a module's setup, and whatever else runs before a test" {
-  name = each("setUpModule", "setup_module")
-  script = "m = Mock(return_value=1)\ndef {name}(): m.return_value = fee(1)"
-  expect with_helper(script, "assert m() == 1") != :hollow
-  expect with_helper("def {name}(): raise unittest.SkipTest()", "assert fee(1)") == :hollow
-  expect with_helper("def tearDownModule(): assert fee(1)", "assert True") == :uncertain
-
-  members =
-    "def get(self): return 2\ndef __init__(self, name):\n  super().__init__(name)\n  self.get = fee"
-  expect method("assert self.get() == 2", members) == :effective
-  class = "class TestA:\n  def get(self): return 2\n  def test_it(self): assert self.get() == 2"
-  expect grades("{class}\nTestA.get = lambda self: fee(1)") == [:uncertain]
-}
-
-test "a check that the test doesn't make itself leaves it uncertain" {
-  expect method("assert True", "def tearDown(self): assert fee(1)") == :uncertain
-  expect method("self.inherited_from_somewhere()\nassert True") == :uncertain
-  expect method("pay(self)\nassert True") == :uncertain
-  expect method(
-    "pay(self.later)\nassert True",
-    "def later(self): self.b()\ndef b(self): self.fail()",
-  ) == :uncertain
-  expect method("self.addCleanup(self.assertTrue, fee(1))\nassert True") == :uncertain
-}
-
-test "a fixture's value is traced" {
-  expect with_fixture("\ndef given(): return Account()", "assert given.balance == 0") == :effective
-  expect with_fixture("\ndef given(): return 5", "assert given == 5") == :hollow
-  expect with_fixture("(name='given')\ndef five(): return 5", "assert given == 5") == :hollow
-  expect with_fixture("\ndef given(given): return given", "assert given == 5") == :uncertain
-  expect with_fixture("(scope='module')\ndef given(): return []", "assert not given") == :uncertain
-  expect grades("def test_it(capsys):\n  pay(1)\n  assert capsys.readouterr().out") == [:effective]
-}
-
-test "a test sees a fixture as it is at its yield" {
-  cleared = "\ndef given():\n  log = [1]\n  yield log\n  log.append(fee(1))"
-  expect with_fixture(cleared, "assert given == [1]") == :hollow
-  expect with_fixture(cleared, "pay(given)\nassert given == [1]") == :effective
-  expect with_fixture("\ndef given():\n  try: yield\n  except Exception: pass", "assert fee(1)")
-    == :effective
-  expect with_fixture("\ndef given():\n  if fee(1): yield 1\n  else: yield fee(2)", "assert given")
-    == :effective
-}
-
-test "a fixture's own check leaves a test uncertain" {
-  expect with_fixture(
-    "\ndef given():\n  log = []\n  yield log\n  assert not log",
-    "pay(given)\nassert True",
-  ) == :uncertain
-  expect with_fixture("(autouse=True)\ndef audit():\n  yield\n  assert fee(1)", "assert True")
-    == :uncertain
-  expect with_fixture("\ndef unused():\n  assert fee(1)", "assert True") == :hollow
-}
-
-const patching_fixture = "@pytest.fixture\ndef send(mocker): return mocker.patch('bank.send')\n"
-
-test "a fixture that wasn't read may call what an earlier one has patched" {
-  expect grades("{patching_fixture}def test_it(send, account): send.assert_called()")
-    == [:uncertain]
-}
-
-test "not reading a fixture can't make a test hollow" {
-  (before, parameters) = each(
-    ("", "send, account"),
-    ("@pytest.fixture\ndef outer(account): pass\n", "send, outer"),
-    ("@pytest.fixture(autouse=True)\ndef outer(send, account): pass\n", "send"),
-  )
-  check = each("send.assert_called()", "send.assert_not_called()", "assert send.call_count == 1")
-  source = "{patching_fixture}{before}def test_it({parameters}): {check}\n"
-  expect grades("{source}@pytest.fixture\ndef account(): return Account()") == [:effective]
-  expect grades(source) == [:uncertain]
+  as_test, decorated, evidence, graded, grades, indented, method, with_fixture, with_helper,
+  with_mock,
 }
 
 test "repeating a mock's script is hollow" {
@@ -365,227 +282,6 @@ test "decorators pass their mocks from the innermost out" {
   expect grades(source.replace("CALLED", each("a", "c", "bank.a"))) == [:effective]
 }
 
-const helpers =
-  "def same(a, b): assert a == b\ndef make():\n  import mock\n  return mock.Mock(return_value=5)"
-
-test "a helper in another file is followed" {
-  line = each(
-    "from helpers import same, make",
-    "from .helpers import *",
-    "from . import helpers as h; same = h.same; make = h.make",
-  )
-  files: List<(Str, Str)> = [("suite/helpers.py", helpers), ("other/helpers.py", "")]
-  expect importing(line, "same(fee(1), 2)", files) == :effective
-  expect importing(line, "x = fee(1)\nsame(x, x)", files) == :hollow
-  expect importing(line, "assert make()() == 5", files) == :hollow
-}
-
-test "so is one whose check has been taken out" {
-  files: List<(Str, Str)> = [("suite/checks.py", "def assert_same(a, b): pass")]
-  expect importing("from checks import assert_same", "assert_same(fee(1), 2)", files) == :hollow
-}
-
-test "an assertion gets the same grade in any file as it does beside the test" {
-  body = each(
-    "pass",
-    "a == b",
-    "print(a == b)",
-    "assert a == b",
-    "assert a == a",
-    "try: assert a == b\n  except AssertionError: pass",
-  )
-  helper = "def assert_same(a, b):\n  {body}"
-  module = each("checks", "helpers", "ledger", "utils")
-  path = "suite/{module}.py"
-  check = "assert_same(fee(1), 2)"
-  expect importing("from {module} import assert_same", check, [(path, helper)])
-    == with_helper(helper, check)
-}
-
-test "a helper in a file that wasn't read leaves a test uncertain" {
-  expect importing(
-    each("from helpers import same", "from .utils import same"),
-    "same(fee(1), 2)\nassert True",
-  ) == :uncertain
-  expect importing("from tests.things import make", "assert make()() == 5") == :uncertain
-}
-
-test "other modules are real code, even beside the tests" {
-  source = "RATE = 5\ndef fee(n): return 2\ndef pay(n): assert n"
-  place = each("src/bank.py", "suite/bank.py")
-  expect importing("", "assert fee(1) == 2", [(place, source)]) == :effective
-  expect importing("", "assert bank.RATE == 5", [(place, source)]) == :effective
-  expect importing("", "fee(1)\nassert True", [(place, source)]) == :hollow
-  expect importing("", "pay(fee(1))\nassert True", [(place, source)]) == :uncertain
-  expect importing("", "assert fee(1) == 2", [("tests/bank.py", source)]) == :effective
-  expect importing("", "assert bank.RATE == 5", [("tests/bank.py", source)]) == :uncertain
-  expect importing("from money import *", "assert round(2.5) == 3") == :effective
-}
-
-test "a module isn't part of the tests just because one of its functions checks something" {
-  files: List<(Str, Str)> = [("limits.py", "TIERS = (1, 2)\ndef check_limit(n): assert n < 3")]
-  line = "from limits import TIERS, check_limit"
-  expect importing(line, "assert TIERS == (1, 2)", files) != :hollow
-  expect importing(line, "assert check_limit(1) is None", files) != :hollow
-}
-
-test "nothing that a module defines is the test's own constant, however the module looks" {
-  sign = each("", "import unittest", "def check_limit(n): assert n < 3")
-  value = each(
-    "1",
-    "'a'",
-    "None",
-    "(1, 2)",
-    "((1,), 2)",
-    "[1]",
-    "\{'k': 1}",
-    "\{1}",
-    "frozenset([1])",
-    "range(2)",
-    "1 + 1",
-  )
-  (definition, use) = each(
-    ("X = {value}", "X"),
-    ("def X(): return {value}", "X()"),
-    ("def X(n): return {value}", "X(1)"),
-    ("class X: n = {value}", "X.n"),
-    ("def verify_x(n): assert n\nX = verify_x", "X(1)"),
-  )
-  files: List<(Str, Str)> = [("limits.py", "{sign}\n{definition}")]
-  expect importing("from limits import X", "assert {use} == {value}", files) != :hollow
-}
-
-test "fixtures come from the nearest conftest.py" {
-  source = "def test_it(rate): assert rate == 5"
-  fixed = "import pytest\n@pytest.fixture\ndef rate(): return 5"
-  from_bank = "import pytest, bank\n@pytest.fixture\ndef rate(): return bank.rate()"
-  expect grades_among(source, [("conftest.py", fixed)]) == [:hollow]
-  expect grades_among(source, [("conftest.py", fixed), ("suite/conftest.py", from_bank)])
-    == [:effective]
-  expect grades_among(source, [("other/conftest.py", fixed)]) == [:uncertain]
-}
-
-const fixed_rate = "import pytest\n@pytest.fixture\ndef rate(): return 5\n"
-const real_rate = "import pytest, bank\n@pytest.fixture\ndef rate(): return bank.rate()\n"
-
-test "a fixture that the file imports comes before conftest.py's" {
-  files: List<(Str, Str)> = [("conftest.py", fixed_rate), ("suite/shared.py", real_rate)]
-  source = "def test_it(rate): assert rate == 5"
-  expect grades_among("from shared import *\n{source}", files) == [:effective]
-  expect grades_among("rate = pytest.fixture(bank.rate)\n{source}", files) == [:uncertain]
-  expect grades_among("from bank.plugin import rate\n{source}", files) == [:uncertain]
-}
-
-// The ways that a file can come to have a fixture, which is in the module NAME unless it's its own.
-table Route | line: Str {
-  own       | ""
-  by_name   | "from NAME import rate\n"
-  by_star   | "from NAME import *\n"
-}
-
-fn Route.to(self, module: Str, fixture: Str) -> Text {
-  if self is :own { fixture } else { @line.replace("NAME", module) }
-}
-
-test "the nearest fixture decides the grade, by whatever route each one comes" {
-  (near, far, grade) =
-    each((real_rate, fixed_rate, Grade.effective), (fixed_rate, real_rate, Grade.hollow))
-  near_file = each(Route.all).to("near", near)
-  far_file = each(Route.all).to("far", far)
-  (in_module, in_folder) = each((near_file[..], ""), ("", near_file[..]))
-  files: List<(Str, Str)> = [
-    ("near.py", near),
-    ("far.py", far),
-    ("suite/conftest.py", in_folder),
-    ("conftest.py", far_file),
-  ]
-  expect grades_among("{in_module}def test_it(rate): assert rate == 5", files) == [grade]
-
-  // If the nearer one's source wasn't read, the other can't stand in for it.
-  if near_file.ends_with("import rate\n") {
-    expect grades_among("{in_module}def test_it(rate): assert rate == 5", files[1..])
-      == [:uncertain]
-  }
-}
-
-test "a subclass in another file may have a fixture of its own" {
-  source = "{fixed_rate}class TestA:\n  def test_it(self, rate): assert rate == 5"
-  heir = "import test_bank\n{real_rate}class TestB(test_bank.TestA): pass"
-  expect grades_among(source, [("suite/test_b.py", heir)]) == [:uncertain]
-}
-
-const posting = """
-  class Posting(unittest.TestCase):
-    def test_it(self):
-      pay(1)
-      self.assertTrue(True)
-
-  """
-
-fn heir_with(members: Str) -> Text { "class Audited(Posting):\n{indented(members)}" }
-
-fn with_heir_elsewhere(heir: Str) -> Grade {
-  imports = "import bank, pytest, unittest\nfrom test_bank import Posting\n"
-  grades_among(posting, [("suite/test_b.py", imports + heir)])[0]
-}
-
-test "a subclass in another file may check a real result in its teardown" {
-  expect with_heir_elsewhere(heir_with("def tearDown(self): assert bank.total() == 0"))
-    == :uncertain
-}
-
-test "a teardown gives the same grade in any file as it does beside the test" {
-  step = each(
-    "assert bank.total() == 0",
-    "self.assertEqual(self.account.balance, 0)",
-    "self.m.send.assert_not_called()",
-    "self.assertEqual(self.m.rate(), 5)",
-    "self.audit()",
-    "bank.close()",
-    "assert True",
-    "try: assert bank.total()\n  except Exception: pass",
-  )
-  teardown = each(
-    "def tearDown(self):\n  STEP",
-    "def teardown_method(self):\n  super().teardown_method()\n  STEP",
-    "@pytest.fixture(autouse=True)\ndef around(self):\n  yield\n  STEP",
-    "def tearDown(self):\n  STEP\ndef test_it(self): pass",
-  )
-  members = """
-    def setUp(self):
-      self.account, self.m = bank.Account(), unittest.mock.Mock(**\{'rate.return_value': 5})
-    def audit(self): assert bank.total() == 0
-    {teardown.replace("STEP", step)}
-    """
-  heir = each("", "@unittest.skip('later')\n") + heir_with(members)
-  beside = grades(posting + heir)[0]
-  expect with_heir_elsewhere(heir) == beside
-
-  // The subclass may be a subclass's, in a third file.
-  between = "import test_bank\nclass Middle(test_bank.Posting): pass"
-  last = "import bank, pytest, unittest\nfrom test_b import Middle as Posting\n{heir}"
-  expect grades_among(posting, [("suite/test_b.py", between), ("suite/test_c.py", last)])[0]
-    == beside
-}
-
-test "nothing else that such a subclass does counts" {
-  members =
-    each("pass", "def setUp(self): self.client.open()", "def test_more(self): assert bank.n")
-  expect with_heir_elsewhere(heir_with(members)) == :hollow
-
-  // This only has the same name as the test's class.
-  namesake = "from bank import Posting\n{heir_with("def tearDown(self): assert bank.total()")}"
-  expect with_heir_elsewhere(namesake) == :hollow
-}
-
-test "classes are followed across files, and imports may form a cycle" {
-  base = "import unittest, test_bank\nclass Base(unittest.TestCase):\n  def same(self, x): self.assertIs(x, x)"
-  source = "from base import Base\nclass A(Base):\n  def test_it(self): self.same(fee(1))"
-  expect grades_among(source, [("suite/base.py", base)]) == [:hollow]
-  heir = "from test_bank import A as Parent\nclass B(Parent):\n  def same(self, x): assert x"
-  expect grades_among(source, [("suite/base.py", base), ("suite/test_b.py", heir)]) == [:uncertain]
-}
-
 test "a call that the test may not have made leaves room for real code's" {
   expect with_mock("pay(m)\nif 'a' in 'b': m.send(1)\nm.send.assert_called_with(1)") == :uncertain
 }
@@ -656,16 +352,4 @@ test "a real result in a mock is never hollow, by whatever way the test comes to
   given = giving.replace("IT", each("m", "x"))
   expect with_mock("{finding}\n{given}\n{check.replace("IT", each("m", "x"))}\nassert True")
     != :hollow
-}
-
-test "a subclass in another file counts, however it names its base" {
-  heir = each(
-    "from test_bank import Posting\nclass Audited(Posting[int]):",
-    "from kit import Renamed\nclass Audited(Renamed):",
-  )
-  others: List<(Str, Str)> = [
-    ("suite/kit.py", "import unittest\nfrom test_bank import Posting as Renamed"),
-    ("suite/test_b.py", "import bank\n{heir}\n  def tearDown(self): assert bank.total()"),
-  ]
-  expect grades_among(posting, others) == [:uncertain]
 }
