@@ -13,14 +13,14 @@ test "numbers are compared by their values, whatever their types" {
   expect compare("Gt", written("Decimal('0.2')"), written("0.1")) == some(true)
 }
 
-test "there's no answer where rounding may hide a difference" {
+test "a comparison has no answer where rounding may hide a difference" {
   expect compare("Eq", written("Decimal('0.1')"), written("0.1")) is none
   expect compare("Eq", :integer(9_007_199_254_740_993), written("9007199254740992.0")) is none
   other = each("Decimal('NaN')", "Decimal('1.0000000000000000001')", "1j", "0x10000000000000000")
   expect written(other) is :other(_)
 }
 
-test "nor is there one where Python raises, or may give either" {
+test "a comparison has no answer where Python raises, or may give either" {
   expect compare("Lt", :nothing, :integer(1)) is none
   expect compare("In", :integer(1), :text("1")) is none
   expect compare("Is", :text("wire"), :text("wire")) is none

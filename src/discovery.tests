@@ -71,7 +71,7 @@ test "a test is hidden if every way takes its name" {
     == ["test_a hidden by 3", "test_a"]
 }
 
-test "it's in doubt if only an exception or an empty loop would leave it its name" {
+test "a test is in doubt if only an exception or an empty loop would leave it its name" {
   later = each(
     "try:\n  import x\n  test_a = 1\nexcept ImportError: pass",
     "for n in [1]:\n  pass\n  test_a = 1",

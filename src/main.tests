@@ -217,7 +217,7 @@ test "running a mock's coroutine only repeats its answer" with scenarios {
   expect_report(source, "", CommandResult { exit_code: 1, stdout })
 }
 
-test "so does parsing a mock's reply" with scenarios {
+test "parsing a mock's reply only repeats its answer" with scenarios {
   source = """
     import json
     from unittest.mock import Mock
@@ -338,7 +338,7 @@ test "a plain standard call on something untraced is uncertain" with scenarios {
   expect_report(source, "--only effective", CommandResult { exit_code: 0, stdout })
 }
 
-test "another standard call on a mock's answer is uncertain" with scenarios {
+test "a standard call that isn't plain leaves a mock's answer uncertain" with scenarios {
   source = """
     import base64, os
     from unittest.mock import Mock
@@ -357,7 +357,7 @@ test "another standard call on a mock's answer is uncertain" with scenarios {
   expect_report(source, "--only effective", CommandResult { exit_code: 0, stdout })
 }
 
-test "another standard call on anything else is real" with scenarios {
+test "a standard call that isn't plain is real on anything but a mock's answer" with scenarios {
   source = """
     import base64, json, os
     import bank

@@ -26,7 +26,7 @@ test "a grandparent's test is listed if any runner may collect the subclass" {
   expect listed([("base.py", contract), ("test_a.py", source)]) == ["Common.test_open hollow"]
 }
 
-test "it isn't for a subclass that no runner collects, or for a namesake's" {
+test "a grandparent's test isn't listed for a namesake's subclass, or one that isn't collected" {
   (file, heir) = each(
     ("test_a.py", "from base import Contract\nclass Stub(Contract, dict): pass"),
     ("test_a.py", "from bank import Contract\nclass TestLive(Contract): pass"),
@@ -75,7 +75,7 @@ test "only a TestCase is listed from an __init__.py, or for being imported" {
     == ["Smoke.test_up hollow"]
 }
 
-test "it isn't if the importer is left with no name for it" {
+test "an imported TestCase isn't listed if the importer is left with no name for it" {
   (exports, importing) = each(
     ("", "import shared"),
     ("", "def load():\n  from shared import Smoke"),

@@ -48,7 +48,7 @@ test "a stamp changes with the test's text, its decorators and the lines that ar
   expect stamp_with(before, after) != original
 }
 
-test "nothing else changes it" {
+test "a stamp doesn't change with line numbers, or with lines that aren't quoted" {
   (before, after) = each(
     ("\n", "\n"),
     ("\n", "\r\n"),

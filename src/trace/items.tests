@@ -33,7 +33,7 @@ test "a check that every item makes true is hollow, whatever real code adds to i
   expect for_items("n", "[1, 2]", "assert fee(n) == 0 or n > 1") == :effective
 }
 
-test "the evidence names the condition" {
+test "the evidence names the condition that no item meets" {
   expect evidence(as_test("for n in [1, 2]:\n  if n > 5:\n    assert fee(n)"))
     == ["5: never reached, because the condition on line 4 is false for every item that gets there"]
 }
@@ -51,7 +51,7 @@ test "one row has to meet every condition on the way" {
   expect for_items(names, rows, body.replace("LIMIT", "1")) == :effective
 }
 
-test "a row may hold other things too" {
+test "a condition on a row's constant is worked out, whatever else the row holds" {
   rows = "[('wire', {each("[1]", "Decimal(1)", "bank.EUR")}), ('card', None)]"
   expect for_items("kind, more", rows, "pay(more)\nif kind == 'WIRE': assert fee(1)") == :hollow
   expect for_items("row", "[\{'kind': 'wire'}]", "if row['kind'] == 'WIRE': assert fee(1)")
@@ -105,13 +105,13 @@ test "no run gets to the end of a loop that an item always leaves" {
   expect graded(body.replace("LIMIT", "2")) == :effective
 }
 
-test "any other condition goes both ways" {
+test "a condition on an item that isn't worked out goes both ways" {
   condition = each("n % 2 == 7", "n == k", "len(k) > 9", "k.startswith('x')", "n > bank.LIMIT")
   expect for_items("n, k", "[(1, 'a'), (2, 'b')]", "if {condition}: assert fee(n)") == :effective
   expect for_items("n", "[1, fee(1)]", "if n > 5: assert fee(n)") == :effective
 }
 
-test "so does one on an item, or a list of them, that may have changed" {
+test "a condition goes both ways if its item, or the list of them, may have changed" {
   body = each(
     "xs = [1]\nfor n in xs:\n  if n > 5: assert fee(n)\n  else: xs.append(9)",
     "xs = [1]\nys = list(xs)\nys[0] = 9\nfor n in ys:\n  if n > 5: assert fee(n)",
@@ -141,7 +141,7 @@ test "a list in one of several tables may have been changed by an earlier run of
     == [:uncertain]
 }
 
-test "so may one that has a name of its own" {
+test "a list in a table may have been changed if it has a name of its own" {
   rows = each("[LOG]", "[pytest.param(LOG)]")
   source = "LOG = []\n@pytest.mark.parametrize('xs', {rows})\ndef test_it(xs):\n  pay(LOG)"
   expect grades("{source}\n  if xs: assert fee(1)") == [:uncertain]

@@ -27,7 +27,7 @@ test "a script's constants and length are hollow, or uncertain once real code ha
   expect scripted_as(script, "Service(gw).run()\nassert {condition}") == :uncertain
 }
 
-test "so they are if real code ran after the test had taken the answer" {
+test "a script's parts are uncertain if real code ran after the test had taken the answer" {
   running = each("Service(gw).open(3)", "pay(got)")
   expect scripted_as(accounts, "got = gw.get()\n{running}\nassert len(got) == 3") == :uncertain
   expect scripted_as(accounts, "got = gw.get()\n{running}\nassert got[2].id == 3") == :effective
@@ -55,14 +55,14 @@ test "comparing an answer with its script written again is uncertain" {
   expect scripted_as(accounts, "{running}\nassert Account(2) in gw.get()") == :uncertain
 }
 
-test "so is checking that a scripted object isn't None" {
+test "checking that a scripted object isn't None is uncertain" {
   check = each("assert gw.get() is not None", "if gw.get() is None: pytest.fail('')")
   expect scripted_as(each("Account(5)", "bank.Status.OK"), check) == :uncertain
   expect scripted_as(accounts, "for a in gw.get(): assert a is not None") == :uncertain
   expect scripted_as("bank.find(5)", check) == :effective
 }
 
-test "a check on the real part is effective" {
+test "a check on a script's real part is effective" {
   (script, condition) = each(
     ("Account(5)", "gw.get().id == 5"),
     ("Account(5)", "gw.get() == Account(6 - 1)"),
@@ -99,7 +99,7 @@ test "each column is as real as its own cells" {
     == :effective
 }
 
-test "so is each part of a row that's taken whole" {
+test "each part of a row that's taken whole is as real as it is itself" {
   expect for_items("row", "[{reply}]", "assert row['fee'] == 1") == :hollow
   expect for_items("row", "[{reply}]", "assert row['status'] == 1") == :effective
   expect for_items("row", "[{reply}]", "pay(row); assert row['fee'] == 1") == :effective

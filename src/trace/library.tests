@@ -97,7 +97,7 @@ test "plain calls leave a value as real as it was" (first: PlainStep, rest: List
   expect graded_after("from helpers import x", steps) == :uncertain
 }
 
-test "any other call makes a mock's answer uncertain, and leaves a real result real" (
+test "a call that isn't plain makes a mock's answer uncertain, and leaves a real result real" (
   before: List<Step>,
   other: OtherStep,
   after: List<Step>,
@@ -181,7 +181,7 @@ test "getattr reads a mock as a dot does" {
 
 fn with_answer(body: Str) -> Grade { with_library("m = Mock(return_value='a')\n{body}") }
 
-test "any other call counts as real code when it's given no mock's answer" {
+test "a call that isn't plain counts as real code when it's given no mock's answer" {
   expect with_library("assert decode('YQ==') == b'a'") == :effective
   expect with_library("from helpers import reply\nassert decode(reply) == b'a'") == :effective
   expect with_answer("from helpers import service\nassert decode(service(m))") == :effective

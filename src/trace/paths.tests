@@ -21,7 +21,7 @@ test "a scripted method of a real object's attribute is uncertain, however the m
     == ["5: may only read back what the test put there, in `Service(...).repo.find(...)` on line 5"]
 }
 
-test "so it is when a helper, a fixture or the file has made the object" {
+test "a mock behind a real object is uncertain if a helper, a fixture or the file made that" {
   make = "def make():\n  repo = Mock()\n  repo.find.return_value = 7\n  return "
   check = "assert s.repo.find(1) == 7"
   expect grades("{make}Service(repo)\n{as_test("s = make()\n{check}")}") == [:uncertain]
@@ -31,13 +31,13 @@ test "so it is when a helper, a fixture or the file has made the object" {
     == [:uncertain]
 }
 
-test "and when the answer is compared with the real value that was scripted" {
+test "a mock behind a real object is uncertain when it's compared with its real script" {
   (value, check) = each(("a", "IT is a"), ("a", "IT.n == a.n"), ("bank.EUR", "IT == bank.EUR"))
   start = "a = Account()\nrepo.find.return_value = {value}\ns = Service(repo)"
   expect with_repo("{start}\nassert {check.replace("IT", "s.repo.find(1)")}") == :uncertain
 }
 
-test "what the real object does with the mock is still a real result" {
+test "what a real object does with its mock is still a real result" {
   check = each(
     "assert s.find(1) == 7",
     "assert s.repo.count() == 7",
@@ -74,7 +74,7 @@ test "the very path that the test scripted is hollow, until real code runs" {
     == :uncertain
 }
 
-test "it isn't hollow if something real may be the answer" {
+test "a path that the test scripted isn't hollow if something real may be the answer" {
   script = each(
     "s.repo.find.return_value = real",
     "if real: s.repo.find.return_value = 7",

@@ -39,7 +39,7 @@ test "a setting that's read straight back isn't a real result" {
     == ["5: may only read back what the test put there, in `os.environ[...]` on line 5"]
 }
 
-test "it is once real code has run" {
+test "a setting that's read back is a real result once real code has run" {
   running = each(
     "pay(1)",
     "import bank.setup",
@@ -53,7 +53,7 @@ test "it is once real code has run" {
   expect with_patchers("s = Service()\n{each(Setting.all).code}\n{running}\n{check}") == :effective
 }
 
-test "so is another setting, or one whose patch has ended" {
+test "a setting that the test didn't make, or whose patch has ended, is a real result" {
   body = each(
     "monkeypatch.setenv('ZONE', 'EU')",
     "patch.dict(bank.CONFIG, REGION='EU').start()",
@@ -71,7 +71,7 @@ test "a real value that's put in is still real, but not when it's compared with 
   expect with_patchers("{start}\nassert os.environ['REGION'] == bank.EU") == :uncertain
 }
 
-test "the same goes for any dict that's patched" {
+test "what's read back from any patched dict is uncertain until real code has run" {
   config = each("bank.CONFIG", "s.config", "own")
   check = each("{config}['fee'] == 2", "{config} == \{'fee': 2}", "{config}.get('fee')")
   start = "s, own = Service(), \{}\npay(own)\nwith patch.dict({config}, \{'fee': 2}):"

@@ -13,7 +13,7 @@ test "a skip that constants may decide leaves a test uncertain" {
     .starts_with("2: the test only works on a way that may never be taken, because constants")
 }
 
-test "a mark that makes no difference doesn't, whatever decides it" {
+test "a harmless mark doesn't leave a test uncertain, whatever decides it" {
   expect grades("if 1 + 1 == 2: pytestmark = pytest.mark.slow\n{working}") == [:effective]
 }
 
@@ -22,13 +22,13 @@ test "a hollow test's evidence is from a way on which it runs" {
     == ["4: only constants are checked"]
 }
 
-test "an expected failure counts only on its own way too" {
+test "a conditional expected failure counts only on its own way" {
   failing = "if bank.OLD: pytestmark = pytest.mark.xfail\n"
   expect grades(failing + working) == [:effective]
   expect grades("{failing}else: {skip}\n{working}") == [:uncertain]
 }
 
-test "so does a mark that's a decorator, or is on a row" {
+test "a conditional mark on a test or a row counts only on its own way" {
   (other, grade) = each(("slow", Grade.effective), ("skip('new')", Grade.hollow))
   mark = "pytest.mark.skip if sys.platform == 'win32' else pytest.mark.{other}"
   expect grades("import sys\nmark = {mark}\n@mark\n{working}") == [grade]
