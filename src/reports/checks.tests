@@ -143,3 +143,53 @@ test "the report quotes a helper in another file" with scenarios {
   files: List<(Str, [u8])> = [("tests/helpers.py", helpers_py), ("tests/test_a.py", test_a_py)]
   expect_suite_report(files, "tests", CommandResult { exit_code: 1, stdout })
 }
+
+test "a self-comparison or a message is hollow, and other weak checks aren't" with scenarios {
+  source = """
+    from bank import fee, rows
+
+    def test_difference():
+        x = fee(1)
+        assert abs(x - x) < 0.01
+
+    def test_real_difference():
+        x = fee(1)
+        assert abs(x - 2) < 0.01
+
+    def test_pairs():
+        assert all(a == a for a, b in zip(rows(), [1, 2]))
+
+    def test_no_nan():
+        assert not any(a != a for a in rows())
+
+    def test_message():
+        assert f"got \{fee(1)}"
+
+    def test_bare_f_string():
+        assert f"\{fee(1)}"
+
+    def test_weak():
+        assert len(rows()) >= 0
+    """
+  stdout = """
+    test_a.py:7: effective: test_real_difference
+         9 | assert abs(x - 2) < 0.01
+             effective: checks a real result, from `fee(...)` on line 8
+
+    test_a.py:14: effective: test_no_nan
+        15 | assert not any(a != a for a in rows())
+             effective: checks a real result, from `rows()` on line 15
+
+    test_a.py:20: effective: test_bare_f_string
+        21 | assert f"\{fee(1)}"
+             effective: checks a real result, from `fee(...)` on line 21
+
+    test_a.py:23: effective: test_weak
+        24 | assert len(rows()) >= 0
+             effective: checks a real result, from `rows()` on line 24
+
+    7 tests: 4 effective, 0 uncertain, 3 hollow
+
+    """
+  expect_report(source, "--only effective", CommandResult { exit_code: 1, stdout })
+}
