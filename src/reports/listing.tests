@@ -105,3 +105,179 @@ test "a class is listed if it may be collected, and uncertain unless it's seen t
   ]
   expect_suite_report(files, "tests", CommandResult { exit_code: 1, stdout })
 }
+
+test "a test is listed however far back it's inherited from, and however its class is named"
+    with scenarios {
+  base_py = """
+    from typing import Generic, TypeVar
+    import bank
+
+    T = TypeVar("T")
+
+    class Root:
+        def test_open(self):
+            assert True
+
+    class Common(Root):
+        def test_fee(self):
+            assert bank.fee(100) == 1
+
+    class Contract(Common):
+        pass
+
+    class Typed(Generic[T]):
+        def test_typed(self):
+            assert True
+
+    class Old:
+        def test_renamed(self):
+            assert True
+
+    class Unused:
+        def test_unused(self):
+            assert True
+    """
+  kit_py = "from base import Old as New"
+  live_py = """
+    import unittest
+    from base import Contract, Typed
+    from kit import New
+
+    class TestLive(Contract, unittest.TestCase):
+        pass
+
+    class TestAgain(Contract, unittest.TestCase):
+        pass
+
+    class TestTyped(Typed[int], unittest.TestCase):
+        pass
+
+    class TestRenamed(New, unittest.TestCase):
+        pass
+    """
+  stdout = """
+    tests/base.py:7: hollow: Root.test_open
+         8 | assert True
+             hollow: only constants are checked
+
+    tests/base.py:18: hollow: Typed.test_typed
+        19 | assert True
+             hollow: only constants are checked
+
+    tests/base.py:22: hollow: Old.test_renamed
+        23 | assert True
+             hollow: only constants are checked
+
+    4 tests: 1 effective, 0 uncertain, 3 hollow
+
+    """
+  files: List<(Str, [u8])> = [
+    ("tests/base.py", base_py),
+    ("tests/kit.py", kit_py),
+    ("tests/test_live.py", live_py),
+  ]
+  expect_suite_report(files, "--only hollow tests", CommandResult { exit_code: 1, stdout })
+}
+
+test "a TestCase is listed from __init__.py or where it's imported from, and so is a lone runTest"
+    with scenarios {
+  init_py = """
+    import unittest
+
+    class Smoke(unittest.TestCase):
+        def test_package(self):
+            assert True
+
+    class Probe:
+        def test_connection(self):
+            return True
+    """
+  named_py = """
+    import unittest
+
+    class Named(unittest.TestCase):
+        def test_named(self):
+            assert True
+
+    class NotTaken(unittest.TestCase):
+        def test_not_taken(self):
+            assert True
+    """
+  shared_py = """
+    import unittest
+    import bank
+
+    class Shared(unittest.TestCase):
+        def test_star(self):
+            assert True
+
+        def test_fee(self):
+            assert bank.fee(100) == 1
+
+    class Database:
+        def test_connection(self):
+            return True
+    """
+  a_py = """
+    import unittest
+    import bank
+    from tests.shared import *
+    from tests.named import Named
+
+    class Single(unittest.TestCase):
+        def runTest(self):
+            assert True
+    """
+  b_py = """
+    import unittest
+    import bank
+    from tests.shared import Shared
+
+    class Both(unittest.TestCase):
+        def runTest(self):
+            assert True
+
+        def test_both(self):
+            assert bank.fee(100) == 1
+    """
+  stdout = """
+    tests/__init__.py:4: hollow: Smoke.test_package
+         5 | assert True
+             hollow: only constants are checked
+
+    tests/named.py:4: hollow: Named.test_named
+         5 | assert True
+             hollow: only constants are checked
+
+    tests/shared.py:5: hollow: Shared.test_star
+         6 | assert True
+             hollow: only constants are checked
+
+    tests/test_a.py:7: hollow: Single.runTest
+         8 | assert True
+             hollow: only constants are checked
+
+    6 tests: 2 effective, 0 uncertain, 4 hollow
+
+    """
+  files: List<(Str, [u8])> = [
+    ("tests/__init__.py", init_py),
+    ("tests/named.py", named_py),
+    ("tests/shared.py", shared_py),
+    ("tests/test_a.py", a_py),
+    ("tests/test_b.py", b_py),
+  ]
+  expect_suite_report(files, "--only hollow tests", CommandResult { exit_code: 1, stdout })
+
+  excluding = "--exclude tests/named.py --exclude tests/test_a.py"
+  signing = "--signoffs signed.txt --sign backlog --test tests/__init__.py:4"
+  totals = """
+    4 tests: 2 effective, 0 uncertain, 2 hollow
+    signed off: 0 uncertain, 1 hollow; open: 0 uncertain, 1 hollow; lapsed: 0
+
+    """
+  expect_suite_report(files, "{excluding} {signing} tests", CommandResult {
+    exit_code: 1,
+    stdout: totals,
+  })
+}
