@@ -7,7 +7,8 @@ hollow. Pass seeds to try other tests.
 """
 import re
 
-from drawing import ACTIONS, CHECKS, COMPOUNDS, Suite, as_method, block, expand, for_each_seed
+from drawing import ACTIONS, CHECKS, COMPOUNDS, Suite, as_method, block, expand
+from harness import for_each_seed, indented
 
 COUNT = 1500
 
@@ -36,7 +37,7 @@ def steered_block(rng, depth, in_loop):
         return lines + [re.sub(r"\bV\b", "1", rng.choice(OWN_ACTIONS))]
     for part in rng.choice(COMPOUNDS):
         if part in "BL":
-            lines += ["    " + line for line in steered_block(rng, depth + 1, part == "L")]
+            lines += indented(steered_block(rng, depth + 1, part == "L"))
         else:
             lines.append(expand(rng, re.sub(r"\b[VC]\b", "fee(1)", part)))
     return lines

@@ -15,13 +15,13 @@ import keyword
 import math
 import random
 import sys
-import textwrap
 import types
 import unittest
 from itertools import product
 from unittest import mock
 
-from drawing import Overdrawn, grade, make_bank
+from drawing import Overdrawn, make_bank
+from harness import expect_none, grade, indented
 
 RUNS = 40
 
@@ -38,10 +38,6 @@ KINDS = {}
 def kind(function):
     KINDS[function.__name__] = function
     return function
-
-
-def indented(text):
-    return textwrap.indent(text, "    ")
 
 
 def file(body, top="", members="", decorator="", bottom=""):
@@ -525,10 +521,9 @@ def check(title):
         works = len({outcome(code, entry.file[:-3], run) for run in range(RUNS)}) > 1
         tally[works, entry.grade] += 1
         if entry.grade == ("hollow" if works else "effective"):
-            wrong.append(f"{files[entry.file].removeprefix(HEADER).strip()}\n{entry.text}\n")
+            wrong.append(f"{files[entry.file].removeprefix(HEADER).strip()}\n{entry.text}")
 
-    print(*sorted(wrong, key=len)[:8], sep="\n", end="")
-    assert not wrong, f"{len(wrong)} of {len(files)} grades are wrong"
+    expect_none(wrong, len(files))
 
     # Calling every test uncertain would keep the rules too.
     effective, hollow = tally[True, "effective"], tally[False, "hollow"]

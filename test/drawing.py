@@ -1,17 +1,13 @@
-"""What the random tests share: Python to draw from, a bank to run it against, and the command."""
-import os
+"""What the random tests share: Python to draw from, a bank to run it against, and a suite of such tests."""
 import random
 import re
-import subprocess
 import sys
 import traceback
 import types
 import unittest
-import warnings
 from unittest import mock
 
-# The random tests make on purpose the mistakes that Python warns of.
-warnings.simplefilter("ignore")
+from harness import expect_none, grade, indented
 
 HEADER = '''\
 import ast, asyncio, collections, contextlib, copy, json, math, pickle, re, unittest, bank
@@ -121,7 +117,7 @@ def block(rng, depth, in_loop):
         if roll < 0.35 and depth < 3:
             for part in rng.choice(COMPOUNDS):
                 if part in "BL":
-                    lines += ["    " + line for line in block(rng, depth + 1, part == "L")]
+                    lines += indented(block(rng, depth + 1, part == "L"))
                 else:
                     lines.append(expand(rng, part))
         elif roll < 0.45 and in_loop:
@@ -138,7 +134,7 @@ def as_method(name, body):
         compile(source, name, "exec")
     except SyntaxError:
         return None
-    return "".join(f"    {line}\n" for line in source.splitlines())
+    return indented(source)
 
 
 class Overdrawn(Exception):
@@ -237,35 +233,4 @@ class Suite:
         return False
 
     def expect_none(self, names, fault):
-        for name in sorted(names, key=lambda name: len(self.tests[name]))[:8]:
-            print(f"{fault}:\n{self.tests[name]}{self.entries[name].text}\n")
-        assert not names, f"{len(names)} of {len(self.tests)} tests are {fault}"
-
-
-def grade(files):
-    """Runs the command on these sources, by name. Each grade must have evidence that quotes a line."""
-    for name, source in files.items():
-        with open(name, "w") as file:
-            file.write(source)
-
-    report = subprocess.run([os.environ["PROGRAM"], *files], capture_output=True, text=True)
-    assert report.returncode in (0, 1) and not report.stderr, report.stderr
-    lines = {name: source.split("\n") for name, source in files.items()}
-    entries = []
-    for text in report.stdout.split("\n\n")[:-1]:
-        heading, *evidence = text.split("\n")
-        file, line, given, name = re.fullmatch(r"(\S+):(\d+): (\w+): (\S+)", heading).groups()
-        assert f"def {name.split('.')[-1]}(" in lines[file][int(line) - 1], f"it isn't defined there:\n{text}"
-        assert any(verdict.startswith(f"         {given}: ") for verdict in evidence[1::2]), f"no evidence:\n{text}"
-        for quote in evidence[::2]:
-            number, quoted = quote.split(" | ", 1)
-            assert int(number) > 0 and lines[file][int(number) - 1].strip() == quoted, f"misquoted:\n{text}"
-        entries.append(types.SimpleNamespace(file=file, line=int(line), grade=given, name=name, text=text))
-    return entries
-
-
-def for_each_seed(check, usual_seeds):
-    """Checks the seeds on the command line, or else the usual ones."""
-    for seed in map(int, sys.argv[1:] or usual_seeds):
-        print(f"seed {seed}", flush=True)
-        check(random.Random(seed))
+        expect_none([self.tests[name] + self.entries[name].text for name in names], len(self.tests), f"are {fault}")

@@ -11,12 +11,11 @@ import itertools
 import os
 import re
 import shutil
-import subprocess
 import sys
 import types
 import unittest
 
-from drawing import for_each_seed
+from harness import expect_none, for_each_seed, grade_paths
 
 COUNT = 400
 
@@ -121,11 +120,9 @@ def check(rng):
     packages = [f"tests_{number}" for number in range(COUNT)]
     run, allowed = (set().union(*places) for places in zip(*(write_package(rng, package) for package in packages)))
 
-    report = subprocess.run([os.environ["PROGRAM"], *packages], capture_output=True, text=True)
-    assert report.returncode in (0, 1) and not report.stderr, report.stderr
     listed = collections.defaultdict(list)
-    for file, line, grade in re.findall(r"^(\S+):(\d+): (\w+): ", report.stdout, re.M):
-        listed[file, int(line)].append(grade)
+    for entry in grade_paths(packages):
+        listed[entry.file, entry.line].append(entry.grade)
 
     wrong = [f"{file}:{line} is never run, but is listed" for file, line in listed.keys() - run - allowed]
     for file, line in run:
@@ -133,8 +130,7 @@ def check(rng):
             grade = CHECKS[source.read().split("\n")[line - 1].split(": ")[1]]
         if listed[file, line] != [grade]:
             wrong.append(f"{file}:{line} should be {grade}, but its grades are {listed[file, line]}")
-    print(*sorted(wrong)[:8], sep="\n", end="")
-    assert not wrong, f"{len(wrong)} tests are listed wrongly, and unittest runs {len(run)}"
+    expect_none(wrong, len(run), "are listed wrongly")
 
     elsewhere = sum("/test_" not in file for file, _ in run)
     print(f"unittest runs {len(run)} tests, of which {elsewhere} are outside the test files")

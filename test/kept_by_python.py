@@ -12,7 +12,7 @@ import re
 import sys
 import types
 
-from drawing import for_each_seed, grade
+from harness import expect_none, for_each_seed, grade, indented
 
 COUNT = 600
 
@@ -116,7 +116,7 @@ class Writer:
             names["N"] = names[self.rng.choice("TTK")]
             for part in self.rng.choice(self.rng.choice(kinds)):
                 if part in ("B", "C"):
-                    lines += ["    " + line for line in self.block(depth + 1, in_class or part == "C")]
+                    lines += indented(self.block(depth + 1, in_class or part == "C"))
                 else:
                     part = re.sub(r"\bF\b", lambda _: f"bank.FLAGS[{next(self.flags)}]", part)
                     lines.append(re.sub(r"\b[TKN]\b", lambda name: names[name[0]], part))
@@ -199,11 +199,9 @@ def check(rng):
         entries[entry.file].append(entry)
 
     tally = collections.Counter()
-    wrong = [(source, fault) for name, (source, flags) in files.items()
+    wrong = [source + fault for name, (source, flags) in files.items()
              for fault in faults(source, flags, entries[name], tally)]
-    for source, fault in sorted(wrong, key=lambda pair: len(pair[0]))[:8]:
-        print(f"{source}{fault}\n")
-    assert not wrong, f"{len(wrong)} of {tally.total()} grades are wrong"
+    expect_none(wrong, tally.total())
 
     # Calling every test uncertain would keep the rule too.
     kept, lost = (sum(count for (is_kept, _), count in tally.items() if is_kept == side) for side in (True, False))

@@ -8,7 +8,8 @@ misbehaves, to see that none of its checks does fail. Pass seeds to try other te
 import itertools
 import re
 
-from drawing import ACTIONS, CHECKS, COMPOUNDS, Suite, as_method, block, expand, for_each_seed
+from drawing import ACTIONS, CHECKS, COMPOUNDS, Suite, as_method, block, expand
+from harness import for_each_seed, indented
 
 COUNT = 1500
 
@@ -182,10 +183,6 @@ WORDS = {
     "ALL": ["AssertionError", "Exception", "BaseException", "(KeyError, AssertionError)", "self.failureException"],
     "AROUND": ["self.subTest()", "bank.transaction()", "patch('bank.hook', m.send)", "contextlib.suppress(KeyError)"],
 }
-
-
-def indented(lines):
-    return ["    " + line for line in lines]
 
 
 class Writer:

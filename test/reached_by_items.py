@@ -11,7 +11,7 @@ import sys
 import types
 import unittest
 
-from drawing import for_each_seed, grade
+from harness import expect_none, for_each_seed, grade, indented
 
 COUNT = 1500
 
@@ -26,10 +26,6 @@ GROUPS = [
 OTHERS = ["None", "b''", "b'a'", "[]", "[1]"]
 LEAVING = ["return", "raise unittest.SkipTest"]
 SEQUENCES = ["[{}]", "[{}]", "({},)", "list(({},))", "reversed([{}])"]
-
-
-def indented(lines):
-    return ["    " + line for line in lines]
 
 
 class Writer:
@@ -153,8 +149,7 @@ def check(rng):
     entries = grade({"test_items.py": HEADER + "".join(source for source, _ in tests.values())})
     assert [entry.name for entry in entries] == list(tests), "each test must have one grade"
     wrong = [tests[entry.name][0] + entry.text for entry in entries if entry.grade not in tests[entry.name][1]]
-    print(*sorted(wrong, key=len)[:8], sep="\n\n", end="")
-    assert not wrong, f"{len(wrong)} of {COUNT} grades are wrong"
+    expect_none(wrong, COUNT)
 
     hollow = sum(entry.grade == "hollow" for entry in entries)
     print(f"{hollow} of {COUNT} tests are hollow")

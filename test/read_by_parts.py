@@ -8,7 +8,8 @@ mustn't be hollow when it can fail. Pass seeds to try other tests.
 """
 import itertools
 
-from drawing import Suite, as_method, for_each_seed
+from drawing import Suite, as_method
+from harness import for_each_seed
 
 COUNT = 2000
 

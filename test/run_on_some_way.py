@@ -13,7 +13,7 @@ import types
 import unittest
 from unittest import mock
 
-from drawing import for_each_seed, grade
+from harness import expect_none, for_each_seed, grade, indented
 
 COUNT = 1200
 
@@ -69,7 +69,7 @@ class Writer:
         for _ in range(self.rng.randint(1, 3 - depth)):
             for part in self.rng.choice(self.rng.choice([STATEMENTS] + [COMPOUNDS] * (2 - depth))):
                 if part == "B":
-                    lines += ["    " + line for line in self.block(setup, depth + 1)]
+                    lines += indented(self.block(setup, depth + 1))
                 else:
                     part = re.sub(r"\bF\b", lambda _: f"bank.flag({next(self.flags)})", part.replace("SETUP", setup))
                     lines.append(re.sub(r"\b[MSN]\b", lambda word: self.rng.choice(WORDS[word[0]]), part))
@@ -91,7 +91,7 @@ def write_file(rng):
     while True:
         writer, lines = Writer(rng), ["def test_it(*args): assert bank.fee(1)"]
         if rng.random() < 0.5:
-            lines = ["class TestIt:"] + ["    " + line for line in writer.scope("setup_method", lines)]
+            lines = ["class TestIt:"] + indented(writer.scope("setup_method", lines))
         source = HEADER + "\n".join(writer.scope("setup_module", lines)) + "\n"
         if (flags := next(writer.flags)) <= 6:
             return source, flags
@@ -147,10 +147,9 @@ def check(rng):
         code = compile(source, entry.file, "exec")
         works = any(reaches_real_code(code, setting) for setting in itertools.product([0, 1], repeat=flags))
         if entry.grade != ("effective" if works else "hollow"):
-            wrong.append(f"{source.removeprefix(HEADER)}{entry.text}\n")
+            wrong.append(f"{source.removeprefix(HEADER)}{entry.text}")
 
-    print(*sorted(wrong, key=len)[:8], sep="\n", end="")
-    assert not wrong, f"{len(wrong)} of {COUNT} grades are wrong"
+    expect_none(wrong, COUNT)
 
     hollow = sum(entry.grade == "hollow" for entry in entries)
     print(f"{hollow} of {COUNT} tests are hollow")
