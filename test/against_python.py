@@ -7,8 +7,9 @@ hollow. Pass seeds to try other tests.
 """
 import re
 
-from drawing import ACTIONS, CHECKS, COMPOUNDS, Suite, as_method, block, expand
 from harness import for_each_seed, indented
+from suite import Suite
+from templates import ACTIONS, CHECKS, COMPOUNDS, as_method, block, expand
 
 COUNT = 1500
 

@@ -20,7 +20,7 @@ import unittest
 from itertools import product
 from unittest import mock
 
-from drawing import Overdrawn, make_bank
+from fake_bank import Overdrawn, make_bank
 from harness import expect_none, grade, indented
 
 RUNS = 40

@@ -8,8 +8,9 @@ misbehaves, to see that none of its checks does fail. Pass seeds to try other te
 import itertools
 import re
 
-from drawing import ACTIONS, CHECKS, COMPOUNDS, Suite, as_method, block, expand
 from harness import for_each_seed, indented
+from suite import Suite
+from templates import ACTIONS, CHECKS, COMPOUNDS, as_method, block, expand
 
 COUNT = 1500
 

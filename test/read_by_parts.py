@@ -8,8 +8,9 @@ mustn't be hollow when it can fail. Pass seeds to try other tests.
 """
 import itertools
 
-from drawing import Suite, as_method
 from harness import for_each_seed
+from suite import Suite
+from templates import as_method
 
 COUNT = 2000
 

@@ -1,13 +1,7 @@
-"""What the random tests share: Python to draw from, a bank to run it against, and a suite of such tests."""
-import random
+"""Python for the random tests to draw from: values, actions, checks and the blocks around them."""
 import re
-import sys
-import traceback
-import types
-import unittest
-from unittest import mock
 
-from harness import expect_none, grade, indented
+from harness import indented
 
 HEADER = '''\
 import ast, asyncio, collections, contextlib, copy, json, math, pickle, re, unittest, bank
@@ -135,102 +129,3 @@ def as_method(name, body):
     except SyntaxError:
         return None
     return indented(source)
-
-
-class Overdrawn(Exception):
-    pass
-
-
-def make_bank():
-    bank = types.ModuleType("bank")
-
-    def meddle(value):
-        if isinstance(value, mock.Mock):
-            bank.rng.choice([lambda: value(1), lambda: value.send(0), lambda: setattr(value, "n", 1)])()
-            meddle(vars(value).get("xs"))
-        elif isinstance(value, list):
-            for item in list(value):
-                meddle(item)
-            value.append(1)
-        elif isinstance(value, dict):
-            value["k"] = 1
-            meddle(value.get("xs"))
-        elif callable(value):
-            value(1)
-
-    def pay(value):
-        bank.count = bank.rng.randrange(2)
-        hook, bank.hook = bank.hook, None  # A hook may call pay.
-        try:
-            for target in (value, hook):
-                if bank.rng.random() < 0.4:
-                    meddle(target)
-        finally:
-            bank.hook = hook
-        if bank.rng.random() < 0.3:
-            raise Overdrawn()
-
-    class Transaction:
-        def __enter__(self):
-            pass
-
-        def __exit__(self, kind, error, traceback):
-            return kind is Overdrawn and bank.rng.random() < 0.5
-
-    bank.Overdrawn, bank.pay, bank.transaction = Overdrawn, pay, Transaction
-    bank.fee = lambda amount: bank.rng.choice([0, 0, 1, 2])
-    return bank
-
-
-class Outcome(unittest.TestResult):
-    """Notes where a run's checks failed, and whether anything else went wrong."""
-
-    def __init__(self):
-        super().__init__()
-        self.failed_at, self.is_broken = [], False
-
-    def addFailure(self, test, error):
-        frames = traceback.walk_tb(error[2])
-        self.failed_at.append(tuple(line for frame, line in frames if frame.f_code.co_filename == "<string>"))
-
-    def addError(self, test, error):
-        self.is_broken = True
-
-    def addSubTest(self, test, subtest, error):
-        if error:
-            (self.addFailure if issubclass(error[0], AssertionError) else self.addError)(test, error)
-
-
-class Suite:
-    """Some methods for the class in HEADER, by name, with the grade that the command gives each."""
-
-    def __init__(self, tests):
-        source = HEADER + "".join(tests.values())
-        graded = grade({"test_random.py": source})
-        assert [entry.name for entry in graded] == [f"Tests.{name}" for name in tests], "each test must have one grade"
-        self.tests, self.entries = tests, dict(zip(tests, graded))
-        self.bank = sys.modules["bank"] = make_bank()
-        self.module = {}
-        exec(source, self.module)
-
-    def graded(self, grade):
-        return [name for name, entry in self.entries.items() if entry.grade == grade]
-
-    def outcomes(self, name, runs):
-        """Runs a test against a bank that behaves differently each time."""
-        for run in range(runs):
-            self.bank.rng, self.bank.hook, self.bank.count = random.Random(run), None, run % 2
-            yield self.module["Tests"](name).run(Outcome())
-
-    def has_working_check(self, name):
-        """Whether the bank decides that a check fails: on one run it does, and on another it doesn't."""
-        seen = set()
-        for outcome in self.outcomes(name, 40):
-            if not outcome.is_broken:
-                seen.add(frozenset(outcome.failed_at))
-            if len(seen) > 1:
-                return True
-        return False
-
-    def expect_none(self, names, fault):
-        expect_none([self.tests[name] + self.entries[name].text for name in names], len(self.tests), f"are {fault}")
