@@ -24,7 +24,7 @@ PROMPT_COMPOUNDS = [compound for compound in QUIET_COMPOUNDS if "later" not in c
 # A subtest reports its own failure.
 CONTAINED_COMPOUNDS = [compound for compound in PROMPT_COMPOUNDS if "subTest" not in compound[0]]
 
-# In the templates, V, C and E are as in drawing.py. X and Y are new variables, and K is a constant.
+# In the templates, V, C and E are as in templates.py. X and Y are new variables, and K is a constant.
 # So is I, which can't change. A list would be a real result once real code could get at it.
 IMMUTABLES = ["0", "2", "'a'", "None", "(1, 2)", "(1 + 1)", "len('ab')", "1.5", "'A'.lower()"]
 CONSTANTS = IMMUTABLES + ["[1]", "{'k': 1}"]
