@@ -1,5 +1,4 @@
-// Follows setup and teardown. Most of these put two steps in each pair of places, and see which is
-// first.
+// Follows setup and teardown. The first tests put two steps in each pair of places.
 import /src/grading { Grade }
 import /src/samples { grades, grades_among, method, with_helper }
 

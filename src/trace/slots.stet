@@ -1,5 +1,4 @@
-// Where values are kept. Unlike what's noted on a thing, a slot belongs to one way through the
-// code.
+// Where values are kept. Unlike a thing, a slot belongs to just one way through the code.
 part of tracer
 
 // A variable of a scope, an attribute of an object, or a hidden slot of either.

@@ -2,9 +2,9 @@
 //
 // It leaves off in three places: to load another file, to go back to a `yield`, and to go back to
 // the start of a loop. By default a field is part of how things stand in the Python that's being
-// followed. So another file starts without it, and going back undoes it. The first few fields of
-// Tracer say why they're treated otherwise. The functions at the end of this file carry each as a
-// whole.
+// followed. So another file starts without it, and going back undoes it. A new field belongs with
+// those, unless it has the same reason as one of Tracer's first few, which the functions at the end
+// of this file carry over.
 part of tracer
 
 pub type Tracer {
@@ -24,8 +24,7 @@ pub type Tracer {
   evidence: Evidence = Evidence {},
   course: Course = Course {},
 
-  // Going back never undoes work, so it keeps this count of calls and extra passes. See
-  // max_detours.
+  // Going back never undoes work, so it keeps this count of calls and extra passes.
   detours: Int = 0,
 
   // It's false once the items that come this way depend on a list that may have been changed. Going
