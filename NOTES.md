@@ -1,7 +1,8 @@
 # Notes
 
 ## Open questions
-None.
+Should bases be searched in exactly Python's order? A class that names a base again can now break rules 1, 3 and 4.
+That was found during a ticket that allowed no answer to change, so it's only given as a limit.
 
 README.md lists the known cases where rules 1, 3 and 4 aren't kept.
 
